@@ -1,0 +1,60 @@
+// A grid of marks. A solver's progress is one, and so is the artist's picture.
+
+pub const max_side = 15
+
+pub type Side = Int where 3 <= it <= max_side, "Choose from 3 to 15 squares."
+
+// Rows and columns count from 0 here, and from 1 wherever people read them.
+pub type Position = Int where 0 <= it < max_side
+pub data Square { row: Position, column: Position }
+
+pub type Mark = blank | filled | empty
+
+// The marks are in reading order.
+pub data Grid { width: Side, height: Side, marks: List<Mark> } where marks.size == width * height
+
+pub type Picture = Grid where not it.marks.has(:blank), "A picture can't have blank squares."
+
+pub fn Grid.new(width: Side, height: Side, mark: Mark = :blank) -> Grid {
+  Grid { width, height, marks: List.filled(width * height, mark) }
+}
+
+pub fn Grid.has(self, square: Square) -> Bool { square.row < @height and square.column < @width }
+
+// Everything outside the grid is blank.
+pub fn Grid.at(self, row: Int, column: Int) -> Mark {
+  if 0 <= row < @height and 0 <= column < @width { @marks[row * @width + column] } else { :blank }
+}
+
+pub fn Grid.set(edit self, square: Square, mark: Mark) {
+  require @has(square)
+
+  @marks[square.row * @width + square.column] = mark
+}
+
+pub fn Grid.row(self, row: Int) -> List<Mark> { List.filled_by(@width, column => @at(row, column)) }
+
+pub fn Grid.column(self, column: Int) -> List<Mark> {
+  List.filled_by(@height, row => @at(row, column))
+}
+
+pub fn Grid.count(self, mark: Mark) -> Int { @marks.count(other => other == mark) }
+
+// This rounds down, so 100 means every square.
+pub fn Grid.percent_marked(self) -> Int { (@marks.size - @count(:blank)) * 100 / @marks.size }
+
+// Reads rows such as "##. .#? .##", where # is filled, a dot is empty and anything else is blank.
+pub fn Grid.parse(text: Str) -> Grid? {
+  rows = text.words().list()
+  width = try Side.of((try rows.first()).size)
+  height = try Side.of(rows.size)
+  if rows.any(row => row.size != width) { return none }
+  marks = List.filled_by(width * height, i => mark_for(rows[i / width][i % width]))
+  Grid { width, height, marks }
+}
+
+table mark_for(symbol: u8) -> Mark {
+  '#'  => :filled
+  '.'  => :empty
+  else => :blank
+}
