@@ -10,6 +10,8 @@ pub data Square { row: Position, column: Position }
 
 pub type Mark = blank | filled | empty
 
+pub data Change { square: Square, mark: Mark }
+
 // The marks are in reading order.
 pub data Grid { width: Side, height: Side, marks: List<Mark> } where marks.size == width * height
 
@@ -30,6 +32,26 @@ pub fn Grid.set(edit self, square: Square, mark: Mark) {
   require @has(square)
 
   @marks[square.row * @width + square.column] = mark
+}
+
+// Returns none if a change is outside the grid.
+pub fn Grid.changed(take self, changes: [Change]) -> Grid? {
+  for change in changes {
+    if not @has(change.square) { return none }
+    @set(change.square, change.mark)
+  }
+
+  self
+}
+
+// Crops the grid or adds empty squares, along its right and bottom edges.
+pub fn Grid.resized(self, width: Side, height: Side) -> Grid {
+  var resized = Grid(width, height, mark: :empty)
+  for row in 0..min(height, @height) {
+    for column in 0..min(width, @width) { resized.set(Square { row, column }, @at(row, column)) }
+  }
+
+  resized
 }
 
 pub fn Grid.row(self, row: Int) -> List<Mark> { List.filled_by(@width, column => @at(row, column)) }

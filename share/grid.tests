@@ -20,6 +20,14 @@ test "a column past the edge doesn't wrap round to the next row" {
   expect grid_of(chair).at(0, 4) == :blank and grid_of(chair).at(3, -1) == :blank
 }
 
+test "changes are made in order, and refused if any is outside" {
+  square = Square { row: 0, column: 2 }
+  changes = [Change { square, mark: :empty }, Change { square, mark: :filled }]
+  expect Grid(3, 4).changed(changes) == grid_of("??# ??? ??? ???")
+  expect Grid(3, 4).changed([Change { square: Square { row: 0, column: 3 }, mark: :empty }]) is none
+}
+
+expect grid_of(chair).resized(5, 3) == grid_of("#.... #.... ####.")
 expect Grid.parse(each("", "## ## ##", "### ## ###")) is none
 expect Picture.of(grid_of("### #?# ###")) is none
 expect grid_of("### #?# ...").percent_marked() == 88

@@ -1,6 +1,8 @@
 // These tests break each rule in `State.rules` on purpose. The mutations never do, so nothing else
 // would notice if a rule were weakened or removed.
 
+import ../share/grid { chair, picture_of }
+
 const artist_rank = Role.artist.rank()
 
 fn puzzle_by(artist_id: Str) -> Puzzle {
@@ -20,6 +22,12 @@ test "only an artist can set someone else's name" {
   expect is_allowed("ayu", db => db.names.put("ayu", "Ayu"))
   expect not is_allowed("budi", db => db.names.put("ayu", "Ayu"))
   expect is_allowed("sari", artist_rank, db => db.names.put("ayu", "Ayu"))
+}
+
+test "only its artist changes a draft" {
+  drawing = Private("sari", Drawing { title: "Kursi", picture: picture_of(chair) })
+  expect is_allowed("sari", artist_rank, db => db.drafts.put(("sari", "new"), drawing))
+  expect not is_allowed("wayan", artist_rank, db => db.drafts.put(("sari", "new"), drawing))
 }
 
 test "only an artist publishes, in their own name" {

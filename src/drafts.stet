@@ -1,0 +1,73 @@
+// An artist's unpublished drawings, which nobody else can see.
+import calls { Edit, Seen }
+import server/backend { Staff, Tx }
+import server/private_rows { Private }
+import ../share/grid { Change, Grid, Picture, Side }
+import ./access
+import ./state { Drawing, State }
+
+pub type Title = state.Title
+
+// All of a drawing but its squares.
+pub data Details { title: Title, width: Side, height: Side }
+
+pub data Draft { key id: Text, details: Details, picture: Picture }
+
+fn Details.new(drawing: Drawing) -> Details {
+  Details { title: drawing.title, width: drawing.picture.width, height: drawing.picture.height }
+}
+
+pub fn Draft.new(id: Str, drawing: Drawing) -> Draft {
+  Draft { id, details: Details(drawing), picture: drawing.picture }
+}
+
+// Gives the newest first.
+export query list(artist: Staff, db: State) -> List<Draft> {
+  keys = db.drafts.all().under(artist.id).reversed().keys()
+  keys.map(((_, id)) => Draft(id, access.drawing(db, artist.id, id)))
+}
+
+export query one(artist: Staff, db: State, id: Text) -> Draft {
+  Draft(id, access.drawing(db, artist.id, id))
+}
+
+// Returns the new draft's id.
+export mutation begin(_: Staff, edit db: State, edit tx: Tx, details: Details) -> Text {
+  Details { title, width, height } = details
+  id = tx.new_id()
+  put(edit db, tx.user_id, id, Drawing { title, picture: Grid(width, height, mark: :empty) })
+  id
+}
+
+// Only the squares that were drawn on are sent, so two devices don't undo each other's work.
+export mutation paint(_: Staff, edit db: State, edit tx: Tx, id: Text, changes: List<Change>) {
+  drawing = access.drawing(db, tx.user_id, id)
+  painted =
+    drawing.picture.changed(changes) else fail calls.invalid("That square is outside the drawing.")
+  picture = Picture.of(painted) else fail calls.invalid("Each square has to be filled or empty.")
+  put(edit db, tx.user_id, id, Drawing { ..drawing, picture })
+}
+
+export mutation update(
+  _: Staff,
+  edit db: State,
+  edit tx: Tx,
+  id: Text,
+  change: Edit<Details>,
+) -> Details {
+  drawing = access.drawing(db, tx.user_id, id)
+  details = change.over(Details(drawing))
+  Details { title, width, height } = details
+  put(edit db, tx.user_id, id, Drawing { title, picture: drawing.picture.resized(width, height) })
+  details
+}
+
+export mutation delete(_: Staff, edit db: State, edit tx: Tx, seen: Seen<Draft>) {
+  id = seen.value.id
+  seen.check_unchanged(Draft(id, access.drawing(db, tx.user_id, id)))
+  db.drafts.remove((tx.user_id, id))
+}
+
+fn put(edit db: State, artist_id: Str, id: Str, take drawing: Drawing) {
+  db.drafts.put((artist_id, id), Private(artist_id, drawing))
+}
