@@ -4,7 +4,7 @@
 // A mutation passes `tx.user_id` as the user, since that is whom the rules and their proofs know.
 import calls
 import server/private_rows { Private }
-import ./state { Drawing, State }
+import ./state { Drawing, Puzzle, State }
 
 // Returns none if the row is someone else's.
 pub fn own<T>(user_id: Str, stored: Private<T>) -> read T? {
@@ -21,4 +21,18 @@ pub fn drawing(db: State, user_id: Str, id: Str) -> Drawing {
   }
 
   fail calls.not_found("That draft has been published or deleted.")
+}
+
+// Everyone who is signed in may see a published puzzle.
+pub fn puzzle(db: State, id: Str) -> Puzzle {
+  db.puzzles.get(id) else fail calls.not_found("There's no such puzzle.")
+}
+
+pub fn own_puzzle(db: State, user_id: Str, id: Str) -> Puzzle {
+  found = puzzle(db, id)
+  if found.artist_id != user_id {
+    fail calls.forbidden("Only this puzzle's artist can do that.")
+  }
+
+  found
 }

@@ -4,8 +4,11 @@ import server/members
 import server/private_rows { Private }
 import server/saved_state
 import server/store
-import ../share/grid { Picture }
+import ../share/clues { Clues }
+import ../share/fairness { Difficulty }
+import ../share/grid { Picture, Side }
 import ./roles { Role }
+import ./rules
 
 // A form shows the message that follows each `where`.
 pub type UserName = Text
@@ -17,13 +20,26 @@ pub type Title = Text
 pub data Drawing { title: Title, picture: Picture }
 
 // What every solver may know about a published puzzle.
-pub data Puzzle { artist_id: Text, title: Title, published_at: Moment }
+pub data Puzzle {
+  artist_id: Text,
+  title: Title,
+  published_at: Moment,
+  width: Side,
+  height: Side,
+  clues: Clues,
+  difficulty: Difficulty,
+}
+
+pub data Solution { picture: Picture }
 
 pub type State {
   // By user id. Show these to others, and not email addresses.
   pub names: store.Table<Text, UserName> = store.Table(),
   pub drafts: store.Table<(Text, Text), Private<Drawing>> = store.Table(),  // by artist and id
   pub puzzles: store.Table<Text, Puzzle> = store.Table(),
+
+  // By puzzle id. Each is owned by its artist.
+  pub solutions: store.Table<Text, Private<Solution>> = store.Table(),
 }
 
 pub State is store.Tables
@@ -49,8 +65,8 @@ pub State is saved_state.Stored {
   // This runs after every change, and nothing is saved if a rule is broken. `stet prove` shows that
   // no mutation can break a rule that has a `proved require`.
   fn rules(before: State, after: State, edit tx: saved_state.Tx) {
-    // A new table won't compile until it's listed here.
-    State { names, drafts, puzzles } = after
+    // A new table won't compile until it's listed here. rules.stet looks at those with a `_`.
+    State { names, drafts: _, puzzles: _, solutions: _ } = after
 
     only_own_name = names.all_changes(before.names, (member_id, _, _) => member_id == tx.user_id)
     tx.guard_rule(
@@ -58,16 +74,24 @@ pub State is saved_state.Stored {
       only_own_name or tx.role >= Role.artist.rank(),
     )
 
-    only_own_drafts = drafts.all_changes(before.drafts, (key, _, _) => key.0 == tx.user_id)
-    kept_drafts = tx.keeps_rule("only its artist changes a draft", only_own_drafts)
+    own_drafts = rules.changes_own_drafts(before, after, tx.user_id)
+    kept_drafts = tx.keeps_rule("only its artist changes a draft", own_drafts)
     proved require kept_drafts
 
-    is_by_artist = puzzles.all_new_values(
-      before.puzzles,
-      puzzle => puzzle.artist_id,
-      id => { id == tx.user_id and tx.role >= Role.artist.rank() },
-    )
-    kept_artists = tx.keeps_rule("only an artist publishes, in their own name", is_by_artist)
+    as_artist = rules.publishes_as_artist(before, after, tx.user_id, tx.role)
+    kept_artists = tx.keeps_rule("only an artist publishes, in their own name", as_artist)
     proved require kept_artists
+
+    same_pictures = rules.keeps_pictures(before, after)
+    kept_pictures = tx.keeps_rule("a published picture never changes", same_pictures)
+    proved require kept_pictures
+
+    only_renames = rules.only_renames_own_puzzles(before, after, tx.user_id)
+    kept_puzzles = tx.keeps_rule("a puzzle can only be renamed, by its artist", only_renames)
+    proved require kept_puzzles
+
+    is_fair = rules.publishes_fair_numbers(before, after)
+    kept_fair = tx.keeps_rule("a puzzle's numbers lead to its picture", is_fair)
+    proved require kept_fair
   }
 }

@@ -5,13 +5,33 @@ import ../share/grid { chair, picture_of }
 
 const artist_rank = Role.artist.rank()
 
-fn puzzle_by(artist_id: Str) -> Puzzle {
-  Puzzle { artist_id, title: "Kursi", published_at: Moment.epoch() }
+// Saves a puzzle without any of a mutation's checks.
+fn publish(edit db: State, id: Str, artist_id: Str, rows: Str = chair) {
+  picture = picture_of(rows)
+  puzzle = Puzzle {
+    artist_id,
+    title: "Kursi",
+    published_at: Moment.epoch(),
+    width: picture.width,
+    height: picture.height,
+    clues: Clues(picture),
+    difficulty: :steady,
+  }
+
+  db.puzzles.put(id, puzzle)
+  db.solutions.put(id, Private(artist_id, Solution { picture }))
+}
+
+// Sari has published the chair.
+fn sample_state() -> State {
+  var db = State {}
+  publish(edit db, "chair", "sari")
+  db
 }
 
 // Returns whether the rules let `user_id` make this edit.
 fn is_allowed(user_id: Str, role: Int = 0, make_edit: fn(edit State)) -> Bool {
-  before = State {}
+  before = sample_state()
   var after = copy before, tx = saved_state.fake_tx(user_id, Moment.epoch(), role)
   make_edit(edit after)
   saved_state.run_rules(before, after, edit tx)
@@ -31,7 +51,34 @@ test "only its artist changes a draft" {
 }
 
 test "only an artist publishes, in their own name" {
-  expect is_allowed("sari", artist_rank, db => db.puzzles.put("new", puzzle_by("sari")))
-  expect not is_allowed("ayu", db => db.puzzles.put("new", puzzle_by("ayu")))
-  expect not is_allowed("wayan", artist_rank, db => db.puzzles.put("new", puzzle_by("sari")))
+  expect is_allowed("sari", artist_rank, db => publish(edit db, "new", "sari"))
+  expect not is_allowed("ayu", db => publish(edit db, "new", "ayu"))
+  expect not is_allowed("wayan", artist_rank, db => publish(edit db, "new", "sari"))
+}
+
+test "a published picture never changes" {
+  stool = Private("sari", Solution { picture: picture_of(".... .... #### #..# #..#") })
+  expect not is_allowed("sari", artist_rank, db => db.solutions.put("chair", stool))
+  expect not is_allowed("sari", artist_rank, db => db.solutions.remove("chair"))
+}
+
+fn may_edit_chair(user_id: Str, make_edit: fn(edit Puzzle)) -> Bool {
+  is_allowed(user_id, artist_rank, db => { _ = db.puzzles.update("chair", make_edit) })
+}
+
+test "a puzzle can only be renamed, by its artist" {
+  expect may_edit_chair("sari", puzzle => { puzzle.title = "Bangku" })
+  expect not may_edit_chair("wayan", puzzle => { puzzle.title = "Bangku" })
+  expect not may_edit_chair("sari", puzzle => { puzzle.clues.rows[0] = [2] })
+  expect not is_allowed("sari", artist_rank, db => db.puzzles.remove("chair"))
+}
+
+test "a puzzle's numbers lead to its picture" {
+  expect not is_allowed("sari", artist_rank, db => publish(edit db, "new", "sari", "#.. .#. ..."))
+  expect not is_allowed("sari", artist_rank, db => {
+    publish(edit db, "new", "sari")
+    db.solutions.put("new", Private("sari", Solution {
+      picture: picture_of("...# ...# #### #..# #..#"),
+    }))
+  })
 }

@@ -1,0 +1,43 @@
+// The tests behind `State.rules`. Each compares the State before a change with the State after it.
+import server/private_rows
+import ../share/clues { Clues }
+import ../share/fairness
+import ./roles { Role }
+import ./state { State }
+
+// ## Puzzles
+
+pub fn changes_own_drafts(before: State, after: State, user_id: Str) -> Bool {
+  after.drafts.all_changes(before.drafts, (key, _, _) => key.0 == user_id)
+}
+
+pub fn publishes_as_artist(before: State, after: State, user_id: Str, rank: Int) -> Bool {
+  after.puzzles.all_new_values(
+    before.puzzles,
+    puzzle => puzzle.artist_id,
+    artist_id => artist_id == user_id and rank >= Role.artist.rank(),
+  )
+}
+
+pub fn keeps_pictures(before: State, after: State) -> Bool {
+  after.solutions.all_old_rows(before.solutions, _ => false)
+}
+
+pub fn only_renames_own_puzzles(before: State, after: State, user_id: Str) -> Bool {
+  after.puzzles.all_changes(before.puzzles, (_, old_puzzle, new_puzzle) => {
+    was = old_puzzle else return true
+    now = new_puzzle else return false
+    was.artist_id == user_id and now == state.Puzzle { ..was, title: now.title }
+  })
+}
+
+pub fn publishes_fair_numbers(before: State, after: State) -> Bool {
+  after.puzzles.all_changes(before.puzzles, (id, old_puzzle, new_puzzle) => {
+    (none, some(puzzle)) = (old_puzzle, new_puzzle) else return true
+    stored = after.solutions.get(id) else return false
+    picture = stored.read(private_rows.read_as(puzzle.artist_id))?.picture else return false
+    (puzzle.width, puzzle.height) == (picture.width, picture.height)
+      and puzzle.clues == Clues(picture)
+      and fairness.judge(picture) == :fair(puzzle.difficulty)
+  })
+}
