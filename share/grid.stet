@@ -62,6 +62,8 @@ pub fn Grid.column(self, column: Int) -> List<Mark> {
 
 pub fn Grid.count(self, mark: Mark) -> Int { @marks.count(other => other == mark) }
 
+pub fn Grid.is_blank(self) -> Bool { @marks.all(mark => mark == :blank) }
+
 // This rounds down, so 100 means every square.
 pub fn Grid.percent_marked(self) -> Int { (@marks.size - @count(:blank)) * 100 / @marks.size }
 

@@ -1,5 +1,5 @@
 // The rectangle that a comment belongs to, and what it means to have solved one.
-import ./grid { Grid, Position, Square }
+import ./grid { Grid, Position, Side, Square }
 
 // A patch includes all four of its edges.
 pub data Patch { top: Position, left: Position, bottom: Position, right: Position }
@@ -15,9 +15,11 @@ pub fn Patch.between(a: Square, b: Square) -> Patch {
   }
 }
 
-pub fn Patch.all_of(whole: Grid) -> Patch {
-  Patch { top: 0, left: 0, bottom: whole.height - 1, right: whole.width - 1 }
+pub fn Patch.whole(width: Side, height: Side) -> Patch {
+  Patch { top: 0, left: 0, bottom: height - 1, right: width - 1 }
 }
+
+pub fn Patch.all_of(marks: Grid) -> Patch { Patch.whole(marks.width, marks.height) }
 
 pub fn Patch.width(self) -> Int { @right - @left + 1 }
 pub fn Patch.height(self) -> Int { @bottom - @top + 1 }

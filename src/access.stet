@@ -4,6 +4,8 @@
 // A mutation passes `tx.user_id` as the user, since that is whom the rules and their proofs know.
 import calls
 import server/private_rows { Private }
+import ../share/grid { Grid }
+import ../share/patch { Patch }
 import ./state { Drawing, Puzzle, State }
 
 // Returns none if the row is someone else's.
@@ -14,6 +16,8 @@ pub fn own<T>(user_id: Str, stored: Private<T>) -> read T? {
 
   stored.read(private_rows.read_as(user_id))
 }
+
+// ## Drafts and puzzles
 
 pub fn drawing(db: State, user_id: Str, id: Str) -> Drawing {
   if db.drafts.get((user_id, id)) is some(stored) and own(user_id, stored) is some(found) {
@@ -35,4 +39,52 @@ pub fn own_puzzle(db: State, user_id: Str, id: Str) -> Puzzle {
   }
 
   found
+}
+
+// ## Marks
+
+fn saved_marks(db: State, user_id: Str, puzzle_id: Str) -> Grid? {
+  stored = try db.progress.get((puzzle_id, user_id))
+  own(user_id, stored)?.marks
+}
+
+// The artist gets their picture, and anyone else their own marks.
+pub fn grid_for(db: State, user_id: Str, puzzle_id: Str) -> Grid {
+  Puzzle { width, height, .. } = puzzle(db, puzzle_id)
+  if db.solutions.get(puzzle_id) is some(stored) and own(user_id, stored) is some(solution) {
+    return solution.picture
+  }
+
+  saved_marks(db, user_id, puzzle_id) else Grid(width, height)
+}
+
+pub fn marks_to_change(db: State, user_id: Str, puzzle_id: Str) -> Grid {
+  if puzzle(db, puzzle_id).artist_id == user_id {
+    fail calls.forbidden(
+      "This is your own picture, and it can't be changed now that it's published."
+    )
+  }
+
+  grid_for(db, user_id, puzzle_id)
+}
+
+// This is the only place where a picture is read for a solver, and all that comes out is yes or no.
+pub fn has_solved(db: State, user_id: Str, puzzle_id: Str, area: Patch) -> Bool {
+  marks = saved_marks(db, user_id, puzzle_id) else return false
+  stored = db.solutions.get(puzzle_id) else return false
+  own(stored.owner, stored) is some(solution) and area.is_solved(marks, solution.picture)
+}
+
+pub fn has_finished(db: State, user_id: Str, puzzle_id: Str) -> Bool {
+  db.puzzles.get(puzzle_id) is some(found)
+    and has_solved(db, user_id, puzzle_id, Patch.whole(found.width, found.height))
+}
+
+pub type Standing = artist | not_started | solving | finished
+
+pub fn standing(db: State, user_id: Str, puzzle_id: Str) -> Standing {
+  if puzzle(db, puzzle_id).artist_id == user_id { return :artist }
+  if has_finished(db, user_id, puzzle_id) { return :finished }
+  marks = saved_marks(db, user_id, puzzle_id) else return :not_started
+  if marks.is_blank() { :not_started } else { :solving }
 }

@@ -2,6 +2,7 @@
 import server/private_rows
 import ../share/clues { Clues }
 import ../share/fairness
+import ./access
 import ./roles { Role }
 import ./state { State }
 
@@ -39,5 +40,18 @@ pub fn publishes_fair_numbers(before: State, after: State) -> Bool {
     (puzzle.width, puzzle.height) == (picture.width, picture.height)
       and puzzle.clues == Clues(picture)
       and fairness.judge(picture) == :fair(puzzle.difficulty)
+  })
+}
+
+// ## Solving
+
+pub fn changes_own_marks(before: State, after: State, user_id: Str) -> Bool {
+  after.progress.all_changes(before.progress, (key, _, _) => key.1 == user_id)
+}
+
+pub fn lists_true_finishers(before: State, after: State) -> Bool {
+  after.finishes.all_changes(before.finishes, (key, _, _) => {
+    (puzzle_id, solver_id) = key
+    access.has_finished(after, solver_id, puzzle_id)
   })
 }

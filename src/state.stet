@@ -6,7 +6,7 @@ import server/saved_state
 import server/store
 import ../share/clues { Clues }
 import ../share/fairness { Difficulty }
-import ../share/grid { Picture, Side }
+import ../share/grid { Grid, Picture, Side }
 import ./roles { Role }
 import ./rules
 
@@ -31,6 +31,7 @@ pub data Puzzle {
 }
 
 pub data Solution { picture: Picture }
+pub data Progress { marks: Grid }
 
 pub type State {
   // By user id. Show these to others, and not email addresses.
@@ -40,6 +41,10 @@ pub type State {
 
   // By puzzle id. Each is owned by its artist.
   pub solutions: store.Table<Text, Private<Solution>> = store.Table(),
+
+  // These are by puzzle and solver. A finish is when they first had every square right.
+  pub progress: store.Table<(Text, Text), Private<Progress>> = store.Table(),
+  pub finishes: store.Table<(Text, Text), Moment> = store.Table(),
 }
 
 pub State is store.Tables
@@ -66,7 +71,7 @@ pub State is saved_state.Stored {
   // no mutation can break a rule that has a `proved require`.
   fn rules(before: State, after: State, edit tx: saved_state.Tx) {
     // A new table won't compile until it's listed here. rules.stet looks at those with a `_`.
-    State { names, drafts: _, puzzles: _, solutions: _ } = after
+    State { names, drafts: _, puzzles: _, solutions: _, progress: _, finishes: _ } = after
 
     only_own_name = names.all_changes(before.names, (member_id, _, _) => member_id == tx.user_id)
     tx.guard_rule(
@@ -93,5 +98,13 @@ pub State is saved_state.Stored {
     is_fair = rules.publishes_fair_numbers(before, after)
     kept_fair = tx.keeps_rule("a puzzle's numbers lead to its picture", is_fair)
     proved require kept_fair
+
+    own_marks = rules.changes_own_marks(before, after, tx.user_id)
+    kept_marks = tx.keeps_rule("nobody changes another's marks", own_marks)
+    proved require kept_marks
+
+    has_finished = rules.lists_true_finishers(before, after)
+    kept_finishes = tx.keeps_rule("a finisher has solved every square", has_finished)
+    proved require kept_finishes
   }
 }

@@ -1,7 +1,7 @@
 // These tests break each rule in `State.rules` on purpose. The mutations never do, so nothing else
 // would notice if a rule were weakened or removed.
 
-import ../share/grid { chair, picture_of }
+import ../share/grid { chair, grid_of, picture_of }
 
 const artist_rank = Role.artist.rank()
 
@@ -81,4 +81,23 @@ test "a puzzle's numbers lead to its picture" {
       picture: picture_of("...# ...# #### #..# #..#"),
     }))
   })
+}
+
+fn set_marks(edit db: State, solver_id: Str, rows: Str) {
+  db.progress.put(("chair", solver_id), Private(solver_id, Progress { marks: grid_of(rows) }))
+}
+
+test "nobody changes another's marks" {
+  expect is_allowed("budi", db => set_marks(edit db, "budi", chair))
+  expect not is_allowed(each("ayu", "sari"), artist_rank, db => set_marks(edit db, "budi", chair))
+}
+
+test "a finisher has solved every square" {
+  rows = each(chair, "#... #... #### #..# #.?#")
+  is_listed = is_allowed("budi", db => {
+    set_marks(edit db, "budi", rows)
+    db.finishes.put(("chair", "budi"), Moment.epoch())
+  })
+
+  expect is_listed == (rows == chair)
 }

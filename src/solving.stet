@@ -1,0 +1,55 @@
+// A puzzle as one person sees it, and their marks on it.
+import calls
+import server/backend { Tx, User }
+import server/private_rows { Private }
+import ../share/clues { Clues }
+import ../share/fairness { Difficulty }
+import ../share/grid { Change, Grid }
+import ./access { Standing }
+import ./account
+import ./state { Progress, State }
+
+pub data Sheet {
+  key id: Text,
+  title: state.Title,
+  artist: Text,
+  difficulty: Difficulty,
+  clues: Clues,
+  marks: Grid,
+  standing: Standing,
+}
+
+// `names` has only the earliest few.
+pub data Finishers { count: Int, names: List<Text> }
+
+const finishers_named = 3
+
+export query sheet(user: User, db: State, id: Text) -> Sheet {
+  puzzle = access.puzzle(db, id)
+  Sheet {
+    id,
+    title: puzzle.title,
+    artist: account.name_of(db, puzzle.artist_id),
+    difficulty: puzzle.difficulty,
+    clues: puzzle.clues,
+    marks: access.grid_for(db, user.id, id),
+    standing: access.standing(db, user.id, id),
+  }
+}
+
+export query finishers(_user: User, db: State, id: Text) -> Finishers {
+  in_order = db.finishes.all().under(id).map(row => (row.value(), row.key().1)).sorted()
+  earliest = in_order[..min(in_order.size, finishers_named)]
+  Finishers { count: in_order.size, names: earliest.map(finish => account.name_of(db, finish.1)) }
+}
+
+// Only the squares that were marked are sent, so two devices don't undo each other's work.
+export mutation save_marks(edit db: State, edit tx: Tx, id: Text, changes: List<Change>) {
+  marks = access.marks_to_change(db, tx.user_id, id).changed(changes)
+    else fail calls.invalid("That square is outside the puzzle.")
+  db.progress.put((id, tx.user_id), Private(tx.user_id, Progress { marks }))
+
+  if access.standing(db, tx.user_id, id) == :finished and not db.finishes.has((id, tx.user_id)) {
+    db.finishes.put((id, tx.user_id), tx.now)
+  }
+}
