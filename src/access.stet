@@ -1,26 +1,32 @@
 // Who may see and do what. Queries and mutations get their rows from these functions, and don't
 // test the user themselves. main.stet lists the few that may look inside a private row.
-//
-// A mutation passes `tx.user_id` as the user, since that is whom the rules and their proofs know.
 import calls
+import server/backend { Tx, User }
 import server/private_rows { Private }
 import ../share/grid { Grid }
 import ../share/patch { Patch }
 import ./state { Drawing, Puzzle, State }
 
+// Whoever is asking. One can only be made from a call's own user, so no query or mutation can ask
+// as someone else.
+pub check Viewer { pub readonly id: Text }
+
+pub fn reader(user: User) -> Viewer { Viewer { id: user.id } }
+pub fn writer(tx: Tx) -> Viewer { Viewer { id: tx.user_id } }
+
 // Returns none if the row is someone else's.
-pub fn own<T>(user_id: Str, stored: Private<T>) -> read T? {
+pub fn own<T>(viewer: Viewer, stored: Private<T>) -> read T? {
   from stored
 
-  claim if result is not none { stored.owner == user_id }
+  claim if result is not none { stored.owner == viewer.id }
 
-  stored.read(private_rows.read_as(user_id))
+  stored.read(private_rows.read_as(viewer.id))
 }
 
 // ## Drafts and puzzles
 
-pub fn drawing(db: State, user_id: Str, id: Str) -> Drawing {
-  if db.drafts.get((user_id, id)) is some(stored) and own(user_id, stored) is some(found) {
+pub fn drawing(db: State, viewer: Viewer, id: Str) -> Drawing {
+  if db.drafts.get((viewer.id, id)) is some(stored) and own(viewer, stored) is some(found) {
     return found
   }
 
@@ -32,9 +38,9 @@ pub fn puzzle(db: State, id: Str) -> Puzzle {
   db.puzzles.get(id) else fail calls.not_found("There's no such puzzle.")
 }
 
-pub fn own_puzzle(db: State, user_id: Str, id: Str) -> Puzzle {
+pub fn own_puzzle(db: State, viewer: Viewer, id: Str) -> Puzzle {
   found = puzzle(db, id)
-  if found.artist_id != user_id {
+  if found.artist_id != viewer.id {
     fail calls.forbidden("Only this puzzle's artist can do that.")
   }
 
@@ -43,48 +49,49 @@ pub fn own_puzzle(db: State, user_id: Str, id: Str) -> Puzzle {
 
 // ## Marks
 
-fn saved_marks(db: State, user_id: Str, puzzle_id: Str) -> Grid? {
-  stored = try db.progress.get((puzzle_id, user_id))
-  own(user_id, stored)?.marks
+fn saved_marks(db: State, viewer: Viewer, puzzle_id: Str) -> Grid? {
+  stored = try db.progress.get((puzzle_id, viewer.id))
+  own(viewer, stored)?.marks
 }
 
 // The artist gets their picture, and anyone else their own marks.
-pub fn grid_for(db: State, user_id: Str, puzzle_id: Str) -> Grid {
+pub fn grid_for(db: State, viewer: Viewer, puzzle_id: Str) -> Grid {
   Puzzle { width, height, .. } = puzzle(db, puzzle_id)
-  if db.solutions.get(puzzle_id) is some(stored) and own(user_id, stored) is some(solution) {
+  if db.solutions.get(puzzle_id) is some(stored) and own(viewer, stored) is some(solution) {
     return solution.picture
   }
 
-  saved_marks(db, user_id, puzzle_id) else Grid(width, height)
+  saved_marks(db, viewer, puzzle_id) else Grid(width, height)
 }
 
-pub fn marks_to_change(db: State, user_id: Str, puzzle_id: Str) -> Grid {
-  if puzzle(db, puzzle_id).artist_id == user_id {
+pub fn marks_to_change(db: State, viewer: Viewer, puzzle_id: Str) -> Grid {
+  if puzzle(db, puzzle_id).artist_id == viewer.id {
     fail calls.forbidden(
       "This is your own picture, and it can't be changed now that it's published."
     )
   }
 
-  grid_for(db, user_id, puzzle_id)
+  grid_for(db, viewer, puzzle_id)
 }
 
 // This is the only place where a picture is read for a solver, and all that comes out is yes or no.
-pub fn has_solved(db: State, user_id: Str, puzzle_id: Str, area: Patch) -> Bool {
-  marks = saved_marks(db, user_id, puzzle_id) else return false
+pub fn has_solved(db: State, viewer: Viewer, puzzle_id: Str, area: Patch) -> Bool {
+  marks = saved_marks(db, viewer, puzzle_id) else return false
   stored = db.solutions.get(puzzle_id) else return false
-  own(stored.owner, stored) is some(solution) and area.is_solved(marks, solution.picture)
+  solution = stored.read(private_rows.read_as(stored.owner)) else return false
+  area.is_solved(marks, solution.picture)
 }
 
-pub fn has_finished(db: State, user_id: Str, puzzle_id: Str) -> Bool {
+pub fn has_finished(db: State, viewer: Viewer, puzzle_id: Str) -> Bool {
   db.puzzles.get(puzzle_id) is some(found)
-    and has_solved(db, user_id, puzzle_id, Patch.whole(found.width, found.height))
+    and has_solved(db, viewer, puzzle_id, Patch.whole(found.width, found.height))
 }
 
 pub type Standing = artist | not_started | solving | finished
 
-pub fn standing(db: State, user_id: Str, puzzle_id: Str) -> Standing {
-  if puzzle(db, puzzle_id).artist_id == user_id { return :artist }
-  if has_finished(db, user_id, puzzle_id) { return :finished }
-  marks = saved_marks(db, user_id, puzzle_id) else return :not_started
+pub fn standing(db: State, viewer: Viewer, puzzle_id: Str) -> Standing {
+  if puzzle(db, puzzle_id).artist_id == viewer.id { return :artist }
+  if has_finished(db, viewer, puzzle_id) { return :finished }
+  marks = saved_marks(db, viewer, puzzle_id) else return :not_started
   if marks.is_blank() { :not_started } else { :solving }
 }

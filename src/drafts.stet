@@ -1,9 +1,9 @@
 // An artist's unpublished drawings, which nobody else can see.
 import calls { Edit, Seen }
-import server/backend { Staff, Tx }
+import server/backend { Staff, Tx, User }
 import server/private_rows { Private }
 import ../share/grid { Change, Grid, Picture, Side }
-import ./access
+import ./access { reader, writer }
 import ./state { Drawing, State }
 
 pub type Title = state.Title
@@ -24,11 +24,11 @@ pub fn Draft.new(id: Str, drawing: Drawing) -> Draft {
 // Gives the newest first.
 export query list(artist: Staff, db: State) -> List<Draft> {
   keys = db.drafts.all().under(artist.id).reversed().keys()
-  keys.map(((_, id)) => Draft(id, access.drawing(db, artist.id, id)))
+  keys.map(((_, id)) => Draft(id, access.drawing(db, reader(User.of_staff(artist)), id)))
 }
 
 export query one(artist: Staff, db: State, id: Text) -> Draft {
-  Draft(id, access.drawing(db, artist.id, id))
+  Draft(id, access.drawing(db, reader(User.of_staff(artist)), id))
 }
 
 // Returns the new draft's id.
@@ -41,7 +41,7 @@ export mutation begin(_: Staff, edit db: State, edit tx: Tx, details: Details) -
 
 // Only the squares that were drawn on are sent, so two devices don't undo each other's work.
 export mutation paint(_: Staff, edit db: State, edit tx: Tx, id: Text, changes: List<Change>) {
-  drawing = access.drawing(db, tx.user_id, id)
+  drawing = access.drawing(db, writer(tx), id)
   painted =
     drawing.picture.changed(changes) else fail calls.invalid("That square is outside the drawing.")
   picture = Picture.of(painted) else fail calls.invalid("Each square has to be filled or empty.")
@@ -55,7 +55,7 @@ export mutation update(
   id: Text,
   change: Edit<Details>,
 ) -> Details {
-  drawing = access.drawing(db, tx.user_id, id)
+  drawing = access.drawing(db, writer(tx), id)
   details = change.over(Details(drawing))
   Details { title, width, height } = details
   put(edit db, tx.user_id, id, Drawing { title, picture: drawing.picture.resized(width, height) })
@@ -64,7 +64,7 @@ export mutation update(
 
 export mutation delete(_: Staff, edit db: State, edit tx: Tx, seen: Seen<Draft>) {
   id = seen.value.id
-  seen.check_unchanged(Draft(id, access.drawing(db, tx.user_id, id)))
+  seen.check_unchanged(Draft(id, access.drawing(db, writer(tx), id)))
   db.drafts.remove((tx.user_id, id))
 }
 

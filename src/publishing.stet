@@ -4,7 +4,7 @@ import server/backend { Staff, Tx }
 import server/private_rows { Private }
 import ../share/clues { Clues }
 import ../share/fairness
-import ./access
+import ./access { writer }
 import ./drafts { Draft }
 import ./state { Drawing, Puzzle, Solution, State }
 
@@ -13,7 +13,7 @@ pub type Title = state.Title
 // Returns the puzzle's id. That's a new one, so that puzzles sort by when they were published.
 export mutation publish(_: Staff, edit db: State, edit tx: Tx, seen: Seen<Draft>) -> Text {
   draft_id = seen.value.id
-  drawing = access.drawing(db, tx.user_id, draft_id)
+  drawing = access.drawing(db, writer(tx), draft_id)
   seen.check_unchanged(Draft(draft_id, drawing))
   puzzle = puzzle_from(drawing, tx.user_id, tx.now)
 
@@ -43,7 +43,7 @@ fn puzzle_from(drawing: Drawing, artist_id: Str, now: Moment) -> Puzzle {
 }
 
 export mutation rename(edit db: State, edit tx: Tx, id: Text, title: Edit<Title>) -> Title {
-  var puzzle = access.own_puzzle(db, tx.user_id, id)
+  var puzzle = access.own_puzzle(db, writer(tx), id)
   puzzle.title = title.over(puzzle.title)
   db.puzzles.put(id, puzzle)
   puzzle.title

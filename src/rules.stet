@@ -2,21 +2,21 @@
 import server/private_rows
 import ../share/clues { Clues }
 import ../share/fairness
-import ./access
+import ./access { Viewer }
 import ./roles { Role }
 import ./state { State }
 
 // ## Puzzles
 
-pub fn changes_own_drafts(before: State, after: State, user_id: Str) -> Bool {
-  after.drafts.all_changes(before.drafts, (key, _, _) => key.0 == user_id)
+pub fn changes_own_drafts(before: State, after: State, viewer: Viewer) -> Bool {
+  after.drafts.all_changes(before.drafts, (key, _, _) => key.0 == viewer.id)
 }
 
-pub fn publishes_as_artist(before: State, after: State, user_id: Str, rank: Int) -> Bool {
+pub fn publishes_as_artist(before: State, after: State, viewer: Viewer, rank: Int) -> Bool {
   after.puzzles.all_new_values(
     before.puzzles,
     puzzle => puzzle.artist_id,
-    artist_id => artist_id == user_id and rank >= Role.artist.rank(),
+    artist_id => artist_id == viewer.id and rank >= Role.artist.rank(),
   )
 }
 
@@ -24,11 +24,11 @@ pub fn keeps_pictures(before: State, after: State) -> Bool {
   after.solutions.all_old_rows(before.solutions, _ => false)
 }
 
-pub fn only_renames_own_puzzles(before: State, after: State, user_id: Str) -> Bool {
+pub fn only_renames_own_puzzles(before: State, after: State, viewer: Viewer) -> Bool {
   after.puzzles.all_changes(before.puzzles, (_, old_puzzle, new_puzzle) => {
     was = old_puzzle else return true
     now = new_puzzle else return false
-    was.artist_id == user_id and now == state.Puzzle { ..was, title: now.title }
+    was.artist_id == viewer.id and now == state.Puzzle { ..was, title: now.title }
   })
 }
 
@@ -45,13 +45,13 @@ pub fn publishes_fair_numbers(before: State, after: State) -> Bool {
 
 // ## Solving
 
-pub fn changes_own_marks(before: State, after: State, user_id: Str) -> Bool {
-  after.progress.all_changes(before.progress, (key, _, _) => key.1 == user_id)
+pub fn changes_own_marks(before: State, after: State, viewer: Viewer) -> Bool {
+  after.progress.all_changes(before.progress, (key, _, _) => key.1 == viewer.id)
 }
 
-pub fn lists_true_finishers(before: State, after: State) -> Bool {
+pub fn lists_true_finishers(before: State, after: State, viewer: Viewer) -> Bool {
   after.finishes.all_changes(before.finishes, (key, _, _) => {
     (puzzle_id, solver_id) = key
-    access.has_finished(after, solver_id, puzzle_id)
+    solver_id == viewer.id and access.has_finished(after, viewer, puzzle_id)
   })
 }

@@ -5,7 +5,7 @@ import server/private_rows { Private }
 import ../share/clues { Clues }
 import ../share/fairness { Difficulty }
 import ../share/grid { Change, Grid }
-import ./access { Standing }
+import ./access { Standing, reader, writer }
 import ./account
 import ./state { Progress, State }
 
@@ -32,8 +32,8 @@ export query sheet(user: User, db: State, id: Text) -> Sheet {
     artist: account.name_of(db, puzzle.artist_id),
     difficulty: puzzle.difficulty,
     clues: puzzle.clues,
-    marks: access.grid_for(db, user.id, id),
-    standing: access.standing(db, user.id, id),
+    marks: access.grid_for(db, reader(user), id),
+    standing: access.standing(db, reader(user), id),
   }
 }
 
@@ -45,11 +45,11 @@ export query finishers(_user: User, db: State, id: Text) -> Finishers {
 
 // Only the squares that were marked are sent, so two devices don't undo each other's work.
 export mutation save_marks(edit db: State, edit tx: Tx, id: Text, changes: List<Change>) {
-  marks = access.marks_to_change(db, tx.user_id, id).changed(changes)
+  marks = access.marks_to_change(db, writer(tx), id).changed(changes)
     else fail calls.invalid("That square is outside the puzzle.")
   db.progress.put((id, tx.user_id), Private(tx.user_id, Progress { marks }))
 
-  if access.standing(db, tx.user_id, id) == :finished and not db.finishes.has((id, tx.user_id)) {
+  if access.standing(db, writer(tx), id) == :finished and not db.finishes.has((id, tx.user_id)) {
     db.finishes.put((id, tx.user_id), tx.now)
   }
 }

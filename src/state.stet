@@ -7,6 +7,7 @@ import server/store
 import ../share/clues { Clues }
 import ../share/fairness { Difficulty }
 import ../share/grid { Grid, Picture, Side }
+import ./access
 import ./roles { Role }
 import ./rules
 
@@ -72,6 +73,7 @@ pub State is saved_state.Stored {
   fn rules(before: State, after: State, edit tx: saved_state.Tx) {
     // A new table won't compile until it's listed here. rules.stet looks at those with a `_`.
     State { names, drafts: _, puzzles: _, solutions: _, progress: _, finishes: _ } = after
+    viewer = access.writer(tx)
 
     only_own_name = names.all_changes(before.names, (member_id, _, _) => member_id == tx.user_id)
     tx.guard_rule(
@@ -79,11 +81,11 @@ pub State is saved_state.Stored {
       only_own_name or tx.role >= Role.artist.rank(),
     )
 
-    own_drafts = rules.changes_own_drafts(before, after, tx.user_id)
+    own_drafts = rules.changes_own_drafts(before, after, viewer)
     kept_drafts = tx.keeps_rule("only its artist changes a draft", own_drafts)
     proved require kept_drafts
 
-    as_artist = rules.publishes_as_artist(before, after, tx.user_id, tx.role)
+    as_artist = rules.publishes_as_artist(before, after, viewer, tx.role)
     kept_artists = tx.keeps_rule("only an artist publishes, in their own name", as_artist)
     proved require kept_artists
 
@@ -91,7 +93,7 @@ pub State is saved_state.Stored {
     kept_pictures = tx.keeps_rule("a published picture never changes", same_pictures)
     proved require kept_pictures
 
-    only_renames = rules.only_renames_own_puzzles(before, after, tx.user_id)
+    only_renames = rules.only_renames_own_puzzles(before, after, viewer)
     kept_puzzles = tx.keeps_rule("a puzzle can only be renamed, by its artist", only_renames)
     proved require kept_puzzles
 
@@ -99,11 +101,11 @@ pub State is saved_state.Stored {
     kept_fair = tx.keeps_rule("a puzzle's numbers lead to its picture", is_fair)
     proved require kept_fair
 
-    own_marks = rules.changes_own_marks(before, after, tx.user_id)
+    own_marks = rules.changes_own_marks(before, after, viewer)
     kept_marks = tx.keeps_rule("nobody changes another's marks", own_marks)
     proved require kept_marks
 
-    has_finished = rules.lists_true_finishers(before, after)
+    has_finished = rules.lists_true_finishers(before, after, viewer)
     kept_finishes = tx.keeps_rule("a finisher has solved every square", has_finished)
     proved require kept_finishes
   }
