@@ -5,7 +5,7 @@ import server/backend { Tx, User }
 import server/private_rows { Private }
 import ../share/grid { Grid }
 import ../share/patch { Patch }
-import ./state { Drawing, Puzzle, State }
+import ./state { Comment, Drawing, Puzzle, State, Thread }
 
 // Whoever is asking. One can only be made from a call's own user, so no query or mutation can ask
 // as someone else.
@@ -94,4 +94,52 @@ pub fn standing(db: State, viewer: Viewer, puzzle_id: Str) -> Standing {
   if has_finished(db, viewer, puzzle_id) { return :finished }
   marks = saved_marks(db, viewer, puzzle_id) else return :not_started
   if marks.is_blank() { :not_started } else { :solving }
+}
+
+// ## Talk
+
+// Whether the viewer may read and write about this patch.
+pub fn is_open(db: State, viewer: Viewer, puzzle_id: Str, area: Patch) -> Bool {
+  is_artist_of(db, viewer, puzzle_id) or has_solved(db, viewer, puzzle_id, area)
+}
+
+pub fn is_artist_of(db: State, viewer: Viewer, puzzle_id: Str) -> Bool {
+  db.puzzles.get(puzzle_id) is some(found) and found.artist_id == viewer.id
+}
+
+pub fn check_may_start(db: State, viewer: Viewer, puzzle_id: Str, area: Patch) {
+  check_fits(puzzle(db, puzzle_id), area)
+  if not is_open(db, viewer, puzzle_id, area) {
+    fail calls.forbidden(
+      "Save the right mark for every square of this patch before you comment on it."
+    )
+  }
+}
+
+fn check_fits(found: Puzzle, area: Patch) {
+  if not area.fits(found.width, found.height) {
+    fail calls.invalid("That patch goes outside the puzzle.")
+  }
+}
+
+// The refusal names the patch, since it may have been widened after the viewer last looked.
+pub fn open_thread(db: State, viewer: Viewer, id: Str) -> Thread {
+  thread = db.threads.get(id) else fail calls.not_found("That conversation has been removed.")
+  if is_open(db, viewer, thread.puzzle_id, thread.patch) { return thread }
+  squares = thread.patch.label().lower_ascii()
+  fail calls.forbidden("This opens once you've saved the right mark for every square in {squares}.")
+}
+
+// This is the only way to a comment's words.
+pub fn readable_comment(db: State, viewer: Viewer, thread_id: Str, id: Str) -> Comment? {
+  thread = try db.threads.get(thread_id)
+  if not is_open(db, viewer, thread.puzzle_id, thread.patch) { return none }
+  stored = try db.comments.get((thread_id, id))
+  stored.read(private_rows.read_as(stored.owner))
+}
+
+pub fn comment(db: State, viewer: Viewer, thread_id: Str, id: Str) -> Comment {
+  if readable_comment(db, viewer, thread_id, id) is some(found) { return found }
+  _ = open_thread(db, viewer, thread_id)
+  fail calls.not_found("That comment has been removed.")
 }

@@ -3,6 +3,7 @@ import server/backend
 import server/http
 import ./account
 import ./account_mail
+import ./comments
 import ./drafts
 import ./gallery
 import ./people
@@ -10,6 +11,7 @@ import ./publishing
 import ./reset
 import ./solving
 import ./state { database }
+import ./threads
 
 // To keep one user from filling the server, add `calls_per_tenant` (`stet doc OVERLOAD`).
 pub fn config() -> http.Config {
@@ -21,12 +23,14 @@ pub fn config() -> http.Config {
 // A file's add_routes serves its queries and mutations.
 pub fn add(edit router: backend.Router) {
   account.add_routes(edit router)
+  comments.add_routes(edit router)
   drafts.add_routes(edit router)
   gallery.add_routes(edit router)
   people.add_routes(edit router)
   publishing.add_routes(edit router)
   reset.add_routes(edit router)
   solving.add_routes(edit router)
+  threads.add_routes(edit router)
   backend.add_sign_out(edit router, database)
   router.background(() => account_mail.send_codes(database))
   router.background(() => account_mail.send_links(database))

@@ -1,10 +1,10 @@
 // The tests behind `State.rules`. Each compares the State before a change with the State after it.
-import server/private_rows
+import server/private_rows { Private }
 import ../share/clues { Clues }
 import ../share/fairness
 import ./access { Viewer }
 import ./roles { Role }
-import ./state { State }
+import ./state { Comment, Puzzle, State }
 
 // ## Puzzles
 
@@ -28,7 +28,7 @@ pub fn only_renames_own_puzzles(before: State, after: State, viewer: Viewer) -> 
   after.puzzles.all_changes(before.puzzles, (_, old_puzzle, new_puzzle) => {
     was = old_puzzle else return true
     now = new_puzzle else return false
-    was.artist_id == viewer.id and now == state.Puzzle { ..was, title: now.title }
+    was.artist_id == viewer.id and now == Puzzle { ..was, title: now.title }
   })
 }
 
@@ -54,4 +54,34 @@ pub fn lists_true_finishers(before: State, after: State, viewer: Viewer) -> Bool
     (puzzle_id, solver_id) = key
     solver_id == viewer.id and access.has_finished(after, viewer, puzzle_id)
   })
+}
+
+// ## Talk
+
+pub fn starts_threads_on_solved_patches(before: State, after: State, viewer: Viewer) -> Bool {
+  after.threads.all_changes(before.threads, (_, old_thread, new_thread) => {
+    (none, some(thread)) = (old_thread, new_thread) else return true
+    thread.starter_id == viewer.id
+      and access.is_open(before, viewer, thread.puzzle_id, thread.patch)
+  })
+}
+
+pub fn writes_in_open_threads(before: State, after: State, viewer: Viewer) -> Bool {
+  after.comments.all_changes(before.comments, (key, _, new_comment) => {
+    if new_comment is none { return true }
+    thread = after.threads.get(key.0) else return false
+    access.is_open(before, viewer, thread.puzzle_id, thread.patch)
+  })
+}
+
+pub fn writes_in_own_name(before: State, after: State, viewer: Viewer) -> Bool {
+  after.comments.all_changes(before.comments, (_, old_comment, new_comment) => {
+    now = new_comment else return true
+    is_by(now, viewer) and is_by(old_comment else now, viewer)
+  })
+}
+
+fn is_by(stored: Private<Comment>, viewer: Viewer) -> Bool {
+  stored.read(private_rows.read_as(stored.owner)) is some(comment)
+    and comment.author_id == viewer.id
 }

@@ -7,6 +7,7 @@ import server/store
 import ../share/clues { Clues }
 import ../share/fairness { Difficulty }
 import ../share/grid { Grid, Picture, Side }
+import ../share/patch { Patch }
 import ./access
 import ./roles { Role }
 import ./rules
@@ -17,6 +18,10 @@ pub type UserName = Text
 
 pub type Title = Text
   where not it.is_blank() and it.char_count() <= 60, "Enter a title of up to 60 characters."
+
+pub type CommentText = Text
+  where not it.is_blank() and it.char_count() <= 2_000,
+    "Write something, in up to 2,000 characters."
 
 pub data Drawing { title: Title, picture: Picture }
 
@@ -34,6 +39,17 @@ pub data Puzzle {
 pub data Solution { picture: Picture }
 pub data Progress { marks: Grid }
 
+// The patch is kept here and nowhere else, so a comment and its replies can't disagree about it.
+pub data Thread { puzzle_id: Text, patch: Patch, starter_id: Text }
+
+pub data ThreadIndexes { puzzle: store.Index<Text> }
+
+pub ThreadIndexes is store.Indexes<Text, Thread> {
+  fn add_keys(edit self, _id: Text, thread: Thread) { @puzzle.add(thread.puzzle_id) }
+}
+
+pub data Comment { author_id: Text, text: CommentText, written_at: Moment }
+
 pub type State {
   // By user id. Show these to others, and not email addresses.
   pub names: store.Table<Text, UserName> = store.Table(),
@@ -46,6 +62,11 @@ pub type State {
   // These are by puzzle and solver. A finish is when they first had every square right.
   pub progress: store.Table<(Text, Text), Private<Progress>> = store.Table(),
   pub finishes: store.Table<(Text, Text), Moment> = store.Table(),
+
+  pub threads: store.Table<Text, Thread, store.InMemory, ThreadIndexes> = store.Table(),
+
+  // By thread and id. Each is owned by its thread.
+  pub comments: store.Table<(Text, Text), Private<Comment>> = store.Table(),
 }
 
 pub State is store.Tables
@@ -72,7 +93,17 @@ pub State is saved_state.Stored {
   // no mutation can break a rule that has a `proved require`.
   fn rules(before: State, after: State, edit tx: saved_state.Tx) {
     // A new table won't compile until it's listed here. rules.stet looks at those with a `_`.
-    State { names, drafts: _, puzzles: _, solutions: _, progress: _, finishes: _ } = after
+    State {
+      names,
+      drafts: _,
+      puzzles: _,
+      solutions: _,
+      progress: _,
+      finishes: _,
+      threads: _,
+      comments: _,
+    } = after
+
     viewer = access.writer(tx)
 
     only_own_name = names.all_changes(before.names, (member_id, _, _) => member_id == tx.user_id)
@@ -108,5 +139,17 @@ pub State is saved_state.Stored {
     has_finished = rules.lists_true_finishers(before, after, viewer)
     kept_finishes = tx.keeps_rule("a finisher has solved every square", has_finished)
     proved require kept_finishes
+
+    starts_solved = rules.starts_threads_on_solved_patches(before, after, viewer)
+    kept_starts = tx.keeps_rule("a thread starts on a patch that's solved", starts_solved)
+    proved require kept_starts
+
+    is_open = rules.writes_in_open_threads(before, after, viewer)
+    kept_closed = tx.keeps_rule("nobody writes in a thread that's closed to them", is_open)
+    proved require kept_closed
+
+    own_words = rules.writes_in_own_name(before, after, viewer)
+    kept_authors = tx.keeps_rule("nobody writes in another's name", own_words)
+    proved require kept_authors
   }
 }

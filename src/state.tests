@@ -2,6 +2,7 @@
 // would notice if a rule were weakened or removed.
 
 import ../share/grid { chair, grid_of, picture_of }
+import ../share/patch { corner }
 
 const artist_rank = Role.artist.rank()
 
@@ -22,10 +23,13 @@ fn publish(edit db: State, id: Str, artist_id: Str, rows: Str = chair) {
   db.solutions.put(id, Private(artist_id, Solution { picture }))
 }
 
-// Sari has published the chair.
+// Sari has published the chair, Ayu and Citra have solved its corner, and Ayu has commented on
+// that.
 fn sample_state() -> State {
   var db = State {}
   publish(edit db, "chair", "sari")
+  for solver_id in ["ayu", "citra"] { set_marks(edit db, solver_id, "#.?? #.?? ???? ???? ????") }
+  start(edit db, "first", "ayu", corner)
   db
 }
 
@@ -100,4 +104,42 @@ test "a finisher has solved every square" {
   })
 
   expect is_listed == (rows == chair)
+}
+
+fn start(edit db: State, id: Str, starter_id: Str, area: Patch) {
+  db.threads.put(id, Thread { puzzle_id: "chair", patch: area, starter_id })
+  write(edit db, id, id, starter_id, "Hello")
+}
+
+fn write(edit db: State, thread_id: Str, id: Str, author_id: Str, text: CommentText) {
+  comment = Comment { author_id, text, written_at: Moment.epoch() }
+  db.comments.put((thread_id, id), Private(thread_id, comment))
+}
+
+fn may_start(user_id: Str, starter_id: Str, area: Patch) -> Bool {
+  is_allowed(user_id, db => db.threads.put("new", Thread {
+    puzzle_id: "chair",
+    patch: area,
+    starter_id,
+  }))
+}
+
+test "a thread starts on a patch that's solved" {
+  expect may_start("ayu", "ayu", corner) and may_start("sari", "sari", corner)
+  expect not may_start("ayu", "ayu", Patch { ..corner, bottom: 2 })
+  expect not may_start("budi", "budi", corner)
+  expect not may_start("ayu", "citra", corner)
+}
+
+test "nobody writes in a thread that's closed to them" {
+  expect is_allowed("citra", db => write(edit db, "first", "reply", "citra", "Hi"))
+  expect not is_allowed("budi", db => write(edit db, "first", "reply", "budi", "Hi"))
+  expect not is_allowed("citra", db => write(edit db, "no thread", "reply", "citra", "Hi"))
+}
+
+test "nobody writes in another's name" {
+  expect is_allowed("ayu", db => write(edit db, "first", "first", "ayu", "Edited"))
+  expect not is_allowed("citra", db => write(edit db, "first", "reply", "ayu", "Hi"))
+  author_id = each("ayu", "sari")
+  expect not is_allowed("sari", db => write(edit db, "first", "first", author_id, "Edited"))
 }

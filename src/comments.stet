@@ -1,0 +1,42 @@
+// What people say in a thread. None of it can be read or added to while the thread is closed.
+import server/backend { Tx, User }
+import server/private_rows { Private }
+import ./access { reader, writer }
+import ./account
+import ./state { State }
+
+pub type CommentText = state.CommentText
+
+pub data Comment { thread_id: Text, id: Text, text: CommentText }
+
+// A comment, with the rest of what's shown for it.
+pub data Post { comment: Comment, author: Text, is_by_artist: Bool, written_at: Moment }
+
+// Gives the oldest first.
+export query list(user: User, db: State, thread_id: Text) -> List<Post> {
+  viewer = reader(user)
+  thread = access.open_thread(db, viewer, thread_id)
+  puzzle = access.puzzle(db, thread.puzzle_id)
+  keys = db.comments.all().under(thread_id).keys()
+  keys.map(((_, id)) => {
+    saved = access.comment(db, viewer, thread_id, id)
+    Post {
+      comment: Comment { thread_id, id, text: saved.text },
+      author: account.name_of(db, saved.author_id),
+      is_by_artist: saved.author_id == puzzle.artist_id,
+      written_at: saved.written_at,
+    }
+  })
+}
+
+// A reply has no patch of its own, so it always has its thread's.
+export mutation reply(edit db: State, edit tx: Tx, thread_id: Text, text: CommentText) {
+  _ = access.open_thread(db, writer(tx), thread_id)
+  id = tx.new_id()
+  add(edit db, tx, thread_id, id, text)
+}
+
+pub fn add(edit db: State, tx: Tx, thread_id: Str, id: Str, text: CommentText) {
+  saved = state.Comment { author_id: tx.user_id, text, written_at: tx.now }
+  db.comments.insert((thread_id, id), Private(thread_id, saved))
+}

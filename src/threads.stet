@@ -1,0 +1,53 @@
+// A thread is a comment on a patch of a puzzle, with its replies.
+import server/backend { Tx, User }
+import ../share/patch { Patch }
+import ./access { Viewer, reader, writer }
+import ./account
+import ./comments
+import ./state { State, Thread }
+
+pub type CommentText = state.CommentText
+
+// Everyone sees all of this but `preview`, which is none while the thread is closed to them.
+pub data Outline { key id: Text, patch: Patch, starter: Text, comment_count: Int, preview: Text? }
+
+const preview_bytes = 200
+
+// Gives the oldest first.
+export query list(user: User, db: State, puzzle_id: Text) -> List<Outline> {
+  outlines(db, reader(user), puzzle_id)
+}
+
+pub fn outlines(db: State, viewer: Viewer, puzzle_id: Str) -> List<Outline> {
+  db.threads.all_with_key(it => it.puzzle, puzzle_id).map(row => {
+    (id, thread) = (row.key(), row.value())
+    Outline {
+      id,
+      patch: thread.patch,
+      starter: account.name_of(db, thread.starter_id),
+      comment_count: db.comments.count_under(id),
+      preview: preview(db, viewer, id),
+    }
+  })
+}
+
+fn preview(db: State, viewer: Viewer, thread_id: Str) -> Text? {
+  keys = db.comments.all().under(thread_id).limit(1).keys()
+  comment = try access.readable_comment(db, viewer, thread_id, (try keys.first()).1)
+  Text(comment.text.first_bytes(preview_bytes))
+}
+
+// Returns the thread's id, which is also its first comment's.
+export mutation start(
+  edit db: State,
+  edit tx: Tx,
+  puzzle_id: Text,
+  area: Patch,
+  text: CommentText,
+) -> Text {
+  access.check_may_start(db, writer(tx), puzzle_id, area)
+  id = tx.new_id()
+  db.threads.insert(id, Thread { puzzle_id, patch: area, starter_id: tx.user_id })
+  comments.add(edit db, tx, id, id, text)
+  id
+}

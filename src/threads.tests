@@ -1,0 +1,103 @@
+import server/scenarios { TestClient, anonymous }
+import ../share/grid { chair }
+import ../share/patch { corner }
+import ./account { joined, signed_in }
+import ./drafts { as_artist }
+import ./main { play }
+import ./publishing { published }
+import ./solving { mark }
+
+with scenarios
+
+pub const corner_solved = "#.?? #.?? ????"
+
+// Sari has published the chair, Ayu has solved its corner and commented on it, and Budi has joined.
+pub data Forum { sari: TestClient, ayu: TestClient, budi: TestClient, puzzle: Text, thread: Text }
+
+pub fn Forum.new() -> Forum {
+  (sari, ayu, budi) = (as_artist(), joined("ayu"), joined("budi"))
+  puzzle = published(sari)
+  mark(ayu, puzzle, corner_solved)
+  thread = ayu.send(Server.threads.start(puzzle, corner, "The 5 gives you this."))
+  Forum { sari, ayu, budi, puzzle, thread }
+}
+
+pub fn texts_in(client: TestClient, thread: Str) -> List<Text> {
+  client.send(Server.comments.list(thread)).map(post => Text(post.comment.text))
+}
+
+// Tries each way into the puzzle's first thread.
+pub fn expect_closed(client: TestClient, puzzle: Str) {
+  outline = copy client.send(Server.threads.list(puzzle))[0]
+  expect outline.preview is none
+  expect texts_in(client, outline.id) fails e and e.message.contains("opens once you've saved")
+  expect client.send(Server.comments.reply(outline.id, "Hi")) fails e and e.kind is :forbidden
+}
+
+test "everyone sees a thread's outline, and it opens once its patch is solved" {
+  play(() => {
+    Forum { ayu, budi, puzzle, thread, .. } = Forum()
+    expect anonymous().send(Server.threads.list(puzzle)) fails e and e.kind is :signed_out
+    closed = Outline { id: thread, patch: corner, starter: "ayu", comment_count: 1, preview: none }
+    expect budi.send(Server.threads.list(puzzle)) == [closed]
+    expect_closed(budi, puzzle)
+
+    mark(budi, puzzle, "#.## #.## ....")
+    budi.send(Server.comments.reply(thread, "So it does!"))
+    expect budi.send(Server.threads.list(puzzle))[0].preview == "The 5 gives you this."
+    expect texts_in(ayu, thread) == ["The 5 gives you this.", "So it does!"]
+  })
+}
+
+test "one wrong or blank square keeps a thread closed" {
+  play(() => {
+    Forum { budi, puzzle, .. } = Forum()
+    for marks in ["#.?? #??? ????", "#.?? ##?? ????", "..?? #.?? ????"] {
+      mark(budi, puzzle, marks)
+      expect_closed(budi, puzzle)
+    }
+  })
+}
+
+test "a thread closes again if its marks are spoiled, even for its author" {
+  play(() => {
+    Forum { ayu, puzzle, .. } = Forum()
+    mark(ayu, puzzle, "?#?? ???? ????")
+    expect_closed(ayu, puzzle)
+  })
+}
+
+test "solving another puzzle with the same picture opens nothing" {
+  play(() => {
+    Forum { sari, budi, puzzle, .. } = Forum()
+    mark(budi, published(sari, title: "Twin"), chair)
+    expect_closed(budi, puzzle)
+  })
+}
+
+test "the puzzle's artist reads every thread, but an admin has to solve it" {
+  play(() => {
+    Forum { sari, puzzle, thread, .. } = Forum()
+    expect texts_in(sari, thread) == ["The 5 gives you this."]
+    expect_closed(signed_in("admin"), puzzle)
+  })
+}
+
+test "a thread starts only on a solved patch, inside the puzzle, with something to say" {
+  play(() => {
+    Forum { sari, ayu, puzzle, .. } = Forum()
+    expect ayu.send(Server.threads.start(puzzle, Patch { ..corner, right: 2 }, "Hi")) fails e
+      and e.message.contains("Save the right mark for every square")
+    expect sari.send(Server.threads.start(puzzle, Patch { ..corner, right: 4 }, "Hi")) fails e
+      and e.message == "That patch goes outside the puzzle."
+
+    // No page could send these two, since they don't fit the types.
+    for (top, text) in [(2, "Upside down"), (0, " ")] {
+      area = `{"left":0,"right":1,"bottom":1,"top":` + "{top}" + `}`
+      body = "\{\"puzzle_id\":\"{puzzle}\",\"area\":{area},\"text\":\"{text}\"}"
+      expect ayu.post("/_calls/threads/start", body).contains(`"kind":"invalid"`)
+    }
+
+    expect ayu.send(Server.threads.list(puzzle)).size == 1
+  })
+}
