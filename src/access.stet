@@ -108,7 +108,6 @@ pub fn is_artist_of(db: State, viewer: Viewer, puzzle_id: Str) -> Bool {
 }
 
 pub fn check_may_start(db: State, viewer: Viewer, puzzle_id: Str, area: Patch) {
-  check_fits(puzzle(db, puzzle_id), area)
   if not is_open(db, viewer, puzzle_id, area) {
     fail calls.forbidden(
       "Save the right mark for every square of this patch before you comment on it."
@@ -116,15 +115,19 @@ pub fn check_may_start(db: State, viewer: Viewer, puzzle_id: Str, area: Patch) {
   }
 }
 
-fn check_fits(found: Puzzle, area: Patch) {
-  if not area.fits(found.width, found.height) {
-    fail calls.invalid("That patch goes outside the puzzle.")
-  }
+fn saved_thread(db: State, id: Str) -> Thread {
+  db.threads.get(id) else fail calls.not_found("That conversation has been removed.")
+}
+
+pub fn thread_to_manage(db: State, viewer: Viewer, id: Str) -> Thread {
+  thread = saved_thread(db, id)
+  _ = own_puzzle(db, viewer, thread.puzzle_id)
+  thread
 }
 
 // The refusal names the patch, since it may have been widened after the viewer last looked.
 pub fn open_thread(db: State, viewer: Viewer, id: Str) -> Thread {
-  thread = db.threads.get(id) else fail calls.not_found("That conversation has been removed.")
+  thread = saved_thread(db, id)
   if is_open(db, viewer, thread.puzzle_id, thread.patch) { return thread }
   squares = thread.patch.label().lower_ascii()
   fail calls.forbidden("This opens once you've saved the right mark for every square in {squares}.")

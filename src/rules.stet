@@ -4,7 +4,7 @@ import ../share/clues { Clues }
 import ../share/fairness
 import ./access { Viewer }
 import ./roles { Role }
-import ./state { Comment, Puzzle, State }
+import ./state { Comment, Puzzle, State, Thread }
 
 // ## Puzzles
 
@@ -63,6 +63,23 @@ pub fn starts_threads_on_solved_patches(before: State, after: State, viewer: Vie
     (none, some(thread)) = (old_thread, new_thread) else return true
     thread.starter_id == viewer.id
       and access.is_open(before, viewer, thread.puzzle_id, thread.patch)
+  })
+}
+
+pub fn only_widens_as_artist(before: State, after: State, viewer: Viewer) -> Bool {
+  after.threads.all_changes(before.threads, (_, old_thread, new_thread) => {
+    (some(was), some(now)) = (old_thread, new_thread) else return true
+    access.is_artist_of(before, viewer, was.puzzle_id)
+      and now == Thread { ..was, patch: now.patch }
+      and now.patch.covers(was.patch)
+  })
+}
+
+pub fn keeps_patches_inside(before: State, after: State) -> Bool {
+  after.threads.all_changes(before.threads, (_, _, new_thread) => {
+    thread = new_thread else return true
+    after.puzzles.get(thread.puzzle_id) is some(puzzle)
+      and thread.patch.fits(puzzle.width, puzzle.height)
   })
 }
 

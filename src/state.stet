@@ -144,6 +144,14 @@ pub State is saved_state.Stored {
     kept_starts = tx.keeps_rule("a thread starts on a patch that's solved", starts_solved)
     proved require kept_starts
 
+    only_widens = rules.only_widens_as_artist(before, after, viewer)
+    kept_patches = tx.keeps_rule("a patch only grows, and only by its artist", only_widens)
+    proved require kept_patches
+
+    is_inside = rules.keeps_patches_inside(before, after)
+    kept_inside = tx.keeps_rule("a patch is inside its puzzle", is_inside)
+    proved require kept_inside
+
     is_open = rules.writes_in_open_threads(before, after, viewer)
     kept_closed = tx.keeps_rule("nobody writes in a thread that's closed to them", is_open)
     proved require kept_closed

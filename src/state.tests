@@ -131,6 +131,23 @@ test "a thread starts on a patch that's solved" {
   expect not may_start("ayu", "citra", corner)
 }
 
+fn may_edit_thread(user_id: Str, make_edit: fn(edit Thread)) -> Bool {
+  is_allowed(user_id, artist_rank, db => { _ = db.threads.update("first", make_edit) })
+}
+
+test "a patch only grows, and only by its artist" {
+  expect may_edit_thread("sari", it => { it.patch = Patch.whole(4, 5) })
+  expect not may_edit_thread(each("ayu", "wayan"), it => { it.patch = Patch.whole(4, 5) })
+  expect not may_edit_thread("sari", it => { it.patch = Patch { ..corner, left: 1, right: 3 } })
+  expect not may_edit_thread("sari", it => { it.starter_id = "sari" })
+}
+
+test "a patch is inside its puzzle" {
+  too_large = each(Patch.whole(5, 5), Patch.whole(4, 6))
+  expect not may_edit_thread("sari", it => { it.patch = too_large })
+  expect not may_start("sari", "sari", too_large)
+}
+
 test "nobody writes in a thread that's closed to them" {
   expect is_allowed("citra", db => write(edit db, "first", "reply", "citra", "Hi"))
   expect not is_allowed("budi", db => write(edit db, "first", "reply", "budi", "Hi"))

@@ -1,4 +1,5 @@
 // A thread is a comment on a patch of a puzzle, with its replies.
+import calls
 import server/backend { Tx, User }
 import ../share/patch { Patch }
 import ./access { Viewer, reader, writer }
@@ -45,9 +46,28 @@ export mutation start(
   area: Patch,
   text: CommentText,
 ) -> Text {
+  check_fits(db, puzzle_id, area)
   access.check_may_start(db, writer(tx), puzzle_id, area)
   id = tx.new_id()
   db.threads.insert(id, Thread { puzzle_id, patch: area, starter_id: tx.user_id })
   comments.add(edit db, tx, id, id, text)
   id
+}
+
+export mutation widen(edit db: State, edit tx: Tx, id: Text, area: Patch) {
+  thread = access.thread_to_manage(db, writer(tx), id)
+  check_fits(db, thread.puzzle_id, area)
+  if not area.covers(thread.patch) {
+    squares = thread.patch.label().lower_ascii()
+    fail calls.invalid("A patch can only grow, so it has to keep {squares}.")
+  }
+
+  db.threads.put(id, Thread { ..thread, patch: area })
+}
+
+fn check_fits(db: State, puzzle_id: Str, area: Patch) {
+  puzzle = access.puzzle(db, puzzle_id)
+  if not area.fits(puzzle.width, puzzle.height) {
+    fail calls.invalid("That patch goes outside the puzzle.")
+  }
 }

@@ -1,3 +1,4 @@
+import tasks
 import server/scenarios { TestClient, anonymous }
 import ../share/grid { chair }
 import ../share/patch { corner }
@@ -99,5 +100,55 @@ test "a thread starts only on a solved patch, inside the puzzle, with something 
     }
 
     expect ayu.send(Server.threads.list(puzzle)).size == 1
+  })
+}
+
+// ## Widening
+
+pub const wider = Patch { top: 0, left: 0, bottom: 2, right: 1 }
+
+test "widening closes a comment and its replies until the new squares are solved" {
+  play(() => {
+    Forum { sari, ayu, budi, puzzle, thread } = Forum()
+    mark(budi, puzzle, corner_solved)
+    budi.send(Server.comments.reply(thread, "And row 3 is full."))
+    sari.send(Server.threads.widen(thread, wider))
+    expect_closed(ayu, puzzle)
+    expect_closed(budi, puzzle)
+    expect texts_in(budi, thread) fails e and e.message.ends_with("rows 1–3, columns 1–2.")
+
+    mark(budi, puzzle, "???? ???? ##??")
+    expect texts_in(budi, thread) == ["The 5 gives you this.", "And row 3 is full."]
+  })
+}
+
+test "only the puzzle's artist widens a patch, and can't shrink it or leave the grid" {
+  play(() => {
+    Forum { sari, ayu, puzzle, thread, .. } = Forum()
+    for other in [ayu, signed_in("admin")] {
+      expect other.send(Server.threads.widen(thread, wider)) fails e
+        and e.message == "Only this puzzle's artist can do that."
+    }
+
+    expect sari.send(Server.threads.widen(thread, Patch { ..wider, top: 1 })) fails e
+      and e.message == "A patch can only grow, so it has to keep rows 1–2, columns 1–2."
+    expect sari.send(Server.threads.widen(thread, Patch { ..wider, bottom: 5 })) fails e
+      and e.message == "That patch goes outside the puzzle."
+    expect sari.send(Server.threads.list(puzzle))[0].patch == corner
+  })
+}
+
+test "a reply that races a widening is either saved or refused, and its author is told which" {
+  play(() => {
+    simulate(only: [], () => {
+      Forum { sari, ayu, puzzle, thread, .. } = Forum()
+      statuses = tasks.map_index(2, i => match i {
+        0 => ayu.post_call(Server.comments.reply(thread, "Just in time?")).status()
+        else => sari.post_call(Server.threads.widen(thread, wider)).status()
+      })
+
+      expect (statuses[0], texts_in(sari, thread).size) is (200, 2) | (403, 1)
+      expect_closed(ayu, puzzle)
+    })
   })
 }
