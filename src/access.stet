@@ -146,3 +146,38 @@ pub fn comment(db: State, viewer: Viewer, thread_id: Str, id: Str) -> Comment {
   _ = open_thread(db, viewer, thread_id)
   fail calls.not_found("That comment has been removed.")
 }
+
+pub type CommentAction = update | remove
+
+// Returns why the viewer may not do this, or none if they may. The list of comments asks this too,
+// so the page offers only what the server would allow.
+pub fn comment_refusal(
+  db: State,
+  viewer: Viewer,
+  thread: Thread,
+  saved: Comment,
+  action: CommentAction,
+) -> Str? {
+  is_artist = is_artist_of(db, viewer, thread.puzzle_id)
+  comment_rules(action, is_author: saved.author_id == viewer.id, is_artist: is_artist)
+}
+
+table comment_rules(action: CommentAction, is_author: Bool, is_artist: Bool) -> Str? {
+  _       | true | _    => none
+  :remove | _    | true => none
+  :remove | _    | _    => "Only its author or the puzzle's artist can remove a comment."
+  :update | _    | _    => "Only its author can edit a comment."
+}
+
+pub fn comment_to_change(
+  db: State,
+  viewer: Viewer,
+  thread_id: Str,
+  id: Str,
+  action: CommentAction,
+) -> Comment {
+  saved = comment(db, viewer, thread_id, id)
+  refusal = comment_refusal(db, viewer, saved_thread(db, thread_id), saved, action)
+  if refusal is some(reason) { fail calls.forbidden(reason) }
+  saved
+}

@@ -1,4 +1,5 @@
 // What people say in a thread. None of it can be read or added to while the thread is closed.
+import calls { Edit, Seen }
 import server/backend { Tx, User }
 import server/private_rows { Private }
 import ./access { reader, writer }
@@ -7,10 +8,19 @@ import ./state { State }
 
 pub type CommentText = state.CommentText
 
+// A comment as someone saw it when they chose to remove it.
 pub data Comment { thread_id: Text, id: Text, text: CommentText }
 
 // A comment, with the rest of what's shown for it.
-pub data Post { comment: Comment, author: Text, is_by_artist: Bool, written_at: Moment }
+pub data Post {
+  comment: Comment,
+  author: Text,
+  is_by_artist: Bool,
+  written_at: Moment,
+  is_edited: Bool,
+  may_edit: Bool,
+  may_remove: Bool,
+}
 
 // Gives the oldest first.
 export query list(user: User, db: State, thread_id: Text) -> List<Post> {
@@ -25,6 +35,9 @@ export query list(user: User, db: State, thread_id: Text) -> List<Post> {
       author: account.name_of(db, saved.author_id),
       is_by_artist: saved.author_id == puzzle.artist_id,
       written_at: saved.written_at,
+      is_edited: saved.is_edited,
+      may_edit: access.comment_refusal(db, viewer, thread, saved, :update) is none,
+      may_remove: access.comment_refusal(db, viewer, thread, saved, :remove) is none,
     }
   })
 }
@@ -39,4 +52,30 @@ export mutation reply(edit db: State, edit tx: Tx, thread_id: Text, text: Commen
 pub fn add(edit db: State, tx: Tx, thread_id: Str, id: Str, text: CommentText) {
   saved = state.Comment { author_id: tx.user_id, text, written_at: tx.now }
   db.comments.insert((thread_id, id), Private(thread_id, saved))
+}
+
+export mutation update(
+  edit db: State,
+  edit tx: Tx,
+  thread_id: Text,
+  id: Text,
+  change: Edit<CommentText>,
+) -> CommentText {
+  saved = access.comment_to_change(db, writer(tx), thread_id, id, :update)
+  text = change.over(saved.text)
+  if text != saved.text {
+    edited = state.Comment { ..saved, text, is_edited: true }
+    db.comments.put((thread_id, id), Private(thread_id, edited))
+  }
+
+  text
+}
+
+// Other people's replies stay, and the thread goes with its last comment.
+export mutation remove(edit db: State, edit tx: Tx, seen: Seen<Comment>) {
+  Comment { thread_id, id, .. } = seen.value
+  saved = access.comment_to_change(db, writer(tx), thread_id, id, :remove)
+  seen.check_unchanged(Comment { thread_id, id, text: saved.text })
+  db.comments.remove((thread_id, id))
+  if db.comments.count_under(thread_id) == 0 { db.threads.remove(thread_id) }
 }

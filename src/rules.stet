@@ -98,6 +98,20 @@ pub fn writes_in_own_name(before: State, after: State, viewer: Viewer) -> Bool {
   })
 }
 
+pub fn removes_as_author_or_artist(before: State, after: State, viewer: Viewer) -> Bool {
+  after.comments.all_changes(before.comments, (key, old_comment, new_comment) => {
+    (some(removed), none) = (old_comment, new_comment) else return true
+    thread = before.threads.get(key.0) else return false
+    is_by(removed, viewer) or access.is_artist_of(before, viewer, thread.puzzle_id)
+  })
+}
+
+pub fn removes_only_empty_threads(before: State, after: State) -> Bool {
+  after.threads.all_changes(before.threads, (id, _, new_thread) => {
+    new_thread is not none or after.comments.count_under(id) == 0
+  })
+}
+
 fn is_by(stored: Private<Comment>, viewer: Viewer) -> Bool {
   stored.read(private_rows.read_as(stored.owner)) is some(comment)
     and comment.author_id == viewer.id

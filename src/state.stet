@@ -48,7 +48,7 @@ pub ThreadIndexes is store.Indexes<Text, Thread> {
   fn add_keys(edit self, _id: Text, thread: Thread) { @puzzle.add(thread.puzzle_id) }
 }
 
-pub data Comment { author_id: Text, text: CommentText, written_at: Moment }
+pub data Comment { author_id: Text, text: CommentText, written_at: Moment, is_edited: Bool = false }
 
 pub type State {
   // By user id. Show these to others, and not email addresses.
@@ -159,5 +159,13 @@ pub State is saved_state.Stored {
     own_words = rules.writes_in_own_name(before, after, viewer)
     kept_authors = tx.keeps_rule("nobody writes in another's name", own_words)
     proved require kept_authors
+
+    may_remove = rules.removes_as_author_or_artist(before, after, viewer)
+    kept_comments = tx.keeps_rule("only its author or the artist removes a comment", may_remove)
+    proved require kept_comments
+
+    are_empty = rules.removes_only_empty_threads(before, after)
+    kept_threads = tx.keeps_rule("a thread stays while it has comments", are_empty)
+    proved require kept_threads
   }
 }

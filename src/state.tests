@@ -160,3 +160,16 @@ test "nobody writes in another's name" {
   author_id = each("ayu", "sari")
   expect not is_allowed("sari", db => write(edit db, "first", "first", author_id, "Edited"))
 }
+
+test "only its author or the artist removes a comment" {
+  expect is_allowed(each("ayu", "sari"), db => db.comments.remove(("first", "first")))
+  expect not is_allowed("citra", artist_rank, db => db.comments.remove(("first", "first")))
+}
+
+test "a thread stays while it has comments" {
+  expect not is_allowed("sari", db => db.threads.remove("first"))
+  expect is_allowed("sari", db => {
+    db.comments.remove(("first", "first"))
+    db.threads.remove("first")
+  })
+}

@@ -1,0 +1,79 @@
+import server/scenarios { TestClient }
+import ./main { play }
+import ./solving { mark }
+import ./threads { Forum, corner_solved, texts_in, wider }
+
+with scenarios
+
+fn last_post(client: TestClient, thread: Str) -> Post {
+  client.send(Server.comments.list(thread)).last() else panic("a thread is never empty")
+}
+
+fn reword(client: TestClient, comment: Comment, text: CommentText) {
+  _ = client.send(
+    Server.comments.update(comment.thread_id, comment.id, Edit.of(comment.text, text))
+  )
+}
+
+test "an author may edit and remove, the artist may remove, and each is offered just that" {
+  play(() => {
+    Forum { sari, ayu, budi, puzzle, thread } = Forum()
+    mark(budi, puzzle, corner_solved)
+    people = [(copy ayu, true, true), (sari, false, true), (budi, false, false)]
+    for (person, may_edit, may_remove) in people {
+      ayu.send(Server.comments.reply(thread, "Also…"))
+      post = last_post(person, thread)
+      expect (post.may_edit, post.may_remove) == (may_edit, may_remove)
+      expect may_edit != (reword(person, post.comment, "Edited") fails e and e.kind is :forbidden)
+      expect last_post(person, thread).is_edited == may_edit
+      removing = Server.comments.remove(Seen.of(last_post(person, thread).comment))
+      expect person.post_call(removing).status() == if may_remove { 200 } else { 403 }
+    }
+  })
+}
+
+test "an author can't touch a comment that has closed to them" {
+  play(() => {
+    Forum { sari, ayu, thread, .. } = Forum()
+    comment = last_post(ayu, thread).comment
+    sari.send(Server.threads.widen(thread, wider))
+    expect reword(ayu, comment, "Edited") fails e and e.kind is :forbidden
+    expect ayu.send(Server.comments.remove(Seen.of(comment))) fails e and e.kind is :forbidden
+  })
+}
+
+test "replies outlast the comment that they answer, and the thread goes with the last of them" {
+  play(() => {
+    Forum { sari, ayu, puzzle, thread, .. } = Forum()
+    first = last_post(ayu, thread).comment
+    sari.send(Server.comments.reply(thread, "Well spotted."))
+    ayu.send(Server.comments.remove(Seen.of(first)))
+    expect texts_in(ayu, thread) == ["Well spotted."]
+
+    sari.send(Server.comments.remove(Seen.of(last_post(sari, thread).comment)))
+    expect ayu.send(Server.threads.list(puzzle)).is_empty()
+    expect ayu.send(Server.comments.reply(thread, "Hello?")) fails e
+      and e.message == "That conversation has been removed."
+  })
+}
+
+test "a comment isn't removed if it has been edited since it was seen" {
+  play(() => {
+    Forum { sari, ayu, thread, .. } = Forum()
+    seen = last_post(sari, thread).comment
+    reword(ayu, seen, "Sorry, I've taken the spoiler out.")
+    expect sari.send(Server.comments.remove(Seen.of(seen))) fails e
+      and e.code == "changed_elsewhere"
+  })
+}
+
+test "a reply is saved once, even if the server crashes or its disk fails" {
+  play(() => {
+    Forum { ayu, thread, .. } = Forum()
+    (same_press, call) =
+      (ayu.with_header("idempotency-key", "k"), Server.comments.reply(thread, "Hi"))
+    _ = simulate(() => same_press.post_call(call))
+    same_press.send(call)
+    expect texts_in(ayu, thread) == ["The 5 gives you this.", "Hi"]
+  })
+}
