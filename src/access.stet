@@ -98,8 +98,26 @@ pub fn standing(db: State, viewer: Viewer, puzzle_id: Str) -> Standing {
 
 // ## Talk
 
+// The brief's rule, for the claims below. It's spelled out again, without the functions that
+// decide, so that a slip in one of those can't change the rule along with the code.
+spec fn has_earned(db: State, user_id: Str, puzzle_id: Str, area: Patch) -> Bool {
+  if db.puzzles.row(puzzle_id) is some(found) and found.artist_id == user_id { return true }
+  stored_progress = db.progress.row((puzzle_id, user_id)) else return false
+  stored_solution = db.solutions.row(puzzle_id) else return false
+  progress = stored_progress.read(private_rows.read_as(user_id)) else return false
+  solution = stored_solution.read(private_rows.read_as(stored_solution.owner)) else return false
+  every row in area.top..=area.bottom {
+    every column in area.left..=area.right {
+      (progress.marks.at(row, column), solution.picture.at(row, column)) is (:filled, :filled)
+        | (:empty, :empty)
+    }
+  }
+}
+
 // Whether the viewer may read and write about this patch.
 pub fn is_open(db: State, viewer: Viewer, puzzle_id: Str, area: Patch) -> Bool {
+  claim result == has_earned(db, viewer.id, puzzle_id, area)
+
   is_artist_of(db, viewer, puzzle_id) or has_solved(db, viewer, puzzle_id, area)
 }
 
@@ -135,6 +153,11 @@ pub fn open_thread(db: State, viewer: Viewer, id: Str) -> Thread {
 
 // This is the only way to a comment's words.
 pub fn readable_comment(db: State, viewer: Viewer, thread_id: Str, id: Str) -> Comment? {
+  claim (result is not none)
+    == (db.comments.row((thread_id, id)) is not none
+      and db.threads.row(thread_id) is some(found)
+      and has_earned(db, viewer.id, found.puzzle_id, found.patch))
+
   thread = try db.threads.get(thread_id)
   if not is_open(db, viewer, thread.puzzle_id, thread.patch) { return none }
   stored = try db.comments.get((thread_id, id))

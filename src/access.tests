@@ -1,9 +1,18 @@
+import calls { Edit }
 import server/access_test { Customer }
+import server/request_search
 import server/scenarios { anonymous }
 import server/two_worlds
+import ../share/grid { chair }
+import ../share/patch { corner }
 import ./account { joined, signed_in }
+import ./comments
+import ./drafts { as_artist, changes_for, drawn }
 import ./main { play }
 import ./people { invited }
+import ./publishing { published }
+import ./solving { mark }
+import ./threads { Forum, corner_solved, wider }
 
 // This fails if a user can see or change what's another's, or use what's only for artists. It finds
 // each export by itself, and the list says which are meant for everyone.
@@ -13,6 +22,8 @@ test "each route keeps users apart" with scenarios {
     :shared("/_calls/account/join"),
     :shared("/_calls/reset/*"),
     :shared("/_calls/gallery/list"),
+    :shared("/_calls/solving/*"),
+    :shared("/_calls/threads/list"),
   ])
 }
 
@@ -31,6 +42,57 @@ test "only artists can tell what a solver's email address is" with scenarios {
   })
 }
 
+test "nothing gives away a comment to someone who is one square short" with scenarios {
+  set_time_limit(5m)
+  two_worlds.run(play, worlds => {
+    Forum { ayu, budi, puzzle, .. } = Forum()
+    mark(budi, puzzle, "#... #?.. #### #..# #..#")
+    _ = worlds.secretly_either(
+      owner: ayu,
+      outsiders: [budi, signed_in("admin"), anonymous()],
+      () => ayu.post_call(Server.threads.start(puzzle, corner, "It's a chair")),
+      () => ayu.post_call(Server.threads.start(puzzle, corner, "It's the letter h")),
+    )
+  })
+}
+
+test "nothing gives away a reply to someone whom a widening has shut out" with scenarios {
+  set_time_limit(5m)
+  two_worlds.run(play, worlds => {
+    Forum { sari, ayu, thread, .. } = Forum()
+    sari.send(Server.threads.widen(thread, wider))
+    _ = worlds.secretly_either(
+      owner: sari,
+      outsiders: [ayu],
+      () => sari.post_call(Server.comments.reply(thread, "That's the seat")),
+      () => sari.post_call(Server.comments.reply(thread, "Keep going")),
+    )
+  })
+}
+
+test "not even the artist can tell what a solver has marked" with scenarios {
+  set_time_limit(5m)
+  two_worlds.run(play, worlds => {
+    Forum { sari, ayu, budi, puzzle, .. } = Forum()
+    saving = Server.solving.save_marks(puzzle, changes_for(corner_solved))
+    _ = worlds.secretly(owner: budi, outsiders: [sari, ayu], () => budi.post_call(saving))
+  })
+}
+
+test "nobody else can tell what's in a draft" with scenarios {
+  set_time_limit(5m)
+  two_worlds.run(play, worlds => {
+    (sari, ayu, admin) = (as_artist(), joined("ayu"), signed_in("admin"))
+    painting = Server.drafts.paint(drawn(sari, "Kursi", chair).id, changes_for("### ### ###"))
+    _ = worlds.secretly(owner: sari, outsiders: [ayu, admin], () => sari.post_call(painting))
+  })
+}
+
+test "no request breaks a rule or panics" (seed: request_search.Seed) with scenarios {
+  set_time_limit(10m)
+  request_search.run(play, seed, set_up_users)
+}
+
 // List what a lower role may use after `except`, so that a route that's added later is refused too.
 const only_for_admins = """
   /_calls/people/* except /_calls/people/list /_calls/people/invite /_calls/people/withdraw
@@ -44,10 +106,20 @@ fn set_up_users(name: Str) -> Customer {
   expect signed_out.post("/_calls/sign_out", "").status() == 204
   ((clerk, _), (leaver, leaver_id)) =
     (invited("clerk-{name}", :artist), invited("left-{name}", :artist))
+
+  // Each user talks about a puzzle that the other hasn't solved.
+  puzzle = published(admin, title: "Chair of {name}")
+  mark(user, puzzle, chair)
+  thread = user.send(Server.threads.start(puzzle, corner, "Hello"))
+  _ = user.send(Server.comments.update(thread, thread, Edit.of("Hello", "Found by {name}")))
+  admin.send(Server.threads.widen(thread, wider))
+
   Customer {
     people: [user],
     staff: [copy admin, copy clerk],  // They may see every user's data.
-    staff_only: ["/_calls/people/*", "/_calls/drafts/*", "/_calls/publishing/*"],
+    staff_only: [
+      "/_calls/people/*", "/_calls/drafts/*", "/_calls/publishing/*", "/_calls/threads/widen",
+    ],
     refused: [(signed_out, "/_calls/account/my_name"), (clerk, only_for_admins)],
     leavers: [(leaver, admin.new_call(Server.people.set_disabled(leaver_id, true)))],
   }
