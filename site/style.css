@@ -6,7 +6,35 @@
 :root {
   --background: light-dark(#fbf7ef, #17161b);
   --font-heading: "Iowan Old Style", "Palatino Linotype", Palatino, Georgia, serif;
+
+  /* Squares, and the lines between them. */
+  --indigo: light-dark(#27386f, #a9baf2);
+  --cotton: light-dark(#f3ead6, #1b1a20);
+  --blank: light-dark(#ffffff, #32313a);
+  --thin-line: light-dark(#ddd5c4, #45434e);
+  --thick-line: light-dark(#8d8672, #858292);
+
+  /* Threads that are waiting, threads that are open, and a patch that's being chosen. */
+  --soga: light-dark(#a8500f, #f2a65a);
+  --leaf: light-dark(#0b7d5e, #4fd1a5);
+  --hibiscus: light-dark(#c42a5c, #ff85ab);
 }
+
+.waiting { --tone: var(--soga) }
+.open { --tone: var(--leaf) }
+.tally { display: inline-flex; align-items: center; gap: 0.25em; color: var(--tone); font-size: 0.8125rem; font-weight: 500 }
+
+h1 { font-size: 2rem; overflow-wrap: anywhere }
+.brand { font-family: var(--font-heading); font-size: 1.125rem }
+
+/* A wall of puzzles or drafts. Each title's link covers its whole tile. */
+.tiles { display: grid; grid-template-columns: repeat(auto-fill, minmax(min(14rem, 40vw), 1fr)); gap: 1rem; padding: 0; list-style: none }
+.tiles > li { position: relative; display: flex; flex-direction: column; gap: 0.25rem; padding: 1rem }
+.tiles > li:hover { border-color: var(--ring) }
+.tiles h2 { margin-top: 0.625rem; font-size: 1.125rem; overflow-wrap: anywhere }
+.tiles a { color: inherit; text-decoration: none }
+.tiles a::after { content: ""; position: absolute; inset: 0 }
+.tiles .row { --gap: 0.375rem 0.5rem; margin-top: 0.375rem }
 
 .sign-in { width: 100%; max-width: 24rem; margin-inline: auto }
 .signed-out { visibility: hidden }
