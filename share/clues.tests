@@ -7,3 +7,8 @@ test "the chair's numbers" {
 
 expect runs([:empty, :blank, :empty]).is_empty()
 expect runs([:filled, :filled, :blank, :filled]) == [2, 1]
+
+test "only the lines that match their numbers are crossed out" {
+  tidied = Clues(grid_of(chair)).cross_out_matched_lines(grid_of("#??? ???? ?#?? #??? ????"))
+  expect tidied == grid_of("#... ?.?? ?#?? #.?? ?.??")
+}

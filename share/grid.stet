@@ -44,6 +44,21 @@ pub fn Grid.changed(take self, changes: [Change]) -> Grid? {
   self
 }
 
+// The changes that turn this grid into another of its size.
+pub fn Grid.changes_to(self, other: Grid) -> List<Change> {
+  var changes = List<Change>()
+  for row in 0..@height {
+    for column in 0..@width {
+      mark = other.at(row, column)
+      if mark != @at(row, column) {
+        changes.push(Change { square: Square { row, column }, mark })
+      }
+    }
+  }
+
+  changes
+}
+
 // Crops the grid or adds empty squares, along its right and bottom edges.
 pub fn Grid.resized(self, width: Side, height: Side) -> Grid {
   var resized = Grid(width, height, mark: :empty)

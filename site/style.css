@@ -36,6 +36,16 @@ h1 { font-size: 2rem; overflow-wrap: anywhere }
 .tiles a::after { content: ""; position: absolute; inset: 0 }
 .tiles .row { --gap: 0.375rem 0.5rem; margin-top: 0.375rem }
 
+/* A board, and a panel that's beside it if there's room. */
+.workspace { display: grid; grid-template-columns: minmax(0, 1fr); gap: 1.5rem; align-items: start }
+.desk { display: grid; grid-template-columns: minmax(0, 1fr); gap: 1rem; padding: clamp(0.625rem, 2vw, 1.25rem) }
+.toolbar { --gap: 0.5rem 0.25rem }
+
+@media (min-width: 56rem) {
+  .workspace { grid-template-columns: minmax(0, 1fr) 23rem }
+  .desk { position: sticky; top: 4.5rem }
+}
+
 .sign-in { width: 100%; max-width: 24rem; margin-inline: auto }
 .signed-out { visibility: hidden }
 .sign-in-again { width: 26rem; border: 0; background: none; box-shadow: none }

@@ -1,5 +1,6 @@
 import tasks
-import server/scenarios { TestClient, kill, start, wait }
+import test_tabs { BrowserTab, css }
+import server/scenarios { TestClient, becomes_true, kill, start, wait }
 import ../share/grid { chair, grid_of }
 import ./account { joined, signed_in }
 import ./drafts { as_artist, changes_for }
@@ -71,5 +72,123 @@ test "finishers are listed by when they first had every square right" {
 
     expect budi.send(Server.solving.finishers(id))
       == Finishers { count: 4, names: ["budi", "ayu", "citra"] }
+  })
+}
+
+// ## Through the page
+
+// Rows and columns count from 1 here, as they do on the page.
+pub fn square(row: Int, column: Int) -> Text { css("#square-{row - 1}-{column - 1}") }
+
+pub fn shows(tab: BrowserTab, rows: Str) -> Bool {
+  expected = grid_of(rows)
+  drawn = List.filled_by(expected.marks.size, i => {
+    tab.attribute(square(i / expected.width + 1, i % expected.width + 1), "data-mark") else ""
+  })
+
+  tab.count(css(".square")) == drawn.size and drawn == expected.marks.map(it => Text(it.name))
+}
+
+test "a solver fills, crosses out and rubs out squares, which are saved" with test_tabs {
+  play(() => {
+    (id, ayu) = (published(as_artist()), joined("ayu"))
+    tab = ayu.open_tab("/")
+    tab.click("Kursi")
+    expect tab.texts(css("hgroup p")) == ["By sari · 4 × 5 · Steady · Nobody has solved it yet"]
+    expect tab.texts(css(".row-clues .clue")) == ["1", "1", "4", "1 1", "1 1"]
+    expect tab.texts(css(".column-clues .clue")) == ["5", "1", "1", "3"]
+
+    tab.click(square(1, 1))
+    tab.click(square(2, 4))
+    tab.right_click(square(1, 2))
+    tab.click("Row 2, column 4: filled")
+    tab.click("Empty")
+    tab.click(square(5, 3))
+    expect tab.count(css(".clue.matched")) == 1 and tab.count(css("#row-0.matched")) == 1
+    expect tab.is_visible("Saved") and marks_of(ayu, id) == grid_of("#.?? ???? ???? ???? ??.?")
+    tab.reload()
+    expect shows(tab, "#.?? ???? ???? ???? ??.?")
+  })
+}
+
+test "a drag draws a straight line, which is one step to undo" with test_tabs {
+  set_time_limit(2m)
+  play(() => {
+    (id, ayu) = (published(as_artist()), joined("ayu"))
+    tab = ayu.open_tab("/puzzles/{id}")
+    tab.drag(square(3, 1), square(3, 4))
+    tab.drag(square(5, 1), square(1, 2))
+    expect shows(tab, "#??? #??? #### #??? #???")
+    tab.click("Undo")
+    expect marks_of(ayu, id) == grid_of("???? ???? #### ???? ????")
+    tab.click("Redo")
+    expect marks_of(ayu, id) == grid_of("#??? #??? #### #??? #???")
+  })
+}
+
+test "the keyboard draws squares and lines" with test_tabs {
+  play(() => {
+    tab = joined("ayu").open_tab("/puzzles/{published(as_artist())}")
+    tab.focus(square(1, 1))
+    for key in "up left space down down shift+right shift+right enter".words() { tab.press(key) }
+    expect shows(tab, "#??? ???? ###? ???? ????")
+  })
+}
+
+test "a solver who has only filled squares is shown how to finish, and can start over"
+    with test_tabs {
+  play(() => {
+    (id, ayu) = (published(as_artist()), joined("ayu"))
+    for name in ["budi", "citra", "dewi"] { mark(joined(name), id, chair) }
+    mark(ayu, id, "#??? #??? #### #??# #??#")
+    tab = ayu.open_tab("/puzzles/{id}")
+    expect tab.is_visible("Every number matches. Cross out the empty squares to finish.")
+    tab.click("Cross out finished lines")
+    expect tab.has_text(css(".desk"), "Selamat!")
+    expect tab.has_text(css("hgroup"), "Solved by budi, citra, dewi and 1 more")
+    tab.click(square(1, 1))
+    expect shows(tab, chair)
+
+    tab.click("Start over")
+    tab.click("Rub it all out")
+    expect marks_of(ayu, id) == Grid(4, 5)
+  })
+}
+
+test "marks that are made in an outage stay on the screen, and can be saved later" with test_tabs {
+  play(() => {
+    (id, ayu) = (published(as_artist()), joined("ayu"))
+    tab = ayu.open_tab("/puzzles/{id}")
+    tab.set_network(:offline)
+    tab.click(square(1, 1))
+    tab.click(square(2, 1))
+    wait(3m)
+    expect tab.is_visible("Not saved") and shows(tab, "#??? #??? ???? ???? ????")
+    tab.set_network(:ok)
+    tab.click("Save now")
+    expect tab.is_visible("Saved") and marks_of(ayu, id) == grid_of("#??? #??? ???? ???? ????")
+  })
+}
+
+test "strokes are saved in order, whatever the network does" with test_tabs {
+  play(() => {
+    (id, ayu) = (published(as_artist()), joined("ayu"))
+    tab = ayu.open_tab("/puzzles/{id}")
+    tab.set_network(each(:lost_request(1), :lost_reply(1), :late_request(5s), :repeat(5s)))
+    for row in [1, 2, 1] { tab.click(square(row, 1)) }
+    wait(45s)
+    expect tab.is_visible("Saved") and marks_of(ayu, id) == grid_of("???? #??? ???? ???? ????")
+  })
+}
+
+test "Undo can't wipe out what was done on another device" with test_tabs {
+  play(() => {
+    (id, ayu) = (published(as_artist()), joined("ayu"))
+    tab = ayu.open_tab("/puzzles/{id}")
+    tab.click(square(1, 1))
+    expect tab.is_enabled("Undo")
+    mark(ayu, id, "???? ???? ####")
+    expect becomes_true(5s, () => shows(tab, "#??? ???? #### ???? ????"))
+    expect tab.is_disabled("Undo")
   })
 }

@@ -2,6 +2,8 @@
 import avatar { Avatar }
 import icons { Icon }
 import router
+import widgets/dialog
+import widgets/tooltips
 import ../../src/account
 import ./sign_in { SignInAgain }
 
@@ -48,6 +50,8 @@ pub view Shell(children: view()) in Layout {
     </header>
     children()
   </div>
+  <dialog.ConfirmDialog/>
+  <tooltips.Tooltips/>
 }
 
 // Goes around a form that a visitor may use.

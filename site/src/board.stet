@@ -1,0 +1,114 @@
+// A grid with its numbers. It reports drags, by pointer or keyboard, and leaves their meaning to
+// its screen. Its children are laid over the squares. A picture's empty squares have no crosses.
+import ../../share/clues { Clues, Run, runs }
+import ../../share/grid { Grid, Mark, Square }
+import ../../share/patch { Patch }
+import ./drag { Drag, nearest_square, step }
+
+pub view Board(
+  numbers: Clues,
+  marks: Grid,
+  is_picture: Bool,
+  edit held: Drag?,
+  on.release: Drag,
+  children: view(),
+) {
+  var last_touched = Square { row: 0, column: 0 }
+
+  // A draft may have been cropped since.
+  live cursor = if marks.has(@last_touched) { @last_touched } else { Square { row: 0, column: 0 } }
+
+  fn release() {
+    finished = @held else return
+    @held = none
+    on.release(finished)
+  }
+
+  fn move_cursor(to: Square, is_extending: Bool) {
+    @held = if is_extending { Drag { from: @held?.from else @cursor, to } } else { none }
+    @last_touched = to
+    Window.focus("square-{to.row}-{to.column}")
+  }
+
+  <div
+    class="board"
+    class.picture={is_picture}
+    style.--columns={marks.width}
+    style.--rows={marks.height}
+  >
+    <div class="column-clues">
+      for i, clue in numbers.columns key i {
+        <Clue id="column-{i}" clue={clue} line={marks.column(i)} is_current={i == @cursor.column}/>
+      }
+    </div>
+    <div class="row-clues">
+      for i, clue in numbers.rows key i {
+        <Clue id="row-{i}" clue={clue} line={marks.row(i)} is_current={i == @cursor.row}/>
+      }
+    </div>
+    <div
+      class="squares"
+      role="group"
+      aria-label="Squares"
+      on.contextmenu.prevent={}
+      on.pointermove={
+        if event.pressure == 0.0 and not event.touch { return }
+        so_far = @held else return
+        to = nearest_square(event.x / event.width, event.y / event.height, marks)
+        @held = Drag { ..so_far, to }
+      }
+      on.pointerup={release()}
+      on.pointercancel={@held = none}
+      on.keydown={
+        next = step(@cursor, event.key, marks) else return
+        event.prevent_default()
+        move_cursor(next, event.shift)
+      }
+    >
+      for square in Patch.all_of(marks).squares() key (square.row, square.column) {
+        mark = marks.at(square.row, square.column)
+        <button
+          id="square-{square.row}-{square.column}"
+          class="plain square"
+          class.after-five-columns={square.column > 0 and square.column % 5 == 0}
+          class.after-five-rows={square.row > 0 and square.row % 5 == 0}
+          data-mark={mark.name}
+          aria-label="Row {square.row + 1}, column {square.column + 1}: {mark.name}"
+          aria-describedby="row-{square.row} column-{square.column}"
+          tabindex={if square == @cursor { 0 } else { -1 }}
+          on.focus={@last_touched = square}
+          on.pointerdown={@held = Drag { from: square, to: square, is_crossing: event.button == 2 }}
+          // Having this handler makes the square follow the pointer, even off the board.
+          on.pointermove={}
+          on.click={
+            // A key or a screen reader sends a click with no pointer events before it.
+            if event.click_count > 0 { return }
+            @held = @held else Drag { from: square, to: square }
+            release()
+          }
+        ></button>
+      }
+    </div>
+    <div class="overlay">children()</div>
+  </div>
+}
+
+// A line's numbers fade once the marks match them. That doesn't say that the marks are right.
+view Clue(clue: [Run], line: [Mark], is_current: Bool, ...div) {
+  <div class="clue" class.matched={runs(line) == clue} class.current={is_current} ...>
+    if clue.is_empty() { <span>"0"</span> }
+    for i, run in clue key i { <span>"{run} "</span> }
+  </div>
+}
+
+// A frame round a patch, for a Board's children.
+pub view Frame(area: Patch, children: view(), ...div) {
+  <div
+    class="frame"
+    style.grid-row="{area.top + 1} / span {area.height()}"
+    style.grid-column="{area.left + 1} / span {area.width()}"
+    ...
+  >
+    children()
+  </div>
+}

@@ -1,0 +1,89 @@
+// A puzzle's board, with the tools for solving it.
+import icons { Icon }
+import widgets/dialog
+import ../../share/clues { Clues }
+import ../../share/grid { Grid, Mark }
+import ../../src/solving { Sheet }
+import ./board { Board }
+import ./drag { Drag }
+import ./pencil { SaveStatus, UndoButtons, preview }
+
+pub type Tool = fill | cross
+
+pub view Desk(sheet: Sheet, pad: pencil.pencil, edit tool: Tool) {
+  var held: Drag? = none
+  live is_solving = sheet.standing is :not_started | :solving
+  live shown = if @held is some(stroke) { after_stroke(stroke) } else { pad.marks }
+
+  fn after_stroke(stroke: Drag) -> Grid {
+    if not @is_solving { return pad.marks }
+    mark: Mark = if stroke.is_crossing or @tool == :cross { :empty } else { :filled }
+    preview(pad.marks, stroke.stroke(pad.marks, mark, :blank))
+  }
+
+  <div class="card desk">
+    if @is_solving { <Toolbar pad={pad} tool={edit @tool}/> }
+    if sheet.standing == :finished {
+      <p class="alert success" role="status">
+        <Icon name={icons.party_popper}/>
+        "Selamat! You've solved it, and every comment is open to you."
+      </p>
+    }
+    <Board
+      numbers={sheet.clues}
+      marks={@shown}
+      is_picture={not @is_solving}
+      held={edit @held}
+      on.release={pad.draw(after_stroke(value))}
+    ></Board>
+    if @is_solving and Clues(pad.marks) == sheet.clues and pad.marks.count(:blank) > 0 {
+      <p class="alert primary">"Every number matches. Cross out the empty squares to finish."</p>
+    }
+    if sheet.standing != :artist { <Chores sheet={sheet} pad={pad}/> }
+  </div>
+}
+
+view Toolbar(pad: pencil.pencil, edit tool: Tool) {
+  <div class="row toolbar">
+    <div class="segmented" role="group" aria-label="Tool">
+      <button aria-pressed={@tool == :fill} on.click={@tool = :fill}>
+        <Icon name={icons.paintbrush}/>"Fill"
+      </button>
+      <button aria-pressed={@tool == :cross} on.click={@tool = :cross}>
+        <Icon name={icons.x}/>"Empty"
+      </button>
+    </div>
+    <UndoButtons pad={pad}/>
+    <SaveStatus pad={pad}/>
+  </div>
+}
+
+// Changes to many squares at once.
+view Chores(sheet: Sheet, pad: pencil.pencil) {
+  live tidied = sheet.clues.cross_out_matched_lines(pad.marks)
+
+  <div class="row">
+    if sheet.standing != :finished {
+      <button class="ghost small" disabled={@tidied == pad.marks} on.click={pad.draw(@tidied)}>
+        <Icon name={icons.wand_sparkles}/>"Cross out finished lines"
+      </button>
+    }
+    <button
+      class="ghost small end"
+      disabled={pad.marks.is_blank()}
+      on.click={
+        detail = "Your marks are rubbed out, and the comments close until you solve them again."
+        if await dialog.confirm(
+          "Start over?",
+          detail: detail,
+          accept: "Rub it all out",
+          is_destructive: true,
+        ) {
+          pad.draw(Grid(sheet.marks.width, sheet.marks.height))
+        }
+      }
+    >
+      <Icon name={icons.rotate_ccw}/>"Start over"
+    </button>
+  </div>
+}
