@@ -40,6 +40,7 @@ h1 { font-size: 2rem; overflow-wrap: anywhere }
 .workspace { display: grid; grid-template-columns: minmax(0, 1fr); gap: 1.5rem; align-items: start }
 .desk { display: grid; grid-template-columns: minmax(0, 1fr); gap: 1rem; padding: clamp(0.625rem, 2vw, 1.25rem) }
 .toolbar { --gap: 0.5rem 0.25rem }
+.sizes { --column-width: 6rem }
 
 @media (min-width: 56rem) {
   .workspace { grid-template-columns: minmax(0, 1fr) 23rem }

@@ -1,8 +1,10 @@
+import test_tabs { css }
 import server/scenarios { TestClient, kill, start }
 import ../share/grid { chair }
 import ./account { joined, signed_in }
 import ./drafts { as_artist, changes_for, drawn }
 import ./main { play }
+import ./solving { shows, square }
 import ./gallery
 
 with scenarios
@@ -70,5 +72,58 @@ test "only its artist renames a puzzle" {
     }
 
     expect sari.send(call) == "Bangku" and titles(sari) == ["Bangku"]
+  })
+}
+
+// ## Through the page
+
+test "an artist draws, is shown what's ambiguous, mends it and publishes" with test_tabs {
+  play(() => {
+    tab = as_artist().open_tab("/")
+    tab.click("Studio")
+    tab.click("New drawing")
+    tab.type("Title", "Tangga")
+    tab.type("Width", "4")
+    tab.type("Height", "3")
+    tab.click("Start drawing")
+    expect tab.is_disabled("Publish")
+
+    tab.click(square(1, 1))
+    tab.click(square(2, 2))
+    expect tab.count(css(".guess")) == 4 and tab.has_text(css("aside"), "guess the 4 squares")
+    expect tab.is_disabled("Publish")
+
+    tab.click(square(2, 1))
+    expect tab.count(css(".guess")) == 0 and tab.texts(css(".row-clues .clue")) == ["1", "2", "0"]
+    tab.click("Publish")
+    tab.click("Publish for good")
+    expect tab.address().starts_with("/puzzles/")
+    tab.click(square(3, 3))
+    expect shows(tab, "#... ##.. ....")
+  })
+}
+
+test "an artist renames, resizes and deletes a draft" with test_tabs {
+  play(() => {
+    sari = as_artist()
+    tab = sari.open_tab("/studio/{drawn(sari, "Kursi", chair).id}")
+    tab.click("Edit details")
+    tab.type("Title", "Bangku")
+    tab.type("Width", "5")
+    tab.type("Height", "3")
+    tab.click("Save")
+    expect tab.texts(css("h1")) == ["Bangku"] and shows(tab, "#.... #.... ####.")
+    tab.click("Delete draft")
+    tab.click("Delete")
+    expect tab.is_visible("You have no drafts.")
+  })
+}
+
+test "a solver isn't offered the studio, and can't open it" with test_tabs {
+  play(() => {
+    tab = joined("ayu").open_tab("/")
+    expect not tab.is_visible("Studio")
+    tab.visit("/studio")
+    expect tab.is_visible("Go to the puzzles") and not tab.is_visible("New drawing")
   })
 }

@@ -4,11 +4,13 @@ import calls { CallError }
 import site
 import ./layout { Layout }
 import ./account_screen
+import ./draft_screen
 import ./gallery_screen
 import ./people_screen
 import ./puzzle_screen
 import ./reset_screens
 import ./sign_in { SignInForm }
+import ./studio_screen
 
 // The page's settings, which an ordinary app leaves as they are.
 const config = site.Config {}

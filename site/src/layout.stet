@@ -35,6 +35,9 @@ pub view Shell(children: view()) in Layout {
           <Icon name={icons.layout_grid}/>"Puzzles"
         </a>
         if @is_artist {
+          <a href="/studio" aria-current={if @section == "studio" { "page" }}>
+            <Icon name={icons.brush}/>"Studio"
+          </a>
           <a href="/people" aria-current={if @section == "people" { "page" }}>
             <Icon name={icons.users}/>"People"
           </a>
