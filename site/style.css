@@ -24,6 +24,20 @@
 .open { --tone: var(--leaf) }
 .tally { display: inline-flex; align-items: center; gap: 0.25em; color: var(--tone); font-size: 0.8125rem; font-weight: 500 }
 
+/* A thread's number, which is the same on the board and in the list. */
+.pin {
+  display: inline-grid;
+  place-content: center;
+  min-width: 1.25rem;
+  min-height: 0;
+  height: 1.25rem;
+  padding: 0 0.25rem;
+  border-radius: 1rem;
+  background: var(--tone);
+  color: var(--card);
+  font: 700 0.6875rem / 1 var(--font-sans);
+}
+
 h1 { font-size: 2rem; overflow-wrap: anywhere }
 .brand { font-family: var(--font-heading); font-size: 1.125rem }
 
@@ -39,6 +53,7 @@ h1 { font-size: 2rem; overflow-wrap: anywhere }
 /* A board, and a panel that's beside it if there's room. */
 .workspace { display: grid; grid-template-columns: minmax(0, 1fr); gap: 1.5rem; align-items: start }
 .desk { display: grid; grid-template-columns: minmax(0, 1fr); gap: 1rem; padding: clamp(0.625rem, 2vw, 1.25rem) }
+.above-board { display: grid; align-items: center; min-height: 2.875rem }
 .toolbar { --gap: 0.5rem 0.25rem }
 .sizes { --column-width: 6rem }
 

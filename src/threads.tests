@@ -1,12 +1,13 @@
 import tasks
-import server/scenarios { TestClient, anonymous }
+import test_tabs { css }
+import server/scenarios { TestClient, anonymous, becomes_true, wait }
 import ../share/grid { chair }
 import ../share/patch { corner }
 import ./account { joined, signed_in }
 import ./drafts { as_artist }
 import ./main { play }
 import ./publishing { published }
-import ./solving { mark }
+import ./solving { mark, shows, square }
 
 with scenarios
 
@@ -150,5 +151,85 @@ test "a reply that races a widening is either saved or refused, and its author i
       expect (statuses[0], texts_in(sari, thread).size) is (200, 2) | (403, 1)
       expect_closed(ayu, puzzle)
     })
+  })
+}
+
+// ## Through the page
+
+test "a solver watches a thread open as they mark its squares, and answers it" with test_tabs {
+  play(() => {
+    Forum { ayu, budi, puzzle, thread, .. } = Forum()
+    tab = budi.open_tab("/puzzles/{puzzle}")
+    expect tab.texts(css(".thread > *"))
+      == ["1", "Rows 1–2, columns 1–2", "4 squares left to mark", "ayu · 1 comment"]
+    for (row, column) in [(1, 1), (2, 1), (1, 2)] { tab.click(square(row, column)) }
+    expect tab.texts(css(".gist")) == ["1 square left to mark"]
+    tab.right_click(square(2, 2))
+    expect tab.texts(css(".gist")) == ["Something here isn't right yet"]
+    expect tab.is_visible("0 of 1 open to you") and tab.count(css(".outline.waiting")) == 1
+    expect not tab.received_text().contains("The 5 gives")
+
+    tab.right_click(square(1, 2))
+    expect tab.received_text().contains("The 5 gives")
+    expect tab.is_visible("You've opened 1 conversation.") and tab.is_visible("1 of 1 open to you")
+    tab.click("Go to conversation 1")
+    expect tab.address() == "/puzzles/{puzzle}?thread={thread}"
+    watching = ayu.open_tab(tab.address())
+    tab.type("Your reply", "So it does!")
+    tab.click("Reply")
+    expect tab.value("Your reply") == "" and tab.texts(css(".byline strong")) == ["ayu", "budi"]
+    expect becomes_true(
+      5s,
+      () => watching.texts(css(".words")) == ["The 5 gives you this.", "So it does!"],
+    )
+  })
+}
+
+test "each outline is drawn over its own squares, unless they're switched off" with test_tabs {
+  set_time_limit(2m)
+  play(() => {
+    Forum { sari, ayu, puzzle, .. } = Forum()
+    _ = sari.send(
+      Server.threads.start(puzzle, Patch { top: 3, left: 1, bottom: 4, right: 3 }, "Legs")
+    )
+    tab = ayu.open_tab("/puzzles/{puzzle}")
+    frame = tab.bounding_box(css(".outline.waiting"))
+    (first, last) = (tab.bounding_box(square(4, 2)), tab.bounding_box(square(5, 4)))
+    expect (frame.x - first.x).abs() < 1.0 and (frame.y - first.y).abs() < 1.0
+    expect (frame.x + frame.width - last.x - last.width).abs() < 1.0
+    expect (frame.y + frame.height - last.y - last.height).abs() < 1.0
+    tab.click("Outlines")
+    expect tab.count(css(".outline")) == 0
+  })
+}
+
+test "a comment on unsolved squares is refused, and its words stay for a second try"
+    with test_tabs {
+  play(() => {
+    Forum { ayu, puzzle, .. } = Forum()
+    tab = ayu.open_tab("/puzzles/{puzzle}")
+    tab.click("New comment")
+    expect tab.is_disabled("Post")
+    tab.click(square(3, 1))
+    tab.type("Your comment", "Start on the left.")
+    tab.click("Post")
+    expect tab.has_text(css("#talk"), "Save the right mark for every square of this patch")
+
+    wait(1s)
+    tab.focus(square(1, 1))
+    for key in "shift+down space".words() { tab.press(key) }
+    tab.click("Post")
+    expect tab.texts(css("#talk h2 span")) == ["2", "Rows 1–2, column 1"]
+    expect tab.texts(css(".words")) == ["Start on the left."]
+    expect shows(tab, "#.?? #.?? ???? ???? ????")
+  })
+}
+
+test "a link to a closed thread says how to open it" with test_tabs {
+  play(() => {
+    Forum { budi, puzzle, thread, .. } = Forum()
+    tab = budi.open_tab("/puzzles/{puzzle}?thread={thread}")
+    expect tab.is_visible("4 squares left to mark") and not tab.is_visible("Reply")
+    expect not tab.received_text().contains("The 5 gives")
   })
 }

@@ -6,36 +6,56 @@ import ../../share/grid { Grid, Mark }
 import ../../src/solving { Sheet }
 import ./board { Board }
 import ./drag { Drag }
+import ./outlines { Outlines }
 import ./pencil { SaveStatus, UndoButtons, preview }
+import ./talk
 
 pub type Tool = fill | cross
 
-pub view Desk(sheet: Sheet, pad: pencil.pencil, edit tool: Tool) {
+pub view Desk(sheet: Sheet, pad: pencil.pencil, chat: talk.talk, edit tool: Tool) {
   var held: Drag? = none
   live is_solving = sheet.standing is :not_started | :solving
-  live shown = if @held is some(stroke) { after_stroke(stroke) } else { pad.marks }
+  live is_drawing = @is_solving and chat.choice is none
+
+  // Someone who has nothing left to mark can begin a comment just by dragging.
+  live is_choosing = chat.choice is not none or (not @is_solving and chat.current is none)
+  live shown = if @is_drawing and @held is some(stroke) { after_stroke(stroke) } else { pad.marks }
 
   fn after_stroke(stroke: Drag) -> Grid {
-    if not @is_solving { return pad.marks }
     mark: Mark = if stroke.is_crossing or @tool == :cross { :empty } else { :filled }
     preview(pad.marks, stroke.stroke(pad.marks, mark, :blank))
   }
 
+  fn finish(stroke: Drag) {
+    if @is_drawing { pad.draw(after_stroke(stroke)) }
+    if @is_choosing { chat.choose(stroke.patch()) }
+  }
+
   <div class="card desk">
-    if @is_solving { <Toolbar pad={pad} tool={edit @tool}/> }
-    if sheet.standing == :finished {
-      <p class="alert success" role="status">
-        <Icon name={icons.party_popper}/>
-        "Selamat! You've solved it, and every comment is open to you."
-      </p>
-    }
+    <div class="above-board">
+      if @is_drawing {
+        <Toolbar pad={pad} tool={edit @tool}/>
+      } else if chat.choice is not none {
+        <p class="alert primary" role="status">
+          "Drag across the squares that the comment is about."
+        </p>
+      } else if sheet.standing == :finished {
+        <p class="alert success" role="status">
+          "Selamat! You've solved it, and every comment is open."
+        </p>
+      } else {
+        <p class="alert">"This is your picture. Solvers start from its numbers."</p>
+      }
+    </div>
     <Board
       numbers={sheet.clues}
       marks={@shown}
       is_picture={not @is_solving}
       held={edit @held}
-      on.release={pad.draw(after_stroke(value))}
-    ></Board>
+      on.release={finish(value)}
+    >
+      <Outlines chat={chat} dragged={if @is_choosing { @held?.patch() } else { none }}/>
+    </Board>
     if @is_solving and Clues(pad.marks) == sheet.clues and pad.marks.count(:blank) > 0 {
       <p class="alert primary">"Every number matches. Cross out the empty squares to finish."</p>
     }

@@ -1,20 +1,41 @@
-// One puzzle.
+// One puzzle, and the talk about it.
+import widgets/toasts
+import ../../share/grid { Change }
 import ../../src/solving { Finishers, Sheet }
+import ../../src/threads
 import ./desk { Desk, Tool }
 import ./layout { Shell }
 import ./pencil
+import ./talk
+import ./talk_panel { TalkPanel }
 
-view PuzzleScreen(id: Text) at "/puzzles/{id}" in Shell {
+// The thread is in the address, so that a link to it can be shared.
+view PuzzleScreen(id: Text, edit thread: Text = "") at "/puzzles/{id}" in Shell {
   live sheet = await Server.solving.sheet(id)
   live finishers = await Server.solving.finishers(id)
-  live pad = pencil.pencil(@sheet.marks, on.save: await Server.solving.save_marks(id, value))
+  live outlines = await Server.threads.list(id)
+  live pad = pencil.pencil(@sheet.marks, on.save: await save_marks(value))
+  live chat = talk.talk(@outlines, @thread, on.visit: @thread = value)
   var tool = Tool.fill
+
+  fn save_marks(changes: List<Change>) {
+    closed = @outlines.filter(it => it.preview is none).map(it => it.id)
+    await Server.solving.save_marks(id, changes)
+    opened = @outlines.count(it => it.preview is not none and closed.has(it.id))
+    if opened > 0 {
+      toasts.show(
+        "You've opened {opened.with_noun("conversation", "conversations")}.",
+        kind: :success,
+      )
+    }
+  }
 
   <title>{@sheet.title}</title>
   <main class="flow">
     <Heading sheet={@sheet} finishers={@finishers}/>
     <div class="workspace">
-      <Desk sheet={@sheet} pad={@pad} tool={edit @tool}/>
+      <Desk sheet={@sheet} pad={@pad} chat={@chat} tool={edit @tool}/>
+      <TalkPanel puzzle_id={id} marks={@sheet.marks} chat={@chat}/>
     </div>
   </main>
 }

@@ -1,0 +1,6 @@
+.posts { padding: 0; border: 1px solid var(--border); border-radius: var(--radius); background: var(--card); list-style: none }
+.posts > li { display: grid; grid-template-columns: minmax(0, 1fr); gap: 0.375rem; padding: 0.75rem 0.875rem }
+.posts > li + li { border-top: 1px solid var(--border) }
+.byline { --gap: 0.125rem 0.5rem; overflow-wrap: anywhere }
+.words { white-space: pre-wrap; overflow-wrap: anywhere }
+.skeleton { height: 5rem }

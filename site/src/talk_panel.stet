@@ -1,0 +1,131 @@
+// The panel beside a puzzle. It lists the threads, shows one, or starts one.
+import icons { Icon }
+import ../../share/grid { Grid }
+import ../../share/patch { Patch }
+import ../../src/threads { Outline }
+import ./conversation { Conversation }
+import ./outlines { tone }
+import ./talk
+
+// `marks` are the saved ones, since only those open anything.
+pub view TalkPanel(puzzle_id: Text, marks: Grid, chat: talk.talk) {
+  <aside id="talk" class="stack" tabindex="-1" aria-label="Conversations">
+    if chat.current is some(outline) {
+      <ThreadHeading outline={outline} chat={chat}/>
+      if outline.preview is none {
+        <div class="empty">
+          <Icon name={icons.lock}/>
+          <p>
+            "This opens when you've marked every square inside its outline correctly, the empty ones too."
+          </p>
+          <strong>{what_is_left(outline.patch, marks)}</strong>
+        </div>
+      } else {
+        <Conversation key={outline.id} outline={outline}/>
+      }
+    } else if chat.choice is some(:new_thread(area)) {
+      <NewThread puzzle_id={puzzle_id} area={area} chat={chat}/>
+    } else {
+      <ThreadList marks={marks} chat={chat}/>
+    }
+  </aside>
+}
+
+// This goes by the solver's own marks, so it never says which of them is wrong.
+fn what_is_left(area: Patch, marks: Grid) -> Text {
+  blanks = area.squares().count(square => marks.at(square.row, square.column) == :blank)
+  if blanks == 0 {
+    "Something here isn't right yet"
+  } else {
+    "{blanks.with_noun("square", "squares")} left to mark"
+  }
+}
+
+view ThreadList(marks: Grid, chat: talk.talk) {
+  <div class="row">
+    <h2>"Conversations"</h2>
+    <button class="primary end" on.click={chat.begin(:new_thread(none))}>
+      <Icon name={icons.square_dashed}/>"New comment"
+    </button>
+  </div>
+  if chat.all.is_empty() {
+    <p class="empty">"Nobody has commented yet. Found a clever step? Be the first to say so."</p>
+    return
+  }
+  <div class="row">
+    <small class="muted">
+      "{chat.all.count(it => it.preview is not none)} of {chat.all.size} open to you"
+    </small>
+    <label class="end">
+      <input
+        type="checkbox"
+        role="switch"
+        checked={chat.shows_outlines}
+        on.change={chat.show_outlines(checked)}
+      />
+      "Outlines"
+    </label>
+  </div>
+  <ul class="threads">
+    for outline in chat.all {
+      <li><ThreadButton outline={outline} marks={marks} chat={chat}/></li>
+    }
+  </ul>
+}
+
+view ThreadButton(outline: Outline, marks: Grid, chat: talk.talk) {
+  <button
+    class="plain thread {tone(outline)}"
+    on.click={chat.visit(outline.id)}
+    on.pointerenter={chat.point_at(outline.id)}
+    on.pointerleave={chat.point_at("")}
+    on.focus={chat.point_at(outline.id)}
+    on.blur={chat.point_at("")}
+  >
+    <span class="pin">{chat.number_of(outline)}</span>
+    <strong>{outline.patch.label()}</strong>
+    if outline.preview is some(words) {
+      <span class="gist">{words}</span>
+    } else {
+      <span class="gist"><Icon name={icons.lock}/>" {what_is_left(outline.patch, marks)}"</span>
+    }
+    <small class="muted">
+      "{outline.starter} · {outline.comment_count.with_noun("comment", "comments")}"
+    </small>
+  </button>
+}
+
+view ThreadHeading(outline: Outline, chat: talk.talk) {
+  <div class="row">
+    <button class="ghost small" on.click={chat.leave_thread()}>
+      <Icon name={icons.arrow_left}/>"All conversations"
+    </button>
+  </div>
+  <h2 class="row {tone(outline)}">
+    <span class="pin">{chat.number_of(outline)}</span><span>{outline.patch.label()}</span>
+  </h2>
+}
+
+view NewThread(puzzle_id: Text, area: Patch?, chat: talk.talk) {
+  <form
+    class="card"
+    on.submit={
+      chosen = area else return
+      id = await Server.threads.start(puzzle_id, chosen, form)
+      chat.visit(id)
+    }
+  >
+    <h2>{area?.label() else "Choose some squares"}</h2>
+    <label>
+      "Your comment"
+      <textarea name="text" rows="4" required></textarea>
+    </label>
+    <small class="muted">
+      "Only people who have solved these squares can read it, so include every square that it gives away."
+    </small>
+    <footer>
+      <button type="button" on.click={chat.cancel()}>"Cancel"</button>
+      <button class="primary" disabled={area is none}>"Post"</button>
+    </footer>
+  </form>
+}
