@@ -7,14 +7,16 @@ import ./access { reader, writer }
 import ./state { Drawing, State }
 
 pub type Title = state.Title
+pub type CommentText = state.CommentText
 
 // All of a drawing but its squares.
-pub data Details { title: Title, width: Side, height: Side }
+pub data Details { title: Title, width: Side, height: Side, closing_note: CommentText? = none }
 
 pub data Draft { key id: Text, details: Details, picture: Picture }
 
 fn Details.new(drawing: Drawing) -> Details {
-  Details { title: drawing.title, width: drawing.picture.width, height: drawing.picture.height }
+  Drawing { title, picture, closing_note } = drawing
+  Details { title, width: picture.width, height: picture.height, closing_note }
 }
 
 pub fn Draft.new(id: Str, drawing: Drawing) -> Draft {
@@ -33,9 +35,10 @@ export query one(artist: Staff, db: State, id: Text) -> Draft {
 
 // Returns the new draft's id.
 export mutation begin(_: Staff, edit db: State, edit tx: Tx, details: Details) -> Text {
-  Details { title, width, height } = details
+  Details { title, width, height, closing_note } = details
   id = tx.new_id()
-  put(edit db, tx.user_id, id, Drawing { title, picture: Grid(width, height, mark: :empty) })
+  picture = Grid(width, height, mark: :empty)
+  put(edit db, tx.user_id, id, Drawing { title, picture, closing_note })
   id
 }
 
@@ -57,8 +60,9 @@ export mutation update(
 ) -> Details {
   drawing = access.drawing(db, writer(tx), id)
   details = change.over(Details(drawing))
-  Details { title, width, height } = details
-  put(edit db, tx.user_id, id, Drawing { title, picture: drawing.picture.resized(width, height) })
+  Details { title, width, height, closing_note } = details
+  picture = drawing.picture.resized(width, height)
+  put(edit db, tx.user_id, id, Drawing { title, picture, closing_note })
   details
 }
 

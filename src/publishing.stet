@@ -4,9 +4,11 @@ import server/backend { Staff, Tx }
 import server/private_rows { Private }
 import ../share/clues { Clues }
 import ../share/fairness
+import ../share/patch { Patch }
 import ./access { writer }
 import ./drafts { Draft }
 import ./state { Drawing, Puzzle, Solution, State }
+import ./threads
 
 pub type Title = state.Title
 
@@ -21,6 +23,10 @@ export mutation publish(_: Staff, edit db: State, edit tx: Tx, seen: Seen<Draft>
   db.drafts.remove((tx.user_id, draft_id))
   db.puzzles.insert(id, puzzle)
   db.solutions.insert(id, Private(tx.user_id, Solution { picture: drawing.picture }))
+  if drawing.closing_note is some(note) {
+    _ = threads.add(edit db, edit tx, id, Patch.all_of(drawing.picture), note)
+  }
+
   id
 }
 

@@ -4,7 +4,8 @@ import ../share/grid { chair }
 import ./account { joined, signed_in }
 import ./drafts { as_artist, changes_for, drawn }
 import ./main { play }
-import ./solving { shows, square }
+import ./solving { mark, shows, square }
+import ./threads { expect_closed }
 import ./gallery
 
 with scenarios
@@ -116,6 +117,22 @@ test "an artist renames, resizes and deletes a draft" with test_tabs {
     tab.click("Delete draft")
     tab.click("Delete")
     expect tab.is_visible("You have no drafts.")
+  })
+}
+
+test "a closing note opens only with the last square" with test_tabs {
+  play(() => {
+    (sari, ayu) = (as_artist(), joined("ayu"))
+    tab = sari.open_tab("/studio/{drawn(sari, "Kursi", chair).id}")
+    tab.click("Edit details")
+    tab.type("Closing note", "My grandmother's chair.")
+    for button in ["Save", "Publish", "Publish for good"] { tab.click(button) }
+
+    id = copy ayu.send(Server.gallery.list(none)).cards[0].id
+    mark(ayu, id, "#... #... #### #..# #..?")
+    expect_closed(ayu, id)
+    mark(ayu, id, chair)
+    expect ayu.send(Server.threads.list(id))[0].preview == "My grandmother's chair."
   })
 }
 

@@ -61,8 +61,7 @@ pub fn lists_true_finishers(before: State, after: State, viewer: Viewer) -> Bool
 pub fn starts_threads_on_solved_patches(before: State, after: State, viewer: Viewer) -> Bool {
   after.threads.all_changes(before.threads, (_, old_thread, new_thread) => {
     (none, some(thread)) = (old_thread, new_thread) else return true
-    thread.starter_id == viewer.id
-      and access.is_open(before, viewer, thread.puzzle_id, thread.patch)
+    thread.starter_id == viewer.id and access.is_open(after, viewer, thread.puzzle_id, thread.patch)
   })
 }
 
@@ -87,7 +86,7 @@ pub fn writes_in_open_threads(before: State, after: State, viewer: Viewer) -> Bo
   after.comments.all_changes(before.comments, (key, _, new_comment) => {
     if new_comment is none { return true }
     thread = after.threads.get(key.0) else return false
-    access.is_open(before, viewer, thread.puzzle_id, thread.patch)
+    access.is_open(after, viewer, thread.puzzle_id, thread.patch)
   })
 }
 

@@ -23,7 +23,8 @@ pub type CommentText = Text
   where not it.is_blank() and it.char_count() <= 2_000,
     "Write something, in up to 2,000 characters."
 
-pub data Drawing { title: Title, picture: Picture }
+// The closing note becomes a comment on the whole grid, so only those who finish can read it.
+pub data Drawing { title: Title, picture: Picture, closing_note: CommentText? = none }
 
 // What every solver may know about a published puzzle.
 pub data Puzzle {

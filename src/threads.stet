@@ -48,6 +48,10 @@ export mutation start(
 ) -> Text {
   check_fits(db, puzzle_id, area)
   access.check_may_start(db, writer(tx), puzzle_id, area)
+  add(edit db, edit tx, puzzle_id, area, text)
+}
+
+pub fn add(edit db: State, edit tx: Tx, puzzle_id: Str, area: Patch, text: CommentText) -> Text {
   id = tx.new_id()
   db.threads.insert(id, Thread { puzzle_id, patch: area, starter_id: tx.user_id })
   comments.add(edit db, tx, id, id, text)

@@ -11,3 +11,4 @@
 }
 
 .preview { width: 9rem; margin-inline: auto }
+.note p { margin-top: 0.25rem; white-space: pre-wrap; overflow-wrap: anywhere }

@@ -85,6 +85,16 @@ view Publisher(draft: Draft, verdict: Verdict, is_saved: Bool) {
         </p>
       }
     </div>
+    <div class="note">
+      <h2>"For those who finish"</h2>
+      if draft.details.closing_note is some(note) {
+        <p>{note}</p>
+      } else {
+        <p class="muted">
+          "Add a closing note in the details. It becomes a comment on the whole grid."
+        </p>
+      }
+    </div>
     <button
       class="primary"
       disabled={@is_empty or verdict is :unfair(_) or not is_saved}
@@ -139,6 +149,16 @@ view DetailsEditor(draft: Draft, on.close) {
         <Field label="Height" type="number" value={edit @details.height} min="3" max={max_side}/>
       </div>
       <small class="muted">"A smaller size cuts off the right and the bottom for good."</small>
+      <div>
+        <label>
+          "Closing note"
+          <textarea
+            rows="3"
+            placeholder="What it shows, and why you drew it"
+            value={edit @details.closing_note}
+          ></textarea>
+        </label>
+      </div>
       <footer>
         <button type="button" on.click={on.close()}>"Cancel"</button>
         <button class="primary">"Save"</button>
