@@ -4,6 +4,7 @@ import server/backend { Staff, Tx, User }
 import server/private_rows { Private }
 import ../share/grid { Change, Grid, Picture, Side }
 import ./access { reader, writer }
+import ./samples
 import ./state { Drawing, State }
 
 pub type Title = state.Title
@@ -40,6 +41,13 @@ export mutation begin(_: Staff, edit db: State, edit tx: Tx, details: Details) -
   picture = Grid(width, height, mark: :empty)
   put(edit db, tx.user_id, id, Drawing { title, picture, closing_note })
   id
+}
+
+export mutation add_samples(_: Staff, edit db: State, edit tx: Tx) {
+  for drawing in samples.drawings() {
+    id = tx.new_id()
+    put(edit db, tx.user_id, id, drawing)
+  }
 }
 
 // Only the squares that were drawn on are sent, so two devices don't undo each other's work.

@@ -24,6 +24,7 @@ view StudioScreen() at "/studio" in Shell {
     if @mine.is_empty() {
       <div class="empty">
         <p>"You have no drafts."</p>
+        <button on.click={await Server.drafts.add_samples()}>"Add some sample drawings"</button>
       </div>
     }
     <ul class="tiles">
