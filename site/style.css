@@ -24,7 +24,7 @@
 .open { --tone: var(--leaf) }
 .tally { display: inline-flex; align-items: center; gap: 0.25em; color: var(--tone); font-size: 0.8125rem; font-weight: 500 }
 
-/* A thread's number, which is the same on the board and in the list. */
+/* A thread's letter, which is the same on the board and in the list. */
 .pin {
   display: inline-grid;
   place-content: center;
@@ -39,13 +39,14 @@
 }
 
 h1 { font-size: 2rem; overflow-wrap: anywhere }
+h2 { font-family: var(--font-heading); font-size: 1.25rem }
 .brand { font-family: var(--font-heading); font-size: 1.125rem }
 
 /* A wall of puzzles or drafts. Each title's link covers its whole tile. */
 .tiles { display: grid; grid-template-columns: repeat(auto-fill, minmax(min(14rem, 40vw), 1fr)); gap: 1rem; padding: 0; list-style: none }
 .tiles > li { position: relative; display: flex; flex-direction: column; gap: 0.25rem; padding: 1rem }
 .tiles > li:hover { border-color: var(--ring) }
-.tiles h2 { margin-top: 0.625rem; font-size: 1.125rem; overflow-wrap: anywhere }
+.tiles h2 { margin-block: 0.625rem 0; overflow-wrap: anywhere }
 .tiles a { color: inherit; text-decoration: none }
 .tiles a::after { content: ""; position: absolute; inset: 0 }
 .tiles .row { --gap: 0.375rem 0.5rem; margin-top: 0.375rem }

@@ -104,6 +104,17 @@ test "an artist draws, is shown what's ambiguous, mends it and publishes" with t
   })
 }
 
+test "the grid stays still as its numbers grow" with test_tabs {
+  set_time_limit(2m)
+  play(() => {
+    sari = as_artist()
+    tab = sari.open_tab("/studio/{drawn(sari, "Dots", "..... ".repeat(5)).id}")
+    before = tab.bounding_box(css(".squares"))
+    for (row, column) in [(1, 1), (1, 3), (1, 5), (3, 1), (5, 1)] { tab.click(square(row, column)) }
+    expect tab.bounding_box(css(".squares")) == before
+  })
+}
+
 test "an artist renames, resizes and deletes a draft" with test_tabs {
   play(() => {
     sari = as_artist()

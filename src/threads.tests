@@ -161,7 +161,7 @@ test "a solver watches a thread open as they mark its squares, and answers it" w
     Forum { ayu, budi, puzzle, thread, .. } = Forum()
     tab = budi.open_tab("/puzzles/{puzzle}")
     expect tab.texts(css(".thread > *"))
-      == ["1", "Rows 1–2, columns 1–2", "4 squares left to mark", "ayu · 1 comment"]
+      == ["A", "Rows 1–2, columns 1–2", "4 squares left to mark", "ayu · 1 comment"]
     for (row, column) in [(1, 1), (2, 1), (1, 2)] { tab.click(square(row, column)) }
     expect tab.texts(css(".gist")) == ["1 square left to mark"]
     tab.right_click(square(2, 2))
@@ -172,7 +172,7 @@ test "a solver watches a thread open as they mark its squares, and answers it" w
     tab.right_click(square(1, 2))
     expect tab.received_text().contains("The 5 gives")
     expect tab.is_visible("You've opened 1 conversation.") and tab.is_visible("1 of 1 open to you")
-    tab.click("Go to conversation 1")
+    tab.click("Go to conversation A")
     expect tab.address() == "/puzzles/{puzzle}?thread={thread}"
     watching = ayu.open_tab(tab.address())
     tab.type("Your reply", "So it does!")
@@ -219,7 +219,7 @@ test "a comment on unsolved squares is refused, and its words stay for a second 
     tab.focus(square(1, 1))
     for key in "shift+down space".words() { tab.press(key) }
     tab.click("Post")
-    expect tab.texts(css("#talk h2 span")) == ["2", "Rows 1–2, column 1"]
+    expect tab.texts(css("#talk h2 span")) == ["B", "Rows 1–2, column 1"]
     expect tab.texts(css(".words")) == ["Start on the left."]
     expect shows(tab, "#.?? #.?? ???? ???? ????")
   })

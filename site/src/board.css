@@ -1,5 +1,5 @@
 .board {
-  --largest-square: clamp(1.625rem, (100dvh - 23rem) / var(--rows), 3.5rem);
+  --largest-square: clamp(1.625rem, (100dvh - 25rem) / var(--rows), 3.5rem);
   display: grid;
   grid-template:
     ". columns" auto
@@ -27,7 +27,9 @@
   line-height: 1.2;
 }
 .column-clues .clue { flex-direction: column; padding-block: 0.2em 0.8em; border-radius: 4px 4px 0 0 }
-.row-clues .clue { gap: 0.45em; padding-inline: 0.3em 0.8em; border-radius: 4px 0 0 4px }
+.row-clues .clue { gap: clamp(0.45em, 1vw, 0.7em); padding-inline: 0.3em 0.8em; border-radius: 4px 0 0 4px }
+/* This tells 11 from 1 1. */
+.two-digits { letter-spacing: -0.06em; text-decoration: underline; text-underline-offset: 0.15em }
 .clue.matched { color: var(--muted-foreground); font-weight: 400 }
 .board:focus-within .clue.current { background: var(--selected) }
 

@@ -97,7 +97,7 @@ pub view Board(
 view Clue(clue: [Run], line: [Mark], is_current: Bool, ...div) {
   <div class="clue" class.matched={runs(line) == clue} class.current={is_current} ...>
     if clue.is_empty() { <span>"0"</span> }
-    for i, run in clue key i { <span>"{run} "</span> }
+    for i, run in clue key i { <span class.two-digits={run > 9}>"{run} "</span> }
   </div>
 }
 

@@ -12,3 +12,7 @@
 
 .preview { width: 9rem; margin-inline: auto }
 .note p { margin-top: 0.25rem; white-space: pre-wrap; overflow-wrap: anywhere }
+
+/* There's room for the most numbers that a line can have, so the grid never moves under the pen. */
+.desk :global(.column-clues .clue) { min-height: calc((var(--rows) + 1) * 0.6em + 1em) }
+.desk :global(.row-clues .clue) { gap: 0.4em; min-width: calc((var(--columns) + 1) * (0.5ch + 0.2em) + 1em) }

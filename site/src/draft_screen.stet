@@ -67,7 +67,6 @@ view DraftScreen(id: Text) at "/studio/{id}" in Shell {
 }
 
 view Publisher(draft: Draft, verdict: Verdict, is_saved: Bool) {
-  live decision = calls.deciding_on(draft)
   live is_empty = draft.picture.count(:filled) == 0
 
   <aside class="card stack">
@@ -95,9 +94,17 @@ view Publisher(draft: Draft, verdict: Verdict, is_saved: Bool) {
         </p>
       }
     </div>
+    <Decisions draft={draft} may_publish={not @is_empty and verdict is :fair(_) and is_saved}/>
+  </aside>
+}
+
+view Decisions(draft: Draft, may_publish: Bool) {
+  live decision = calls.deciding_on(draft)
+
+  <div class="row">
     <button
       class="primary"
-      disabled={@is_empty or verdict is :unfair(_) or not is_saved}
+      disabled={not may_publish}
       on.click={
         detail = "Once it's published, the picture can never be changed or taken down."
         if await dialog.confirm(
@@ -113,7 +120,7 @@ view Publisher(draft: Draft, verdict: Verdict, is_saved: Bool) {
       "Publish"
     </button>
     <button
-      class="ghost"
+      class="ghost end"
       on.click={
         if await dialog.confirm(
           "Delete “{draft.details.title}”?",
@@ -127,7 +134,7 @@ view Publisher(draft: Draft, verdict: Verdict, is_saved: Bool) {
     >
       "Delete draft"
     </button>
-  </aside>
+  </div>
 }
 
 view DetailsEditor(draft: Draft, on.close) {

@@ -22,3 +22,7 @@
 @media (pointer: fine) {
   .pin { pointer-events: auto }
 }
+
+@media (max-width: 36rem) {
+  .pin { scale: 0.75 }
+}

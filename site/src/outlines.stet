@@ -19,10 +19,10 @@ pub view Outlines(chat: talk.talk, dragged: Patch?) {
           class="plain pin"
           style.--place={place_at_corner(chat.all, outline)}
           tabindex="-1"
-          aria-label="Go to conversation {chat.number_of(outline)}"
+          aria-label="Go to conversation {chat.letter_of(outline)}"
           on.click={chat.visit(outline.id)}
         >
-          {chat.number_of(outline)}
+          {chat.letter_of(outline)}
         </button>
       }
     </Frame>

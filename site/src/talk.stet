@@ -18,8 +18,8 @@ pub helper talk(outlines: List<Outline>, current_id: Str, on.visit: Text) {
     none => none
   }
 
-  // Threads are numbered from the oldest.
-  pub fn number_of(outline: Outline) -> Int { outlines.count(other => other.id <= outline.id) }
+  // Threads are lettered from the oldest, since numbers on the board would look like clues.
+  pub fn letter_of(outline: Outline) -> Text { letters(outlines.count(it => it.id < outline.id)) }
 
   pub fn visit(id: Str) {
     @choice = none
@@ -41,3 +41,11 @@ pub helper talk(outlines: List<Outline>, current_id: Str, on.visit: Text) {
 
   pub fn choose(area: Patch) { @choice = :new_thread(area) }
 }
+
+// Gives A to Z, and then AA, AB and so on.
+fn letters(position: Int) -> Text {
+  last = "{Char(u8('A') + u8(position % 26))}"
+  if position < 26 { last } else { letters(position / 26 - 1) + last }
+}
+
+expect [0, 25, 26, 27, 52].map(letters) == ["A", "Z", "AA", "AB", "BA"]

@@ -11,7 +11,7 @@ import ./talk
 pub view TalkPanel(puzzle_id: Text, marks: Grid, chat: talk.talk) {
   <aside id="talk" class="stack" tabindex="-1" aria-label="Conversations">
     if chat.current is some(outline) {
-      <ThreadHeading outline={outline} chat={chat}/>
+      <ThreadHeading outline={outline} marks={marks} chat={chat}/>
       if outline.preview is none {
         <div class="empty">
           <Icon name={icons.lock}/>
@@ -29,6 +29,10 @@ pub view TalkPanel(puzzle_id: Text, marks: Grid, chat: talk.talk) {
       <ThreadList marks={marks} chat={chat}/>
     }
   </aside>
+}
+
+fn title_of(area: Patch, marks: Grid) -> Text {
+  if area == Patch.all_of(marks) { "The whole picture" } else { area.label() }
 }
 
 // This goes by the solver's own marks, so it never says which of them is wrong.
@@ -82,8 +86,8 @@ view ThreadButton(outline: Outline, marks: Grid, chat: talk.talk) {
     on.focus={chat.point_at(outline.id)}
     on.blur={chat.point_at("")}
   >
-    <span class="pin">{chat.number_of(outline)}</span>
-    <strong>{outline.patch.label()}</strong>
+    <span class="pin">{chat.letter_of(outline)}</span>
+    <strong>{title_of(outline.patch, marks)}</strong>
     if outline.preview is some(words) {
       <span class="gist">{words}</span>
     } else {
@@ -95,14 +99,14 @@ view ThreadButton(outline: Outline, marks: Grid, chat: talk.talk) {
   </button>
 }
 
-view ThreadHeading(outline: Outline, chat: talk.talk) {
+view ThreadHeading(outline: Outline, marks: Grid, chat: talk.talk) {
   <div class="row">
     <button class="ghost small" on.click={chat.leave_thread()}>
       <Icon name={icons.arrow_left}/>"All conversations"
     </button>
   </div>
   <h2 class="row {tone(outline)}">
-    <span class="pin">{chat.number_of(outline)}</span><span>{outline.patch.label()}</span>
+    <span class="pin">{chat.letter_of(outline)}</span><span>{title_of(outline.patch, marks)}</span>
   </h2>
 }
 

@@ -3,4 +3,4 @@ rect { vector-effect: non-scaling-stroke }
 [data-mark=blank] { fill: var(--blank); stroke: var(--thin-line) }
 [data-mark=empty] { fill: var(--cotton); stroke: var(--cotton) }
 [data-mark=filled] { fill: var(--indigo); stroke: var(--indigo) }
-.waiting { fill: var(--soga); fill-opacity: 0.12; stroke: var(--soga); stroke-width: 2; stroke-dasharray: 5 3 }
+.waiting { fill: var(--soga); fill-opacity: 0.05; stroke: var(--soga); stroke-width: 2; stroke-dasharray: 5 3 }
