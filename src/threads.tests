@@ -233,3 +233,26 @@ test "a link to a closed thread says how to open it" with test_tabs {
     expect not tab.received_text().contains("The 5 gives")
   })
 }
+
+test "the artist widens an outline, and it closes on a solver who is typing a reply"
+    with test_tabs {
+  play(() => {
+    Forum { sari, ayu, puzzle, thread, .. } = Forum()
+    address = "/puzzles/{puzzle}?thread={thread}"
+    (artist, solver) = (sari.open_tab(address), ayu.open_tab(address))
+    solver.type("Your reply", "Half a thought")
+    expect solver.is_visible("The 5 gives you this.") and not solver.is_visible("Widen the outline")
+
+    artist.click("Widen the outline")
+    expect artist.is_disabled("Widen")
+    artist.click(square(3, 2))
+    expect artist.is_visible("New outline: rows 1–3, columns 1–2")
+    artist.click("Widen")
+    artist.click("Widen for good")
+    expect artist.texts(css("#talk h2 span")) == ["A", "Rows 1–3, columns 1–2"]
+
+    expect becomes_true(5s, () => solver.is_visible("2 squares left to mark"))
+    expect not solver.is_visible("The 5 gives you this.")
+    expect solver.has_text(css("body"), "Half a thought")
+  })
+}

@@ -35,7 +35,7 @@ view PuzzleScreen(id: Text, edit thread: Text = "") at "/puzzles/{id}" in Shell 
     <Heading sheet={@sheet} finishers={@finishers}/>
     <div class="workspace">
       <Desk sheet={@sheet} pad={@pad} chat={@chat} tool={edit @tool}/>
-      <TalkPanel puzzle_id={id} marks={@sheet.marks} chat={@chat}/>
+      <TalkPanel sheet={@sheet} chat={@chat}/>
     </div>
   </main>
 }

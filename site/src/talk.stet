@@ -3,7 +3,7 @@
 import ../../share/patch { Patch }
 import ../../src/threads { Outline }
 
-pub type Choice = new_thread(Patch?)
+pub type Choice = new_thread(Patch?) | widening(Patch)
 
 pub helper talk(outlines: List<Outline>, current_id: Str, on.visit: Text) {
   pub var choice: Choice? = none
@@ -15,7 +15,15 @@ pub helper talk(outlines: List<Outline>, current_id: Str, on.visit: Text) {
 
   pub live chosen: Patch? = match @choice {
     some(:new_thread(area)) => area
+    some(:widening(area)) => area
     none => none
+  }
+
+  // The thread that was being widened may be removed meanwhile.
+  task give_up_widening {
+    run while @current is none and @choice is some(:widening(_))
+
+    @choice = none
   }
 
   // Threads are lettered from the oldest, since numbers on the board would look like clues.
@@ -39,7 +47,14 @@ pub helper talk(outlines: List<Outline>, current_id: Str, on.visit: Text) {
     Window.focus("square-0-0")
   }
 
-  pub fn choose(area: Patch) { @choice = :new_thread(area) }
+  // A patch only grows, so widening keeps the squares that it has.
+  pub fn choose(area: Patch) {
+    @choice = if @current is some(outline) {
+      :widening(outline.patch.joined(area))
+    } else {
+      :new_thread(area)
+    }
+  }
 }
 
 // Gives A to Z, and then AA, AB and so on.

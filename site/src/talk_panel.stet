@@ -2,31 +2,37 @@
 import icons { Icon }
 import ../../share/grid { Grid }
 import ../../share/patch { Patch }
+import ../../src/solving { Sheet }
 import ../../src/threads { Outline }
 import ./conversation { Conversation }
 import ./outlines { tone }
 import ./talk
+import ./widening { Widener }
 
-// `marks` are the saved ones, since only those open anything.
-pub view TalkPanel(puzzle_id: Text, marks: Grid, chat: talk.talk) {
+pub view TalkPanel(sheet: Sheet, chat: talk.talk) {
+  live marks = sheet.marks  // These are the saved ones, since only those open anything.
+
   <aside id="talk" class="stack" tabindex="-1" aria-label="Conversations">
     if chat.current is some(outline) {
-      <ThreadHeading outline={outline} marks={marks} chat={chat}/>
+      <ThreadHeading outline={outline} marks={@marks} chat={chat}/>
+      if sheet.standing == :artist {
+        <Widener outline={outline} whole={Patch.all_of(@marks)} chat={chat}/>
+      }
       if outline.preview is none {
         <div class="empty">
           <Icon name={icons.lock}/>
           <p>
             "This opens when you've marked every square inside its outline correctly, the empty ones too."
           </p>
-          <strong>{what_is_left(outline.patch, marks)}</strong>
+          <strong>{what_is_left(outline.patch, @marks)}</strong>
         </div>
       } else {
         <Conversation key={outline.id} outline={outline}/>
       }
     } else if chat.choice is some(:new_thread(area)) {
-      <NewThread puzzle_id={puzzle_id} area={area} chat={chat}/>
+      <NewThread puzzle_id={sheet.id} area={area} chat={chat}/>
     } else {
-      <ThreadList marks={marks} chat={chat}/>
+      <ThreadList marks={@marks} chat={chat}/>
     }
   </aside>
 }

@@ -1,0 +1,42 @@
+// How a puzzle's artist widens the patch of the thread that's in view.
+import icons { Icon }
+import widgets/dialog
+import ../../share/patch { Patch }
+import ../../src/threads { Outline }
+import ./talk
+
+pub view Widener(outline: Outline, whole: Patch, chat: talk.talk) {
+  action widen(area: Patch) {
+    skip if running
+
+    detail = "It closes to anyone who hasn't solved the new squares, and can't be narrowed again."
+    if await dialog.confirm(
+      "Widen to {area.label().lower_ascii()}?",
+      detail: detail,
+      accept: "Widen for good",
+    ) {
+      await Server.threads.widen(outline.id, area)
+      chat.cancel()
+    }
+  }
+
+  if chat.choice is some(:widening(area)) {
+    <div class="card stack">
+      <strong role="status">"New outline: {area.label().lower_ascii()}"</strong>
+      <small class="muted">
+        "Drag on the grid to take in the other squares that this conversation gives away."
+      </small>
+      <div class="row">
+        <button class="primary" disabled={area == outline.patch} on.click={widen(area)}>
+          "Widen"
+        </button>
+        <button on.click={chat.choose(whole)}>"Whole picture"</button>
+        <button class="ghost end" on.click={chat.cancel()}>"Cancel"</button>
+      </div>
+    </div>
+  } else if outline.patch != whole {
+    <button class="small" on.click={chat.begin(:widening(outline.patch))}>
+      <Icon name={icons.expand}/>"Widen the outline"
+    </button>
+  }
+}
