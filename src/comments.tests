@@ -1,4 +1,5 @@
-import server/scenarios { TestClient }
+import test_tabs { css }
+import server/scenarios { TestClient, wait }
 import ./main { play }
 import ./solving { mark }
 import ./threads { Forum, corner_solved, texts_in, wider }
@@ -75,5 +76,32 @@ test "a reply is saved once, even if the server crashes or its disk fails" {
     _ = simulate(() => same_press.post_call(call))
     same_press.send(call)
     expect texts_in(ayu, thread) == ["The 5 gives you this.", "Hi"]
+  })
+}
+
+// ## Through the page
+
+test "a solver edits their comment, and the artist removes it and then the last reply"
+    with test_tabs {
+  play(() => {
+    Forum { sari, ayu, puzzle, thread, .. } = Forum()
+    wait(2h)
+    sari.send(Server.comments.reply(thread, "Well spotted."))
+    tab = ayu.open_tab("/puzzles/{puzzle}?thread={thread}")
+    expect not tab.is_visible("Options for sari's comment")
+    tab.click("Options for ayu's comment")
+    tab.click("Edit")
+    tab.type("Your comment", "Look at the 5.")
+    tab.click("Save")
+    expect tab.texts(css(".words")) == ["Look at the 5.", "Well spotted."]
+    expect tab.texts(css(".byline small, .byline .badge"))
+      == ["2 hours ago · edited", "Artist", "now"]
+
+    artist = sari.open_tab(tab.address())
+    for button in ["Options for ayu's comment", "Remove", "Remove it"] { artist.click(button) }
+    expect artist.is_visible("The first comment was removed.")
+    wait(1s)
+    for button in ["Options for sari's comment", "Remove", "Remove it"] { artist.click(button) }
+    expect artist.has_text(css("#talk"), "Nobody has commented yet.")
   })
 }

@@ -1,7 +1,12 @@
 // The comments in an open thread, and the form for answering them.
 import avatar { Avatar }
+import calls
+import editing { Draft }
+import icons { Icon }
+import widgets/dialog
+import widgets/menus
 import widgets/relative_time { RelativeTime }
-import ../../src/comments { Post }
+import ../../src/comments { Comment, Post }
 import ../../src/threads { Outline }
 
 pub view Conversation(outline: Outline) {
@@ -9,6 +14,9 @@ pub view Conversation(outline: Outline) {
 
   if @posts is some(posts) {
     <ol class="posts" tabindex="-1">
+      if posts.first()?.comment.id != outline.id {
+        <li class="muted">"The first comment was removed."</li>
+      }
       for post in posts key post.comment.id { <PostItem post={post}/> }
     </ol>
   } else {
@@ -35,13 +43,71 @@ pub view Conversation(outline: Outline) {
 }
 
 view PostItem(post: Post) {
+  var is_editing = false
+
   <li tabindex="-1">
     <div class="row byline">
       <Avatar name={post.author}/>
       <strong>{post.author}</strong>
       if post.is_by_artist { <span class="badge primary">"Artist"</span> }
-      <small class="muted"><RelativeTime at={post.written_at} is_past={true}/></small>
+      <small class="muted">
+        <RelativeTime at={post.written_at} is_past={true}/>
+        if post.is_edited { " · edited" }
+      </small>
+      if post.may_edit or post.may_remove { <PostMenu post={post} on.reword={@is_editing = true}/> }
     </div>
-    <p class="words">{post.comment.text}</p>
+    if @is_editing {
+      <CommentEditor comment={post.comment} on.close={@is_editing = false}/>
+    } else {
+      <p class="words">{post.comment.text}</p>
+    }
   </li>
+}
+
+view PostMenu(post: Post, on.reword) {
+  live decision = calls.deciding_on(post.comment)
+
+  action remove() {
+    skip if running
+
+    if await dialog.confirm(
+      "Remove {post.author}'s comment?",
+      detail: "Any replies to it will stay.",
+      accept: "Remove it",
+      is_destructive: true,
+    ) {
+      await Server.comments.remove(@decision.seen)
+    }
+  }
+
+  <menus.Menu class="ghost icon small end" aria-label="Options for {post.author}'s comment">
+    view label() { <Icon name={icons.ellipsis}/> }
+    if post.may_edit {
+      <menus.MenuItem on.click={on.reword()}>"Edit"</menus.MenuItem>
+    }
+    if post.may_remove {
+      <menus.MenuItem on.click={remove()}>"Remove"</menus.MenuItem>
+    }
+  </menus.Menu>
+}
+
+view CommentEditor(comment: Comment, on.close) {
+  var draft = Draft.of(comment.text)
+
+  <form
+    edits={edit @draft}
+    key={comment.id}
+    on.submit={
+      await Server.comments.update(comment.thread_id, comment.id, form)
+      on.close()
+    }
+  >
+    <div>
+      <textarea aria-label="Your comment" value={edit @draft} required autofocus></textarea>
+    </div>
+    <div class="row">
+      <button class="primary small">"Save"</button>
+      <button class="small" type="button" on.click={on.close()}>"Cancel"</button>
+    </div>
+  </form>
 }
