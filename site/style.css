@@ -22,6 +22,7 @@
 
 .waiting { --tone: var(--soga) }
 .open { --tone: var(--leaf) }
+.badge.news { background: var(--hibiscus); color: var(--card) }
 .tally { display: inline-flex; align-items: center; gap: 0.25em; color: var(--tone); font-size: 0.8125rem; font-weight: 500 }
 
 /* A thread's letter, which is the same on the board and in the list. */
@@ -49,6 +50,7 @@ h2 { font-family: var(--font-heading); font-size: 1.25rem }
 .tiles h2 { margin-block: 0.625rem 0; overflow-wrap: anywhere }
 .tiles a { color: inherit; text-decoration: none }
 .tiles a::after { content: ""; position: absolute; inset: 0 }
+.tiles .news { position: absolute; top: 0.5rem; right: 0.5rem }
 .tiles .row { --gap: 0.375rem 0.5rem; margin-top: 0.375rem }
 
 /* A board, and a panel that's beside it if there's room. */

@@ -11,6 +11,7 @@ import ./drafts { as_artist, changes_for, drawn }
 import ./main { play }
 import ./people { invited }
 import ./publishing { published }
+import ./reading
 import ./solving { mark }
 import ./threads { Forum, corner_solved, wider }
 
@@ -112,6 +113,7 @@ fn set_up_users(name: Str) -> Customer {
   mark(user, puzzle, chair)
   thread = user.send(Server.threads.start(puzzle, corner, "Hello"))
   _ = user.send(Server.comments.update(thread, thread, Edit.of("Hello", "Found by {name}")))
+  user.send(Server.reading.mark_read(thread, thread))
   admin.send(Server.threads.widen(thread, wider))
 
   Customer {

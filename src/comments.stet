@@ -77,5 +77,8 @@ export mutation remove(edit db: State, edit tx: Tx, seen: Seen<Comment>) {
   saved = access.comment_to_change(db, writer(tx), thread_id, id, :remove)
   seen.check_unchanged(Comment { thread_id, id, text: saved.text })
   db.comments.remove((thread_id, id))
-  if db.comments.count_under(thread_id) == 0 { db.threads.remove(thread_id) }
+  if db.comments.count_under(thread_id) == 0 {
+    db.threads.remove(thread_id)
+    _ = db.bookmarks.remove_range(:under(thread_id))
+  }
 }

@@ -16,6 +16,7 @@ pub data Card {
   marks: Grid,
   standing: Standing,
   open_count: Int,
+  new_count: Int,
   waiting: List<Patch>,
 }
 
@@ -46,6 +47,7 @@ fn card_for(db: State, viewer: Viewer, id: Str, puzzle: Puzzle) -> Card {
     marks: access.grid_for(db, viewer, id),
     standing: access.standing(db, viewer, id),
     open_count: outlines.count(outline => outline.preview is not none),
+    new_count: outlines.count(outline => outline.has_news),
     waiting: outlines.filter(outline => outline.preview is none).map(outline => outline.patch),
   }
 }

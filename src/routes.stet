@@ -8,6 +8,7 @@ import ./drafts
 import ./gallery
 import ./people
 import ./publishing
+import ./reading
 import ./reset
 import ./solving
 import ./state { database }
@@ -28,6 +29,7 @@ pub fn add(edit router: backend.Router) {
   gallery.add_routes(edit router)
   people.add_routes(edit router)
   publishing.add_routes(edit router)
+  reading.add_routes(edit router)
   reset.add_routes(edit router)
   solving.add_routes(edit router)
   threads.add_routes(edit router)

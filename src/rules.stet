@@ -111,6 +111,10 @@ pub fn removes_only_empty_threads(before: State, after: State) -> Bool {
   })
 }
 
+pub fn moves_own_bookmarks(before: State, after: State, viewer: Viewer) -> Bool {
+  after.bookmarks.all_changes(before.bookmarks, (key, _, now) => now is none or key.1 == viewer.id)
+}
+
 fn is_by(stored: Private<Comment>, viewer: Viewer) -> Bool {
   stored.read(private_rows.read_as(stored.owner)) is some(comment)
     and comment.author_id == viewer.id

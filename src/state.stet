@@ -68,6 +68,9 @@ pub type State {
 
   // By thread and id. Each is owned by its thread.
   pub comments: store.Table<(Text, Text), Private<Comment>> = store.Table(),
+
+  // By thread and reader. Each is the id of the last comment that they were shown.
+  pub bookmarks: store.Table<(Text, Text), Text> = store.Table(),
 }
 
 pub State is store.Tables
@@ -103,6 +106,7 @@ pub State is saved_state.Stored {
       finishes: _,
       threads: _,
       comments: _,
+      bookmarks: _,
     } = after
 
     viewer = access.writer(tx)
@@ -168,5 +172,9 @@ pub State is saved_state.Stored {
     are_empty = rules.removes_only_empty_threads(before, after)
     kept_threads = tx.keeps_rule("a thread stays while it has comments", are_empty)
     proved require kept_threads
+
+    own_bookmarks = rules.moves_own_bookmarks(before, after, viewer)
+    kept_bookmarks = tx.keeps_rule("nobody marks a thread as read for another", own_bookmarks)
+    proved require kept_bookmarks
   }
 }

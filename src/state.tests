@@ -173,3 +173,8 @@ test "a thread stays while it has comments" {
     db.threads.remove("first")
   })
 }
+
+test "nobody marks a thread as read for another" {
+  expect is_allowed("citra", db => db.bookmarks.put(("first", "citra"), "first"))
+  expect not is_allowed("ayu", db => db.bookmarks.put(("first", "citra"), "first"))
+}

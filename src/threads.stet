@@ -5,12 +5,20 @@ import ../share/patch { Patch }
 import ./access { Viewer, reader, writer }
 import ./account
 import ./comments
+import ./reading
 import ./state { State, Thread }
 
 pub type CommentText = state.CommentText
 
-// Everyone sees all of this but `preview`, which is none while the thread is closed to them.
-pub data Outline { key id: Text, patch: Patch, starter: Text, comment_count: Int, preview: Text? }
+// While the thread is closed to the viewer, it has no `preview` and no news.
+pub data Outline {
+  key id: Text,
+  patch: Patch,
+  starter: Text,
+  comment_count: Int,
+  preview: Text?,
+  has_news: Bool,
+}
 
 const preview_bytes = 200
 
@@ -28,6 +36,7 @@ pub fn outlines(db: State, viewer: Viewer, puzzle_id: Str) -> List<Outline> {
       starter: account.name_of(db, thread.starter_id),
       comment_count: db.comments.count_under(id),
       preview: preview(db, viewer, id),
+      has_news: reading.has_news(db, viewer, id),
     }
   })
 }

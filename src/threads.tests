@@ -40,7 +40,15 @@ test "everyone sees a thread's outline, and it opens once its patch is solved" {
   play(() => {
     Forum { ayu, budi, puzzle, thread, .. } = Forum()
     expect anonymous().send(Server.threads.list(puzzle)) fails e and e.kind is :signed_out
-    closed = Outline { id: thread, patch: corner, starter: "ayu", comment_count: 1, preview: none }
+    closed = Outline {
+      id: thread,
+      patch: corner,
+      starter: "ayu",
+      comment_count: 1,
+      preview: none,
+      has_news: false,
+    }
+
     expect budi.send(Server.threads.list(puzzle)) == [closed]
     expect_closed(budi, puzzle)
 

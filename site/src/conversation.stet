@@ -7,10 +7,21 @@ import widgets/dialog
 import widgets/menus
 import widgets/relative_time { RelativeTime }
 import ../../src/comments { Comment, Post }
+import ../../src/reading
 import ../../src/threads { Outline }
 
 pub view Conversation(outline: Outline) {
   live posts = Server.comments.list(outline.id)
+  live last_id = @posts?.last()?.comment.id
+
+  task mark_read {
+    restart on @last_id
+
+    shown = @last_id else return
+
+    // If this fails the thread just stays new, which isn't worth a notice.
+    await Server.reading.mark_read(outline.id, shown) catch _ {}
+  }
 
   if @posts is some(posts) {
     <ol class="posts" tabindex="-1">

@@ -53,6 +53,7 @@ view GalleryScreen(shelf: Shelf = :everything, before: Text? = none) at "/" in S
 view PuzzleTile(card: Card) {
   <li class="card">
     <Thumbnail marks={card.marks} patches={card.waiting}/>
+    if card.new_count > 0 { <span class="badge news">"{card.new_count} new"</span> }
     <h2><a href="/puzzles/{card.id}">{card.title}</a></h2>
     <small class="muted">
       "{card.marks.width} × {card.marks.height} · {card.difficulty.label} · {card.artist}"

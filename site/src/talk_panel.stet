@@ -93,7 +93,11 @@ view ThreadButton(outline: Outline, marks: Grid, chat: talk.talk) {
     on.blur={chat.point_at("")}
   >
     <span class="pin">{chat.letter_of(outline)}</span>
-    <strong>{title_of(outline.patch, marks)}</strong>
+    <span class="row">
+      <strong>{title_of(outline.patch, marks)}</strong> if outline.has_news {
+        <span class="badge news end">"New"</span>
+      }
+    </span>
     if outline.preview is some(words) {
       <span class="gist">{words}</span>
     } else {
