@@ -135,6 +135,17 @@ test "the keyboard draws squares and lines" with test_tabs {
   })
 }
 
+test "shortcuts switch tools, undo, and explain the game" with test_tabs {
+  play(() => {
+    tab = joined("ayu").open_tab("/puzzles/{published(as_artist())}")
+    tab.focus(square(1, 1))
+    for key in "x space right f space right space ctrl+z".words() { tab.press(key) }
+    expect shows(tab, ".#?? ???? ???? ???? ????")
+    tab.press("?")
+    expect tab.is_visible("Read the numbers.")
+  })
+}
+
 test "a solver who has only filled squares is shown how to finish, and can start over"
     with test_tabs {
   play(() => {

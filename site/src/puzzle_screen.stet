@@ -1,9 +1,12 @@
 // One puzzle, and the talk about it.
+import icons { Icon }
+import widgets/shortcuts
 import widgets/toasts
 import ../../share/grid { Change }
 import ../../src/solving { Finishers, Sheet }
 import ../../src/threads
 import ./desk { Desk, Tool }
+import ./help { Help, Shortcut }
 import ./layout { Shell }
 import ./pencil
 import ./talk
@@ -17,6 +20,8 @@ view PuzzleScreen(id: Text, edit thread: Text = "") at "/puzzles/{id}" in Shell 
   live pad = pencil.pencil(@sheet.marks, on.save: await save_marks(value))
   live chat = talk.talk(@outlines, @thread, on.visit: @thread = value)
   var tool = Tool.fill
+  var shows_help = false
+  var keys = shortcuts.Listener()
 
   fn save_marks(changes: List<Change>) {
     closed = @outlines.filter(it => it.preview is none).map(it => it.id)
@@ -30,13 +35,29 @@ view PuzzleScreen(id: Text, edit thread: Text = "") at "/puzzles/{id}" in Shell 
     }
   }
 
+  fn run(shortcut: Shortcut) {
+    match shortcut {
+      :fill => @tool = :fill
+      :cross => @tool = :cross
+      :undo => @pad.step_back()
+      :redo => @pad.step_forward()
+      :help => @shows_help = true
+    }
+  }
+
   <title>{@sheet.title}</title>
-  <main class="flow">
-    <Heading sheet={@sheet} finishers={@finishers}/>
+  <main class="flow" on.keydown={if @keys.press(event, help.commands) is some(it) { run(it) }}>
+    <header>
+      <Heading sheet={@sheet} finishers={@finishers}/>
+      <button class="ghost" on.click={@shows_help = true}>
+        <Icon name={icons.lightbulb}/>"How to play"
+      </button>
+    </header>
     <div class="workspace">
       <Desk sheet={@sheet} pad={@pad} chat={@chat} tool={edit @tool}/>
       <TalkPanel sheet={@sheet} chat={@chat}/>
     </div>
+    if @shows_help { <Help on.close={@shows_help = false}/> }
   </main>
 }
 
