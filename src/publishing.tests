@@ -147,6 +147,18 @@ test "a closing note opens only with the last square" with test_tabs {
   })
 }
 
+test "the artist renames a puzzle on its page, where a solver can't" with test_tabs {
+  play(() => {
+    (sari, ayu) = (as_artist(), joined("ayu"))
+    tab = sari.open_tab("/puzzles/{published(sari)}")
+    tab.click("Rename")
+    tab.type("Title", "Bangku")
+    tab.click("Save")
+    solver = ayu.open_tab(tab.address())
+    expect solver.texts(css("h1")) == ["Bangku"] and not solver.is_visible("Rename")
+  })
+}
+
 test "a solver isn't offered the studio, and can't open it" with test_tabs {
   play(() => {
     tab = joined("ayu").open_tab("/")

@@ -9,6 +9,7 @@ import ./desk { Desk, Tool }
 import ./help { Help, Shortcut }
 import ./layout { Shell }
 import ./pencil
+import ./renaming { RenameButton }
 import ./talk
 import ./talk_panel { TalkPanel }
 
@@ -49,6 +50,7 @@ view PuzzleScreen(id: Text, edit thread: Text = "") at "/puzzles/{id}" in Shell 
   <main class="flow" on.keydown={if @keys.press(event, help.commands) is some(it) { run(it) }}>
     <header>
       <Heading sheet={@sheet} finishers={@finishers}/>
+      if @sheet.standing == :artist { <RenameButton sheet={@sheet}/> }
       <button class="ghost" on.click={@shows_help = true}>
         <Icon name={icons.lightbulb}/>"How to play"
       </button>
