@@ -57,8 +57,14 @@ h2 { font-family: var(--font-heading); font-size: 1.25rem }
 .workspace { display: grid; grid-template-columns: minmax(0, 1fr); gap: 1.5rem; align-items: start }
 .desk { display: grid; grid-template-columns: minmax(0, 1fr); gap: 1rem; padding: clamp(0.625rem, 2vw, 1.25rem) }
 .above-board { display: grid; align-items: center; min-height: 2.875rem }
+.desk .alert { max-width: none }
 .toolbar { --gap: 0.5rem 0.25rem }
 .sizes { --column-width: 6rem }
+
+/* On a phone, the squares need every pixel. */
+@media (max-width: 36rem) {
+  .desk { margin-inline: -1rem; padding-inline: 0.5rem; border-inline: 0; border-radius: 0 }
+}
 
 @media (min-width: 56rem) {
   .workspace { grid-template-columns: minmax(0, 1fr) 23rem }

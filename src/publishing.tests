@@ -97,7 +97,10 @@ test "an artist draws, is shown what's ambiguous, mends it and publishes" with t
     tab.click(square(2, 1))
     expect tab.count(css(".guess")) == 0 and tab.texts(css(".row-clues .clue")) == ["1", "2", "0"]
     tab.click("Publish")
-    tab.click("Publish for good")
+    always(
+      () => not tab.has_text(css("body"), "That draft has been"),
+      () => tab.click("Publish for good"),
+    )
     expect tab.address().starts_with("/puzzles/")
     tab.click(square(3, 3))
     expect shows(tab, "#... ##.. ....")

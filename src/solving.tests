@@ -126,11 +126,32 @@ test "a drag draws a straight line, which is one step to undo" with test_tabs {
   })
 }
 
+test "on a phone the largest puzzle fits, and a finger crosses out round what's filled"
+    with test_tabs {
+  set_time_limit(2m)
+  play(() => {
+    (id, ayu) = (published(as_artist(), rows: "#.#.#.#.#.#.#.# ".repeat(15)), joined("ayu"))
+    tab = ayu.open_tab("/puzzles/{id}")
+    tab.resize(360, 800)
+    expect not tab.overflows_horizontally(css("html"))
+    tab.tap(square(1, 2))
+    tab.finger_down(square(1, 4), 5.0, 5.0)
+    tab.cancel_touch()
+    tab.click("Empty")
+    tab.finger_down(square(1, 1), 5.0, 5.0)
+    tab.finger_move(square(1, 3), 5.0, 5.0)
+    tab.finger_up()
+    expect marks_of(ayu, id).row(0)[..4] == [:empty, :filled, :empty, :blank]
+  })
+}
+
 test "the keyboard draws squares and lines" with test_tabs {
   play(() => {
     tab = joined("ayu").open_tab("/puzzles/{published(as_artist())}")
     tab.focus(square(1, 1))
     for key in "up left space down down shift+right shift+right enter".words() { tab.press(key) }
+    expect shows(tab, "#??? ???? ###? ???? ????")
+    for key in ["shift+down", "escape"] { tab.press(key) }
     expect shows(tab, "#??? ???? ###? ???? ????")
   })
 }

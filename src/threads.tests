@@ -264,3 +264,13 @@ test "the artist widens an outline, and it closes on a solver who is typing a re
     expect solver.has_text(css("body"), "Half a thought")
   })
 }
+
+test "nothing that a solver or the artist presses breaks the page" with test_tabs {
+  set_time_limit(5m)
+  play(() => {
+    Forum { sari, ayu, puzzle, thread, .. } = Forum()
+    for person in [ayu, sari] {
+      person.open_tab("/puzzles/{puzzle}?thread={thread}").run_random_steps(80)
+    }
+  })
+}

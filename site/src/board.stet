@@ -14,13 +14,24 @@ pub view Board(
   children: view(),
 ) {
   var last_touched = Square { row: 0, column: 0 }
+  var is_pointer_down = false
 
   // A draft may have been cropped since.
   live cursor = if marks.has(@last_touched) { @last_touched } else { Square { row: 0, column: 0 } }
 
+  fn press(square: Square, is_crossing: Bool) {
+    @held = Drag { from: square, to: square, is_crossing }
+    @is_pointer_down = true
+  }
+
+  fn let_go() {
+    @held = none
+    @is_pointer_down = false
+  }
+
   fn release() {
     finished = @held else return
-    @held = none
+    let_go()
     on.release(finished)
   }
 
@@ -52,14 +63,15 @@ pub view Board(
       aria-label="Squares"
       on.contextmenu.prevent={}
       on.pointermove={
-        if event.pressure == 0.0 and not event.touch { return }
+        if not @is_pointer_down { return }
         so_far = @held else return
         to = nearest_square(event.x / event.width, event.y / event.height, marks)
         @held = Drag { ..so_far, to }
       }
       on.pointerup={release()}
-      on.pointercancel={@held = none}
+      on.pointercancel={let_go()}
       on.keydown={
+        if event.key is "Escape" | "Tab" { let_go() }
         next = step(@cursor, event.key, marks) else return
         event.prevent_default()
         move_cursor(next, event.shift)
@@ -77,7 +89,7 @@ pub view Board(
           aria-describedby="row-{square.row} column-{square.column}"
           tabindex={if square == @cursor { 0 } else { -1 }}
           on.focus={@last_touched = square}
-          on.pointerdown={@held = Drag { from: square, to: square, is_crossing: event.button == 2 }}
+          on.pointerdown={press(square, event.button == 2)}
           // Having this handler makes the square follow the pointer, even off the board.
           on.pointermove={}
           on.click={

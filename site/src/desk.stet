@@ -14,7 +14,7 @@ pub type Tool = fill | cross
 
 pub view Desk(sheet: Sheet, pad: pencil.pencil, chat: talk.talk, edit tool: Tool) {
   var held: Drag? = none
-  live is_solving = sheet.standing is :not_started | :solving
+  live is_solving = not pad.is_saved or sheet.standing is :not_started | :solving
   live is_drawing = @is_solving and chat.choice is none
 
   // Someone who has nothing left to mark can begin a comment just by dragging.

@@ -18,9 +18,12 @@ fn Drag.line(self) -> Patch {
 }
 
 // Draws a line of `mark`, or of `erased` if the drag began on a square that had that mark already.
+// It changes only squares like its first, so crossing out a row spares what's been filled in it.
 pub fn Drag.stroke(self, marks: Grid, mark: Mark, erased: Mark) -> List<Change> {
-  drawn = if marks.at(@from.row, @from.column) == mark { erased } else { mark }
-  @line().squares().map(square => Change { square, mark: drawn })
+  first = marks.at(@from.row, @from.column)
+  drawn = if first == mark { erased } else { mark }
+  alike = @line().squares().filter(square => marks.at(square.row, square.column) == first)
+  alike.map(square => Change { square, mark: drawn })
 }
 
 // Where an arrow key leads from this square. Returns none for any other key.
