@@ -40,3 +40,24 @@ The rules:
    picture, or told which of their marks are wrong.
 9. Nobody writes in another's name. Only its author edits a comment, and only its author or the
    puzzle's artist removes it.
+
+## Other rules
+
+- A puzzle is 3 to 15 squares each way. A title has up to 60 characters, and a comment up to 2,000.
+- A drawing can be published if it has a filled square, and can be solved a line at a time (Steady)
+  or by also trying one square until it goes wrong (Tricky). One that needs deeper guessing is
+  refused, even if only one picture fits it.
+- A published puzzle can be renamed, but not taken down.
+- An artist who is made a solver loses their studio, but still looks after what they've published.
+- A closed thread shows its patch, who started it, how many comments it has, and how many of its
+  squares the solver hasn't marked. If they've marked them all, it says only that something is wrong.
+- When a comment is removed its replies stay. A thread goes with its last comment, and the later
+  threads' letters move up.
+- A thread is new to someone if it's open to them, and ends in another's comment that they haven't
+  been shown.
+- Everyone sees how many have finished a puzzle, and the first three names. Starting over doesn't
+  take a solver off that list.
+- A finished grid can't be drawn on until its solver starts over or undoes their last stroke.
+- A stroke keeps to one row or column, and changes only the squares that were marked like its first.
+- Marks that couldn't be saved stay on the screen until the solver leaves it, and go with the next
+  stroke or with Save now. If two devices mark one square, the later save wins.
