@@ -16,6 +16,10 @@ pub fn Patch.between(a: Square, b: Square) -> Patch {
 }
 
 pub fn Patch.whole(width: Side, height: Side) -> Patch {
+  claim every square: Square {
+    result.has(square) == (square.row < height and square.column < width)
+  }
+
   Patch { top: 0, left: 0, bottom: height - 1, right: width - 1 }
 }
 
@@ -23,7 +27,12 @@ pub fn Patch.all_of(marks: Grid) -> Patch { Patch.whole(marks.width, marks.heigh
 
 pub fn Patch.width(self) -> Int { @right - @left + 1 }
 pub fn Patch.height(self) -> Int { @bottom - @top + 1 }
-pub fn Patch.fits(self, width: Int, height: Int) -> Bool { @right < width and @bottom < height }
+
+pub fn Patch.fits(self, width: Side, height: Side) -> Bool {
+  claim result == Patch.whole(width, height).covers(self)
+
+  @right < width and @bottom < height
+}
 
 pub fn Patch.has(self, square: Square) -> Bool {
   @top <= square.row <= @bottom and @left <= square.column <= @right

@@ -122,6 +122,9 @@ pub fn is_open(db: State, viewer: Viewer, puzzle_id: Str, area: Patch) -> Bool {
 }
 
 pub fn is_artist_of(db: State, viewer: Viewer, puzzle_id: Str) -> Bool {
+  // The rules and the mutations both call this, so only this claim would notice a slip in it.
+  claim result == (db.puzzles.row(puzzle_id)?.artist_id == viewer.id)
+
   db.puzzles.get(puzzle_id) is some(found) and found.artist_id == viewer.id
 }
 
