@@ -79,6 +79,7 @@ test "only its artist renames a puzzle" {
 // ## Through the page
 
 test "an artist draws, is shown what's ambiguous, mends it and publishes" with test_tabs {
+  set_time_limit(2m)
   play(() => {
     tab = as_artist().open_tab("/")
     tab.click("Studio")
@@ -92,6 +93,12 @@ test "an artist draws, is shown what's ambiguous, mends it and publishes" with t
     tab.click(square(1, 1))
     tab.click(square(2, 2))
     expect tab.count(css(".guess")) == 4 and tab.has_text(css("aside"), "guess the 4 squares")
+    guesses = tab.bounding_boxes(css(".guess"))
+    for (row, column) in [(1, 1), (1, 2), (2, 1), (2, 2)] {
+      box = tab.bounding_box(square(row, column))
+      expect guesses.count(guess => guess.overlaps(box)) == 1
+    }
+
     expect tab.is_disabled("Publish")
 
     tab.click(square(2, 1))

@@ -175,6 +175,7 @@ test "a solver who has only filled squares is shown how to finish, and can start
     mark(ayu, id, "#??? #??? #### #??# #??#")
     tab = ayu.open_tab("/puzzles/{id}")
     expect tab.is_visible("Every number matches. Cross out the empty squares to finish.")
+    expect tab.count(css(".column-clues .matched")) == 4
     tab.click("Cross out finished lines")
     expect tab.has_text(css(".desk"), "Selamat!")
     expect tab.has_text(css("hgroup"), "Solved by budi, citra, dewi and 1 more")

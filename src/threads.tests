@@ -190,6 +190,9 @@ test "a solver watches a thread open as they mark its squares, and answers it" w
       5s,
       () => watching.texts(css(".words")) == ["The 5 gives you this.", "So it does!"],
     )
+    wait(1s)
+    tab.click("All conversations")
+    expect tab.texts(css(".thread small")) == ["ayu · 2 comments"]
   })
 }
 
