@@ -18,6 +18,11 @@ pub data Grid { width: Side, height: Side, marks: List<Mark> } where marks.size 
 pub type Picture = Grid where not it.marks.has(:blank), "A picture can't have blank squares."
 
 pub fn Grid.new(width: Side, height: Side, mark: Mark = :blank) -> Grid {
+  claim (result.width, result.height) == (width, height)
+  claim every square: Square {
+    if result.has(square) { result.at(square.row, square.column) == mark }
+  }
+
   Grid { width, height, marks: List.filled(width * height, mark) }
 }
 
@@ -25,17 +30,51 @@ pub fn Grid.has(self, square: Square) -> Bool { square.row < @height and square.
 
 // Everything outside the grid is blank.
 pub fn Grid.at(self, row: Int, column: Int) -> Mark {
+  claim if row < 0 or row >= @height or column < 0 or column >= @width { result == :blank }
+  claim every i, mark in @marks {
+    if (row, column) == (i / @width, i % @width) { result == mark }
+  }
+
   if 0 <= row < @height and 0 <= column < @width { @marks[row * @width + column] } else { :blank }
 }
 
 pub fn Grid.set(edit self, square: Square, mark: Mark) {
   require @has(square)
+  claim (@width, @height) == (old @width, old @height)
+  claim every row in 0..@height {
+    every column in 0..@width {
+      is_meant = (row, column) == (square.row, square.column)
+      @at(row, column) == if is_meant { mark } else { (old self).at(row, column) }
+    }
+  }
 
   @marks[square.row * @width + square.column] = mark
 }
 
+pub spec fn are_inside(changes: [Change], width: Int, height: Int) -> Bool {
+  every change in changes { change.square.row < height and change.square.column < width }
+}
+
+// Each square has the mark of the last change that names it, or its old mark if none does.
+pub spec fn is_changed_by(before: Grid, changes: [Change], after: Grid) -> Bool {
+  (after.width, after.height) == (before.width, before.height) and every row in 0..before.height {
+    every column in 0..before.width {
+      after.at(row, column) == (last_mark(changes, row, column) else before.at(row, column))
+    }
+  }
+}
+
+spec fn last_mark(changes: [Change], row: Int, column: Int) -> Mark? {
+  Change { square, mark } = try changes.last()
+  if (square.row, square.column) == (row, column) { return mark }
+  last_mark(changes[..changes.size - 1], row, column)
+}
+
 // Returns none if a change is outside the grid.
 pub fn Grid.changed(take self, changes: [Change]) -> Grid? {
+  claim (result is not none) == are_inside(changes, old @width, old @height)
+  claim if result is some(after) { is_changed_by(old self, changes, after) }
+
   for change in changes {
     if not @has(change.square) { return none }
     @set(change.square, change.mark)
