@@ -108,9 +108,15 @@ pub fn Grid.resized(self, width: Side, height: Side) -> Grid {
   resized
 }
 
-pub fn Grid.row(self, row: Int) -> List<Mark> { List.filled_by(@width, column => @at(row, column)) }
+pub fn Grid.row(self, row: Int) -> List<Mark> {
+  claim result.size == @width and every column, mark in result { mark == @at(row, column) }
+
+  List.filled_by(@width, column => @at(row, column))
+}
 
 pub fn Grid.column(self, column: Int) -> List<Mark> {
+  claim result.size == @height and every row, mark in result { mark == @at(row, column) }
+
   List.filled_by(@height, row => @at(row, column))
 }
 
