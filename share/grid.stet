@@ -19,9 +19,7 @@ pub type Picture = Grid where not it.marks.has(:blank), "A picture can't have bl
 
 pub fn Grid.new(width: Side, height: Side, mark: Mark = :blank) -> Grid {
   claim (result.width, result.height) == (width, height)
-  claim every square: Square {
-    if result.has(square) { result.at(square.row, square.column) == mark }
-  }
+  claim every other in result.marks { other == mark }
 
   Grid { width, height, marks: List.filled(width * height, mark) }
 }

@@ -61,9 +61,19 @@ pub fn Patch.joined(self, other: Patch) -> Patch {
 }
 
 pub fn Patch.squares(self) -> List<Square> {
+  claim every square: Square { result.has(square) == @has(square) }
+
   var squares = List<Square>()
   for row in @top..=@bottom {
-    for column in @left..=@right { squares.push(Square { row, column }) }
+    invariant every square: Square { squares.has(square) == (@has(square) and square.row < row) }
+
+    for column in @left..=@right {
+      invariant every square: Square {
+        squares.has(square) == (@has(square) and (square.row, square.column) < (row, column))
+      }
+
+      squares.push(Square { row, column })
+    }
   }
 
   squares
