@@ -37,3 +37,61 @@ test "a full-size scatter gets the same verdict upside down" {
 fn unknown_count(verdict: Verdict) -> Int {
   if verdict is :unfair(squares) { squares.size } else { 0 }
 }
+
+// A judge that refused every picture would keep its claim, so this tests the other direction.
+test "a picture of any size gets the verdict that plain sweeps of its lines give" (
+  width: grid.Side,
+  height: grid.Side,
+  seed: u16,
+) {
+  set_time_limit(2m)
+  var dice = random.new(seed)
+  marks =
+    List.filled_by(width * height, _ => if dice.below(2) == 0 { Mark.filled } else { Mark.empty })
+  picture = Grid { width, height, marks }
+  expect judge(picture) == judge_slowly(Clues(picture), Grid(width, height))
+}
+
+// Like a solver, this never sees the picture.
+fn judge_slowly(numbers: Clues, blank: Grid) -> Verdict {
+  var known = swept(numbers, blank) else panic("the numbers have an answer")
+  var difficulty = Difficulty.steady
+  while known.count(:blank) > 0 {
+    known = after_trying_a_square(numbers, known) else return :unfair(blank_squares(known))
+    difficulty = :tricky
+  }
+
+  :fair(difficulty)
+}
+
+fn after_trying_a_square(numbers: Clues, known: Grid) -> Grid? {
+  for square in blank_squares(known) {
+    if_filled = swept(numbers, try known.changed([grid.Change { square, mark: :filled }]))
+    if_empty = swept(numbers, try known.changed([grid.Change { square, mark: :empty }]))
+    if if_filled is none { return if_empty }
+    if if_empty is none { return if_filled }
+  }
+
+  none
+}
+
+fn blank_squares(known: Grid) -> List<Square> {
+  Patch.all_of(known).squares().filter(square => known.at(square.row, square.column) == :blank)
+}
+
+fn swept(numbers: Clues, before: Grid) -> Grid? {
+  var known = copy before
+  for row, runs in numbers.rows {
+    for column, mark in try line_logic.deduce(known.row(row), runs) {
+      known.set(Square { row, column }, mark)
+    }
+  }
+
+  for column, runs in numbers.columns {
+    for row, mark in try line_logic.deduce(known.column(column), runs) {
+      known.set(Square { row, column }, mark)
+    }
+  }
+
+  if known == before { known } else { swept(numbers, known) }
+}
