@@ -3,7 +3,7 @@
 import calls
 import server/backend { Tx, User }
 import server/private_rows { Private }
-import ../share/grid { Grid }
+import ../share/grid { Grid, Picture }
 import ../share/patch { Patch }
 import ./state { Comment, Drawing, Puzzle, State, Thread }
 
@@ -21,6 +21,22 @@ pub fn own<T>(viewer: Viewer, stored: Private<T>) -> read T? {
   claim if result is not none { stored.owner == viewer.id }
 
   stored.read(private_rows.read_as(viewer.id))
+}
+
+// ## What's stored
+// Claims read private rows through these, and not through the functions that they're about.
+
+pub spec fn stored_picture(db: State, artist_id: Str, puzzle_id: Str) -> Picture? {
+  (try db.solutions.row(puzzle_id)).read(private_rows.read_as(artist_id))?.picture
+}
+
+pub spec fn stored_marks(db: State, solver_id: Str, puzzle_id: Str) -> Grid? {
+  (try db.progress.row((puzzle_id, solver_id))).read(private_rows.read_as(solver_id))?.marks
+}
+
+pub spec fn stored_comment(db: State, thread_id: Str, id: Str) -> Comment? {
+  stored = try db.comments.row((thread_id, id))
+  stored.read(private_rows.read_as(stored.owner))
 }
 
 // ## Drafts and puzzles
@@ -56,8 +72,17 @@ fn saved_marks(db: State, viewer: Viewer, puzzle_id: Str) -> Grid? {
 
 // The artist gets their picture, and anyone else their own marks.
 pub fn grid_for(db: State, viewer: Viewer, puzzle_id: Str) -> Grid {
-  Puzzle { width, height, .. } = puzzle(db, puzzle_id)
-  if db.solutions.get(puzzle_id) is some(stored) and own(viewer, stored) is some(solution) {
+  claim succeeds == (db.puzzles.row(puzzle_id) is not none)
+  claim if succeeds and db.puzzles.row(puzzle_id) is some(found) {
+    if found.artist_id != viewer.id {
+      result == (stored_marks(db, viewer.id, puzzle_id) else Grid(found.width, found.height))
+    } else if stored_picture(db, viewer.id, puzzle_id) is some(picture) {
+      result == picture
+    }
+  }
+
+  Puzzle { artist_id, width, height, .. } = puzzle(db, puzzle_id)
+  if artist_id == viewer.id and db.solutions.get(puzzle_id) is some(stored) and own(viewer, stored) is some(solution) {
     return solution.picture
   }
 
@@ -160,6 +185,7 @@ pub fn readable_comment(db: State, viewer: Viewer, thread_id: Str, id: Str) -> C
     == (db.comments.row((thread_id, id)) is not none
       and db.threads.row(thread_id) is some(found)
       and has_earned(db, viewer.id, found.puzzle_id, found.patch))
+  claim if result is not none { result == stored_comment(db, thread_id, id) }
 
   thread = try db.threads.get(thread_id)
   if not is_open(db, viewer, thread.puzzle_id, thread.patch) { return none }
