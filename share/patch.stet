@@ -39,10 +39,17 @@ pub fn Patch.has(self, square: Square) -> Bool {
 }
 
 pub fn Patch.covers(self, other: Patch) -> Bool {
-  claim if result {
-    every square: Square {
-      if other.has(square) { @has(square) }
-    }
+  claim result == every square: Square {
+    if other.has(square) { @has(square) }
+  }
+
+  // If any of its squares is left out, then one of these corners is.
+  spec first = Square { row: other.top, column: other.left }
+  spec last = Square { row: other.bottom, column: other.right }
+  prove if every square: Square {
+    if other.has(square) { @has(square) }
+  } {
+    @has(first) and @has(last)
   }
 
   @top <= other.top and @left <= other.left and other.bottom <= @bottom and other.right <= @right

@@ -125,7 +125,7 @@ pub fn standing(db: State, viewer: Viewer, puzzle_id: Str) -> Standing {
 
 // The brief's rule, for the claims below. It's spelled out again, without the functions that
 // decide, so that a slip in one of those can't change the rule along with the code.
-spec fn has_earned(db: State, user_id: Str, puzzle_id: Str, area: Patch) -> Bool {
+pub spec fn has_earned(db: State, user_id: Str, puzzle_id: Str, area: Patch) -> Bool {
   if db.puzzles.row(puzzle_id) is some(found) and found.artist_id == user_id { return true }
   stored_progress = db.progress.row((puzzle_id, user_id)) else return false
   stored_solution = db.solutions.row(puzzle_id) else return false
@@ -137,6 +137,10 @@ spec fn has_earned(db: State, user_id: Str, puzzle_id: Str, area: Patch) -> Bool
         | (:empty, :empty)
     }
   }
+}
+
+pub spec fn has_earned_thread(db: State, user_id: Str, thread_id: Str) -> Bool {
+  db.threads.row(thread_id) is some(found) and has_earned(db, user_id, found.puzzle_id, found.patch)
 }
 
 // Whether the viewer may read and write about this patch.
@@ -183,8 +187,7 @@ pub fn open_thread(db: State, viewer: Viewer, id: Str) -> Thread {
 pub fn readable_comment(db: State, viewer: Viewer, thread_id: Str, id: Str) -> Comment? {
   claim (result is not none)
     == (db.comments.row((thread_id, id)) is not none
-      and db.threads.row(thread_id) is some(found)
-      and has_earned(db, viewer.id, found.puzzle_id, found.patch))
+      and has_earned_thread(db, viewer.id, thread_id))
   claim if result is not none { result == stored_comment(db, thread_id, id) }
 
   thread = try db.threads.get(thread_id)

@@ -2,6 +2,7 @@
 import calls { Edit, Seen }
 import server/backend { Tx, User }
 import server/private_rows { Private }
+import server/store
 import ./access { reader, writer }
 import ./account
 import ./state { State }
@@ -42,8 +43,29 @@ export query list(user: User, db: State, thread_id: Text) -> List<Post> {
   })
 }
 
+// Whether the caller's words were saved as a new comment, and every other comment is as it was.
+pub spec fn is_added(
+  before: State,
+  after: State,
+  tx: Tx,
+  thread_id: Text,
+  id: Text,
+  text: CommentText,
+) -> Bool {
+  before.comments.row((thread_id, id)) is none
+    and after.comments.differs_only_at(before.comments, (thread_id, id))
+    and access.stored_comment(after, thread_id, id)
+      == state.Comment { author_id: tx.user_id, text, written_at: tx.now }
+}
+
 // A reply has no patch of its own, so it always has its thread's.
 export mutation reply(edit db: State, edit tx: Tx, thread_id: Text, text: CommentText) {
+  claim never panics except [store.panic_key_is_taken]
+  claim succeeds == access.has_earned_thread(old db, tx.user_id, thread_id)
+  claim if succeeds {
+    any new_id: Text { is_added(old db, db, tx, thread_id, new_id, text) }
+  }
+
   _ = access.open_thread(db, writer(tx), thread_id)
   id = tx.new_id()
   add(edit db, tx, thread_id, id, text)

@@ -43,8 +43,24 @@ export query finishers(_user: User, db: State, id: Text) -> Finishers {
   Finishers { count: in_order.size, names: earliest.map(finish => account.name_of(db, finish.1)) }
 }
 
+// A solver's marks are blank until they save some. The puzzle's artist has none.
+spec fn solver_marks(db: State, user_id: Str, id: Str) -> Grid? {
+  puzzle = try db.puzzles.row(id)
+  if puzzle.artist_id == user_id { return none }
+  access.stored_marks(db, user_id, id) else Grid(puzzle.width, puzzle.height)
+}
+
 // Only the squares that were marked are sent, so two devices don't undo each other's work.
 export mutation save_marks(edit db: State, edit tx: Tx, id: Text, changes: List<Change>) {
+  spec before = solver_marks(old db, old tx.user_id, id)
+  claim never panics
+  claim succeeds == (before is some(was) and grid.are_inside(changes, was.width, was.height))
+  claim if succeeds and before is some(was) {
+    access.stored_marks(db, tx.user_id, id) is some(now) and grid.is_changed_by(was, changes, now)
+  }
+
+  claim db.progress.differs_only_at(old db.progress, (id, tx.user_id))
+
   marks = access.marks_to_change(db, writer(tx), id).changed(changes)
     else fail calls.invalid("That square is outside the puzzle.")
   db.progress.put((id, tx.user_id), Private(tx.user_id, Progress { marks }))

@@ -1,6 +1,7 @@
 // A thread is a comment on a patch of a puzzle, with its replies.
 import calls
 import server/backend { Tx, User }
+import server/store
 import ../share/patch { Patch }
 import ./access { Viewer, reader, writer }
 import ./account
@@ -55,6 +56,13 @@ export mutation start(
   area: Patch,
   text: CommentText,
 ) -> Text {
+  claim never panics except [store.panic_key_has_wrong_type, store.panic_key_is_taken]
+  claim succeeds == (is_inside(old db, puzzle_id, area) and access.has_earned(old db, tx.user_id, puzzle_id, area))
+  claim if succeeds {
+    db.threads.row(result) == Thread { puzzle_id, patch: area, starter_id: tx.user_id }
+      and comments.is_added(old db, db, tx, result, result, text)
+  }
+
   check_fits(db, puzzle_id, area)
   access.check_may_start(db, writer(tx), puzzle_id, area)
   add(edit db, edit tx, puzzle_id, area, text)
@@ -68,6 +76,15 @@ pub fn add(edit db: State, edit tx: Tx, puzzle_id: Str, area: Patch, text: Comme
 }
 
 export mutation widen(edit db: State, edit tx: Tx, id: Text, area: Patch) {
+  spec before = (old db).threads.row(id)
+  claim never panics except [store.panic_key_has_wrong_type]
+  claim succeeds == (before is some(was)
+    and (old db).puzzles.row(was.puzzle_id)?.artist_id == tx.user_id
+    and is_inside(old db, was.puzzle_id, area)
+    and area.covers(was.patch))
+  claim if succeeds and before is some(was) { db.threads.row(id) == Thread { ..was, patch: area } }
+  claim db.threads.differs_only_at(old db.threads, id)
+
   thread = access.thread_to_manage(db, writer(tx), id)
   check_fits(db, thread.puzzle_id, area)
   if not area.covers(thread.patch) {
@@ -76,6 +93,10 @@ export mutation widen(edit db: State, edit tx: Tx, id: Text, area: Patch) {
   }
 
   db.threads.put(id, Thread { ..thread, patch: area })
+}
+
+spec fn is_inside(db: State, puzzle_id: Str, area: Patch) -> Bool {
+  db.puzzles.row(puzzle_id) is some(puzzle) and area.right < puzzle.width and area.bottom < puzzle.height
 }
 
 fn check_fits(db: State, puzzle_id: Str, area: Patch) {
