@@ -26,6 +26,10 @@ pub fn own<T>(viewer: Viewer, stored: Private<T>) -> read T? {
 // ## What's stored
 // Claims read private rows through these, and not through the functions that they're about.
 
+pub spec fn stored_drawing(db: State, artist_id: Str, id: Str) -> Drawing? {
+  (try db.drafts.row((artist_id, id))).read(private_rows.read_as(artist_id))
+}
+
 pub spec fn stored_picture(db: State, artist_id: Str, puzzle_id: Str) -> Picture? {
   (try db.solutions.row(puzzle_id)).read(private_rows.read_as(artist_id))?.picture
 }

@@ -52,6 +52,12 @@ export mutation add_samples(_: Staff, edit db: State, edit tx: Tx) {
 
 // Only the squares that were drawn on are sent, so two devices don't undo each other's work.
 export mutation paint(_: Staff, edit db: State, edit tx: Tx, id: Text, changes: List<Change>) {
+  claim if succeeds {
+    access.stored_drawing(old db, tx.user_id, id) is some(was)
+      and access.stored_drawing(db, tx.user_id, id) is some(now)
+      and grid.is_changed_by(was.picture, changes, now.picture)
+  }
+
   drawing = access.drawing(db, writer(tx), id)
   painted =
     drawing.picture.changed(changes) else fail calls.invalid("That square is outside the drawing.")

@@ -35,12 +35,23 @@ pub fn only_renames_own_puzzles(before: State, after: State, viewer: Viewer) -> 
 pub fn publishes_fair_numbers(before: State, after: State) -> Bool {
   after.puzzles.all_changes(before.puzzles, (id, old_puzzle, new_puzzle) => {
     (none, some(puzzle)) = (old_puzzle, new_puzzle) else return true
-    stored = after.solutions.get(id) else return false
-    picture = stored.read(private_rows.read_as(puzzle.artist_id))?.picture else return false
-    (puzzle.width, puzzle.height) == (picture.width, picture.height)
-      and puzzle.clues == Clues(picture)
-      and fairness.judge(picture) == :fair(puzzle.difficulty)
+    has_fair_numbers(after, id, puzzle)
   })
+}
+
+fn has_fair_numbers(db: State, id: Str, puzzle: Puzzle) -> Bool {
+  // Publishing calls the same `Clues` and `judge`, so this says what passing means without them.
+  claim if result {
+    access.stored_picture(db, puzzle.artist_id, id) is some(published)
+      and puzzle.clues.describe(published)
+      and fairness.is_only_answer(published)
+  }
+
+  stored = db.solutions.get(id) else return false
+  picture = stored.read(private_rows.read_as(puzzle.artist_id))?.picture else return false
+  (puzzle.width, puzzle.height) == (picture.width, picture.height)
+    and puzzle.clues == Clues(picture)
+    and fairness.judge(picture) == :fair(puzzle.difficulty)
 }
 
 // ## Solving
