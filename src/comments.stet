@@ -25,6 +25,16 @@ pub data Post {
 
 // Gives the oldest first.
 export query list(user: User, db: State, thread_id: Text) -> List<Post> {
+  claim succeeds
+    == (access.has_earned_thread(db, user.id, thread_id)
+      and db.threads.row(thread_id) is some(found)
+      and db.puzzles.row(found.puzzle_id) is not none)
+  claim if succeeds {
+    result.size == db.comments.count_in(:under(thread_id)) and every post in result {
+      access.stored_comment(db, thread_id, post.comment.id)?.text == post.comment.text
+    }
+  }
+
   viewer = reader(user)
   thread = access.open_thread(db, viewer, thread_id)
   puzzle = access.puzzle(db, thread.puzzle_id)
@@ -83,6 +93,12 @@ export mutation update(
   id: Text,
   change: Edit<CommentText>,
 ) -> CommentText {
+  claim if succeeds {
+    access.stored_comment(old db, thread_id, id) is some(was)
+      and access.stored_comment(db, thread_id, id)
+        == state.Comment { ..was, text: result, is_edited: was.is_edited or result != was.text }
+  }
+
   saved = access.comment_to_change(db, writer(tx), thread_id, id, :update)
   text = change.over(saved.text)
   if text != saved.text {
@@ -95,6 +111,11 @@ export mutation update(
 
 // Other people's replies stay, and the thread goes with its last comment.
 export mutation remove(edit db: State, edit tx: Tx, seen: Seen<Comment>) {
+  claim if succeeds {
+    key = (seen.value.thread_id, seen.value.id)
+    db.comments.row(key) is none and db.comments.differs_only_at(old db.comments, key)
+  }
+
   Comment { thread_id, id, .. } = seen.value
   saved = access.comment_to_change(db, writer(tx), thread_id, id, :remove)
   seen.check_unchanged(Comment { thread_id, id, text: saved.text })
