@@ -37,7 +37,7 @@ export query list(user: User, db: State, before: Text?, shelf: Shelf = :everythi
   CardPage { cards: page.items, next: page.next }
 }
 
-fn card_for(db: State, viewer: Viewer, id: Str, puzzle: Puzzle) -> Card {
+pub fn card_for(db: State, viewer: Viewer, id: Str, puzzle: Puzzle) -> Card {
   outlines = threads.outlines(db, viewer, id)
   Card {
     id,

@@ -29,8 +29,8 @@ export query list(user: User, db: State, puzzle_id: Text) -> List<Outline> {
 }
 
 pub fn outlines(db: State, viewer: Viewer, puzzle_id: Str) -> List<Outline> {
-  db.threads.all_with_key(it => it.puzzle, puzzle_id).map(row => {
-    (id, thread) = (row.key(), row.value())
+  // The proofs in privacy.stet can follow a list's `map`, but not a table's.
+  db.threads.all_with_key(it => it.puzzle, puzzle_id).to_list().map(((id, thread)) => {
     Outline {
       id,
       patch: thread.patch,
