@@ -13,7 +13,9 @@ import ./threads
 // their own marks and pictures, which threads are open to them, and which puzzles they've finished.
 spec fn look_alike(a: State, b: State, user: User) -> Bool {
   identical(b, State { ..a, drafts: b.drafts, solutions: b.solutions, progress: b.progress })
-    and (every id: Text { has_earned_thread(a, user.id, id) == has_earned_thread(b, user.id, id) })
+    and (every id: Text {
+      has_earned_thread(a, user.id, id) == has_earned_thread(b, user.id, id)
+    })
     and every id: Text {
       if a.puzzles.row(id) is some(puzzle) {
         whole = Patch.whole(puzzle.width, puzzle.height)
@@ -31,7 +33,8 @@ fn outcome<T, E>(ask: fn() -> T fails E) -> Outcome<T, E> {
   :replied(ask() catch failure { return :refused(failure) })
 }
 
-pub fn sheet_keeps_secrets(a: State, b: State, user: User, id: Text) -> ProofOnly<Bool> fails nothing {
+pub fn sheet_keeps_secrets(a: State, b: State, user: User, id: Text) -> ProofOnly<Bool>
+    fails nothing {
   claim result
 
   in_a = outcome(() => solving.sheet(user, a, id))
@@ -39,7 +42,8 @@ pub fn sheet_keeps_secrets(a: State, b: State, user: User, id: Text) -> ProofOnl
   proof_only(if look_alike(a, b, user) { identical(in_a, in_b) })
 }
 
-pub fn finishers_keep_secrets(a: State, b: State, user: User, id: Text) -> ProofOnly<Bool> fails nothing {
+pub fn finishers_keep_secrets(a: State, b: State, user: User, id: Text) -> ProofOnly<Bool>
+    fails nothing {
   claim result
 
   in_a = outcome(() => solving.finishers(user, a, id))
@@ -47,7 +51,8 @@ pub fn finishers_keep_secrets(a: State, b: State, user: User, id: Text) -> Proof
   proof_only(if look_alike(a, b, user) { identical(in_a, in_b) })
 }
 
-pub fn outlines_keep_secrets(a: State, b: State, user: User, id: Text) -> ProofOnly<Bool> fails nothing {
+pub fn outlines_keep_secrets(a: State, b: State, user: User, id: Text) -> ProofOnly<Bool>
+    fails nothing {
   claim result
 
   in_a = outcome(() => threads.list(user, a, id))
@@ -55,7 +60,8 @@ pub fn outlines_keep_secrets(a: State, b: State, user: User, id: Text) -> ProofO
   proof_only(if look_alike(a, b, user) { identical(in_a, in_b) })
 }
 
-pub fn comments_keep_secrets(a: State, b: State, user: User, id: Text) -> ProofOnly<Bool> fails nothing {
+pub fn comments_keep_secrets(a: State, b: State, user: User, id: Text) -> ProofOnly<Bool>
+    fails nothing {
   claim result
 
   in_a = outcome(() => comments.list(user, a, id))
@@ -64,7 +70,13 @@ pub fn comments_keep_secrets(a: State, b: State, user: User, id: Text) -> ProofO
 }
 
 // A proof doesn't know which rows are on which page, so this covers the gallery's cards one by one.
-pub fn card_keeps_secrets(a: State, b: State, user: User, id: Text, puzzle: Puzzle) -> ProofOnly<Bool> fails nothing {
+pub fn card_keeps_secrets(
+  a: State,
+  b: State,
+  user: User,
+  id: Text,
+  puzzle: Puzzle,
+) -> ProofOnly<Bool> fails nothing {
   claim result
 
   in_a = outcome(() => gallery.card_for(a, reader(user), id, puzzle))
