@@ -86,7 +86,9 @@ pub fn grid_for(db: State, viewer: Viewer, puzzle_id: Str) -> Grid {
   }
 
   Puzzle { artist_id, width, height, .. } = puzzle(db, puzzle_id)
-  if artist_id == viewer.id and db.solutions.get(puzzle_id) is some(stored) and own(viewer, stored) is some(solution) {
+  if artist_id == viewer.id
+      and db.solutions.get(puzzle_id) is some(stored)
+      and own(viewer, stored) is some(solution) {
     return solution.picture
   }
 

@@ -1,15 +1,15 @@
-import calls { Edit }
+import calls { Edit, Seen }
 import server/access_test { Customer }
 import server/request_search
-import server/scenarios { anonymous }
+import server/scenarios { TestClient, anonymous }
 import server/two_worlds
 import ../share/grid { chair }
 import ../share/patch { corner }
 import ./account { joined, signed_in }
 import ./comments
-import ./drafts { as_artist, changes_for, drawn }
+import ./drafts { as_artist, changes_for, drawn, requests_for_draft }
 import ./main { play }
-import ./people { invited }
+import ./people { id_of, invited }
 import ./publishing { published }
 import ./reading
 import ./solving { mark }
@@ -34,12 +34,15 @@ test "only artists can tell what a solver's email address is" with scenarios {
   set_time_limit(5m)
   two_worlds.run(play, worlds => {
     (admin, (bo, _)) = (signed_in("admin"), invited("bo"))
+    draft = drawn(admin, "Kursi", chair)
     _ = worlds.secretly_either(
       owner: admin,
       outsiders: [bo, anonymous()],
       () => admin.post_call(Server.people.invite("Ann", "ann@example.com", :solver)),
       () => admin.post_call(Server.people.invite("Ann", "amy@example.com", :solver)),
     )
+
+    try_the_studio([bo, anonymous()], draft)
   })
 }
 
@@ -84,14 +87,28 @@ test "nobody else can tell what's in a draft" with scenarios {
   set_time_limit(5m)
   two_worlds.run(play, worlds => {
     (sari, ayu, admin) = (as_artist(), joined("ayu"), signed_in("admin"))
-    painting = Server.drafts.paint(drawn(sari, "Kursi", chair).id, changes_for("### ### ###"))
+    draft = drawn(sari, "Kursi", chair)
+    painting = Server.drafts.paint(draft.id, changes_for("### ### ###"))
     _ = worlds.secretly(owner: sari, outsiders: [ayu, admin], () => sari.post_call(painting))
+
+    // This guess at the draft is right in only one of the worlds.
+    try_the_studio([ayu, admin], draft)
   })
+}
+
+// two_worlds can't make up these routes' arguments.
+fn try_the_studio(outsiders: [TestClient], draft: drafts.Draft) {
+  for outsider in outsiders {
+    for request in requests_for_draft(outsider, draft) { _ = request.send() }
+  }
 }
 
 test "no request breaks a rule or panics" (seed: request_search.Seed) with scenarios {
   set_time_limit(10m)
-  request_search.run(play, seed, set_up_users)
+
+  // Setting a password takes a code from a mail, which the search can't read. reset.tests does
+  // that.
+  request_search.run(play, seed, set_up_users, except: ["POST /_calls/reset/set_password"])
 }
 
 // List what a lower role may use after `except`, so that a route that's added later is refused too.
@@ -108,6 +125,16 @@ fn set_up_users(name: Str) -> Customer {
   ((clerk, _), (leaver, leaver_id)) =
     (invited("clerk-{name}", :artist), invited("left-{name}", :artist))
 
+  // The search can't make up these requests, so it needs one of each to copy, and a spare row to
+  // try it on. The access test only tries publishing if everyone has been invited before that.
+  for guest in ["guest-{name}", "spare-{name}"] {
+    admin.send(Server.people.invite(guest, "{guest}@example.com", :solver))
+  }
+
+  guest_id = id_of(admin, "guest-{name}")
+  admin.send(Server.people.set_role(guest_id, :artist))
+  admin.send(Server.people.withdraw(guest_id))
+
   // Each user talks about a puzzle that the other hasn't solved.
   puzzle = published(admin, title: "Chair of {name}")
   mark(user, puzzle, chair)
@@ -115,6 +142,12 @@ fn set_up_users(name: Str) -> Customer {
   _ = user.send(Server.comments.update(thread, thread, Edit.of("Hello", "Found by {name}")))
   user.send(Server.reading.mark_read(thread, thread))
   admin.send(Server.threads.widen(thread, wider))
+
+  // The search needs examples of these too.
+  spare = drawn(admin, "Spare", chair)
+  renaming = Edit.of(spare.details, drafts.Details { ..spare.details, title: "Spare of {name}" })
+  _ = admin.send(Server.drafts.update(spare.id, renaming))
+  admin.send(Server.drafts.delete(Seen.of(drawn(admin, "Sketch of {name}", chair))))
 
   Customer {
     people: [user],
