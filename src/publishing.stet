@@ -16,24 +16,30 @@ pub type Title = state.Title
 // Returns the puzzle's id. That's a new one, so that puzzles sort by when they were published.
 export mutation publish(_: Staff, edit db: State, edit tx: Tx, seen: Seen<Draft>) -> Text {
   spec draft = access.stored_drawing(old db, old tx.user_id, seen.value.id)
-  claim succeeds == (draft is some(drawn)
-    and seen.value == Draft(seen.value.id, drawn)
-    and drawn.picture.marks.has(:filled)
-    and fairness.judge(drawn.picture) is :fair(_))
+  claim succeeds
+    == (draft is some(drawn)
+      and seen.value == Draft(seen.value.id, drawn)
+      and drawn.picture.marks.has(:filled)
+      and fairness.judge(drawn.picture) is :fair(_))
 
   // The picture that's published is the draft's, and the one that its artist was looking at.
   claim if succeeds {
-    access.stored_picture(db, tx.user_id, result) == draft?.picture and draft?.picture == seen.value.picture
+    access.stored_picture(db, tx.user_id, result) == draft?.picture
+      and draft?.picture == seen.value.picture
   }
 
   claim if succeeds {
-    db.puzzles.row(result)?.title == draft?.title and db.drafts.row((tx.user_id, seen.value.id)) is none
+    db.puzzles.row(result)?.title == draft?.title
+      and db.drafts.row((tx.user_id, seen.value.id)) is none
   }
 
   // A closing note covers every square, so it can't open early.
   claim every thread_id: Text {
-    if succeeds and (old db).threads.row(thread_id) is none and db.threads.row(thread_id) is some(added) {
-      added.puzzle_id == result and every square: Square { added.patch.has(square) == seen.value.picture.has(square) }
+    if succeeds
+        and (old db).threads.row(thread_id) is none
+        and db.threads.row(thread_id) is some(added) {
+      added.puzzle_id == result
+        and every square: Square { added.patch.has(square) == seen.value.picture.has(square) }
     }
   }
 

@@ -57,7 +57,9 @@ export mutation start(
   text: CommentText,
 ) -> Text {
   claim never panics except [store.panic_key_has_wrong_type, store.panic_key_is_taken]
-  claim succeeds == (is_inside(old db, puzzle_id, area) and access.has_earned(old db, tx.user_id, puzzle_id, area))
+  claim succeeds
+    == (is_inside(old db, puzzle_id, area)
+      and access.has_earned(old db, tx.user_id, puzzle_id, area))
   claim if succeeds {
     db.threads.row(result) == Thread { puzzle_id, patch: area, starter_id: tx.user_id }
       and comments.is_added(old db, db, tx, result, result, text)
@@ -78,10 +80,11 @@ pub fn add(edit db: State, edit tx: Tx, puzzle_id: Str, area: Patch, text: Comme
 export mutation widen(edit db: State, edit tx: Tx, id: Text, area: Patch) {
   spec before = (old db).threads.row(id)
   claim never panics except [store.panic_key_has_wrong_type]
-  claim succeeds == (before is some(was)
-    and (old db).puzzles.row(was.puzzle_id)?.artist_id == tx.user_id
-    and is_inside(old db, was.puzzle_id, area)
-    and area.covers(was.patch))
+  claim succeeds
+    == (before is some(was)
+      and (old db).puzzles.row(was.puzzle_id)?.artist_id == tx.user_id
+      and is_inside(old db, was.puzzle_id, area)
+      and area.covers(was.patch))
   claim if succeeds and before is some(was) { db.threads.row(id) == Thread { ..was, patch: area } }
   claim db.threads.differs_only_at(old db.threads, id)
 
@@ -96,7 +99,9 @@ export mutation widen(edit db: State, edit tx: Tx, id: Text, area: Patch) {
 }
 
 spec fn is_inside(db: State, puzzle_id: Str, area: Patch) -> Bool {
-  db.puzzles.row(puzzle_id) is some(puzzle) and area.right < puzzle.width and area.bottom < puzzle.height
+  db.puzzles.row(puzzle_id) is some(puzzle)
+    and area.right < puzzle.width
+    and area.bottom < puzzle.height
 }
 
 fn check_fits(db: State, puzzle_id: Str, area: Patch) {
