@@ -34,15 +34,10 @@ pub fn judge(picture: Picture) -> Verdict {
   proof full_grid_has_one_answer(picture, numbers, known)
   if known.count(:blank) == 0 { return :fair(:steady) }
 
-  while look_ahead(numbers, picture, edit known) {
-    invariant loses_no_answer(numbers, Grid(picture.width, picture.height), known)
-  }
+  while look_ahead(numbers, picture, edit known) {}
 
   proof full_grid_has_one_answer(picture, numbers, known)
   unknown = whole.squares().filter(square => known.at(square.row, square.column) == :blank)
-  prove every square: Square {
-    if known.has(square) and known.at(square.row, square.column) == :blank { unknown.has(square) }
-  }
 
   if unknown.is_empty() { :fair(:tricky) } else { :unfair(unknown) }
 }

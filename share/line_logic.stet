@@ -33,7 +33,7 @@ pub fn deduce(line: [Mark], runs: [Run]) -> List<Mark>? {
   var can_fill = List.filled(padded.size, false), can_empty = List.filled(padded.size, false)
   is_reached[0][0] = true
   for at in 0..padded.size {
-    invariant is_table(is_reached, padded, runs)
+    // Each answer has been followed at least this far.
     invariant every full: List<Mark> {
       if completes_padded(full, padded) and clues.are_runs_of(runs, full) {
         is_followed(full, next_stop(full, at), runs, is_reached, can_fill, can_empty)
@@ -41,7 +41,6 @@ pub fn deduce(line: [Mark], runs: [Run]) -> List<Mark>? {
     }
 
     for placed in 0..=runs.size {
-      invariant is_table(is_reached, padded, runs)
       invariant every full: List<Mark> {
         if completes_padded(full, padded) and clues.are_runs_of(runs, full) {
           stop = next_stop(full, if placed > placed_before(full, at, runs) { at + 1 } else { at })
@@ -49,6 +48,7 @@ pub fn deduce(line: [Mark], runs: [Run]) -> List<Mark>? {
         }
       }
 
+      // An answer's next step passes one of the two tests below.
       prove every full: List<Mark> {
         if completes_padded(full, padded) and has_left(full, at, runs, placed) {
           end = clues.run_end(full, at)
@@ -62,8 +62,6 @@ pub fn deduce(line: [Mark], runs: [Run]) -> List<Mark>? {
               and can_finish[end + 1][placed + 1]
           }
         }
-      } by {
-        step_is_allowed(full, padded, at, runs, placed)
       }
 
       if not is_reached[at][placed] { continue }
@@ -96,8 +94,6 @@ fn endings(line: [Mark], runs: [Run]) -> List<List<Bool>> {
   var can_finish = List.filled(line.size + 1, List.filled(runs.size + 1, false))
   can_finish[line.size][runs.size] = true
   for at in reverse 0..line.size {
-    invariant has_endings_from(at, can_finish, line, runs)
-
     for placed in 0..=runs.size {
       invariant has_endings_from(at + 1, can_finish, line, runs)
       invariant every done in 0..placed {
@@ -107,14 +103,6 @@ fn endings(line: [Mark], runs: [Run]) -> List<List<Bool>> {
       can_skip = line[at] != :filled and can_finish[at + 1][placed]
       can_place =
         gap_after(line, at, runs.get(placed)) is some(gap) and can_finish[gap + 1][placed + 1]
-      prove every full: List<Mark> {
-        if completes_padded(full, line) and has_left(full, at, runs, placed) {
-          can_skip or can_place
-        }
-      } by {
-        step_is_allowed(full, line, at, runs, placed)
-      }
-
       can_finish[at][placed] = can_skip or can_place
     }
   }

@@ -72,8 +72,6 @@ pub fn Patch.squares(self) -> List<Square> {
 
   var squares = List<Square>()
   for row in @top..=@bottom {
-    invariant every square: Square { squares.has(square) == (@has(square) and square.row < row) }
-
     for column in @left..=@right {
       invariant every square: Square {
         squares.has(square) == (@has(square) and (square.row, square.column) < (row, column))

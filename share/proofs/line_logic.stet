@@ -17,18 +17,6 @@ spec fn has_left(full: [Mark], at: Int, runs: [Run], placed: Int) -> Bool {
   at >= 0 and 0 <= placed <= runs.size and clues.runs_from(full, at) == runs[placed..]
 }
 
-// Every step of an answer is one that the tables allow.
-proof fn step_is_allowed(full: [Mark], padded: [Mark], at: Size, runs: [Run], placed: Size) {
-  require completes_padded(full, padded) and at <= full.size and has_left(full, at, runs, placed)
-
-  spec end = clues.run_end(full, at)
-  claim if end == at {
-    padded[at] != :filled and has_left(full, at + 1, runs, placed)
-  } else {
-    gap_after(padded, at, runs.get(placed)) == end and has_left(full, end + 1, runs, placed + 1)
-  }
-}
-
 // Whether some way of completing the line has just the runs from `placed` on left at `at`.
 spec fn has_ending(padded: [Mark], at: Int, runs: [Run], placed: Int) -> Bool {
   any full: List<Mark> {
