@@ -8,6 +8,8 @@
 - **Must you solve a patch to start a comment on it?** The brief speaks of reading and answering.
   Here you must, since you couldn't read your own comment otherwise. So someone who wants to cheat
   can test a square by trying to comment on it. That spoils only their own game, and is allowed.
+  But it's a way round rule 8, as is any thread on a single square: whether a patch opens says
+  whether its marks are right. Should such tries be limited?
 - **Must the artist solve their own puzzle?** Here they needn't. They have to read a comment to know
   whether to widen it, and they drew the picture.
 - **What is the right mark if the numbers fit two pictures?** There wouldn't be one, so such a

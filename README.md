@@ -18,24 +18,33 @@ Sign in at http://127.0.0.1:8081, and set your name under Account. In the Studio
 ## What's proved, and what's tested
 NOTES.md has the rules. These are **proved**:
 
-- The one function that gives out a comment does so exactly when the reader is the puzzle's artist, or has saved the right mark for every square of its patch. The compiler checks that only three functions in src/access.stet, and the store's rules, open a private row.
-- Whoever has solved a patch has solved every patch inside it, so widening lets nobody in.
-- No mutation changes or removes a published picture, or changes anything of a puzzle but its title.
-- No mutation lets someone start a thread, or add or edit a comment, in a patch that's closed to them or in another's name.
-- A patch changes only by growing, at the hand of its puzzle's artist, and stays inside the grid.
-- Only its author or the puzzle's artist removes a comment, and no comment is left without its thread. The thread holds the only patch, so a reply can't have a different one.
-- Only an artist or an admin publishes, and only a picture that the test-solver has passed.
-- Nobody changes another's draft or marks, or is listed as a finisher without having solved every square.
+- **Reading.** The one function that gives out a comment does so exactly when the reader is the puzzle's artist, or has saved the right mark for every square of its patch, and it gives the comment that was asked for. The compiler checks that only three functions in src/access.stet, and the store's rules, open a private row.
+- **Writing.** No mutation lets someone start a thread, or add or edit a comment, in a patch that's closed to them or in another's name. A new thread or a reply is accepted wherever the patch is open and inside the grid, and saves the words that were sent.
+- **Removing.** Only its author or the puzzle's artist removes a comment, and no comment is left without its thread. The thread holds the only patch, so a reply can't have a different one.
+- **Widening.** A patch changes only by growing, at the hand of its puzzle's artist, and stays inside the grid. Every such widening is accepted, and saves the patch that was sent. It lets nobody in, since whoever has solved a patch has solved every patch inside it.
+- **Marks.** A solver's save is accepted if its squares are inside their grid. It gives each of them the last mark that was sent for it, and changes no other square. Nobody changes another's draft or marks, or is listed as a finisher without having solved every square.
+- **Publishing.** Only an artist or an admin publishes. What's published is their draft's picture, as they saw it, and a closing note's patch is all of it. No mutation changes or removes that picture, or changes anything of a puzzle but its title.
+- **Numbers.** At every size, a published puzzle's numbers are the lengths of its picture's runs, and fit no other picture.
+- **Secrets.** The grid that anyone but the artist is sent is their own marks. Their puzzle sheet, gallery cards, outlines, comments and list of finishers, refusals included, read nothing from a picture but which threads are open to them and whether they've finished. Nor do those depend on a draft, or on another's saved marks.
+
+**Where the proofs stop:**
+
+- They're about calls that return, and take Stet's store and sign-in on trust. A save is also proved not to panic, and so are a new thread, a reply and a widening, apart from the store's own checks of a key. That the test-solver always ends, without a panic, is only tested.
+- The store's rules are about changes, so they say nothing of rows that another release saved.
+- The proofs of secrets, in src/privacy.stet, leave out mutations, timing, and which cards are on which page of the gallery. Trying to start a thread does tell a solver whether its patch is right, as NOTES.md explains.
+
+These are **checked at run time,** on every change: that only an artist sets someone else's name, and each of the store's proved rules again.
 
 These are **only tested**:
 
-- That a picture's numbers are worked out correctly, and that the test-solver passes a picture only if they fit no other. That's compared with brute force for every 4 by 3 picture, and for generated lines.
-- That a mark is saved at, and read from, the square that was meant.
-- That no route gives away a comment, a draft, a picture or someone's marks in some other way.
-- Accounts, what counts as new, lost replies, restarts, and everything on the page.
+- That the test-solver passes each picture that it should, with the right difficulty. It's compared with brute force for every 4 by 3 picture, and with a plain solver on generated pictures of up to 15 by 15.
+- That no route gives away a comment, a draft, a picture, someone's marks or which marks are wrong in some other way. Each has a test that plays two worlds which differ in that secret.
+- That a valid edit, removal, renaming or change to a draft is accepted, that a closing note is saved, and the order of lists.
+- That the running server does what its functions are proved to do. It's compared with a plain model on generated saves, comments, replies, widenings and crashes.
+- Accounts, what counts as new, races, lost replies, and everything on the page.
 
 ## Where things are
-- share/ has the nonogram itself: grids, patches, numbers and the test-solver.
+- share/ has the nonogram itself: grids, patches, numbers and the test-solver. share/proofs/ says why the test-solver is right, and proofs/found/ is written by `stet prove`.
 - src/ is the server. Start with state.stet for what's saved, rules.stet for how it may change, and access.stet for who may see it.
 - site/ is the page, which starts in site/src/app.stet. Its tests are with the server's, in src/.
 
