@@ -79,6 +79,14 @@ test "a reply is saved once, even if the server crashes or its disk fails" {
   })
 }
 
+test "a solver can't bury a thread in replies" {
+  play(() => {
+    Forum { sari, ayu, thread, .. } = Forum()
+    for _ in 0..110 { _ = ayu.post_call(Server.comments.reply(thread, "Spam")) }
+    expect texts_in(sari, thread).size == 100
+  })
+}
+
 // ## Through the page
 
 test "a solver edits their comment, and the artist removes it and then the last reply"

@@ -112,6 +112,17 @@ test "a thread starts only on a solved patch, inside the puzzle, with something 
   })
 }
 
+test "a solver can't bury a puzzle in threads" {
+  play(() => {
+    Forum { ayu, budi, puzzle, .. } = Forum()
+    for _ in 0..30 {
+      _ = ayu.post_call(Server.threads.start(puzzle, corner, "Spam"))
+    }
+
+    expect budi.send(Server.threads.list(puzzle)).size == 20
+  })
+}
+
 // ## Widening
 
 pub const wider = Patch { top: 0, left: 0, bottom: 2, right: 1 }
