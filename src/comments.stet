@@ -70,7 +70,7 @@ pub spec fn is_added(
 
 // A reply has no patch of its own, so it always has its thread's.
 export mutation reply(edit db: State, edit tx: Tx, thread_id: Text, text: CommentText) {
-  claim never panics except [store.panic_key_is_taken]
+  claim never panics except [store.panic_key_has_wrong_type, store.panic_key_is_taken]
   claim succeeds == access.has_earned_thread(old db, tx.user_id, thread_id)
   claim if succeeds {
     any new_id: Text { is_added(old db, db, tx, thread_id, new_id, text) }

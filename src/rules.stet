@@ -122,6 +122,26 @@ pub fn removes_only_empty_threads(before: State, after: State) -> Bool {
   })
 }
 
+pub fn limits_threads(before: State, after: State, viewer: Viewer) -> Bool {
+  after.threads.all_changes(before.threads, (_, old_thread, new_thread) => {
+    (none, some(thread)) = (old_thread, new_thread) else return true
+    access.is_artist_of(after, viewer, thread.puzzle_id)
+      or after.count_threads_by(viewer.id, thread.puzzle_id) <= state.max_threads_each
+  })
+}
+
+pub fn limits_comments(before: State, after: State, viewer: Viewer) -> Bool {
+  after.comments.all_changes(before.comments, (key, old_comment, new_comment) => {
+    (none, some(_)) = (old_comment, new_comment) else return true
+    (thread_id, id) = key
+    thread = after.threads.get(thread_id) else return false
+    is_first_comment = id == thread_id
+    is_first_comment
+      or access.is_artist_of(after, viewer, thread.puzzle_id)
+      or after.count_comments_by(viewer.id, thread_id) <= state.max_comments_each
+  })
+}
+
 pub fn moves_own_bookmarks(before: State, after: State, viewer: Viewer) -> Bool {
   after.bookmarks.all_changes(before.bookmarks, (key, _, now) => now is none or key.1 == viewer.id)
 }

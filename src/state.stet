@@ -43,13 +43,31 @@ pub data Progress { marks: Grid }
 // The patch is kept here and nowhere else, so a comment and its replies can't disagree about it.
 pub data Thread { puzzle_id: Text, patch: Patch, starter_id: Text }
 
-pub data ThreadIndexes { puzzle: store.Index<Text> }
+pub data ThreadIndexes { puzzle: store.Index<Text>, puzzle_and_starter: store.Index<(Text, Text)> }
 
 pub ThreadIndexes is store.Indexes<Text, Thread> {
-  fn add_keys(edit self, _id: Text, thread: Thread) { @puzzle.add(thread.puzzle_id) }
+  fn add_keys(edit self, _id: Text, thread: Thread) {
+    @puzzle.add(thread.puzzle_id)
+    @puzzle_and_starter.add((thread.puzzle_id, thread.starter_id))
+  }
 }
 
 pub data Comment { author_id: Text, text: CommentText, written_at: Moment, is_edited: Bool = false }
+
+// Any code can search an index, so a comment's words must never go in one.
+pub data CommentIndexes { thread_and_author: store.Index<(Text, Text)> }
+
+pub CommentIndexes is store.Indexes<(Text, Text), Private<Comment>> {
+  fn add_keys(edit self, key: (Text, Text), stored: Private<Comment>) {
+    author_id = stored.read_for_index(@thread_and_author).author_id
+    @thread_and_author.add((key.0, author_id))
+  }
+}
+
+// Anyone can join, and readers load all of a puzzle's outlines and all of a thread's comments. So
+// these limit each solver's threads on one puzzle, and their comments in one thread.
+pub const max_threads_each = 20
+pub const max_comments_each = 100
 
 pub type State {
   // By user id. Show these to others, and not email addresses.
@@ -67,13 +85,22 @@ pub type State {
   pub threads: store.Table<Text, Thread, store.InMemory, ThreadIndexes> = store.Table(),
 
   // By thread and id. Each is owned by its thread.
-  pub comments: store.Table<(Text, Text), Private<Comment>> = store.Table(),
+  pub comments: store.Table<(Text, Text), Private<Comment>, store.InMemory, CommentIndexes> =
+    store.Table(),
 
   // By thread and reader. Each is the id of the last comment that they were shown.
   pub bookmarks: store.Table<(Text, Text), Text> = store.Table(),
 }
 
 pub State is store.Tables
+
+pub fn State.count_threads_by(self, starter_id: Text, puzzle_id: Text) -> Int {
+  @threads.count_by(it => it.puzzle_and_starter, (puzzle_id, starter_id))
+}
+
+pub fn State.count_comments_by(self, author_id: Text, thread_id: Text) -> Int {
+  @comments.count_by(it => it.thread_and_author, (thread_id, author_id))
+}
 
 pub const database = saved_state.Database<State>.new()
 
@@ -172,6 +199,14 @@ pub State is saved_state.Stored {
     are_empty = rules.removes_only_empty_threads(before, after)
     kept_threads = tx.keeps_rule("a thread stays while it has comments", are_empty)
     proved require kept_threads
+
+    few_threads = rules.limits_threads(before, after, viewer)
+    kept_few_threads = tx.keeps_rule("no solver floods a puzzle with threads", few_threads)
+    proved require kept_few_threads
+
+    few_comments = rules.limits_comments(before, after, viewer)
+    kept_few_comments = tx.keeps_rule("no solver floods a thread with comments", few_comments)
+    proved require kept_few_comments
 
     own_bookmarks = rules.moves_own_bookmarks(before, after, viewer)
     kept_bookmarks = tx.keeps_rule("nobody marks a thread as read for another", own_bookmarks)

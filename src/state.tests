@@ -174,6 +174,24 @@ test "a thread stays while it has comments" {
   })
 }
 
+test "no solver floods a puzzle with threads" {
+  (user_id, count) = (each("citra", "sari"), each(20, 21))
+  is_saved = is_allowed(user_id, db => {
+    for i in 0..count { start(edit db, "thread {i}", user_id, corner) }
+  })
+
+  expect is_saved == (count == 20 or user_id == "sari")
+}
+
+test "no solver floods a thread with comments" {
+  (user_id, count) = (each("citra", "sari"), each(100, 101))
+  is_saved = is_allowed(user_id, db => {
+    for i in 0..count { write(edit db, "first", "reply {i}", user_id, "Hi") }
+  })
+
+  expect is_saved == (count == 100 or user_id == "sari")
+}
+
 test "nobody marks a thread as read for another" {
   expect is_allowed("citra", db => db.bookmarks.put(("first", "citra"), "first"))
   expect not is_allowed("ayu", db => db.bookmarks.put(("first", "citra"), "first"))
