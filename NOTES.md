@@ -42,6 +42,8 @@ The rules:
    picture, or told which of their marks are wrong.
 9. Nobody writes in another's name. Only its author edits a comment, and only its author or the
    puzzle's artist removes it.
+10. A solver can't start a thread on a puzzle that has 20 of theirs, or reply in a thread that has
+    100 of their comments. The puzzle's artist has no such limit.
 
 ## Other rules
 

@@ -169,6 +169,14 @@ pub fn check_may_start(db: State, viewer: Viewer, puzzle_id: Str, area: Patch) {
       "Save the right mark for every square of this patch before you comment on it."
     )
   }
+
+  limit = state.max_threads_each
+  if db.count_threads_by(viewer.id, puzzle_id) >= limit
+      and not is_artist_of(db, viewer, puzzle_id) {
+    fail calls.forbidden(
+      "You can start up to {limit} conversations on a puzzle. Reply to one instead."
+    )
+  }
 }
 
 fn saved_thread(db: State, id: Str) -> Thread {
@@ -183,10 +191,21 @@ pub fn thread_to_manage(db: State, viewer: Viewer, id: Str) -> Thread {
 
 // The refusal names the patch, since it may have been widened after the viewer last looked.
 pub fn open_thread(db: State, viewer: Viewer, id: Str) -> Thread {
+  claim never panics
+
   thread = saved_thread(db, id)
   if is_open(db, viewer, thread.puzzle_id, thread.patch) { return thread }
   squares = thread.patch.label().lower_ascii()
   fail calls.forbidden("This opens once you've saved the right mark for every square in {squares}.")
+}
+
+pub fn check_may_reply(db: State, viewer: Viewer, thread_id: Str) {
+  thread = open_thread(db, viewer, thread_id)
+  limit = state.max_comments_each
+  if db.count_comments_by(viewer.id, thread_id) >= limit
+      and not is_artist_of(db, viewer, thread.puzzle_id) {
+    fail calls.forbidden("You can have up to {limit} comments in one conversation.")
+  }
 }
 
 // This is the only way to a comment's words.

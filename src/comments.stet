@@ -68,20 +68,29 @@ pub spec fn is_added(
       == state.Comment { author_id: tx.user_id, text, written_at: tx.now }
 }
 
+spec fn has_room(db: State, user_id: Text, thread_id: Text) -> Bool {
+  thread = db.threads.row(thread_id) else return false
+  db.puzzles.row(thread.puzzle_id)?.artist_id == user_id
+    or db.count_comments_by(user_id, thread_id) < 100
+}
+
 // A reply has no patch of its own, so it always has its thread's.
 export mutation reply(edit db: State, edit tx: Tx, thread_id: Text, text: CommentText) {
-  claim never panics except [store.panic_key_has_wrong_type, store.panic_key_is_taken]
-  claim succeeds == access.has_earned_thread(old db, tx.user_id, thread_id)
+  claim succeeds
+    == (access.has_earned_thread(old db, tx.user_id, thread_id)
+      and has_room(old db, tx.user_id, thread_id))
   claim if succeeds {
     any new_id: Text { is_added(old db, db, tx, thread_id, new_id, text) }
   }
 
-  _ = access.open_thread(db, writer(tx), thread_id)
+  access.check_may_reply(db, writer(tx), thread_id)
   id = tx.new_id()
   add(edit db, tx, thread_id, id, text)
 }
 
 pub fn add(edit db: State, tx: Tx, thread_id: Str, id: Str, text: CommentText) {
+  claim never panics except [store.panic_key_has_wrong_type, store.panic_key_is_taken]
+
   saved = state.Comment { author_id: tx.user_id, text, written_at: tx.now }
   db.comments.insert((thread_id, id), Private(thread_id, saved))
 }

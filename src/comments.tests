@@ -1,5 +1,6 @@
 import test_tabs { css }
 import server/scenarios { TestClient, wait }
+import ../share/patch { corner }
 import ./main { play }
 import ./solving { mark }
 import ./threads { Forum, corner_solved, texts_in, wider }
@@ -84,6 +85,27 @@ test "a solver can't bury a thread in replies" {
     Forum { sari, ayu, thread, .. } = Forum()
     for _ in 0..110 { _ = ayu.post_call(Server.comments.reply(thread, "Spam")) }
     expect texts_in(sari, thread).size == 100
+  })
+}
+
+test "a solver's limit on comments holds back nobody else, no other thread and no edit" {
+  play(() => {
+    Forum { sari, ayu, budi, puzzle, thread } = Forum()
+    replying = Server.comments.reply(thread, "And this")
+    for _ in 1..100 { ayu.send(replying) }
+    expect ayu.send(replying) fails e
+      and e.message == "You can have up to 100 comments in one conversation."
+    reword(ayu, last_post(ayu, thread).comment, "Edited")
+    last = last_post(ayu, thread).comment
+
+    for _ in 0..105 { sari.send(replying) }
+    mark(budi, puzzle, corner_solved)
+    budi.send(replying)
+    ayu.send(Server.comments.reply(budi.send(Server.threads.start(puzzle, corner, "Hi")), "Hi"))
+
+    // Removing one makes room for another.
+    ayu.send(Server.comments.remove(Seen.of(last)))
+    ayu.send(replying)
   })
 }
 

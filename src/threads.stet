@@ -56,10 +56,10 @@ export mutation start(
   area: Patch,
   text: CommentText,
 ) -> Text {
-  claim never panics except [store.panic_key_has_wrong_type, store.panic_key_is_taken]
   claim succeeds
     == (is_inside(old db, puzzle_id, area)
-      and access.has_earned(old db, tx.user_id, puzzle_id, area))
+      and access.has_earned(old db, tx.user_id, puzzle_id, area)
+      and has_room(old db, tx.user_id, puzzle_id))
   claim if succeeds {
     db.threads.row(result) == Thread { puzzle_id, patch: area, starter_id: tx.user_id }
       and comments.is_added(old db, db, tx, result, result, text)
@@ -71,6 +71,8 @@ export mutation start(
 }
 
 pub fn add(edit db: State, edit tx: Tx, puzzle_id: Str, area: Patch, text: CommentText) -> Text {
+  claim never panics except [store.panic_key_has_wrong_type, store.panic_key_is_taken]
+
   id = tx.new_id()
   db.threads.insert(id, Thread { puzzle_id, patch: area, starter_id: tx.user_id })
   comments.add(edit db, tx, id, id, text)
@@ -104,7 +106,13 @@ spec fn is_inside(db: State, puzzle_id: Str, area: Patch) -> Bool {
     and area.bottom < puzzle.height
 }
 
+spec fn has_room(db: State, user_id: Text, puzzle_id: Text) -> Bool {
+  db.puzzles.row(puzzle_id)?.artist_id == user_id or db.count_threads_by(user_id, puzzle_id) < 20
+}
+
 fn check_fits(db: State, puzzle_id: Str, area: Patch) {
+  claim never panics
+
   puzzle = access.puzzle(db, puzzle_id)
   if not area.fits(puzzle.width, puzzle.height) {
     fail calls.invalid("That patch goes outside the puzzle.")

@@ -123,6 +123,38 @@ test "a solver can't bury a puzzle in threads" {
   })
 }
 
+test "a solver's limit on threads holds back nobody else, no other puzzle and no reply" {
+  play(() => {
+    Forum { sari, ayu, budi, puzzle, thread } = Forum()
+    starting = Server.threads.start(puzzle, corner, "And this")
+    for _ in 1..20 { _ = ayu.send(starting) }
+    expect ayu.send(starting) fails e
+      and e.message.starts_with("You can start up to 20 conversations")
+
+    for _ in 0..25 { _ = sari.send(starting) }
+    mark(budi, puzzle, corner_solved)
+    ayu.send(Server.comments.reply(budi.send(starting), "Yes"))
+    twin = published(sari, title: "Twin")
+    mark(ayu, twin, corner_solved)
+    _ = ayu.send(Server.threads.start(twin, corner, "Here too"))
+
+    // Removing one makes room for another.
+    ayu.send(
+      Server.comments.remove(calls.Seen.of(ayu.send(Server.comments.list(thread))[0].comment))
+    )
+    _ = ayu.send(starting)
+  })
+}
+
+test "threads that are started at once can't pass the limit together" {
+  play(() => {
+    Forum { ayu, puzzle, .. } = Forum()
+    starting = Server.threads.start(puzzle, corner, "Me too")
+    statuses = tasks.map_index(22, _ => ayu.post_call(starting).status())
+    expect (statuses.count(it => it == 200), statuses.count(it => it == 403)) == (19, 3)
+  })
+}
+
 // ## Widening
 
 pub const wider = Patch { top: 0, left: 0, bottom: 2, right: 1 }
