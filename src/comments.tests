@@ -135,3 +135,15 @@ test "a solver edits their comment, and the artist removes it and then the last 
     expect artist.has_text(css("#talk"), "Nobody has commented yet.")
   })
 }
+
+test "a reply isn't listed under the starter's name once their comment is removed" with test_tabs {
+  play(() => {
+    Forum { sari, ayu, budi, puzzle, thread } = Forum()
+    first = last_post(ayu, thread).comment
+    mark(budi, puzzle, corner_solved)
+    budi.send(Server.comments.reply(thread, "What a dull puzzle."))
+    ayu.send(Server.comments.remove(Seen.of(first)))
+    expect sari.open_tab("/puzzles/{puzzle}").texts(css(".gist, .thread small"))
+      == ["What a dull puzzle.", "budi · 1 comment"]
+  })
+}
