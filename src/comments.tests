@@ -147,3 +147,26 @@ test "a reply isn't listed under the starter's name once their comment is remove
       == ["What a dull puzzle.", "budi · 1 comment"]
   })
 }
+
+test "words are only shown with their author's name, whichever comments are removed"
+    with test_tabs {
+  is_removed = [each(false, true), each(false, true), each(false, true)]
+  play(() => {
+    Forum { sari, ayu, budi, puzzle, thread } = Forum()
+    mark(budi, puzzle, corner_solved)
+
+    // Each comment is just its author's name.
+    reword(ayu, last_post(ayu, thread).comment, "ayu")
+    budi.send(Server.comments.reply(thread, "budi"))
+    sari.send(Server.comments.reply(thread, "sari"))
+    for i, post in sari.send(Server.comments.list(thread)) {
+      if is_removed[i] { sari.send(Server.comments.remove(Seen.of(post.comment))) }
+    }
+
+    tab = ayu.open_tab("/puzzles/{puzzle}")
+    expect tab.texts(css(".gist")) == tab.texts(css(".thread small")).map(it => Text(it.cut(' ').0))
+    tab.visit("/puzzles/{puzzle}?thread={thread}")
+    expect tab.count(css(".words")) == is_removed.count(it => not it)
+    expect tab.texts(css(".words")) == tab.texts(css(".byline strong"))
+  })
+}
