@@ -55,6 +55,7 @@ The rules:
 - An artist who is made a solver loses their studio, but still looks after what they've published.
 - A closed thread shows its patch, who started it, how many comments it has, and how many of its
   squares the solver hasn't marked. If they've marked them all, it says only that something is wrong.
+- An open thread is listed by its oldest comment, and that comment's author.
 - When a comment is removed its replies stay. A thread goes with its last comment, and the later
   threads' letters move up.
 - A thread is new to someone if it's open to them, and ends in another's comment that they haven't

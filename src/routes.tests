@@ -110,7 +110,7 @@ fn Model.expect_view(self, client: TestClient, person: Person, puzzle: Str) {
     == @talks.map(it => (it.patch, Int(it.texts.size)))
   for i, talk in @talks {
     if @is_open(person, talk.patch) {
-      expect texts_in(client, talk.id) == talk.texts and outlines[i].preview == talk.texts[0]
+      expect texts_in(client, talk.id) == talk.texts and outlines[i].preview?.words == talk.texts[0]
     } else {
       expect outlines[i].preview is none
       expect texts_in(client, talk.id) fails e and e.kind is :forbidden

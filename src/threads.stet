@@ -17,9 +17,12 @@ pub data Outline {
   patch: Patch,
   starter: Text,
   comment_count: Int,
-  preview: Text?,
+  preview: Preview?,
   has_news: Bool,
 }
+
+// The start of a thread's oldest comment, which is a reply if the starter's has been removed.
+pub data Preview { author: Text, words: Text }
 
 const preview_bytes = 200
 
@@ -42,10 +45,13 @@ pub fn outlines(db: State, viewer: Viewer, puzzle_id: Str) -> List<Outline> {
   })
 }
 
-fn preview(db: State, viewer: Viewer, thread_id: Str) -> Text? {
+fn preview(db: State, viewer: Viewer, thread_id: Str) -> Preview? {
   keys = db.comments.all().under(thread_id).limit(1).keys()
   comment = try access.readable_comment(db, viewer, thread_id, (try keys.first()).1)
-  Text(comment.text.first_bytes(preview_bytes))
+  Preview {
+    author: account.name_of(db, comment.author_id),
+    words: comment.text.first_bytes(preview_bytes),
+  }
 }
 
 // Returns the thread's id, which is also its first comment's.

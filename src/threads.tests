@@ -54,7 +54,7 @@ test "everyone sees a thread's outline, and it opens once its patch is solved" {
 
     mark(budi, puzzle, "#.## #.## ....")
     budi.send(Server.comments.reply(thread, "So it does!"))
-    expect budi.send(Server.threads.list(puzzle))[0].preview == "The 5 gives you this."
+    expect budi.send(Server.threads.list(puzzle))[0].preview?.words == "The 5 gives you this."
     expect texts_in(ayu, thread) == ["The 5 gives you this.", "So it does!"]
   })
 }

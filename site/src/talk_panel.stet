@@ -98,13 +98,14 @@ view ThreadButton(outline: Outline, marks: Grid, chat: talk.talk) {
         <span class="badge news end">"New"</span>
       }
     </span>
-    if outline.preview is some(words) {
-      <span class="gist">{words}</span>
+    if outline.preview is some(preview) {
+      <span class="gist">{preview.words}</span>
     } else {
       <span class="gist"><Icon name={icons.lock}/>" {what_is_left(outline.patch, marks)}"</span>
     }
     <small class="muted">
-      "{outline.starter} · {outline.comment_count.with_noun("comment", "comments")}"
+      name = outline.preview?.author else outline.starter
+      "{name} · {outline.comment_count.with_noun("comment", "comments")}"
     </small>
   </button>
 }
