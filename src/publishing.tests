@@ -114,6 +114,18 @@ test "an artist draws, is shown what's ambiguous, mends it and publishes" with t
   })
 }
 
+test "a keyboard stroke that's left unfinished isn't shown in what's being published"
+    with test_tabs {
+  play(() => {
+    sari = as_artist()
+    tab = sari.open_tab("/studio/{drawn(sari, "Kursi", chair).id}")
+    tab.focus(square(1, 2))
+    tab.press("shift+right")
+    tab.click("Publish")
+    expect shows(tab, chair)
+  })
+}
+
 test "the grid stays still as its numbers grow" with test_tabs {
   set_time_limit(2m)
   play(() => {

@@ -225,3 +225,20 @@ test "Undo can't wipe out what was done on another device" with test_tabs {
     expect tab.is_disabled("Undo")
   })
 }
+
+test "marks that weren't saved can be saved from the middle of a new comment" with test_tabs {
+  play(() => {
+    tab = joined("ayu").open_tab("/puzzles/{published(as_artist())}")
+    tab.set_network(:offline)
+    tab.click(square(1, 1))
+    wait(3m)
+    tab.set_network(:ok)
+    tab.click("New comment")
+    tab.click(square(1, 1))
+    tab.type("Your comment", "Start here.")
+    expect tab.is_visible("Not saved")
+    tab.click("Save now")
+    tab.click("Post")
+    expect tab.texts(css(".words")) == ["Start here."]
+  })
+}
