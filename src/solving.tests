@@ -1,7 +1,7 @@
 import tasks
 import test_tabs { BrowserTab, css }
 import server/scenarios { TestClient, becomes_true, kill, start, wait }
-import ../share/grid { chair, grid_of }
+import ../share/grid { Mark, chair, grid_of }
 import ./account { joined, signed_in }
 import ./drafts { as_artist, changes_for }
 import ./main { play }
@@ -82,11 +82,14 @@ pub fn square(row: Int, column: Int) -> Text { css("#square-{row - 1}-{column - 
 
 pub fn shows(tab: BrowserTab, rows: Str) -> Bool {
   expected = grid_of(rows)
-  drawn = List.filled_by(expected.marks.size, i => {
-    tab.attribute(square(i / expected.width + 1, i % expected.width + 1), "data-mark") else ""
-  })
+  marks_shown(tab, expected.width) == expected.marks
+}
 
-  tab.count(css(".square")) == drawn.size and drawn == expected.marks.map(it => Text(it.name))
+fn marks_shown(tab: BrowserTab, width: Int) -> List<Mark> {
+  List.filled_by(tab.count(css(".square")), i => {
+    name = tab.attribute(square(i / width + 1, i % width + 1), "data-mark") else ""
+    Mark.from_name(name) else panic("every square has a mark")
+  })
 }
 
 test "a solver fills, crosses out and rubs out squares, which are saved" with test_tabs {
@@ -241,4 +244,42 @@ test "marks that weren't saved can be saved from the middle of a new comment" wi
     tab.click("Post")
     expect tab.texts(css(".words")) == ["Start here."]
   })
+}
+
+type Gesture = click | click_offline | begin_line | finish_line | toggle_comment
+type Gestures = List<(Gesture, u8)> where it.size <= 8
+
+test "a board that's left alone shows just what's saved, or else offers to save it" (
+  gestures: Gestures,
+) with test_tabs {
+  set_time_limit(2m)
+  play(() => {
+    (id, ayu) = (published(as_artist()), joined("ayu"))
+    tab = ayu.open_tab("/puzzles/{id}")
+    for (gesture, place) in gestures {
+      perform(tab, gesture, square(Int(place) % 5 + 1, Int(place) % 4 + 1))
+      tab.focus("How to play")
+      wait(1s)
+      expect marks_shown(tab, 4) == marks_of(ayu, id).marks or tab.is_visible("Save now")
+    }
+  })
+}
+
+fn perform(tab: BrowserTab, gesture: Gesture, target: Str) {
+  match gesture {
+    :click => tab.click(target)
+    :click_offline => {
+      tab.set_network(:offline)
+      tab.click(target)
+      wait(1m)
+      tab.set_network(:ok)
+      wait(10s)
+    }
+    :begin_line => tab.press_in(target, "shift+right")
+    :finish_line => {
+      tab.press_in(target, "shift+right")
+      tab.press("space")
+    }
+    :toggle_comment => tab.click(if tab.is_visible("Cancel") { "Cancel" } else { "New comment" })
+  }
 }
