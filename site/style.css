@@ -56,7 +56,7 @@ h2 { font-family: var(--font-heading); font-size: 1.25rem }
 /* A board, and a panel that's beside it if there's room. */
 .workspace { display: grid; grid-template-columns: minmax(0, 1fr); gap: 1.5rem; align-items: start }
 .desk { display: grid; grid-template-columns: minmax(0, 1fr); gap: 1rem; padding: clamp(0.625rem, 2vw, 1.25rem) }
-.above-board { display: grid; align-items: center; min-height: 2.875rem }
+.above-board { display: grid; gap: 0.5rem; align-items: center; min-height: 2.875rem }
 .desk .alert { max-width: none }
 .toolbar { --gap: 0.5rem 0.25rem }
 .sizes { --column-width: 6rem }

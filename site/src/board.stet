@@ -89,6 +89,8 @@ pub view Board(
           aria-describedby="row-{square.row} column-{square.column}"
           tabindex={if square == @cursor { 0 } else { -1 }}
           on.focus={@last_touched = square}
+          // An arrow key moves the cursor first, so this is the focus leaving in some other way.
+          on.blur={if square == @cursor and not @is_pointer_down { let_go() }}
           on.pointerdown={press(square, event.button == 2)}
           // Having this handler makes the square follow the pointer, even off the board.
           on.pointermove={}

@@ -39,6 +39,7 @@ pub view Desk(sheet: Sheet, pad: pencil.pencil, chat: talk.talk, edit tool: Tool
         <p class="alert primary" role="status">
           "Drag across the squares that the comment is about."
         </p>
+        if not pad.is_saved { <SaveStatus pad={pad}/> }
       } else if sheet.standing == :finished {
         <p class="alert success" role="status">
           "Selamat! You've solved it, and every comment is open."
