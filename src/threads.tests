@@ -279,6 +279,21 @@ test "a comment on unsolved squares is refused, and its words stay for a second 
   })
 }
 
+test "one solver's long name doesn't push the puzzle off another's phone" with test_tabs {
+  set_time_limit(2m)
+  play(() => {
+    Forum { ayu, budi, puzzle, .. } = Forum()
+    _ = ayu.send(
+      Server.account.rename(
+        calls.Edit.of("ayu", "ayu_pecinta_nonogram_dari_yogyakarta_sejak_tahun_2019")
+      )
+    )
+    tab = budi.open_tab("/puzzles/{puzzle}")
+    tab.resize(360, 800)
+    expect not tab.overflows_horizontally(css("html"))
+  })
+}
+
 test "a link to a closed thread says how to open it" with test_tabs {
   play(() => {
     Forum { budi, puzzle, thread, .. } = Forum()
