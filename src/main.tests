@@ -1,6 +1,14 @@
 // Scenes run the real main on a simulated network, disk and clock.
+import calls { Edit }
+import test_tabs { css }
 import server/scenarios
-import ./account { joined }  // so that stet eval has it
+import ../share/grid { chair }
+import ../share/patch { corner }
+import ./account { joined }
+import ./drafts { as_artist }
+import ./publishing { published }
+import ./solving { mark }
+import ./threads
 
 // Starts the server and runs a scene. Put any settings that the server needs here, as in "LIMIT=5".
 pub fn play(scene: fn()) {
@@ -13,4 +21,40 @@ pub fn play(scene: fn()) {
   ]
 
   scenarios.run(main, settings: settings, scene)
+}
+
+// ## On every screen
+
+// Makes each name, title and comment as long as it can be, and returns the screens that show them.
+fn fullest_screens() -> List<(scenarios.TestClient, Text)> {
+  (sari, ayu) = (as_artist(), joined("ayu"))
+  name: state.UserName = "W".repeat(100)
+  title: state.Title = "W".repeat(60)
+  words: state.CommentText = "W".repeat(2_000)
+  _ = sari.send(Server.account.rename(Edit.of("sari", name)))
+  _ = ayu.send(Server.account.rename(Edit.of("ayu", name)))
+  details = drafts.Details { title, width: 3, height: 3, closing_note: words }
+  (draft, puzzle) = (sari.send(Server.drafts.begin(details)), published(sari, title: title))
+  mark(ayu, puzzle, chair)
+  thread = ayu.send(Server.threads.start(puzzle, corner, words))
+
+  for_all: List<Text> = ["/", "/account", "/puzzles/{puzzle}", "/puzzles/{puzzle}?thread={thread}"]
+  for_artists: List<Text> = ["/people", "/studio", "/studio/{draft}"]
+  budi = joined("budi")
+  for_all.map(it => (copy budi, it)) + (for_all + for_artists).map(it => (copy sari, it))
+}
+
+test "every screen fits a phone, whatever people have written" with scenarios, test_tabs {
+  set_time_limit(5m)
+  play(() => {
+    var too_wide = List<Text>()
+    for (person, address) in fullest_screens() {
+      tab = person.open_tab(address)
+      tab.resize(360, 800)
+      if tab.overflows_horizontally(css("html")) { too_wide.push(address) }
+      tab.close()
+    }
+
+    expect too_wide == []
+  })
 }
