@@ -39,7 +39,10 @@
   font: 700 0.6875rem / 1 var(--font-sans);
 }
 
-h1 { font-size: 2rem; overflow-wrap: anywhere }
+/* A name, a title or a comment may have no spaces to break at. */
+h1, h2, p, small { overflow-wrap: anywhere }
+
+h1 { font-size: 2rem }
 h2 { font-family: var(--font-heading); font-size: 1.25rem }
 .brand { font-family: var(--font-heading); font-size: 1.125rem }
 
@@ -47,7 +50,7 @@ h2 { font-family: var(--font-heading); font-size: 1.25rem }
 .tiles { display: grid; grid-template-columns: repeat(auto-fill, minmax(min(14rem, 40vw), 1fr)); gap: 1rem; padding: 0; list-style: none }
 .tiles > li { position: relative; display: flex; flex-direction: column; gap: 0.25rem; padding: 1rem }
 .tiles > li:hover { border-color: var(--ring) }
-.tiles h2 { margin-block: 0.625rem 0; overflow-wrap: anywhere }
+.tiles h2 { margin-block: 0.625rem 0 }
 .tiles a { color: inherit; text-decoration: none }
 .tiles a::after { content: ""; position: absolute; inset: 0 }
 .tiles .news { position: absolute; top: 0.5rem; right: 0.5rem }

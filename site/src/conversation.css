@@ -2,5 +2,5 @@
 .posts > li { display: grid; grid-template-columns: minmax(0, 1fr); gap: 0.375rem; padding: 0.75rem 0.875rem }
 .posts > li + li { border-top: 1px solid var(--border) }
 .byline { --gap: 0.125rem 0.5rem; overflow-wrap: anywhere }
-.words { white-space: pre-wrap; overflow-wrap: anywhere }
+.words { white-space: pre-wrap }
 .skeleton { height: 5rem }

@@ -11,7 +11,7 @@
 }
 
 .preview { width: 9rem; margin-inline: auto }
-.note p { margin-top: 0.25rem; white-space: pre-wrap; overflow-wrap: anywhere }
+.note p { margin-top: 0.25rem; white-space: pre-wrap }
 
 /* There's room for the most numbers that a line can have, so the grid never moves under the pen. */
 .desk :global(.column-clues .clue) { min-height: calc((var(--rows) + 1) * 0.6em + 1em) }
