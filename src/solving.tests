@@ -159,6 +159,14 @@ test "the keyboard draws squares and lines" with test_tabs {
   })
 }
 
+test "the keyboard can find out what a difficulty means" with test_tabs {
+  play(() => {
+    tab = joined("ayu").open_tab("/puzzles/{published(as_artist())}")
+    tab.press_in("How to play", "shift+tab")
+    expect becomes_true(2s, () => tab.is_visible("It can be solved one line at a time."))
+  })
+}
+
 test "shortcuts switch tools, undo, and explain the game" with test_tabs {
   play(() => {
     tab = joined("ayu").open_tab("/puzzles/{published(as_artist())}")
