@@ -58,3 +58,13 @@ test "every screen fits a phone, whatever people have written" with scenarios, t
     expect too_wide == []
   })
 }
+
+test "every tooltip is on something that the keyboard can reach" with scenarios, test_tabs {
+  play(() => {
+    for (person, address) in fullest_screens() {
+      tab = person.open_tab(address)
+      expect tab.texts(css("[data-tip]:not(button, a[href], [tabindex='0'])")) == []
+      tab.close()
+    }
+  })
+}
