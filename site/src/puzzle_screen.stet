@@ -68,7 +68,7 @@ view Heading(sheet: Sheet, finishers: Finishers) {
     <h1>{sheet.title}</h1>
     <p>
       "By {sheet.artist} · {sheet.marks.width} × {sheet.marks.height} · "
-      <span data-tip={sheet.difficulty.meaning}>{sheet.difficulty.label}</span>
+      <span tabindex="0" data-tip={sheet.difficulty.meaning}>{sheet.difficulty.label}</span>
       " · {solved_by(finishers)}"
     </p>
   </hgroup>
