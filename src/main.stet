@@ -18,13 +18,16 @@ import ./privacy  // so that its claims are proved
 import ./routes
 import ./state { database }
 
-// Nothing else can look inside a private row.
+// Nothing else can get a Reader, to look inside a private row.
 claim never uses private_rows.read_as except [
   access.own,
   access.has_solved,
   access.readable_comment,
   state.State.rules,
 ]
+
+// An index is the one other way in.
+claim never uses private_rows.Private.read_for_index except [state.CommentIndexes.add_keys]
 
 fn main() {
   system.private_file_modes()  // so that this machine's other users can't read what it saves

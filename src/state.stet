@@ -59,6 +59,12 @@ pub data CommentIndexes { thread_and_author: store.Index<(Text, Text)> }
 
 pub CommentIndexes is store.Indexes<(Text, Text), Private<Comment>> {
   fn add_keys(edit self, key: (Text, Text), stored: Private<Comment>) {
+    claim every added: (Text, Text) {
+      if @thread_and_author.has(added) and not (old @thread_and_author).has(added) {
+        added == (key.0, stored.read_for_index(@thread_and_author).author_id)
+      }
+    }
+
     author_id = stored.read_for_index(@thread_and_author).author_id
     @thread_and_author.add((key.0, author_id))
   }
