@@ -96,8 +96,20 @@ pub fn Grid.changes_to(self, other: Grid) -> List<Change> {
   changes
 }
 
+// Each square that's in both grids keeps its mark, and each new one is empty.
+pub spec fn is_resized(before: Grid, width: Int, height: Int, after: Grid) -> Bool {
+  (after.width, after.height) == (width, height) and every row in 0..height {
+    every column in 0..width {
+      is_kept = row < before.height and column < before.width
+      after.at(row, column) == if is_kept { before.at(row, column) } else { :empty }
+    }
+  }
+}
+
 // Crops the grid or adds empty squares, along its right and bottom edges.
 pub fn Grid.resized(self, width: Side, height: Side) -> Grid {
+  claim is_resized(self, width, height, result)
+
   var resized = Grid(width, height, mark: :empty)
   for row in 0..min(height, @height) {
     for column in 0..min(width, @width) { resized.set(Square { row, column }, @at(row, column)) }

@@ -108,6 +108,8 @@ export mutation update(
         == state.Comment { ..was, text: result, is_edited: was.is_edited or result != was.text }
   }
 
+  claim db.comments.differs_only_at(old db.comments, (thread_id, id))
+
   saved = access.comment_to_change(db, writer(tx), thread_id, id, :update)
   text = change.over(saved.text)
   if text != saved.text {

@@ -56,6 +56,7 @@ export mutation paint(_: Staff, edit db: State, edit tx: Tx, id: Text, changes: 
     access.stored_drawing(old db, tx.user_id, id) is some(was)
       and access.stored_drawing(db, tx.user_id, id) is some(now)
       and grid.is_changed_by(was.picture, changes, now.picture)
+      and now == Drawing { ..was, picture: now.picture }
   }
 
   drawing = access.drawing(db, writer(tx), id)
@@ -72,6 +73,13 @@ export mutation update(
   id: Text,
   change: Edit<Details>,
 ) -> Details {
+  claim if succeeds {
+    access.stored_drawing(old db, tx.user_id, id) is some(was)
+      and access.stored_drawing(db, tx.user_id, id) is some(now)
+      and (now.title, now.closing_note) == (result.title, result.closing_note)
+      and grid.is_resized(was.picture, result.width, result.height, now.picture)
+  }
+
   drawing = access.drawing(db, writer(tx), id)
   details = change.over(Details(drawing))
   Details { title, width, height, closing_note } = details
