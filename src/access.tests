@@ -133,6 +133,10 @@ fn set_up_users(name: Str) -> Customer {
 
   guest_id = id_of(admin, "guest-{name}")
   admin.send(Server.people.set_role(guest_id, :artist))
+  for is_disabled in [true, false] {
+    admin.send(Server.people.set_disabled(guest_id, is_disabled))
+  }
+
   admin.send(Server.people.withdraw(guest_id))
 
   // Each user talks about a puzzle that the other hasn't solved.
