@@ -2,14 +2,28 @@
 
 ## Open questions
 
+- **Should a patch have a least size?** Here it may be one square, which gives away two things.
+  - Whether a patch opens says whether its marks are right. So a solver can test any square by
+    trying to comment on it, which is a way round rule 8. 225 tries read off the largest picture.
+    Tries could also be limited, though anyone can work the picture out from its numbers.
+  - Everyone sees outlines, even in the gallery. So a solver who comments on just the filled parts
+    draws the picture for those who haven't begun. Rule 10 holds that to 20 rectangles each.
+- **Should names be unique, and may the artist change one?** Here a solver can take any name, even
+  the artist's, and only the Artist badge inside a thread tells them apart. So rule 9 is about
+  accounts. A name such as "It's a ship" also shows on closed threads and among the finishers, and
+  stays there after its account is disabled.
+- **Are rule 10's limits right?** The brief has none, but without them one solver could flood a
+  puzzle for everyone. They're for each account, and anyone may join, so many accounts still could.
+  One account can also still store 16 MB in its own threads on each puzzle. The artist removes
+  comments one at a time. The alternatives are invitations only, or removing all of someone's at once.
+- **Should anyone else be able to remove a comment?** Here an admin can't, so nobody looks after a
+  puzzle whose artist has left. An artist who is made a solver still can, until they're disabled.
 - **Does a comment stay open once it has opened?** The brief says only when it may open. Here it's
   open while the saved marks are right, so it closes again if the solver rubs one out, starts over,
-  or the artist widens it past what they've solved. That goes for its author too.
+  or the artist widens it past what they've solved. That goes for its author too, who then can't
+  edit or remove it.
 - **Must you solve a patch to start a comment on it?** The brief speaks of reading and answering.
-  Here you must, since you couldn't read your own comment otherwise. So someone who wants to cheat
-  can test a square by trying to comment on it. That spoils only their own game, and is allowed.
-  But it's a way round rule 8, as is any thread on a single square: whether a patch opens says
-  whether its marks are right. Should such tries be limited?
+  Here you must, since you couldn't read your own comment otherwise.
 - **Must the artist solve their own puzzle?** Here they needn't. They have to read a comment to know
   whether to widen it, and they drew the picture.
 - **What is the right mark if the numbers fit two pictures?** There wouldn't be one, so such a
@@ -62,7 +76,9 @@ The rules:
   been shown.
 - Everyone sees how many have finished a puzzle, and the first three names. Starting over doesn't
   take a solver off that list.
-- A finished grid can't be drawn on until its solver starts over or undoes their last stroke.
+- A finished grid can't be drawn on until its solver starts over, or undoes their last stroke with
+  the keyboard's shortcut.
 - A stroke keeps to one row or column, and changes only the squares that were marked like its first.
+  One that's begun with the keyboard is dropped if the focus leaves the board.
 - Marks that couldn't be saved stay on the screen until the solver leaves it, and go with the next
   stroke or with Save now. If two devices mark one square, the later save wins.

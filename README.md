@@ -18,20 +18,21 @@ Sign in at http://127.0.0.1:8081, and set your name under Account. In the Studio
 ## What's proved, and what's tested
 NOTES.md has the rules. These are **proved**:
 
-- **Reading.** The one function that gives out a comment does so exactly when the reader is the puzzle's artist, or has saved the right mark for every square of its patch, and it gives the comment that was asked for. The compiler checks that only three functions in src/access.stet, and the store's rules, open a private row.
-- **Writing.** No mutation lets someone start a thread, or add or edit a comment, in a patch that's closed to them or in another's name. A new thread or a reply is accepted wherever the patch is open and inside the grid, and saves the words that were sent.
+- **Reading.** The one function that gives out a comment does so exactly when the reader is the puzzle's artist, or has saved the right mark for every square of its patch, and it gives the comment that was asked for. The compiler checks that only three functions in src/access.stet, the store's rules and one index open a private row. That index holds only who wrote each comment.
+- **Writing.** No mutation lets someone start a thread, or add or edit a comment, in a patch that's closed to them or from another's account. Nor does one let a solver start a 21st thread on a puzzle, or add a 101st comment of theirs to a thread. Within those limits, a new thread or a reply is accepted wherever the patch is open and inside the grid, and saves the words that were sent. An edit changes no other comment.
 - **Removing.** Only its author or the puzzle's artist removes a comment, and no comment is left without its thread. The thread holds the only patch, so a reply can't have a different one.
 - **Widening.** A patch changes only by growing, at the hand of its puzzle's artist, and stays inside the grid. Every such widening is accepted, and saves the patch that was sent. It lets nobody in, since whoever has solved a patch has solved every patch inside it.
 - **Marks.** A solver's save is accepted if its squares are inside their grid. It gives each of them the last mark that was sent for it, and changes no other square. Nobody changes another's draft or marks, or is listed as a finisher without having solved every square.
+- **Drafts.** A stroke changes only the squares that were sent, and keeps the title and the closing note. A change of details keeps every square that still fits.
 - **Publishing.** Only an artist or an admin publishes. What's published is their draft's picture, as they saw it, and a closing note's patch is all of it. No mutation changes or removes that picture, or changes anything of a puzzle but its title.
 - **Numbers.** At every size, a published puzzle's numbers are the lengths of its picture's runs, and fit no other picture.
 - **Secrets.** The grid that anyone but the artist is sent is their own marks. Their puzzle sheet, gallery cards, outlines, comments and list of finishers, refusals included, read nothing from a picture but which threads are open to them and whether they've finished. Nor do those depend on a draft, or on another's saved marks.
 
 **Where the proofs stop:**
 
-- They're about calls that return, and take Stet's store and sign-in on trust. A save is also proved not to panic, and so are a new thread, a reply and a widening, apart from the store's own checks of a key. That the test-solver always ends, without a panic, is only tested.
+- They're about calls that return, and take Stet's store and sign-in on trust. A save is also proved not to panic, and so is a widening, apart from the store's own checks of a key. For a new thread or a reply, that's proved only of some steps, such as the one that saves it. That the test-solver always ends, without a panic, is only tested.
 - The store's rules are about changes, so they say nothing of rows that another release saved.
-- The proofs of secrets, in src/privacy.stet, leave out mutations, timing, and which cards are on which page of the gallery. Trying to start a thread does tell a solver whether its patch is right, as NOTES.md explains.
+- The proofs of secrets, in src/privacy.stet, leave out mutations, timing, and which cards are on which page of the gallery. Trying to start a thread does tell a solver whether its patch is right, and outlines and names can give a picture away, as NOTES.md explains.
 
 These are **checked at run time,** on every change: that only an artist sets someone else's name, and each of the store's proved rules again.
 
@@ -39,7 +40,7 @@ These are **only tested**:
 
 - That the test-solver passes each picture that it should, with the right difficulty. It's compared with brute force for every 4 by 3 picture, and with a plain solver on generated pictures of up to 15 by 15.
 - That no route gives away a comment, a draft, a picture, someone's marks or which marks are wrong in some other way. Each has a test that plays two worlds which differ in that secret.
-- That a valid edit, removal, renaming or change to a draft is accepted, that a closing note is saved, and the order of lists.
+- That a valid edit, removal, renaming or change to a draft is accepted, that an edit saves what was typed, that a closing note is published, whose name is shown beside a comment, and the order of lists.
 - That the running server does what its functions are proved to do. It's compared with a plain model on generated saves, comments, replies, widenings and crashes.
 - Accounts, what counts as new, races, lost replies, and everything on the page.
 
