@@ -2,32 +2,23 @@
 
 ## Open questions
 
-- **Should a patch have a least size?** Here it may be one square, which gives away two things.
-  - Whether a patch opens says whether its marks are right. So a solver can test any square by
-    trying to comment on it, which is a way round rule 8. 225 tries read off the largest picture.
-    Tries could also be limited, though anyone can work the picture out from its numbers.
-  - Everyone sees outlines, even in the gallery. So a solver who comments on just the filled parts
-    draws the picture for those who haven't begun. Rule 10 holds that to 20 rectangles each.
 - **Should names be unique, and may the artist change one?** Here a solver can take any name, even
   the artist's, and only the Artist badge inside a thread tells them apart. So rule 9 is about
   accounts. A name such as "It's a ship" also shows on closed threads and among the finishers, and
   stays there after its account is disabled.
-- **Are rule 10's limits right?** The brief has none, but without them one solver could flood a
-  puzzle for everyone. They're for each account, and anyone may join, so many accounts still could.
-  One account can also still store 16 MB in its own threads on each puzzle. The artist removes
-  comments one at a time. The alternatives are invitations only, or removing all of someone's at once.
 - **Should anyone else be able to remove a comment?** Here an admin can't, so nobody looks after a
   puzzle whose artist has left. An artist who is made a solver still can, until they're disabled.
-- **Does a comment stay open once it has opened?** The brief says only when it may open. Here it's
-  open while the saved marks are right, so it closes again if the solver rubs one out, starts over,
-  or the artist widens it past what they've solved. That goes for its author too, who then can't
-  edit or remove it.
-- **Must you solve a patch to start a comment on it?** The brief speaks of reading and answering.
-  Here you must, since you couldn't read your own comment otherwise.
-- **Must the artist solve their own puzzle?** Here they needn't. They have to read a comment to know
-  whether to widen it, and they drew the picture.
-- **What is the right mark if the numbers fit two pictures?** There wouldn't be one, so such a
-  drawing can't be published.
+
+The owner has settled these:
+
+- A patch has no least size, and tries aren't limited. So a solver can test any square by trying to
+  comment on it. Everyone sees outlines, so a solver can also draw the picture with them.
+- Rule 10's limits stay at 20 and 100. They're for each account, and anyone may join.
+- A thread is open only while the saved marks are right. It closes again, even to its author, if the
+  solver rubs one out or starts over, or the artist widens it past what they've solved.
+- You have to solve a patch to start a thread on it.
+- The artist needn't solve their own puzzle.
+- A drawing whose numbers fit two pictures can't be published.
 
 ## Rules that always hold
 
@@ -53,7 +44,8 @@ The rules:
 6. A puzzle's numbers are those of its picture, and fit no other picture.
 7. Only an artist publishes, and only in their own name.
 8. Nobody sees another person's draft or marks, or changes them. Nobody but its artist is sent a
-   picture, or told which of their marks are wrong.
+   picture. A solver may learn whether a patch is open to them, and nothing else about which of
+   their marks are wrong.
 9. Nobody writes in another's name. Only its author edits a comment, and only its author or the
    puzzle's artist removes it.
 10. A solver can't start a thread on a puzzle that has 20 of theirs, or reply in a thread that has
