@@ -30,7 +30,7 @@ NOTES.md has the rules. These are **proved**:
 
 **Where the proofs stop:**
 
-- They're about calls that return, and take Stet's store and sign-in on trust. A save is also proved not to panic, and so is a widening, apart from the store's own checks of a key. For a new thread or a reply, that's proved only of some steps, such as the one that saves it. That the test-solver always ends, without a panic, is only tested.
+- They're about calls that return, and take Stet's store and sign-in on trust. A save is also proved not to panic. So are a widening, a new thread and a reply, apart from the store's own checks of its keys and indexes, which each claim lists. The indexes are read by one line in each of `State.threads_by` and `State.comments_by`, and that their checks pass is only tested. That the test-solver always ends, without a panic, is only tested.
 - The store's rules are about changes, so they say nothing of rows that another release saved.
 - The proofs of secrets, in src/privacy.stet, leave out mutations, timing, and which cards are on which page of the gallery. Trying to start a thread does tell a solver whether its patch is right, and outlines and names can give a picture away, as NOTES.md explains.
 

@@ -171,8 +171,7 @@ pub fn check_may_start(db: State, viewer: Viewer, puzzle_id: Str, area: Patch) {
   }
 
   limit = state.max_threads_each
-  if db.count_threads_by(viewer.id, puzzle_id) >= limit
-      and not is_artist_of(db, viewer, puzzle_id) {
+  if not is_artist_of(db, viewer, puzzle_id) and db.threads_by(viewer.id, puzzle_id).size >= limit {
     fail calls.forbidden(
       "You can start up to {limit} conversations on a puzzle. Reply to one instead."
     )
@@ -202,8 +201,8 @@ pub fn open_thread(db: State, viewer: Viewer, id: Str) -> Thread {
 pub fn check_may_reply(db: State, viewer: Viewer, thread_id: Str) {
   thread = open_thread(db, viewer, thread_id)
   limit = state.max_comments_each
-  if db.count_comments_by(viewer.id, thread_id) >= limit
-      and not is_artist_of(db, viewer, thread.puzzle_id) {
+  if not is_artist_of(db, viewer, thread.puzzle_id)
+      and db.comments_by(viewer.id, thread_id).size >= limit {
     fail calls.forbidden("You can have up to {limit} comments in one conversation.")
   }
 }

@@ -76,6 +76,10 @@ spec fn has_room(db: State, user_id: Text, thread_id: Text) -> Bool {
 
 // A reply has no patch of its own, so it always has its thread's.
 export mutation reply(edit db: State, edit tx: Tx, thread_id: Text, text: CommentText) {
+  claim never panics except [
+    store.panic_key_has_wrong_type, store.panic_key_is_taken, store.panic_index_is_not_built,
+    store.panic_row_is_left_out, store.panic_too_many_rows,
+  ]
   claim succeeds
     == (access.has_earned_thread(old db, tx.user_id, thread_id)
       and has_room(old db, tx.user_id, thread_id))

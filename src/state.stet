@@ -108,6 +108,37 @@ pub fn State.count_comments_by(self, author_id: Text, thread_id: Text) -> Int {
   @comments.count_by(it => it.thread_and_author, (thread_id, author_id))
 }
 
+// A mutation lists these rows where a rule would count them, since `count_by` has a check that
+// `never panics` can't name as an exception. A proof can't tell that a walk by `all_by` gives each
+// row once, so they go in a Set.
+pub fn State.threads_by(self, starter_id: Text, puzzle_id: Text) -> Set<Text> {
+  claim result.size
+    == @threads.rows_with(it => it.puzzle_and_starter, (puzzle_id, starter_id)).size()
+
+  wanted = (puzzle_id, starter_id)
+  ids = Set.of(@threads.all_by(it => it.puzzle_and_starter).under(wanted).keys())
+  proof same_size(ids, @threads.rows_with(it => it.puzzle_and_starter, wanted))
+  ids
+}
+
+pub fn State.comments_by(self, author_id: Text, thread_id: Text) -> Set<(Text, Text)> {
+  claim result.size
+    == @comments.rows_with(it => it.thread_and_author, (thread_id, author_id)).size()
+
+  wanted = (thread_id, author_id)
+  keys = Set.of(@comments.all_by(it => it.thread_and_author).under(wanted).keys())
+  proof same_size(keys, @comments.rows_with(it => it.thread_and_author, wanted))
+  keys
+}
+
+proof fn same_size<K: Key + Copy, V>(keys: Set<K>, rows: SpecMap<K, V>) {
+  require every key: K { keys.has(key) == rows.has(key) }
+  claim keys.size == rows.size()
+
+  pigeonhole(keys.keys(), key => key, rows.keys())
+  pigeonhole(rows.keys(), key => key, keys.keys())
+}
+
 pub const database = saved_state.Database<State>.new()
 
 // Users sign in with an email address that they've shown is theirs. Their session is in a cookie.

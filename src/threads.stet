@@ -62,6 +62,10 @@ export mutation start(
   area: Patch,
   text: CommentText,
 ) -> Text {
+  claim never panics except [
+    store.panic_key_has_wrong_type, store.panic_key_is_taken, store.panic_index_is_not_built,
+    store.panic_row_is_left_out, store.panic_too_many_rows,
+  ]
   claim succeeds
     == (is_inside(old db, puzzle_id, area)
       and access.has_earned(old db, tx.user_id, puzzle_id, area)

@@ -1,6 +1,6 @@
 import tasks
 import test_tabs { css }
-import server/scenarios { TestClient, anonymous, becomes_true, wait }
+import server/scenarios { TestClient, anonymous, becomes_true, kill, wait }
 import ../share/grid { chair }
 import ../share/patch { corner }
 import ./account { joined, signed_in }
@@ -152,6 +152,21 @@ test "threads that are started at once can't pass the limit together" {
     starting = Server.threads.start(puzzle, corner, "Me too")
     statuses = tasks.map_index(22, _ => ayu.post_call(starting).status())
     expect (statuses.count(it => it == 200), statuses.count(it => it == 403)) == (19, 3)
+  })
+}
+
+// `start` and `reply` are proved not to panic, apart from these checks.
+test "the store's checks of its indexes pass after a restart, and for an id too long to index" {
+  play(() => {
+    Forum { ayu, puzzle, thread, .. } = Forum()
+    kill()
+    scenarios.start([])
+    _ = ayu.send(Server.threads.start(puzzle, corner, "Hi"))
+    ayu.send(Server.comments.reply(thread, "Hi"))
+
+    too_long = "x".repeat(40_000)
+    expect ayu.send(Server.threads.start(too_long, corner, "Hi")) fails e and e.kind is :not_found
+    expect ayu.send(Server.comments.reply(too_long, "Hi")) fails e and e.kind is :not_found
   })
 }
 
