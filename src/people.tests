@@ -1,10 +1,14 @@
-import test_tabs { open_tab }
-import server/scenarios { TestClient, anonymous, checkpoint }
+import calls
+import test_tabs { BrowserTab, css, open_tab }
+import server/scenarios { TestClient, anonymous, checkpoint, kill, start }
+import ../share/grid { chair }
 import ./account { mailed_code, signed_in }
 import ./main { play }
 import ./people
 import ./reset
 import ./roles { Role }
+import ./solving { mark }
+import ./threads { Forum }
 
 // Returns someone whom the admin has invited, and their account's id.
 pub fn invited(name: Str, role: Role = :solver) -> (TestClient, Text) {
@@ -58,5 +62,38 @@ test "an admin can disable another, even the first, but not themselves" with sce
     ann.send(Server.people.set_disabled(id_of(ann, "admin"), true))
     expect first.send(Server.people.list()) fails e and e.kind is :signed_out
     expect ann.send(Server.people.set_disabled(ann_id, true)) fails e and e.kind is :forbidden
+  })
+}
+
+// ## Renaming
+
+fn rename_by_form(tab: BrowserTab, person: Str, name: Str) {
+  tab.click("Manage {person}@example.com")
+  tab.click("Rename")
+  tab.type("New name", name)
+  tab.click("Save")
+}
+
+test "the artist puts right a name that gives the picture away" with scenarios, test_tabs {
+  play(() => {
+    Forum { sari, ayu, budi, puzzle, .. } = Forum()
+    mark(ayu, puzzle, chair)
+    _ = ayu.send(Server.account.rename(calls.Edit.of("ayu", "It's a chair")))
+    sari.send(Server.people.set_disabled(id_of(sari, "ayu"), true))
+    office = sari.open_tab("/people")
+    rename_by_form(office, "ayu", "Ayu")
+    expect office.is_visible("Ayu") and not office.is_visible("New name")
+
+    for is_restarted in [false, true] {
+      if is_restarted {
+        kill()
+        start([])
+      }
+
+      tab = budi.open_tab("/puzzles/{puzzle}")
+      expect tab.texts(css(".thread.waiting small")) == ["Ayu · 1 comment"]
+      expect tab.has_text(css("hgroup"), "Solved by Ayu")
+      expect not tab.received_text().contains("a chair")
+    }
   })
 }
