@@ -1,18 +1,21 @@
 // Who may see and do what. Queries and mutations get their rows from these functions, and don't
 // test the user themselves. main.stet lists the few that may look inside a private row.
 import calls
-import server/backend { Tx, User }
+import server/backend { Staff, Tx, User }
+import server/members { Member }
 import server/private_rows { Private }
 import ../share/grid { Grid, Picture }
 import ../share/patch { Patch }
+import ./roles { Role }
 import ./state { Comment, Drawing, Puzzle, State, Thread }
 
 // Whoever is asking. One can only be made from a call's own user, so no query or mutation can ask
 // as someone else.
-pub check Viewer { pub readonly id: Text }
+pub check Viewer { pub readonly id: Text, pub readonly rank: Int }
 
-pub fn reader(user: User) -> Viewer { Viewer { id: user.id } }
-pub fn writer(tx: Tx) -> Viewer { Viewer { id: tx.user_id } }
+pub fn reader(user: User) -> Viewer { Viewer { id: user.id, rank: user.role } }
+pub fn staff_reader(staff: Staff) -> Viewer { Viewer { id: staff.id, rank: staff.role } }
+pub fn writer(tx: Tx) -> Viewer { Viewer { id: tx.user_id, rank: tx.role } }
 
 // Returns none if the row is someone else's.
 pub fn own<T>(viewer: Viewer, stored: Private<T>) -> read T? {
@@ -41,6 +44,14 @@ pub spec fn stored_marks(db: State, solver_id: Str, puzzle_id: Str) -> Grid? {
 pub spec fn stored_comment(db: State, thread_id: Str, id: Str) -> Comment? {
   stored = try db.comments.row((thread_id, id))
   stored.read(private_rows.read_as(stored.owner))
+}
+
+// ## People
+
+// Disabling goes by Stet's own test, `members.as_staff`, and people.tests compares the two.
+pub fn may_disable(viewer: Viewer, member: Member) -> Bool {
+  member.role < viewer.rank
+    or (member.role == viewer.rank and viewer.rank >= Role.admin.rank() and member.id != viewer.id)
 }
 
 // ## Drafts and puzzles

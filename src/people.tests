@@ -97,3 +97,30 @@ test "the artist puts right a name that gives the picture away" with scenarios, 
     }
   })
 }
+
+fn listed_name(staff: TestClient, id: Str) -> Text {
+  copy (staff.send(Server.people.list()).first_where(it => it.id == id)
+    else panic("not listed")).name
+}
+
+type Standing = active | disabled | only_invited
+
+test "People lets someone rename exactly those whom they may disable" with scenarios, test_tabs {
+  (own_role, their_role) = (each(Role.artist, :admin), each(Role.solver, :artist, :admin))
+  standing = each(Standing.active, :disabled, :only_invited)
+  play(() => {
+    (admin, (ann, _)) = (signed_in("admin"), invited("ann", own_role))
+    if standing == :only_invited {
+      admin.send(Server.people.invite("bo", "bo@example.com", their_role))
+    } else {
+      _ = invited("bo", their_role)
+    }
+
+    id = id_of(admin, "bo")
+    if standing == :disabled { admin.send(Server.people.set_disabled(id, true)) }
+    tab = ann.open_tab("/people")
+    if tab.is_visible("Manage bo@example.com") { rename_by_form(tab, "bo", "Renamed") }
+    may_disable = ann.post_call(Server.people.set_disabled(id, true)).status() == 200
+    expect listed_name(admin, id) == if may_disable { "Renamed" } else { "bo" }
+  })
+}

@@ -1,4 +1,5 @@
 // The tests behind `State.rules`. Each compares the State before a change with the State after it.
+import server/members { Members }
 import server/private_rows { Private }
 import ../share/clues { Clues }
 import ../share/fairness
@@ -6,17 +7,32 @@ import ./access { Viewer }
 import ./roles { Role }
 import ./state { Comment, Puzzle, State, Thread }
 
+// ## Names
+
+// The accounts are as the change leaves them, so a withdrawn invitation has none.
+pub fn renames_only_whom_they_may_disable(
+  before: State,
+  after: State,
+  viewer: Viewer,
+  accounts: Members,
+) -> Bool {
+  after.names.all_changes(before.names, (id, _, _) => {
+    member = accounts.get(id) else return true
+    id == viewer.id or access.may_disable(viewer, member)
+  })
+}
+
 // ## Puzzles
 
 pub fn changes_own_drafts(before: State, after: State, viewer: Viewer) -> Bool {
   after.drafts.all_changes(before.drafts, (key, _, _) => key.0 == viewer.id)
 }
 
-pub fn publishes_as_artist(before: State, after: State, viewer: Viewer, rank: Int) -> Bool {
+pub fn publishes_as_artist(before: State, after: State, viewer: Viewer) -> Bool {
   after.puzzles.all_new_values(
     before.puzzles,
     puzzle => puzzle.artist_id,
-    artist_id => artist_id == viewer.id and rank >= Role.artist.rank(),
+    artist_id => artist_id == viewer.id and viewer.rank >= Role.artist.rank(),
   )
 }
 

@@ -181,11 +181,14 @@ pub State is saved_state.Stored {
       only_own_name or tx.role >= Role.artist.rank(),
     )
 
+    may_rename = rules.renames_only_whom_they_may_disable(before, after, viewer, tx.members)
+    tx.guard_rule("nobody renames another whom they couldn't disable", may_rename)
+
     own_drafts = rules.changes_own_drafts(before, after, viewer)
     kept_drafts = tx.keeps_rule("only its artist changes a draft", own_drafts)
     proved require kept_drafts
 
-    as_artist = rules.publishes_as_artist(before, after, viewer, tx.role)
+    as_artist = rules.publishes_as_artist(before, after, viewer)
     kept_artists = tx.keeps_rule("only an artist publishes, in their own name", as_artist)
     proved require kept_artists
 

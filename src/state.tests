@@ -48,6 +48,21 @@ test "only an artist can set someone else's name" {
   expect is_allowed("sari", artist_rank, db => db.names.put("ayu", "Ayu"))
 }
 
+// Returns the new account's id.
+fn add_member(edit tx: saved_state.Tx, email: Str, role: Role) -> Text {
+  id = members.add_account(edit tx, email, members.no_password(), database).id
+  members.set_role(edit tx, id, role.rank(), members.allowed_by_app(), database)
+  id
+}
+
+test "nobody renames another whom they couldn't disable" {
+  (own_role, their_role) = (each(Role.solver, :artist, :admin), each(Role.solver, :artist, :admin))
+  var after = State {}, tx = saved_state.fake_tx("ann", Moment.epoch(), own_role.rank())
+  after.names.put(add_member(edit tx, "bo@example.com", their_role), "Renamed")
+  saved_state.run_rules(State {}, after, edit tx)
+  expect (tx.broken_rule is none) == ((own_role, their_role) is (:artist, :solver) | (:admin, _))
+}
+
 test "only its artist changes a draft" {
   drawing = Private("sari", Drawing { title: "Kursi", picture: picture_of(chair) })
   expect is_allowed("sari", artist_rank, db => db.drafts.put(("sari", "new"), drawing))
