@@ -2,10 +2,8 @@
 
 ## Open questions
 
-- **Should names be unique, and may the artist change one?** Here a solver can take any name, even
-  the artist's, and only the Artist badge inside a thread tells them apart. So rule 9 is about
-  accounts. A name such as "It's a ship" also shows on closed threads and among the finishers, and
-  stays there after its account is disabled.
+- **Should names be unique?** Here a solver can take any name, even the artist's, and only the
+  Artist badge inside a thread tells them apart.
 - **Should anyone else be able to remove a comment?** Here an admin can't, so nobody looks after a
   puzzle whose artist has left. An artist who is made a solver still can, until they're disabled.
 
@@ -29,8 +27,9 @@ Who may do what:
 - A visitor can only join, sign in or reset a password.
 - A solver sees every published puzzle's numbers, and the outline of every thread. They save their
   own marks, and read and write in the patches that they've solved.
-- An artist also draws and publishes puzzles, and invites and disables solvers. On their own puzzles
-  they read every thread, widen patches and remove comments. On anyone else's they're a solver.
+- An artist also draws and publishes puzzles, and invites, renames and disables solvers. On their own
+  puzzles they read every thread, widen patches and remove comments. On anyone else's they're a
+  solver.
 - An admin is an artist who also gives out roles. That opens no comment, draft or picture to them.
 
 The rules:
@@ -50,6 +49,7 @@ The rules:
    puzzle's artist removes it.
 10. A solver can't start a thread on a puzzle that has 20 of theirs, or reply in a thread that has
     100 of their comments. The puzzle's artist has no such limit.
+11. Nobody renames another person whom they couldn't disable.
 
 ## Other rules
 
@@ -59,6 +59,8 @@ The rules:
   refused, even if only one picture fits it.
 - A published puzzle can be renamed, but not taken down.
 - An artist who is made a solver loses their studio, but still looks after what they've published.
+- Under People, an artist or an admin can rename anyone whom they may disable, whether or not that
+  person is disabled. Anyone who can sign in can still rename themselves, even back again.
 - A closed thread shows its patch, who started it, how many comments it has, and how many of its
   squares the solver hasn't marked. If they've marked them all, it says only that something is wrong.
 - An open thread is listed by its oldest comment, and that comment's author.

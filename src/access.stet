@@ -54,6 +54,13 @@ pub fn may_disable(viewer: Viewer, member: Member) -> Bool {
     or (member.role == viewer.rank and viewer.rank >= Role.admin.rank() and member.id != viewer.id)
 }
 
+pub fn check_may_rename(tx: Tx, id: Str) {
+  member = tx.members.get(id) else fail calls.not_found("There's no such account.")
+  if not may_disable(writer(tx), member) {
+    fail calls.forbidden("You can only rename someone whom you could disable.")
+  }
+}
+
 // ## Drafts and puzzles
 
 pub fn drawing(db: State, viewer: Viewer, id: Str) -> Drawing {

@@ -114,7 +114,7 @@ test "no request breaks a rule or panics" (seed: request_search.Seed) with scena
 // List what a lower role may use after `except`, so that a route that's added later is refused too.
 const only_for_admins = """
   /_calls/people/* except /_calls/people/list /_calls/people/invite /_calls/people/withdraw
-  /_calls/people/set_disabled
+  /_calls/people/set_disabled /_calls/people/rename
   """
 
 // This is called for each of two users, on one server. If the test can't make an export work, it
@@ -138,6 +138,8 @@ fn set_up_users(name: Str) -> Customer {
   }
 
   admin.send(Server.people.withdraw(guest_id))
+  spare_id = id_of(admin, "spare-{name}")
+  _ = admin.send(Server.people.rename(spare_id, Edit.of("spare-{name}", "Spare of {name}")))
 
   // Each user talks about a puzzle that the other hasn't solved.
   puzzle = published(admin, title: "Chair of {name}")

@@ -10,14 +10,14 @@ pub type UserName = state.UserName
 
 pub fn name_of(db: State, user_id: Str) -> Text { db.names.get(user_id) else "" }
 
-export query my_name(user: User, db: State) -> UserName { own_name(db, user) }
+export query my_name(user: User, db: State) -> UserName { saved_name(db, user.id) }
 
-fn own_name(db: State, user: User) -> UserName {
-  db.names.get(user.id) else panic("every account has a name")
+pub fn saved_name(db: State, id: Str) -> UserName {
+  db.names.get(id) else panic("every account has a name")
 }
 
 export mutation rename(user: User, edit db: State, change: Edit<UserName>) -> UserName {
-  name = change.over(own_name(db, user))
+  name = change.over(saved_name(db, user.id))
   db.names.put(user.id, name)
   name
 }

@@ -4,6 +4,7 @@
 //
 // Nothing here sets a password or an address, since whoever can do that can sign in as anyone, and
 // read what's private to them. People choose their own passwords, by a link that's mailed to them.
+import calls { Edit }
 import fields
 import server/backend { After, Staff, Tx }
 import server/members
@@ -80,6 +81,28 @@ export mutation withdraw(staff: Staff, edit db: State, edit tx: Tx, id: Text) {
 export mutation set_role(staff: Staff, edit _db: State, edit tx: Tx, id: Text, role: Role) {
   roles.check_at_least(staff.role, :admin)
   members.set_role(edit tx, id, role.rank(), members.as_staff(staff), database)
+}
+
+// For a name that gives a picture away, or is abusive. It works on a disabled account too.
+export mutation rename(
+  _: Staff,
+  edit db: State,
+  edit tx: Tx,
+  id: Text,
+  change: Edit<UserName>,
+) -> UserName {
+  claim if succeeds {
+    tx.members.get(id) is some(member)
+      and (member.role < tx.role or (tx.role >= Role.admin.rank() and member.id != tx.user_id))
+  }
+
+  claim if succeeds { db.names.row(id) == result }
+  claim db.names.differs_only_at(old db.names, id)
+
+  access.check_may_rename(tx, id)
+  name = change.over(account.saved_name(db, id))
+  db.names.put(id, name)
+  name
 }
 
 // For someone who has left. They're signed out and can't sign in, and their rows stay.

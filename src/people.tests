@@ -1,8 +1,7 @@
-import calls
 import test_tabs { BrowserTab, css, open_tab }
 import server/scenarios { TestClient, anonymous, checkpoint, kill, start }
 import ../share/grid { chair }
-import ./account { mailed_code, signed_in }
+import ./account { joined, mailed_code, signed_in }
 import ./main { play }
 import ./people
 import ./reset
@@ -78,7 +77,7 @@ test "the artist puts right a name that gives the picture away" with scenarios, 
   play(() => {
     Forum { sari, ayu, budi, puzzle, .. } = Forum()
     mark(ayu, puzzle, chair)
-    _ = ayu.send(Server.account.rename(calls.Edit.of("ayu", "It's a chair")))
+    _ = ayu.send(Server.account.rename(Edit.of("ayu", "It's a chair")))
     sari.send(Server.people.set_disabled(id_of(sari, "ayu"), true))
     office = sari.open_tab("/people")
     rename_by_form(office, "ayu", "Ayu")
@@ -122,5 +121,43 @@ test "People lets someone rename exactly those whom they may disable" with scena
     if tab.is_visible("Manage bo@example.com") { rename_by_form(tab, "bo", "Renamed") }
     may_disable = ann.post_call(Server.people.set_disabled(id, true)).status() == 200
     expect listed_name(admin, id) == if may_disable { "Renamed" } else { "bo" }
+  })
+}
+
+pub fn rename_by(staff: TestClient, id: Str, was: UserName, name: UserName) {
+  _ = staff.send(Server.people.rename(id, Edit.of(was, name)))
+}
+
+test "the server refuses to rename anyone whom the caller couldn't disable" with scenarios {
+  play(() => {
+    (admin, budi) = (signed_in("admin"), joined("budi"))
+    ((sari, sari_id), _, _) = (invited("sari", :artist), invited("wayan", :artist), joined("ayu"))
+    everyone = admin.send(Server.people.list())
+    attempts: List<(TestClient, UserName)> = [
+      (budi, "ayu"),
+      (copy sari, "wayan"),
+      (copy sari, "Admin"),
+      (copy admin, "Admin"),
+    ]
+    for (caller, name) in attempts {
+      id = id_of(admin, name.lower_ascii())
+      expect rename_by(caller, id, name, "Renamed") fails e and e.kind is :forbidden
+    }
+
+    expect rename_by(admin, "nobody", "Ann", "Renamed") fails e and e.kind is :not_found
+    expect admin.send(Server.people.list()) == everyone
+    rename_by(admin, sari_id, "sari", "Sari")
+    expect sari.send(Server.account.my_name()) == "Sari"
+  })
+}
+
+test "someone who has been renamed can rename themselves, and a stale form doesn't undo it"
+    with scenarios {
+  play(() => {
+    ((sari, _), (ayu, id)) = (invited("sari", :artist), invited("ayu"))
+    rename_by(sari, id, "ayu", "Ayu")
+    _ = ayu.send(Server.account.rename(Edit.of("Ayu", "Ayu Lestari")))
+    expect rename_by(sari, id, "Ayu", "A") fails e and e.code == "changed_elsewhere"
+    expect listed_name(sari, id) == "Ayu Lestari"
   })
 }

@@ -1,8 +1,10 @@
 // The artists' list of accounts. For anyone else the query is refused, and they get the error page.
+import editing { Draft }
 import icons { Icon }
 import extra/data_table
+import widgets/dialog
 import widgets/menus
-import ../../src/account
+import ../../src/account { UserName }
 import ../../src/people { Person }
 import ../../src/roles { Role }
 import ./layout { Field, Shell }
@@ -17,6 +19,7 @@ view PeopleScreen() at "/people" in Shell {
     data_table.actions_column("Actions"),
   ]
   live table = data_table.table(@everyone, person => person.id, @columns)
+  var renaming_id: Text? = none
 
   <title>"People"</title>
   <main class="flow">
@@ -27,7 +30,13 @@ view PeopleScreen() at "/people" in Shell {
         <data_table.Table table={@table} label="Accounts">
           view cell(person, field) {
             if field == "actions" {
-              if person.may_change { <PersonMenu person={person} is_admin={@is_admin}/> }
+              if person.may_change {
+                <PersonMenu
+                  person={person}
+                  is_admin={@is_admin}
+                  on.rename={@renaming_id = person.id}
+                />
+              }
             } else {
               "{@table.cell_text(person, field)} "
             }
@@ -41,6 +50,15 @@ view PeopleScreen() at "/people" in Shell {
       </div>
       <InvitationForm is_admin={@is_admin}/>
     </div>
+    if @everyone.first_where(it => it.id == @renaming_id) is some(person)
+        and UserName.of(person.name) is some(name) {
+      <RenameDialog
+        key={person.id}
+        person={person}
+        saved_name={name}
+        on.close={@renaming_id = none}
+      />
+    }
   </main>
 }
 
@@ -70,9 +88,10 @@ view InvitationForm(is_admin: Bool) {
   </form>
 }
 
-view PersonMenu(person: Person, is_admin: Bool) {
+view PersonMenu(person: Person, is_admin: Bool, on.rename) {
   <menus.Menu class="ghost icon small" aria-label="Manage {person.email}">
     view label() { <Icon name={icons.ellipsis}/> }
+    <menus.MenuItem on.click={on.rename()}>"Rename"</menus.MenuItem>
     for role in Role.all.filter(it => is_admin and it != person.role) key role {
       <menus.MenuItem on.click={await Server.people.set_role(person.id, role)}>
         "Make {role.name}"
@@ -87,4 +106,26 @@ view PersonMenu(person: Person, is_admin: Bool) {
       </menus.MenuItem>
     }
   </menus.Menu>
+}
+
+view RenameDialog(person: Person, saved_name: UserName, on.close) {
+  var name = Draft.of(saved_name)
+
+  <dialog.Dialog aria-label="Rename {person.email}" on.close={on.close()}>
+    <form
+      edits={edit @name}
+      key={person.id}
+      on.submit={
+        await Server.people.rename(person.id, form)
+        on.close()
+      }
+    >
+      <h2>"Rename {person.email}"</h2>
+      <Field label="New name" value={edit @name} required autocomplete="off"/>
+      <footer>
+        <button type="button" on.click={on.close()}>"Cancel"</button>
+        <button class="primary">"Save"</button>
+      </footer>
+    </form>
+  </dialog.Dialog>
 }
