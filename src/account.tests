@@ -4,7 +4,7 @@ import server/scenarios {
   Checkpoint, Reply, TestClient, anonymous, as_user, becomes_true, checkpoint, last_as_reply,
 }
 import ./main { play }
-import ./people { invited }
+import ./people { id_of, invited, rename_by }
 
 // `Server.FILE.NAME(…)` makes the call that the page would. A client's `send` sends it and returns
 // the result, or fails as it would on the page. `post_call` returns the whole reply.
@@ -87,5 +87,44 @@ test "the first admin can take the name that they publish under" with scenarios,
     tab.type("Your name", "Sari")
     tab.click("Change name")
     expect tab.is_visible("Others know you as Sari.")
+  })
+}
+
+// ## An artist's name
+
+type Naming = own_rename | rename_by_artist | join | invite
+
+// Returns an artist who is called "Sari", and a solver who is called "budi".
+fn sari_and_budi() -> (TestClient, TestClient) {
+  (sari, _) = invited("sari", :artist)
+  _ = sari.send(Server.account.rename(Edit.of("sari", "Sari")))
+  (sari, joined("budi"))
+}
+
+// Tries to give the name to Budi, or to a newcomer.
+fn try_name(way: Naming, name: UserName, sari: TestClient, budi: TestClient) {
+  match way {
+    :own_rename => _ = budi.send(Server.account.rename(Edit.of("budi", name)))
+    :rename_by_artist => rename_by(sari, id_of(sari, "budi"), "budi", name)
+    :invite => sari.send(Server.people.invite(name, "new@example.com", :solver))
+    :join => {
+      since = checkpoint()
+      anonymous().send(Server.account.join(name, "new@example.com", "a-password", none))
+      code = mailed_code("new", since)
+      anonymous().send(Server.account.join(name, "new@example.com", "a-password", code))
+    }
+  }
+}
+
+const name_is_taken = "An artist or an admin has that name. Choose another."
+
+test "a solver can't be given the artist's name" with scenarios {
+  way = each(Naming.own_rename, :rename_by_artist, :join, :invite)
+  name: UserName = each("sari", " S A R I ")
+  play(() => {
+    (sari, budi) = sari_and_budi()
+    everyone = sari.send(Server.people.list())
+    expect try_name(way, name, sari, budi) fails e and e.message == name_is_taken
+    expect sari.send(Server.people.list()) == everyone
   })
 }
