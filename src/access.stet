@@ -2,7 +2,7 @@
 // test the user themselves. main.stet lists the few that may look inside a private row.
 import calls
 import server/backend { Staff, Tx, User }
-import server/members { Member }
+import server/members { Member, Members }
 import server/private_rows { Private }
 import ../share/grid { Grid, Picture }
 import ../share/patch { Patch }
@@ -52,6 +52,14 @@ pub spec fn stored_comment(db: State, thread_id: Str, id: Str) -> Comment? {
 pub fn may_disable(viewer: Viewer, member: Member) -> Bool {
   member.role < viewer.rank
     or (member.role == viewer.rank and viewer.rank >= Role.admin.rank() and member.id != viewer.id)
+}
+
+// Whether an artist or an admin has this name, on any account but `id`. A disabled account counts,
+// and so does one that's only invited.
+pub fn is_name_reserved(db: State, accounts: Members, id: Str, name: Str) -> Bool {
+  db.names.all_with_key(it => it.spelling, state.name_key(name)).keys().any(holder_id => {
+    holder_id != id and accounts.get(holder_id) is some(holder) and holder.role >= Role.artist.rank()
+  })
 }
 
 pub fn check_may_rename(tx: Tx, id: Str) {

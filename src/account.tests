@@ -128,3 +128,25 @@ test "a solver can't be given the artist's name" with scenarios {
     expect sari.send(Server.people.list()) == everyone
   })
 }
+
+test "every way of naming refuses exactly the names of artists and admins" with scenarios {
+  way = each(Naming.own_rename, :rename_by_artist, :join, :invite)
+  (role, is_disabled) = (each(Role.solver, :artist, :admin), each(false, true))
+  name: UserName = each("wayanp UTRA", "Wayan Putra fan")
+  play(() => {
+    (admin, (sari, budi)) = (signed_in("admin"), sari_and_budi())
+    admin.send(Server.people.invite("Wayan Putra", "wayan@example.com", role))
+    if is_disabled {
+      admin.send(Server.people.set_disabled(id_of(admin, "wayan"), true))
+    }
+
+    is_free = role == :solver or name.ends_with("fan")
+    if is_free {
+      try_name(way, name, sari, budi)
+    } else {
+      expect try_name(way, name, sari, budi) fails e and e.message == name_is_taken
+    }
+
+    expect sari.send(Server.people.list()).any(it => it.name == name) == is_free
+  })
+}

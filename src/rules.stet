@@ -22,6 +22,16 @@ pub fn renames_only_whom_they_may_disable(
   })
 }
 
+pub fn takes_no_reserved_name(before: State, after: State, viewer: Viewer, accounts: Members) -> Bool {
+  after.names.all_changes(before.names, (id, old_name, new_name) => {
+    name = new_name else return true
+
+    // Only an admin who is added at startup gives themselves their first name.
+    is_added_at_startup = old_name is none and id == viewer.id and viewer.rank >= Role.admin.rank()
+    is_added_at_startup or not access.is_name_reserved(after, accounts, id, name)
+  })
+}
+
 // ## Puzzles
 
 pub fn changes_own_drafts(before: State, after: State, viewer: Viewer) -> Bool {

@@ -23,6 +23,29 @@ pub type CommentText = Text
   where not it.is_blank() and it.char_count() <= 2_000,
     "Write something, in up to 2,000 characters."
 
+// What's left of a name without its spaces, and the case of A to Z.
+pub fn name_key(name: Str) -> Text {
+  var key = ""
+  for char in name.lower_ascii().chars {
+    if not char.is_space() { key.push_char(char) }
+  }
+
+  key
+}
+
+test name_key {
+  " S A R I "      => "sari"
+  "Sa\tri\u{a0}\n" => "sari"
+  "Sari fan"       => "sarifan"
+  "SÁRI"           => "sÁri"
+}
+
+pub data NameIndexes { spelling: store.Index<Text> }
+
+pub NameIndexes is store.Indexes<Text, UserName> {
+  fn add_keys(edit self, _id: Text, name: UserName) { @spelling.add(name_key(name)) }
+}
+
 // The closing note becomes a comment on the whole grid, so only those who finish can read it.
 pub data Drawing { title: Title, picture: Picture, closing_note: CommentText? = none }
 
@@ -77,7 +100,7 @@ pub const max_comments_each = 100
 
 pub type State {
   // By user id. Show these to others, and not email addresses.
-  pub names: store.Table<Text, UserName> = store.Table(),
+  pub names: store.Table<Text, UserName, store.InMemory, NameIndexes> = store.Table(),
   pub drafts: store.Table<(Text, Text), Private<Drawing>> = store.Table(),  // by artist and id
   pub puzzles: store.Table<Text, Puzzle> = store.Table(),
 
@@ -183,6 +206,9 @@ pub State is saved_state.Stored {
 
     may_rename = rules.renames_only_whom_they_may_disable(before, after, viewer, tx.members)
     tx.guard_rule("nobody renames another whom they couldn't disable", may_rename)
+
+    is_free = rules.takes_no_reserved_name(before, after, viewer, tx.members)
+    tx.guard_rule("nobody takes an artist's or an admin's name", is_free)
 
     own_drafts = rules.changes_own_drafts(before, after, viewer)
     kept_drafts = tx.keeps_rule("only its artist changes a draft", own_drafts)

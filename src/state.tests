@@ -63,6 +63,16 @@ test "nobody renames another whom they couldn't disable" {
   expect (tx.broken_rule is none) == ((own_role, their_role) is (:artist, :solver) | (:admin, _))
 }
 
+test "nobody takes an artist's or an admin's name" {
+  their_role = each(Role.solver, :artist, :admin)
+  var before = State {}, tx = saved_state.fake_tx("ann", Moment.epoch(), each(0, artist_rank))
+  before.names.put(add_member(edit tx, "bo@example.com", their_role), "Bo")
+  var after = copy before
+  after.names.put("ann", "b o")
+  saved_state.run_rules(before, after, edit tx)
+  expect (tx.broken_rule is none) == (their_role == :solver)
+}
+
 test "only its artist changes a draft" {
   drawing = Private("sari", Drawing { title: "Kursi", picture: picture_of(chair) })
   expect is_allowed("sari", artist_rank, db => db.drafts.put(("sari", "new"), drawing))
