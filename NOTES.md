@@ -2,8 +2,6 @@
 
 ## Open questions
 
-- **Should names be unique?** Here a solver can take any name, even the artist's, and only the
-  Artist badge inside a thread tells them apart.
 - **Should anyone else be able to remove a comment?** Here an admin can't, so nobody looks after a
   puzzle whose artist has left. An artist who is made a solver still can, until they're disabled.
 
@@ -50,6 +48,8 @@ The rules:
 10. A solver can't start a thread on a puzzle that has 20 of theirs, or reply in a thread that has
     100 of their comments. The puzzle's artist has no such limit.
 11. Nobody renames another person whom they couldn't disable.
+12. Joining, inviting and renaming refuse a name that another account has, if that's an artist's or
+    an admin's. Spaces and the case of A to Z are ignored.
 
 ## Other rules
 
@@ -61,6 +61,10 @@ The rules:
 - An artist who is made a solver loses their studio, but still looks after what they've published.
 - Under People, an artist or an admin can rename anyone whom they may disable, whether or not that
   person is disabled. Anyone who can sign in can still rename themselves, even back again.
+- For rule 12, a disabled or only invited artist counts, and so does any white space, such as a tab
+  or a no-break space. A newcomer is told once they've entered their code, which they can use again.
+- Solvers may share a name. So may others, through a saved name, a change of role or an admin who is
+  added at startup. Such a name stays, but rule 12 refuses it if it's sent again.
 - A closed thread shows its patch, who started it, how many comments it has, and how many of its
   squares the solver hasn't marked. If they've marked them all, it says only that something is wrong.
 - An open thread is listed by its oldest comment, and that comment's author.

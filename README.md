@@ -51,7 +51,9 @@ These are **only tested**:
 
 The page uses Stet's look, icons, avatars, dialogs, menus, tabs, toasts, tooltips, shortcuts, relative times, undo and data table. It leaves out extra/zoomable, because a drag has to mark squares and not pan, and extra/panes, because the board has a natural size and the talk goes beneath it on a phone. The board isn't a data table's grid, since its squares are painted and not typed in.
 
-Anyone can join, unless share/joining.stet says otherwise. Artists see everyone's email address, and can invite and disable solvers. Admins give roles, and can demote or disable each other.
+Anyone can join, unless share/joining.stet says otherwise. Artists see everyone's email address, and can invite, rename and disable solvers. Admins give roles, and can rename, demote or disable each other.
+
+Nobody can choose an artist's or an admin's name, however they space it or capitalize A to Z. Look-alike letters get through, such as the Cyrillic а in "Sаri", and so do invisible characters that aren't spaces. Rename such an account under People.
 
 ## Putting it online
 Stet's pages are experimental, and `stet doc KNOWN.pages` lists their known bugs.

@@ -58,7 +58,9 @@ pub fn may_disable(viewer: Viewer, member: Member) -> Bool {
 // and so does one that's only invited.
 pub fn is_name_reserved(db: State, accounts: Members, id: Str, name: Str) -> Bool {
   db.names.all_with_key(it => it.spelling, state.name_key(name)).keys().any(holder_id => {
-    holder_id != id and accounts.get(holder_id) is some(holder) and holder.role >= Role.artist.rank()
+    holder_id != id
+      and accounts.get(holder_id) is some(holder)
+      and holder.role >= Role.artist.rank()
   })
 }
 

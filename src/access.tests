@@ -150,6 +150,7 @@ fn set_up_users(name: Str) -> Customer {
   admin.send(Server.threads.widen(thread, wider))
 
   // The search needs examples of these too.
+  _ = user.send(Server.account.rename(Edit.of(name, "Solver {name}")))
   spare = drawn(admin, "Spare", chair)
   renaming = Edit.of(spare.details, drafts.Details { ..spare.details, title: "Spare of {name}" })
   _ = admin.send(Server.drafts.update(spare.id, renaming))

@@ -1,7 +1,9 @@
 // Joining, signing in, and a user's own account.
 import calls { Edit }
-import server/backend { Password, Session, User }
+import error
+import server/backend { Password, Session, Tx, User }
 import ../share/joining { anyone_may_join }
+import ./access
 import ./account_mail
 import ./roles { Role }
 import ./state { database, State }
@@ -16,9 +18,24 @@ pub fn saved_name(db: State, id: Str) -> UserName {
   db.names.get(id) else panic("every account has a name")
 }
 
-export mutation rename(user: User, edit db: State, change: Edit<UserName>) -> UserName {
+// Joining, inviting and both kinds of renaming all save a name through this.
+pub fn set_name(edit db: State, tx: Tx, id: Str, name: UserName) {
+  if access.is_name_reserved(db, tx.members, id, name) {
+    // The transaction that adds a user can't fail with `calls.invalid`.
+    fail error.bad_request("An artist or an admin has that name. Choose another.")
+  }
+
+  db.names.put(id, name)
+}
+
+export mutation rename(
+  user: User,
+  edit db: State,
+  edit tx: Tx,
+  change: Edit<UserName>,
+) -> UserName {
   name = change.over(saved_name(db, user.id))
-  db.names.put(user.id, name)
+  set_name(edit db, tx, user.id, name)
   name
 }
 
@@ -41,7 +58,7 @@ export mutation join(
   if not anyone_may_join { fail calls.forbidden("You need an invitation to join.") }
   account_mail.check_can_send()
   backend.sign_up_with_code(edit session, email, password, code, database, (draft, user) => {
-    draft.state.names.insert(user.id, name)
+    set_name(edit draft.state, draft.tx, user.id, name)
   })
 }
 

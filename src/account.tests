@@ -1,10 +1,11 @@
 // Scenes get their users from `joined`, `signed_in` and `join_by_form`, and from people.tests.
+import tasks
 import test_tabs { BrowserTab, open_tab }
 import server/scenarios {
   Checkpoint, Reply, TestClient, anonymous, as_user, becomes_true, checkpoint, last_as_reply,
 }
 import ./main { play }
-import ./people { id_of, invited, rename_by }
+import ./people { id_of, invited, rename_by, rename_by_form }
 
 // `Server.FILE.NAME(…)` makes the call that the page would. A client's `send` sends it and returns
 // the result, or fails as it would on the page. `post_call` returns the whole reply.
@@ -148,5 +149,78 @@ test "every way of naming refuses exactly the names of artists and admins" with 
     }
 
     expect sari.send(Server.people.list()).any(it => it.name == name) == is_free
+  })
+}
+
+test "solvers may share a name, and an artist may respell their own" with scenarios {
+  play(() => {
+    ((sari, budi), _) = (sari_and_budi(), joined("ayu"))
+    _ = budi.send(Server.account.rename(Edit.of("budi", "Sari fan")))
+    _ = budi.send(Server.account.rename(Edit.of("Sari fan", "Ayu")))
+    _ = sari.send(Server.account.rename(Edit.of("Sari", "SARI")))
+    expect sari.send(Server.people.list()).map(it => it.name).sorted()
+      == ["Admin", "Ayu", "SARI", "ayu"]
+
+    // An invitation that's sent again doesn't clash with itself.
+    admin = signed_in("admin")
+    for _ in 0..2 {
+      admin.send(Server.people.invite("Wayan", "wayan@example.com", :artist))
+    }
+  })
+}
+
+test "neither a new role nor a new admin at startup is refused for its name" with scenarios {
+  play(() => {
+    (admin, (sari, budi), (_, ayu_id)) = (signed_in("admin"), sari_and_budi(), invited("ayu"))
+    _ = budi.send(Server.account.rename(Edit.of("budi", "ayu")))
+    for id in [ayu_id, id_of(admin, "budi")] { admin.send(Server.people.set_role(id, :artist)) }
+    scenarios.start(["ADMIN_EMAIL=second@example.com"])
+    expect signed_in("second").send(Server.people.list()).map(it => it.name).sorted()
+      == ["Admin", "Admin", "Sari", "ayu", "ayu"]
+
+    // The name is free again once its holder is a solver.
+    admin.send(Server.people.set_role(id_of(admin, "sari"), :solver))
+    _ = budi.send(Server.account.rename(Edit.of("ayu", "Sari")))
+    expect sari.send(Server.account.my_name()) == "Sari"
+  })
+}
+
+test "artists who ask for one name at once can't both get it" with scenarios {
+  play(() => {
+    names: List<UserName> = ["sari", "wayan", "made"]
+    artists = names.map(name => invited(name, :artist).0)
+    statuses = tasks.map_index(3, i => {
+      artists[i].post_call(Server.account.rename(Edit.of(names[i], "Maestro"))).status()
+    })
+
+    expect statuses.sorted() == [200, 400, 400]
+  })
+}
+
+test "each form says why a name is refused, and a newcomer's code still works"
+    with scenarios, test_tabs {
+  play(() => {
+    (sari, budi) = sari_and_budi()
+    own = budi.open_tab("/account")
+    own.type("Your name", "sari")
+    own.click("Change name")
+    expect own.is_visible(name_is_taken)
+
+    office = sari.open_tab("/people")
+    rename_by_form(office, "budi", "sari")
+    expect office.is_visible(name_is_taken)
+    office.click("Cancel")
+    office.type("Their name", "sari")
+    office.type("Their email", "new@example.com")
+    office.click("Invite")
+    expect office.is_visible(name_is_taken)
+
+    _ = sari.send(Server.account.rename(Edit.of("Sari", "Wayan")))
+    visitor = open_tab("/", browser: "visitor")
+    join_by_form(visitor, "wayan")
+    expect visitor.is_visible(name_is_taken)
+    visitor.type("Name", "Wayan fan")
+    visitor.click("Join")
+    expect visitor.is_visible("Sign out")
   })
 }

@@ -68,7 +68,7 @@ Invitation is backend.Change {
     if @role is not :solver { roles.check_at_least(staff.role, :admin) }
     member = password_reset.invite(edit tx, @email, members.as_staff(staff), database)
     members.set_role(edit tx, member.id, @role.rank(), members.as_staff(staff), database)
-    db.names.put(member.id, @name)
+    account.set_name(edit db, tx, member.id, @name)
   }
 }
 
@@ -101,7 +101,7 @@ export mutation rename(
 
   access.check_may_rename(tx, id)
   name = change.over(account.saved_name(db, id))
-  db.names.put(id, name)
+  account.set_name(edit db, tx, id, name)
   name
 }
 

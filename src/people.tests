@@ -66,7 +66,7 @@ test "an admin can disable another, even the first, but not themselves" with sce
 
 // ## Renaming
 
-fn rename_by_form(tab: BrowserTab, person: Str, name: Str) {
+pub fn rename_by_form(tab: BrowserTab, person: Str, name: Str) {
   tab.click("Manage {person}@example.com")
   tab.click("Rename")
   tab.type("New name", name)
