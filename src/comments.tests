@@ -1,9 +1,13 @@
 import test_tabs { css }
 import server/scenarios { TestClient, wait }
-import ../share/patch { corner }
+import ../share/grid { chair }
+import ../share/patch { Patch, corner }
+import ./account { joined }
+import ./drafts { as_artist }
 import ./main { play }
+import ./publishing { published }
 import ./solving { mark }
-import ./threads { Forum, corner_solved, texts_in, wider }
+import ./threads { Forum, corner_solved, expect_closed, texts_in, wider }
 
 with scenarios
 
@@ -168,5 +172,58 @@ test "words are only shown with their author's name, whichever comments are remo
     tab.visit("/puzzles/{puzzle}?thread={thread}")
     expect tab.count(css(".words")) == is_removed.count(it => not it)
     expect tab.texts(css(".words")) == tab.texts(css(".byline strong"))
+  })
+}
+
+// ## Taking back one's words
+
+const first_row = Patch { top: 0, left: 0, bottom: 0, right: 3 }
+const first_row_solved = "#... ???? ????"
+
+// Ayu has finished. Budi has solved only row 1, and written twice in a thread there, which Sari has
+// since widened to the whole grid.
+fn shut_out(has_ayu_replied: Bool) -> Forum {
+  (sari, ayu, budi) = (as_artist(), joined("ayu"), joined("budi"))
+  puzzle = published(sari)
+  mark(ayu, puzzle, chair)
+  mark(budi, puzzle, first_row_solved)
+  thread = budi.send(Server.threads.start(puzzle, first_row, "Call me on 0812 3456"))
+  if has_ayu_replied {
+    ayu.send(Server.comments.reply(thread, "That's the chair's back."))
+  }
+
+  budi.send(Server.comments.reply(thread, "I mean 0812 3457"))
+  sari.send(Server.threads.widen(thread, Patch.whole(4, 5)))
+  Forum { sari, ayu, budi, puzzle, thread }
+}
+
+test "an author takes their words back from a closed thread, without being shown any"
+    with test_tabs {
+  play(() => {
+    Forum { ayu, budi, puzzle, thread, .. } = shut_out(has_ayu_replied: true)
+    tab = budi.open_tab("/puzzles/{puzzle}?thread={thread}")
+    for button in ["Remove my comments", "Cancel"] { tab.click(button) }
+    expect texts_in(ayu, thread).size == 3
+    wait(1s)
+    for button in ["Remove my comments", "Remove them"] { tab.click(button) }
+    expect tab.is_visible("16 squares left to mark") and not tab.is_visible("Remove my comments")
+    tab.click("All conversations")
+    expect tab.texts(css(".thread.waiting small")) == ["budi · 1 comment"]
+    expect not tab.received_text().contains("0812 345")
+    expect not tab.received_text().contains("That's the chair")
+    expect_closed(budi, puzzle)
+    expect texts_in(ayu, thread) == ["That's the chair's back."]
+  })
+}
+
+test "a closed thread and its outline go when its only author takes their words back"
+    with test_tabs {
+  play(() => {
+    Forum { ayu, budi, puzzle, thread, .. } = shut_out(has_ayu_replied: false)
+    tab = budi.open_tab("/puzzles/{puzzle}?thread={thread}")
+    expect tab.count(css(".outline")) == 1
+    for button in ["Remove my comments", "Remove them"] { tab.click(button) }
+    expect tab.has_text(css("#talk"), "Nobody has commented yet.")
+    expect tab.count(css(".outline")) == 0 and ayu.send(Server.threads.list(puzzle)).is_empty()
   })
 }
