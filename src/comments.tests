@@ -1,6 +1,6 @@
 import test_tabs { css }
 import server/scenarios { TestClient, wait }
-import ../share/grid { chair }
+import ../share/grid { Change, Square, chair }
 import ../share/patch { Patch, corner }
 import ./account { joined }
 import ./drafts { as_artist }
@@ -225,5 +225,38 @@ test "a closed thread and its outline go when its only author takes their words 
     for button in ["Remove my comments", "Remove them"] { tab.click(button) }
     expect tab.has_text(css("#talk"), "Nobody has commented yet.")
     expect tab.count(css(".outline")) == 0 and ayu.send(Server.threads.list(puzzle)).is_empty()
+  })
+}
+
+type Closing = widened | rubbed_out | marked_wrong
+
+test "however a thread closes, anyone with comments in it can remove just theirs" with test_tabs {
+  closing = each(Closing.widened, :rubbed_out, :marked_wrong)
+  (name, budi_count) = (each("ayu", "budi"), each(0, 2))
+  play(() => {
+    Forum { sari, ayu, budi, puzzle, thread } = Forum()
+    mark(budi, puzzle, corner_solved)
+    for _ in 0..budi_count { budi.send(Server.comments.reply(thread, "So it does!")) }
+    sari.send(Server.comments.reply(thread, "Well spotted."))
+    posts = sari.send(Server.comments.list(thread))
+
+    author = if name == "ayu" { ayu } else { budi }
+    square = Square { row: 0, column: 0 }
+    match closing {
+      :widened => sari.send(Server.threads.widen(thread, wider))
+      :rubbed_out =>
+        author.send(Server.solving.save_marks(puzzle, [Change { square, mark: :blank }]))
+      :marked_wrong => mark(author, puzzle, ".??? ???? ????")
+    }
+
+    tab = author.open_tab("/puzzles/{puzzle}?thread={thread}")
+    has_some = posts.any(post => post.author == name)
+    expect tab.is_visible("Remove my comments") == has_some
+    if has_some {
+      for button in ["Remove my comments", "Remove them"] { tab.click(button) }
+    }
+
+    expect sari.send(Server.comments.list(thread)) == posts.filter(post => post.author != name)
+    expect_closed(author, puzzle)
   })
 }

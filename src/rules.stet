@@ -148,6 +148,12 @@ pub fn removes_only_empty_threads(before: State, after: State) -> Bool {
   })
 }
 
+pub fn leaves_no_empty_thread(before: State, after: State) -> Bool {
+  after.comments.all_changes(before.comments, (key, _, new_comment) => {
+    new_comment is not none or not after.threads.has(key.0) or after.comments.count_under(key.0) > 0
+  })
+}
+
 pub fn limits_threads(before: State, after: State, viewer: Viewer) -> Bool {
   after.threads.all_changes(before.threads, (_, old_thread, new_thread) => {
     (none, some(thread)) = (old_thread, new_thread) else return true

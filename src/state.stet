@@ -266,6 +266,10 @@ pub State is saved_state.Stored {
     kept_threads = tx.keeps_rule("a thread stays while it has comments", are_empty)
     proved require kept_threads
 
+    none_empty = rules.leaves_no_empty_thread(before, after)
+    kept_none_empty = tx.keeps_rule("a thread goes with its last comment", none_empty)
+    proved require kept_none_empty
+
     few_threads = rules.limits_threads(before, after, viewer)
     kept_few_threads = tx.keeps_rule("no solver floods a puzzle with threads", few_threads)
     proved require kept_few_threads

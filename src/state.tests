@@ -186,16 +186,26 @@ test "nobody writes in another's name" {
   expect not is_allowed("sari", db => write(edit db, "first", "first", author_id, "Edited"))
 }
 
+fn remove_first(edit db: State) {
+  db.comments.remove(("first", "first"))
+  db.threads.remove("first")
+}
+
 test "only its author or the artist removes a comment" {
-  expect is_allowed(each("ayu", "sari"), db => db.comments.remove(("first", "first")))
-  expect not is_allowed("citra", artist_rank, db => db.comments.remove(("first", "first")))
+  expect is_allowed(each("ayu", "sari"), db => remove_first(edit db))
+  expect not is_allowed("citra", artist_rank, db => remove_first(edit db))
 }
 
 test "a thread stays while it has comments" {
   expect not is_allowed("sari", db => db.threads.remove("first"))
-  expect is_allowed("sari", db => {
+  expect is_allowed("sari", db => remove_first(edit db))
+}
+
+test "a thread goes with its last comment" {
+  expect not is_allowed("ayu", db => db.comments.remove(("first", "first")))
+  expect is_allowed("ayu", db => {
     db.comments.remove(("first", "first"))
-    db.threads.remove("first")
+    write(edit db, "first", "reply", "ayu", "Hi")
   })
 }
 
