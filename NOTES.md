@@ -50,6 +50,8 @@ The rules:
 11. Nobody renames another person whom they couldn't disable.
 12. Joining, inviting and renaming refuse a name that another account has, if that's an artist's or
     an admin's. Spaces and the case of A to Z are ignored.
+13. A removal takes only the comments that it was meant for, and never anyone's marks or finish.
+    Neither it nor its refusal tells anyone words that rule 1 keeps from them.
 
 ## Other rules
 
@@ -67,6 +69,8 @@ The rules:
   added at startup. Such a name stays, but rule 12 refuses it if it's sent again.
 - A closed thread shows its patch, who started it, how many comments it has, and how many of its
   squares the solver hasn't marked. If they've marked them all, it says only that something is wrong.
+- A closed thread offers "Remove my comments" to anyone who has some in it. That removes all of
+  theirs from it, and shows no words. It's still listed under whoever started it.
 - An open thread is listed by its oldest comment, and that comment's author.
 - When a comment is removed its replies stay. A thread goes with its last comment, and the later
   threads' letters move up.

@@ -235,6 +235,14 @@ pub fn check_may_reply(db: State, viewer: Viewer, thread_id: Str) {
   }
 }
 
+// This goes by the index of authors, so it reads no words, and works on a closed thread.
+pub fn check_has_comments(db: State, viewer: Viewer, thread_id: Str) {
+  _ = saved_thread(db, thread_id)
+  if db.comments_by(viewer.id, thread_id).is_empty() {
+    fail calls.not_found("You have no comments in that conversation.")
+  }
+}
+
 // This is the only way to a comment's words.
 pub fn readable_comment(db: State, viewer: Viewer, thread_id: Str, id: Str) -> Comment? {
   claim (result is not none)

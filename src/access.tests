@@ -74,6 +74,30 @@ test "nothing gives away a reply to someone whom a widening has shut out" with s
   })
 }
 
+test "nothing gives an author their own words once the thread has closed to them" with scenarios {
+  set_time_limit(5m)
+  two_worlds.run(play, worlds => {
+    Forum { sari, ayu, thread, .. } = Forum()
+    sari.send(Server.comments.reply(thread, "Well spotted."))
+    _ = worlds.secretly_either(
+      owner: sari,
+      outsiders: [ayu],
+      () => reply_and_widen(ayu, sari, thread, "It's a chair"),
+      () => reply_and_widen(ayu, sari, thread, "It's the letter h"),
+    )
+  })
+}
+
+fn reply_and_widen(
+  author: TestClient,
+  artist: TestClient,
+  thread: Str,
+  text: comments.CommentText,
+) -> scenarios.Reply {
+  author.send(Server.comments.reply(thread, text))
+  artist.post_call(Server.threads.widen(thread, wider))
+}
+
 test "not even the artist can tell what a solver has marked" with scenarios {
   set_time_limit(5m)
   two_worlds.run(play, worlds => {
@@ -148,6 +172,7 @@ fn set_up_users(name: Str) -> Customer {
   _ = user.send(Server.comments.update(thread, thread, Edit.of("Hello", "Found by {name}")))
   user.send(Server.reading.mark_read(thread, thread))
   admin.send(Server.threads.widen(thread, wider))
+  user.send(Server.comments.remove_own(user.send(Server.threads.start(puzzle, corner, "Oops"))))
 
   // The search needs examples of these too.
   _ = user.send(Server.account.rename(Edit.of(name, "Solver {name}")))

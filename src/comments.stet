@@ -124,17 +124,76 @@ export mutation update(
   text
 }
 
+// ## Removing
+
+// Whether just the comments that were meant have gone, along with any thread that has none left.
+// Everything else is as it was, but for bookmarks.
+spec fn has_removed(before: State, after: State, is_meant: fn(Text, Text) -> Bool) -> Bool {
+  State { comments, threads, bookmarks, .. } = after
+  identical(after, State { ..before, comments, threads, bookmarks })
+    and (every key: (Text, Text) {
+      identical(
+        comments.row(key),
+        if is_meant(key.0, key.1) { none } else { before.comments.row(key) },
+      )
+    })
+    and every id: Text {
+      threads.row(id) == before.threads.row(id)
+        or (threads.row(id) is none and comments.count_in(:under(id)) == 0)
+    }
+}
+
+spec fn is_by(db: State, author_id: Text, thread_id: Text, id: Text) -> Bool {
+  access.stored_comment(db, thread_id, id)?.author_id == author_id
+}
+
 // Other people's replies stay, and the thread goes with its last comment.
 export mutation remove(edit db: State, edit tx: Tx, seen: Seen<Comment>) {
   claim if succeeds {
-    key = (seen.value.thread_id, seen.value.id)
-    db.comments.row(key) is none and db.comments.differs_only_at(old db.comments, key)
+    has_removed(
+      old db,
+      db,
+      (thread_id, id) => thread_id == seen.value.thread_id and id == seen.value.id,
+    )
   }
 
   Comment { thread_id, id, .. } = seen.value
   saved = access.comment_to_change(db, writer(tx), thread_id, id, :remove)
   seen.check_unchanged(Comment { thread_id, id, text: saved.text })
   db.comments.remove((thread_id, id))
+  remove_if_empty(edit db, thread_id)
+}
+
+// Removes all of the caller's comments from a thread, even one that's closed to them. It takes no
+// Seen, since that would tell them whether a guess at the words was right.
+export mutation remove_own(edit db: State, edit tx: Tx, thread_id: Text) {
+  claim succeeds
+    == ((old db).threads.row(thread_id) is not none
+      and any id: Text { is_by(old db, tx.user_id, thread_id, id) })
+  claim if succeeds {
+    has_removed(
+      old db,
+      db,
+      (thread, id) => thread == thread_id and is_by(old db, tx.user_id, thread, id),
+    )
+  }
+
+  access.check_has_comments(db, writer(tx), thread_id)
+  remove_from_thread(edit db, tx.user_id, thread_id)
+}
+
+fn remove_from_thread(edit db: State, author_id: Text, thread_id: Text) {
+  claim has_removed(
+    old db,
+    db,
+    (thread, id) => thread == thread_id and is_by(old db, author_id, thread, id),
+  )
+
+  for key in db.comments_by(author_id, thread_id) { db.comments.remove(key) }
+  remove_if_empty(edit db, thread_id)
+}
+
+fn remove_if_empty(edit db: State, thread_id: Text) {
   if db.comments.count_under(thread_id) == 0 {
     db.threads.remove(thread_id)
     _ = db.bookmarks.remove_range(:under(thread_id))

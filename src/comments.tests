@@ -38,7 +38,7 @@ test "an author may edit and remove, the artist may remove, and each is offered 
   })
 }
 
-test "an author can't touch a comment that has closed to them" {
+test "an author can't edit a comment that has closed to them, or remove it by its words" {
   play(() => {
     Forum { sari, ayu, thread, .. } = Forum()
     comment = last_post(ayu, thread).comment

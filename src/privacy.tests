@@ -71,6 +71,7 @@ fn requests_about(client: TestClient, puzzle: Str, thread_ids: [Text]) -> List<C
       id,
       text: "Look",
     }))),
+    client.new_call(Server.comments.remove_own(id)),
     client.new_call(Server.reading.mark_read(id, id)),
     client.new_call(Server.threads.widen(id, Patch.whole(4, 5))),
   ])

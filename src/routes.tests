@@ -1,5 +1,6 @@
 // Takes generated steps on the real server and in a plain model of the brief, and compares what
 // everyone then sees. That covers what the proofs don't: signing in, the wire format and restarts.
+import calls { Seen }
 import server/scenarios { TestClient, kill, start }
 import ../share/grid { Change, Mark, Square, chair }
 import ../share/patch { Patch }
@@ -29,12 +30,15 @@ type Step =
   | paint(Area, Mark)
   | comment(Area)
   | reply(thread: u8)
+  | remove(thread: u8, comment: u8)
+  | remove_own(thread: u8)
   | widen(thread: u8, area: Area)
   | crash
 
 type Steps = List<(Person, Step)> where it.size <= 24
 
-data Talk { id: Text, patch: Patch, texts: List<Text> }
+data Said { author: Person, text: Text }
+data Talk { id: Text, patch: Patch, comments: List<Said> }
 data Model { marks: Map<(Person, Square), Mark> = Map(), talks: List<Talk> = [] }
 
 test "the server agrees with a plain model of the forum" (steps: Steps) {
@@ -43,9 +47,12 @@ test "the server agrees with a plain model of the forum" (steps: Steps) {
     clients = [joined("ayu"), signed_in("admin"), as_artist()]
     puzzle = published(clients[Int(Person.sari)])
     var model = Model {}
-    model.take_step(clients[Int(Person.sari)], :sari, puzzle, :comment(:back), "Welcome")
     for i, (person, step) in steps {
-      model.take_step(clients[Int(person)], person, puzzle, step, "Step {i}")
+      if model.talks.is_empty() {
+        model.take_step(clients, :sari, puzzle, :comment(:back), "Welcome")
+      }
+
+      model.take_step(clients, person, puzzle, step, "Step {i}")
       for viewer in Person.all { model.expect_view(clients[Int(viewer)], viewer, puzzle) }
     }
   })
@@ -53,12 +60,13 @@ test "the server agrees with a plain model of the forum" (steps: Steps) {
 
 fn Model.take_step(
   edit self,
-  client: TestClient,
+  clients: [TestClient],
   person: Person,
   puzzle: Str,
   step: Step,
   text: comments.CommentText,
 ) {
+  (client, artist) = (clients[Int(person)], clients[Int(Person.sari)])
   match step {
     :solve(area) => @save(client, person, puzzle, area, none)
     :paint(area, mark) => @save(client, person, puzzle, area, mark)
@@ -67,7 +75,11 @@ fn Model.take_step(
       is_allowed = area != :too_wide and @is_open(person, area.patch)
       expect was_accepted(reply) == is_allowed
       if is_allowed {
-        @talks.push(Talk { id: reply.text_at(""), patch: area.patch, texts: [text] })
+        @talks.push(Talk {
+          id: reply.text_at(""),
+          patch: area.patch,
+          comments: [Said { author: person, text }],
+        })
       }
     }
     :reply(thread) => {
@@ -75,7 +87,21 @@ fn Model.take_step(
       is_allowed = @is_open(person, @talks[at].patch)
       expect was_accepted(client.post_call(Server.comments.reply(@talks[at].id, text)))
         == is_allowed
-      if is_allowed { @talks[at].texts.push(text) }
+      if is_allowed { @talks[at].comments.push(Said { author: person, text }) }
+    }
+    :remove(thread, comment) => {
+      (at, position) = @choose(thread, comment)
+      is_allowed = @is_open(person, @talks[at].patch)
+        and (@talks[at].comments[position].author == person or person == :sari)
+      seen = Seen.of(artist.send(Server.comments.list(@talks[at].id))[position].comment)
+      expect was_accepted(client.post_call(Server.comments.remove(seen))) == is_allowed
+      if is_allowed { @talks[at].comments.remove(position) }
+    }
+    :remove_own(thread) => {
+      edit talk = @talks[Int(thread) % @talks.size]
+      expect client.post_call(Server.comments.remove_own(talk.id)).status()
+        == if talk.comments.any(it => it.author == person) { 200 } else { 404 }
+      talk.comments.retain(it => it.author != person)
     }
     :widen(thread, area) => {
       edit talk = @talks[Int(thread) % @talks.size]
@@ -89,6 +115,13 @@ fn Model.take_step(
       start([])
     }
   }
+
+  @talks.retain(talk => not talk.comments.is_empty())
+}
+
+fn Model.choose(self, thread: u8, comment: u8) -> (Int, Int) {
+  at = Int(thread) % @talks.size
+  (at, Int(comment) % @talks[at].comments.size)
 }
 
 // Without a mark, each square gets its right one.
@@ -107,10 +140,12 @@ fn Model.expect_view(self, client: TestClient, person: Person, puzzle: Str) {
     == Area.whole.patch.squares().map(square => @mark(person, square))
   outlines = client.send(Server.threads.list(puzzle))
   expect outlines.map(it => (it.patch, it.comment_count))
-    == @talks.map(it => (it.patch, Int(it.texts.size)))
+    == @talks.map(it => (it.patch, Int(it.comments.size)))
   for i, talk in @talks {
+    expect outlines[i].has_own_comments == talk.comments.any(it => it.author == person)
     if @is_open(person, talk.patch) {
-      expect texts_in(client, talk.id) == talk.texts and outlines[i].preview?.words == talk.texts[0]
+      texts = talk.comments.map(it => it.text)
+      expect texts_in(client, talk.id) == texts and outlines[i].preview?.words == texts[0]
     } else {
       expect outlines[i].preview is none
       expect texts_in(client, talk.id) fails e and e.kind is :forbidden

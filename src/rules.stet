@@ -22,7 +22,12 @@ pub fn renames_only_whom_they_may_disable(
   })
 }
 
-pub fn takes_no_reserved_name(before: State, after: State, viewer: Viewer, accounts: Members) -> Bool {
+pub fn takes_no_reserved_name(
+  before: State,
+  after: State,
+  viewer: Viewer,
+  accounts: Members,
+) -> Bool {
   after.names.all_changes(before.names, (id, old_name, new_name) => {
     name = new_name else return true
 

@@ -147,6 +147,10 @@ pub fn State.threads_by(self, starter_id: Text, puzzle_id: Text) -> Set<Text> {
 pub fn State.comments_by(self, author_id: Text, thread_id: Text) -> Set<(Text, Text)> {
   claim result.size
     == @comments.rows_with(it => it.thread_and_author, (thread_id, author_id)).size()
+  claim every key: (Text, Text) {
+    result.has(key)
+      == (key.0 == thread_id and access.stored_comment(self, key.0, key.1)?.author_id == author_id)
+  }
 
   wanted = (thread_id, author_id)
   keys = Set.of(@comments.all_by(it => it.thread_and_author).under(wanted).keys())

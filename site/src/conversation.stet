@@ -102,6 +102,26 @@ view PostMenu(post: Post, on.reword) {
   </menus.Menu>
 }
 
+// For a thread that's closed, where an author can't be shown their comments to choose from.
+pub view RemoveOwnButton(thread_id: Text) {
+  action remove() {
+    skip if running
+
+    if await dialog.confirm(
+      "Remove all your comments from this conversation?",
+      detail: "Other people's comments will stay. This can't be undone.",
+      accept: "Remove them",
+      is_destructive: true,
+    ) {
+      await Server.comments.remove_own(thread_id)
+    }
+  }
+
+  <button class="small" on.click={remove()}>
+    <Icon name={icons.trash_2}/>"Remove my comments"
+  </button>
+}
+
 view CommentEditor(comment: Comment, on.close) {
   var draft = Draft.of(comment.text)
 

@@ -4,7 +4,7 @@ import ../../share/grid { Grid }
 import ../../share/patch { Patch }
 import ../../src/solving { Sheet }
 import ../../src/threads { Outline }
-import ./conversation { Conversation }
+import ./conversation { Conversation, RemoveOwnButton }
 import ./outlines { tone }
 import ./talk
 import ./widening { Widener }
@@ -26,6 +26,9 @@ pub view TalkPanel(sheet: Sheet, chat: talk.talk) {
           </p>
           <strong>{what_is_left(outline.patch, @marks)}</strong>
         </div>
+        if outline.has_own_comments {
+          <RemoveOwnButton key={outline.id} thread_id={outline.id}/>
+        }
       } else {
         <Conversation key={outline.id} outline={outline}/>
       }
