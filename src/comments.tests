@@ -2,9 +2,10 @@ import test_tabs { css }
 import server/scenarios { TestClient, wait }
 import ../share/grid { Change, Square, chair }
 import ../share/patch { Patch, corner }
-import ./account { joined }
+import ./account { joined, signed_in }
 import ./drafts { as_artist }
 import ./main { play }
+import ./people { id_of }
 import ./publishing { published }
 import ./solving { mark }
 import ./threads { Forum, corner_solved, expect_closed, texts_in, wider }
@@ -258,5 +259,38 @@ test "however a thread closes, anyone with comments in it can remove just theirs
 
     expect sari.send(Server.comments.list(thread)) == posts.filter(post => post.author != name)
     expect_closed(author, puzzle)
+  })
+}
+
+// ## Once the artist has left
+
+test "an admin removes a comment once they've solved its patch, but can't edit or widen it"
+    with test_tabs {
+  play(() => {
+    (sari, ayu, admin) = (as_artist(), joined("ayu"), signed_in("admin"))
+    puzzle = published(sari)
+    mark(ayu, puzzle, first_row_solved)
+    thread = ayu.send(Server.threads.start(puzzle, first_row, "Something abusive"))
+    comment = last_post(ayu, thread).comment
+    admin.send(Server.people.set_disabled(id_of(admin, "sari"), true))
+
+    // The refusal is the same for a right guess at the words as for a wrong one.
+    expect_closed(admin, puzzle)
+    for guess in [copy comment, Comment { ..comment, text: "Something kind" }] {
+      expect admin.send(Server.comments.remove(Seen.of(guess))) fails e
+        and e.message.starts_with("This opens once you've saved")
+    }
+
+    mark(admin, puzzle, first_row_solved)
+    expect reword(admin, comment, "Edited") fails e and e.kind is :forbidden
+    expect admin.send(Server.threads.widen(thread, Patch.whole(4, 5))) fails e
+      and e.kind is :forbidden
+    expect last_post(admin, thread).may_remove
+
+    tab = admin.open_tab("/puzzles/{puzzle}?thread={thread}")
+    tab.click("Options for ayu's comment")
+    expect not tab.is_visible("Edit") and not tab.is_visible("Widen the outline")
+    for button in ["Remove", "Remove it"] { tab.click(button) }
+    expect ayu.send(Server.threads.list(puzzle)).is_empty()
   })
 }
