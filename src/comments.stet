@@ -5,6 +5,7 @@ import server/private_rows { Private }
 import server/store
 import ./access { reader, writer }
 import ./account
+import ./roles { Role }
 import ./state { State }
 
 pub type CommentText = state.CommentText
@@ -147,8 +148,19 @@ spec fn is_by(db: State, author_id: Text, thread_id: Text, id: Text) -> Bool {
   access.stored_comment(db, thread_id, id)?.author_id == author_id
 }
 
+spec fn is_removable(db: State, tx: Tx, seen: Comment) -> Bool {
+  thread = db.threads.row(seen.thread_id) else return false
+  saved = access.stored_comment(db, seen.thread_id, seen.id) else return false
+  access.has_earned_thread(db, tx.user_id, seen.thread_id)
+    and saved.text == seen.text
+    and (saved.author_id == tx.user_id
+      or db.puzzles.row(thread.puzzle_id)?.artist_id == tx.user_id
+      or tx.role >= Role.admin.rank())
+}
+
 // Other people's replies stay, and the thread goes with its last comment.
 export mutation remove(edit db: State, edit tx: Tx, seen: Seen<Comment>) {
+  claim succeeds == is_removable(old db, old tx, seen.value)
   claim if succeeds {
     has_removed(
       old db,

@@ -92,7 +92,7 @@ fn Model.take_step(
     :remove(thread, comment) => {
       (at, position) = @choose(thread, comment)
       is_allowed = @is_open(person, @talks[at].patch)
-        and (@talks[at].comments[position].author == person or person == :sari)
+        and (@talks[at].comments[position].author == person or person is :sari | :admin)
       seen = Seen.of(artist.send(Server.comments.list(@talks[at].id))[position].comment)
       expect was_accepted(client.post_call(Server.comments.remove(seen))) == is_allowed
       if is_allowed { @talks[at].comments.remove(position) }
