@@ -2,8 +2,7 @@
 
 ## Open questions
 
-- **Should anyone else be able to remove a comment?** Here an admin can't, so nobody looks after a
-  puzzle whose artist has left. An artist who is made a solver still can, until they're disabled.
+There are none.
 
 The owner has settled these:
 
@@ -28,7 +27,8 @@ Who may do what:
 - An artist also draws and publishes puzzles, and invites, renames and disables solvers. On their own
   puzzles they read every thread, widen patches and remove comments. On anyone else's they're a
   solver.
-- An admin is an artist who also gives out roles. That opens no comment, draft or picture to them.
+- An admin is an artist who also gives out roles, and removes any comment that's open to them. That
+  opens no comment, draft or picture to them, and they can't widen another's patches.
 
 The rules:
 
@@ -43,8 +43,8 @@ The rules:
 8. Nobody sees another person's draft or marks, or changes them. Nobody but its artist is sent a
    picture. A solver may learn whether a patch is open to them, and nothing else about which of
    their marks are wrong.
-9. Nobody writes in another's name. Only its author edits a comment, and only its author or the
-   puzzle's artist removes it.
+9. Nobody writes in another's name. Only its author edits a comment, and only its author, the
+   puzzle's artist or an admin who has solved its patch removes it.
 10. A solver can't start a thread on a puzzle that has 20 of theirs, or reply in a thread that has
     100 of their comments. The puzzle's artist has no such limit.
 11. Nobody renames another person whom they couldn't disable.

@@ -264,8 +264,8 @@ pub fn comment(db: State, viewer: Viewer, thread_id: Str, id: Str) -> Comment {
 
 pub type CommentAction = update | remove
 
-// Returns why the viewer may not do this, or none if they may. The list of comments asks this too,
-// so the page offers only what the server would allow.
+// Returns why the viewer may not do this to a comment that's open to them, or none if they may. The
+// list of comments asks this too, so the page offers only what the server would allow.
 pub fn comment_refusal(
   db: State,
   viewer: Viewer,
@@ -273,14 +273,14 @@ pub fn comment_refusal(
   saved: Comment,
   action: CommentAction,
 ) -> Str? {
-  is_artist = is_artist_of(db, viewer, thread.puzzle_id)
-  comment_rules(action, is_author: saved.author_id == viewer.id, is_artist: is_artist)
+  moderates = is_artist_of(db, viewer, thread.puzzle_id) or viewer.rank >= Role.admin.rank()
+  comment_rules(action, is_author: saved.author_id == viewer.id, moderates: moderates)
 }
 
-table comment_rules(action: CommentAction, is_author: Bool, is_artist: Bool) -> Str? {
+table comment_rules(action: CommentAction, is_author: Bool, moderates: Bool) -> Str? {
   _       | true | _    => none
   :remove | _    | true => none
-  :remove | _    | _    => "Only its author or the puzzle's artist can remove a comment."
+  :remove | _    | _    => "Only its author, the puzzle's artist or an admin can remove a comment."
   :update | _    | _    => "Only its author can edit a comment."
 }
 

@@ -5,7 +5,7 @@ import ../share/patch { Patch, corner }
 import ./account { joined, signed_in }
 import ./drafts { as_artist }
 import ./main { play }
-import ./people { id_of }
+import ./people { id_of, invited }
 import ./publishing { published }
 import ./solving { mark }
 import ./threads { Forum, corner_solved, expect_closed, texts_in, wider }
@@ -22,11 +22,19 @@ fn reword(client: TestClient, comment: Comment, text: CommentText) {
   )
 }
 
-test "an author may edit and remove, the artist may remove, and each is offered just that" {
+test "an author may edit and remove, the artist or an admin may remove, and each is offered just that" {
   play(() => {
     Forum { sari, ayu, budi, puzzle, thread } = Forum()
-    mark(budi, puzzle, corner_solved)
-    people = [(copy ayu, true, true), (sari, false, true), (budi, false, false)]
+    (admin, (wayan, _)) = (signed_in("admin"), invited("wayan", :artist))
+    for reader in [copy budi, copy admin, copy wayan] { mark(reader, puzzle, corner_solved) }
+    people = [
+      (copy ayu, true, true),
+      (sari, false, true),
+      (budi, false, false),
+      (admin, false, true),
+      (wayan, false, false),
+    ]
+
     for (person, may_edit, may_remove) in people {
       ayu.send(Server.comments.reply(thread, "Also…"))
       post = last_post(person, thread)

@@ -139,11 +139,14 @@ pub fn writes_in_own_name(before: State, after: State, viewer: Viewer) -> Bool {
   })
 }
 
-pub fn removes_as_author_or_artist(before: State, after: State, viewer: Viewer) -> Bool {
+pub fn removes_only_as_allowed(before: State, after: State, viewer: Viewer) -> Bool {
   after.comments.all_changes(before.comments, (key, old_comment, new_comment) => {
     (some(removed), none) = (old_comment, new_comment) else return true
     thread = before.threads.get(key.0) else return false
-    is_by(removed, viewer) or access.is_artist_of(before, viewer, thread.puzzle_id)
+    is_by(removed, viewer)
+      or access.is_artist_of(before, viewer, thread.puzzle_id)
+      or (viewer.rank >= Role.admin.rank()
+        and access.is_open(before, viewer, thread.puzzle_id, thread.patch))
   })
 }
 

@@ -262,8 +262,11 @@ pub State is saved_state.Stored {
     kept_authors = tx.keeps_rule("nobody writes in another's name", own_words)
     proved require kept_authors
 
-    may_remove = rules.removes_as_author_or_artist(before, after, viewer)
-    kept_comments = tx.keeps_rule("only its author or the artist removes a comment", may_remove)
+    may_remove = rules.removes_only_as_allowed(before, after, viewer)
+    kept_comments = tx.keeps_rule(
+      "only its author, the artist or an admin who can read it removes a comment",
+      may_remove,
+    )
     proved require kept_comments
 
     are_empty = rules.removes_only_empty_threads(before, after)

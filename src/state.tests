@@ -191,9 +191,11 @@ fn remove_first(edit db: State) {
   db.threads.remove("first")
 }
 
-test "only its author or the artist removes a comment" {
+test "only its author, the artist or an admin who can read it removes a comment" {
   expect is_allowed(each("ayu", "sari"), db => remove_first(edit db))
   expect not is_allowed("citra", artist_rank, db => remove_first(edit db))
+  expect is_allowed("citra", Role.admin.rank(), db => remove_first(edit db))
+  expect not is_allowed("budi", Role.admin.rank(), db => remove_first(edit db))
 }
 
 test "a thread stays while it has comments" {
