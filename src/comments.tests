@@ -1,13 +1,13 @@
 import test_tabs { css }
 import server/scenarios { TestClient, wait }
-import ../share/grid { Change, Square, chair }
+import ../share/grid { Change, Square, chair, grid_of }
 import ../share/patch { Patch, corner }
 import ./account { joined, signed_in }
 import ./drafts { as_artist }
 import ./main { play }
 import ./people { id_of, invited }
 import ./publishing { published }
-import ./solving { mark }
+import ./solving { mark, marks_of }
 import ./threads { Forum, corner_solved, expect_closed, texts_in, wider }
 
 with scenarios
@@ -300,5 +300,49 @@ test "an admin removes a comment once they've solved its patch, but can't edit o
     expect not tab.is_visible("Edit") and not tab.is_visible("Widen the outline")
     for button in ["Remove", "Remove it"] { tab.click(button) }
     expect ayu.send(Server.threads.list(puzzle)).is_empty()
+  })
+}
+
+// ## Removing all that someone has written
+
+// Ayu and Budi have finished. She has started three threads, and he has replied in the first, which
+// is `thread`. She has also replied in a thread of his.
+fn covered_in_outlines() -> Forum {
+  Forum { sari, ayu, budi, puzzle, thread } = Forum()
+  for solver in [copy ayu, copy budi] { mark(solver, puzzle, chair) }
+  for area in [first_row, wider] { _ = ayu.send(Server.threads.start(puzzle, area, "Look")) }
+  budi.send(Server.comments.reply(thread, "Please stop."))
+  his = budi.send(Server.threads.start(puzzle, corner, "A nice start."))
+  ayu.send(Server.comments.reply(his, "It's a chair"))
+  Forum { sari, ayu, budi, puzzle, thread }
+}
+
+fn all_texts(artist: TestClient, puzzle: Str) -> List<List<Text>> {
+  artist.send(Server.threads.list(puzzle)).map(outline => texts_in(artist, outline.id))
+}
+
+const remove_all_label = "Remove all their comments"
+
+test "the artist removes all that one solver wrote on a puzzle, and nothing else" with test_tabs {
+  play(() => {
+    Forum { sari, ayu, budi, puzzle, thread } = covered_in_outlines()
+    twin = published(sari, title: "Twin")
+    mark(ayu, twin, corner_solved)
+    _ = ayu.send(Server.threads.start(twin, corner, "Here too"))
+
+    tab = sari.open_tab("/puzzles/{puzzle}?thread={thread}")
+    for button in ["Options for ayu's comment", remove_all_label, "Cancel"] { tab.click(button) }
+    expect all_texts(sari, puzzle).size == 4
+    wait(1s)
+    for button in ["Options for ayu's comment", remove_all_label, "Remove them all"] {
+      tab.click(button)
+    }
+
+    expect tab.texts(css(".words")) == ["Please stop."]
+
+    expect all_texts(sari, puzzle) == [["Please stop."], ["A nice start."]]
+    expect all_texts(sari, twin) == [["Here too"]]
+    expect marks_of(ayu, puzzle) == grid_of(chair)
+    expect budi.send(Server.solving.finishers(puzzle)).names == ["ayu", "budi"]
   })
 }
