@@ -346,3 +346,34 @@ test "the artist removes all that one solver wrote on a puzzle, and nothing else
     expect budi.send(Server.solving.finishers(puzzle)).names == ["ayu", "budi"]
   })
 }
+
+type Writer = ayu | budi | sari
+
+// Each step is a comment by that writer, in that thread if it exists and otherwise in a new one.
+type Script = List<(Writer, Slot)> where it.size <= 16
+type Slot = Int where 0 <= it < 4
+
+test "one removal clears a solver from a puzzle, wherever they've written" (script: Script)
+    with test_tabs {
+  set_time_limit(2m)
+  play(() => {
+    Forum { sari, ayu, budi, puzzle, thread } = Forum()
+    mark(budi, puzzle, corner_solved)
+    var thread_ids: List<Text> = [copy thread]
+    for (writer, slot) in script {
+      client = copy [ayu, budi, sari][Int(writer)]
+      if thread_ids.get(slot) is some(id) {
+        client.send(Server.comments.reply(id, "By {writer.name}"))
+      } else {
+        thread_ids.push(client.send(Server.threads.start(puzzle, corner, "By {writer.name}")))
+      }
+    }
+
+    by_others =
+      all_texts(sari, puzzle).map(texts => texts.filter(it => it is "By budi" | "By sari"))
+    tab = sari.open_tab("/puzzles/{puzzle}?thread={thread}")
+    tab.click(css(".posts > li:first-child .byline button[aria-haspopup]"))
+    for button in [remove_all_label, "Remove them all"] { tab.click(button) }
+    expect all_texts(sari, puzzle) == by_others.filter(texts => not texts.is_empty())
+  })
+}
