@@ -74,6 +74,8 @@ The rules:
 - An open thread is listed by its oldest comment, and that comment's author.
 - When a comment is removed its replies stay. A thread goes with its last comment, and the later
   threads' letters move up.
+- From someone else's comment, the puzzle's artist alone can remove all that its author has written
+  on that puzzle. All of it goes, or none. That includes what's written or edited while they confirm.
 - A thread is new to someone if it's open to them, and ends in another's comment that they haven't
   been shown.
 - Everyone sees how many have finished a puzzle, and the first three names. Starting over doesn't

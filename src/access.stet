@@ -262,7 +262,8 @@ pub fn comment(db: State, viewer: Viewer, thread_id: Str, id: Str) -> Comment {
   fail calls.not_found("That comment has been removed.")
 }
 
-pub type CommentAction = update | remove
+// `remove_all` is of all that the comment's author has written on its puzzle.
+pub type CommentAction = update | remove | remove_all
 
 // Returns why the viewer may not do this to a comment that's open to them, or none if they may. The
 // list of comments asks this too, so the page offers only what the server would allow.
@@ -273,15 +274,27 @@ pub fn comment_refusal(
   saved: Comment,
   action: CommentAction,
 ) -> Str? {
-  moderates = is_artist_of(db, viewer, thread.puzzle_id) or viewer.rank >= Role.admin.rank()
-  comment_rules(action, is_author: saved.author_id == viewer.id, moderates: moderates)
+  comment_rules(
+    action,
+    is_author: saved.author_id == viewer.id,
+    is_artist: is_artist_of(db, viewer, thread.puzzle_id),
+    is_admin: viewer.rank >= Role.admin.rank(),
+  )
 }
 
-table comment_rules(action: CommentAction, is_author: Bool, moderates: Bool) -> Str? {
-  _       | true | _    => none
-  :remove | _    | true => none
-  :remove | _    | _    => "Only its author, the puzzle's artist or an admin can remove a comment."
-  :update | _    | _    => "Only its author can edit a comment."
+table comment_rules(
+  action: CommentAction,
+  is_author: Bool,
+  is_artist: Bool,
+  is_admin: Bool,
+) -> Str? {
+  :update     | true  | _     | _     => none
+  :update     | _     | _     | _     => "Only its author can edit a comment."
+  :remove     | false | false | false => "Only its author, the puzzle's artist or an admin can remove a comment."
+  :remove     | _     | _     | _     => none
+  :remove_all | _     | false | _     => "Only this puzzle's artist can do that."
+  :remove_all | true  | _     | _     => "Choose someone else's comment."
+  :remove_all | _     | _     | _     => none
 }
 
 pub fn comment_to_change(

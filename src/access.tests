@@ -168,6 +168,8 @@ fn set_up_users(name: Str) -> Customer {
   // Each user talks about a puzzle that the other hasn't solved.
   puzzle = published(admin, title: "Chair of {name}")
   mark(user, puzzle, chair)
+  spam = user.send(Server.threads.start(puzzle, corner, "Spam"))
+  admin.send(Server.comments.remove_all(spam, spam))
   thread = user.send(Server.threads.start(puzzle, corner, "Hello"))
   _ = user.send(Server.comments.update(thread, thread, Edit.of("Hello", "Found by {name}")))
   user.send(Server.reading.mark_read(thread, thread))
@@ -186,6 +188,7 @@ fn set_up_users(name: Str) -> Customer {
     staff: [copy admin, copy clerk],  // They may see every user's data.
     staff_only: [
       "/_calls/people/*", "/_calls/drafts/*", "/_calls/publishing/*", "/_calls/threads/widen",
+      "/_calls/comments/remove_all",
     ],
     refused: [(signed_out, "/_calls/account/my_name"), (clerk, only_for_admins)],
     leavers: [(leaver, admin.new_call(Server.people.set_disabled(leaver_id, true)))],

@@ -22,6 +22,7 @@ pub data Post {
   is_edited: Bool,
   may_edit: Bool,
   may_remove: Bool,
+  may_remove_all: Bool,
 }
 
 // Gives the oldest first.
@@ -50,6 +51,7 @@ export query list(user: User, db: State, thread_id: Text) -> List<Post> {
       is_edited: saved.is_edited,
       may_edit: access.comment_refusal(db, viewer, thread, saved, :update) is none,
       may_remove: access.comment_refusal(db, viewer, thread, saved, :remove) is none,
+      may_remove_all: access.comment_refusal(db, viewer, thread, saved, :remove_all) is none,
     }
   })
 }
@@ -172,8 +174,7 @@ export mutation remove(edit db: State, edit tx: Tx, seen: Seen<Comment>) {
   Comment { thread_id, id, .. } = seen.value
   saved = access.comment_to_change(db, writer(tx), thread_id, id, :remove)
   seen.check_unchanged(Comment { thread_id, id, text: saved.text })
-  db.comments.remove((thread_id, id))
-  remove_if_empty(edit db, thread_id)
+  remove_comments(edit db, [(thread_id, id)])
 }
 
 // Removes all of the caller's comments from a thread, even one that's closed to them. It takes no
@@ -191,23 +192,64 @@ export mutation remove_own(edit db: State, edit tx: Tx, thread_id: Text) {
   }
 
   access.check_has_comments(db, writer(tx), thread_id)
-  remove_from_thread(edit db, tx.user_id, thread_id)
+  keys = db.comments_by(tx.user_id, thread_id).into_list()
+  remove_comments(edit db, keys)
 }
 
-fn remove_from_thread(edit db: State, author_id: Text, thread_id: Text) {
-  claim has_removed(
-    old db,
-    db,
-    (thread, id) => thread == thread_id and is_by(old db, author_id, thread, id),
-  )
+// Removes all that this comment's author has written on its puzzle. That's a decision about them,
+// so it takes no Seen, and they can't hold it off by editing the comment.
+export mutation remove_all(edit db: State, edit tx: Tx, thread_id: Text, id: Text) {
+  spec puzzle_id = (old db).threads.row(thread_id)?.puzzle_id
+  spec author_id = access.stored_comment(old db, thread_id, id)?.author_id
+  claim succeeds
+    == (puzzle_id is some(puzzle)
+      and (old db).puzzles.row(puzzle)?.artist_id == tx.user_id
+      and author_id is some(author)
+      and author != tx.user_id)
+  claim if succeeds and author_id is some(author) {
+    has_removed(old db, db, (thread, comment) => {
+      (old db).threads.row(thread)?.puzzle_id == puzzle_id
+        and is_by(old db, author, thread, comment)
+    })
+  }
 
-  for key in db.comments_by(author_id, thread_id) { db.comments.remove(key) }
-  remove_if_empty(edit db, thread_id)
+  saved = access.comment_to_change(db, writer(tx), thread_id, id, :remove_all)
+  thread = access.thread_to_manage(db, writer(tx), thread_id)
+  keys = written_on(db, saved.author_id, thread.puzzle_id)
+  remove_comments(edit db, keys)
 }
 
-fn remove_if_empty(edit db: State, thread_id: Text) {
-  if db.comments.count_under(thread_id) == 0 {
-    db.threads.remove(thread_id)
-    _ = db.bookmarks.remove_range(:under(thread_id))
+fn written_on(db: State, author_id: Text, puzzle_id: Text) -> List<(Text, Text)> {
+  claim every key: (Text, Text) {
+    result.has(key)
+      == (db.threads.row(key.0)?.puzzle_id == puzzle_id and is_by(db, author_id, key.0, key.1))
+  }
+
+  thread_ids = db.threads.all_with_key(it => it.puzzle, puzzle_id).keys()
+  var keys = List<(Text, Text)>()
+  for done, thread_id in thread_ids {
+    invariant every key: (Text, Text) {
+      keys.has(key) == (thread_ids[..done].has(key.0) and is_by(db, author_id, key.0, key.1))
+    }
+
+    keys.append(db.comments_by(author_id, thread_id).into_list())
+  }
+
+  keys
+}
+
+// Every removal ends here. A thread goes with its last comment.
+fn remove_comments(edit db: State, keys: [(Text, Text)]) {
+  claim has_removed(old db, db, (thread_id, id) => keys.has((thread_id, id)))
+  claim every key in keys {
+    db.threads.row(key.0) is none or db.comments.count_in(:under(key.0)) > 0
+  }
+
+  for key in keys { db.comments.remove(key) }
+  for (thread_id, _) in keys {
+    if db.comments.count_under(thread_id) == 0 {
+      db.threads.remove(thread_id)
+      _ = db.bookmarks.remove_range(:under(thread_id))
+    }
   }
 }

@@ -1,3 +1,4 @@
+import tasks
 import test_tabs { css }
 import server/scenarios { TestClient, wait }
 import ../share/grid { Change, Square, chair, grid_of }
@@ -375,5 +376,68 @@ test "one removal clears a solver from a puzzle, wherever they've written" (scri
     tab.click(css(".posts > li:first-child .byline button[aria-haspopup]"))
     for button in [remove_all_label, "Remove them all"] { tab.click(button) }
     expect all_texts(sari, puzzle) == by_others.filter(texts => not texts.is_empty())
+  })
+}
+
+test "only the puzzle's artist is offered that or allowed it, and not for their own comments" {
+  play(() => {
+    Forum { sari, budi, puzzle, thread, .. } = covered_in_outlines()
+    sari.send(Server.comments.reply(thread, "Be kind."))
+    before = all_texts(sari, puzzle)
+    for other in [budi, invited("wayan", :artist).0, signed_in("admin")] {
+      mark(other, puzzle, chair)
+      expect not other.send(Server.comments.list(thread)).any(post => post.may_remove_all)
+      expect other.send(Server.comments.remove_all(thread, thread)) fails e
+        and e.message == "Only this puzzle's artist can do that."
+    }
+
+    posts = sari.send(Server.comments.list(thread))
+    expect posts.map(post => post.may_remove_all) == [true, true, false]
+    expect sari.send(Server.comments.remove_all(thread, posts[2].comment.id)) fails e
+      and e.message == "Choose someone else's comment."
+    expect all_texts(sari, puzzle) == before
+  })
+}
+
+test "an artist who is now a solver can still do it, and a namesake's comments stay" {
+  play(() => {
+    Forum { sari, budi, puzzle, thread, .. } = covered_in_outlines()
+    _ = budi.send(Server.account.rename(Edit.of("budi", "ayu")))
+    admin = signed_in("admin")
+    admin.send(Server.people.set_role(id_of(admin, "sari"), :solver))
+    sari.send(Server.comments.remove_all(thread, thread))
+    expect all_texts(sari, puzzle) == [["Please stop."], ["A nice start."]]
+  })
+}
+
+test "all of it goes or none, even if the server crashes or its disk fails" {
+  set_time_limit(2m)
+  play(() => {
+    Forum { sari, puzzle, thread, .. } = covered_in_outlines()
+    before = all_texts(sari, puzzle)
+    reply = simulate(() => sari.post_call(Server.comments.remove_all(thread, thread)))
+    after = all_texts(sari, puzzle)
+    expect after == [["Please stop."], ["A nice start."]]
+      or (reply.end != :status(200) and after == before)
+  })
+}
+
+test "a reply that races the removal of its thread is either kept or refused" {
+  play(() => {
+    Forum { sari, ayu, budi, puzzle, thread } = Forum()
+    mark(budi, puzzle, corner_solved)
+    statuses = simulate(only: [], () => tasks.map_index(3, i => match i {
+      0 => budi.post_call(Server.comments.reply(thread, "Just in time?")).status()
+      1 => sari.post_call(Server.comments.remove_all(thread, thread)).status()
+      else => ayu.post_call(Server.comments.remove_own(thread)).status()
+    }))
+
+    expect (statuses[1], statuses[2]) is (200, 404) | (404, 200)
+    left = all_texts(sari, puzzle)
+    expect if statuses[0] == 200 {
+      left == [["Just in time?"]]
+    } else {
+      statuses[0] == 404 and left.is_empty()
+    }
   })
 }

@@ -72,6 +72,7 @@ fn requests_about(client: TestClient, puzzle: Str, thread_ids: [Text]) -> List<C
       text: "Look",
     }))),
     client.new_call(Server.comments.remove_own(id)),
+    client.new_call(Server.comments.remove_all(id, id)),
     client.new_call(Server.reading.mark_read(id, id)),
     client.new_call(Server.threads.widen(id, Patch.whole(4, 5))),
   ])

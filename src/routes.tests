@@ -32,6 +32,7 @@ type Step =
   | reply(thread: u8)
   | remove(thread: u8, comment: u8)
   | remove_own(thread: u8)
+  | remove_all(thread: u8, comment: u8)
   | widen(thread: u8, area: Area)
   | crash
 
@@ -102,6 +103,17 @@ fn Model.take_step(
       expect client.post_call(Server.comments.remove_own(talk.id)).status()
         == if talk.comments.any(it => it.author == person) { 200 } else { 404 }
       talk.comments.retain(it => it.author != person)
+    }
+    :remove_all(thread, comment) => {
+      (at, position) = @choose(thread, comment)
+      author = @talks[at].comments[position].author
+      is_allowed = person == :sari and author != :sari
+      id = copy artist.send(Server.comments.list(@talks[at].id))[position].comment.id
+      expect was_accepted(client.post_call(Server.comments.remove_all(@talks[at].id, id)))
+        == is_allowed
+      if is_allowed {
+        for edit talk in @talks { talk.comments.retain(it => it.author != author) }
+      }
     }
     :widen(thread, area) => {
       edit talk = @talks[Int(thread) % @talks.size]

@@ -91,6 +91,19 @@ view PostMenu(post: Post, on.reword) {
     }
   }
 
+  action remove_all() {
+    skip if running
+
+    if await dialog.confirm(
+      "Remove all that {post.author} has written on this puzzle?",
+      detail: "Other people's comments will stay. This can't be undone.",
+      accept: "Remove them all",
+      is_destructive: true,
+    ) {
+      await Server.comments.remove_all(post.comment.thread_id, post.comment.id)
+    }
+  }
+
   <menus.Menu class="ghost icon small end" aria-label="Options for {post.author}'s comment">
     view label() { <Icon name={icons.ellipsis}/> }
     if post.may_edit {
@@ -98,6 +111,9 @@ view PostMenu(post: Post, on.reword) {
     }
     if post.may_remove {
       <menus.MenuItem on.click={remove()}>"Remove"</menus.MenuItem>
+    }
+    if post.may_remove_all {
+      <menus.MenuItem on.click={remove_all()}>"Remove all their comments"</menus.MenuItem>
     }
   </menus.Menu>
 }
