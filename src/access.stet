@@ -219,6 +219,7 @@ pub fn thread_to_manage(db: State, viewer: Viewer, id: Str) -> Thread {
 // The refusal names the patch, since it may have been widened after the viewer last looked.
 pub fn open_thread(db: State, viewer: Viewer, id: Str) -> Thread {
   claim never panics
+  claim never uses readable_comment
 
   thread = saved_thread(db, id)
   if is_open(db, viewer, thread.puzzle_id, thread.patch) { return thread }

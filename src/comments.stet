@@ -150,6 +150,11 @@ spec fn is_by(db: State, author_id: Text, thread_id: Text, id: Text) -> Bool {
   access.stored_comment(db, thread_id, id)?.author_id == author_id
 }
 
+// A closed thread refuses a removal just as it refuses a reader, whatever is in it or was guessed.
+spec fn is_shut_out(db: State, tx: Tx, thread_id: Text, refusal: calls.CallError) -> Bool {
+  access.open_thread(db, writer(tx), thread_id) fails to_reader and refusal == to_reader
+}
+
 spec fn is_removable(db: State, tx: Tx, seen: Comment) -> Bool {
   thread = db.threads.row(seen.thread_id) else return false
   saved = access.stored_comment(db, seen.thread_id, seen.id) else return false
@@ -163,6 +168,10 @@ spec fn is_removable(db: State, tx: Tx, seen: Comment) -> Bool {
 // Other people's replies stay, and the thread goes with its last comment.
 export mutation remove(edit db: State, edit tx: Tx, seen: Seen<Comment>) {
   claim succeeds == is_removable(old db, old tx, seen.value)
+  claim if not access.has_earned_thread(old db, tx.user_id, seen.value.thread_id) {
+    fails calls.CallError(refusal) and is_shut_out(old db, old tx, seen.value.thread_id, refusal)
+  }
+
   claim if succeeds {
     has_removed(
       old db,
@@ -180,6 +189,7 @@ export mutation remove(edit db: State, edit tx: Tx, seen: Seen<Comment>) {
 // Removes all of the caller's comments from a thread, even one that's closed to them. It takes no
 // Seen, since that would tell them whether a guess at the words was right.
 export mutation remove_own(edit db: State, edit tx: Tx, thread_id: Text) {
+  claim never uses private_rows.read_as
   claim succeeds
     == ((old db).threads.row(thread_id) is not none
       and any id: Text { is_by(old db, tx.user_id, thread_id, id) })
@@ -201,6 +211,10 @@ export mutation remove_own(edit db: State, edit tx: Tx, thread_id: Text) {
 export mutation remove_all(edit db: State, edit tx: Tx, thread_id: Text, id: Text) {
   spec puzzle_id = (old db).threads.row(thread_id)?.puzzle_id
   spec author_id = access.stored_comment(old db, thread_id, id)?.author_id
+  claim if not access.has_earned_thread(old db, tx.user_id, thread_id) {
+    fails calls.CallError(refusal) and is_shut_out(old db, old tx, thread_id, refusal)
+  }
+
   claim succeeds
     == (puzzle_id is some(puzzle)
       and (old db).puzzles.row(puzzle)?.artist_id == tx.user_id
