@@ -31,8 +31,8 @@ fn fullest_screens() -> List<(scenarios.TestClient, Text)> {
   name: state.UserName = "W".repeat(100)
   title: state.Title = "W".repeat(60)
   words: state.CommentText = "W".repeat(2_000)
-  _ = sari.send(Server.account.rename(Edit.of("sari", name)))
   _ = ayu.send(Server.account.rename(Edit.of("ayu", name)))
+  _ = sari.send(Server.account.rename(Edit.of("sari", name)))
   details = drafts.Details { title, width: 3, height: 3, closing_note: words }
   (draft, puzzle) = (sari.send(Server.drafts.begin(details)), published(sari, title: title))
   mark(ayu, puzzle, chair)
