@@ -186,6 +186,13 @@ export mutation remove(edit db: State, edit tx: Tx, seen: Seen<Comment>) {
   remove_comments(edit db, [(thread_id, id)])
 }
 
+// Whether the user has any comments in the thread, even one that's closed to them.
+export query has_own(user: User, db: State, thread_id: Text) -> Bool {
+  claim never uses private_rows.read_as
+
+  db.threads.has(thread_id) and db.count_comments_by(user.id, thread_id) > 0
+}
+
 // Removes all of the caller's comments from a thread, even one that's closed to them. It takes no
 // Seen, since that would tell them whether a guess at the words was right.
 export mutation remove_own(edit db: State, edit tx: Tx, thread_id: Text) {

@@ -69,6 +69,15 @@ pub fn comments_keep_secrets(a: State, b: State, user: User, id: Text) -> ProofO
   proof_only(if look_alike(a, b, user) { identical(in_a, in_b) })
 }
 
+pub fn has_own_keeps_secrets(a: State, b: State, user: User, id: Text) -> ProofOnly<Bool>
+    fails nothing {
+  claim result
+
+  in_a = outcome(() => comments.has_own(user, a, id))
+  in_b = outcome(() => comments.has_own(user, b, id))
+  proof_only(if look_alike(a, b, user) { identical(in_a, in_b) })
+}
+
 // A proof doesn't know which rows are on which page, so this covers the gallery's cards one by one.
 pub fn card_keeps_secrets(
   a: State,

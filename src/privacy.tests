@@ -64,6 +64,7 @@ fn requests_about(client: TestClient, puzzle: Str, thread_ids: [Text]) -> List<C
 
   about_puzzle + thread_ids.flat_map(id => [
     client.new_call(Server.comments.list(id)),
+    client.new_call(Server.comments.has_own(id)),
     client.new_call(Server.comments.reply(id, "Hi")),
     client.new_call(Server.comments.update(id, id, Edit.of("Look", "Hi"))),
     client.new_call(Server.comments.remove(Seen.of(comments.Comment {

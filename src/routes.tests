@@ -154,7 +154,8 @@ fn Model.expect_view(self, client: TestClient, person: Person, puzzle: Str) {
   expect outlines.map(it => (it.patch, it.comment_count))
     == @talks.map(it => (it.patch, Int(it.comments.size)))
   for i, talk in @talks {
-    expect outlines[i].has_own_comments == talk.comments.any(it => it.author == person)
+    expect client.send(Server.comments.has_own(talk.id))
+      == talk.comments.any(it => it.author == person)
     if @is_open(person, talk.patch) {
       texts = talk.comments.map(it => it.text)
       expect texts_in(client, talk.id) == texts and outlines[i].preview?.words == texts[0]

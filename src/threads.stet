@@ -19,7 +19,6 @@ pub data Outline {
   comment_count: Int,
   preview: Preview?,
   has_news: Bool,
-  has_own_comments: Bool,
 }
 
 // The start of a thread's oldest comment, which is a reply if the starter's has been removed.
@@ -42,7 +41,6 @@ pub fn outlines(db: State, viewer: Viewer, puzzle_id: Str) -> List<Outline> {
       comment_count: db.comments.count_under(id),
       preview: preview(db, viewer, id),
       has_news: reading.has_news(db, viewer, id),
-      has_own_comments: db.count_comments_by(viewer.id, id) > 0,
     }
   })
 }

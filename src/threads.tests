@@ -47,7 +47,6 @@ test "everyone sees a thread's outline, and it opens once its patch is solved" {
       comment_count: 1,
       preview: none,
       has_news: false,
-      has_own_comments: false,
     }
 
     expect budi.send(Server.threads.list(puzzle)) == [closed]

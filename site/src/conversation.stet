@@ -120,6 +120,8 @@ view PostMenu(post: Post, on.reword) {
 
 // For a thread that's closed, where an author can't be shown their comments to choose from.
 pub view RemoveOwnButton(thread_id: Text) {
+  live has_own = Server.comments.has_own(thread_id)
+
   action remove() {
     skip if running
 
@@ -133,9 +135,11 @@ pub view RemoveOwnButton(thread_id: Text) {
     }
   }
 
-  <button class="small" on.click={remove()}>
-    <Icon name={icons.trash_2}/>"Remove my comments"
-  </button>
+  if @has_own == true {
+    <button class="small" on.click={remove()}>
+      <Icon name={icons.trash_2}/>"Remove my comments"
+    </button>
+  }
 }
 
 view CommentEditor(comment: Comment, on.close) {

@@ -26,9 +26,7 @@ pub view TalkPanel(sheet: Sheet, chat: talk.talk) {
           </p>
           <strong>{what_is_left(outline.patch, @marks)}</strong>
         </div>
-        if outline.has_own_comments {
-          <RemoveOwnButton key={outline.id} thread_id={outline.id}/>
-        }
+        <RemoveOwnButton key={outline.id} thread_id={outline.id}/>
       } else {
         <Conversation key={outline.id} outline={outline}/>
       }
