@@ -24,8 +24,8 @@ Who may do what:
 - A visitor can only join, sign in or reset a password.
 - A solver sees every published puzzle's numbers, and the outline of every thread. They save their
   own marks, and read and write in the patches that they've solved.
-- An artist also draws and publishes puzzles, and invites, renames and disables solvers. On their own
-  puzzles they read every thread, widen patches and remove comments. On anyone else's they're a
+- An artist also draws and publishes puzzles, and invites, renames and disables solvers. On their
+  own puzzles they read every thread, widen patches and remove comments. On anyone else's they're a
   solver.
 - An admin is an artist who also gives out roles, and removes any comment that's open to them. That
   opens no comment, draft or picture to them, and they can't widen another's patches.
@@ -70,10 +70,11 @@ The rules:
 - A closed thread shows its patch, who started it, how many comments it has, and how many of its
   squares the solver hasn't marked. If they've marked them all, it says only that something is wrong.
 - A closed thread offers "Remove my comments" to anyone who has some in it. That removes all of
-  theirs from it, and shows no words. It's still listed under whoever started it.
+  theirs from it, and shows no words.
 - An open thread is listed by its oldest comment, and that comment's author.
 - When a comment is removed its replies stay. A thread goes with its last comment, and the later
-  threads' letters move up.
+  threads' letters move up. Until then it's still its starter's, and one of their 20, even if their
+  comments have gone.
 - From someone else's comment, the puzzle's artist alone can remove all that its author has written
   on that puzzle. All of it goes, or none. That includes what's written or edited while they confirm.
 - A thread is new to someone if it's open to them, and ends in another's comment that they haven't
