@@ -17,18 +17,20 @@ The owner has settled these:
 
 ## Rules that always hold
 
-A *patch* is a rectangle of a puzzle. A *thread* is a comment on a patch, with its replies.
+A *patch* is a rectangle of a puzzle. A *thread* is a comment on a patch, with its replies. A
+*report* names a rectangle that a comment gives away. A comment with reports waiting is *held*, and
+its *hold* is the smallest rectangle that covers its patch and all of those.
 
 Who may do what:
 
 - A visitor can only join, sign in or reset a password.
 - A solver sees every published puzzle's numbers, and the outline of every thread. They save their
-  own marks, and read and write in the patches that they've solved.
+  own marks, read and write in the patches that they've solved, and report what they can read.
 - An artist also draws and publishes puzzles, and invites, renames and disables solvers. On their
-  own puzzles they read every thread, widen patches and remove comments. On anyone else's they're a
-  solver.
-- An admin is an artist who also gives out roles, and removes any comment that's open to them. That
-  opens no comment, draft or picture to them, and they can't widen another's patches.
+  own puzzles they read every thread, widen patches, remove comments and decide on reports. On
+  anyone else's they're a solver.
+- An admin is an artist who also gives out roles, and removes any comment that they can read. That
+  opens no comment, report, draft or picture to them, and they can't widen another's patches.
 
 The rules:
 
@@ -41,21 +43,33 @@ The rules:
 6. A puzzle's numbers are those of its picture, and fit no other picture.
 7. Only an artist publishes, and only in their own name.
 8. Nobody sees another person's draft or marks, or changes them. Nobody but its artist is sent a
-   picture. A solver may learn whether a patch is open to them, and nothing else about which of
-   their marks are wrong.
+   picture. A solver may learn whether they've solved a patch or a hold, and nothing else about
+   which of their marks are wrong.
 9. Nobody writes in another's name. Only its author edits a comment, and only its author, the
-   puzzle's artist or an admin who has solved its patch removes it.
+   puzzle's artist or an admin who can read it removes it.
 10. A solver can't start a thread on a puzzle that has 20 of theirs, or reply in a thread that has
     100 of their comments. The puzzle's artist has no such limit.
 11. Nobody renames another person whom they couldn't disable.
 12. Joining, inviting and renaming refuse a name that another account has, if that's an artist's or
     an admin's. Spaces and the case of A to Z are ignored.
 13. A removal takes only the comments that it was meant for, and never anyone's marks or finish.
-    Neither it nor its refusal tells anyone words that rule 1 keeps from them.
+    Neither it nor its refusal tells anyone words that rules 1 and 14 keep from them.
+14. A held comment's words reach nobody but the puzzle's artist, its author while the thread is open
+    to them, and those who have solved its hold, whether by a screen or by a refusal.
+15. A report comes from someone who can read the comment, and isn't the puzzle's artist. Its
+    rectangle covers the patch, is larger, and fits the grid. Nobody has more than one waiting on a
+    comment, or five on a puzzle.
+16. A report never opens anything or changes a patch. It waits until its sender withdraws it, a
+    widening covers its rectangle, its comment is removed, or the puzzle's artist dismisses it.
+17. After a dismissal, nobody reports that comment until its words change.
+18. A decision on the Reports screen changes nothing if the words, the patch or the waiting reports
+    differ from those shown.
+19. Only its sender and the puzzle's artist learn who sent a report, or read its note.
 
 ## Other rules
 
-- A puzzle is 3 to 15 squares each way. A title has up to 60 characters, and a comment up to 2,000.
+- A puzzle is 3 to 15 squares each way. A title has up to 60 characters, a comment up to 2,000, and
+  a report's note up to 300.
 - A drawing can be published if it has a filled square, and can be solved a line at a time (Steady)
   or by also trying one square until it goes wrong (Tricky). One that needs deeper guessing is
   refused, even if only one picture fits it.
@@ -72,13 +86,29 @@ The rules:
 - A closed thread offers "Remove my comments" to anyone who has some in it. That removes all of
   theirs from it, and shows no words.
 - An open thread is listed by its oldest comment, and that comment's author.
+- A thread says "Widened by the artist" to everyone once its patch has grown, unless that was before
+  there were reports.
 - When a comment is removed its replies stay. A thread goes with its last comment, and the later
   threads' letters move up. Until then it's still its starter's, and one of their 20, even if their
   comments have gone.
 - From someone else's comment, the puzzle's artist alone can remove all that its author has written
   on that puzzle. All of it goes, or none. That includes what's written or edited while they confirm.
 - A thread is new to someone if it's open to them, and ends in another's comment that they haven't
-  been shown.
+  been shown. Comments that are held from them are skipped. Being shown one comment counts for all
+  before it, so one that's released is only new if it's later than the last that they were shown.
+- Someone who can't read a held comment sees only its author, "Held as a possible spoiler" and the
+  hold's rows and columns, in the thread and in the list. Those who can read it see it as usual.
+  Editing doesn't lift a hold.
+- A rectangle that's dragged out for a report is stretched to take in the patch. The reporter
+  needn't have solved it. A comment on the whole picture can't be reported, since nothing is larger.
+- "Report a spoiler" is offered even on a comment that's been dismissed, that the reader has already
+  reported, or that's on the whole picture. It then says why it can't be reported.
+- Any change of words ends a dismissal, even if they're then changed back.
+- On a puzzle, a reporter sees their waiting reports, and then the 20 that were settled last, with
+  the latest first in each. Older ones are forgotten, and so is one that's withdrawn.
+- Reports is linked for artists, admins and anyone who has published. It lists each held comment on
+  their own puzzles, by its oldest report that's still waiting.
+- Disabling an artist or a reporter leaves reports waiting.
 - Everyone sees how many have finished a puzzle, and the first three names. Starting over doesn't
   take a solver off that list.
 - A finished grid can't be drawn on until its solver starts over, or undoes their last stroke with
