@@ -1,5 +1,5 @@
-// What people say in a thread. None of it can be read or added to while the thread is closed, though
-// an author can still take theirs back.
+// What people say in a thread. None of it can be read or added to while the thread is closed,
+// though an author can still take theirs back.
 import calls { Edit, Seen }
 import server/backend { Tx, User }
 import server/private_rows { Private }

@@ -110,8 +110,9 @@ pub fn starts_threads_on_solved_patches(before: State, after: State, viewer: Vie
 pub fn only_widens_as_artist(before: State, after: State, viewer: Viewer) -> Bool {
   after.threads.all_changes(before.threads, (_, old_thread, new_thread) => {
     (some(was), some(now)) = (old_thread, new_thread) else return true
+    has_grown = now.patch != was.patch
     access.is_artist_of(before, viewer, was.puzzle_id)
-      and now == Thread { ..was, patch: now.patch }
+      and now == Thread { ..was, patch: now.patch, is_widened: was.is_widened or has_grown }
       and now.patch.covers(was.patch)
   })
 }

@@ -64,7 +64,7 @@ pub data Solution { picture: Picture }
 pub data Progress { marks: Grid }
 
 // The patch is kept here and nowhere else, so a comment and its replies can't disagree about it.
-pub data Thread { puzzle_id: Text, patch: Patch, starter_id: Text }
+pub data Thread { puzzle_id: Text, patch: Patch, starter_id: Text, is_widened: Bool = false }
 
 pub data ThreadIndexes { puzzle: store.Index<Text>, puzzle_and_starter: store.Index<(Text, Text)> }
 

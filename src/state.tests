@@ -160,16 +160,22 @@ fn may_edit_thread(user_id: Str, make_edit: fn(edit Thread)) -> Bool {
   is_allowed(user_id, artist_rank, db => { _ = db.threads.update("first", make_edit) })
 }
 
+fn may_widen(user_id: Str, area: Patch) -> Bool {
+  may_edit_thread(user_id, it => { it = Thread { ..it, patch: area, is_widened: true } })
+}
+
 test "a patch only grows, and only by its artist" {
-  expect may_edit_thread("sari", it => { it.patch = Patch.whole(4, 5) })
-  expect not may_edit_thread(each("ayu", "wayan"), it => { it.patch = Patch.whole(4, 5) })
-  expect not may_edit_thread("sari", it => { it.patch = Patch { ..corner, left: 1, right: 3 } })
+  expect may_widen("sari", Patch.whole(4, 5))
+  expect not may_widen(each("ayu", "wayan"), Patch.whole(4, 5))
+  expect not may_widen("sari", Patch { ..corner, left: 1, right: 3 })
+  expect not may_widen("sari", corner)
+  expect not may_edit_thread("sari", it => { it.patch = Patch.whole(4, 5) })
   expect not may_edit_thread("sari", it => { it.starter_id = "sari" })
 }
 
 test "a patch is inside its puzzle" {
   too_large = each(Patch.whole(5, 5), Patch.whole(4, 6))
-  expect not may_edit_thread("sari", it => { it.patch = too_large })
+  expect not may_widen("sari", too_large)
   expect not may_start("sari", "sari", too_large)
 }
 

@@ -15,6 +15,7 @@ pub type CommentText = state.CommentText
 pub data Outline {
   key id: Text,
   patch: Patch,
+  is_widened: Bool,
   starter: Text,
   comment_count: Int,
   preview: Preview?,
@@ -37,6 +38,7 @@ pub fn outlines(db: State, viewer: Viewer, puzzle_id: Str) -> List<Outline> {
     Outline {
       id,
       patch: thread.patch,
+      is_widened: thread.is_widened,
       starter: account.name_of(db, thread.starter_id),
       comment_count: db.comments.count_under(id),
       preview: preview(db, viewer, id),
@@ -97,7 +99,11 @@ export mutation widen(edit db: State, edit tx: Tx, id: Text, area: Patch) {
       and (old db).puzzles.row(was.puzzle_id)?.artist_id == tx.user_id
       and is_inside(old db, was.puzzle_id, area)
       and area.covers(was.patch))
-  claim if succeeds and before is some(was) { db.threads.row(id) == Thread { ..was, patch: area } }
+  claim if succeeds and before is some(was) {
+    db.threads.row(id)
+      == Thread { ..was, patch: area, is_widened: was.is_widened or area != was.patch }
+  }
+
   claim db.threads.differs_only_at(old db.threads, id)
 
   thread = access.thread_to_manage(db, writer(tx), id)
@@ -107,7 +113,9 @@ export mutation widen(edit db: State, edit tx: Tx, id: Text, area: Patch) {
     fail calls.invalid("A patch can only grow, so it has to keep {squares}.")
   }
 
-  db.threads.put(id, Thread { ..thread, patch: area })
+  if area != thread.patch {
+    db.threads.put(id, Thread { ..thread, patch: area, is_widened: true })
+  }
 }
 
 spec fn is_inside(db: State, puzzle_id: Str, area: Patch) -> Bool {

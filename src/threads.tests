@@ -43,6 +43,7 @@ test "everyone sees a thread's outline, and it opens once its patch is solved" {
     closed = Outline {
       id: thread,
       patch: corner,
+      is_widened: false,
       starter: "ayu",
       comment_count: 1,
       preview: none,
@@ -202,6 +203,21 @@ test "only the puzzle's artist widens a patch, and can't shrink it or leave the 
     expect sari.send(Server.threads.widen(thread, Patch { ..wider, bottom: 5 })) fails e
       and e.message == "That patch goes outside the puzzle."
     expect sari.send(Server.threads.list(puzzle))[0].patch == corner
+  })
+}
+
+test "a thread says that it was widened to everyone, once its patch has grown" with test_tabs {
+  play(() => {
+    Forum { sari, ayu, budi, puzzle, thread } = Forum()
+    sari.send(Server.threads.widen(thread, corner))
+    expect not ayu.open_tab("/puzzles/{puzzle}").is_visible("Widened by the artist")
+
+    for _ in 0..2 { sari.send(Server.threads.widen(thread, wider)) }
+    for person in [sari, ayu, budi] {
+      for address in ["/puzzles/{puzzle}", "/puzzles/{puzzle}?thread={thread}"] {
+        expect person.open_tab(address).is_visible("Widened by the artist")
+      }
+    }
   })
 }
 

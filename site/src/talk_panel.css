@@ -19,3 +19,4 @@ aside { outline: none; scroll-margin-top: 5rem }
 
 .gist { display: -webkit-box; -webkit-box-orient: vertical; -webkit-line-clamp: 2; overflow: hidden; overflow-wrap: anywhere }
 .waiting .gist { color: var(--tone) }
+.widened { font-size: 0.8125rem }

@@ -108,6 +108,7 @@ view ThreadButton(outline: Outline, marks: Grid, chat: talk.talk) {
       name = outline.preview?.author else outline.starter
       "{name} · {outline.comment_count.with_noun("comment", "comments")}"
     </small>
+    <WidenedNotice outline={outline}/>
   </button>
 }
 
@@ -120,6 +121,13 @@ view ThreadHeading(outline: Outline, marks: Grid, chat: talk.talk) {
   <h2 class="row {tone(outline)}">
     <span class="pin">{chat.letter_of(outline)}</span><span>{title_of(outline.patch, marks)}</span>
   </h2>
+  <WidenedNotice outline={outline}/>
+}
+
+view WidenedNotice(outline: Outline) {
+  if outline.is_widened {
+    <span class="widened muted"><Icon name={icons.expand}/>" Widened by the artist"</span>
+  }
 }
 
 view NewThread(puzzle_id: Text, area: Patch?, chat: talk.talk) {
