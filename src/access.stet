@@ -310,3 +310,37 @@ pub fn comment_to_change(
   if refusal is some(reason) { fail calls.forbidden(reason) }
   saved
 }
+
+// ## Reports
+
+// Returns why the viewer may not report a comment that they can read, or none if they may.
+pub fn report_refusal(db: State, viewer: Viewer, thread_id: Str, id: Str) -> Str? {
+  thread = saved_thread(db, thread_id)
+  Puzzle { artist_id, width, height, .. } = puzzle(db, thread.puzzle_id)
+  report_rules(
+    is_artist: artist_id == viewer.id,
+    has_reported: db.reports.has((thread_id, id, viewer.id)),
+    is_whole: thread.patch == Patch.whole(width, height),
+  )
+}
+
+table report_rules(is_artist: Bool, has_reported: Bool, is_whole: Bool) -> Str? {
+  true | _    | _    => "This is your puzzle, so widen the outline or remove the comment instead."
+  _    | true | _    => "You already have a report waiting on this comment."
+  _    | _    | true => "Only those who have solved the whole picture can read this comment."
+  _    | _    | _    => none
+}
+
+pub fn thread_to_report(db: State, viewer: Viewer, thread_id: Str, id: Str) -> Thread {
+  _ = comment(db, viewer, thread_id, id)
+  if report_refusal(db, viewer, thread_id, id) is some(reason) { fail calls.forbidden(reason) }
+  thread = saved_thread(db, thread_id)
+  limit = state.max_reports_each
+  if db.count_reports_by(viewer.id, thread.puzzle_id) >= limit {
+    fail calls.forbidden(
+      "You can have up to {limit} reports waiting on a puzzle. Withdraw one first."
+    )
+  }
+
+  thread
+}

@@ -12,6 +12,7 @@ import ./main { play }
 import ./people { id_of, invited }
 import ./publishing { published }
 import ./reading
+import ./reports { report, whole, withdraw_latest }
 import ./solving { mark }
 import ./threads { Forum, corner_solved, wider }
 
@@ -175,6 +176,10 @@ fn set_up_users(name: Str) -> Customer {
   user.send(Server.reading.mark_read(thread, thread))
   admin.send(Server.threads.widen(thread, wider))
   user.send(Server.comments.remove_own(user.send(Server.threads.start(puzzle, corner, "Oops"))))
+
+  report(user, thread, thread, whole)
+  withdraw_latest(user, puzzle)
+  report(user, thread, thread, whole, note: "Sent by {name}")
 
   // The search needs examples of these too.
   _ = user.send(Server.account.rename(Edit.of(name, "Solver {name}")))

@@ -9,6 +9,7 @@ import ./drafts { as_artist, changes_for, drawn, requests_for_draft }
 import ./main { play }
 import ./publishing
 import ./reading
+import ./reports
 import ./solving { mark }
 
 with scenarios
@@ -57,6 +58,7 @@ fn requests_about(client: TestClient, puzzle: Str, thread_ids: [Text]) -> List<C
     client.new_call(Server.solving.sheet(puzzle)),
     client.new_call(Server.solving.finishers(puzzle)),
     client.new_call(Server.threads.list(puzzle)),
+    client.new_call(Server.reports.mine(puzzle)),
     client.new_call(Server.threads.start(puzzle, legs, "Hi")),
     client.new_call(Server.publishing.rename(puzzle, Edit.of("Kursi", "Rak"))),
     client.new_call(Server.solving.save_marks(puzzle, changes_for(almost))),
@@ -65,6 +67,8 @@ fn requests_about(client: TestClient, puzzle: Str, thread_ids: [Text]) -> List<C
   about_puzzle + thread_ids.flat_map(id => [
     client.new_call(Server.comments.list(id)),
     client.new_call(Server.comments.has_own(id)),
+    client.new_call(Server.reports.send(id, id, Patch.whole(4, 5), "")),
+    client.new_call(Server.reports.withdraw(id, id, id)),
     client.new_call(Server.comments.reply(id, "Hi")),
     client.new_call(Server.comments.update(id, id, Edit.of("Look", "Hi"))),
     client.new_call(Server.comments.remove(Seen.of(comments.Comment {

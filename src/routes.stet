@@ -9,6 +9,7 @@ import ./gallery
 import ./people
 import ./publishing
 import ./reading
+import ./reports
 import ./reset
 import ./solving
 import ./state { database }
@@ -30,6 +31,7 @@ pub fn add(edit router: backend.Router) {
   people.add_routes(edit router)
   publishing.add_routes(edit router)
   reading.add_routes(edit router)
+  reports.add_routes(edit router)
   reset.add_routes(edit router)
   solving.add_routes(edit router)
   threads.add_routes(edit router)

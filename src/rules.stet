@@ -187,6 +187,45 @@ pub fn moves_own_bookmarks(before: State, after: State, viewer: Viewer) -> Bool 
   after.bookmarks.all_changes(before.bookmarks, (key, _, now) => now is none or key.1 == viewer.id)
 }
 
+// ## Reports
+
+pub fn reports_only_what_they_read(before: State, after: State, viewer: Viewer) -> Bool {
+  after.reports.all_changes(before.reports, (key, old_report, new_report) => {
+    (none, some(report)) = (old_report, new_report) else return true
+    (thread_id, comment_id, sender_id) = key
+    sender_id == viewer.id
+      and report.note.owner == viewer.id
+      and access.readable_comment(before, viewer, thread_id, comment_id) is not none
+      and not access.is_artist_of(before, viewer, report.puzzle_id)
+  })
+}
+
+pub fn reports_larger_rectangles(before: State, after: State) -> Bool {
+  after.reports.all_changes(before.reports, (key, old_report, new_report) => {
+    (none, some(report)) = (old_report, new_report) else return true
+    thread = after.threads.get(key.0) else return false
+    puzzle = after.puzzles.get(thread.puzzle_id) else return false
+    report.puzzle_id == thread.puzzle_id
+      and report.area.covers(thread.patch)
+      and report.area != thread.patch
+      and report.area.fits(puzzle.width, puzzle.height)
+  })
+}
+
+pub fn limits_reports(before: State, after: State, viewer: Viewer) -> Bool {
+  after.reports.all_changes(before.reports, (_, old_report, new_report) => {
+    (none, some(report)) = (old_report, new_report) else return true
+    after.count_reports_by(viewer.id, report.puzzle_id) <= state.max_reports_each
+  })
+}
+
+pub fn keeps_reports_waiting(before: State, after: State, viewer: Viewer) -> Bool {
+  after.reports.all_changes(before.reports, (key, old_report, new_report) => {
+    if old_report is none { return true }
+    new_report is none and key.2 == viewer.id
+  })
+}
+
 fn is_by(stored: Private<Comment>, viewer: Viewer) -> Bool {
   stored.read(private_rows.read_as(stored.owner)) is some(comment)
     and comment.author_id == viewer.id

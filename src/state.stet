@@ -23,6 +23,9 @@ pub type CommentText = Text
   where not it.is_blank() and it.char_count() <= 2_000,
     "Write something, in up to 2,000 characters."
 
+// It's empty if there's no note.
+pub type NoteText = Text where it.char_count() <= 300, "Keep your note to 300 characters."
+
 // What's left of a name without its spaces, and the case of A to Z.
 pub fn name_key(name: Str) -> Text {
   var key = ""
@@ -93,6 +96,23 @@ pub CommentIndexes is store.Indexes<(Text, Text), Private<Comment>> {
   }
 }
 
+// A report that's waiting. A later one has a greater id, and each note is owned by its sender.
+pub data Report { id: Text, puzzle_id: Text, area: Patch, note: Private<NoteText> }
+
+// A thread, one of its comments, and who reported that.
+pub type ReportKey = (Text, Text, Text)
+
+pub data ReportIndexes { puzzle_and_sender: store.Index<(Text, Text)> }
+
+pub ReportIndexes is store.Indexes<ReportKey, Report> {
+  fn add_keys(edit self, key: ReportKey, report: Report) {
+    @puzzle_and_sender.add((report.puzzle_id, key.2))
+  }
+}
+
+// This limits each person's waiting reports on one puzzle.
+pub const max_reports_each = 5
+
 // Anyone can join, and readers load all of a puzzle's outlines and all of a thread's comments. So
 // these limit each solver's threads on one puzzle, and their comments in one thread.
 pub const max_threads_each = 20
@@ -119,6 +139,8 @@ pub type State {
 
   // By thread and reader. Each is the id of the last comment that they were shown.
   pub bookmarks: store.Table<(Text, Text), Text> = store.Table(),
+
+  pub reports: store.Table<ReportKey, Report, store.InMemory, ReportIndexes> = store.Table(),
 }
 
 pub State is store.Tables
@@ -129,6 +151,10 @@ pub fn State.count_threads_by(self, starter_id: Text, puzzle_id: Text) -> Int {
 
 pub fn State.count_comments_by(self, author_id: Text, thread_id: Text) -> Int {
   @comments.count_by(it => it.thread_and_author, (thread_id, author_id))
+}
+
+pub fn State.count_reports_by(self, sender_id: Text, puzzle_id: Text) -> Int {
+  @reports.count_by(it => it.puzzle_and_sender, (puzzle_id, sender_id))
 }
 
 // A mutation lists these rows where a rule would count them, since `count_by` has a check that
@@ -198,6 +224,7 @@ pub State is saved_state.Stored {
       threads: _,
       comments: _,
       bookmarks: _,
+      reports: _,
     } = after
 
     viewer = access.writer(tx)
@@ -288,5 +315,21 @@ pub State is saved_state.Stored {
     own_bookmarks = rules.moves_own_bookmarks(before, after, viewer)
     kept_bookmarks = tx.keeps_rule("nobody marks a thread as read for another", own_bookmarks)
     proved require kept_bookmarks
+
+    may_report = rules.reports_only_what_they_read(before, after, viewer)
+    kept_senders = tx.keeps_rule("a report is from a solver who can read the comment", may_report)
+    proved require kept_senders
+
+    are_larger = rules.reports_larger_rectangles(before, after)
+    kept_rectangles = tx.keeps_rule("a report is larger than its patch, and fits", are_larger)
+    proved require kept_rectangles
+
+    few_reports = rules.limits_reports(before, after, viewer)
+    kept_few_reports = tx.keeps_rule("nobody floods a puzzle with reports", few_reports)
+    proved require kept_few_reports
+
+    do_wait = rules.keeps_reports_waiting(before, after, viewer)
+    kept_waiting = tx.keeps_rule("a report waits until it's withdrawn or settled", do_wait)
+    proved require kept_waiting
   }
 }

@@ -35,7 +35,10 @@ fn sample_state() -> State {
 
 // Returns whether the rules let `user_id` make this edit.
 fn is_allowed(user_id: Str, role: Int = 0, make_edit: fn(edit State)) -> Bool {
-  before = sample_state()
+  is_allowed_in(sample_state(), user_id, role, make_edit)
+}
+
+fn is_allowed_in(before: State, user_id: Str, role: Int = 0, make_edit: fn(edit State)) -> Bool {
   var after = copy before, tx = saved_state.fake_tx(user_id, Moment.epoch(), role)
   make_edit(edit after)
   saved_state.run_rules(before, after, edit tx)
@@ -238,4 +241,56 @@ test "no solver floods a thread with comments" {
 test "nobody marks a thread as read for another" {
   expect is_allowed("citra", db => db.bookmarks.put(("first", "citra"), "first"))
   expect not is_allowed("ayu", db => db.bookmarks.put(("first", "citra"), "first"))
+}
+
+// ## Reports
+
+const wider = Patch { ..corner, bottom: 2 }
+
+fn report(edit db: State, sender_id: Str, area: Patch = wider, comment_id: Str = "first") {
+  sent = Report { id: "report", puzzle_id: "chair", area, note: Private(sender_id, "Names it") }
+  db.reports.put(("first", comment_id, sender_id), sent)
+}
+
+// Citra has reported Ayu's comment.
+fn reported_state() -> State {
+  var db = sample_state()
+  report(edit db, "citra")
+  db
+}
+
+const citras_report = ("first", "first", "citra")
+
+test "a report is from a solver who can read the comment" {
+  sender_id = each("ayu", "budi", "citra", "sari")
+  expect is_allowed(sender_id, db => report(edit db, sender_id)) == (sender_id is "ayu" | "citra")
+  expect not is_allowed("ayu", db => report(edit db, "citra"))
+  expect not is_allowed("ayu", db => report(edit db, "ayu", comment_id: "nothing"))
+}
+
+test "a report is larger than its patch, and fits" {
+  area = each(corner, Patch { ..wider, top: 1 }, Patch.whole(4, 6))
+  expect not is_allowed("citra", db => report(edit db, "citra", area))
+}
+
+test "nobody floods a puzzle with reports" {
+  count = each(5, 6)
+  var before = sample_state()
+  for i in 0..count { write(edit before, "first", "reply {i}", "ayu", "Hi") }
+  is_saved = is_allowed_in(before, "citra", db => {
+    for i in 0..count { report(edit db, "citra", comment_id: "reply {i}") }
+  })
+
+  expect is_saved == (count == 5)
+}
+
+test "a report waits until it's withdrawn or settled" {
+  user_id = each("ayu", "citra", "sari")
+  expect is_allowed_in(reported_state(), user_id, db => db.reports.remove(citras_report))
+    == (user_id == "citra")
+  expect not is_allowed_in(
+    reported_state(),
+    user_id,
+    db => report(edit db, "citra", Patch.whole(4, 5)),
+  )
 }

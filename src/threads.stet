@@ -128,7 +128,7 @@ spec fn has_room(db: State, user_id: Text, puzzle_id: Text) -> Bool {
   db.puzzles.row(puzzle_id)?.artist_id == user_id or db.count_threads_by(user_id, puzzle_id) < 20
 }
 
-fn check_fits(db: State, puzzle_id: Str, area: Patch) {
+pub fn check_fits(db: State, puzzle_id: Str, area: Patch) {
   claim never panics
 
   puzzle = access.puzzle(db, puzzle_id)

@@ -1,0 +1,152 @@
+import tasks
+import server/scenarios { TestClient }
+import ../share/grid { chair }
+import ./account { joined }
+import ./drafts { as_artist }
+import ./main { play }
+import ./publishing { published }
+import ./solving { mark }
+import ./comments
+
+with scenarios
+
+pub const row_1 = Patch { top: 0, left: 0, bottom: 0, right: 3 }
+pub const rows_1_to_2 = Patch { ..row_1, bottom: 1 }
+pub const rows_1_to_3 = Patch { ..row_1, bottom: 2 }
+pub const whole = Patch { ..row_1, bottom: 4 }
+
+pub const row_1_solved = "#... ???? ????"
+pub const rows_1_to_3_solved = "#... #... ####"
+
+// Sari has published the chair. Ayu has finished it, Citra has solved rows 1–3, and Budi and Dewi
+// only row 1. Ayu has started `thread` on row 1 with "It's a chair", which has the same id, and
+// Citra's `reply` is "Nice start".
+pub data Fans {
+  sari: TestClient,
+  ayu: TestClient,
+  budi: TestClient,
+  citra: TestClient,
+  dewi: TestClient,
+  puzzle: Text,
+  thread: Text,
+  reply: Text,
+}
+
+pub fn Fans.new() -> Fans {
+  sari = as_artist()
+  (ayu, budi, citra, dewi) = (joined("ayu"), joined("budi"), joined("citra"), joined("dewi"))
+  puzzle = published(sari)
+  mark(ayu, puzzle, chair)
+  mark(citra, puzzle, rows_1_to_3_solved)
+  for solver in [copy budi, copy dewi] { mark(solver, puzzle, row_1_solved) }
+  thread = ayu.send(Server.threads.start(puzzle, row_1, "It's a chair"))
+  reply = replied(citra, thread, "Nice start")
+  Fans { sari, ayu, budi, citra, dewi, puzzle, thread, reply }
+}
+
+// Returns the reply's id.
+pub fn replied(author: TestClient, thread: Str, text: state.CommentText) -> Text {
+  author.send(Server.comments.reply(thread, text))
+  author.send(Server.comments.list(thread)).last()?.comment.id else panic("it was just added")
+}
+
+pub fn report(sender: TestClient, thread: Str, comment: Str, area: Patch, note: NoteText = "") {
+  sender.send(Server.reports.send(thread, comment, area, note))
+}
+
+pub fn sent_by(sender: TestClient, puzzle: Str) -> List<Sent> {
+  sender.send(Server.reports.mine(puzzle))
+}
+
+pub fn withdraw_latest(sender: TestClient, puzzle: Str) {
+  Sent { thread_id, comment_id, id, .. } = sent_by(sender, puzzle)[0]
+  sender.send(Server.reports.withdraw(thread_id, comment_id, id))
+}
+
+test "a report is refused from the artist or an outsider, or with a bad rectangle or note" {
+  play(() => {
+    Fans { sari, budi, puzzle, thread, .. } = Fans()
+    eka = joined("eka")
+    expect report(sari, thread, thread, whole) fails e
+      and e.message.starts_with("This is your puzzle")
+    expect report(eka, thread, thread, whole) fails e and e.message.starts_with("This opens once")
+    for area in [row_1, Patch { ..rows_1_to_3, top: 1 }, Patch { ..whole, right: 2 }] {
+      expect report(budi, thread, thread, area) fails e
+        and e.message == "Choose a rectangle that covers row 1, columns 1–4, and is larger."
+    }
+
+    for area in [Patch { ..whole, bottom: 5 }, Patch { ..whole, right: 4 }] {
+      expect report(budi, thread, thread, area) fails e
+        and e.message == "That patch goes outside the puzzle."
+    }
+
+    expect report(budi, thread, "nothing", whole) fails e and e.kind is :not_found
+
+    // No page could send this, since it doesn't fit the type.
+    ids = "\"thread_id\":\"{thread}\",\"comment_id\":\"{thread}\""
+    area = `"area":{"top":0,"left":0,"bottom":4,"right":3}`
+    too_long = "\{{ids},{area},\"note\":\"{"é".repeat(301)}\"}"
+    expect budi.post("/_calls/reports/send", too_long).contains("Keep your note to 300 characters.")
+    for person in [sari, eka, copy budi] { expect sent_by(person, puzzle).is_empty() }
+
+    report(budi, thread, thread, whole, note: "é".repeat(300))
+    expect sent_by(budi, puzzle).map(it => (it.area, it.note)) == [(whole, "é".repeat(300))]
+  })
+}
+
+test "each person has one report waiting on a comment, and five on a puzzle" {
+  play(() => {
+    Fans { sari, ayu, citra, puzzle, thread, reply, .. } = Fans()
+    report(citra, thread, thread, rows_1_to_2)
+    expect report(citra, thread, thread, whole) fails e
+      and e.message == "You already have a report waiting on this comment."
+
+    // One of the five is of her own comment, and three are in other threads.
+    report(citra, thread, reply, rows_1_to_2)
+    others = List.filled_by(4, _ => ayu.send(Server.threads.start(puzzle, row_1, "Look")))
+    for other in others[..3] { report(citra, other, other, rows_1_to_2) }
+    sixth = copy others[3]
+    expect report(citra, sixth, sixth, whole) fails e
+      and e.message.starts_with("You can have up to 5 reports waiting")
+
+    // That holds back nobody else, and no other puzzle.
+    report(ayu, sixth, sixth, rows_1_to_2)
+    twin = published(sari, title: "Twin")
+    mark(citra, twin, row_1_solved)
+    on_twin = citra.send(Server.threads.start(twin, row_1, "Here too"))
+    report(citra, on_twin, on_twin, whole)
+
+    withdraw_latest(citra, puzzle)
+    report(citra, sixth, sixth, whole)
+    expect sent_by(citra, puzzle).map(it => it.comment_id)
+      == [sixth, others[1], others[0], reply, thread]
+  })
+}
+
+test "reports that are sent at once can't pass the limits together" {
+  play(() => {
+    Fans { ayu, puzzle, thread, .. } = Fans()
+    ids = List.filled_by(7, _ => replied(ayu, thread, "Look"))
+    statuses = tasks.map_index(14, i => {
+      ayu.post_call(Server.reports.send(thread, ids[i / 2], whole, "")).status()
+    })
+
+    expect (statuses.count(it => it == 200), statuses.count(it => it == 403)) == (5, 9)
+    expect Set.of(sent_by(ayu, puzzle).map(it => it.comment_id)).size == 5
+  })
+}
+
+test "a report is withdrawn even from a closed thread, but not by a call for an earlier one" {
+  play(() => {
+    Fans { budi, puzzle, thread, .. } = Fans()
+    report(budi, thread, thread, whole)
+    late = Server.reports.withdraw(thread, thread, sent_by(budi, puzzle)[0].id)
+    budi.send(late)
+    report(budi, thread, thread, whole)
+    expect budi.send(late) fails e and e.kind is :not_found
+
+    mark(budi, puzzle, ".??? ???? ????")
+    withdraw_latest(budi, puzzle)
+    expect sent_by(budi, puzzle).is_empty()
+  })
+}
