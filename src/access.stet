@@ -6,6 +6,7 @@ import server/members { Member, Members }
 import server/private_rows { Private }
 import ../share/grid { Grid, Picture }
 import ../share/patch { Patch }
+import ./holds
 import ./roles { Role }
 import ./state { Comment, Drawing, Puzzle, State, Thread }
 
@@ -177,6 +178,15 @@ pub spec fn has_earned_thread(db: State, user_id: Str, thread_id: Str) -> Bool {
   db.threads.row(thread_id) is some(found) and has_earned(db, user_id, found.puzzle_id, found.patch)
 }
 
+// A held comment needs its whole hold, unless it's the user's own.
+pub spec fn has_earned_comment(db: State, user_id: Str, thread_id: Str, id: Str) -> Bool {
+  thread = db.threads.row(thread_id) else return false
+  saved = stored_comment(db, thread_id, id) else return false
+  if not has_earned(db, user_id, thread.puzzle_id, thread.patch) { return false }
+  hold = holds.hold_on(db, thread_id, id) else return true
+  saved.author_id == user_id or has_earned(db, user_id, thread.puzzle_id, hold)
+}
+
 // Whether the viewer may read and write about this patch.
 pub fn is_open(db: State, viewer: Viewer, puzzle_id: Str, area: Patch) -> Bool {
   claim result == has_earned(db, viewer.id, puzzle_id, area)
@@ -219,7 +229,7 @@ pub fn thread_to_manage(db: State, viewer: Viewer, id: Str) -> Thread {
 // The refusal names the patch, since it may have been widened after the viewer last looked.
 pub fn open_thread(db: State, viewer: Viewer, id: Str) -> Thread {
   claim never panics
-  claim never uses readable_comment
+  claim never uses shown_comment
 
   thread = saved_thread(db, id)
   if is_open(db, viewer, thread.puzzle_id, thread.patch) { return thread }
@@ -244,29 +254,68 @@ pub fn check_has_comments(db: State, viewer: Viewer, thread_id: Str) {
   }
 }
 
+// What a viewer gets of a comment in a thread that's open to them.
+pub type Shown = readable(Comment) | held(author_id: Text, hold: Patch)
+
 // This is the only way to a comment's words.
-pub fn readable_comment(db: State, viewer: Viewer, thread_id: Str, id: Str) -> Comment? {
+pub fn shown_comment(db: State, viewer: Viewer, thread_id: Str, id: Str) -> Shown? {
+  spec is_earned = has_earned_comment(db, viewer.id, thread_id, id)
   claim (result is not none)
     == (db.comments.row((thread_id, id)) is not none
       and has_earned_thread(db, viewer.id, thread_id))
-  claim if result is not none { result == stored_comment(db, thread_id, id) }
+  claim if result is some(:readable(found)) {
+    is_earned and found == stored_comment(db, thread_id, id)
+  }
+
+  claim if result is some(:held(author_id, hold)) {
+    not is_earned
+      and author_id == stored_comment(db, thread_id, id)?.author_id
+      and hold == holds.hold_on(db, thread_id, id)
+  }
 
   thread = try db.threads.get(thread_id)
   if not is_open(db, viewer, thread.puzzle_id, thread.patch) { return none }
   stored = try db.comments.get((thread_id, id))
-  stored.read(private_rows.read_as(stored.owner))
+  saved = try stored.read(private_rows.read_as(stored.owner))
+  if saved.author_id != viewer.id
+      and holds.hold_on(db, thread_id, id) is some(hold)
+      and not is_open(db, viewer, thread.puzzle_id, hold) {
+    return :held(saved.author_id, hold)
+  }
+
+  :readable(saved)
+}
+
+pub fn readable_comment(db: State, viewer: Viewer, thread_id: Str, id: Str) -> Comment? {
+  claim (result is not none) == has_earned_comment(db, viewer.id, thread_id, id)
+  claim if result is not none { result == stored_comment(db, thread_id, id) }
+
+  some(:readable(found)) = shown_comment(db, viewer, thread_id, id) else return none
+  found
+}
+
+pub fn comment_or_hold(db: State, viewer: Viewer, thread_id: Str, id: Str) -> Shown {
+  if shown_comment(db, viewer, thread_id, id) is some(found) { return found }
+  _ = open_thread(db, viewer, thread_id)
+  fail calls.not_found("That comment has been removed.")
 }
 
 pub fn comment(db: State, viewer: Viewer, thread_id: Str, id: Str) -> Comment {
-  if readable_comment(db, viewer, thread_id, id) is some(found) { return found }
-  _ = open_thread(db, viewer, thread_id)
-  fail calls.not_found("That comment has been removed.")
+  match comment_or_hold(db, viewer, thread_id, id) {
+    :readable(found) => found
+    :held(_, hold) => fail held_refusal(hold)
+  }
+}
+
+pub fn held_refusal(hold: Patch) -> calls.CallError {
+  squares = hold.label().lower_ascii()
+  calls.forbidden("That comment is held as a possible spoiler, until you've solved {squares}.")
 }
 
 // `remove_all` is of all that the comment's author has written on its puzzle.
 pub type CommentAction = update | remove | remove_all
 
-// Returns why the viewer may not do this to a comment that's open to them, or none if they may. The
+// Returns why the viewer may not do this to a comment that they can read, or none if they may. The
 // list of comments asks this too, so the page offers only what the server would allow.
 pub fn comment_refusal(
   db: State,

@@ -99,6 +99,28 @@ fn reply_and_widen(
   artist.post_call(Server.threads.widen(thread, wider))
 }
 
+test "nothing gives away a held comment to someone who is one square short of its hold"
+    with scenarios {
+  set_time_limit(5m)
+  two_worlds.run(play, worlds => {
+    Forum { ayu, budi, puzzle, thread, .. } = Forum()
+    admin = signed_in("admin")
+    for outsider in [copy budi, copy admin] { mark(outsider, puzzle, "#... #... #?## #..# #..#") }
+    report(budi, thread, thread, wider)
+    was: comments.CommentText = "The 5 gives you this."
+    _ = worlds.secretly_either(
+      owner: ayu,
+      outsiders: [budi, admin],
+      () => ayu.post_call(Server.comments.update(thread, thread, Edit.of(was, "It's a chair"))),
+      () => ayu.post_call(Server.comments.update(thread, thread, Edit.of(was, was))),
+    )
+
+    // This guess is right in only one of the worlds.
+    guess = comments.Comment { thread_id: thread, id: thread, text: "It's a chair" }
+    _ = admin.post_call(Server.comments.remove(Seen.of(guess)))
+  })
+}
+
 test "not even the artist can tell what a solver has marked" with scenarios {
   set_time_limit(5m)
   two_worlds.run(play, worlds => {

@@ -4,8 +4,10 @@ import calls { Edit, Seen }
 import server/backend { Tx, User }
 import server/private_rows { Private }
 import server/store
+import ../share/patch { Patch }
 import ./access { reader, writer }
 import ./account
+import ./holds
 import ./roles { Role }
 import ./state { State }
 
@@ -14,11 +16,13 @@ pub type CommentText = state.CommentText
 // A comment as someone saw it when they chose to remove it.
 pub data Comment { thread_id: Text, id: Text, text: CommentText }
 
-// A comment, with the rest of what's shown for it.
-pub data Post {
+// A comment's place in its thread. One that's held from the viewer has only its hold.
+pub data Post { key id: Text, author: Text, is_by_artist: Bool, body: Body }
+pub type Body = readable(Readable) | held(Patch)
+
+// A comment, with the rest of what's shown to someone who can read it.
+pub data Readable {
   comment: Comment,
-  author: Text,
-  is_by_artist: Bool,
   written_at: Moment,
   is_edited: Bool,
   may_edit: Bool,
@@ -34,7 +38,12 @@ export query list(user: User, db: State, thread_id: Text) -> List<Post> {
       and db.puzzles.row(found.puzzle_id) is not none)
   claim if succeeds {
     result.size == db.comments.count_in(:under(thread_id)) and every post in result {
-      access.stored_comment(db, thread_id, post.comment.id)?.text == post.comment.text
+      is_earned = access.has_earned_comment(db, user.id, thread_id, post.id)
+      match post.body {
+        :readable(it) =>
+          is_earned and access.stored_comment(db, thread_id, post.id)?.text == it.comment.text
+        :held(hold) => not is_earned and hold == holds.hold_on(db, thread_id, post.id)
+      }
     }
   }
 
@@ -43,16 +52,26 @@ export query list(user: User, db: State, thread_id: Text) -> List<Post> {
   puzzle = access.puzzle(db, thread.puzzle_id)
   keys = db.comments.all().under(thread_id).keys()
   keys.map(((_, id)) => {
-    saved = access.comment(db, viewer, thread_id, id)
+    (author_id, body) = match access.comment_or_hold(db, viewer, thread_id, id) {
+      :held(held_author_id, hold) => (held_author_id, Body.held(hold))
+      :readable(saved) => (
+        saved.author_id,
+        Body.readable(Readable {
+          comment: Comment { thread_id, id, text: saved.text },
+          written_at: saved.written_at,
+          is_edited: saved.is_edited,
+          may_edit: access.comment_refusal(db, viewer, thread, saved, :update) is none,
+          may_remove: access.comment_refusal(db, viewer, thread, saved, :remove) is none,
+          may_remove_all: access.comment_refusal(db, viewer, thread, saved, :remove_all) is none,
+        }),
+      )
+    }
+
     Post {
-      comment: Comment { thread_id, id, text: saved.text },
-      author: account.name_of(db, saved.author_id),
-      is_by_artist: saved.author_id == puzzle.artist_id,
-      written_at: saved.written_at,
-      is_edited: saved.is_edited,
-      may_edit: access.comment_refusal(db, viewer, thread, saved, :update) is none,
-      may_remove: access.comment_refusal(db, viewer, thread, saved, :remove) is none,
-      may_remove_all: access.comment_refusal(db, viewer, thread, saved, :remove_all) is none,
+      id,
+      author: account.name_of(db, author_id),
+      is_by_artist: author_id == puzzle.artist_id,
+      body,
     }
   })
 }
@@ -117,6 +136,9 @@ export mutation update(
   }
 
   claim db.comments.differs_only_at(old db.comments, (thread_id, id))
+  claim if hold_against(old db, tx.user_id, thread_id, id) is some(hold) {
+    fails calls.CallError(refusal) and refusal == access.held_refusal(hold)
+  }
 
   saved = access.comment_to_change(db, writer(tx), thread_id, id, :update)
   text = change.over(saved.text)
@@ -156,10 +178,18 @@ spec fn is_shut_out(db: State, tx: Tx, thread_id: Text, refusal: calls.CallError
   access.open_thread(db, writer(tx), thread_id) fails to_reader and refusal == to_reader
 }
 
+// A comment that's held from the user gets a refusal that's made from its hold alone.
+pub spec fn hold_against(db: State, user_id: Text, thread_id: Text, id: Text) -> Patch? {
+  is_held_back = access.has_earned_thread(db, user_id, thread_id)
+    and db.comments.row((thread_id, id)) is not none
+    and not access.has_earned_comment(db, user_id, thread_id, id)
+  if is_held_back { holds.hold_on(db, thread_id, id) } else { none }
+}
+
 spec fn is_removable(db: State, tx: Tx, seen: Comment) -> Bool {
   thread = db.threads.row(seen.thread_id) else return false
   saved = access.stored_comment(db, seen.thread_id, seen.id) else return false
-  access.has_earned_thread(db, tx.user_id, seen.thread_id)
+  access.has_earned_comment(db, tx.user_id, seen.thread_id, seen.id)
     and saved.text == seen.text
     and (saved.author_id == tx.user_id
       or db.puzzles.row(thread.puzzle_id)?.artist_id == tx.user_id
@@ -171,6 +201,10 @@ export mutation remove(edit db: State, edit tx: Tx, seen: Seen<Comment>) {
   claim succeeds == is_removable(old db, old tx, seen.value)
   claim if not access.has_earned_thread(old db, tx.user_id, seen.value.thread_id) {
     fails calls.CallError(refusal) and is_shut_out(old db, old tx, seen.value.thread_id, refusal)
+  }
+
+  claim if hold_against(old db, tx.user_id, seen.value.thread_id, seen.value.id) is some(hold) {
+    fails calls.CallError(refusal) and refusal == access.held_refusal(hold)
   }
 
   claim if succeeds {
@@ -221,6 +255,10 @@ export mutation remove_all(edit db: State, edit tx: Tx, thread_id: Text, id: Tex
   spec author_id = access.stored_comment(old db, thread_id, id)?.author_id
   claim if not access.has_earned_thread(old db, tx.user_id, thread_id) {
     fails calls.CallError(refusal) and is_shut_out(old db, old tx, thread_id, refusal)
+  }
+
+  claim if hold_against(old db, tx.user_id, thread_id, id) is some(hold) {
+    fails calls.CallError(refusal) and refusal == access.held_refusal(hold)
   }
 
   claim succeeds

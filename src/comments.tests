@@ -2,19 +2,19 @@ import tasks
 import test_tabs { css }
 import server/scenarios { TestClient, wait }
 import ../share/grid { Change, Square, chair, grid_of }
-import ../share/patch { Patch, corner }
+import ../share/patch { corner }
 import ./account { joined, signed_in }
 import ./drafts { as_artist }
 import ./main { play }
 import ./people { id_of, invited }
 import ./publishing { published }
 import ./solving { mark, marks_of }
-import ./threads { Forum, corner_solved, expect_closed, texts_in, wider }
+import ./threads { Forum, comments_in, corner_solved, expect_closed, texts_in, wider }
 
 with scenarios
 
-fn last_post(client: TestClient, thread: Str) -> Post {
-  client.send(Server.comments.list(thread)).last() else panic("a thread is never empty")
+fn last_post(client: TestClient, thread: Str) -> Readable {
+  comments_in(client, thread).last() else panic("a thread is never empty")
 }
 
 fn reword(client: TestClient, comment: Comment, text: CommentText) {
@@ -173,7 +173,7 @@ test "words are only shown with their author's name, whichever comments are remo
     reword(ayu, last_post(ayu, thread).comment, "ayu")
     budi.send(Server.comments.reply(thread, "budi"))
     sari.send(Server.comments.reply(thread, "sari"))
-    for i, post in sari.send(Server.comments.list(thread)) {
+    for i, post in comments_in(sari, thread) {
       if is_removed[i] { sari.send(Server.comments.remove(Seen.of(post.comment))) }
     }
 
@@ -386,12 +386,12 @@ test "only the puzzle's artist is offered that or allowed it, and not for their 
     before = all_texts(sari, puzzle)
     for other in [budi, invited("wayan", :artist).0, signed_in("admin")] {
       mark(other, puzzle, chair)
-      expect not other.send(Server.comments.list(thread)).any(post => post.may_remove_all)
+      expect not comments_in(other, thread).any(post => post.may_remove_all)
       expect other.send(Server.comments.remove_all(thread, thread)) fails e
         and e.message == "Only this puzzle's artist can do that."
     }
 
-    posts = sari.send(Server.comments.list(thread))
+    posts = comments_in(sari, thread)
     expect posts.map(post => post.may_remove_all) == [true, true, false]
     expect sari.send(Server.comments.remove_all(thread, posts[2].comment.id)) fails e
       and e.message == "Choose someone else's comment."

@@ -22,7 +22,7 @@ import ./state { database }
 claim never uses private_rows.read_as except [
   access.own,
   access.has_solved,
-  access.readable_comment,
+  access.shown_comment,
   state.State.rules,
 ]
 

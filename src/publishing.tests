@@ -165,7 +165,7 @@ test "a closing note opens only with the last square" with test_tabs {
     mark(ayu, id, "#... #... #### #..# #..?")
     expect_closed(ayu, id)
     mark(ayu, id, chair)
-    expect ayu.send(Server.threads.list(id))[0].preview?.words == "My grandmother's chair."
+    expect ayu.send(Server.threads.list(id))[0].preview?.gist == :words("My grandmother's chair.")
   })
 }
 

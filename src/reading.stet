@@ -4,9 +4,13 @@ import ./access { Viewer, writer }
 import ./state { State }
 
 // Whether the thread is open, and ends in someone else's comment that the viewer hasn't been shown.
+// Comments that are held from them are skipped, and there can't be more of those than reports.
 pub fn has_news(db: State, viewer: Viewer, thread_id: Str) -> Bool {
-  keys = db.comments.all().under(thread_id).reversed().limit(1).keys()
-  (_, last_id) = keys.first() else return false
+  most_skipped = db.reports.count_under(thread_id)
+  keys = db.comments.all().under(thread_id).reversed().limit(most_skipped + 1).keys()
+  (_, last_id) = keys.first_where(
+    ((_, id)) => access.readable_comment(db, viewer, thread_id, id) is not none
+  ) else return false
   last = access.readable_comment(db, viewer, thread_id, last_id) else return false
   last.author_id != viewer.id and last_id > read_through(db, viewer, thread_id)
 }

@@ -12,8 +12,7 @@ pub type NoteText = state.NoteText
 spec fn is_acceptable(db: State, user_id: Text, thread_id: Text, id: Text, area: Patch) -> Bool {
   thread = db.threads.row(thread_id) else return false
   puzzle = db.puzzles.row(thread.puzzle_id) else return false
-  db.comments.row((thread_id, id)) is not none
-    and access.has_earned_thread(db, user_id, thread_id)
+  access.has_earned_comment(db, user_id, thread_id, id)
     and puzzle.artist_id != user_id
     and area.covers(thread.patch)
     and area != thread.patch

@@ -47,7 +47,7 @@ pub fn Fans.new() -> Fans {
 // Returns the reply's id.
 pub fn replied(author: TestClient, thread: Str, text: state.CommentText) -> Text {
   author.send(Server.comments.reply(thread, text))
-  author.send(Server.comments.list(thread)).last()?.comment.id else panic("it was just added")
+  author.send(Server.comments.list(thread)).last()?.id else panic("it was just added")
 }
 
 pub fn report(sender: TestClient, thread: Str, comment: Str, area: Patch, note: NoteText = "") {
@@ -96,10 +96,12 @@ test "a report is refused from the artist or an outsider, or with a bad rectangl
 
 test "each person has one report waiting on a comment, and five on a puzzle" {
   play(() => {
-    Fans { sari, ayu, citra, puzzle, thread, reply, .. } = Fans()
+    Fans { sari, ayu, budi, citra, puzzle, thread, reply, .. } = Fans()
     report(citra, thread, thread, rows_1_to_2)
     expect report(citra, thread, thread, whole) fails e
       and e.message == "You already have a report waiting on this comment."
+    expect report(budi, thread, thread, whole) fails e
+      and e.message.starts_with("That comment is held as a possible spoiler")
 
     // One of the five is of her own comment, and three are in other threads.
     report(citra, thread, reply, rows_1_to_2)

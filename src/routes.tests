@@ -9,7 +9,7 @@ import ./drafts { as_artist }
 import ./main { play }
 import ./publishing { published }
 import ./solving { marks_of }
-import ./threads { texts_in }
+import ./threads { comments_in, gists_on, texts_in }
 
 with scenarios
 
@@ -94,7 +94,7 @@ fn Model.take_step(
       (at, position) = @choose(thread, comment)
       is_allowed = @is_open(person, @talks[at].patch)
         and (@talks[at].comments[position].author == person or person is :sari | :admin)
-      seen = Seen.of(artist.send(Server.comments.list(@talks[at].id))[position].comment)
+      seen = Seen.of(comments_in(artist, @talks[at].id)[position].comment)
       expect was_accepted(client.post_call(Server.comments.remove(seen))) == is_allowed
       if is_allowed { @talks[at].comments.remove(position) }
     }
@@ -108,7 +108,7 @@ fn Model.take_step(
       (at, position) = @choose(thread, comment)
       author = @talks[at].comments[position].author
       is_allowed = person == :sari and author != :sari
-      id = copy artist.send(Server.comments.list(@talks[at].id))[position].comment.id
+      id = copy comments_in(artist, @talks[at].id)[position].comment.id
       expect was_accepted(client.post_call(Server.comments.remove_all(@talks[at].id, id)))
         == is_allowed
       if is_allowed {
@@ -158,7 +158,7 @@ fn Model.expect_view(self, client: TestClient, person: Person, puzzle: Str) {
       == talk.comments.any(it => it.author == person)
     if @is_open(person, talk.patch) {
       texts = talk.comments.map(it => it.text)
-      expect texts_in(client, talk.id) == texts and outlines[i].preview?.words == texts[0]
+      expect texts_in(client, talk.id) == texts and gists_on(client, puzzle)[i] == texts[0]
     } else {
       expect outlines[i].preview is none
       expect texts_in(client, talk.id) fails e and e.kind is :forbidden

@@ -147,7 +147,7 @@ pub fn removes_only_as_allowed(before: State, after: State, viewer: Viewer) -> B
     is_by(removed, viewer)
       or access.is_artist_of(before, viewer, thread.puzzle_id)
       or (viewer.rank >= Role.admin.rank()
-        and access.is_open(before, viewer, thread.puzzle_id, thread.patch))
+        and access.readable_comment(before, viewer, key.0, key.1) is not none)
   })
 }
 

@@ -268,6 +268,15 @@ test "a report is from a solver who can read the comment" {
   expect not is_allowed("ayu", db => report(edit db, "ayu", comment_id: "nothing"))
 }
 
+test "a held comment is neither reported nor removed by someone who can't read it" {
+  var before = reported_state()
+  rows = each("#.?? #.?? ???? ???? ????", "#.?? #.?? ##?? ???? ????")
+  set_marks(edit before, "budi", rows)
+  can_read = rows.contains("##")
+  expect is_allowed_in(before, "budi", db => report(edit db, "budi")) == can_read
+  expect is_allowed_in(before, "budi", Role.admin.rank(), db => remove_first(edit db)) == can_read
+}
+
 test "a report is larger than its patch, and fits" {
   area = each(corner, Patch { ..wider, top: 1 }, Patch.whole(4, 6))
   expect not is_allowed("citra", db => report(edit db, "citra", area))

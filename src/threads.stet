@@ -23,7 +23,8 @@ pub data Outline {
 }
 
 // The start of a thread's oldest comment, which is a reply if the starter's has been removed.
-pub data Preview { author: Text, words: Text }
+pub data Preview { author: Text, gist: Gist }
+pub type Gist = words(Text) | held(Patch)
 
 const preview_bytes = 200
 
@@ -49,11 +50,12 @@ pub fn outlines(db: State, viewer: Viewer, puzzle_id: Str) -> List<Outline> {
 
 fn preview(db: State, viewer: Viewer, thread_id: Str) -> Preview? {
   keys = db.comments.all().under(thread_id).limit(1).keys()
-  comment = try access.readable_comment(db, viewer, thread_id, (try keys.first()).1)
-  Preview {
-    author: account.name_of(db, comment.author_id),
-    words: comment.text.first_bytes(preview_bytes),
+  (author_id, gist) = match try access.shown_comment(db, viewer, thread_id, (try keys.first()).1) {
+    :readable(comment) => (comment.author_id, Gist.words(comment.text.first_bytes(preview_bytes)))
+    :held(held_author_id, hold) => (held_author_id, Gist.held(hold))
   }
+
+  Preview { author: account.name_of(db, author_id), gist }
 }
 
 // Returns the thread's id, which is also its first comment's.

@@ -24,8 +24,30 @@ pub fn Forum.new() -> Forum {
   Forum { sari, ayu, budi, puzzle, thread }
 }
 
+// For a thread in which nothing is held from this client.
+pub fn comments_in(client: TestClient, thread: Str) -> List<comments.Readable> {
+  client.send(Server.comments.list(thread)).map(post => {
+    :readable(body) = post.body else panic("a comment is held")
+    body
+  })
+}
+
+// A comment that's held from this client is given as its hold.
 pub fn texts_in(client: TestClient, thread: Str) -> List<Text> {
-  client.send(Server.comments.list(thread)).map(post => Text(post.comment.text))
+  client.send(Server.comments.list(thread)).map(post => match post.body {
+    :readable(body) => Text(body.comment.text)
+    :held(hold) => held(hold)
+  })
+}
+
+pub fn held(hold: Patch) -> Text { "Held as a possible spoiler · {hold.label()}" }
+
+// The same for each open thread's line in the list.
+pub fn gists_on(client: TestClient, puzzle: Str) -> List<Text?> {
+  client.send(Server.threads.list(puzzle)).map(outline => outline.preview.map(it => match it.gist {
+    :words(words) => words
+    :held(hold) => held(hold)
+  }))
 }
 
 // Tries each way into the puzzle's first thread.
@@ -55,7 +77,7 @@ test "everyone sees a thread's outline, and it opens once its patch is solved" {
 
     mark(budi, puzzle, "#.## #.## ....")
     budi.send(Server.comments.reply(thread, "So it does!"))
-    expect budi.send(Server.threads.list(puzzle))[0].preview?.words == "The 5 gives you this."
+    expect gists_on(budi, puzzle)[0] == "The 5 gives you this."
     expect texts_in(ayu, thread) == ["The 5 gives you this.", "So it does!"]
   })
 }
@@ -140,9 +162,7 @@ test "a solver's limit on threads holds back nobody else, no other puzzle and no
     _ = ayu.send(Server.threads.start(twin, corner, "Here too"))
 
     // Removing one makes room for another.
-    ayu.send(
-      Server.comments.remove(calls.Seen.of(ayu.send(Server.comments.list(thread))[0].comment))
-    )
+    ayu.send(Server.comments.remove(calls.Seen.of(comments_in(ayu, thread)[0].comment)))
     _ = ayu.send(starting)
   })
 }

@@ -81,7 +81,7 @@ def main():
         sari = signed_in("sari")
         left = sari("threads/list", puzzle_id=puzzle)
         assert [(it["id"], it["comment_count"]) for it in left] == [(threads[7], 1)], left
-        assert left[0]["preview"]["words"] == "Please stop."
+        assert left[0]["preview"]["gist"] == {"words": "Please stop."}
         assert sari("solving/finishers", id=puzzle)["count"] == 1
 
 

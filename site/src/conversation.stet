@@ -6,13 +6,16 @@ import icons { Icon }
 import widgets/dialog
 import widgets/menus
 import widgets/relative_time { RelativeTime }
-import ../../src/comments { Comment, Post }
+import ../../share/patch { Patch }
+import ../../src/comments { Comment, Post, Readable }
 import ../../src/reading
 import ../../src/threads { Outline }
 
 pub view Conversation(outline: Outline) {
   live posts = Server.comments.list(outline.id)
-  live last_id = @posts?.last()?.comment.id
+
+  // A held comment hasn't been shown, so it's still new if it's released.
+  live last_id = @posts?.last_where(post => post.body is :readable(_))?.id
 
   task mark_read {
     restart on @last_id
@@ -25,10 +28,17 @@ pub view Conversation(outline: Outline) {
 
   if @posts is some(posts) {
     <ol class="posts" tabindex="-1">
-      if posts.first()?.comment.id != outline.id {
+      if posts.first()?.id != outline.id {
         <li class="muted">"The first comment was removed."</li>
       }
-      for post in posts key post.comment.id { <PostItem post={post}/> }
+      for post in posts {
+        match post.body {
+          :readable(body) => <PostItem post={post} body={body}/>
+          :held(hold) => <li tabindex="-1">
+            <Byline post={post}></Byline><p class="held"><HeldNotice hold={hold}/></p>
+          </li>
+        }
+      }
     </ol>
   } else {
     <div class="skeleton"></div>
@@ -53,36 +63,49 @@ pub view Conversation(outline: Outline) {
   </form>
 }
 
-view PostItem(post: Post) {
+view Byline(post: Post, children: view()) {
+  <div class="row byline">
+    <Avatar name={post.author}/>
+    <strong>{post.author}</strong>
+    if post.is_by_artist { <span class="badge primary">"Artist"</span> }
+    children()
+  </div>
+}
+
+// This stands in for a comment's words.
+pub view HeldNotice(hold: Patch) {
+  <Icon name={icons.eye_off}/>" Held as a possible spoiler · {hold.label()}"
+}
+
+view PostItem(post: Post, body: Readable) {
   var is_editing = false
 
   <li tabindex="-1">
-    <div class="row byline">
-      <Avatar name={post.author}/>
-      <strong>{post.author}</strong>
-      if post.is_by_artist { <span class="badge primary">"Artist"</span> }
+    <Byline post={post}>
       <small class="muted">
-        <RelativeTime at={post.written_at} is_past={true}/>
-        if post.is_edited { " · edited" }
+        <RelativeTime at={body.written_at} is_past={true}/>
+        if body.is_edited { " · edited" }
       </small>
-      if post.may_edit or post.may_remove { <PostMenu post={post} on.reword={@is_editing = true}/> }
-    </div>
+      if body.may_edit or body.may_remove {
+        <PostMenu author={post.author} body={body} on.reword={@is_editing = true}/>
+      }
+    </Byline>
     if @is_editing {
-      <CommentEditor comment={post.comment} on.close={@is_editing = false}/>
+      <CommentEditor comment={body.comment} on.close={@is_editing = false}/>
     } else {
-      <p class="words">{post.comment.text}</p>
+      <p class="words">{body.comment.text}</p>
     }
   </li>
 }
 
-view PostMenu(post: Post, on.reword) {
-  live decision = calls.deciding_on(post.comment)
+view PostMenu(author: Text, body: Readable, on.reword) {
+  live decision = calls.deciding_on(body.comment)
 
   action remove() {
     skip if running
 
     if await dialog.confirm(
-      "Remove {post.author}'s comment?",
+      "Remove {author}'s comment?",
       detail: "Any replies to it will stay.",
       accept: "Remove it",
       is_destructive: true,
@@ -95,24 +118,24 @@ view PostMenu(post: Post, on.reword) {
     skip if running
 
     if await dialog.confirm(
-      "Remove all that {post.author} has written on this puzzle?",
+      "Remove all that {author} has written on this puzzle?",
       detail: "Other people's comments will stay. This can't be undone.",
       accept: "Remove them all",
       is_destructive: true,
     ) {
-      await Server.comments.remove_all(post.comment.thread_id, post.comment.id)
+      await Server.comments.remove_all(body.comment.thread_id, body.comment.id)
     }
   }
 
-  <menus.Menu class="ghost icon small end" aria-label="Options for {post.author}'s comment">
+  <menus.Menu class="ghost icon small end" aria-label="Options for {author}'s comment">
     view label() { <Icon name={icons.ellipsis}/> }
-    if post.may_edit {
+    if body.may_edit {
       <menus.MenuItem on.click={on.reword()}>"Edit"</menus.MenuItem>
     }
-    if post.may_remove {
+    if body.may_remove {
       <menus.MenuItem on.click={remove()}>"Remove"</menus.MenuItem>
     }
-    if post.may_remove_all {
+    if body.may_remove_all {
       <menus.MenuItem on.click={remove_all()}>"Remove all their comments"</menus.MenuItem>
     }
   </menus.Menu>

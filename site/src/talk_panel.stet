@@ -4,7 +4,7 @@ import ../../share/grid { Grid }
 import ../../share/patch { Patch }
 import ../../src/solving { Sheet }
 import ../../src/threads { Outline }
-import ./conversation { Conversation, RemoveOwnButton }
+import ./conversation { Conversation, HeldNotice, RemoveOwnButton }
 import ./outlines { tone }
 import ./talk
 import ./widening { Widener }
@@ -99,10 +99,12 @@ view ThreadButton(outline: Outline, marks: Grid, chat: talk.talk) {
         <span class="badge news end">"New"</span>
       }
     </span>
-    if outline.preview is some(preview) {
-      <span class="gist">{preview.words}</span>
-    } else {
-      <span class="gist"><Icon name={icons.lock}/>" {what_is_left(outline.patch, marks)}"</span>
+    match outline.preview?.gist {
+      some(:words(words)) => <span class="gist">{words}</span>
+      some(:held(hold)) => <span class="gist held"><HeldNotice hold={hold}/></span>
+      none => <span class="gist">
+        <Icon name={icons.lock}/>" {what_is_left(outline.patch, marks)}"
+      </span>
     }
     <small class="muted">
       name = outline.preview?.author else outline.starter

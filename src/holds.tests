@@ -1,0 +1,144 @@
+import calls { Edit, Seen }
+import test_tabs { css }
+import server/scenarios { TestClient, becomes_true, kill, start }
+import ../share/grid { Change, Square }
+import ./account { signed_in }
+import ./comments
+import ./gallery
+import ./main { play }
+import ./reading
+import ./reports {
+  Fans, replied, report, row_1, row_1_solved, rows_1_to_3, rows_1_to_3_solved, whole,
+  withdraw_latest,
+}
+import ./solving { mark }
+import ./threads { comments_in, expect_closed, gists_on, held, texts_in }
+
+with scenarios
+
+pub fn rub_out(solver: TestClient, puzzle: Str, square: Square) {
+  solver.send(Server.solving.save_marks(puzzle, [Change { square, mark: :blank }]))
+}
+
+test "a reported comment is held from those who haven't solved its hold, through a restart and an edit" {
+  play(() => {
+    Fans { sari, ayu, budi, citra, dewi, puzzle, thread, .. } = Fans()
+    report(budi, thread, thread, rows_1_to_3, note: "Names it")
+    for has_restarted in [false, true] {
+      if has_restarted {
+        kill()
+        start([])
+      }
+
+      for solver in [copy budi, copy dewi] {
+        expect texts_in(solver, thread) == [held(rows_1_to_3), "Nice start"]
+        expect gists_on(solver, puzzle) == [held(rows_1_to_3)]
+      }
+
+      for reader in [copy ayu, copy citra, copy sari] {
+        expect texts_in(reader, thread) == ["It's a chair", "Nice start"]
+        expect gists_on(reader, puzzle) == ["It's a chair"]
+      }
+
+      expect dewi.send(Server.threads.list(puzzle)).map(it => (it.patch, it.comment_count))
+        == [(row_1, 2)]
+    }
+
+    for solver in [budi, copy dewi] { solver.send(Server.comments.reply(thread, "Hi")) }
+    _ = ayu.send(Server.comments.update(thread, thread, Edit.of("It's a chair", "It's a stool")))
+    expect texts_in(dewi, thread) == [held(rows_1_to_3), "Nice start", "Hi", "Hi"]
+    mark(dewi, puzzle, rows_1_to_3_solved)
+    expect texts_in(dewi, thread)[0] == "It's a stool"
+    rub_out(dewi, puzzle, Square { row: 2, column: 3 })
+    expect texts_in(dewi, thread)[0] == held(rows_1_to_3)
+  })
+}
+
+test "an author reads their held comment without solving its hold, but only in an open thread" {
+  play(() => {
+    Fans { budi, citra, puzzle, thread, reply, .. } = Fans()
+    report(budi, thread, reply, whole)
+    _ = citra.send(Server.comments.update(thread, reply, Edit.of("Nice start", "Good start")))
+    expect texts_in(citra, thread) == ["It's a chair", "Good start"]
+    rub_out(citra, puzzle, Square { row: 0, column: 0 })
+    expect_closed(citra, puzzle)
+  })
+}
+
+test "an admin can't read or remove a held comment, or test a guess at it, until they solve its hold" {
+  play(() => {
+    Fans { sari, budi, puzzle, thread, .. } = Fans()
+    admin = signed_in("admin")
+    mark(admin, puzzle, row_1_solved)
+    comment = copy comments_in(admin, thread)[0].comment
+    report(budi, thread, thread, rows_1_to_3)
+    expect texts_in(admin, thread)[0] == held(rows_1_to_3)
+    refusal =
+      "That comment is held as a possible spoiler, until you've solved rows 1–3, columns 1–4."
+    for guess in [copy comment, comments.Comment { ..comment, text: "It's a stool" }] {
+      expect admin.send(Server.comments.remove(Seen.of(guess))) fails e and e.message == refusal
+      expect admin.send(Server.comments.update(thread, thread, Edit.of(guess.text, "Hi"))) fails e
+        and e.message == refusal
+    }
+
+    mark(admin, puzzle, rows_1_to_3_solved)
+    admin.send(Server.comments.remove(Seen.of(comment)))
+    expect texts_in(sari, thread) == ["Nice start"]
+  })
+}
+
+// ## What's new
+
+fn is_new_to(client: TestClient, puzzle: Str) -> Bool {
+  has_news = client.send(Server.threads.list(puzzle))[0].has_news
+  expect client.send(Server.gallery.list(none)).cards[0].new_count == if has_news { 1 } else { 0 }
+  has_news
+}
+
+test "a held reply isn't new, and is once it's released, even after a visit" with test_tabs {
+  play(() => {
+    Fans { budi, dewi, puzzle, thread, reply, .. } = Fans()
+    dewi.send(Server.reading.mark_read(thread, thread))
+    report(budi, thread, reply, rows_1_to_3)
+    expect not is_new_to(dewi, puzzle)
+    expect dewi.send(Server.reading.mark_read(thread, reply)) fails e and e.kind is :forbidden
+
+    tab = dewi.open_tab("/puzzles/{puzzle}")
+    tab.click(css(".thread"))
+    tab.click("All conversations")
+    expect tab.count(css(".thread .news")) == 0
+    withdraw_latest(budi, puzzle)
+    expect is_new_to(dewi, puzzle)
+    expect becomes_true(5s, () => tab.texts(css(".thread .news")) == ["New"])
+  })
+}
+
+test "an unread comment is still new behind held ones, until it has been shown" with test_tabs {
+  play(() => {
+    Fans { ayu, budi, dewi, puzzle, thread, reply, .. } = Fans()
+    for id in [reply, replied(ayu, thread, "Four legs")] { report(budi, thread, id, whole) }
+    expect is_new_to(dewi, puzzle)
+    _ = dewi.open_tab("/puzzles/{puzzle}?thread={thread}")
+    expect becomes_true(5s, () => not is_new_to(dewi, puzzle))
+  })
+}
+
+// ## Through the page
+
+test "a held comment shows only its author and its hold, in the list and in the thread"
+    with test_tabs {
+  play(() => {
+    Fans { budi, dewi, puzzle, thread, .. } = Fans()
+    report(budi, thread, thread, rows_1_to_3)
+    notice = "Held as a possible spoiler · Rows 1–3, columns 1–4"
+    tab = dewi.open_tab("/puzzles/{puzzle}")
+    expect tab.texts(css(".gist, .thread small")) == [notice, "ayu · 2 comments"]
+    tab.click(css(".thread"))
+    expect tab.texts(css(".byline strong, .held, .words")) == ["ayu", notice, "citra", "Nice start"]
+    expect not tab.is_visible("Options for ayu's comment") and tab.is_visible("Reply")
+    expect not tab.received_text().contains("a chair")
+
+    mark(dewi, puzzle, rows_1_to_3_solved)
+    expect becomes_true(5s, () => tab.texts(css(".held, .words")) == ["It's a chair", "Nice start"])
+  })
+}
