@@ -152,11 +152,12 @@ export mutation update(
 
 // ## Removing
 
-// Whether just the comments that were meant have gone, along with any thread that has none left.
-// Everything else is as it was, but for bookmarks.
+// Whether just the comments that were meant have gone, along with their waiting reports and any
+// thread that has none left. Everything else is as it was, but for bookmarks and settled reports.
 spec fn has_removed(before: State, after: State, is_meant: fn(Text, Text) -> Bool) -> Bool {
-  State { comments, threads, bookmarks, .. } = after
-  identical(after, State { ..before, comments, threads, bookmarks })
+  State { comments, threads, bookmarks, reports, settled_reports, .. } = after
+  identical(after, State { ..before, comments, threads, bookmarks, reports, settled_reports })
+    and holds.has_settled(before, after, key => is_meant(key.0, key.1))
     and (every key: (Text, Text) {
       identical(
         comments.row(key),
@@ -218,7 +219,7 @@ export mutation remove(edit db: State, edit tx: Tx, seen: Seen<Comment>) {
   Comment { thread_id, id, .. } = seen.value
   saved = access.comment_to_change(db, writer(tx), thread_id, id, :remove)
   seen.check_unchanged(Comment { thread_id, id, text: saved.text })
-  remove_comments(edit db, [(thread_id, id)])
+  remove_comments(edit db, edit tx, [(thread_id, id)])
 }
 
 // Whether the user has any comments in the thread, even one that's closed to them.
@@ -245,7 +246,7 @@ export mutation remove_own(edit db: State, edit tx: Tx, thread_id: Text) {
 
   access.check_has_comments(db, writer(tx), thread_id)
   keys = db.comments_by(tx.user_id, thread_id).into_list()
-  remove_comments(edit db, keys)
+  remove_comments(edit db, edit tx, keys)
 }
 
 // Removes all that this comment's author has written on its puzzle. That's a decision about them,
@@ -276,7 +277,7 @@ export mutation remove_all(edit db: State, edit tx: Tx, thread_id: Text, id: Tex
   saved = access.comment_to_change(db, writer(tx), thread_id, id, :remove_all)
   thread = access.thread_to_manage(db, writer(tx), thread_id)
   keys = written_on(db, saved.author_id, thread.puzzle_id)
-  remove_comments(edit db, keys)
+  remove_comments(edit db, edit tx, keys)
 }
 
 fn written_on(db: State, author_id: Text, puzzle_id: Text) -> List<(Text, Text)> {
@@ -299,10 +300,14 @@ fn written_on(db: State, author_id: Text, puzzle_id: Text) -> List<(Text, Text)>
 }
 
 // Every removal ends here. A thread goes with its last comment.
-fn remove_comments(edit db: State, keys: [(Text, Text)]) {
+fn remove_comments(edit db: State, edit tx: Tx, keys: [(Text, Text)]) {
   claim has_removed(old db, db, (thread_id, id) => keys.has((thread_id, id)))
   claim every key in keys {
     db.threads.row(key.0) is none or db.comments.count_in(:under(key.0)) > 0
+  }
+
+  for (thread_id, id) in keys {
+    holds.settle_comment(edit db, edit tx, thread_id, id, :removed)
   }
 
   for key in keys { db.comments.remove(key) }

@@ -8,8 +8,8 @@ import ./gallery
 import ./main { play }
 import ./reading
 import ./reports {
-  Fans, replied, report, row_1, row_1_solved, rows_1_to_3, rows_1_to_3_solved, whole,
-  withdraw_latest,
+  Fans, outcomes, replied, report, row_1, row_1_solved, rows_1_to_3, rows_1_to_3_solved, sent_by,
+  whole, withdraw_latest,
 }
 import ./solving { mark }
 import ./threads { comments_in, expect_closed, gists_on, held, texts_in }
@@ -83,7 +83,67 @@ test "an admin can't read or remove a held comment, or test a guess at it, until
 
     mark(admin, puzzle, rows_1_to_3_solved)
     admin.send(Server.comments.remove(Seen.of(comment)))
-    expect texts_in(sari, thread) == ["Nice start"]
+    expect texts_in(sari, thread) == ["Nice start"] and outcomes(budi, puzzle) == [:removed]
+  })
+}
+
+// ## Settling
+
+test "a hold joins its reports, and a widening settles just those that it covers" {
+  play(() => {
+    Fans { sari, ayu, budi, citra, dewi, puzzle, thread, .. } = Fans()
+    other = ayu.send(Server.threads.start(puzzle, Patch { ..row_1, right: 0 }, "The back"))
+    report(budi, other, other, row_1)
+    report(citra, other, other, Patch { ..rows_1_to_3, right: 0 })
+    mark(dewi, puzzle, "#??? #??? #??? #??? #???")
+    expect texts_in(dewi, other) == [held(rows_1_to_3)]
+
+    // This covers both rectangles, but in another thread.
+    sari.send(Server.threads.widen(thread, whole))
+    expect outcomes(budi, puzzle) == [none]
+
+    sari.send(Server.threads.widen(other, row_1))
+    expect outcomes(budi, puzzle) == [:widened] and outcomes(citra, puzzle) == [none]
+    expect texts_in(dewi, other) == [held(rows_1_to_3)]
+    withdraw_latest(citra, puzzle)
+    expect texts_in(dewi, other) == ["The back"] and sent_by(citra, puzzle).is_empty()
+  })
+}
+
+test "each kind of removal settles the reports of just the comments that it takes" {
+  play(() => {
+    Fans { sari, budi, citra, dewi, puzzle, thread, reply, .. } = Fans()
+    report(budi, thread, reply, rows_1_to_3)
+    report(budi, thread, thread, whole)
+    sari.send(Server.comments.remove_all(thread, thread))
+    expect sent_by(budi, puzzle).map(it => (it.area, it.outcome))
+      == [(rows_1_to_3, none), (whole, :removed)]
+    expect texts_in(dewi, thread) == [held(rows_1_to_3)]
+      and gists_on(dewi, puzzle) == [held(rows_1_to_3)]
+
+    rub_out(citra, puzzle, Square { row: 0, column: 1 })
+    citra.send(Server.comments.remove_own(thread))
+    expect gists_on(sari, puzzle).is_empty() and outcomes(budi, puzzle) == [:removed, :removed]
+    expect withdraw_latest(budi, puzzle) fails e and e.kind is :not_found
+  })
+}
+
+test "a reporter keeps the 20 reports that were settled last, however long ago they were sent" {
+  play(() => {
+    Fans { sari, budi, dewi, puzzle, thread, reply, .. } = Fans()
+    report(budi, thread, thread, whole, note: "Still waits")
+    report(budi, thread, reply, rows_1_to_3, note: "Settled last")
+    for i in 1..=22 {
+      sender = if i == 1 { dewi } else { budi }
+      own = sender.send(Server.threads.start(puzzle, row_1, "Oops"))
+      report(sender, own, own, whole, note: "{i}")
+      sender.send(Server.comments.remove_own(own))
+    }
+
+    sari.send(Server.threads.widen(thread, rows_1_to_3))
+    latest: List<Text> = ["Still waits", "Settled last"]
+    expect sent_by(budi, puzzle).map(it => it.note) == latest + List.filled_by(19, i => "{22 - i}")
+    expect sent_by(dewi, puzzle).map(it => it.note) == ["1"]
   })
 }
 

@@ -4,7 +4,7 @@ import server/backend { Tx, User }
 import server/private_rows { Private }
 import ../share/patch { Patch }
 import ./access { Viewer, reader, writer }
-import ./state { Report, State }
+import ./state { Outcome, Report, State }
 import ./threads
 
 pub type NoteText = state.NoteText
@@ -74,19 +74,39 @@ spec fn changes_only_report(before: State, after: State, key: state.ReportKey) -
     and after.reports.differs_only_at(before.reports, key)
 }
 
-// A report as its sender sees it.
-pub data Sent { key id: Text, thread_id: Text, comment_id: Text, area: Patch, note: Text }
-
-// Gives the latest first.
-export query mine(user: User, db: State, puzzle_id: Text) -> List<Sent> {
-  viewer = reader(user)
-  rows = db.reports.all_with_key(it => it.puzzle_and_sender, (puzzle_id, viewer.id)).to_list()
-  waiting =
-    rows.map((((thread_id, comment_id, _), report)) => sent(viewer, thread_id, comment_id, report))
-  waiting.sorted_by(it => it.id[..]).reversed()
+// A report as its sender sees it. It has no `outcome` while it waits.
+pub data Sent {
+  key id: Text,
+  thread_id: Text,
+  comment_id: Text,
+  area: Patch,
+  note: Text,
+  outcome: Outcome?,
 }
 
-fn sent(viewer: Viewer, thread_id: Str, comment_id: Str, report: Report) -> Sent {
+// Gives those that wait and then those that are settled, with the latest first in each.
+export query mine(user: User, db: State, puzzle_id: Text) -> List<Sent> {
+  viewer = reader(user)
+  own = (puzzle_id, viewer.id)
+  waiting = db.reports
+    .all_with_key(it => it.puzzle_and_sender, own)
+    .to_list()
+    .map(((key, report)) => { sent(viewer, key.0, key.1, report, none) })
+
+  settled = db.settled_reports.all().under(own).values().map(it => {
+    sent(viewer, it.thread_id, it.comment_id, it.report, it.outcome)
+  })
+
+  (settled + waiting.sorted_by(it => it.id[..])).reversed()
+}
+
+fn sent(
+  viewer: Viewer,
+  thread_id: Str,
+  comment_id: Str,
+  report: Report,
+  outcome: Outcome?,
+) -> Sent {
   note = access.own(viewer, report.note) else panic("a report is kept under its sender")
-  Sent { id: report.id, thread_id, comment_id, area: report.area, note }
+  Sent { id: report.id, thread_id, comment_id, area: report.area, note, outcome }
 }

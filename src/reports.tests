@@ -58,6 +58,10 @@ pub fn sent_by(sender: TestClient, puzzle: Str) -> List<Sent> {
   sender.send(Server.reports.mine(puzzle))
 }
 
+pub fn outcomes(sender: TestClient, puzzle: Str) -> List<Outcome?> {
+  sent_by(sender, puzzle).map(it => it.outcome)
+}
+
 pub fn withdraw_latest(sender: TestClient, puzzle: Str) {
   Sent { thread_id, comment_id, id, .. } = sent_by(sender, puzzle)[0]
   sender.send(Server.reports.withdraw(thread_id, comment_id, id))

@@ -221,8 +221,18 @@ pub fn limits_reports(before: State, after: State, viewer: Viewer) -> Bool {
 
 pub fn keeps_reports_waiting(before: State, after: State, viewer: Viewer) -> Bool {
   after.reports.all_changes(before.reports, (key, old_report, new_report) => {
-    if old_report is none { return true }
-    new_report is none and key.2 == viewer.id
+    report = old_report else return true
+    (thread_id, comment_id, sender_id) = key
+    is_withdrawn = sender_id == viewer.id
+    is_removed = not after.comments.has((thread_id, comment_id))
+    is_covered = after.threads.get(thread_id) is some(thread) and thread.patch.covers(report.area)
+    new_report is none and (is_withdrawn or is_removed or is_covered)
+  })
+}
+
+pub fn settles_removed_comments(before: State, after: State) -> Bool {
+  after.comments.all_changes(before.comments, (key, _, new_comment) => {
+    new_comment is not none or after.reports.count_under(key) == 0
   })
 }
 

@@ -110,8 +110,12 @@ pub ReportIndexes is store.Indexes<ReportKey, Report> {
   }
 }
 
-// This limits each person's waiting reports on one puzzle.
+pub type Outcome = widened | removed | dismissed
+pub data SettledReport { thread_id: Text, comment_id: Text, report: Report, outcome: Outcome }
+
+// How many reports each person may have waiting on one puzzle, and how many settled ones are kept.
 pub const max_reports_each = 5
+pub const max_settled_each = 20
 
 // Anyone can join, and readers load all of a puzzle's outlines and all of a thread's comments. So
 // these limit each solver's threads on one puzzle, and their comments in one thread.
@@ -141,6 +145,9 @@ pub type State {
   pub bookmarks: store.Table<(Text, Text), Text> = store.Table(),
 
   pub reports: store.Table<ReportKey, Report, store.InMemory, ReportIndexes> = store.Table(),
+
+  // By puzzle, sender and an id that's made when it's settled.
+  pub settled_reports: store.Table<(Text, Text, Text), SettledReport> = store.Table(),
 }
 
 pub State is store.Tables
@@ -225,6 +232,7 @@ pub State is saved_state.Stored {
       comments: _,
       bookmarks: _,
       reports: _,
+      settled_reports: _,
     } = after
 
     viewer = access.writer(tx)
@@ -331,5 +339,9 @@ pub State is saved_state.Stored {
     do_wait = rules.keeps_reports_waiting(before, after, viewer)
     kept_waiting = tx.keeps_rule("a report waits until it's withdrawn or settled", do_wait)
     proved require kept_waiting
+
+    by_removal = rules.settles_removed_comments(before, after)
+    kept_removals = tx.keeps_rule("a removal settles its comments' reports", by_removal)
+    proved require kept_removals
   }
 }

@@ -274,7 +274,12 @@ test "a held comment is neither reported nor removed by someone who can't read i
   set_marks(edit before, "budi", rows)
   can_read = rows.contains("##")
   expect is_allowed_in(before, "budi", db => report(edit db, "budi")) == can_read
-  expect is_allowed_in(before, "budi", Role.admin.rank(), db => remove_first(edit db)) == can_read
+  is_removed = is_allowed_in(before, "budi", Role.admin.rank(), db => {
+    remove_first(edit db)
+    db.reports.remove(citras_report)
+  })
+
+  expect is_removed == can_read
 }
 
 test "a report is larger than its patch, and fits" {
@@ -302,4 +307,22 @@ test "a report waits until it's withdrawn or settled" {
     user_id,
     db => report(edit db, "citra", Patch.whole(4, 5)),
   )
+}
+
+test "a widening settles a report only by covering its rectangle" {
+  area = each(wider, Patch { ..corner, right: 3 })
+  is_saved = is_allowed_in(reported_state(), "sari", db => {
+    _ = db.threads.update("first", it => { it = Thread { ..it, patch: area, is_widened: true } })
+    db.reports.remove(citras_report)
+  })
+
+  expect is_saved == (area == wider)
+}
+
+test "a removal settles its comments' reports" {
+  expect not is_allowed_in(reported_state(), "ayu", db => remove_first(edit db))
+  expect is_allowed_in(reported_state(), "ayu", db => {
+    remove_first(edit db)
+    db.reports.remove(citras_report)
+  })
 }

@@ -6,6 +6,7 @@ import ../share/patch { Patch }
 import ./access { Viewer, reader, writer }
 import ./account
 import ./comments
+import ./holds
 import ./reading
 import ./state { State, Thread }
 
@@ -107,6 +108,11 @@ export mutation widen(edit db: State, edit tx: Tx, id: Text, area: Patch) {
   }
 
   claim db.threads.differs_only_at(old db.threads, id)
+  claim if succeeds {
+    holds.has_settled(old db, db, key => {
+      key.0 == id and (old db).reports.row(key) is some(report) and area.covers(report.area)
+    })
+  }
 
   thread = access.thread_to_manage(db, writer(tx), id)
   check_fits(db, thread.puzzle_id, area)
@@ -118,6 +124,8 @@ export mutation widen(edit db: State, edit tx: Tx, id: Text, area: Patch) {
   if area != thread.patch {
     db.threads.put(id, Thread { ..thread, patch: area, is_widened: true })
   }
+
+  holds.settle_covered(edit db, edit tx, id, area)
 }
 
 spec fn is_inside(db: State, puzzle_id: Str, area: Patch) -> Bool {
