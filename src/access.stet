@@ -393,3 +393,26 @@ pub fn thread_to_report(db: State, viewer: Viewer, thread_id: Str, id: Str) -> T
 
   thread
 }
+
+// This is the only way to a note for anyone but its sender.
+pub fn note_for_artist(db: State, viewer: Viewer, key: state.ReportKey) -> state.NoteText? {
+  claim (result is not none)
+    == (db.reports.row(key) is some(sent)
+      and db.puzzles.row(sent.puzzle_id)?.artist_id == viewer.id)
+  claim if result is not none and db.reports.row(key) is some(sent) {
+    result == sent.note.read(private_rows.read_as(sent.note.owner))
+  }
+
+  report = try db.reports.get(key)
+  if not is_artist_of(db, viewer, report.puzzle_id) { return none }
+  report.note.read(private_rows.read_as(report.note.owner))
+}
+
+pub fn puzzles_to_manage(db: State, viewer: Viewer) -> List<Text> {
+  db.puzzles.all_with_key(it => it.artist, viewer.id).keys()
+}
+
+// An artist who is made a solver still looks after what they've published.
+pub fn has_reports_screen(db: State, viewer: Viewer) -> Bool {
+  viewer.rank >= Role.artist.rank() or not puzzles_to_manage(db, viewer).is_empty()
+}

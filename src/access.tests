@@ -12,7 +12,7 @@ import ./main { play }
 import ./people { id_of, invited }
 import ./publishing { published }
 import ./reading
-import ./reports { report, whole, withdraw_latest }
+import ./reports { Fans, report, rows_1_to_3, whole, withdraw_latest }
 import ./solving { mark }
 import ./threads { Forum, corner_solved, wider }
 
@@ -121,6 +121,24 @@ test "nothing gives away a held comment to someone who is one square short of it
   })
 }
 
+test "only its sender and the artist can tell who sent a report, or what its note says"
+    with scenarios {
+  set_time_limit(5m)
+  two_worlds.run(play, worlds => {
+    Fans { sari, ayu, budi, citra, dewi, thread, .. } = Fans()
+    outsiders = [ayu, citra, invited("wayan", :artist).0, signed_in("admin"), anonymous()]
+    draft = drawn(sari, "Bangku", chair)
+    _ = worlds.secretly_either(
+      owner: sari,
+      outsiders: outsiders,
+      () => budi.post_call(Server.reports.send(thread, thread, rows_1_to_3, "Names it")),
+      () => dewi.post_call(Server.reports.send(thread, thread, rows_1_to_3, "Too soon")),
+    )
+
+    try_the_studio(outsiders, draft)
+  })
+}
+
 test "not even the artist can tell what a solver has marked" with scenarios {
   set_time_limit(5m)
   two_worlds.run(play, worlds => {
@@ -215,7 +233,7 @@ fn set_up_users(name: Str) -> Customer {
     staff: [copy admin, copy clerk],  // They may see every user's data.
     staff_only: [
       "/_calls/people/*", "/_calls/drafts/*", "/_calls/publishing/*", "/_calls/threads/widen",
-      "/_calls/comments/remove_all",
+      "/_calls/comments/remove_all", "/_calls/deciding/list",
     ],
     refused: [(signed_out, "/_calls/account/my_name"), (clerk, only_for_admins)],
     leavers: [(leaver, admin.new_call(Server.people.set_disabled(leaver_id, true)))],

@@ -23,6 +23,7 @@ claim never uses private_rows.read_as except [
   access.own,
   access.has_solved,
   access.shown_comment,
+  access.note_for_artist,
   state.State.rules,
 ]
 

@@ -5,6 +5,7 @@ import server/scenarios { Call, TestClient, served_routes }
 import ../share/grid { chair }
 import ../share/patch { corner }
 import ./account { joined, signed_in }
+import ./deciding
 import ./drafts { as_artist, changes_for, drawn, requests_for_draft }
 import ./main { play }
 import ./publishing
@@ -59,6 +60,8 @@ fn requests_about(client: TestClient, puzzle: Str, thread_ids: [Text]) -> List<C
     client.new_call(Server.solving.finishers(puzzle)),
     client.new_call(Server.threads.list(puzzle)),
     client.new_call(Server.reports.mine(puzzle)),
+    client.new_call(Server.deciding.count()),
+    client.new_call(Server.deciding.list()),
     client.new_call(Server.threads.start(puzzle, legs, "Hi")),
     client.new_call(Server.publishing.rename(puzzle, Edit.of("Kursi", "Rak"))),
     client.new_call(Server.solving.save_marks(puzzle, changes_for(almost))),

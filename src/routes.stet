@@ -4,6 +4,7 @@ import server/http
 import ./account
 import ./account_mail
 import ./comments
+import ./deciding
 import ./drafts
 import ./gallery
 import ./people
@@ -26,6 +27,7 @@ pub fn config() -> http.Config {
 pub fn add(edit router: backend.Router) {
   account.add_routes(edit router)
   comments.add_routes(edit router)
+  deciding.add_routes(edit router)
   drafts.add_routes(edit router)
   gallery.add_routes(edit router)
   people.add_routes(edit router)

@@ -63,6 +63,12 @@ pub data Puzzle {
   difficulty: Difficulty,
 }
 
+pub data PuzzleIndexes { artist: store.Index<Text> }
+
+pub PuzzleIndexes is store.Indexes<Text, Puzzle> {
+  fn add_keys(edit self, _id: Text, puzzle: Puzzle) { @artist.add(puzzle.artist_id) }
+}
+
 pub data Solution { picture: Picture }
 pub data Progress { marks: Grid }
 
@@ -102,10 +108,11 @@ pub data Report { id: Text, puzzle_id: Text, area: Patch, note: Private<NoteText
 // A thread, one of its comments, and who reported that.
 pub type ReportKey = (Text, Text, Text)
 
-pub data ReportIndexes { puzzle_and_sender: store.Index<(Text, Text)> }
+pub data ReportIndexes { puzzle: store.Index<Text>, puzzle_and_sender: store.Index<(Text, Text)> }
 
 pub ReportIndexes is store.Indexes<ReportKey, Report> {
   fn add_keys(edit self, key: ReportKey, report: Report) {
+    @puzzle.add(report.puzzle_id)
     @puzzle_and_sender.add((report.puzzle_id, key.2))
   }
 }
@@ -126,7 +133,7 @@ pub type State {
   // By user id. Show these to others, and not email addresses.
   pub names: store.Table<Text, UserName, store.InMemory, NameIndexes> = store.Table(),
   pub drafts: store.Table<(Text, Text), Private<Drawing>> = store.Table(),  // by artist and id
-  pub puzzles: store.Table<Text, Puzzle> = store.Table(),
+  pub puzzles: store.Table<Text, Puzzle, store.InMemory, PuzzleIndexes> = store.Table(),
 
   // By puzzle id. Each is owned by its artist.
   pub solutions: store.Table<Text, Private<Solution>> = store.Table(),
