@@ -369,15 +369,22 @@ pub fn report_refusal(db: State, viewer: Viewer, thread_id: Str, id: Str) -> Str
   report_rules(
     is_artist: artist_id == viewer.id,
     has_reported: db.reports.has((thread_id, id, viewer.id)),
+    is_dismissed: db.dismissals.has((thread_id, id)),
     is_whole: thread.patch == Patch.whole(width, height),
   )
 }
 
-table report_rules(is_artist: Bool, has_reported: Bool, is_whole: Bool) -> Str? {
-  true | _    | _    => "This is your puzzle, so widen the outline or remove the comment instead."
-  _    | true | _    => "You already have a report waiting on this comment."
-  _    | _    | true => "Only those who have solved the whole picture can read this comment."
-  _    | _    | _    => none
+table report_rules(
+  is_artist: Bool,
+  has_reported: Bool,
+  is_dismissed: Bool,
+  is_whole: Bool,
+) -> Str? {
+  true | _    | _    | _    => "This is your puzzle, so widen the outline or remove the comment instead."
+  _    | true | _    | _    => "You already have a report waiting on this comment."
+  _    | _    | true | _    => "The artist has let this comment stand. It can be reported if its words change."
+  _    | _    | _    | true => "Only those who have solved the whole picture can read this comment."
+  _    | _    | _    | _    => none
 }
 
 pub fn thread_to_report(db: State, viewer: Viewer, thread_id: Str, id: Str) -> Thread {

@@ -7,6 +7,7 @@ import ../share/grid { chair }
 import ../share/patch { corner }
 import ./account { joined, signed_in }
 import ./comments
+import ./deciding { Decision, call_to_decide, held_for }
 import ./drafts { as_artist, changes_for, drawn, requests_for_draft }
 import ./main { play }
 import ./people { id_of, invited }
@@ -142,7 +143,8 @@ test "only its sender and the artist can tell who sent a report, or what its not
 test "not even the artist can tell what a solver has marked" with scenarios {
   set_time_limit(5m)
   two_worlds.run(play, worlds => {
-    Forum { sari, ayu, budi, puzzle, .. } = Forum()
+    Forum { sari, ayu, budi, puzzle, thread } = Forum()
+    report(ayu, thread, thread, wider)  // so that the artist has something to decide
     saving = Server.solving.save_marks(puzzle, changes_for(corner_solved))
     _ = worlds.secretly(owner: budi, outsiders: [sari, ayu], () => budi.post_call(saving))
   })
@@ -217,6 +219,13 @@ fn set_up_users(name: Str) -> Customer {
   admin.send(Server.threads.widen(thread, wider))
   user.send(Server.comments.remove_own(user.send(Server.threads.start(puzzle, corner, "Oops"))))
 
+  for decision in Decision.all {
+    spoiler = user.send(Server.threads.start(puzzle, corner, "Spoiler"))
+    report(user, spoiler, spoiler, wider)
+    latest = held_for(admin).last() else panic("it was just reported")
+    expect call_to_decide(admin, decision, latest.case).send().status() == 200
+  }
+
   report(user, thread, thread, whole)
   withdraw_latest(user, puzzle)
   report(user, thread, thread, whole, note: "Sent by {name}")
@@ -227,13 +236,15 @@ fn set_up_users(name: Str) -> Customer {
   renaming = Edit.of(spare.details, drafts.Details { ..spare.details, title: "Spare of {name}" })
   _ = admin.send(Server.drafts.update(spare.id, renaming))
   admin.send(Server.drafts.delete(Seen.of(drawn(admin, "Sketch of {name}", chair))))
+  admin.send(Server.people.set_role(spare_id, :artist))
 
   Customer {
     people: [user],
     staff: [copy admin, copy clerk],  // They may see every user's data.
     staff_only: [
       "/_calls/people/*", "/_calls/drafts/*", "/_calls/publishing/*", "/_calls/threads/widen",
-      "/_calls/comments/remove_all", "/_calls/deciding/list",
+      "/_calls/comments/remove_all", "/_calls/deciding/list", "/_calls/deciding/widen",
+      "/_calls/deciding/remove", "/_calls/deciding/dismiss",
     ],
     refused: [(signed_out, "/_calls/account/my_name"), (clerk, only_for_admins)],
     leavers: [(leaver, admin.new_call(Server.people.set_disabled(leaver_id, true)))],

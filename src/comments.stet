@@ -136,6 +136,13 @@ export mutation update(
   }
 
   claim db.comments.differs_only_at(old db.comments, (thread_id, id))
+
+  // An edit lifts no hold, but new words can be reported afresh.
+  claim identical(db.reports, old db.reports)
+  claim if succeeds and access.stored_comment(old db, thread_id, id)?.text != result {
+    db.dismissals.row((thread_id, id)) is none
+  }
+
   claim if hold_against(old db, tx.user_id, thread_id, id) is some(hold) {
     fails calls.CallError(refusal) and refusal == access.held_refusal(hold)
   }
@@ -145,6 +152,7 @@ export mutation update(
   if text != saved.text {
     edited = state.Comment { ..saved, text, is_edited: true }
     db.comments.put((thread_id, id), Private(thread_id, edited))
+    db.dismissals.remove((thread_id, id))
   }
 
   text
@@ -153,10 +161,19 @@ export mutation update(
 // ## Removing
 
 // Whether just the comments that were meant have gone, along with their waiting reports and any
-// thread that has none left. Everything else is as it was, but for bookmarks and settled reports.
-spec fn has_removed(before: State, after: State, is_meant: fn(Text, Text) -> Bool) -> Bool {
-  State { comments, threads, bookmarks, reports, settled_reports, .. } = after
-  identical(after, State { ..before, comments, threads, bookmarks, reports, settled_reports })
+// thread that has none left. Everything else is as it was, but for bookmarks, settled reports and
+// dismissals.
+pub spec fn has_removed(before: State, after: State, is_meant: fn(Text, Text) -> Bool) -> Bool {
+  State { comments, threads, bookmarks, reports, settled_reports, dismissals, .. } = after
+  identical(after, State {
+    ..before,
+    comments,
+    threads,
+    bookmarks,
+    reports,
+    settled_reports,
+    dismissals,
+  })
     and holds.has_settled(before, after, key => is_meant(key.0, key.1))
     and (every key: (Text, Text) {
       identical(
@@ -300,7 +317,7 @@ fn written_on(db: State, author_id: Text, puzzle_id: Text) -> List<(Text, Text)>
 }
 
 // Every removal ends here. A thread goes with its last comment.
-fn remove_comments(edit db: State, edit tx: Tx, keys: [(Text, Text)]) {
+pub fn remove_comments(edit db: State, edit tx: Tx, keys: [(Text, Text)]) {
   claim has_removed(old db, db, (thread_id, id) => keys.has((thread_id, id)))
   claim every key in keys {
     db.threads.row(key.0) is none or db.comments.count_in(:under(key.0)) > 0
@@ -310,7 +327,11 @@ fn remove_comments(edit db: State, edit tx: Tx, keys: [(Text, Text)]) {
     holds.settle_comment(edit db, edit tx, thread_id, id, :removed)
   }
 
-  for key in keys { db.comments.remove(key) }
+  for key in keys {
+    db.comments.remove(key)
+    db.dismissals.remove(key)
+  }
+
   for (thread_id, _) in keys {
     if db.comments.count_under(thread_id) == 0 {
       db.threads.remove(thread_id)

@@ -1,12 +1,14 @@
 // The held comments on an artist's puzzles, and what the artist decides about each.
-import calls
-import server/backend { User }
+import calls { Seen }
+import server/backend { Tx, User }
 import ../share/grid { Grid }
 import ../share/patch { Patch }
-import ./access { Viewer, reader }
+import ./access { Viewer, reader, writer }
 import ./account
+import ./comments
 import ./holds
 import ./state { State }
+import ./threads
 
 pub type CommentText = state.CommentText
 
@@ -86,10 +88,87 @@ fn case_for(db: State, viewer: Viewer, thread_id: Str, id: Str) -> Case {
     comment_id: id,
     text: access.comment(db, viewer, thread_id, id).text,
     patch,
-    report_ids: db.reports.all().under((thread_id, id)).values().map(report => report.id),
+    report_ids: waiting_ids(db, thread_id, id),
   }
+}
+
+fn waiting_ids(db: State, thread_id: Str, id: Str) -> List<Text> {
+  claim every report_id: Text {
+    result.has(report_id)
+      == any sender_id: Text { db.reports.row((thread_id, id, sender_id))?.id == report_id }
+  }
+
+  db.reports.all().under((thread_id, id)).values().map(report => report.id)
 }
 
 fn present_hold(db: State, thread_id: Str, id: Str) -> Patch {
   holds.hold_on(db, thread_id, id) else fail calls.not_found("That comment has no reports waiting.")
+}
+
+// ## Decisions
+
+// Whether the comment is held, on this user's own puzzle, and is just as they saw it.
+spec fn is_up_for_decision(db: State, user_id: Text, seen: Case) -> Bool {
+  thread = db.threads.row(seen.thread_id) else return false
+  db.puzzles.row(thread.puzzle_id)?.artist_id == user_id
+    and holds.hold_on(db, seen.thread_id, seen.comment_id) is not none
+    and access.stored_comment(db, seen.thread_id, seen.comment_id)?.text == seen.text
+    and thread.patch == seen.patch
+    and waiting_ids(db, seen.thread_id, seen.comment_id) == seen.report_ids
+}
+
+// Returns the hold. Anyone but the artist is refused before what they sent is compared.
+fn check_as_seen(db: State, tx: Tx, seen: Seen<Case>) -> Patch {
+  Case { thread_id, comment_id, .. } = seen.value
+  current = case_for(db, writer(tx), thread_id, comment_id)
+  seen.check_unchanged(current)
+  present_hold(db, thread_id, comment_id)
+}
+
+export mutation widen(edit db: State, edit tx: Tx, seen: Seen<Case>) {
+  spec case = seen.value
+  spec old_hold = holds.hold_on(old db, case.thread_id, case.comment_id)
+  claim succeeds
+    == (is_up_for_decision(old db, tx.user_id, case)
+      and (old db).threads.row(case.thread_id) is some(thread)
+      and old_hold is some(area)
+      and threads.is_inside(old db, thread.puzzle_id, area))
+  claim if succeeds {
+    db.threads.row(case.thread_id)?.patch == old_hold
+      and holds.hold_on(db, case.thread_id, case.comment_id) is none
+  }
+
+  hold = check_as_seen(db, tx, seen)
+  threads.widen(edit db, edit tx, seen.value.thread_id, hold)
+}
+
+export mutation remove(edit db: State, edit tx: Tx, seen: Seen<Case>) {
+  spec case = seen.value
+  claim succeeds == is_up_for_decision(old db, tx.user_id, case)
+  claim if succeeds {
+    comments.has_removed(
+      old db,
+      db,
+      (thread, id) => thread == case.thread_id and id == case.comment_id,
+    )
+  }
+
+  _ = check_as_seen(db, tx, seen)
+  comments.remove_comments(edit db, edit tx, [(seen.value.thread_id, seen.value.comment_id)])
+}
+
+export mutation dismiss(edit db: State, edit tx: Tx, seen: Seen<Case>) {
+  spec case = seen.value
+  claim succeeds == is_up_for_decision(old db, tx.user_id, case)
+  claim if succeeds {
+    holds.has_settled(old db, db, key => key.0 == case.thread_id and key.1 == case.comment_id)
+      and db.dismissals.row((case.thread_id, case.comment_id)) is not none
+  }
+
+  claim identical(db.comments, old db.comments) and identical(db.threads, old db.threads)
+
+  _ = check_as_seen(db, tx, seen)
+  Case { thread_id, comment_id, .. } = seen.value
+  holds.settle_comment(edit db, edit tx, thread_id, comment_id, :dismissed)
+  db.dismissals.put((thread_id, comment_id), tx.now)
 }

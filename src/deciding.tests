@@ -1,5 +1,6 @@
 import calls { Edit }
-import server/scenarios { TestClient }
+import tasks
+import server/scenarios { Call, TestClient, kill, start }
 import ../share/grid { chair, grid_of }
 import ./account { signed_in }
 import ./comments
@@ -7,10 +8,11 @@ import ./main { play }
 import ./people { id_of, invited }
 import ./publishing { published }
 import ./reports {
-  Fans, outcomes, report, row_1, row_1_solved, rows_1_to_2, rows_1_to_3, whole, withdraw_latest,
+  Fans, outcomes, report, row_1, row_1_solved, rows_1_to_2, rows_1_to_3, sent_by, whole,
+  withdraw_latest,
 }
 import ./solving { mark }
-import ./threads { held, texts_in }
+import ./threads { expect_closed, held, texts_in }
 
 with scenarios
 
@@ -20,6 +22,21 @@ fn words_for(artist: TestClient) -> List<Text> {
   words = held_for(artist).map(it => Text(it.case.text))
   expect artist.send(Server.deciding.count()) == words.size
   words
+}
+
+pub type Decision = widen | remove | dismiss
+
+pub fn call_to_decide(client: TestClient, decision: Decision, case: Case) -> Call {
+  match decision {
+    :widen => client.new_call(Server.deciding.widen(Seen.of(case)))
+    :remove => client.new_call(Server.deciding.remove(Seen.of(case)))
+    :dismiss => client.new_call(Server.deciding.dismiss(Seen.of(case)))
+  }
+}
+
+// Decides on the comment that has waited longest.
+pub fn decide(artist: TestClient, decision: Decision) {
+  expect call_to_decide(artist, decision, held_for(artist)[0].case).send().status() == 200
 }
 
 fn reword(author: TestClient, thread: Str, id: Str, was: CommentText, text: CommentText) {
@@ -62,7 +79,8 @@ test "the longest waiting is first, across all of the artist's puzzles" {
   })
 }
 
-test "only the puzzle's artist is sent its reports, whatever their role is now" {
+test "only the puzzle's artist is sent its reports and decides, whatever their role is now" {
+  decision = each(Decision.widen, :remove, :dismiss)
   play(() => {
     Fans { sari, ayu, budi, thread, .. } = Fans()
     (admin, (wayan, _)) = (signed_in("admin"), invited("wayan", :artist))
@@ -73,6 +91,8 @@ test "only the puzzle's artist is sent its reports, whatever their role is now" 
 
     admin.send(Server.people.set_role(id_of(admin, "sari"), :solver))
     expect words_for(sari) == ["It's a chair"]
+    decide(sari, decision)
+    expect words_for(sari).is_empty()
   })
 }
 
@@ -86,5 +106,141 @@ test "disabling the artist or the reporter leaves a report waiting" {
     expect outcomes(citra, puzzle) == [none]
     withdraw_latest(citra, puzzle)
     expect texts_in(dewi, thread)[0] == held(rows_1_to_3)
+  })
+}
+
+// ## Decisions
+
+test "a dismissal releases a comment, and nobody can report it until its words change" {
+  play(() => {
+    Fans { sari, ayu, budi, citra, puzzle, thread, reply, .. } = Fans()
+    report(budi, thread, thread, whole)
+    report(ayu, thread, reply, whole)
+    decide(sari, :dismiss)
+    expect texts_in(budi, thread) == ["It's a chair", held(whole)]
+    expect outcomes(budi, puzzle) == [:dismissed] and outcomes(ayu, puzzle) == [none]
+
+    refusal = "The artist has let this comment stand. It can be reported if its words change."
+    expect report(citra, thread, thread, whole) fails e and e.message == refusal
+    reword(ayu, thread, thread, "It's a chair", "It's a chair")
+    kill()
+    start([])
+    expect report(citra, thread, thread, whole) fails e and e.message == refusal
+    reword(ayu, thread, thread, "It's a chair", "It's a stool")
+    report(citra, thread, thread, whole)
+  })
+}
+
+test "widening to a hold settles its reports, and any others in the thread that it covers" {
+  play(() => {
+    Fans { sari, ayu, budi, citra, dewi, puzzle, thread, reply } = Fans()
+    report(budi, thread, thread, rows_1_to_3)
+    report(dewi, thread, reply, rows_1_to_2)
+    report(ayu, thread, reply, whole)
+    decide(sari, :widen)
+    expect [copy budi, dewi, ayu].map(it => outcomes(it, puzzle))
+      == [[:widened], [:widened], [none]]
+    expect held_for(sari).map(it => (it.case.patch, it.hold)) == [(rows_1_to_3, whole)]
+    expect_closed(budi, puzzle)
+    expect texts_in(citra, thread) == ["It's a chair", "Nice start"]
+  })
+}
+
+type Meanwhile = edited | widened | reported | withdrawn | sent_again | all_withdrawn | dismissed
+
+test "a decision changes nothing if the words, the patch or the reports have changed" {
+  set_time_limit(2m)
+  meanwhile =
+    each(Meanwhile.edited, :widened, :reported, :withdrawn, :sent_again, :all_withdrawn, :dismissed)
+  play(() => {
+    Fans { sari, ayu, budi, citra, puzzle, thread, .. } = Fans()
+    for sender in [copy budi, copy citra] { report(sender, thread, thread, rows_1_to_3) }
+    seen = copy held_for(sari)[0].case
+    if meanwhile is :withdrawn | :sent_again | :all_withdrawn { withdraw_latest(citra, puzzle) }
+    match meanwhile {
+      :edited => reword(ayu, thread, thread, "It's a chair", "It's a stool")
+      :widened => sari.send(Server.threads.widen(thread, rows_1_to_2))
+      :reported => report(ayu, thread, thread, rows_1_to_2)
+      :withdrawn => {}
+      :sent_again => report(citra, thread, thread, rows_1_to_3, note: "Another reason")
+      :all_withdrawn => withdraw_latest(budi, puzzle)
+      :dismissed => decide(sari, :dismiss)
+    }
+
+    before = (held_for(sari), sari.send(Server.threads.list(puzzle)), sent_by(budi, puzzle))
+    for decision in Decision.all {
+      expect call_to_decide(sari, decision, seen).send().text_at("code") == "changed_elsewhere"
+      expect (held_for(sari), sari.send(Server.threads.list(puzzle)), sent_by(budi, puzzle))
+        == before
+    }
+  })
+}
+
+test "a comment that nobody has reported can't be dismissed" {
+  play(() => {
+    Fans { sari, budi, thread, .. } = Fans()
+    case = Case {
+      thread_id: thread,
+      comment_id: thread,
+      text: "It's a chair",
+      patch: row_1,
+      report_ids: [],
+    }
+
+    expect sari.send(Server.deciding.dismiss(Seen.of(case))) fails e and e.kind is :not_found
+    report(budi, thread, thread, whole)
+  })
+}
+
+test "nobody else decides on a report or withdraws it, whatever they guess" {
+  play(() => {
+    Fans { sari, ayu, budi, citra, puzzle, thread, .. } = Fans()
+    report(budi, thread, thread, rows_1_to_3, note: "Names it")
+    case = copy held_for(sari)[0].case
+    withdrawing = Server.reports.withdraw(thread, thread, case.report_ids[0])
+    for other in [ayu, citra, invited("wayan", :artist).0, signed_in("admin")] {
+      expect other.send(withdrawing) fails e and e.kind is :not_found
+      for decision in Decision.all {
+        for guess in [copy case, Case { ..case, text: "It's a stool" }] {
+          expect call_to_decide(other, decision, guess).send().text_at("message")
+            == "Only this puzzle's artist can do that."
+        }
+      }
+    }
+
+    expect sari.send(withdrawing) fails e and e.kind is :not_found
+    expect budi.send(Server.deciding.dismiss(Seen.of(case))) fails e and e.kind is :forbidden
+    expect outcomes(budi, puzzle) == [none]
+  })
+}
+
+test "a report that races a dismissal is never dismissed unseen" {
+  play(() => {
+    Fans { sari, budi, citra, puzzle, thread, .. } = Fans()
+    report(budi, thread, thread, rows_1_to_3)
+    dismissing = Server.deciding.dismiss(Seen.of(held_for(sari)[0].case))
+    accepted = simulate(only: [], () => tasks.map_index(2, i => match i {
+      0 => sari.post_call(dismissing).status() == 200
+      else => citra.post_call(Server.reports.send(thread, thread, whole, "")).status() == 200
+    }))
+
+    expect accepted[0] != accepted[1]
+    expect outcomes(budi, puzzle) + outcomes(citra, puzzle)
+      == if accepted[0] { [:dismissed] } else { [none, none] }
+  })
+}
+
+test "a decision settles every report or none, even if the server crashes or its disk fails" {
+  set_time_limit(2m)
+  play(() => {
+    Fans { sari, budi, citra, puzzle, thread, .. } = Fans()
+    for sender in [copy budi, copy citra] { report(sender, thread, thread, rows_1_to_3) }
+    removing = Server.deciding.remove(Seen.of(held_for(sari)[0].case))
+    reply = simulate(() => sari.post_call(removing))
+    is_removed = texts_in(sari, thread) == ["Nice start"]
+    expect is_removed or reply.end != :status(200)
+    for sender in [budi, citra] {
+      expect outcomes(sender, puzzle) == if is_removed { [:removed] } else { [none] }
+    }
   })
 }

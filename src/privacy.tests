@@ -5,7 +5,7 @@ import server/scenarios { Call, TestClient, served_routes }
 import ../share/grid { chair }
 import ../share/patch { corner }
 import ./account { joined, signed_in }
-import ./deciding
+import ./deciding { Case, Decision, call_to_decide }
 import ./drafts { as_artist, changes_for, drawn, requests_for_draft }
 import ./main { play }
 import ./publishing
@@ -67,23 +67,29 @@ fn requests_about(client: TestClient, puzzle: Str, thread_ids: [Text]) -> List<C
     client.new_call(Server.solving.save_marks(puzzle, changes_for(almost))),
   ]
 
-  about_puzzle + thread_ids.flat_map(id => [
-    client.new_call(Server.comments.list(id)),
-    client.new_call(Server.comments.has_own(id)),
-    client.new_call(Server.reports.send(id, id, Patch.whole(4, 5), "")),
-    client.new_call(Server.reports.withdraw(id, id, id)),
-    client.new_call(Server.comments.reply(id, "Hi")),
-    client.new_call(Server.comments.update(id, id, Edit.of("Look", "Hi"))),
-    client.new_call(Server.comments.remove(Seen.of(comments.Comment {
-      thread_id: id,
-      id,
-      text: "Look",
-    }))),
-    client.new_call(Server.comments.remove_own(id)),
-    client.new_call(Server.comments.remove_all(id, id)),
-    client.new_call(Server.reading.mark_read(id, id)),
-    client.new_call(Server.threads.widen(id, Patch.whole(4, 5))),
-  ])
+  about_puzzle + thread_ids.flat_map(
+    id => [
+      client.new_call(Server.comments.list(id)),
+      client.new_call(Server.comments.has_own(id)),
+      client.new_call(Server.reports.send(id, id, Patch.whole(4, 5), "")),
+      client.new_call(Server.reports.withdraw(id, id, id)),
+      client.new_call(Server.comments.reply(id, "Hi")),
+      client.new_call(Server.comments.update(id, id, Edit.of("Look", "Hi"))),
+      client.new_call(Server.comments.remove(Seen.of(comments.Comment {
+        thread_id: id,
+        id,
+        text: "Look",
+      }))),
+      client.new_call(Server.comments.remove_own(id)),
+      client.new_call(Server.comments.remove_all(id, id)),
+      client.new_call(Server.reading.mark_read(id, id)),
+      client.new_call(Server.threads.widen(id, Patch.whole(4, 5))),
+    ]
+      + Decision.all.map(decision => {
+        case = Case { thread_id: id, comment_id: id, text: "Look", patch: corner, report_ids: [] }
+        call_to_decide(client, decision, case)
+      })
+  )
 }
 
 // A new route fails the test until it's called above, unless it's Stet's own or about accounts.

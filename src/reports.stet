@@ -19,6 +19,7 @@ spec fn is_acceptable(db: State, user_id: Text, thread_id: Text, id: Text, area:
     and area.right < puzzle.width
     and area.bottom < puzzle.height
     and db.reports.row((thread_id, id, user_id)) is none
+    and db.dismissals.row((thread_id, id)) is none
     and db.count_reports_by(user_id, thread.puzzle_id) < 5
 }
 

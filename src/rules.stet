@@ -226,7 +226,8 @@ pub fn keeps_reports_waiting(before: State, after: State, viewer: Viewer) -> Boo
     is_withdrawn = sender_id == viewer.id
     is_removed = not after.comments.has((thread_id, comment_id))
     is_covered = after.threads.get(thread_id) is some(thread) and thread.patch.covers(report.area)
-    new_report is none and (is_withdrawn or is_removed or is_covered)
+    is_dismissed = after.dismissals.has((thread_id, comment_id))
+    new_report is none and (is_withdrawn or is_removed or is_covered or is_dismissed)
   })
 }
 
@@ -234,6 +235,31 @@ pub fn settles_removed_comments(before: State, after: State) -> Bool {
   after.comments.all_changes(before.comments, (key, _, new_comment) => {
     new_comment is not none or after.reports.count_under(key) == 0
   })
+}
+
+pub fn dismisses_as_artist(before: State, after: State, viewer: Viewer) -> Bool {
+  after.dismissals.all_changes(before.dismissals, (key, _, new_dismissal) => {
+    if new_dismissal is none { return true }
+    thread = before.threads.get(key.0) else return false
+    access.is_artist_of(before, viewer, thread.puzzle_id)
+  })
+}
+
+pub fn keeps_dismissals(before: State, after: State) -> Bool {
+  are_kept = after.dismissals.all_changes(before.dismissals, (key, _, new_dismissal) => {
+    new_dismissal is not none
+      or not after.comments.has(key)
+      or words_in(after, key) != words_in(before, key)
+  })
+
+  are_kept and after.reports.all_changes(before.reports, (key, _, new_report) => {
+    new_report is none or not after.dismissals.has((key.0, key.1))
+  })
+}
+
+fn words_in(db: State, key: (Text, Text)) -> Text? {
+  stored = try db.comments.get(key)
+  stored.read(private_rows.read_as(stored.owner))?.text
 }
 
 fn is_by(stored: Private<Comment>, viewer: Viewer) -> Bool {

@@ -155,6 +155,10 @@ pub type State {
 
   // By puzzle, sender and an id that's made when it's settled.
   pub settled_reports: store.Table<(Text, Text, Text), SettledReport> = store.Table(),
+
+  // By thread and comment. Each is when its reports were dismissed, and lasts until its words
+  // change.
+  pub dismissals: store.Table<(Text, Text), Moment> = store.Table(),
 }
 
 pub State is store.Tables
@@ -240,6 +244,7 @@ pub State is saved_state.Stored {
       bookmarks: _,
       reports: _,
       settled_reports: _,
+      dismissals: _,
     } = after
 
     viewer = access.writer(tx)
@@ -350,5 +355,13 @@ pub State is saved_state.Stored {
     by_removal = rules.settles_removed_comments(before, after)
     kept_removals = tx.keeps_rule("a removal settles its comments' reports", by_removal)
     proved require kept_removals
+
+    as_its_artist = rules.dismisses_as_artist(before, after, viewer)
+    kept_dismissers = tx.keeps_rule("only the puzzle's artist dismisses", as_its_artist)
+    proved require kept_dismissers
+
+    do_last = rules.keeps_dismissals(before, after)
+    kept_dismissals = tx.keeps_rule("a dismissal stands until the words change", do_last)
+    proved require kept_dismissals
   }
 }

@@ -326,3 +326,27 @@ test "a removal settles its comments' reports" {
     db.reports.remove(citras_report)
   })
 }
+
+fn dismiss(edit db: State) {
+  db.reports.remove(citras_report)
+  db.dismissals.put(("first", "first"), Moment.epoch())
+}
+
+test "only the puzzle's artist dismisses" {
+  user_id = each("ayu", "citra", "sari")
+  expect is_allowed_in(reported_state(), user_id, Role.admin.rank(), db => dismiss(edit db))
+    == (user_id == "sari")
+}
+
+test "a dismissal stands until the words change" {
+  var before = reported_state()
+  dismiss(edit before)
+  expect not is_allowed_in(before, "citra", db => report(edit db, "citra"))
+  text: CommentText = each("Hello", "Edited")
+  is_saved = is_allowed_in(before, "ayu", db => {
+    write(edit db, "first", "first", "ayu", text)
+    db.dismissals.remove(("first", "first"))
+  })
+
+  expect is_saved == (text == "Edited")
+}

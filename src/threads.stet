@@ -128,7 +128,7 @@ export mutation widen(edit db: State, edit tx: Tx, id: Text, area: Patch) {
   holds.settle_covered(edit db, edit tx, id, area)
 }
 
-spec fn is_inside(db: State, puzzle_id: Str, area: Patch) -> Bool {
+pub spec fn is_inside(db: State, puzzle_id: Str, area: Patch) -> Bool {
   db.puzzles.row(puzzle_id) is some(puzzle)
     and area.right < puzzle.width
     and area.bottom < puzzle.height
