@@ -28,6 +28,10 @@ pub data Readable {
   may_edit: Bool,
   may_remove: Bool,
   may_remove_all: Bool,
+
+  // Everyone but the artist may choose to report it, and is told at once if that would be refused.
+  may_report: Bool,
+  report_refusal: Text?,
 }
 
 // Gives the oldest first.
@@ -63,6 +67,8 @@ export query list(user: User, db: State, thread_id: Text) -> List<Post> {
           may_edit: access.comment_refusal(db, viewer, thread, saved, :update) is none,
           may_remove: access.comment_refusal(db, viewer, thread, saved, :remove) is none,
           may_remove_all: access.comment_refusal(db, viewer, thread, saved, :remove_all) is none,
+          may_report: not access.is_artist_of(db, viewer, thread.puzzle_id),
+          report_refusal: access.report_refusal(db, viewer, thread_id, id).map(it => Text(it)),
         }),
       )
     }

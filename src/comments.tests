@@ -132,7 +132,9 @@ test "a solver edits their comment, and the artist removes it and then the last 
     wait(2h)
     sari.send(Server.comments.reply(thread, "Well spotted."))
     tab = ayu.open_tab("/puzzles/{puzzle}?thread={thread}")
-    expect not tab.is_visible("Options for sari's comment")
+    tab.click("Options for sari's comment")
+    expect tab.texts(css("[role=menuitem]")) == ["Report a spoiler"]
+    tab.press("escape")
     tab.click("Options for ayu's comment")
     tab.click("Edit")
     tab.type("Your comment", "Look at the 5.")

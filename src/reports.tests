@@ -1,11 +1,13 @@
 import tasks
-import server/scenarios { TestClient }
+import test_tabs { BrowserTab, css }
+import server/scenarios { TestClient, becomes_true, wait }
 import ../share/grid { chair }
 import ./account { joined }
 import ./drafts { as_artist }
 import ./main { play }
 import ./publishing { published }
-import ./solving { mark }
+import ./solving { mark, shows, square }
+import ./threads { held }
 import ./comments
 
 with scenarios
@@ -154,5 +156,104 @@ test "a report is withdrawn even from a closed thread, but not by a call for an 
     mark(budi, puzzle, ".??? ???? ????")
     withdraw_latest(budi, puzzle)
     expect sent_by(budi, puzzle).is_empty()
+  })
+}
+
+// ## Through the page
+
+pub fn begin_report(tab: BrowserTab, author: Str) {
+  for button in ["Options for {author}'s comment", "Report a spoiler"] { tab.click(button) }
+}
+
+const note_label = "Note for the artist (optional)"
+
+test "a solver drags out a report on a phone, which marks no square and holds the comment"
+    with test_tabs {
+  set_time_limit(2m)
+  play(() => {
+    Fans { budi, dewi, puzzle, thread, .. } = Fans()
+    tab = budi.open_tab("/puzzles/{puzzle}?thread={thread}")
+    watching = dewi.open_tab(tab.address())
+    tab.resize(360, 800)
+    begin_report(tab, "ayu")
+    expect tab.texts(css("blockquote")) == ["It's a chair"] and tab.is_disabled("Send report")
+
+    // The rectangle is stretched to take in the patch.
+    tab.drag(square(2, 1), square(3, 2))
+    expect tab.is_visible("Gives away rows 1–3, columns 1–4")
+    tab.type(note_label, "Names it")
+    tab.click("Send report")
+    expect sent_by(budi, puzzle).map(it => (it.area, it.note)) == [(rows_1_to_3, "Names it")]
+    expect tab.texts(css(".held, .words")) == [held(rows_1_to_3), "Nice start"]
+    expect shows(tab, "#... ???? ???? ???? ????") and tab.is_visible("Fill")
+    expect tab.has_text(css(".toasts"), "Thank you.")
+      and not tab.has_text(css("body"), "It's a chair")
+    expect becomes_true(5s, () => watching.texts(css(".words")) == ["Nice start"])
+  })
+}
+
+test "a report can be made with the keyboard alone" with test_tabs {
+  play(() => {
+    Fans { ayu, puzzle, thread, reply, .. } = Fans()
+    tab = ayu.open_tab("/puzzles/{puzzle}?thread={thread}")
+    tab.focus("Options for citra's comment")
+    for key in "enter enter".words() { tab.press(key) }
+    expect tab.is_focused(square(1, 1))
+    for key in "shift+down space".words() { tab.press(key) }
+    for _ in 0..10 {
+      if not tab.is_focused("Send report") { tab.press("tab") }
+    }
+
+    tab.press("enter")
+    expect sent_by(ayu, puzzle).map(it => (it.comment_id, it.area, it.note))
+      == [(reply, rows_1_to_2, "")]
+    expect tab.is_focused(css("#talk"))
+  })
+}
+
+test "a long note is refused and kept, and a second report is refused before it's begun"
+    with test_tabs {
+  play(() => {
+    Fans { sari, citra, puzzle, thread, .. } = Fans()
+    tab = citra.open_tab("/puzzles/{puzzle}?thread={thread}")
+    begin_report(tab, "citra")
+    tab.click("Whole picture")
+    tab.type(note_label, "x".repeat(301))
+    tab.click("Send report")
+    expect tab.is_visible("Keep your note to 300 characters.") and tab.value(note_label).size == 301
+    tab.type(note_label, "Sorry")
+    wait(1s)
+    tab.click("Send report")
+    expect sent_by(citra, puzzle).map(it => it.area) == [whole]
+
+    wait(1s)
+    begin_report(tab, "citra")
+    expect tab.is_visible("You already have a report waiting on this comment.")
+    expect not tab.is_visible("Send report")
+
+    artist = sari.open_tab(tab.address())
+    artist.click("Options for ayu's comment")
+    expect artist.texts(css("[role=menuitem]")) == ["Remove", "Remove all their comments"]
+  })
+}
+
+type Interruption = held | removed | closed
+
+test "the board goes back to marking if the comment is held, removed or closed during a report"
+    with test_tabs {
+  interruption = each(Interruption.held, :removed, :closed)
+  play(() => {
+    Fans { sari, ayu, budi, dewi, puzzle, thread, .. } = Fans()
+    tab = budi.open_tab("/puzzles/{puzzle}?thread={thread}")
+    begin_report(tab, "ayu")
+    expect not tab.is_visible("Fill")
+    match interruption {
+      :held => report(dewi, thread, thread, whole)
+      :removed => ayu.send(Server.comments.remove_own(thread))
+      :closed => sari.send(Server.threads.widen(thread, whole))
+    }
+
+    expect becomes_true(5s, () => tab.is_visible("Fill"))
+    expect not tab.is_visible("Send report") and not tab.has_text(css("body"), "It's a chair")
   })
 }

@@ -6,12 +6,15 @@ import icons { Icon }
 import widgets/dialog
 import widgets/menus
 import widgets/relative_time { RelativeTime }
+import widgets/toasts
 import ../../share/patch { Patch }
 import ../../src/comments { Comment, Post, Readable }
 import ../../src/reading
 import ../../src/threads { Outline }
+import ./reporting { ReportForm }
+import ./talk
 
-pub view Conversation(outline: Outline) {
+pub view Conversation(outline: Outline, whole: Patch, chat: talk.talk) {
   live posts = Server.comments.list(outline.id)
 
   // A held comment hasn't been shown, so it's still new if it's released.
@@ -26,14 +29,31 @@ pub view Conversation(outline: Outline) {
     await Server.reading.mark_read(outline.id, shown) catch _ {}
   }
 
+  fn begin_report(body: Readable) {
+    if body.report_refusal is some(reason) {
+      toasts.show(reason)
+    } else {
+      chat.begin(:reporting(body.comment.id, outline.patch))
+    }
+  }
+
   if @posts is some(posts) {
+    if chat.choice is some(:reporting(comment_id, _)) {
+      <ReportForm
+        key={comment_id}
+        post={posts.first_where(it => it.id == comment_id)}
+        patch={outline.patch}
+        whole={whole}
+        chat={chat}
+      />
+    }
     <ol class="posts" tabindex="-1">
       if posts.first()?.id != outline.id {
         <li class="muted">"The first comment was removed."</li>
       }
       for post in posts {
         match post.body {
-          :readable(body) => <PostItem post={post} body={body}/>
+          :readable(body) => <PostItem post={post} body={body} on.report={begin_report(body)}/>
           :held(hold) => <li tabindex="-1">
             <Byline post={post}></Byline><p class="held"><HeldNotice hold={hold}/></p>
           </li>
@@ -77,7 +97,7 @@ pub view HeldNotice(hold: Patch) {
   <Icon name={icons.eye_off}/>" Held as a possible spoiler · {hold.label()}"
 }
 
-view PostItem(post: Post, body: Readable) {
+view PostItem(post: Post, body: Readable, on.report) {
   var is_editing = false
 
   <li tabindex="-1">
@@ -86,8 +106,13 @@ view PostItem(post: Post, body: Readable) {
         <RelativeTime at={body.written_at} is_past={true}/>
         if body.is_edited { " · edited" }
       </small>
-      if body.may_edit or body.may_remove {
-        <PostMenu author={post.author} body={body} on.reword={@is_editing = true}/>
+      if body.may_edit or body.may_remove or body.may_report {
+        <PostMenu
+          author={post.author}
+          body={body}
+          on.reword={@is_editing = true}
+          on.report={on.report()}
+        />
       }
     </Byline>
     if @is_editing {
@@ -98,7 +123,7 @@ view PostItem(post: Post, body: Readable) {
   </li>
 }
 
-view PostMenu(author: Text, body: Readable, on.reword) {
+view PostMenu(author: Text, body: Readable, on.reword, on.report) {
   live decision = calls.deciding_on(body.comment)
 
   action remove() {
@@ -131,6 +156,9 @@ view PostMenu(author: Text, body: Readable, on.reword) {
     view label() { <Icon name={icons.ellipsis}/> }
     if body.may_edit {
       <menus.MenuItem on.click={on.reword()}>"Edit"</menus.MenuItem>
+    }
+    if body.may_report {
+      <menus.MenuItem on.click={on.report()}>"Report a spoiler"</menus.MenuItem>
     }
     if body.may_remove {
       <menus.MenuItem on.click={remove()}>"Remove"</menus.MenuItem>

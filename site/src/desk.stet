@@ -37,7 +37,11 @@ pub view Desk(sheet: Sheet, pad: pencil.pencil, chat: talk.talk, edit tool: Tool
         <Toolbar pad={pad} tool={edit @tool}/>
       } else if chat.choice is not none {
         <p class="alert primary" role="status">
-          "Drag across the squares that the comment is about."
+          if chat.choice is some(:reporting(_, _)) {
+            "Drag across the squares that the comment gives away."
+          } else {
+            "Drag across the squares that the comment is about."
+          }
         </p>
         if not pad.is_saved { <SaveStatus pad={pad}/> }
       } else if sheet.standing == :finished {

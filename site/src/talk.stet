@@ -3,7 +3,7 @@
 import ../../share/patch { Patch }
 import ../../src/threads { Outline }
 
-pub type Choice = new_thread(Patch?) | widening(Patch)
+pub type Choice = new_thread(Patch?) | widening(Patch) | reporting(comment_id: Text, area: Patch)
 
 pub helper talk(outlines: List<Outline>, current_id: Str, on.visit: Text) {
   pub var choice: Choice? = none
@@ -16,12 +16,21 @@ pub helper talk(outlines: List<Outline>, current_id: Str, on.visit: Text) {
   pub live chosen: Patch? = match @choice {
     some(:new_thread(area)) => area
     some(:widening(area)) => area
+    // The artist may widen the patch meanwhile.
+    some(:reporting(_, area)) => @current?.patch.joined(area)
     none => none
   }
 
   // The thread that was being widened may be removed meanwhile.
   task give_up_widening {
     run while @current is none and @choice is some(:widening(_))
+
+    @choice = none
+  }
+
+  // The thread that was being reported in may be removed too, or close.
+  task give_up_reporting {
+    run while @current?.preview is none and @choice is some(:reporting(_, _))
 
     @choice = none
   }
@@ -47,12 +56,12 @@ pub helper talk(outlines: List<Outline>, current_id: Str, on.visit: Text) {
     Window.focus("square-0-0")
   }
 
-  // A patch only grows, so widening keeps the squares that it has.
+  // A patch only grows, so a widening or a report keeps the squares that it has.
   pub fn choose(area: Patch) {
-    @choice = if @current is some(outline) {
-      :widening(outline.patch.joined(area))
-    } else {
-      :new_thread(area)
+    @choice = match (@current, @choice) {
+      (some(_), some(:reporting(comment_id, _))) => :reporting(comment_id, area)
+      (some(outline), _) => :widening(outline.patch.joined(area))
+      (none, _) => :new_thread(area)
     }
   }
 }

@@ -28,7 +28,7 @@ pub view TalkPanel(sheet: Sheet, chat: talk.talk) {
         </div>
         <RemoveOwnButton key={outline.id} thread_id={outline.id}/>
       } else {
-        <Conversation key={outline.id} outline={outline}/>
+        <Conversation key={outline.id} outline={outline} whole={Patch.all_of(@marks)} chat={chat}/>
       }
     } else if chat.choice is some(:new_thread(area)) {
       <NewThread puzzle_id={sheet.id} area={area} chat={chat}/>

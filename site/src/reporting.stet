@@ -1,0 +1,53 @@
+// How a reader reports a comment as a spoiler.
+import widgets/toasts
+import ../../share/patch { Patch }
+import ../../src/comments { Post }
+import ../../src/reports
+import ./talk
+
+pub view ReportForm(post: Post?, patch: Patch, whole: Patch, chat: talk.talk) {
+  live area = chat.chosen else patch
+
+  // The comment may be removed meanwhile, or held by another's report.
+  task give_up {
+    run while post?.body is not some(:readable(_))
+
+    chat.cancel()
+  }
+
+  some(Post { author, body: :readable(body), .. }) = post else return
+
+  <form
+    class="card report-form"
+    aria-label="Report a spoiler"
+    on.submit={
+      await Server.reports.send(body.comment.thread_id, body.comment.id, @area, form)
+      toasts.show("Thank you. The comment is held until the artist decides.", kind: :success)
+      chat.visit(body.comment.thread_id)
+    }
+  >
+    <h3>"Report {author}'s comment"</h3>
+    <blockquote>{body.comment.text}</blockquote>
+    <div class="row">
+      <strong role="status">
+        if @area == patch {
+          "Drag on the grid, beyond the outline"
+        } else {
+          "Gives away {@area.label().lower_ascii()}"
+        }
+      </strong>
+      <button type="button" class="small end" on.click={chat.choose(whole)}>"Whole picture"</button>
+    </div>
+    <label>
+      "Note for the artist (optional)"
+      <textarea name="note" rows="2"></textarea>
+    </label>
+    <small class="muted">
+      "Only the artist sees your name and your note, of up to 300 characters."
+    </small>
+    <footer>
+      <button type="button" on.click={chat.visit(body.comment.thread_id)}>"Cancel"</button>
+      <button class="primary" disabled={@area == patch}>"Send report"</button>
+    </footer>
+  </form>
+}
