@@ -23,6 +23,7 @@
 .waiting { --tone: var(--soga) }
 .open { --tone: var(--leaf) }
 .held { color: var(--soga) }
+.note { white-space: pre-wrap }
 .badge.news { background: var(--hibiscus); color: var(--card) }
 .tally { display: inline-flex; align-items: center; gap: 0.25em; color: var(--tone); font-size: 0.8125rem; font-weight: 500 }
 

@@ -4,10 +4,11 @@ import server/backend { Tx, User }
 import server/private_rows { Private }
 import ../share/patch { Patch }
 import ./access { Viewer, reader, writer }
-import ./state { Outcome, Report, State }
+import ./state { Report, State }
 import ./threads
 
 pub type NoteText = state.NoteText
+pub type Outcome = state.Outcome
 
 spec fn is_acceptable(db: State, user_id: Text, thread_id: Text, id: Text, area: Patch) -> Bool {
   thread = db.threads.row(thread_id) else return false

@@ -3,6 +3,7 @@ import test_tabs { BrowserTab, css }
 import server/scenarios { TestClient, becomes_true, wait }
 import ../share/grid { chair }
 import ./account { joined }
+import ./deciding { decide }
 import ./drafts { as_artist }
 import ./main { play }
 import ./publishing { published }
@@ -255,5 +256,35 @@ test "the board goes back to marking if the comment is held, removed or closed d
 
     expect becomes_true(5s, () => tab.is_visible("Fill"))
     expect not tab.is_visible("Send report") and not tab.has_text(css("body"), "It's a chair")
+  })
+}
+
+test "a reporter sees what became of each report, and withdraws one from a closed thread"
+    with test_tabs {
+  play(() => {
+    Fans { sari, ayu, budi, puzzle, thread, reply, .. } = Fans()
+    lone = ayu.send(Server.threads.start(puzzle, row_1, "A chair, surely"))
+    report(budi, lone, lone, whole, note: "Gone")
+    decide(sari, :remove)
+    report(budi, thread, reply, rows_1_to_3)
+    decide(sari, :dismiss)
+    report(budi, thread, replied(ayu, thread, "The seat"), rows_1_to_2)
+    report(budi, thread, thread, whole, note: "Names it")
+    decide(sari, :widen)
+
+    tab = budi.open_tab("/puzzles/{puzzle}?thread={thread}")
+    expect tab.is_visible("4 squares left to mark")
+    expect tab.texts(css(".own-reports :is(strong, small, p, .badge, button)")) == [
+      "Rows 1–5, columns 1–4", "Conversation A", "Names it", "Waiting", "Withdraw",
+      "Rows 1–2, columns 1–4", "Conversation A", "Widened",
+      "Rows 1–3, columns 1–4", "Conversation A", "Dismissed",
+      "Rows 1–5, columns 1–4", "Gone", "Removed",
+    ]
+
+    expect not tab.received_text().contains("chair")
+    tab.click("Withdraw your report of rows 1–5, columns 1–4")
+    tab.click("All conversations")
+    expect tab.texts(css(".own-reports .badge")) == ["Widened", "Dismissed", "Removed"]
+    expect not ayu.open_tab("/puzzles/{puzzle}").is_visible("Your reports")
   })
 }

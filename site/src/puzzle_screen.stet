@@ -3,6 +3,7 @@ import icons { Icon }
 import widgets/shortcuts
 import widgets/toasts
 import ../../share/grid { Change }
+import ../../src/reports
 import ../../src/solving { Finishers, Sheet }
 import ../../src/threads
 import ./desk { Desk, Tool }
@@ -18,6 +19,7 @@ view PuzzleScreen(id: Text, edit thread: Text = "") at "/puzzles/{id}" in Shell 
   live sheet = await Server.solving.sheet(id)
   live finishers = await Server.solving.finishers(id)
   live outlines = await Server.threads.list(id)
+  live sent = await Server.reports.mine(id)
   live pad = pencil.pencil(@sheet.marks, on.save: await save_marks(value))
   live chat = talk.talk(@outlines, @thread, on.visit: @thread = value)
   var tool = Tool.fill
@@ -57,7 +59,7 @@ view PuzzleScreen(id: Text, edit thread: Text = "") at "/puzzles/{id}" in Shell 
     </header>
     <div class="workspace">
       <Desk sheet={@sheet} pad={@pad} chat={@chat} tool={edit @tool}/>
-      <TalkPanel sheet={@sheet} chat={@chat}/>
+      <TalkPanel sheet={@sheet} sent={@sent} chat={@chat}/>
     </div>
     if @shows_help { <Help on.close={@shows_help = false}/> }
   </main>

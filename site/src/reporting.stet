@@ -1,8 +1,8 @@
-// How a reader reports a comment as a spoiler.
+// How a reader reports a comment as a spoiler, and follows what comes of it.
 import widgets/toasts
 import ../../share/patch { Patch }
 import ../../src/comments { Post }
-import ../../src/reports
+import ../../src/reports { Outcome, Sent }
 import ./talk
 
 pub view ReportForm(post: Post?, patch: Patch, whole: Patch, chat: talk.talk) {
@@ -50,4 +50,43 @@ pub view ReportForm(post: Post?, patch: Patch, whole: Patch, chat: talk.talk) {
       <button class="primary" disabled={@area == patch}>"Send report"</button>
     </footer>
   </form>
+}
+
+// These never show a comment's words, so they stay when its thread closes or goes.
+pub view OwnReports(sent: [Sent], chat: talk.talk) {
+  if sent.is_empty() { return }
+  <h2>"Your reports"</h2>
+  <ul class="list own-reports">
+    for report in sent {
+      <li>
+        <div>
+          <strong>{report.area.label()}</strong>
+          if chat.all.first_where(it => it.id == report.thread_id) is some(outline) {
+            <small>"Conversation {chat.letter_of(outline)}"</small>
+          }
+          if not report.note.is_blank() { <p class="note">{report.note}</p> }
+        </div>
+        <span class="badge" class.warning={report.outcome is none}>{status(report.outcome)}</span>
+        if report.outcome is none {
+          <button
+            class="small"
+            aria-label="Withdraw your report of {report.area.label().lower_ascii()}"
+            on.click={
+              await Server.reports.withdraw(report.thread_id, report.comment_id, report.id)
+              Window.focus("talk")
+            }
+          >
+            "Withdraw"
+          </button>
+        }
+      </li>
+    }
+  </ul>
+}
+
+table status(outcome: Outcome?) -> Str {
+  none             => "Waiting"
+  some(:widened)   => "Widened"
+  some(:removed)   => "Removed"
+  some(:dismissed) => "Dismissed"
 }

@@ -2,14 +2,16 @@
 import icons { Icon }
 import ../../share/grid { Grid }
 import ../../share/patch { Patch }
+import ../../src/reports { Sent }
 import ../../src/solving { Sheet }
 import ../../src/threads { Outline }
 import ./conversation { Conversation, HeldNotice, RemoveOwnButton }
 import ./outlines { tone }
+import ./reporting { OwnReports }
 import ./talk
 import ./widening { Widener }
 
-pub view TalkPanel(sheet: Sheet, chat: talk.talk) {
+pub view TalkPanel(sheet: Sheet, sent: [Sent], chat: talk.talk) {
   live marks = sheet.marks  // These are the saved ones, since only those open anything.
 
   <aside id="talk" class="stack" tabindex="-1" aria-label="Conversations">
@@ -35,6 +37,7 @@ pub view TalkPanel(sheet: Sheet, chat: talk.talk) {
     } else {
       <ThreadList marks={@marks} chat={chat}/>
     }
+    <OwnReports sent={sent} chat={chat}/>
   </aside>
 }
 
