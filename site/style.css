@@ -48,6 +48,11 @@ h1 { font-size: 2rem }
 h2 { font-family: var(--font-heading); font-size: 1.25rem }
 .brand { font-family: var(--font-heading); font-size: 1.125rem }
 
+/* An artist's five links only fit a tablet's top bar without their icons. */
+@media (48rem < width < 56rem) {
+  .shell > header nav svg { display: none }
+}
+
 /* A wall of puzzles or drafts. Each title's link covers its whole tile. */
 .tiles { display: grid; grid-template-columns: repeat(auto-fill, minmax(min(14rem, 40vw), 1fr)); gap: 1rem; padding: 0; list-style: none }
 .tiles > li { position: relative; display: flex; flex-direction: column; gap: 0.25rem; padding: 1rem }

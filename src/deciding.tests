@@ -1,6 +1,7 @@
 import calls { Edit }
 import tasks
-import server/scenarios { Call, TestClient, kill, start }
+import test_tabs { css }
+import server/scenarios { Call, TestClient, becomes_true, kill, start, wait }
 import ../share/grid { chair, grid_of }
 import ./account { signed_in }
 import ./comments
@@ -242,5 +243,127 @@ test "a decision settles every report or none, even if the server crashes or its
     for sender in [budi, citra] {
       expect outcomes(sender, puzzle) == if is_removed { [:removed] } else { [none] }
     }
+  })
+}
+
+// ## Through the page
+
+const reports_link = "nav a[href='/reports']"
+
+test "the Reports screen shows each held comment, and its link counts them" with test_tabs {
+  play(() => {
+    Fans { sari, ayu, budi, citra, puzzle, thread, reply, .. } = Fans()
+    tab = sari.open_tab("/reports")
+    expect tab.is_visible("No reports are waiting.") and tab.texts(css(reports_link)) == ["Reports"]
+    expect ayu.open_tab("/").count(css(reports_link)) == 0
+
+    report(budi, thread, reply, rows_1_to_2, note: "Row 2 too")
+    report(citra, thread, reply, rows_1_to_3)
+    report(budi, thread, thread, whole, note: "Names it")
+    expect becomes_true(5s, () => tab.texts(css("{reports_link} .badge")) == ["2"])
+    expect tab.texts(css(".case :is(h2, hgroup p, blockquote)"))
+      == ["Kursi", "citra wrote:", "Nice start", "Kursi", "ayu wrote:", "It's a chair"]
+    expect tab.texts(css(".patch-key")) == List.filled(2, "Patch: row 1, columns 1–4")
+    expect tab.texts(css(".hold-key"))
+      == ["Hold: rows 1–3, columns 1–4", "Hold: rows 1–5, columns 1–4"]
+    expect tab.texts(css(".case strong")) == ["budi", "citra", "budi"].map(it => "Reported by {it}")
+    expect tab.texts(css(".case li :is(small, p)"))
+      == [rows_1_to_2.label(), "Row 2 too", rows_1_to_3.label(), whole.label(), "Names it"]
+
+    first = ".case:first-of-type"
+    expect tab.count(css("{first} rect[data-mark=filled]")) == 10
+    for (kind, height) in [("waiting", "1"), ("hold", "3")] {
+      box = ["x", "y", "width", "height"].map(it => tab.attribute(css("{first} rect.{kind}"), it))
+      expect box == ["0", "0", "4", height]
+    }
+
+    wait(1s)
+    tab.click(css("{first} a"))
+    expect tab.address() == "/puzzles/{puzzle}?thread={thread}"
+  })
+}
+
+table buttons_for(decision: Decision) -> (Str, Str) {
+  :widen   => ("Widen to the hold", "Widen for good")
+  :remove  => ("Remove the comment", "Remove it")
+  :dismiss => ("Dismiss reports", "Dismiss them")
+}
+
+test "each decision asks first, and works by keyboard for an artist who is now a solver"
+    with test_tabs {
+  (decision, outcome) =
+    each((Decision.widen, state.Outcome.widened), (:remove, :removed), (:dismiss, :dismissed))
+  play(() => {
+    Fans { sari, budi, puzzle, thread, .. } = Fans()
+    report(budi, thread, thread, rows_1_to_3)
+    admin = signed_in("admin")
+    admin.send(Server.people.set_role(id_of(admin, "sari"), :solver))
+    tab = sari.open_tab("/")
+    tab.click(css(reports_link))
+    (button, accept) = buttons_for(decision)
+    tab.press_in(button, "enter")
+    tab.press("escape")
+    expect outcomes(budi, puzzle) == [none]
+
+    wait(1s)
+    for it in [button, accept] { tab.press_in(it, "enter") }
+    expect outcomes(budi, puzzle) == [outcome] and tab.is_visible("No reports are waiting.")
+  })
+}
+
+test "a dismissal is refused if a report comes while the artist confirms, and she widens instead"
+    with test_tabs {
+  has_page_heard = each(false, true)
+  play(() => {
+    Fans { sari, ayu, budi, citra, dewi, puzzle, thread, .. } = Fans()
+    report(budi, thread, thread, rows_1_to_3)
+    tab = sari.open_tab("/reports")
+    tab.click("Dismiss reports")
+    if not has_page_heard { tab.set_network(:offline) }
+    report(citra, thread, thread, whole)
+    wait(2s)
+    expect tab.has_text(css(".case"), "Hold: rows 1–5") == has_page_heard
+    tab.set_network(:ok)
+    tab.click("Dismiss them")
+    expect outcomes(budi, puzzle) + outcomes(citra, puzzle) == [none, none]
+    expect tab.has_text(css("body"), "changed")
+
+    wait(2s)
+    tab.click("Widen to the hold")
+    expect tab.is_visible("Widen to rows 1–5, columns 1–4?")
+    tab.click("Widen for good")
+    expect outcomes(budi, puzzle) + outcomes(citra, puzzle) == [:widened, :widened]
+    expect tab.is_visible("No reports are waiting.") and tab.texts(css(reports_link)) == ["Reports"]
+    for solver in [budi, citra, dewi] {
+      expect_closed(solver, puzzle)
+      expect solver.open_tab("/puzzles/{puzzle}").is_visible("Widened by the artist")
+    }
+
+    expect texts_in(ayu, thread) == ["It's a chair", "Nice start"]
+  })
+}
+
+test "the question goes if the last report is withdrawn while the artist confirms" with test_tabs {
+  play(() => {
+    Fans { sari, budi, puzzle, thread, .. } = Fans()
+    report(budi, thread, thread, rows_1_to_3)
+    tab = sari.open_tab("/reports")
+    tab.click("Remove the comment")
+    withdraw_latest(budi, puzzle)
+    expect becomes_true(5s, () => not tab.is_visible("Remove it"))
+    expect texts_in(sari, thread) == ["It's a chair", "Nice start"]
+  })
+}
+
+test "nothing that a reporter or the artist presses breaks the page" with test_tabs {
+  set_time_limit(5m)
+  play(() => {
+    Fans { sari, budi, citra, puzzle, thread, reply, .. } = Fans()
+    for id in [copy thread, reply] { report(budi, thread, id, rows_1_to_3) }
+    tab = citra.open_tab("/puzzles/{puzzle}?thread={thread}")
+    reports.begin_report(tab, "ayu")
+    tab.run_random_steps(40)
+    budi.open_tab("/puzzles/{puzzle}?thread={thread}").run_random_steps(30)
+    sari.open_tab("/reports").run_random_steps(30)
   })
 }

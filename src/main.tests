@@ -7,6 +7,7 @@ import ../share/patch { corner }
 import ./account { joined }
 import ./drafts { as_artist }
 import ./publishing { published }
+import ./reports { report, whole }
 import ./solving { mark }
 import ./threads
 
@@ -39,9 +40,14 @@ fn fullest_screens() -> List<(scenarios.TestClient, Text)> {
   thread = ayu.send(Server.threads.start(puzzle, corner, words))
 
   for_all: List<Text> = ["/", "/account", "/puzzles/{puzzle}", "/puzzles/{puzzle}?thread={thread}"]
-  for_artists: List<Text> = ["/people", "/studio", "/studio/{draft}"]
-  budi = joined("budi")
-  for_all.map(it => (copy budi, it)) + (for_all + for_artists).map(it => (copy sari, it))
+  for_artists: List<Text> = ["/people", "/reports", "/studio", "/studio/{draft}"]
+  (budi, citra) = (joined("budi"), joined("citra"))
+
+  // The thread is closed to Budi, and its comment is held from Citra.
+  mark(citra, puzzle, threads.corner_solved)
+  for sender in [copy citra, ayu] { report(sender, thread, thread, whole, note: "W".repeat(300)) }
+  for_all.flat_map(it => [(copy budi, copy it), (copy citra, copy it)])
+    + (for_all + for_artists).map(it => (copy sari, it))
 }
 
 test "every screen fits a phone, whatever people have written" with scenarios, test_tabs {

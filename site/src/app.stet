@@ -8,6 +8,7 @@ import ./draft_screen
 import ./gallery_screen
 import ./people_screen
 import ./puzzle_screen
+import ./reports_screen
 import ./reset_screens
 import ./studio_screen
 import ./welcome { Welcome }

@@ -6,6 +6,7 @@ import widgets/dialog
 import widgets/toasts
 import widgets/tooltips
 import ../../src/account
+import ../../src/deciding
 import ./sign_in { SignInAgain }
 
 // Goes around every screen, including the sign-in form.
@@ -24,6 +25,7 @@ pub view Layout(children: view()) {
 pub view Shell(children: view()) in Layout {
   live name = await Server.account.my_name()
   live is_artist = await Server.account.is_artist()
+  live held_count = await Server.deciding.count()
   live section: Text = router.segments().first() else "puzzles"
 
   task live { await Server.follow_changes() }
@@ -35,6 +37,12 @@ pub view Shell(children: view()) in Layout {
         <a href="/" aria-current={if @section == "puzzles" { "page" }}>
           <Icon name={icons.layout_grid}/>"Puzzles"
         </a>
+        if @held_count is some(count) {
+          <a href="/reports" aria-current={if @section == "reports" { "page" }}>
+            <Icon name={icons.flag}/>"Reports"
+            if count > 0 { " " <span class="badge news">"{count}"</span> }
+          </a>
+        }
         if @is_artist {
           <a href="/studio" aria-current={if @section == "studio" { "page" }}>
             <Icon name={icons.brush}/>"Studio"

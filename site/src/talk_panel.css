@@ -18,5 +18,6 @@ aside { outline: none; scroll-margin-top: 5rem }
 .thread > :not(.pin) { grid-column: 2 }
 
 .gist { display: -webkit-box; -webkit-box-orient: vertical; -webkit-line-clamp: 2; overflow: hidden; overflow-wrap: anywhere }
+.gist.held { display: block }
 .waiting .gist { color: var(--tone) }
 .widened { font-size: 0.8125rem }
