@@ -288,3 +288,16 @@ test "a reporter sees what became of each report, and withdraws one from a close
     expect not ayu.open_tab("/puzzles/{puzzle}").is_visible("Your reports")
   })
 }
+
+test "How to play explains reports, from its top even on a small phone" with test_tabs {
+  set_time_limit(2m)
+  play(() => {
+    tab = joined("ayu").open_tab("/puzzles/{published(as_artist())}")
+    tab.resize(360, 640)
+    tab.click("How to play")
+    expect tab.has_text(css("dialog"), "choose “Report a spoiler” from its menu")
+    expect tab.bounding_box(css("dialog h2")).y >= 0.0
+    tab.click("Got it")
+    expect tab.count(css("dialog")) == 0
+  })
+}

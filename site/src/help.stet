@@ -15,7 +15,8 @@ pub const commands: List<Command<Shortcut>> = [
 pub view Help(on.close) {
   <dialog.Dialog aria-label="How to play" on.close={on.close()}>
     <div class="stack">
-      <h2>"How to play"</h2>
+      // If the focus began at the button, a phone would scroll past the first lines.
+      <h2 tabindex="-1" autofocus>"How to play"</h2>
       <p>
         <strong>"Read the numbers. "</strong>
         "“3 1” means three filled squares, at least one empty one, and then one more filled square. "
@@ -30,6 +31,17 @@ pub view Help(on.close) {
         <strong>"Join the talk. "</strong>
         "A dashed outline is a conversation that's waiting. It opens once every square inside is "
         "marked correctly, the empty ones too."
+      </p>
+      <p>
+        <strong>"Report a spoiler. "</strong>
+        "If a comment gives away more than its outline, choose “Report a spoiler” from its menu, and "
+        "drag out the squares that it gives away. It's then held from anyone who hasn't solved them, "
+        "until the artist widens the outline, removes the comment or dismisses the report."
+      </p>
+      <p>
+        <strong>"Follow your reports. "</strong>
+        "They're listed under the conversations, where you can withdraw one that's waiting. You can "
+        "have five waiting on a puzzle, and only the artist sees your name and your note."
       </p>
       <shortcuts.Sheet commands={commands} class="wide-only"/>
       <button class="primary" on.click={on.close()}>"Got it"</button>
