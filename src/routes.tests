@@ -1,15 +1,18 @@
 // Takes generated steps on the real server and in a plain model of the brief, and compares what
 // everyone then sees. That covers what the proofs don't: signing in, the wire format and restarts.
-import calls { Seen }
+import calls { Edit, Seen }
 import server/scenarios { TestClient, kill, start }
 import ../share/grid { Change, Mark, Square, chair }
 import ../share/patch { Patch }
 import ./account { joined, signed_in }
+import ./deciding { Decision, call_to_decide, held_for }
 import ./drafts { as_artist }
 import ./main { play }
 import ./publishing { published }
+import ./reports { sent_by }
 import ./solving { marks_of }
-import ./threads { comments_in, gists_on, texts_in }
+import ./state { Outcome }
+import ./threads { comments_in, gists_on, held, texts_in }
 
 with scenarios
 
@@ -35,15 +38,46 @@ type Step =
   | remove_all(thread: u8, comment: u8)
   | widen(thread: u8, area: Area)
   | crash
+  | reword(thread: u8, comment: u8, is_same: Bool)
+  | report(thread: u8, comment: u8, area: Area)
+  | withdraw(report: u8)
+  | decide(report: u8, decision: Decision)
 
 type Steps = List<(Person, Step)> where it.size <= 24
 
-data Said { author: Person, text: Text }
-data Talk { id: Text, patch: Patch, comments: List<Said> }
-data Model { marks: Map<(Person, Square), Mark> = Map(), talks: List<Talk> = [] }
+data Said { id: Text, author: Person, text: Text, is_dismissed: Bool = false }
+data Talk { id: Text, patch: Patch, comments: List<Said>, is_widened: Bool = false }
+data Flag { sender: Person, talk_id: Text, comment_id: Text, patch: Patch, note: Text }
+
+// The oldest is first in each list.
+data Model {
+  marks: Map<(Person, Square), Mark> = Map(),
+  talks: List<Talk> = [],
+  waiting: List<Flag> = [],
+  settled: List<(Flag, Outcome)> = [],
+}
 
 test "the server agrees with a plain model of the forum" (steps: Steps) {
   set_time_limit(2m)
+  compare(steps)
+}
+
+// Generated steps seldom get as far as a report by themselves.
+test "the server agrees with the model once comments are held" (steps: Steps) {
+  set_time_limit(2m)
+  opening: List<(Person, Step)> = [
+    (:ayu, :solve(:corner)),
+    (:admin, :solve(:lower)),
+    (:ayu, :reply(0)),
+    (:admin, :reply(0)),
+    (:ayu, :report(0, 0, :corner)),
+    (:admin, :report(0, 2, :lower)),
+  ]
+
+  compare(opening + steps)
+}
+
+fn compare(steps: [(Person, Step)]) {
   play(() => {
     clients = [joined("ayu"), signed_in("admin"), as_artist()]
     puzzle = published(clients[Int(Person.sari)])
@@ -54,7 +88,10 @@ test "the server agrees with a plain model of the forum" (steps: Steps) {
       }
 
       model.take_step(clients, person, puzzle, step, "Step {i}")
-      for viewer in Person.all { model.expect_view(clients[Int(viewer)], viewer, puzzle) }
+      for viewer in Person.all {
+        model.expect_view(clients[Int(viewer)], viewer, puzzle)
+        model.expect_reports(clients[Int(viewer)], viewer, puzzle)
+      }
     }
   })
 }
@@ -79,7 +116,7 @@ fn Model.take_step(
         @talks.push(Talk {
           id: reply.text_at(""),
           patch: area.patch,
-          comments: [Said { author: person, text }],
+          comments: [Said { id: reply.text_at(""), author: person, text }],
         })
       }
     }
@@ -88,11 +125,14 @@ fn Model.take_step(
       is_allowed = @is_open(person, @talks[at].patch)
       expect was_accepted(client.post_call(Server.comments.reply(@talks[at].id, text)))
         == is_allowed
-      if is_allowed { @talks[at].comments.push(Said { author: person, text }) }
+      if is_allowed {
+        id = copy comments_in(artist, @talks[at].id)[@talks[at].comments.size].comment.id
+        @talks[at].comments.push(Said { id, author: person, text })
+      }
     }
     :remove(thread, comment) => {
       (at, position) = @choose(thread, comment)
-      is_allowed = @is_open(person, @talks[at].patch)
+      is_allowed = @can_read(person, @talks[at], @talks[at].comments[position])
         and (@talks[at].comments[position].author == person or person is :sari | :admin)
       seen = Seen.of(comments_in(artist, @talks[at].id)[position].comment)
       expect was_accepted(client.post_call(Server.comments.remove(seen))) == is_allowed
@@ -116,19 +156,136 @@ fn Model.take_step(
       }
     }
     :widen(thread, area) => {
-      edit talk = @talks[Int(thread) % @talks.size]
-      grows = talk.patch.squares().all(square => area.patch.squares().has(square))
-      is_allowed = person == :sari and area != :too_wide and grows
+      talk = copy @talks[Int(thread) % @talks.size]
+      is_allowed = person == :sari and area != :too_wide and is_within(talk.patch, area.patch)
       expect was_accepted(client.post_call(Server.threads.widen(talk.id, area.patch))) == is_allowed
-      if is_allowed { talk.patch = area.patch }
+      if is_allowed { @widen(talk.id, area.patch) }
     }
     :crash => {
       kill()
       start([])
     }
+    :reword(thread, comment, is_same) => {
+      (at, position) = @choose(thread, comment)
+      said = copy @talks[at].comments[position]
+      was = comments.CommentText.of(said.text) else panic("it was saved")
+      change = Edit.of(was, if is_same { was } else { text })
+      is_allowed = said.author == person and @is_open(person, @talks[at].patch)
+      expect was_accepted(client.post_call(Server.comments.update(@talks[at].id, said.id, change)))
+        == is_allowed
+      if is_allowed and not is_same {
+        @talks[at].comments[position] = Said { ..said, text, is_dismissed: false }
+      }
+    }
+    :report(thread, comment, area) => {
+      (at, position) = @choose(thread, comment)
+      (talk, said) = (copy @talks[at], copy @talks[at].comments[position])
+      own = @waiting.filter(it => it.sender == person)
+      is_allowed = person != :sari
+        and @can_read(person, talk, said)
+        and not said.is_dismissed
+        and area != :too_wide
+        and is_within(talk.patch, area.patch)
+        and not is_within(area.patch, talk.patch)
+        and own.size < 5
+        and not own.any(it => it.comment_id == said.id)
+      note = reports.NoteText.of(text) else panic("it's short")
+      expect was_accepted(client.post_call(Server.reports.send(talk.id, said.id, area.patch, note)))
+        == is_allowed
+      if is_allowed {
+        @waiting.push(Flag {
+          sender: person,
+          talk_id: talk.id,
+          comment_id: said.id,
+          patch: area.patch,
+          note,
+        })
+      }
+    }
+    :withdraw(report) => {
+      flag = @choose_flag(report) else return
+      sent = sent_by(clients[Int(flag.sender)], puzzle).first_where(it => it.note == flag.note)
+        else panic("it's waiting")
+      expect client.post_call(Server.reports.withdraw(flag.talk_id, flag.comment_id, sent.id))
+          .status()
+        == if person == flag.sender { 200 } else { 404 }
+      if person == flag.sender { @waiting.retain(it => it != flag) }
+    }
+    :decide(report, decision) => {
+      flag = @choose_flag(report) else return
+      listed = held_for(artist).first_where(it => it.case.comment_id == flag.comment_id)
+        else panic("it's held")
+      if person != :sari {
+        expect not was_accepted(call_to_decide(client, decision, listed.case).send())
+      }
+
+      expect was_accepted(call_to_decide(artist, decision, listed.case).send())
+      @decide(flag, decision)
+    }
   }
 
   @talks.retain(talk => not talk.comments.is_empty())
+  left = @talks.flat_map(talk => talk.comments.map(it => it.id))
+  @settle(:removed, flag => not left.has(flag.comment_id))
+}
+
+fn Model.decide(edit self, flag: Flag, decision: Decision) {
+  at = @talks.find_where(it => it.id == flag.talk_id) else panic("it has a report")
+  match decision {
+    :widen => {
+      hold = @hold(@talks[at], flag.comment_id) else panic("it has a report")
+      @widen(flag.talk_id, hold)
+    }
+    :remove => @talks[at].comments.retain(it => it.id != flag.comment_id)
+    :dismiss => {
+      for edit said in @talks[at].comments {
+        if said.id == flag.comment_id { said.is_dismissed = true }
+      }
+
+      @settle(:dismissed, it => it.comment_id == flag.comment_id)
+    }
+  }
+}
+
+fn Model.widen(edit self, talk_id: Str, patch: Patch) {
+  for edit talk in @talks {
+    if talk.id == talk_id and talk.patch != patch {
+      talk = Talk { ..talk, patch, is_widened: true }
+    }
+  }
+
+  @settle(:widened, it => it.talk_id == talk_id and is_within(it.patch, patch))
+}
+
+fn Model.settle(edit self, outcome: Outcome, is_meant: fn(Flag) -> Bool) {
+  @settled.append(@waiting.filter(is_meant).map(flag => (flag, outcome)))
+  @waiting.retain(flag => not is_meant(flag))
+}
+
+fn Model.choose_flag(self, report: u8) -> Flag? {
+  @waiting.get(Int(report) % max(@waiting.size, 1))
+}
+
+fn is_within(inner: Patch, outer: Patch) -> Bool {
+  inner.squares().all(square => outer.squares().has(square))
+}
+
+fn Model.hold(self, talk: Talk, comment_id: Str) -> Patch? {
+  reported = @waiting.filter(it => it.comment_id == comment_id).flat_map(it => it.patch.squares())
+  if reported.is_empty() { return none }
+  squares = reported + talk.patch.squares()
+  (rows, columns) = (squares.map(it => it.row), squares.map(it => it.column))
+  Patch {
+    top: try rows.min(),
+    left: try columns.min(),
+    bottom: try rows.max(),
+    right: try columns.max(),
+  }
+}
+
+fn Model.can_read(self, person: Person, talk: Talk, said: Said) -> Bool {
+  @is_open(person, talk.patch)
+    and (said.author == person or @is_open(person, @hold(talk, said.id) else talk.patch))
 }
 
 fn Model.choose(self, thread: u8, comment: u8) -> (Int, Int) {
@@ -151,19 +308,39 @@ fn Model.expect_view(self, client: TestClient, person: Person, puzzle: Str) {
   expect marks_of(client, puzzle).marks
     == Area.whole.patch.squares().map(square => @mark(person, square))
   outlines = client.send(Server.threads.list(puzzle))
-  expect outlines.map(it => (it.patch, it.comment_count))
-    == @talks.map(it => (it.patch, Int(it.comments.size)))
+  expect outlines.map(it => (it.patch, it.is_widened, it.comment_count))
+    == @talks.map(it => (it.patch, it.is_widened, Int(it.comments.size)))
   for i, talk in @talks {
     expect client.send(Server.comments.has_own(talk.id))
       == talk.comments.any(it => it.author == person)
     if @is_open(person, talk.patch) {
-      texts = talk.comments.map(it => it.text)
+      texts = talk.comments.map(it => {
+        if @can_read(person, talk, it) { it.text } else { held(@hold(talk, it.id) else talk.patch) }
+      })
+
       expect texts_in(client, talk.id) == texts and gists_on(client, puzzle)[i] == texts[0]
     } else {
       expect outlines[i].preview is none
       expect texts_in(client, talk.id) fails e and e.kind is :forbidden
     }
   }
+}
+
+// Each note is different, and too few reports are settled for any to be forgotten.
+fn Model.expect_reports(self, client: TestClient, person: Person, puzzle: Str) {
+  waiting: List<(Flag, Outcome?)> = @waiting.map(flag => (flag, none))
+  own = (waiting + @settled.map(((flag, outcome)) => (flag, some(outcome)))).filter(
+    it => it.0.sender == person
+  )
+  expect sent_by(client, puzzle).map(it => (it.note, it.area, it.outcome)).sorted_by(it => it.0[..])
+    == own.map(((flag, outcome)) => (flag.note, flag.patch, outcome)).sorted_by(it => it.0[..])
+
+  if person == :ayu { return }
+  received = if person == :sari { @waiting } else { [] }
+  comment_ids = Set.of(received.map(it => it.comment_id)).into_list()
+  expect client.send(Server.deciding.count()) == comment_ids.size
+  expect held_for(client).map(it => it.reports.map(report => report.note))
+    == comment_ids.map(id => received.filter(it => it.comment_id == id).map(it => it.note))
 }
 
 fn Model.is_open(self, person: Person, patch: Patch) -> Bool {
