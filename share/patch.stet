@@ -58,6 +58,9 @@ pub fn Patch.covers(self, other: Patch) -> Bool {
 // The smallest patch that covers both.
 pub fn Patch.joined(self, other: Patch) -> Patch {
   claim result.covers(self) and result.covers(other)
+  claim every area: Patch {
+    area.covers(result) == (area.covers(self) and area.covers(other))
+  }
 
   Patch {
     top: min(@top, other.top),

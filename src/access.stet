@@ -178,13 +178,17 @@ pub spec fn has_earned_thread(db: State, user_id: Str, thread_id: Str) -> Bool {
   db.threads.row(thread_id) is some(found) and has_earned(db, user_id, found.puzzle_id, found.patch)
 }
 
-// A held comment needs its whole hold, unless it's the user's own.
+// Unless it's their own, they have to have solved one rectangle that covers the patch and every
+// waiting report. That's so just if they've solved the smallest, which is the hold.
 pub spec fn has_earned_comment(db: State, user_id: Str, thread_id: Str, id: Str) -> Bool {
   thread = db.threads.row(thread_id) else return false
   saved = stored_comment(db, thread_id, id) else return false
   if not has_earned(db, user_id, thread.puzzle_id, thread.patch) { return false }
-  hold = holds.hold_on(db, thread_id, id) else return true
-  saved.author_id == user_id or has_earned(db, user_id, thread.puzzle_id, hold)
+  saved.author_id == user_id or any area: Patch {
+    area.covers(thread.patch)
+      and holds.covers_reports(db, thread_id, id, area)
+      and has_earned(db, user_id, thread.puzzle_id, area)
+  }
 }
 
 // Whether the viewer may read and write about this patch.
@@ -294,16 +298,14 @@ pub fn readable_comment(db: State, viewer: Viewer, thread_id: Str, id: Str) -> C
   found
 }
 
-pub fn comment_or_hold(db: State, viewer: Viewer, thread_id: Str, id: Str) -> Shown {
-  if shown_comment(db, viewer, thread_id, id) is some(found) { return found }
-  _ = open_thread(db, viewer, thread_id)
-  fail calls.not_found("That comment has been removed.")
-}
-
 pub fn comment(db: State, viewer: Viewer, thread_id: Str, id: Str) -> Comment {
-  match comment_or_hold(db, viewer, thread_id, id) {
-    :readable(found) => found
-    :held(_, hold) => fail held_refusal(hold)
+  match shown_comment(db, viewer, thread_id, id) {
+    some(:readable(found)) => found
+    some(:held(_, hold)) => fail held_refusal(hold)
+    none => {
+      _ = open_thread(db, viewer, thread_id)
+      fail calls.not_found("That comment has been removed.")
+    }
   }
 }
 
@@ -363,14 +365,19 @@ pub fn comment_to_change(
 // ## Reports
 
 // Returns why the viewer may not report a comment that they can read, or none if they may.
-pub fn report_refusal(db: State, viewer: Viewer, thread_id: Str, id: Str) -> Str? {
-  thread = saved_thread(db, thread_id)
-  Puzzle { artist_id, width, height, .. } = puzzle(db, thread.puzzle_id)
-  report_rules(
-    is_artist: artist_id == viewer.id,
+pub fn report_refusal(
+  db: State,
+  viewer: Viewer,
+  on: Puzzle,
+  thread: Thread,
+  thread_id: Str,
+  id: Str,
+) -> Text? {
+  try report_rules(
+    is_artist: on.artist_id == viewer.id,
     has_reported: db.reports.has((thread_id, id, viewer.id)),
     is_dismissed: db.dismissals.has((thread_id, id)),
-    is_whole: thread.patch == Patch.whole(width, height),
+    is_whole: thread.patch == Patch.whole(on.width, on.height),
   )
 }
 
@@ -389,8 +396,9 @@ table report_rules(
 
 pub fn thread_to_report(db: State, viewer: Viewer, thread_id: Str, id: Str) -> Thread {
   _ = comment(db, viewer, thread_id, id)
-  if report_refusal(db, viewer, thread_id, id) is some(reason) { fail calls.forbidden(reason) }
   thread = saved_thread(db, thread_id)
+  refusal = report_refusal(db, viewer, puzzle(db, thread.puzzle_id), thread, thread_id, id)
+  if refusal is some(reason) { fail calls.forbidden(reason) }
   limit = state.max_reports_each
   if db.count_reports_by(viewer.id, thread.puzzle_id) >= limit {
     fail calls.forbidden(

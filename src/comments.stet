@@ -5,11 +5,11 @@ import server/backend { Tx, User }
 import server/private_rows { Private }
 import server/store
 import ../share/patch { Patch }
-import ./access { reader, writer }
+import ./access { Viewer, reader, writer }
 import ./account
 import ./holds
 import ./roles { Role }
-import ./state { State }
+import ./state { Puzzle, State, Thread }
 
 pub type CommentText = state.CommentText
 
@@ -41,45 +41,74 @@ export query list(user: User, db: State, thread_id: Text) -> List<Post> {
       and db.threads.row(thread_id) is some(found)
       and db.puzzles.row(found.puzzle_id) is not none)
   claim if succeeds {
-    result.size == db.comments.count_in(:under(thread_id)) and every post in result {
-      is_earned = access.has_earned_comment(db, user.id, thread_id, post.id)
-      match post.body {
-        :readable(it) =>
-          is_earned and access.stored_comment(db, thread_id, post.id)?.text == it.comment.text
-        :held(hold) => not is_earned and hold == holds.hold_on(db, thread_id, post.id)
-      }
-    }
+    result.size == db.comments.count_in(:under(thread_id))
+      and every post in result { shows_what_is_earned(db, user.id, thread_id, post) }
   }
 
   viewer = reader(user)
   thread = access.open_thread(db, viewer, thread_id)
-  puzzle = access.puzzle(db, thread.puzzle_id)
-  keys = db.comments.all().under(thread_id).keys()
-  keys.map(((_, id)) => {
-    (author_id, body) = match access.comment_or_hold(db, viewer, thread_id, id) {
-      :held(held_author_id, hold) => (held_author_id, Body.held(hold))
-      :readable(saved) => (
-        saved.author_id,
-        Body.readable(Readable {
-          comment: Comment { thread_id, id, text: saved.text },
-          written_at: saved.written_at,
-          is_edited: saved.is_edited,
-          may_edit: access.comment_refusal(db, viewer, thread, saved, :update) is none,
-          may_remove: access.comment_refusal(db, viewer, thread, saved, :remove) is none,
-          may_remove_all: access.comment_refusal(db, viewer, thread, saved, :remove_all) is none,
-          may_report: not access.is_artist_of(db, viewer, thread.puzzle_id),
-          report_refusal: access.report_refusal(db, viewer, thread_id, id).map(it => Text(it)),
-        }),
-      )
-    }
+  posts = posts_in(db, viewer, access.puzzle(db, thread.puzzle_id), thread, thread_id)
+  prove every post in posts { post is not none }
+  posts.filter_map(post => post)
+}
 
-    Post {
-      id,
-      author: account.name_of(db, author_id),
-      is_by_artist: author_id == puzzle.artist_id,
-      body,
-    }
-  })
+// Each is none if the thread is closed. The proofs in privacy.stet can't follow a `map` that fails.
+pub fn posts_in(
+  db: State,
+  viewer: Viewer,
+  puzzle: Puzzle,
+  thread: Thread,
+  thread_id: Str,
+) -> List<Post?> {
+  keys = db.comments.all().under(thread_id).keys()
+  keys.map(((_, id)) => post_for(db, viewer, puzzle, thread, thread_id, id))
+}
+
+spec fn shows_what_is_earned(db: State, user_id: Text, thread_id: Str, post: Post) -> Bool {
+  is_earned = access.has_earned_comment(db, user_id, thread_id, post.id)
+  match post.body {
+    :readable(it) =>
+      is_earned and access.stored_comment(db, thread_id, post.id)?.text == it.comment.text
+    :held(hold) => not is_earned and hold == holds.hold_on(db, thread_id, post.id)
+  }
+}
+
+fn post_for(
+  db: State,
+  viewer: Viewer,
+  puzzle: Puzzle,
+  thread: Thread,
+  thread_id: Str,
+  id: Str,
+) -> Post? {
+  claim (result is not none)
+    == (db.comments.row((thread_id, id)) is not none
+      and access.has_earned_thread(db, viewer.id, thread_id))
+  claim if result is some(post) { shows_what_is_earned(db, viewer.id, thread_id, post) }
+
+  (author_id, body) = match try access.shown_comment(db, viewer, thread_id, id) {
+    :held(held_author_id, hold) => (held_author_id, Body.held(hold))
+    :readable(saved) => (
+      saved.author_id,
+      Body.readable(Readable {
+        comment: Comment { thread_id, id, text: saved.text },
+        written_at: saved.written_at,
+        is_edited: saved.is_edited,
+        may_edit: access.comment_refusal(db, viewer, thread, saved, :update) is none,
+        may_remove: access.comment_refusal(db, viewer, thread, saved, :remove) is none,
+        may_remove_all: access.comment_refusal(db, viewer, thread, saved, :remove_all) is none,
+        may_report: not access.is_artist_of(db, viewer, thread.puzzle_id),
+        report_refusal: access.report_refusal(db, viewer, puzzle, thread, thread_id, id),
+      }),
+    )
+  }
+
+  Post {
+    id,
+    author: account.name_of(db, author_id),
+    is_by_artist: author_id == puzzle.artist_id,
+    body,
+  }
 }
 
 // Whether the caller's words were saved as a new comment, and every other comment is as it was.
@@ -166,9 +195,9 @@ export mutation update(
 
 // ## Removing
 
-// Whether just the comments that were meant have gone, along with their waiting reports and any
-// thread that has none left. Everything else is as it was, but for bookmarks, settled reports and
-// dismissals.
+// Whether just the comments that were meant have gone, along with their waiting reports, their
+// dismissals and any thread that has none left. Everything else is as it was, but that bookmarks
+// may go, and reports are filed as settled.
 pub spec fn has_removed(before: State, after: State, is_meant: fn(Text, Text) -> Bool) -> Bool {
   State { comments, threads, bookmarks, reports, settled_reports, dismissals, .. } = after
   identical(after, State {
@@ -181,6 +210,12 @@ pub spec fn has_removed(before: State, after: State, is_meant: fn(Text, Text) ->
     dismissals,
   })
     and holds.has_settled(before, after, key => is_meant(key.0, key.1))
+    and (every key: (Text, Text) {
+      dismissals.row(key) == if is_meant(key.0, key.1) { none } else { before.dismissals.row(key) }
+    })
+    and (every key: (Text, Text) {
+      bookmarks.row(key) is none or bookmarks.row(key) == before.bookmarks.row(key)
+    })
     and (every key: (Text, Text) {
       identical(
         comments.row(key),
@@ -329,10 +364,7 @@ pub fn remove_comments(edit db: State, edit tx: Tx, keys: [(Text, Text)]) {
     db.threads.row(key.0) is none or db.comments.count_in(:under(key.0)) > 0
   }
 
-  for (thread_id, id) in keys {
-    holds.settle_comment(edit db, edit tx, thread_id, id, :removed)
-  }
-
+  holds.settle_comments(edit db, edit tx, keys, :removed)
   for key in keys {
     db.comments.remove(key)
     db.dismissals.remove(key)

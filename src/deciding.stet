@@ -42,6 +42,10 @@ export query count(user: User, db: State) -> Int? {
 
 // Gives the longest waiting first.
 export query list(user: User, db: State) -> List<HeldComment> {
+  claim if succeeds {
+    every it in result { is_up_for_decision(db, user.id, it.case) }
+  }
+
   viewer = reader(user)
   if not access.has_reports_screen(db, viewer) {
     fail calls.forbidden("Only an artist has reports.")
@@ -61,7 +65,7 @@ fn held_keys(db: State, viewer: Viewer) -> List<(Text, Text)> {
   Set.of(waiting.map(((_, key)) => (key.0, key.1))).into_list()
 }
 
-fn held_comment(db: State, viewer: Viewer, thread_id: Str, id: Str) -> HeldComment {
+pub fn held_comment(db: State, viewer: Viewer, thread_id: Str, id: Str) -> HeldComment {
   puzzle_id = access.thread_to_manage(db, viewer, thread_id).puzzle_id
   reports = db.reports.all().under((thread_id, id)).to_list().map(((key, report)) => Received {
     id: report.id,
@@ -94,11 +98,12 @@ fn case_for(db: State, viewer: Viewer, thread_id: Str, id: Str) -> Case {
 
 fn waiting_ids(db: State, thread_id: Str, id: Str) -> List<Text> {
   claim every report_id: Text {
-    result.has(report_id)
-      == any sender_id: Text { db.reports.row((thread_id, id, sender_id))?.id == report_id }
+    result.has(report_id) == any key: state.ReportKey {
+      holds.waits_on(db, key, thread_id, id) and db.reports.row(key)?.id == report_id
+    }
   }
 
-  db.reports.all().under((thread_id, id)).values().map(report => report.id)
+  db.reports.all().under((thread_id, id)).to_list().map(((_, report)) => report.id)
 }
 
 fn present_hold(db: State, thread_id: Str, id: Str) -> Patch {
@@ -109,15 +114,24 @@ fn present_hold(db: State, thread_id: Str, id: Str) -> Patch {
 
 // Whether the comment is held, on this user's own puzzle, and is just as they saw it.
 spec fn is_up_for_decision(db: State, user_id: Text, seen: Case) -> Bool {
-  thread = db.threads.row(seen.thread_id) else return false
-  db.puzzles.row(thread.puzzle_id)?.artist_id == user_id
+  is_artist(db, user_id, seen.thread_id)
     and holds.hold_on(db, seen.thread_id, seen.comment_id) is not none
     and access.stored_comment(db, seen.thread_id, seen.comment_id)?.text == seen.text
-    and thread.patch == seen.patch
+    and db.threads.row(seen.thread_id)?.patch == seen.patch
     and waiting_ids(db, seen.thread_id, seen.comment_id) == seen.report_ids
 }
 
-// Returns the hold. Anyone but the artist is refused before what they sent is compared.
+spec fn is_artist(db: State, user_id: Text, thread_id: Text) -> Bool {
+  db.threads.row(thread_id) is some(thread)
+    and db.puzzles.row(thread.puzzle_id)?.artist_id == user_id
+}
+
+// Anyone else's refusal goes by the thread alone, so it says nothing of its words or its reports.
+spec fn is_turned_away(db: State, tx: Tx, thread_id: Text, refusal: calls.CallError) -> Bool {
+  access.thread_to_manage(db, writer(tx), thread_id) fails to_other and refusal == to_other
+}
+
+// Returns the hold.
 fn check_as_seen(db: State, tx: Tx, seen: Seen<Case>) -> Patch {
   Case { thread_id, comment_id, .. } = seen.value
   current = case_for(db, writer(tx), thread_id, comment_id)
@@ -128,6 +142,10 @@ fn check_as_seen(db: State, tx: Tx, seen: Seen<Case>) -> Patch {
 export mutation widen(edit db: State, edit tx: Tx, seen: Seen<Case>) {
   spec case = seen.value
   spec old_hold = holds.hold_on(old db, case.thread_id, case.comment_id)
+  claim if not is_artist(old db, tx.user_id, case.thread_id) {
+    fails calls.CallError(refusal) and is_turned_away(old db, old tx, case.thread_id, refusal)
+  }
+
   claim succeeds
     == (is_up_for_decision(old db, tx.user_id, case)
       and (old db).threads.row(case.thread_id) is some(thread)
@@ -144,6 +162,10 @@ export mutation widen(edit db: State, edit tx: Tx, seen: Seen<Case>) {
 
 export mutation remove(edit db: State, edit tx: Tx, seen: Seen<Case>) {
   spec case = seen.value
+  claim if not is_artist(old db, tx.user_id, case.thread_id) {
+    fails calls.CallError(refusal) and is_turned_away(old db, old tx, case.thread_id, refusal)
+  }
+
   claim succeeds == is_up_for_decision(old db, tx.user_id, case)
   claim if succeeds {
     comments.has_removed(
@@ -159,6 +181,10 @@ export mutation remove(edit db: State, edit tx: Tx, seen: Seen<Case>) {
 
 export mutation dismiss(edit db: State, edit tx: Tx, seen: Seen<Case>) {
   spec case = seen.value
+  claim if not is_artist(old db, tx.user_id, case.thread_id) {
+    fails calls.CallError(refusal) and is_turned_away(old db, old tx, case.thread_id, refusal)
+  }
+
   claim succeeds == is_up_for_decision(old db, tx.user_id, case)
   claim if succeeds {
     holds.has_settled(old db, db, key => key.0 == case.thread_id and key.1 == case.comment_id)
@@ -169,6 +195,6 @@ export mutation dismiss(edit db: State, edit tx: Tx, seen: Seen<Case>) {
 
   _ = check_as_seen(db, tx, seen)
   Case { thread_id, comment_id, .. } = seen.value
-  holds.settle_comment(edit db, edit tx, thread_id, comment_id, :dismissed)
+  holds.settle_comments(edit db, edit tx, [(thread_id, comment_id)], :dismissed)
   db.dismissals.put((thread_id, comment_id), tx.now)
 }

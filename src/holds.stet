@@ -1,33 +1,73 @@
 // What the reports on a comment do to it while they wait, and how they're settled.
 import server/backend { Tx }
+import server/store
 import ../share/patch { Patch }
 import ./state { Outcome, ReportKey, SettledReport, State }
 
-spec fn is_reported(db: State, thread_id: Str, id: Str) -> Bool {
-  any sender_id: Text { db.reports.row((thread_id, id, sender_id)) is not none }
+pub spec fn waits_on(db: State, key: ReportKey, thread_id: Str, id: Str) -> Bool {
+  key.0 == thread_id and key.1 == id and db.reports.row(key) is not none
 }
 
-spec fn covers_reports(db: State, thread_id: Str, id: Str, area: Patch) -> Bool {
-  every sender_id: Text {
-    if db.reports.row((thread_id, id, sender_id)) is some(report) { area.covers(report.area) }
+pub spec fn is_held(db: State, thread_id: Str, id: Str) -> Bool {
+  any key: ReportKey { waits_on(db, key, thread_id, id) }
+}
+
+pub spec fn covers_reports(db: State, thread_id: Str, id: Str, area: Patch) -> Bool {
+  every key: ReportKey {
+    if key.0 == thread_id and key.1 == id and db.reports.row(key) is some(report) {
+      area.covers(report.area)
+    }
   }
 }
 
 // The smallest rectangle that covers the patch and every waiting report, or none if there are none.
 pub fn hold_on(db: State, thread_id: Str, id: Str) -> Patch? {
   claim (result is not none)
-    == (db.threads.row(thread_id) is not none and is_reported(db, thread_id, id))
+    == (db.threads.row(thread_id) is not none and is_held(db, thread_id, id))
   claim if result is some(hold) and db.threads.row(thread_id) is some(thread) {
     every area: Patch {
       area.covers(hold) == (area.covers(thread.patch) and covers_reports(db, thread_id, id, area))
     }
   }
 
-  reports = db.reports.all().under((thread_id, id)).values()
-  if reports.is_empty() { return none }
-  var smallest = (try db.threads.get(thread_id)).patch
-  for report in reports { smallest = smallest.joined(report.area) }
-  smallest
+  reported = try reported_area(db.reports, thread_id, id)
+  (try db.threads.get(thread_id)).patch.joined(reported)
+}
+
+// This is given just the reports, so that a proof knows that nothing else can change its answer.
+pub fn reported_area(reports: state.Reports, thread_id: Str, id: Str) -> Patch? {
+  claim (result is not none) == any key: ReportKey {
+    key.0 == thread_id and key.1 == id and reports.row(key) is not none
+  }
+
+  claim if result is some(smallest) {
+    every area: Patch {
+      area.covers(smallest) == every key: ReportKey {
+        if key.0 == thread_id and key.1 == id and reports.row(key) is some(report) {
+          area.covers(report.area)
+        }
+      }
+    }
+  }
+
+  rows = reports.all().under((thread_id, id)).to_list()
+  if rows.is_empty() { return none }
+  prove every row in rows {
+    row.0.0 == thread_id and row.0.1 == id and identical(reports.row(row.0), some(row.1))
+  }
+
+  prove reports.row(rows[0].0) is not none
+  var so_far = rows[0].1.area
+  for done, (_, report) in rows {
+    invariant every area: Patch {
+      area.covers(so_far)
+        == (area.covers(rows[0].1.area) and every row in rows[..done] { area.covers(row.1.area) })
+    }
+
+    so_far = so_far.joined(report.area)
+  }
+
+  so_far
 }
 
 // ## Settling
@@ -39,28 +79,68 @@ pub spec fn has_settled(before: State, after: State, is_meant: fn(ReportKey) -> 
   }
 }
 
-pub fn settle_comment(edit db: State, edit tx: Tx, thread_id: Str, id: Str, outcome: Outcome) {
-  for key in db.reports.keys_in(:under((thread_id, id))) { settle(edit db, edit tx, key, outcome) }
+pub spec fn changes_only_reports(before: State, after: State) -> Bool {
+  identical(after, State {
+    ..before,
+    reports: after.reports,
+    settled_reports: after.settled_reports,
+  })
+}
+
+pub fn settle_comments(edit db: State, edit tx: Tx, keys: [(Text, Text)], outcome: Outcome) {
+  claim changes_only_reports(old db, db)
+  claim has_settled(old db, db, key => keys.has((key.0, key.1)))
+
+  for done, comment_key in keys {
+    invariant changes_only_reports(old db, db)
+    invariant has_settled(old db, db, key => keys[..done].has((key.0, key.1)))
+
+    waiting = db.reports.keys_in(:under(comment_key))
+    settle(edit db, edit tx, waiting, outcome)
+  }
 }
 
 pub fn settle_covered(edit db: State, edit tx: Tx, thread_id: Str, patch: Patch) {
-  for key in db.reports.keys_in(:under(thread_id)) {
-    if db.reports.get(key) is some(report) and patch.covers(report.area) {
-      settle(edit db, edit tx, key, :widened)
-    }
+  claim changes_only_reports(old db, db)
+  claim has_settled(old db, db, key => {
+    key.0 == thread_id and (old db).reports.row(key) is some(report) and patch.covers(report.area)
+  })
+
+  covered = db.reports.keys_in(:under(thread_id)).filter(key => {
+    db.reports.get(key) is some(report) and patch.covers(report.area)
+  })
+
+  settle(edit db, edit tx, covered, :widened)
+}
+
+fn settle(edit db: State, edit tx: Tx, keys: [ReportKey], outcome: Outcome) {
+  claim changes_only_reports(old db, db)
+  claim has_settled(old db, db, key => keys.has(key))
+
+  for key in keys {
+    report = db.reports.get(key) else continue
+    (thread_id, comment_id, sender_id) = key
+    db.reports.remove(key)
+    file(edit db.settled_reports, sender_id, tx.new_id(), SettledReport {
+      thread_id,
+      comment_id,
+      report,
+      outcome,
+    })
   }
 }
 
 // The note is moved without being opened.
-fn settle(edit db: State, edit tx: Tx, key: ReportKey, outcome: Outcome) {
-  report = db.reports.get(key) else return
-  (thread_id, comment_id, sender_id) = key
-  db.reports.remove(key)
-  settled = SettledReport { thread_id, comment_id, report, outcome }
-  db.settled_reports.put((report.puzzle_id, sender_id, tx.new_id()), settled)
-
-  latest_first = db.settled_reports.all().under((report.puzzle_id, sender_id)).reversed().keys()
-  for i, kept in latest_first {
-    if i >= state.max_settled_each { db.settled_reports.remove(kept) }
+fn file(
+  edit all: store.Table<(Text, Text, Text), SettledReport>,
+  sender_id: Str,
+  id: Str,
+  settled: SettledReport,
+) {
+  puzzle_id = settled.report.puzzle_id
+  all.put((puzzle_id, sender_id, id), settled)
+  latest_first = all.keys_in(:under((puzzle_id, sender_id))).reversed()
+  for i, key in latest_first {
+    if i >= state.max_settled_each { all.remove(key) }
   }
 }

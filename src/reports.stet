@@ -42,6 +42,15 @@ export mutation send(
 
   claim changes_only_report(old db, db, key)
 
+  // The harm: whatever rectangle is sent, it lets nobody read a comment that they couldn't.
+  claim every user_id: Text {
+    every other: (Text, Text) {
+      if access.has_earned_comment(db, user_id, other.0, other.1) {
+        access.has_earned_comment(old db, user_id, other.0, other.1)
+      }
+    }
+  }
+
   thread = access.thread_to_report(db, writer(tx), thread_id, comment_id)
   threads.check_fits(db, thread.puzzle_id, area)
   if not area.covers(thread.patch) or area == thread.patch {
@@ -88,6 +97,8 @@ pub data Sent {
 
 // Gives those that wait and then those that are settled, with the latest first in each.
 export query mine(user: User, db: State, puzzle_id: Text) -> List<Sent> {
+  claim succeeds and every it in result { is_sent_by(db, user.id, it) }
+
   viewer = reader(user)
   own = (puzzle_id, viewer.id)
   waiting = db.reports
@@ -95,11 +106,20 @@ export query mine(user: User, db: State, puzzle_id: Text) -> List<Sent> {
     .to_list()
     .map(((key, report)) => { sent(viewer, key.0, key.1, report, none) })
 
-  settled = db.settled_reports.all().under(own).values().map(it => {
+  settled = db.settled_reports.all().under(own).to_list().map(((_, it)) => {
     sent(viewer, it.thread_id, it.comment_id, it.report, it.outcome)
   })
 
+  prove every it in waiting { is_sent_by(db, user.id, it) }
+  prove every it in settled { is_sent_by(db, user.id, it) }
   (settled + waiting.sorted_by(it => it.id[..])).reversed()
+}
+
+spec fn is_sent_by(db: State, user_id: Text, it: Sent) -> Bool {
+  db.reports.row((it.thread_id, it.comment_id, user_id))?.id == it.id
+    or any key: (Text, Text, Text) {
+      key.1 == user_id and db.settled_reports.row(key)?.report.id == it.id
+    }
 }
 
 fn sent(

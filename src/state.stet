@@ -117,6 +117,8 @@ pub ReportIndexes is store.Indexes<ReportKey, Report> {
   }
 }
 
+pub type Reports = store.Table<ReportKey, Report, store.InMemory, ReportIndexes>
+
 pub type Outcome = widened | removed | dismissed
 pub data SettledReport { thread_id: Text, comment_id: Text, report: Report, outcome: Outcome }
 
@@ -151,7 +153,7 @@ pub type State {
   // By thread and reader. Each is the id of the last comment that they were shown.
   pub bookmarks: store.Table<(Text, Text), Text> = store.Table(),
 
-  pub reports: store.Table<ReportKey, Report, store.InMemory, ReportIndexes> = store.Table(),
+  pub reports: Reports = store.Table(),
 
   // By puzzle, sender and an id that's made when it's settled.
   pub settled_reports: store.Table<(Text, Text, Text), SettledReport> = store.Table(),

@@ -96,7 +96,7 @@ pub fn add(edit db: State, edit tx: Tx, puzzle_id: Str, area: Patch, text: Comme
 
 export mutation widen(edit db: State, edit tx: Tx, id: Text, area: Patch) {
   spec before = (old db).threads.row(id)
-  claim never panics except [store.panic_key_has_wrong_type]
+  claim never panics except [store.panic_key_has_wrong_type, store.panic_too_many_rows]
   claim succeeds
     == (before is some(was)
       and (old db).puzzles.row(was.puzzle_id)?.artist_id == tx.user_id
