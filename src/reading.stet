@@ -9,7 +9,7 @@ pub fn has_news(db: State, viewer: Viewer, thread_id: Str) -> Bool {
   most_skipped = db.reports.count_under(thread_id)
   keys = db.comments.all().under(thread_id).reversed().limit(most_skipped + 1).keys()
   (_, last_id) = keys.first_where(
-    ((_, id)) => access.readable_comment(db, viewer, thread_id, id) is not none
+    ((_, id)) => most_skipped == 0 or access.readable_comment(db, viewer, thread_id, id) is not none
   ) else return false
   last = access.readable_comment(db, viewer, thread_id, last_id) else return false
   last.author_id != viewer.id and last_id > read_through(db, viewer, thread_id)
