@@ -19,7 +19,8 @@ The owner has settled these:
 
 A *patch* is a rectangle of a puzzle. A *thread* is a comment on a patch, with its replies. A
 *report* names a rectangle that a comment gives away. A comment with reports waiting is *held*, and
-its *hold* is the smallest rectangle that covers its patch and all of those.
+its *hold* is the smallest rectangle that covers its patch and all of those. An *answer* is a reply
+for which a comment was chosen, and its *quotation* shows the start of that comment.
 
 Who may do what:
 
@@ -55,7 +56,8 @@ The rules:
 13. A removal takes only the comments that it was meant for, and never anyone's marks or finish.
     Neither it nor its refusal tells anyone words that rules 1 and 14 keep from them.
 14. A held comment's words reach nobody but the puzzle's artist, its author while the thread is open
-    to them, and those who have solved its hold, whether by a screen or by a refusal.
+    to them, and those who have solved its hold, whether by a screen, a quotation or a
+    refusal.
 15. A report comes from someone who can read the comment, and isn't the puzzle's artist. Its
     rectangle covers the patch, is larger, and fits the grid. Nobody has more than one waiting on a
     comment, or five on a puzzle.
@@ -65,6 +67,9 @@ The rules:
 18. A decision on the Reports screen changes nothing if the words, the patch or the waiting reports
     differ from those shown.
 19. Only its sender and the puzzle's artist learn who sent a report, or read its note.
+20. An answer points at the comment that was chosen, which is in the same thread, and which its
+    author could read when they sent it. No edit or removal points it at another.
+21. Words that have been removed or edited away stay in no quotation.
 
 ## Other rules
 
@@ -88,6 +93,20 @@ The rules:
 - An open thread is listed by its oldest comment, and that comment's author.
 - A thread says "Widened by the artist" to everyone once its patch has grown, unless that was before
   there were reports.
+- "Answer this" is in the menu of every comment that someone can read, their own included. Choosing
+  another comment replaces the choice, and cancelling, sending or leaving the thread clears it.
+  Choosing and cancelling keep what's typed. An answer counts as a reply in every way.
+- A quotation has its comment's author's present name, and the first 80 characters of their present
+  words, with "…" if there are more. Characters are Unicode's code points, as for the 2,000, and a
+  line break is one space. Pressing it scrolls to that comment, and gives it the focus.
+- A quotation isn't in another quotation, in the list of threads or on the Reports screen. It doesn't
+  count toward the 2,000, and a change in it doesn't make its answer edited or new.
+- The quotation of a removed comment says only "Answering a removed comment", and can't be pressed.
+  That of a comment that's held from the reader has its author and its hold, and can be. An answer
+  that's held from the reader has no quotation. Holding a comment doesn't hold its answers.
+- If the chosen comment is removed, or held from the sender, the answer is refused and its words stay
+  in the box. The choice stays too, so they only go as a plain reply once it's cancelled. If the
+  thread went with that comment, the box stays until they leave or cancel, but can't be sent.
 - When a comment is removed its replies stay. A thread goes with its last comment, and the later
   threads' letters move up. Until then it's still its starter's, and one of their 20, even if their
   comments have gone.
