@@ -38,6 +38,7 @@ NOTES.md has the rules. These are **proved**:
 **Where the proofs stop:**
 
 - They're about calls that return, and take Stet's store and sign-in on trust. A save is also proved not to panic. So are a widening, a new thread and a reply, apart from the store's own checks of its keys, indexes and numbers of rows, which each claim lists. The indexes are read by one line in each of `State.threads_by` and `State.comments_by`, and that their checks pass is only tested. That the test-solver always ends, without a panic, is only tested.
+- A widening's checks and its change of patch, in `threads.grow`, are proved not to panic, apart from the store's check of a key's type. Settling its reports also lets off the store's check that a walk has at most 4,294,967,295 rows. That exception can't go while each report is a row. Settling has to find every report that's covered, and the prover can't rule that check out for any walk, even one that's limited to one row. The store's scans, such as `with_prefix`, have no such check, but a proof doesn't know which rows they give. So using one would lose the proof that a widening ends every report that it covers.
 - The store's rules are about changes, so they say nothing of rows that another release saved.
 - The proofs of secrets, in src/privacy.stet, leave out mutations, timing, and which cards are on which page of the gallery. Trying to start a thread does tell a solver whether its patch is right, as NOTES.md allows. Whoever runs the server can tell from its data and its log who sent a report, even one that was withdrawn. Outlines and names can give a picture away until the artist puts them right.
 

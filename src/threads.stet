@@ -96,6 +96,8 @@ pub fn add(edit db: State, edit tx: Tx, puzzle_id: Str, area: Patch, text: Comme
 
 export mutation widen(edit db: State, edit tx: Tx, id: Text, area: Patch) {
   spec before = (old db).threads.row(id)
+
+  // Only settling needs the second exception, since it walks rows. README.md says why it stays.
   claim never panics except [store.panic_key_has_wrong_type, store.panic_too_many_rows]
   claim succeeds
     == (before is some(was)
@@ -114,6 +116,14 @@ export mutation widen(edit db: State, edit tx: Tx, id: Text, area: Patch) {
     })
   }
 
+  grow(edit db, tx, id, area)
+  holds.settle_covered(edit db, edit tx, id, area)
+}
+
+// All of a widening but its reports.
+fn grow(edit db: State, tx: Tx, id: Str, area: Patch) {
+  claim never panics except [store.panic_key_has_wrong_type]
+
   thread = access.thread_to_manage(db, writer(tx), id)
   check_fits(db, thread.puzzle_id, area)
   if not area.covers(thread.patch) {
@@ -124,8 +134,6 @@ export mutation widen(edit db: State, edit tx: Tx, id: Text, area: Patch) {
   if area != thread.patch {
     db.threads.put(id, Thread { ..thread, patch: area, is_widened: true })
   }
-
-  holds.settle_covered(edit db, edit tx, id, area)
 }
 
 pub spec fn is_inside(db: State, puzzle_id: Str, area: Patch) -> Bool {
