@@ -25,6 +25,10 @@ pub data Readable {
   comment: Comment,
   written_at: Moment,
   is_edited: Bool,
+
+  // The page quotes that comment from its own Post, so a quotation can't show any other words.
+  answered_id: Text?,
+
   may_edit: Bool,
   may_remove: Bool,
   may_remove_all: Bool,
@@ -67,8 +71,10 @@ pub fn posts_in(
 spec fn shows_what_is_earned(db: State, user_id: Text, thread_id: Str, post: Post) -> Bool {
   is_earned = access.has_earned_comment(db, user_id, thread_id, post.id)
   match post.body {
-    :readable(it) =>
-      is_earned and access.stored_comment(db, thread_id, post.id)?.text == it.comment.text
+    :readable(it) => is_earned
+      and access.stored_comment(db, thread_id, post.id) is some(saved)
+      and saved.text == it.comment.text
+      and saved.answered_id == it.answered_id
     :held(hold) => not is_earned and hold == holds.hold_on(db, thread_id, post.id)
   }
 }
@@ -94,6 +100,7 @@ fn post_for(
         comment: Comment { thread_id, id, text: saved.text },
         written_at: saved.written_at,
         is_edited: saved.is_edited,
+        answered_id: saved.answered_id,
         may_edit: access.comment_refusal(db, viewer, thread, saved, :update) is none,
         may_remove: access.comment_refusal(db, viewer, thread, saved, :remove) is none,
         may_remove_all: access.comment_refusal(db, viewer, thread, saved, :remove_all) is none,
@@ -119,11 +126,12 @@ pub spec fn is_added(
   thread_id: Text,
   id: Text,
   text: CommentText,
+  answered_id: Text?,
 ) -> Bool {
   before.comments.row((thread_id, id)) is none
     and after.comments.differs_only_at(before.comments, (thread_id, id))
     and access.stored_comment(after, thread_id, id)
-      == state.Comment { author_id: tx.user_id, text, written_at: tx.now }
+      == state.Comment { author_id: tx.user_id, text, written_at: tx.now, answered_id }
 }
 
 spec fn has_room(db: State, user_id: Text, thread_id: Text) -> Bool {
@@ -133,27 +141,53 @@ spec fn has_room(db: State, user_id: Text, thread_id: Text) -> Bool {
 }
 
 // A reply has no patch of its own, so it always has its thread's.
-export mutation reply(edit db: State, edit tx: Tx, thread_id: Text, text: CommentText) {
+export mutation reply(
+  edit db: State,
+  edit tx: Tx,
+  thread_id: Text,
+  text: CommentText,
+  answered_id: Text? = none,
+) {
   claim never panics except [
     store.panic_key_has_wrong_type, store.panic_key_is_taken, store.panic_index_is_not_built,
     store.panic_row_is_left_out, store.panic_too_many_rows,
   ]
   claim succeeds
     == (access.has_earned_thread(old db, tx.user_id, thread_id)
-      and has_room(old db, tx.user_id, thread_id))
+      and has_room(old db, tx.user_id, thread_id)
+      and if answered_id is some(chosen) {
+        access.has_earned_comment(old db, tx.user_id, thread_id, chosen)
+      })
+
   claim if succeeds {
-    any new_id: Text { is_added(old db, db, tx, thread_id, new_id, text) }
+    any new_id: Text {
+      is_added(old db, db, tx, thread_id, new_id, text, answered_id)
+    }
+  }
+
+  claim if answered_id is some(chosen)
+      and has_room(old db, tx.user_id, thread_id)
+      and hold_against(old db, tx.user_id, thread_id, chosen) is some(hold) {
+    fails calls.CallError(refusal) and refusal == access.held_refusal(hold)
   }
 
   access.check_may_reply(db, writer(tx), thread_id)
+  if answered_id is some(chosen) { _ = access.comment(db, writer(tx), thread_id, chosen) }
   id = tx.new_id()
-  add(edit db, tx, thread_id, id, text)
+  add(edit db, tx, thread_id, id, text, answered_id)
 }
 
-pub fn add(edit db: State, tx: Tx, thread_id: Str, id: Str, text: CommentText) {
+pub fn add(
+  edit db: State,
+  tx: Tx,
+  thread_id: Str,
+  id: Str,
+  text: CommentText,
+  answered_id: Text? = none,
+) {
   claim never panics except [store.panic_key_has_wrong_type, store.panic_key_is_taken]
 
-  saved = state.Comment { author_id: tx.user_id, text, written_at: tx.now }
+  saved = state.Comment { author_id: tx.user_id, text, written_at: tx.now, answered_id }
   db.comments.insert((thread_id, id), Private(thread_id, saved))
 }
 

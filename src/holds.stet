@@ -50,24 +50,26 @@ pub fn reported_area(reports: state.Reports, thread_id: Str, id: Str) -> Patch? 
     }
   }
 
-  rows = reports.all().under((thread_id, id)).to_list()
-  if rows.is_empty() { return none }
-  prove every row in rows {
-    row.0.0 == thread_id and row.0.1 == id and identical(reports.row(row.0), some(row.1))
-  }
-
-  prove reports.row(rows[0].0) is not none
-  var so_far = rows[0].1.area
-  for done, (_, report) in rows {
+  // A walk that gave the rows themselves would add an exception to `reply`'s `never panics`.
+  keys = reports.keys_in(:under((thread_id, id)))
+  var so_far = area_of(reports, try keys.first())
+  for done, key in keys {
     invariant every area: Patch {
       area.covers(so_far)
-        == (area.covers(rows[0].1.area) and every row in rows[..done] { area.covers(row.1.area) })
+        == (area.covers(area_of(reports, keys[0]))
+          and every it in keys[..done] { area.covers(area_of(reports, it)) })
     }
 
-    so_far = so_far.joined(report.area)
+    so_far = so_far.joined(area_of(reports, key))
   }
 
   so_far
+}
+
+fn area_of(reports: state.Reports, key: ReportKey) -> Patch {
+  require reports.has(key)
+
+  reports.read(key, it => it.area) else panic("its key was listed")
 }
 
 // ## Settling

@@ -74,6 +74,7 @@ fn requests_about(client: TestClient, puzzle: Str, thread_ids: [Text]) -> List<C
       client.new_call(Server.reports.send(id, id, Patch.whole(4, 5), "")),
       client.new_call(Server.reports.withdraw(id, id, id)),
       client.new_call(Server.comments.reply(id, "Hi")),
+      client.new_call(Server.comments.reply(id, "Hi", id)),
       client.new_call(Server.comments.update(id, id, Edit.of("Look", "Hi"))),
       client.new_call(Server.comments.remove(Seen.of(comments.Comment {
         thread_id: id,

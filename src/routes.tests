@@ -42,10 +42,18 @@ type Step =
   | report(thread: u8, comment: u8, area: Area)
   | withdraw(report: u8)
   | decide(report: u8, decision: Decision)
+  | answer(thread: u8, chosen_thread: u8, comment: u8)
 
 type Steps = List<(Person, Step)> where it.size <= 24
 
-data Said { id: Text, author: Person, text: Text, is_dismissed: Bool = false }
+data Said {
+  id: Text,
+  author: Person,
+  text: Text,
+  is_dismissed: Bool = false,
+  answers: Text? = none,
+}
+
 data Talk { id: Text, patch: Patch, comments: List<Said>, is_widened: Bool = false }
 data Flag { sender: Person, talk_id: Text, comment_id: Text, patch: Patch, note: Text }
 
@@ -72,6 +80,7 @@ test "the server agrees with the model once comments are held" (steps: Steps) {
     (:admin, :reply(0)),
     (:ayu, :report(0, 0, :corner)),
     (:admin, :report(0, 2, :lower)),
+    (:ayu, :answer(0, 0, 0)),
   ]
 
   compare(opening + steps)
@@ -128,6 +137,20 @@ fn Model.take_step(
       if is_allowed {
         id = copy comments_in(artist, @talks[at].id)[@talks[at].comments.size].comment.id
         @talks[at].comments.push(Said { id, author: person, text })
+      }
+    }
+    :answer(thread, chosen_thread, comment) => {
+      (at, (chosen_at, position)) = (Int(thread) % @talks.size, @choose(chosen_thread, comment))
+      chosen = copy @talks[chosen_at].comments[position]
+      reply = client.post_call(Server.comments.reply(@talks[at].id, text, chosen.id))
+      if chosen_at != at {
+        expect reply.status() == if @is_open(person, @talks[at].patch) { 404 } else { 403 }
+      } else if @can_read(person, @talks[at], chosen) {
+        expect was_accepted(reply)
+        id = copy comments_in(artist, @talks[at].id)[@talks[at].comments.size].comment.id
+        @talks[at].comments.push(Said { id, author: person, text, answers: chosen.id })
+      } else {
+        expect not was_accepted(reply)
       }
     }
     :remove(thread, comment) => {
@@ -319,6 +342,12 @@ fn Model.expect_view(self, client: TestClient, person: Person, puzzle: Str) {
       })
 
       expect texts_in(client, talk.id) == texts and gists_on(client, puzzle)[i] == texts[0]
+      for position, post in client.send(Server.comments.list(talk.id)) {
+        expect post.id == talk.comments[position].id
+        if post.body is :readable(body) {
+          expect body.answered_id == talk.comments[position].answers
+        }
+      }
     } else {
       expect outlines[i].preview is none
       expect texts_in(client, talk.id) fails e and e.kind is :forbidden

@@ -140,6 +140,21 @@ pub fn writes_in_own_name(before: State, after: State, viewer: Viewer) -> Bool {
   })
 }
 
+pub fn answers_what_they_read(before: State, after: State, viewer: Viewer) -> Bool {
+  after.comments.all_changes(before.comments, (key, old_comment, new_comment) => {
+    (none, some(added)) = (old_comment, new_comment) else return true
+    answered_id = answered_by(added) else return true
+    access.readable_comment(before, viewer, key.0, answered_id) is not none
+  })
+}
+
+pub fn keeps_what_is_answered(before: State, after: State) -> Bool {
+  after.comments.all_changes(before.comments, (_, old_comment, new_comment) => {
+    (some(was), some(now)) = (old_comment, new_comment) else return true
+    answered_by(now) == answered_by(was)
+  })
+}
+
 pub fn removes_only_as_allowed(before: State, after: State, viewer: Viewer) -> Bool {
   after.comments.all_changes(before.comments, (key, old_comment, new_comment) => {
     (some(removed), none) = (old_comment, new_comment) else return true
@@ -260,6 +275,10 @@ pub fn keeps_dismissals(before: State, after: State) -> Bool {
 fn words_in(db: State, key: (Text, Text)) -> Text? {
   stored = try db.comments.get(key)
   stored.read(private_rows.read_as(stored.owner))?.text
+}
+
+fn answered_by(stored: Private<Comment>) -> Text? {
+  stored.read(private_rows.read_as(stored.owner))?.answered_id
 }
 
 fn is_by(stored: Private<Comment>, viewer: Viewer) -> Bool {

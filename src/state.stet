@@ -84,7 +84,14 @@ pub ThreadIndexes is store.Indexes<Text, Thread> {
   }
 }
 
-pub data Comment { author_id: Text, text: CommentText, written_at: Moment, is_edited: Bool = false }
+// An answer keeps only the id of the comment that it answers, which may since have been removed.
+pub data Comment {
+  author_id: Text,
+  text: CommentText,
+  written_at: Moment,
+  is_edited: Bool = false,
+  answered_id: Text? = none,
+}
 
 // Any code can search an index, so a comment's words must never go in one.
 pub data CommentIndexes { thread_and_author: store.Index<(Text, Text)> }
@@ -310,6 +317,14 @@ pub State is saved_state.Stored {
     own_words = rules.writes_in_own_name(before, after, viewer)
     kept_authors = tx.keeps_rule("nobody writes in another's name", own_words)
     proved require kept_authors
+
+    are_readable = rules.answers_what_they_read(before, after, viewer)
+    kept_answers = tx.keeps_rule("an answer is to a readable comment in its thread", are_readable)
+    proved require kept_answers
+
+    same_targets = rules.keeps_what_is_answered(before, after)
+    kept_targets = tx.keeps_rule("an answer never points at another comment", same_targets)
+    proved require kept_targets
 
     may_remove = rules.removes_only_as_allowed(before, after, viewer)
     kept_comments = tx.keeps_rule(

@@ -195,6 +195,29 @@ test "nobody writes in another's name" {
   expect not is_allowed("sari", db => write(edit db, "first", "first", author_id, "Edited"))
 }
 
+// Citra writes it, in the first thread.
+fn answer(edit db: State, answered_id: Text?, text: CommentText = "Why?") {
+  comment = Comment { author_id: "citra", text, written_at: Moment.epoch(), answered_id }
+  db.comments.put(("first", "answer"), Private("first", comment))
+}
+
+test "an answer is to a readable comment in its thread" {
+  var before = sample_state()
+  start(edit before, "second", "ayu", corner)
+  id: Text = each("first", "second", "answer", "nothing")
+  expect is_allowed_in(before, "citra", db => answer(edit db, id)) == (id == "first")
+  expect not is_allowed_in(reported_state(), "citra", db => answer(edit db, "first"))
+}
+
+test "an answer never points at another comment" {
+  was: Text? = each(none, some("first"))
+  now: Text? = each(none, some("first"), some("reply"))
+  var before = sample_state()
+  write(edit before, "first", "reply", "ayu", "Hi")
+  answer(edit before, was)
+  expect is_allowed_in(before, "citra", db => answer(edit db, now, "Edited")) == (now == was)
+}
+
 fn remove_first(edit db: State) {
   db.comments.remove(("first", "first"))
   db.threads.remove("first")

@@ -77,7 +77,7 @@ export mutation start(
       and has_room(old db, tx.user_id, puzzle_id))
   claim if succeeds {
     db.threads.row(result) == Thread { puzzle_id, patch: area, starter_id: tx.user_id }
-      and comments.is_added(old db, db, tx, result, result, text)
+      and comments.is_added(old db, db, tx, result, result, text, none)
   }
 
   check_fits(db, puzzle_id, area)
