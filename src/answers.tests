@@ -1,7 +1,8 @@
 // Answering a comment that's been chosen, and the quotation above the answer.
 import calls { Edit, Seen }
 import tasks
-import server/scenarios { TestClient, kill, start }
+import test_tabs { BrowserTab, css }
+import server/scenarios { TestClient, becomes_true, kill, start, wait }
 import ../share/patch { Patch }
 import ./account { joined }
 import ./comments { CommentText }
@@ -9,9 +10,9 @@ import ./drafts { as_artist }
 import ./main { play }
 import ./publishing { published }
 import ./reading
-import ./reports { replied, report, row_1, row_1_solved, rows_1_to_3 }
+import ./reports { replied, report, row_1, row_1_solved, rows_1_to_3, withdraw_latest }
 import ./solving { mark }
-import ./threads { comments_in, texts_in }
+import ./threads { comments_in, held, texts_in }
 
 with scenarios
 
@@ -127,5 +128,145 @@ test "an answer that races its comment's removal is kept as an answer to it, or 
     expect (statuses[0], statuses[1], statuses[2]) is (200 | 404, 200, 200)
     left = comments_in(sari, thread).filter(it => it.comment.text == "Thanks")
     expect left.map(it => it.answered_id) == if statuses[0] == 200 { [some(reply)] } else { [] }
+  })
+}
+
+// ## Quotations
+
+fn open_thread(reader: TestClient, puzzle: Str, thread: Str) -> BrowserTab {
+  reader.open_tab("/puzzles/{puzzle}?thread={thread}")
+}
+
+// Each comment's quotation, if it has one, and then its own words.
+fn lines(tab: BrowserTab) -> List<Text> { tab.texts(css(".posts .quotation, .words")) }
+
+fn quotations(tab: BrowserTab) -> List<Text> { tab.texts(css(".posts .quotation")) }
+
+fn post(position: Int) -> Text { css(".posts > li:nth-child({position})") }
+
+test "everyone sees the quotation above an answer, and none above a plain reply, after a restart too"
+    with test_tabs {
+  play(() => {
+    Chat { sari, ayu, budi, citra, puzzle, thread, .. } = Chat()
+    _ = answered(budi, thread, thread, "Why there?")
+    budi.send(Server.comments.reply(thread, "Oh, I see"))
+    if each(false, true) {
+      kill()
+      start([])
+    }
+
+    for reader in [sari, ayu, budi, citra] {
+      expect lines(open_thread(reader, puzzle, thread))
+        == ["Start with the 1", "Nice start", "Ayu: Start with the 1", "Why there?", "Oh, I see"]
+    }
+  })
+}
+
+test "a quotation follows an edit and a new name, which don't make its answer edited or new"
+    with test_tabs {
+  play(() => {
+    Chat { sari, ayu, budi, citra, puzzle, thread, .. } = Chat()
+    answer = answered(budi, thread, thread, "Why there?")
+    citra.send(Server.reading.mark_read(thread, answer))
+    watching = open_thread(sari, puzzle, thread)
+    reword(ayu, thread, thread, "Start with the 1", "Start on the left")
+    _ = ayu.send(Server.account.rename(Edit.of("Ayu", "Ayu L")))
+    expect becomes_true(5s, () => quotations(watching) == ["Ayu L: Start on the left"])
+    expect not watching.screen().contains("with the 1")
+    expect not watching.has_text(post(3), "edited") and not outline_for(citra, puzzle).has_news
+
+    own = open_thread(budi, puzzle, thread)
+    for button in ["Options for Budi's comment", "Edit"] { own.click(button) }
+    own.type("Your comment", "Why on the left?")
+    own.click("Save")
+    expect lines(own)[2..] == ["Ayu L: Start on the left", "Why on the left?"]
+  })
+}
+
+test "a quotation has 80 characters on one line, which don't count toward the answer's 2,000"
+    with test_tabs {
+  cases: List<(CommentText, Text)> = [
+    ("a".repeat(80), "a".repeat(80)),
+    ("a".repeat(81), "a".repeat(80) + "…"),
+    ("🪑".repeat(81), "🪑".repeat(80) + "…"),
+    ("Left\nfirst", "Left first"),
+  ]
+
+  play(() => {
+    Chat { ayu, budi, puzzle, thread, .. } = Chat()
+    for (text, _) in cases {
+      _ = answered(budi, thread, replied(ayu, thread, text), "🪑".repeat(2_000))
+    }
+
+    expect quotations(open_thread(budi, puzzle, thread)) == cases.map(it => "Ayu: {it.1}")
+  })
+}
+
+test "a quotation has no other in it, and leads to its comment by finger or by keyboard"
+    with test_tabs {
+  set_time_limit(2m)
+  is_by_finger = each(true, false)
+  play(() => {
+    Chat { ayu, budi, citra, puzzle, thread, .. } = Chat()
+    answer = answered(budi, thread, thread, "Why there?")
+    for _ in 0..3 {
+      ayu.send(Server.comments.reply(thread, "On and on. ".repeat(100)))
+    }
+
+    _ = answered(citra, thread, answer, "It's the only fit")
+    tab = open_thread(citra, puzzle, thread)
+    tab.resize(360, 640)
+    expect quotations(tab) == ["Ayu: Start with the 1", "Budi: Why there?"]
+
+    tab.focus("Budi: Why there?")
+    expect tab.bounding_box(post(3)).y < 0.0
+    if is_by_finger { tab.tap("Budi: Why there?") } else { tab.press("enter") }
+
+    wait(1s)
+    (shown, bar) = (tab.bounding_box(post(3)), tab.bounding_box(css(".shell > header")))
+    expect tab.is_focused(post(3))
+    expect shown.y >= max(bar.y + bar.height, 0.0) and shown.y + shown.height < 500.0
+  })
+}
+
+test "a removed comment leaves nothing in its quotation, which is in no list" with test_tabs {
+  play(() => {
+    Chat { sari, budi, citra, puzzle, thread, reply, .. } = Chat()
+    _ = answered(budi, thread, thread, "Why there?")
+    tab = open_thread(citra, puzzle, thread)
+    remove(sari, thread, thread, "Start with the 1")
+    expect becomes_true(5s, () => {
+      lines(tab) == ["Nice start", "Answering a removed comment", "Why there?"]
+    })
+
+    expect tab.count(css("button.quotation")) == 0 and not tab.has_text(css("#talk"), "Ayu")
+    tab.click("All conversations")
+    remove(citra, thread, reply, "Nice start")
+    expect becomes_true(5s, () => {
+      tab.texts(css(".gist, .thread small")) == ["Why there?", "Budi · 1 comment"]
+    })
+
+    expect not open_thread(budi, puzzle, thread).received_text().contains("Start with")
+  })
+}
+
+test "a held comment's words are in no quotation, and a held answer has none" with test_tabs {
+  play(() => {
+    Chat { sari, ayu, budi, citra, puzzle, thread, .. } = Chat()
+    answer = answered(budi, thread, thread, "Why there?")
+    report(citra, thread, thread, rows_1_to_3)
+    tab = open_thread(budi, puzzle, thread)
+    expect lines(tab) == ["Nice start", "Ayu: {held(rows_1_to_3)}", "Why there?"]
+    expect not tab.received_text().contains("Start with")
+    tab.click(css(".quotation"))
+    expect tab.is_focused(post(1))
+    for reader in [sari, copy ayu] {
+      expect quotations(open_thread(reader, puzzle, thread)) == ["Ayu: Start with the 1"]
+    }
+
+    withdraw_latest(citra, puzzle)
+    expect becomes_true(5s, () => quotations(tab) == ["Ayu: Start with the 1"])
+    report(citra, thread, answer, rows_1_to_3)
+    expect lines(open_thread(ayu, puzzle, thread)) == ["Start with the 1", "Nice start"]
   })
 }

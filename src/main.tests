@@ -10,6 +10,7 @@ import ./publishing { published }
 import ./reports { report, whole }
 import ./solving { mark }
 import ./threads
+import ./comments
 
 // Starts the server and runs a scene. Put any settings that the server needs here, as in "LIMIT=5".
 pub fn play(scene: fn()) {
@@ -38,6 +39,7 @@ fn fullest_screens() -> List<(scenarios.TestClient, Text)> {
   (draft, puzzle) = (sari.send(Server.drafts.begin(details)), published(sari, title: title))
   mark(ayu, puzzle, chair)
   thread = ayu.send(Server.threads.start(puzzle, corner, words))
+  ayu.send(Server.comments.reply(thread, words, thread))
 
   for_all: List<Text> = ["/", "/account", "/puzzles/{puzzle}", "/puzzles/{puzzle}?thread={thread}"]
   for_artists: List<Text> = ["/people", "/reports", "/studio", "/studio/{draft}"]

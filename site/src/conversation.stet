@@ -11,11 +11,13 @@ import ../../share/patch { Patch }
 import ../../src/comments { Comment, Post, Readable }
 import ../../src/reading
 import ../../src/threads { Outline }
+import ./quotation { Quotation, element_id }
 import ./reporting { ReportForm }
 import ./talk
 
 pub view Conversation(outline: Outline, whole: Patch, chat: talk.talk) {
   live posts = Server.comments.list(outline.id)
+  live by_id = Map.of(@posts else [], post => (post.id, post))
 
   // A held comment hasn't been shown, so it's still new if it's released.
   live last_id = @posts?.last_where(post => post.body is :readable(_))?.id
@@ -53,8 +55,10 @@ pub view Conversation(outline: Outline, whole: Patch, chat: talk.talk) {
       }
       for post in posts {
         match post.body {
-          :readable(body) => <PostItem post={post} body={body} on.report={begin_report(body)}/>
-          :held(hold) => <li tabindex="-1">
+          :readable(body) => <PostItem post={post} body={body} on.report={begin_report(body)}>
+            if body.answered_id is some(id) { <Quotation post={@by_id.get(id)}/> }
+          </PostItem>
+          :held(hold) => <li id={element_id(post.id)} tabindex="-1">
             <Byline post={post}></Byline><p class="held"><HeldNotice hold={hold}/></p>
           </li>
         }
@@ -97,10 +101,10 @@ pub view HeldNotice(hold: Patch) {
   <Icon name={icons.eye_off}/>" Held as a possible spoiler · {hold.label()}"
 }
 
-view PostItem(post: Post, body: Readable, on.report) {
+view PostItem(post: Post, body: Readable, on.report, children: view()) {
   var is_editing = false
 
-  <li tabindex="-1">
+  <li id={element_id(post.id)} tabindex="-1">
     <Byline post={post}>
       <small class="muted">
         <RelativeTime at={body.written_at} is_past={true}/>
@@ -115,6 +119,7 @@ view PostItem(post: Post, body: Readable, on.report) {
         />
       }
     </Byline>
+    children()
     if @is_editing {
       <CommentEditor comment={body.comment} on.close={@is_editing = false}/>
     } else {
