@@ -270,3 +270,103 @@ test "a held comment's words are in no quotation, and a held answer has none" wi
     expect lines(open_thread(ayu, puzzle, thread)) == ["Start with the 1", "Nice start"]
   })
 }
+
+// ## Choosing
+
+fn choose(tab: BrowserTab, author: Str) {
+  for button in ["Options for {author}'s comment", "Answer this"] { tab.click(button) }
+}
+
+// What the reply box says that it's answering, and what's typed in it.
+fn reply_box(tab: BrowserTab) -> (List<Text>, Text) {
+  (tab.texts(css("#answering")), tab.value("Your reply"))
+}
+
+test "a comment is answered from its menu, and sending clears the choice" with test_tabs {
+  play(() => {
+    Chat { budi, puzzle, thread, .. } = Chat()
+    tab = open_thread(budi, puzzle, thread)
+    choose(tab, "Ayu")
+    expect tab.is_focused("Your reply") and reply_box(tab) == (["Answering Ayu"], "")
+    tab.type("Your reply", "Why there?")
+    tab.set_network(each(:ok, :lost_reply(1)))
+    tab.click("Reply")
+    expect becomes_true(30s, () => reply_box(tab) == ([], ""))
+    wait(1s)
+    tab.type("Your reply", "Oh, I see")
+    tab.click("Reply")
+    expect lines(tab)[2..] == ["Ayu: Start with the 1", "Why there?", "Oh, I see"]
+  })
+}
+
+test "one's own comment can be chosen by keyboard, and cancelling keeps what's typed"
+    with test_tabs {
+  play(() => {
+    Chat { ayu, puzzle, thread, .. } = Chat()
+    tab = open_thread(ayu, puzzle, thread)
+    tab.type("Your reply", "Or the 4")
+    tab.focus("Options for Ayu's comment")
+    for _ in 0..2 { tab.press("enter") }
+    expect tab.is_focused("Your reply") and reply_box(tab) == (["Answering Ayu"], "Or the 4")
+    for key in ["shift+tab", "enter"] { tab.press(key) }
+    expect tab.is_focused("Your reply") and reply_box(tab) == ([], "Or the 4")
+    tab.click("Reply")
+    expect lines(tab) == ["Start with the 1", "Nice start", "Or the 4"]
+  })
+}
+
+test "leaving the thread clears the choice, whichever way it's left" with test_tabs {
+  way_out = each("All conversations", "Go to conversation B", "Puzzles")
+  play(() => {
+    Chat { ayu, budi, puzzle, thread, .. } = Chat()
+    _ = ayu.send(Server.threads.start(puzzle, Patch { ..row_1, left: 3 }, "The top right"))
+    tab = open_thread(budi, puzzle, thread)
+    choose(tab, "Citra")
+    tab.click(way_out)
+    expect tab.count(css("#answering")) == 0
+    wait(1s)
+    if way_out == "Puzzles" { tab.back() } else { tab.click("Go to conversation A") }
+    expect lines(tab) == ["Start with the 1", "Nice start"] and reply_box(tab) == ([], "")
+  })
+}
+
+test "an answer to a comment that has since been removed isn't posted, and its words stay"
+    with test_tabs {
+  has_heard = each(true, false)
+  play(() => {
+    Chat { sari, budi, citra, puzzle, thread, reply, .. } = Chat()
+    tab = open_thread(budi, puzzle, thread)
+    choose(tab, "Ayu")
+    tab.type("Your reply", "Thanks")
+    choose(tab, "Citra")
+    expect reply_box(tab) == (["Answering Citra"], "Thanks")
+
+    if not has_heard { tab.set_network(:offline) }
+    remove(citra, thread, reply, "Nice start")
+    wait(2s)
+    expect reply_box(tab).0
+      == [if has_heard { "Answering a removed comment" } else { "Answering Citra" }]
+    tab.click("Reply")
+    tab.set_network(:ok)
+    expect becomes_true(30s, () => tab.is_visible("That comment has been removed."))
+    expect tab.value("Your reply") == "Thanks" and texts_in(sari, thread) == ["Start with the 1"]
+
+    wait(1s)
+    for button in ["Cancel answering", "Reply"] { tab.click(button) }
+    expect lines(tab) == ["Start with the 1", "Thanks"]
+  })
+}
+
+test "nor is one to a comment that has since been held from its sender" with test_tabs {
+  play(() => {
+    Chat { sari, ayu, budi, puzzle, thread, reply, .. } = Chat()
+    tab = open_thread(budi, puzzle, thread)
+    choose(tab, "Citra")
+    tab.type("Your reply", "Thanks")
+    report(ayu, thread, reply, rows_1_to_3)
+    wait(2s)
+    tab.click("Reply")
+    expect tab.has_text(css("#talk form"), "That comment is held as a possible spoiler")
+    expect reply_box(tab) == (["Answering Citra"], "Thanks") and texts_in(sari, thread).size == 2
+  })
+}

@@ -133,7 +133,7 @@ test "a solver edits their comment, and the artist removes it and then the last 
     sari.send(Server.comments.reply(thread, "Well spotted."))
     tab = ayu.open_tab("/puzzles/{puzzle}?thread={thread}")
     tab.click("Options for sari's comment")
-    expect tab.texts(css("[role=menuitem]")) == ["Report a spoiler"]
+    expect tab.texts(css("[role=menuitem]")) == ["Answer this", "Report a spoiler"]
     tab.press("escape")
     tab.click("Options for ayu's comment")
     tab.click("Edit")

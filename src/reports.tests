@@ -198,7 +198,7 @@ test "a report can be made with the keyboard alone" with test_tabs {
     Fans { ayu, puzzle, thread, reply, .. } = Fans()
     tab = ayu.open_tab("/puzzles/{puzzle}?thread={thread}")
     tab.focus("Options for citra's comment")
-    for key in "enter enter".words() { tab.press(key) }
+    for key in "enter down enter".words() { tab.press(key) }
     expect tab.is_focused(square(1, 1))
     for key in "shift+down space".words() { tab.press(key) }
     for _ in 0..10 {
@@ -234,7 +234,8 @@ test "a long note is refused and kept, and a second report is refused before it'
 
     artist = sari.open_tab(tab.address())
     artist.click("Options for ayu's comment")
-    expect artist.texts(css("[role=menuitem]")) == ["Remove", "Remove all their comments"]
+    expect artist.texts(css("[role=menuitem]"))
+      == ["Answer this", "Remove", "Remove all their comments"]
   })
 }
 

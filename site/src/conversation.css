@@ -7,5 +7,7 @@
 .posts > li:focus { background: color-mix(in srgb, var(--ring) 10%, transparent) }
 
 .byline { --gap: 0.125rem 0.5rem; overflow-wrap: anywhere }
+.answering { flex-wrap: nowrap; overflow-wrap: anywhere }
+.answering button { flex: none }
 .words { white-space: pre-wrap }
 .skeleton { height: 5rem }

@@ -55,7 +55,12 @@ pub view Conversation(outline: Outline, whole: Patch, chat: talk.talk) {
       }
       for post in posts {
         match post.body {
-          :readable(body) => <PostItem post={post} body={body} on.report={begin_report(body)}>
+          :readable(body) => <PostItem
+            post={post}
+            body={body}
+            on.answer={chat.answer(post.id)}
+            on.report={begin_report(body)}
+          >
             if body.answered_id is some(id) { <Quotation post={@by_id.get(id)}/> }
           </PostItem>
           :held(hold) => <li id={element_id(post.id)} tabindex="-1">
@@ -67,19 +72,42 @@ pub view Conversation(outline: Outline, whole: Patch, chat: talk.talk) {
   } else {
     <div class="skeleton"></div>
   }
+  <ReplyForm thread_id={outline.id} answered={@by_id.get(chat.answered_id else "")} chat={chat}/>
+}
+
+// A choice outlasts its comment, so that an answer is never sent as a plain reply unawares.
+view ReplyForm(thread_id: Text, answered: Post?, chat: talk.talk) {
   <form
-    key={outline.id}
+    key={thread_id}
     on.submit={
-      await Server.comments.reply(outline.id, form)
+      await Server.comments.reply(thread_id, form, answered_id: chat.answered_id)
       form.reset()
+      chat.stop_answering()
     }
   >
+    if chat.answered_id is not none {
+      <div class="row answering">
+        <strong id="answering" role="status">
+          "Answering {answered?.author else "a removed comment"}"
+        </strong>
+        <button
+          type="button"
+          class="small end"
+          aria-label="Cancel answering"
+          on.click={chat.answer(none)}
+        >
+          "Cancel"
+        </button>
+      </div>
+    }
     <label>
       "Your reply"
       <textarea
+        id="reply"
         name="text"
         rows="3"
         placeholder="Keep to the squares in this outline"
+        aria-describedby={if chat.answered_id is not none { "answering" }}
         required
       ></textarea>
     </label>
@@ -101,7 +129,7 @@ pub view HeldNotice(hold: Patch) {
   <Icon name={icons.eye_off}/>" Held as a possible spoiler · {hold.label()}"
 }
 
-view PostItem(post: Post, body: Readable, on.report, children: view()) {
+view PostItem(post: Post, body: Readable, on.answer, on.report, children: view()) {
   var is_editing = false
 
   <li id={element_id(post.id)} tabindex="-1">
@@ -110,14 +138,13 @@ view PostItem(post: Post, body: Readable, on.report, children: view()) {
         <RelativeTime at={body.written_at} is_past={true}/>
         if body.is_edited { " · edited" }
       </small>
-      if body.may_edit or body.may_remove or body.may_report {
-        <PostMenu
-          author={post.author}
-          body={body}
-          on.reword={@is_editing = true}
-          on.report={on.report()}
-        />
-      }
+      <PostMenu
+        author={post.author}
+        body={body}
+        on.answer={on.answer()}
+        on.reword={@is_editing = true}
+        on.report={on.report()}
+      />
     </Byline>
     children()
     if @is_editing {
@@ -128,7 +155,7 @@ view PostItem(post: Post, body: Readable, on.report, children: view()) {
   </li>
 }
 
-view PostMenu(author: Text, body: Readable, on.reword, on.report) {
+view PostMenu(author: Text, body: Readable, on.answer, on.reword, on.report) {
   live decision = calls.deciding_on(body.comment)
 
   action remove() {
@@ -159,6 +186,7 @@ view PostMenu(author: Text, body: Readable, on.reword, on.report) {
 
   <menus.Menu class="ghost icon small end" aria-label="Options for {author}'s comment">
     view label() { <Icon name={icons.ellipsis}/> }
+    <menus.MenuItem on.click={on.answer()}>"Answer this"</menus.MenuItem>
     if body.may_edit {
       <menus.MenuItem on.click={on.reword()}>"Edit"</menus.MenuItem>
     }

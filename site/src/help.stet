@@ -33,6 +33,11 @@ pub view Help(on.close) {
         "marked correctly, the empty ones too."
       </p>
       <p>
+        <strong>"Answer a comment. "</strong>
+        "Choose “Answer this” from its menu, and its first words are quoted above your reply. Press a "
+        "quotation to go to its comment."
+      </p>
+      <p>
         <strong>"Report a spoiler. "</strong>
         "If a comment gives away more than its outline, choose “Report a spoiler” from its menu, and "
         "drag out the squares that it gives away. It's then held from anyone who hasn't solved them, "

@@ -1,5 +1,5 @@
-// What the board and the panel beside it share: which thread is in view, and any patch that's being
-// chosen.
+// What the board and the panel beside it share: which thread is in view, any patch that's being
+// chosen, and any comment that's being answered.
 import ../../share/patch { Patch }
 import ../../src/threads { Outline }
 
@@ -7,6 +7,7 @@ pub type Choice = new_thread(Patch?) | widening(Patch) | reporting(comment_id: T
 
 pub helper talk(outlines: List<Outline>, current_id: Str, on.visit: Text) {
   pub var choice: Choice? = none
+  pub var answered_id: Text? = none
   pub var pointed_id = ""
   pub var shows_outlines = true
 
@@ -35,6 +36,13 @@ pub helper talk(outlines: List<Outline>, current_id: Str, on.visit: Text) {
     @choice = none
   }
 
+  // This follows the address, since Back leaves a thread too.
+  task give_up_answering {
+    restart on current_id
+
+    @answered_id = none
+  }
+
   // Threads are lettered from the oldest, since numbers on the board would look like clues.
   pub fn letter_of(outline: Outline) -> Text { letters(outlines.count(it => it.id < outline.id)) }
 
@@ -49,6 +57,14 @@ pub helper talk(outlines: List<Outline>, current_id: Str, on.visit: Text) {
   pub fn point_at(id: Str) { @pointed_id = id }
   pub fn show_outlines(is_on: Bool) { @shows_outlines = is_on }
   pub fn cancel() { @choice = none }
+
+  // With none, the words in the reply box become a plain reply.
+  pub fn answer(id: Text?) {
+    @answered_id = id
+    Window.focus("reply")
+  }
+
+  pub fn stop_answering() { @answered_id = none }
 
   // The focus goes to the board, which on a phone also scrolls it into view.
   pub fn begin(first: Choice) {
