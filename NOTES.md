@@ -106,7 +106,7 @@ The rules:
   that's held from the reader has no quotation. Holding a comment doesn't hold its answers.
 - If the chosen comment is removed, or held from the sender, the answer is refused and its words stay
   in the box. The choice stays too, so they only go as a plain reply once it's cancelled. If the
-  thread went with that comment, the box stays until they leave or cancel, but can't be sent.
+  thread went with that comment, the box stays until they leave, but its words can't be sent.
 - When a comment is removed its replies stay. A thread goes with its last comment, and the later
   threads' letters move up. Until then it's still its starter's, and one of their 20, even if their
   comments have gone.

@@ -370,3 +370,43 @@ test "nor is one to a comment that has since been held from its sender" with tes
     expect reply_box(tab) == (["Answering Citra"], "Thanks") and texts_in(sari, thread).size == 2
   })
 }
+
+test "the words stay even if the thread goes with the comment that's being answered"
+    with test_tabs {
+  has_heard = each(true, false)
+  play(() => {
+    Chat { ayu, budi, puzzle, .. } = Chat()
+    second = ayu.send(Server.threads.start(puzzle, row_1, "Oops"))
+    tab = open_thread(budi, puzzle, second)
+    choose(tab, "Ayu")
+    tab.type("Your reply", "Never mind")
+    if not has_heard { tab.set_network(:offline) }
+    ayu.send(Server.comments.remove_own(second))
+    wait(2s)
+    tab.click("Reply")
+    tab.set_network(:ok)
+    expect becomes_true(30s, () => tab.is_visible("That conversation has been removed."))
+    expect tab.has_text(css("#talk"), "The comment that you were answering has been removed")
+    expect reply_box(tab) == (["Answering a removed comment"], "Never mind")
+    expect lines(tab).is_empty() and not tab.is_visible("Cancel answering")
+
+    wait(1s)
+    tab.click("All conversations")
+    expect tab.texts(css(".thread small")) == ["Ayu · 2 comments"] and not tab.is_visible("Reply")
+  })
+}
+
+test "a thread that closes forgets the choice, and shows no quotation" with test_tabs {
+  play(() => {
+    Chat { sari, budi, puzzle, thread, .. } = Chat()
+    _ = answered(budi, thread, thread, "Why there?")
+    tab = open_thread(budi, puzzle, thread)
+    choose(tab, "Ayu")
+    sari.send(Server.threads.widen(thread, rows_1_to_3))
+    expect becomes_true(5s, () => tab.is_visible("8 squares left to mark"))
+    expect not tab.screen().contains("Start with") and not tab.is_visible("Reply")
+    mark(budi, puzzle, reports.rows_1_to_3_solved)
+    expect becomes_true(5s, () => quotations(tab) == ["Ayu: Start with the 1"])
+    expect reply_box(tab) == ([], "")
+  })
+}

@@ -10,13 +10,12 @@ import widgets/toasts
 import ../../share/patch { Patch }
 import ../../src/comments { Comment, Post, Readable }
 import ../../src/reading
-import ../../src/threads { Outline }
 import ./quotation { Quotation, element_id }
 import ./reporting { ReportForm }
 import ./talk
 
-pub view Conversation(outline: Outline, whole: Patch, chat: talk.talk) {
-  live posts = Server.comments.list(outline.id)
+pub view Conversation(whole: Patch, chat: talk.talk) {
+  live posts = Server.comments.list(chat.thread_id)
   live by_id = Map.of(@posts else [], post => (post.id, post))
 
   // A held comment hasn't been shown, so it's still new if it's released.
@@ -28,18 +27,18 @@ pub view Conversation(outline: Outline, whole: Patch, chat: talk.talk) {
     shown = @last_id else return
 
     // If this fails the thread just stays new, which isn't worth a notice.
-    await Server.reading.mark_read(outline.id, shown) catch _ {}
+    await Server.reading.mark_read(chat.thread_id, shown) catch _ {}
   }
 
-  fn begin_report(body: Readable) {
+  fn begin_report(body: Readable, patch: Patch) {
     if body.report_refusal is some(reason) {
       toasts.show(reason)
     } else {
-      chat.begin(:reporting(body.comment.id, outline.patch))
+      chat.begin(:reporting(body.comment.id, patch))
     }
   }
 
-  if @posts is some(posts) {
+  if chat.current is some(outline) and @posts is some(posts) {
     if chat.choice is some(:reporting(comment_id, _)) {
       <ReportForm
         key={comment_id}
@@ -59,7 +58,7 @@ pub view Conversation(outline: Outline, whole: Patch, chat: talk.talk) {
             post={post}
             body={body}
             on.answer={chat.answer(post.id)}
-            on.report={begin_report(body)}
+            on.report={begin_report(body, outline.patch)}
           >
             if body.answered_id is some(id) { <Quotation post={@by_id.get(id)}/> }
           </PostItem>
@@ -69,18 +68,18 @@ pub view Conversation(outline: Outline, whole: Patch, chat: talk.talk) {
         }
       }
     </ol>
-  } else {
+  } else if not chat.is_answer_stranded {
     <div class="skeleton"></div>
   }
-  <ReplyForm thread_id={outline.id} answered={@by_id.get(chat.answered_id else "")} chat={chat}/>
+  <ReplyForm answered={@by_id.get(chat.answered_id else "")} chat={chat}/>
 }
 
 // A choice outlasts its comment, so that an answer is never sent as a plain reply unawares.
-view ReplyForm(thread_id: Text, answered: Post?, chat: talk.talk) {
+view ReplyForm(answered: Post?, chat: talk.talk) {
   <form
-    key={thread_id}
+    key={chat.thread_id}
     on.submit={
-      await Server.comments.reply(thread_id, form, answered_id: chat.answered_id)
+      await Server.comments.reply(chat.thread_id, form, answered_id: chat.answered_id)
       form.reset()
       chat.stop_answering()
     }
@@ -90,14 +89,16 @@ view ReplyForm(thread_id: Text, answered: Post?, chat: talk.talk) {
         <strong id="answering" role="status">
           "Answering {answered?.author else "a removed comment"}"
         </strong>
-        <button
-          type="button"
-          class="small end"
-          aria-label="Cancel answering"
-          on.click={chat.answer(none)}
-        >
-          "Cancel"
-        </button>
+        if not chat.is_answer_stranded {
+          <button
+            type="button"
+            class="small end"
+            aria-label="Cancel answering"
+            on.click={chat.answer(none)}
+          >
+            "Cancel"
+          </button>
+        }
       </div>
     }
     <label>

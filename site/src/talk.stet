@@ -14,6 +14,12 @@ pub helper talk(outlines: List<Outline>, current_id: Str, on.visit: Text) {
   pub live all = outlines
   pub live current: Outline? = outlines.first_where(outline => outline.id == current_id)
 
+  pub live thread_id: Text = current_id
+  live is_closed = @current is some(outline) and outline.preview is none
+
+  // A thread goes with its last comment, which may be the one that's being answered.
+  pub live is_answer_stranded = @current is none and @choice is none and @answered_id is not none
+
   pub live chosen: Patch? = match @choice {
     some(:new_thread(area)) => area
     some(:widening(area)) => area
@@ -36,9 +42,9 @@ pub helper talk(outlines: List<Outline>, current_id: Str, on.visit: Text) {
     @choice = none
   }
 
-  // This follows the address, since Back leaves a thread too.
+  // The choice ends when the address leaves its thread, or that closes.
   task give_up_answering {
-    restart on current_id
+    restart on current_id, @is_closed
 
     @answered_id = none
   }

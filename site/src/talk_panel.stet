@@ -29,13 +29,20 @@ pub view TalkPanel(sheet: Sheet, sent: [Sent], chat: talk.talk) {
           <strong>{what_is_left(outline.patch, @marks)}</strong>
         </div>
         <RemoveOwnButton key={outline.id} thread_id={outline.id}/>
-      } else {
-        <Conversation key={outline.id} outline={outline} whole={Patch.all_of(@marks)} chat={chat}/>
       }
     } else if chat.choice is some(:new_thread(area)) {
       <NewThread puzzle_id={sheet.id} area={area} chat={chat}/>
+    } else if chat.is_answer_stranded {
+      <LeaveButton chat={chat}/>
+      <p class="empty" role="alert">
+        "The comment that you were answering has been removed, and its conversation has gone."
+      </p>
     } else {
       <ThreadList marks={@marks} chat={chat}/>
+    }
+    // This is drawn in one place for both, so that the reply box keeps its words.
+    if chat.current?.preview is not none or chat.is_answer_stranded {
+      <Conversation key={chat.thread_id} whole={Patch.all_of(@marks)} chat={chat}/>
     }
     <OwnReports sent={sent} chat={chat}/>
   </aside>
@@ -117,12 +124,16 @@ view ThreadButton(outline: Outline, marks: Grid, chat: talk.talk) {
   </button>
 }
 
-view ThreadHeading(outline: Outline, marks: Grid, chat: talk.talk) {
+view LeaveButton(chat: talk.talk) {
   <div class="row">
     <button class="ghost small" on.click={chat.leave_thread()}>
       <Icon name={icons.arrow_left}/>"All conversations"
     </button>
   </div>
+}
+
+view ThreadHeading(outline: Outline, marks: Grid, chat: talk.talk) {
+  <LeaveButton chat={chat}/>
   <h2 class="row {tone(outline)}">
     <span class="pin">{chat.letter_of(outline)}</span><span>{title_of(outline.patch, marks)}</span>
   </h2>
