@@ -315,6 +315,20 @@ test "one's own comment can be chosen by keyboard, and cancelling keeps what's t
   })
 }
 
+test "on a phone, choosing brings the whole reply box out from behind the bar at the bottom"
+    with test_tabs {
+  set_time_limit(2m)
+  play(() => {
+    Chat { budi, puzzle, thread, .. } = Chat()
+    tab = open_thread(budi, puzzle, thread)
+    tab.resize(360, 640)
+    choose(tab, "Citra")
+    wait(1s)
+    (form, bar) = (tab.bounding_box(css("#reply-form")), tab.bounding_box(css(".shell nav")))
+    expect tab.is_focused("Your reply") and form.y > 60.0 and form.y + form.height <= bar.y
+  })
+}
+
 test "leaving the thread clears the choice, whichever way it's left" with test_tabs {
   way_out = each("All conversations", "Go to conversation B", "Puzzles")
   play(() => {
@@ -323,8 +337,8 @@ test "leaving the thread clears the choice, whichever way it's left" with test_t
     tab = open_thread(budi, puzzle, thread)
     choose(tab, "Citra")
     tab.click(way_out)
-    expect tab.count(css("#answering")) == 0
     wait(1s)
+    expect tab.count(css("#answering")) == 0 and not tab.screen().contains("removed")
     if way_out == "Puzzles" { tab.back() } else { tab.click("Go to conversation A") }
     expect lines(tab) == ["Start with the 1", "Nice start"] and reply_box(tab) == ([], "")
   })
@@ -383,9 +397,13 @@ test "the words stay even if the thread goes with the comment that's being answe
     if not has_heard { tab.set_network(:offline) }
     ayu.send(Server.comments.remove_own(second))
     wait(2s)
+    expect not tab.is_visible("That conversation has been removed.")
     tab.click("Reply")
     tab.set_network(:ok)
-    expect becomes_true(30s, () => tab.is_visible("That conversation has been removed."))
+    expect becomes_true(
+      30s,
+      () => tab.has_text(css("#reply-form"), "That conversation has been removed."),
+    )
     expect tab.has_text(css("#talk"), "The comment that you were answering has been removed")
     expect reply_box(tab) == (["Answering a removed comment"], "Never mind")
     expect lines(tab).is_empty() and not tab.is_visible("Cancel answering")

@@ -2,8 +2,8 @@
 .posts > li { display: grid; grid-template-columns: minmax(0, 1fr); gap: 0.375rem; padding: 0.75rem 0.875rem }
 .posts > li + li { border-top: 1px solid var(--border) }
 
-/* A quotation leads here, and the bar at the top of the window mustn't cover it. */
-.posts > li { scroll-margin-top: 5rem }
+/* These are scrolled to, and the bars at the window's top and bottom mustn't cover them. */
+.posts > li, #reply-form { scroll-margin-block: 5rem }
 .posts > li:focus { background: color-mix(in srgb, var(--ring) 10%, transparent) }
 
 .byline { --gap: 0.125rem 0.5rem; overflow-wrap: anywhere }

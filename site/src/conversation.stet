@@ -10,12 +10,13 @@ import widgets/toasts
 import ../../share/patch { Patch }
 import ../../src/comments { Comment, Post, Readable }
 import ../../src/reading
+import ../../src/threads { Outline }
 import ./quotation { Quotation, element_id }
 import ./reporting { ReportForm }
 import ./talk
 
-pub view Conversation(whole: Patch, chat: talk.talk) {
-  live posts = Server.comments.list(chat.thread_id)
+pub view Conversation(outline: Outline, whole: Patch, chat: talk.talk) {
+  live posts = Server.comments.list(outline.id)
   live by_id = Map.of(@posts else [], post => (post.id, post))
 
   // A held comment hasn't been shown, so it's still new if it's released.
@@ -27,18 +28,18 @@ pub view Conversation(whole: Patch, chat: talk.talk) {
     shown = @last_id else return
 
     // If this fails the thread just stays new, which isn't worth a notice.
-    await Server.reading.mark_read(chat.thread_id, shown) catch _ {}
+    await Server.reading.mark_read(outline.id, shown) catch _ {}
   }
 
-  fn begin_report(body: Readable, patch: Patch) {
+  fn begin_report(body: Readable) {
     if body.report_refusal is some(reason) {
       toasts.show(reason)
     } else {
-      chat.begin(:reporting(body.comment.id, patch))
+      chat.begin(:reporting(body.comment.id, outline.patch))
     }
   }
 
-  if chat.current is some(outline) and @posts is some(posts) {
+  if @posts is some(posts) {
     if chat.choice is some(:reporting(comment_id, _)) {
       <ReportForm
         key={comment_id}
@@ -58,7 +59,7 @@ pub view Conversation(whole: Patch, chat: talk.talk) {
             post={post}
             body={body}
             on.answer={chat.answer(post.id)}
-            on.report={begin_report(body, outline.patch)}
+            on.report={begin_report(body)}
           >
             if body.answered_id is some(id) { <Quotation post={@by_id.get(id)}/> }
           </PostItem>
@@ -68,15 +69,15 @@ pub view Conversation(whole: Patch, chat: talk.talk) {
         }
       }
     </ol>
-  } else if not chat.is_answer_stranded {
+  } else {
     <div class="skeleton"></div>
   }
-  <ReplyForm answered={@by_id.get(chat.answered_id else "")} chat={chat}/>
 }
 
 // A choice outlasts its comment, so that an answer is never sent as a plain reply unawares.
-view ReplyForm(answered: Post?, chat: talk.talk) {
+pub view ReplyForm(chat: talk.talk) {
   <form
+    id="reply-form"
     key={chat.thread_id}
     on.submit={
       await Server.comments.reply(chat.thread_id, form, answered_id: chat.answered_id)
@@ -84,10 +85,14 @@ view ReplyForm(answered: Post?, chat: talk.talk) {
       chat.stop_answering()
     }
   >
-    if chat.answered_id is not none {
+    if chat.answered_id is some(id) {
       <div class="row answering">
         <strong id="answering" role="status">
-          "Answering {answered?.author else "a removed comment"}"
+          if chat.is_answer_stranded {
+            "Answering a removed comment"
+          } else {
+            <Answering thread_id={chat.thread_id} id={id}/>
+          }
         </strong>
         if not chat.is_answer_stranded {
           <button
@@ -114,6 +119,14 @@ view ReplyForm(answered: Post?, chat: talk.talk) {
     </label>
     <footer><button class="primary">"Reply"</button></footer>
   </form>
+}
+
+view Answering(thread_id: Text, id: Text) {
+  live posts = Server.comments.list(thread_id)
+
+  if @posts is some(posts) {
+    "Answering {posts.first_where(it => it.id == id)?.author else "a removed comment"}"
+  }
 }
 
 view Byline(post: Post, children: view()) {

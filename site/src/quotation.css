@@ -11,4 +11,4 @@
   overflow-wrap: anywhere;
 }
 button.quotation:hover { border-color: var(--ring); color: var(--foreground) }
-p.quotation { font-style: italic }
+div.quotation { font-style: italic }

@@ -21,7 +21,7 @@ pub view Quotation(post: Post?) {
       }
     </button>
   } else {
-    <p class="quotation">"Answering a removed comment"</p>
+    <div class="quotation">"Answering a removed comment"</div>
   }
 }
 

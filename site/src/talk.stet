@@ -68,6 +68,7 @@ pub helper talk(outlines: List<Outline>, current_id: Str, on.visit: Text) {
   pub fn answer(id: Text?) {
     @answered_id = id
     Window.focus("reply")
+    Window.scroll_into_view("reply-form")
   }
 
   pub fn stop_answering() { @answered_id = none }

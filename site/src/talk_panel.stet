@@ -5,7 +5,7 @@ import ../../share/patch { Patch }
 import ../../src/reports { Sent }
 import ../../src/solving { Sheet }
 import ../../src/threads { Outline }
-import ./conversation { Conversation, HeldNotice, RemoveOwnButton }
+import ./conversation { Conversation, HeldNotice, RemoveOwnButton, ReplyForm }
 import ./outlines { tone }
 import ./reporting { OwnReports }
 import ./talk
@@ -29,6 +29,8 @@ pub view TalkPanel(sheet: Sheet, sent: [Sent], chat: talk.talk) {
           <strong>{what_is_left(outline.patch, @marks)}</strong>
         </div>
         <RemoveOwnButton key={outline.id} thread_id={outline.id}/>
+      } else {
+        <Conversation key={outline.id} outline={outline} whole={Patch.all_of(@marks)} chat={chat}/>
       }
     } else if chat.choice is some(:new_thread(area)) {
       <NewThread puzzle_id={sheet.id} area={area} chat={chat}/>
@@ -42,7 +44,7 @@ pub view TalkPanel(sheet: Sheet, sent: [Sent], chat: talk.talk) {
     }
     // This is drawn in one place for both, so that the reply box keeps its words.
     if chat.current?.preview is not none or chat.is_answer_stranded {
-      <Conversation key={chat.thread_id} whole={Patch.all_of(@marks)} chat={chat}/>
+      <ReplyForm key={chat.thread_id} chat={chat}/>
     }
     <OwnReports sent={sent} chat={chat}/>
   </aside>
