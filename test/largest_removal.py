@@ -68,8 +68,11 @@ def main():
 
         def full_thread():
             thread = ayu("threads/start", puzzle_id=puzzle, area=whole, text=LONGEST_COMMENT)
-            for _ in range(99):
-                ayu("comments/reply", thread_id=thread, text=LONGEST_COMMENT)
+            for i in range(99):
+                answered_id = thread if i % 2 else None
+                ayu("comments/reply", thread_id=thread, text=LONGEST_COMMENT, answered_id=answered_id)
+            posts = ayu("comments/list", thread_id=thread)
+            assert sum(it["body"]["readable"].get("answered_id") == thread for it in posts) == 49
             return thread
 
         ayu("comments/remove_own", thread_id=full_thread())

@@ -64,6 +64,10 @@ def main():
         assert timed(budi, "gallery/list")["cards"][0]["new_count"] == 0
         assert len(timed(fan, "reports/mine", puzzle_id=puzzle)) == 25
 
+        answer = {"thread_id": thread, "text": LONGEST_COMMENT, "answered_id": thread}
+        timed(fan, "comments/reply", **answer)
+        assert timed(fan, "comments/list", thread_id=thread)[-1]["body"]["readable"]["answered_id"] == thread
+
         assert timed(sari, "deciding/count") == len(posts)
         held = timed(sari, "deciding/list")
         assert [len(it["reports"]) for it in held[:6]] == [1, 1, 1, 1, len(REPORTERS), 1]
