@@ -94,8 +94,8 @@ The rules:
 - A thread says "Widened by the artist" to everyone once its patch has grown, unless that was before
   there were reports.
 - "Answer this" is in the menu of every comment that someone can read, their own included. Choosing
-  another comment replaces the choice, and cancelling, sending or leaving the thread clears it.
-  Choosing and cancelling keep what's typed. An answer counts as a reply in every way.
+  another comment replaces the choice, and cancelling, sending or leaving the thread clears it, as does
+  the thread's closing. Choosing and cancelling keep what's typed. An answer counts as a reply.
 - A quotation has its comment's author's present name, and the first 80 characters of their present
   words, with "…" if there are more. Characters are Unicode's code points, as for the 2,000, and a
   line break is one space. Pressing it scrolls to that comment, and gives it the focus.

@@ -2,7 +2,7 @@
 
 A nonogram artist's fan forum, in which each comment belongs to a patch of the puzzle and opens only once you've solved that patch.
 
-- **Solvers** mark squares by mouse, finger or keyboard, and each stroke is saved. Dashed outlines show where conversations are waiting, and turn solid as they open. A solver can take back their own comments, even from a conversation that has closed to them.
+- **Solvers** mark squares by mouse, finger or keyboard, and each stroke is saved. Dashed outlines show where conversations are waiting, and turn solid as they open. A reply can answer one comment, which is then quoted above it. A solver can take back their own comments, even from a conversation that has closed to them.
 - **Anyone who spots a spoiler** can report it, by dragging out the squares that it gives away. The comment is then held from those who haven't solved them, until the artist decides or the report is withdrawn.
 - **The artist** draws in a private studio, which test-solves the picture and points out any square that would need a guess. They can leave a closing note for those who finish, widen an outline whose comments give away more than it covers, and remove one comment or all that someone has written on the puzzle. Under Reports they widen to a comment's hold, remove it or dismiss its reports.
 
@@ -24,7 +24,8 @@ NOTES.md has the rules. These are **proved**:
 - **Holds.** A comment is held exactly while it has reports waiting, and its hold is the smallest rectangle that covers them and the patch. No mutation changes a waiting report, or ends one unless it's withdrawn, covered by the patch, dismissed or on a comment that's removed. A widening ends just those in its thread that it covers, a removal just those of its comments, and an edit none.
 - **Deciding.** A decision on the Reports screen is accepted exactly when the caller is the puzzle's artist, the comment is held, and its words, patch and waiting reports are those that were sent. A widening's hold also has to fit the grid, and it becomes the patch. Only the artist dismisses, and a dismissal stands until the words change or the comment goes. Anyone else's refusal goes by the thread alone.
 - **Who reported.** The Reports screen lists only held comments on the caller's own puzzles, and a reporter's list only their own reports. A note is opened only for its sender or the puzzle's artist. The outlines and comments that anyone is sent don't depend on who else has reported, or on those people's notes.
-- **Writing.** No mutation lets someone start a thread, or add or edit a comment, in a patch that's closed to them or from another's account. Nor does one let a solver start a 21st thread on a puzzle, or add a 101st comment of theirs to a thread. Within those limits, a new thread or a reply is accepted wherever the patch is open and inside the grid, and saves the words that were sent. An edit changes no other comment.
+- **Writing.** No mutation lets someone start a thread, or add or edit a comment, in a patch that's closed to them or from another's account. Nor does one let a solver start a 21st thread on a puzzle, or add a 101st comment of theirs to a thread. Within those limits, a new thread or a plain reply is accepted wherever the patch is open and inside the grid, and saves the words that were sent. An edit changes no other comment.
+- **Answering.** An answer is accepted exactly when a plain reply would be, and the chosen comment is in that thread and its sender can read it. It saves that comment's id and only the sender's own words, and a reader of the answer is sent that id. No mutation changes which comment a saved one answers. A sender who is within their limit, and answers a comment that's held from them, gets a refusal that's made from its hold alone. The page draws each quotation from the comments that the reader was sent, and that's only tested.
 - **Removing.** Only its author, the puzzle's artist or an admin who can read it removes a comment. Each of them can while they can read it, if its words are as they saw them. An author can remove all of theirs from any thread, open or closed. The puzzle's artist can remove all that another person has written on it, and anyone else is refused. A removal takes just those comments, and changes no marks, finish or name. A thread goes with its last comment, and not before. The thread holds the only patch, so a reply can't have a different one.
 - **Refused removals.** "Remove my comments" opens no private row. Any other removal from a closed thread gets the refusal that a reader would, which doesn't depend on any comment's words. Removing or editing a comment that's held from the caller gets one that's made from its hold alone.
 - **Renaming.** Renaming someone under People works only if their role is below the caller's, or the caller is an admin other than them. It changes nobody else's name.
@@ -38,7 +39,7 @@ NOTES.md has the rules. These are **proved**:
 **Where the proofs stop:**
 
 - They're about calls that return, and take Stet's store and sign-in on trust. A save is also proved not to panic. So are a widening, a new thread and a reply, apart from the store's own checks of its keys, indexes and numbers of rows, which each claim lists. The indexes are read by one line in each of `State.threads_by` and `State.comments_by`, and that their checks pass is only tested. That the test-solver always ends, without a panic, is only tested.
-- A widening's checks and its change of patch, in `threads.grow`, are proved not to panic, apart from the store's check of a key's type. Settling its reports also lets off the store's check that a walk has at most 4,294,967,295 rows. That exception can't go while each report is a row. Settling has to find every report that's covered, and the prover can't rule that check out for any walk, even one that's limited to one row. The store's scans, such as `with_prefix`, have no such check, but a proof doesn't know which rows they give. So using one would lose the proof that a widening ends every report that it covers.
+- A widening's checks and its change of patch, in `threads.grow`, are proved not to panic, apart from the store's check of a key's type. Settling its reports also lets off the store's check that a walk has at most 4,294,967,295 rows. That exception has to stay while each report is a row of its own, and changing that would take a migration. Settling has to find every report that's covered, and the prover can't rule that check out for any walk, even one that's limited to one row. The store's scans, such as `with_prefix`, have no such check, but a proof doesn't know which rows they give. So using one would lose the proof that a widening ends every report that it covers.
 - The store's rules are about changes, so they say nothing of rows that another release saved.
 - The proofs of secrets, in src/privacy.stet, leave out mutations, timing, and which cards are on which page of the gallery. Trying to start a thread does tell a solver whether its patch is right, as NOTES.md allows. Whoever runs the server can tell from its data and its log who sent a report, even one that was withdrawn. Outlines and names can give a picture away until the artist puts them right.
 
@@ -51,7 +52,8 @@ These are **only tested**:
 - That Stet lets people disable just those whom they may rename, and which spellings count as the same name.
 - That a valid edit, renaming or change to a draft is accepted, that an edit saves what was typed, that a closing note is published, whose name is shown beside a comment, which removals are offered, and the order of lists.
 - That the Reports screen and its count miss no held comment, which sender and note it shows for each report, and who is offered it. That a reporter's list is complete, how each settled report is marked, and that the last 20 are kept.
-- That the running server does what its functions are proved to do. It's compared with a plain model on generated saves, comments, replies, edits, removals, widenings, reports, withdrawals, decisions and crashes.
+- That a quotation shows the right comment's present author and first 80 characters, and nothing that's removed, edited away or held from the reader. That the page sends the comment that was chosen. That a removed comment's id is never used again is taken on trust from Stet.
+- That the running server does what its functions are proved to do. It's compared with a plain model on generated saves, comments, replies, answers, edits, removals, widenings, reports, withdrawals, decisions and crashes.
 - That a removal is saved whole or not at all when the server crashes. test/largest_removal.py also removes 2,000 of the longest comments on the built server, and test/largest_reports.py gives 12 accounts all the reports that they may have.
 - Accounts, what counts as new, races, lost replies, and everything on the page.
 
@@ -73,6 +75,6 @@ For a hosting service, run `stet release --verify --target x86_64-linux-gnu` and
 - HOST=0.0.0.0 serves other machines, and PORT is 8080 by default. HOSTS lists the names that people call it by, separated by commas, such as notes.example.com or a router's nas.lan or nas.fritz.box. The server refuses any other, apart from an address or a local name such as localhost.
 - STET_BEHIND_PROXY=https says that a proxy in front of it handles TLS. With no proxy, as on a local network, set it to `none`. Passwords and cookies then travel unencrypted.
 - DATA is the folder that it saves in, which has to be on a disk that lasts. After the first start, set DATA_THERE=1, so that it won't start empty if that disk is missing. Back it up with `out/backup --from FOLDER --to NEW_FOLDER`, and never with cp.
-- Data from before there were reports opens as it is. A release from before then may refuse data that this one has saved, so take a backup first.
+- Data from before there were reports or answers opens as it is. A release from before then may refuse data that this one has saved, so take a backup first.
 - ADMIN_EMAIL and ADMIN_PASSWORD add an admin. Use an address that's yours, since its mail can reset the password. If no admin can sign in, a new address adds another.
 - SMTP is the mail relay's HOST:PORT, and SMTP_LOGIN is user:password@HOST if it needs a login. MAIL_FROM is the sender's address, and SITE_URL is where a mail's links lead.
