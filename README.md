@@ -17,45 +17,49 @@ Sign in at http://127.0.0.1:8081, and set your name under Account. In the Studio
     stet accept                                                # run after changing a saved type
 
 ## What's proved, and what's tested
-NOTES.md has the rules. These are **proved**:
+NOTES.md has the rules, and REVIEWS.md the known bugs. A *patch* is the rectangle that a conversation, or *thread*, belongs to. A reported comment is *held*, and its *hold* is the larger rectangle that then has to be solved to read it.
 
-- **Reading.** The one function that gives out a comment does so exactly when the reader is the puzzle's artist, or has saved the right mark for every square of its patch. If it's held and isn't theirs, they need its whole hold, and otherwise get only its author and the hold. It gives the comment that was asked for. The compiler checks that only four functions in src/access.stet, the store's rules and one index open a private row. That index holds only who wrote each comment.
-- **Reporting.** A report is accepted exactly when its sender can read the comment and isn't the puzzle's artist, its rectangle covers the patch, is larger and fits, no dismissal stands, and they have none waiting on that comment and under five on the puzzle. It saves the rectangle and the note, changes nothing else, and lets nobody read a comment that they couldn't. Its sender can always withdraw it while it waits, and nobody else can.
-- **Holds.** A comment is held exactly while it has reports waiting, and its hold is the smallest rectangle that covers them and the patch. No mutation changes a waiting report, or ends one unless it's withdrawn, covered by the patch, dismissed or on a comment that's removed. A widening ends just those in its thread that it covers, a removal just those of its comments, and an edit none.
-- **Deciding.** A decision on the Reports screen is accepted exactly when the caller is the puzzle's artist, the comment is held, and its words, patch and waiting reports are those that were sent. A widening's hold also has to fit the grid, and it becomes the patch. Only the artist dismisses, and a dismissal stands until the words change or the comment goes. Anyone else's refusal goes by the thread alone.
-- **Who reported.** The Reports screen lists only held comments on the caller's own puzzles, and a reporter's list only their own reports. A note is opened only for its sender or the puzzle's artist. The outlines and comments that anyone is sent don't depend on who else has reported, or on those people's notes.
-- **Writing.** No mutation lets someone start a thread, or add or edit a comment, in a patch that's closed to them or from another's account. Nor does one let a solver start a 21st thread on a puzzle, or add a 101st comment of theirs to a thread. Within those limits, a new thread or a plain reply is accepted wherever the patch is open and inside the grid, and saves the words that were sent. An edit changes no other comment.
-- **Answering.** An answer is accepted exactly when a plain reply would be, and the chosen comment is in that thread and its sender can read it. It saves that comment's id and only the sender's own words, and a reader of the answer is sent that id. No mutation changes which comment a saved one answers. A sender who is within their limit, and answers a comment that's held from them, gets a refusal that's made from its hold alone. The page draws each quotation from the comments that the reader was sent, and that's only tested.
-- **Removing.** Only its author, the puzzle's artist or an admin who can read it removes a comment. Each of them can while they can read it, if its words are as they saw them. An author can remove all of theirs from any thread, open or closed. The puzzle's artist can remove all that another person has written on it, and anyone else is refused. A removal takes just those comments, and changes no marks, finish or name. A thread goes with its last comment, and not before. The thread holds the only patch, so a reply can't have a different one.
-- **Refused removals.** "Remove my comments" opens no private row. Any other removal from a closed thread gets the refusal that a reader would, which doesn't depend on any comment's words. Removing or editing a comment that's held from the caller gets one that's made from its hold alone.
-- **Renaming.** Renaming someone under People works only if their role is below the caller's, or the caller is an admin other than them. It changes nobody else's name.
-- **Widening.** A patch changes only by growing, at the hand of its puzzle's artist, and stays inside the grid. Every such widening is accepted, and saves the patch that was sent. It lets nobody in, since whoever has solved a patch has solved every patch inside it.
-- **Marks.** A solver's save is accepted if its squares are inside their grid. It gives each of them the last mark that was sent for it, and changes no other square. Nobody changes another's draft or marks, or is listed as a finisher without having solved every square.
-- **Drafts.** A stroke changes only the squares that were sent, and keeps the title and the closing note. A change of details keeps every square that still fits.
-- **Publishing.** Only an artist or an admin publishes. What's published is their draft's picture, as they saw it, and a closing note's patch is all of it. No mutation changes or removes that picture, or changes anything of a puzzle but its title.
-- **Numbers.** At every size, a published puzzle's numbers are the lengths of its picture's runs, and fit no other picture.
-- **Secrets.** The grid that anyone but the artist is sent is their own marks. Their puzzle sheet, gallery cards, outlines, comments, list of finishers, own reports and whether they've written in a thread, refusals included, read nothing from a picture but which threads and held comments are open to them and whether they've finished. Nor do those, or a held comment on the Reports screen, depend on a draft or on another's saved marks.
+These are **proved** of the server. Nothing on the page is proved.
+
+- **Reading.** Saved comments reach readers through one function. It gives a comment's words to the puzzle's artist, to those who have saved the right mark for every square of its patch, and to nobody else. If it's held, any solver but its author also needs the whole hold, and otherwise gets only the author's name and the hold. A reply always has its thread's patch.
+- **Writing.** Nobody starts a thread, replies or edits in a patch that's closed to them, or in another's name. A new thread or a plain reply is accepted wherever the patch is open and inside the grid, within the solver's limits, and saves the words that were sent. An edit changes no other comment.
+- **Answering.** An answer is accepted exactly when a reply would be, and its sender can read the chosen comment in that thread. It saves which comment that is, and none of that comment's words. Nothing later points it at another.
+- **Removing.** Only its author, the puzzle's artist or an admin who can read it removes a comment. Each of them can while they can read it, unless its words have changed since they looked. An author can remove all of theirs from a thread, even a closed one. Only the puzzle's artist can remove all that someone else has written on it. A removal takes just those comments, and changes no marks, finish or name. A thread goes with its last comment, and not before.
+- **Refusals.** Trying to remove a comment that's closed or held tells you nothing of its words. Nor does trying to edit or answer one that's held.
+- **Reporting.** A report is accepted exactly when its sender can read the comment and isn't the puzzle's artist, and its rectangle covers the patch, is larger and fits the grid. They also have to be within their limit, with no report waiting on that comment, and no dismissal may stand. It saves the rectangle and the note, changes nothing else, and opens no comment to anyone. Its sender can withdraw it while it waits, and nobody else can.
+- **Holds.** A comment is held exactly while it has reports waiting, and its hold is the smallest rectangle that covers them and the patch. A report waits, unchanged, until it's withdrawn or dismissed, a widening covers it, or its comment is removed. A widening or a removal ends just those reports, and an edit ends none.
+- **Deciding.** Only the puzzle's artist decides on a held comment. The decision is accepted exactly when its words, patch and waiting reports are still those that the page names. Widening makes the hold the patch, if it fits the grid. A dismissal stands until the words change or the comment goes. Anyone else who tries in that thread gets the same refusal, whichever comment, words or reports they guess.
+- **Who reported.** The Reports screen lists only held comments on your own puzzles, and a reporter's list only their own reports. A saved note is opened only for its sender or the puzzle's artist. The outlines and comments that you're sent don't show who else has reported. That nothing else shows it, such as a refusal, is only tested.
+- **Widening.** Only the puzzle's artist changes a patch, which only grows and stays inside the grid. Every such widening is accepted, and saves the patch that was sent. It opens the thread to nobody new.
+- **Marks.** A solver's save is accepted if its squares are inside the grid. It gives each of them the last mark that was sent for it, and changes no other square. Nobody changes another's marks.
+- **Drafts.** Nobody changes another's draft. A stroke changes only the squares that were sent, and a change of details keeps every square that still fits.
+- **Publishing.** Only an artist or an admin publishes. What's published is their draft's picture, as they saw it, and a closing note's patch is all of it. After that it can't be removed, and only its title can change.
+- **Numbers.** The numbers that are saved with a puzzle are the lengths of its picture's runs, and fit no other picture.
+- **Secrets.** Beyond its numbers, looking at a puzzle or its gallery card tells a solver nothing of the picture but which threads and held comments are open to them, and whether they've finished. It shows nobody a draft or another's marks.
+- **Renaming.** Under People, you can only rename someone whose role is below yours, or another admin if you're one. That changes nobody else's name.
 
 **Where the proofs stop:**
 
-- They're about calls that return, and take Stet's store and sign-in on trust. A save is also proved not to panic. So are a widening, a new thread and a reply, apart from the store's own checks of its keys, indexes and numbers of rows, which each claim lists. The indexes are read by one line in each of `State.threads_by` and `State.comments_by`, and that their checks pass is only tested. That the test-solver always ends, without a panic, is only tested.
-- A widening's checks and its change of patch, in `threads.grow`, are proved not to panic, apart from the store's check of a key's type. Settling its reports also lets off the store's check that a walk has at most 4,294,967,295 rows. That exception has to stay while each report is a row of its own, and changing that would take a migration. Settling has to find every report that's covered, and the prover can't rule that check out for any walk, even one that's limited to one row. The store's scans, such as `with_prefix`, have no such check, but a proof doesn't know which rows they give. So using one would lose the proof that a widening ends every report that it covers.
-- The store's rules are about changes, so they say nothing of rows that another release saved.
-- The proofs of secrets, in src/privacy.stet, leave out mutations, timing, and which cards are on which page of the gallery. Trying to start a thread does tell a solver whether its patch is right, as NOTES.md allows. Whoever runs the server can tell from its data and its log who sent a report, even one that was withdrawn. Outlines and names can give a picture away until the artist puts them right.
+- **The limits** are 20 threads and five waiting reports on a puzzle, and 100 comments in a thread. It's proved that a solver is refused once the server's count reaches one. That it counts their threads and reports rightly is only tested.
+- **Finishing.** It's only tested that someone is called a finisher just when every square is right, and that the right people are listed. Which comments open doesn't depend on that.
+- **Secrets.** Those proofs leave out timing, the gallery's paging, and what someone can learn by trying to change something. Trying to start a thread does tell a solver whether its patch is right, as NOTES.md allows. Outlines and names can give a picture away until the artist puts them right. Whoever runs the server can tell from its data and its log who sent a report, even one that was withdrawn.
+- **Crashes.** The proofs are about calls that finish. Four calls are also proved not to panic: saving marks, starting a thread, replying, and widening from the puzzle's page, though not from Reports. The last three leave out the store's own checks of its keys, indexes and sizes, which each claim lists.
+- **A widening's exception.** The store panics if a call lists over 4,294,967,295 rows, and the prover can't rule that out for any listing, however short. So changing the patch (`threads.grow`) is proved without that exception, but ending the reports that it covers needs it. The store's other ways of finding rows, such as `with_prefix`, would lose the proof that every covered report ends. Keeping a thread's reports in one row might do, but would take a migration.
+- **Trust.** Stet's store and sign-in are taken on trust, as is that an id is never used twice. The rules are about changes, so they say nothing of data that another release saved.
 
 These are **checked at run time,** on every change: that only an artist or an admin sets someone else's name, and only of someone whom they could disable; that nobody takes an artist's or an admin's name; and each of the store's proved rules again.
 
 These are **only tested**:
 
-- That the test-solver passes each picture that it should, with the right difficulty. It's compared with brute force for every 4 by 3 picture, and with a plain solver on generated pictures of up to 15 by 15.
-- That no route gives away a comment, held or not, a draft, a picture, someone's marks, which marks are wrong, or a report's sender or note in some other way. Each has a test that plays two worlds which differ in that secret.
-- That Stet lets people disable just those whom they may rename, and which spellings count as the same name.
-- That a valid edit, renaming or change to a draft is accepted, that an edit saves what was typed, that a closing note is published, whose name is shown beside a comment, which removals are offered, and the order of lists.
-- That the Reports screen and its count miss no held comment, which sender and note it shows for each report, and who is offered it. That a reporter's list is complete, how each settled report is marked, and that the last 20 are kept.
-- That a quotation shows the right comment's present author and first 80 characters, and nothing that's removed, edited away or held from the reader. That the page sends the comment that was chosen. That a removed comment's id is never used again is taken on trust from Stet.
+- Everything on the page. That includes that it sends the comment that was chosen, and that a quotation shows the right author and first 80 characters, with nothing that's removed, edited away or held from the reader.
+- That each screen is sent the right details: a puzzle's numbers and the solver's own marks, whose name is beside a comment, which actions are offered, what counts as new, and the order of lists.
+- That the Reports screen and its count miss no held comment, and show each report's own sender and note. That a reporter's list is complete, says how each report ended, and keeps the last 20.
+- That a valid edit, renaming or change to a draft is accepted and saves what was typed, and that a closing note is published.
+- That no route gives away a comment, a draft, a picture, someone's marks, which marks are wrong, or a report's sender or note in some other way. Each has a test that compares two forums which differ in just that secret.
+- That the test-solver always ends without a panic, and passes each picture that it should, with the right difficulty. It's compared with brute force for every 4 by 3 picture, and with a plain solver on generated pictures of up to 15 by 15.
 - That the running server does what its functions are proved to do. It's compared with a plain model on generated saves, comments, replies, answers, edits, removals, widenings, reports, withdrawals, decisions and crashes.
 - That a removal is saved whole or not at all when the server crashes. test/largest_removal.py also removes 2,000 of the longest comments on the built server, and test/largest_reports.py gives 12 accounts all the reports that they may have.
-- Accounts, what counts as new, races, lost replies, and everything on the page.
+- Accounts, which spellings count as the same name, that people can disable just those whom they may rename, races and lost replies.
 
 ## Where things are
 - share/ has the nonogram itself: grids, patches, numbers and the test-solver. share/proofs/ says why the test-solver is right, and proofs/found/ is written by `stet prove`.
