@@ -131,7 +131,7 @@ class Tab:
     """A window of 1,280 by 1,000 pixels, in which `name` has signed in."""
 
     def __init__(self, browser, name):
-        self.browser = browser
+        self.browser, self.down = browser, ()
         context = browser.ask("Target.createBrowserContext")
         target = browser.ask("Target.createTarget", url="about:blank", **context)
         self.session = browser.ask("Target.attachToTarget", flatten=True, **target)["sessionId"]
@@ -182,6 +182,10 @@ class Tab:
         self.click(selector)
         self.ask("Input.insertText", text=text)
 
+    def key(self, key, with_shift=False):
+        for type in ["keyDown", "keyUp"]:
+            self.ask("Input.dispatchKeyEvent", type=type, key=key, modifiers=8 if with_shift else 0)
+
     def point_at(self, selector, label=None):
         self.point = self.until(
             """(selector, label) => {
@@ -195,8 +199,6 @@ class Tab:
             label,
         )
         self.mouse("mouseMoved", self.down[0] if self.down else "none")
-
-    down = ()
 
     def mouse(self, type, button):
         buttons = sum(BUTTONS[it] for it in self.down)

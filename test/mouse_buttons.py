@@ -4,7 +4,7 @@
 import sys
 
 sys.dont_write_bytecode = True
-from chromium import MARKS, Tab, browser, drawn_chair, forum
+from chromium import BUTTONS, MARKS, Tab, browser, drawn_chair, forum
 
 SYMBOLS = {name: symbol for symbol, name in MARKS.items()}
 
@@ -34,27 +34,96 @@ def other_buttons_only_navigate(tab, list_address, address, target):
     assert tab.browser.questions == [], tab.browser.questions
 
 
+# ## Every way of pressing one button or two, along row 3
+
+
+def gestures():
+    """Gives each one's steps, and the columns that it means."""
+    for first in BUTTONS:
+        # A stroke is a press of the left or the right button, and ends where that's let go.
+        def meant(*columns):
+            return list(columns) if first in ["left", "right"] else []
+
+        yield [("hold", first, 1), ("let_go", first, 2)], meant(1, 2)
+        yield [("begin_by_keyboard", None, 1), ("hold", first, 2), ("let_go", first, 2)], meant(2)
+        for second in [it for it in BUTTONS if it != first]:
+            both = [("hold", first, 1), ("hold", second, 2)]
+            yield both + [("let_go", first, 3), ("let_go", second, 4)], meant(1, 2, 3)
+            yield both + [("let_go", second, 3), ("let_go", first, 4)], meant(1, 2, 3, 4)
+
+
+def perform(tab, steps):
+    for step, button, column in steps:
+        tab.point_at(square(3, column))
+        if step == "begin_by_keyboard":
+            tab.run("it => document.querySelector(it).focus()", square(3, column))
+            tab.key("ArrowRight", with_shift=True)
+        else:
+            getattr(tab, step)(button)
+
+    tab.key("Escape")
+
+
+def stay_at(tab, address):
+    tab.visit(address)
+    tab.ask("Page.resetNavigationHistory")  # Back and Forward now lead nowhere.
+
+
+def each_gesture_marks_what_it_means(tab, saved_grid):
+    before = row_of(saved_grid(), 3)
+    for steps, meant in gestures():
+        perform(tab, steps)
+        wait_until_saved(tab)
+        after = row_of(saved_grid(), 3)
+        assert [i + 1 for i in range(4) if after[i] != before[i]] == meant, (steps, after)
+        if meant:
+            tab.click("[aria-label=Undo]")
+            wait_until_saved(tab)
+
+
+def each_gesture_chooses_what_it_means(tab):
+    for steps, meant in gestures():
+        tab.click(square(1, 1))
+        perform(tab, steps)
+        if len(meant) > 1:
+            expected = f"Row 3, columns {meant[0]}–{meant[-1]}"
+        else:
+            expected = f"Row 3, column {meant[0]}" if meant else "Row 1, column 1"
+        assert tab.texts("#talk h2") == [expected], steps
+
+
 def main():
     with browser() as chromium, forum() as people:
         sari, budi = Tab(chromium, "sari"), Tab(chromium, "budi")
         draft = drawn_chair(people.sari)
-        other_buttons_only_navigate(sari, "/studio", f"/studio/{draft}", square(3, 3))
-        assert row_of(people.sari("drafts/one", id=draft)["picture"], 3) == "####"
+        draft_address, puzzle_address = f"/studio/{draft}", f"/puzzles/{people.puzzle}"
 
-        other_buttons_only_navigate(budi, "/", f"/puzzles/{people.puzzle}", square(1, 2))
-        assert row_of(people.budi("solving/sheet", id=people.puzzle)["marks"], 1) == "#..."
-        assert budi.texts(".gist") == ["Start with the 1"]
+        def picture():
+            return people.sari("drafts/one", id=draft)["picture"]
+
+        def marks():
+            return people.budi("solving/sheet", id=people.puzzle)["marks"]
+
+        other_buttons_only_navigate(sari, "/studio", draft_address, square(3, 3))
+        assert row_of(picture(), 3) == "####"
+        other_buttons_only_navigate(budi, "/", puzzle_address, square(1, 2))
+        assert row_of(marks(), 1) == "#..." and budi.texts(".gist") == ["Start with the 1"]
 
         budi.click(square(2, 1))
         budi.click(square(2, 2), "right")
         wait_until_saved(budi)
-        assert row_of(people.budi("solving/sheet", id=people.puzzle)["marks"], 2) == "#.??"
+        assert row_of(marks(), 2) == "#.??"
 
         budi.press("New comment")
         budi.click(square(1, 1), "middle")
         assert budi.texts("#talk h2") == ["Choose some squares"]
-        budi.click(square(1, 1))
-        assert budi.texts("#talk h2") == ["Row 1, column 1"]
+
+        stay_at(sari, draft_address)
+        each_gesture_marks_what_it_means(sari, picture)
+        stay_at(budi, puzzle_address)
+        each_gesture_marks_what_it_means(budi, marks)
+        budi.press("New comment")
+        each_gesture_chooses_what_it_means(budi)
 
 
 if __name__ == "__main__":
