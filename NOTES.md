@@ -70,6 +70,7 @@ The rules:
 20. An answer points at the comment that was chosen, which is in the same thread, and which its
     author could read when they sent it. No edit or removal points it at another.
 21. Words that have been removed or edited away stay in no quotation.
+22. No square changes unless someone meant to mark it.
 
 ## Other rules
 
@@ -134,5 +135,7 @@ The rules:
   the keyboard's shortcut.
 - A stroke keeps to one row or column, and changes only the squares that were marked like its first.
   One that's begun with the keyboard is dropped if the focus leaves the board.
+- Of a mouse's buttons, only the left and the right mark or choose squares. A stroke ends when the
+  button that began it is let go.
 - Marks that couldn't be saved stay on the screen until the solver leaves it, and go with the next
   stroke or with Save now. If two devices mark one square, the later save wins.

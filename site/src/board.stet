@@ -5,6 +5,10 @@ import ../../share/grid { Grid, Mark, Square }
 import ../../share/patch { Patch }
 import ./drag { Drag, nearest_square, step }
 
+// The browser's numbers for a mouse's buttons. A finger's is the left's.
+const left_button = 0
+const right_button = 2
+
 pub view Board(
   numbers: Clues,
   marks: Grid,
@@ -14,25 +18,26 @@ pub view Board(
   children: view(),
 ) {
   var last_touched = Square { row: 0, column: 0 }
-  var is_pointer_down = false
+  var stroke_button: Int? = none  // This is none for a stroke that the keyboard began.
 
   // A draft may have been cropped since.
   live cursor = if marks.has(@last_touched) { @last_touched } else { Square { row: 0, column: 0 } }
 
-  fn press(square: Square, is_crossing: Bool) {
-    @held = Drag { from: square, to: square, is_crossing }
-    @is_pointer_down = true
+  fn press(square: Square, event: PointerEvent) {
+    if not event.pen and event.button != left_button and event.button != right_button { return }
+    @held = Drag { from: square, to: square, is_crossing: event.button == right_button }
+    @stroke_button = event.button
   }
 
   fn let_go() {
     @held = none
-    @is_pointer_down = false
+    @stroke_button = none
   }
 
   fn release() {
-    finished = @held else return
+    stroke = copy @held
     let_go()
-    on.release(finished)
+    if stroke is some(finished) { on.release(finished) }
   }
 
   fn move_cursor(to: Square, is_extending: Bool) {
@@ -63,12 +68,15 @@ pub view Board(
       aria-label="Squares"
       on.contextmenu.prevent={}
       on.pointermove={
-        if not @is_pointer_down { return }
+        button = @stroke_button else return
+
+        // While another button is down, letting go of this one is only reported as a move.
+        if event.button == button { return release() }
         so_far = @held else return
         to = nearest_square(event.x / event.width, event.y / event.height, marks)
         @held = Drag { ..so_far, to }
       }
-      on.pointerup={release()}
+      on.pointerup={if @stroke_button is not none { release() }}
       on.pointercancel={let_go()}
       on.keydown={
         if event.key is "Escape" | "Tab" { let_go() }
@@ -90,8 +98,8 @@ pub view Board(
           tabindex={if square == @cursor { 0 } else { -1 }}
           on.focus={@last_touched = square}
           // An arrow key moves the cursor first, so this is the focus leaving in some other way.
-          on.blur={if square == @cursor and not @is_pointer_down { let_go() }}
-          on.pointerdown={press(square, event.button == 2)}
+          on.blur={if square == @cursor and @stroke_button is none { let_go() }}
+          on.pointerdown={press(square, event)}
           // Having this handler makes the square follow the pointer, even off the board.
           on.pointermove={}
           on.click={
