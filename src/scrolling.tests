@@ -1,14 +1,15 @@
 // Reaching every row of a board, whatever is beside it and however small the window.
-import calls { Seen }
-import test_tabs { BrowserTab, css }
+import calls { Edit, Seen }
+import test_tabs { BoundingBox, BrowserTab, css }
 import server/scenarios { TestClient, wait }
 import ./account { joined }
-import ./drafts { as_artist }
+import ./drafts { Details, as_artist, drawn }
 import ./main { play }
-import ./reports { row_1 }
-import ./solving { square }
-import ./publishing
+import ./publishing { published }
+import ./reports { begin_report, row_1 }
+import ./solving { mark, square }
 import ./threads
+import ./comments
 
 with scenarios, test_tabs
 
@@ -28,9 +29,9 @@ fn with_threads(sari: TestClient, puzzle: Str, count: Int) -> Text {
   "/puzzles/{puzzle}"
 }
 
-data Size { width: Int, height: Int }
+data Viewport { width: Int, height: Int }
 
-fn opened(person: TestClient, address: Str, window: Size) -> BrowserTab {
+fn opened(person: TestClient, address: Str, window: Viewport) -> BrowserTab {
   tab = person.open_tab(address)
   tab.resize(window.width, window.height)
   tab
@@ -41,29 +42,29 @@ fn scroll(tab: BrowserTab, pixels: Int) {
   wait(1s)
 }
 
-// Whether all of it is in the window, and under no bar. A browser scrolls by whole pixels.
-fn is_in_view(tab: BrowserTab, target: Str, window: Size) -> Bool {
-  (box, bar) = (tab.bounding_box(target), tab.bounding_box(css(".shell > header")))
-  links = tab.bounding_box(css(".shell nav"))
-  bottom = if links.y > bar.height { links.y } else { F64(window.height) }
-  box.y > bar.y + bar.height - 1.0 and box.y + box.height < bottom + 1.0
+// The top and the bottom of what the bars leave of the window. A phone's links are at the bottom.
+fn room_in(tab: BrowserTab, window: Viewport) -> (F64, F64) {
+  (bar, links) = (tab.bounding_box(css(".shell > header")), tab.bounding_box(css(".shell nav")))
+  (bar.y + bar.height, if links.y > bar.height { links.y } else { F64(window.height) })
 }
 
-fn expect_arrows_keep_focus_in_view(tab: BrowserTab, rows: Int, window: Size) {
-  for row in 2..=rows {
-    tab.press("down")
-    expect tab.is_focused(square(row, 1)) and is_in_view(tab, square(row, 1), window)
-  }
+// A browser scrolls by whole pixels, so it may leave a fraction of one outside.
+fn is_inside(box: BoundingBox, room: (F64, F64)) -> Bool {
+  box.y > room.0 - 1.0 and box.y + box.height < room.1 + 1.0
+}
 
-  for row in reverse 1..rows {
-    tab.press("up")
-    expect tab.is_focused(square(row, 1)) and is_in_view(tab, square(row, 1), window)
-  }
+fn is_in_view(tab: BrowserTab, target: Str, window: Viewport) -> Bool {
+  is_inside(tab.bounding_box(target), room_in(tab, window))
+}
+
+fn expect_key_shows_row(tab: BrowserTab, key: Str, row: Int, window: Viewport) {
+  tab.press(key)
+  expect tab.is_focused(square(row, 1)) and is_in_view(tab, square(row, 1), window)
 }
 
 test "in a short window, conversations don't keep the last row out of reach" {
   set_time_limit(3m)
-  window = Size { width: 1280, height: each(593, 500) }
+  window = Viewport { width: 1280, height: each(593, 500) }
   play(() => {
     (sari, ayu) = (as_artist(), joined("ayu"))
     quiet = opened(ayu, eastbound(sari, 0), window)
@@ -80,13 +81,14 @@ test "in a short window, conversations don't keep the last row out of reach" {
 
     scroll(busy, -600)
     busy.focus(square(1, 1))
-    expect_arrows_keep_focus_in_view(busy, 15, window)
+    for row in 2..=15 { expect_key_shows_row(busy, "down", row, window) }
+    for row in reverse 1..15 { expect_key_shows_row(busy, "up", row, window) }
   })
 }
 
 test "in a tall window, the whole board stays beside a long list" {
   set_time_limit(2m)
-  window = Size { width: 1280, height: 1000 }
+  window = Viewport { width: 1280, height: 1000 }
   play(() => {
     tab = opened(joined("ayu"), eastbound(as_artist(), 12), window)
     for _ in 0..5 {
@@ -95,5 +97,106 @@ test "in a tall window, the whole board stays beside a long list" {
     }
 
     expect is_in_view(tab, css(".threads > :last-child"), window)
+  })
+}
+
+// ## Any board, in any window
+
+type Screen = puzzle | draft
+
+// Its rows are filled and empty in turn, which gives a column the most numbers. Beside it are 12
+// conversations or a long closing note, if it's busy.
+fn stripes(sari: TestClient, screen: Screen, rows: Int, is_busy: Bool) -> Text {
+  picture = List.filled_by(rows, row => if row % 2 == 0 { "####" } else { "...." }).join(" ")
+  if screen == :puzzle {
+    return with_threads(sari, published(sari, rows: picture), if is_busy { 12 } else { 0 })
+  }
+
+  draft = drawn(sari, "Stripes", picture)
+  if is_busy {
+    noted = Details { ..draft.details, closing_note: "A line\n".repeat(60) }
+    _ = sari.send(Server.drafts.update(draft.id, Edit.of(draft.details, noted)))
+  }
+
+  "/studio/{draft.id}"
+}
+
+fn reader_of(sari: TestClient, screen: Screen) -> TestClient {
+  if screen == :puzzle { joined("ayu") } else { sari }
+}
+
+fn rows_in_view(tab: BrowserTab, window: Viewport) -> List<Int> {
+  room = room_in(tab, window)
+  var rows = List<Int>()
+  for i, box in tab.bounding_boxes(css(".square[id$='-0']")) {
+    if is_inside(box, room) { rows.push(i + 1) }
+  }
+
+  rows
+}
+
+test "scrolling shows each row that it would with nothing beside the board, and all of one that fits" {
+  set_time_limit(5m)
+  (screen, rows) = (each(Screen.puzzle, :draft), each(5, 10, 15))
+  play(() => {
+    sari = as_artist()
+    reader = reader_of(sari, screen)
+    quiet = reader.open_tab(stripes(sari, screen, rows, false))
+    busy = reader.open_tab(stripes(sari, screen, rows, true))
+    for height in 400..=1_000 by 150 {
+      window = Viewport { width: 1280, height }
+      for tab in [copy quiet, copy busy] {
+        tab.resize(window.width, height)
+        scroll(tab, -9_999)
+      }
+
+      // It fits if there's room for the bar above it, and the page's margin below.
+      fits = busy.bounding_box(css(".desk")).height + 100.0 <= F64(height)
+      for pixels in [150, 150, 300, 9_999] {
+        for tab in [copy quiet, copy busy] { scroll(tab, pixels) }
+        shown = rows_in_view(busy, window)
+        expect rows_in_view(quiet, window).filter(row => not shown.has(row)) == []
+        expect not fits or is_in_view(busy, css(".desk"), window)
+      }
+    }
+  })
+}
+
+test "the keyboard brings its square into view, however far the page has been scrolled" {
+  set_time_limit(5m)
+  screen = each(Screen.puzzle, :draft)
+  play(() => {
+    sari = as_artist()
+    tab = reader_of(sari, screen).open_tab(stripes(sari, screen, 15, true))
+    for (width, height) in [(1280, 400), (1280, 593), (1280, 1_000), (360, 400)] {
+      window = Viewport { width, height }
+      tab.resize(width, height)
+      for pixels in [-9_999, 600] {
+        tab.focus(square(1, 1))
+        scroll(tab, pixels)
+        for row in 2..=15 { expect_key_shows_row(tab, "down", row, window) }
+        scroll(tab, pixels)
+        for row in reverse 1..15 { expect_key_shows_row(tab, "up", row, window) }
+
+        tab.press("shift+tab")
+        scroll(tab, pixels)
+        expect_key_shows_row(tab, "tab", 1, window)
+      }
+    }
+  })
+}
+
+test "beginning a report far down a thread brings the first square into view" {
+  set_time_limit(2m)
+  window = Viewport { width: 1280, height: 500 }
+  play(() => {
+    (sari, ayu) = (as_artist(), joined("ayu"))
+    puzzle = published(sari, rows: "#### ".repeat(15))
+    mark(ayu, puzzle, "#### ???? ????")
+    thread = sari.send(Server.threads.start(puzzle, row_1, "On and on.\n".repeat(60)))
+    ayu.send(Server.comments.reply(thread, "It's all filled"))
+    tab = opened(ayu, "/puzzles/{puzzle}?thread={thread}", window)
+    begin_report(tab, "ayu")
+    expect tab.is_focused(square(1, 1)) and is_in_view(tab, square(1, 1), window)
   })
 }
