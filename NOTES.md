@@ -137,5 +137,8 @@ The rules:
   One that's begun with the keyboard is dropped if the focus leaves the board.
 - Of a mouse's buttons, only the left and the right mark or choose squares. A stroke ends when the
   button that began it is let go.
+- A board that fits the window stays beside a long list, thread or closing note. A taller one scrolls
+  with the page until its foot is in view, and stays there. The arrow keys and Tab bring their square
+  into view.
 - Marks that couldn't be saved stay on the screen until the solver leaves it, and go with the next
   stroke or with Save now. If two devices mark one square, the later save wins.

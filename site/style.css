@@ -64,7 +64,7 @@ h2 { font-family: var(--font-heading); font-size: 1.25rem }
 .tiles .row { --gap: 0.375rem 0.5rem; margin-top: 0.375rem }
 
 /* A board, and a panel that's beside it if there's room. */
-.workspace { display: grid; grid-template-columns: minmax(0, 1fr); gap: 1.5rem; align-items: start }
+.workspace { display: grid; grid-template-columns: minmax(0, 1fr); gap: 1.5rem; align-items: start; scroll-margin-top: 4.5rem }
 .desk { display: grid; grid-template-columns: minmax(0, 1fr); gap: 1rem; padding: clamp(0.625rem, 2vw, 1.25rem) }
 .above-board { display: grid; gap: 0.5rem; align-items: center; min-height: 2.875rem }
 .desk .alert { max-width: none }
@@ -78,6 +78,9 @@ h2 { font-family: var(--font-heading); font-size: 1.25rem }
 
 @media (min-width: 56rem) {
   .workspace { grid-template-columns: minmax(0, 1fr) 23rem }
+
+  /* A desk that fits stays under the top bar. A taller one scrolls until its foot is in view. */
+  .desk-holder { position: sticky; bottom: 0; align-self: end; min-height: min(100%, 100dvh - 4.5rem) }
   .desk { position: sticky; top: 4.5rem }
 }
 

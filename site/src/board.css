@@ -61,6 +61,12 @@
 .square.after-five-rows { border-top-color: var(--thick-line) }
 .square:focus-visible { outline: 3px solid var(--hibiscus); outline-offset: -3px }
 
+/* The keyboard's square is kept clear of the bar at the top, and of a phone's at the bottom. */
+.square { scroll-margin-block: 4rem 0.25rem }
+@media (width <= 48rem) {
+  .square { scroll-margin-bottom: 4rem }
+}
+
 @media (hover: hover) {
   .square:hover { box-shadow: inset 0 0 0 2px var(--ring) }
 }

@@ -1,5 +1,6 @@
 // A grid with its numbers. It reports drags, by pointer or keyboard, and leaves their meaning to
 // its screen. Its children are laid over the squares. A picture's empty squares have no crosses.
+import page
 import ../../share/clues { Clues, Run, runs }
 import ../../share/grid { Grid, Mark, Square }
 import ../../share/patch { Patch }
@@ -43,7 +44,7 @@ pub view Board(
   fn move_cursor(to: Square, is_extending: Bool) {
     @held = if is_extending { Drag { from: @held?.from else @cursor, to } } else { none }
     @last_touched = to
-    Window.focus("square-{to.row}-{to.column}")
+    focus_square(to)
   }
 
   <div
@@ -84,11 +85,12 @@ pub view Board(
         event.prevent_default()
         move_cursor(next, event.shift)
       }
+      on.keyup={if event.key == "Tab" { focus_square(@cursor) }}
     >
       for square in Patch.all_of(marks).squares() key (square.row, square.column) {
         mark = marks.at(square.row, square.column)
         <button
-          id="square-{square.row}-{square.column}"
+          id={square_id(square)}
           class="plain square"
           class.after-five-columns={square.column > 0 and square.column % 5 == 0}
           class.after-five-rows={square.row > 0 and square.row % 5 == 0}
@@ -113,6 +115,26 @@ pub view Board(
     </div>
     <div class="overlay">children()</div>
   </div>
+}
+
+fn square_id(square: Square) -> HtmlName { "square-{square.row}-{square.column}" }
+
+// Gives a square the focus, and brings it into view.
+action focus_square(square: Square) {
+  restart if running
+
+  id = square_id(square)
+  Window.focus(id)
+  Window.scroll_into_view(id)
+  await next_draw()
+
+  // A tall board that's staying beside a long panel won't move until the page is back at its place.
+  if page.rect("#{id}") is some(box)
+      and page.rect(".shell > header") is some(bar)
+      and box.y < bar.y + bar.height {
+    Window.scroll_to("workspace")
+    Window.scroll_into_view(id)
+  }
 }
 
 // A line's numbers fade once the marks match them. That doesn't say that the marks are right.

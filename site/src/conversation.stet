@@ -36,6 +36,9 @@ pub view Conversation(outline: Outline, whole: Patch, chat: talk.talk) {
       toasts.show(reason)
     } else {
       chat.begin(:reporting(body.comment.id, outline.patch))
+
+      // Far down a thread, the form is out of view, and so are a tall board's first rows.
+      Window.scroll_to("workspace")
     }
   }
 

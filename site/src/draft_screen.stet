@@ -40,23 +40,27 @@ view DraftScreen(id: Text) at "/studio/{id}" in Shell {
       </hgroup>
       <button on.click={@is_editing = true}><Icon name={icons.pencil}/>"Edit details"</button>
     </header>
-    <div class="workspace">
-      <div class="card desk">
-        <div class="row toolbar"><UndoButtons pad={@pad}/><SaveStatus pad={@pad}/></div>
-        <Board
-          numbers={Clues(@shown)}
-          marks={@shown}
-          is_picture={true}
-          held={edit @held}
-          on.release={@pad.draw(after_stroke(value))}
-        >
-          if @verdict is :unfair(squares) {
-            for square in squares key (square.row, square.column) {
-              <Frame class="guess" area={Patch.between(square, square)}>"?"</Frame>
+    <div id="workspace" class="workspace">
+      <div class="desk-holder">
+        <div class="card desk">
+          <div class="row toolbar"><UndoButtons pad={@pad}/><SaveStatus pad={@pad}/></div>
+          <Board
+            numbers={Clues(@shown)}
+            marks={@shown}
+            is_picture={true}
+            held={edit @held}
+            on.release={@pad.draw(after_stroke(value))}
+          >
+            if @verdict is :unfair(squares) {
+              for square in squares key (square.row, square.column) {
+                <Frame class="guess" area={Patch.between(square, square)}>"?"</Frame>
+              }
             }
-          }
-        </Board>
-        <small class="muted">"Drag to draw a line. Start on a filled square to rub one out."</small>
+          </Board>
+          <small class="muted">
+            "Drag to draw a line. Start on a filled square to rub one out."
+          </small>
+        </div>
       </div>
       <Publisher draft={@draft} verdict={@verdict} is_saved={@pad.is_saved}/>
     </div>

@@ -57,8 +57,10 @@ view PuzzleScreen(id: Text, edit thread: Text = "") at "/puzzles/{id}" in Shell 
         <Icon name={icons.lightbulb}/>"How to play"
       </button>
     </header>
-    <div class="workspace">
-      <Desk sheet={@sheet} pad={@pad} chat={@chat} tool={edit @tool}/>
+    <div id="workspace" class="workspace">
+      <div class="desk-holder">
+        <Desk sheet={@sheet} pad={@pad} chat={@chat} tool={edit @tool}/>
+      </div>
       <TalkPanel sheet={@sheet} sent={@sent} chat={@chat}/>
     </div>
     if @shows_help { <Help on.close={@shows_help = false}/> }
