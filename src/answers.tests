@@ -299,6 +299,28 @@ test "a comment is answered from its menu, and sending clears the choice" with t
   })
 }
 
+test "a choice that's made while an answer is on its way stays, even of the same comment"
+    with test_tabs {
+  (author, words) = each(("Citra", "Nice start"), ("Ayu", "Start with the 1"))
+  play(() => {
+    Chat { budi, puzzle, thread, .. } = Chat()
+    tab = open_thread(budi, puzzle, thread)
+    choose(tab, "Ayu")
+    tab.type("Your reply", "Why there?")
+    tab.set_network(:late_request(5s), only: "comments/reply")
+    tab.click("Reply")
+    choose(tab, author)
+    tab.type("Your reply", "Thanks")
+    expect lines(tab).size == 2
+    wait(6s)
+    expect reply_box(tab) == (["Answering {author}"], "Thanks")
+
+    tab.click("Reply")
+    expect lines(tab)[2..] == ["Ayu: Start with the 1", "Why there?", "{author}: {words}", "Thanks"]
+    expect reply_box(tab) == ([], "")
+  })
+}
+
 test "one's own comment can be chosen by keyboard, and cancelling keeps what's typed"
     with test_tabs {
   play(() => {
