@@ -18,7 +18,7 @@ with scenarios
 
 // Sari has published the chair, and the others have solved row 1. Ayu has started `thread` there
 // with "Start with the 1", which has the same id, and Citra's `reply` is "Nice start".
-data Chat {
+pub data Chat {
   sari: TestClient,
   ayu: TestClient,
   budi: TestClient,
@@ -28,7 +28,7 @@ data Chat {
   reply: Text,
 }
 
-fn Chat.new() -> Chat {
+pub fn Chat.new() -> Chat {
   (sari, ayu, budi, citra) = (as_artist(), joined("Ayu"), joined("Budi"), joined("Citra"))
   puzzle = published(sari)
   for solver in [copy ayu, copy budi, copy citra] { mark(solver, puzzle, row_1_solved) }
@@ -133,7 +133,7 @@ test "an answer that races its comment's removal is kept as an answer to it, or 
 
 // ## Quotations
 
-fn open_thread(reader: TestClient, puzzle: Str, thread: Str) -> BrowserTab {
+pub fn open_thread(reader: TestClient, puzzle: Str, thread: Str) -> BrowserTab {
   reader.open_tab("/puzzles/{puzzle}?thread={thread}")
 }
 
@@ -273,12 +273,12 @@ test "a held comment's words are in no quotation, and a held answer has none" wi
 
 // ## Choosing
 
-fn choose(tab: BrowserTab, author: Str) {
+pub fn choose(tab: BrowserTab, author: Str) {
   for button in ["Options for {author}'s comment", "Answer this"] { tab.click(button) }
 }
 
 // What the reply box says that it's answering, and what's typed in it.
-fn reply_box(tab: BrowserTab) -> (List<Text>, Text) {
+pub fn reply_box(tab: BrowserTab) -> (List<Text>, Text) {
   (tab.texts(css("#answering")), tab.value("Your reply"))
 }
 

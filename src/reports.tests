@@ -1,5 +1,5 @@
 import tasks
-import test_tabs { BrowserTab, css }
+import test_tabs { BrowserTab, css, role }
 import server/scenarios { TestClient, becomes_true, wait }
 import ../share/grid { chair }
 import ./account { joined }
@@ -163,7 +163,8 @@ test "a report is withdrawn even from a closed thread, but not by a call for an 
 // ## Through the page
 
 pub fn begin_report(tab: BrowserTab, author: Str) {
-  for button in ["Options for {author}'s comment", "Report a spoiler"] { tab.click(button) }
+  tab.click("Options for {author}'s comment")
+  tab.click(role(:menuitem, "Report a spoiler"))
 }
 
 const note_label = "Note for the artist (optional)"
