@@ -71,6 +71,8 @@ The rules:
     author could read when they sent it. No edit or removal points it at another.
 21. Words that have been removed or edited away stay in no quotation.
 22. No square changes unless someone meant to mark it.
+23. Something that a person sent earlier, however late it arrives, undoes nothing that they've chosen,
+    begun or typed since.
 
 ## Other rules
 
@@ -96,7 +98,8 @@ The rules:
   there were reports.
 - "Answer this" is in the menu of every comment that someone can read, their own included. Choosing
   another comment replaces the choice, and cancelling, sending or leaving the thread clears it, as does
-  the thread's closing. Choosing and cancelling keep what's typed. An answer counts as a reply.
+  the thread's closing. One that's made after pressing Reply stays, even of the same comment. Choosing
+  and cancelling keep what's typed. An answer counts as a reply.
 - A quotation has its comment's author's present name, and the first 80 characters of their present
   words, with "…" if there are more. Characters are Unicode's code points, as for the 2,000, and a
   line break is one space. Pressing it scrolls to that comment, and gives it the focus.
@@ -137,6 +140,11 @@ The rules:
   One that's begun with the keyboard is dropped if the focus leaves the board.
 - Of a mouse's buttons, only the left and the right mark or choose squares. A stroke ends when the
   button that began it is let go.
+- A form that would close once it's saved stays open if its sender has typed in it since, or chosen
+  other squares for it. While it's being sent, keys appear only afterward, and a notice quotes any that
+  can't be entered.
+- What's sent still takes effect, despite rule 23. If it closes or removes the thread that its sender
+  is typing in, or leads to a new drawing, a notice quotes their words.
 - A board that fits the window stays beside a long list, thread or closing note. A taller one scrolls
   with the page until its foot is in view, and stays there. The arrow keys and Tab bring their square
   into view.

@@ -2,11 +2,12 @@
 // thing that the puzzle's screen sends is tried with each thing that can be begun there.
 import test_tabs { BrowserTab, css }
 import server/scenarios { becomes_true, wait }
+import ../share/grid { chair }
 import ./answers { Chat, choose, open_thread, reply_box }
-import ./drafts { as_artist }
+import ./drafts { as_artist, drawn }
 import ./main { play }
 import ./reports { begin_report, replied, report, row_1, rows_1_to_2, rows_1_to_3_solved }
-import ./solving { mark, shows, square }
+import ./solving { mark, square }
 import ./threads
 
 with scenarios, test_tabs
@@ -181,5 +182,70 @@ test "a drawing that's begun in an outage doesn't take its artist away from the 
     tab.set_network(:ok)
     expect becomes_true(1m, () => tab.is_visible("First"))
     expect tab.address() == "/studio" and tab.value("Title") == "Second"
+  })
+}
+
+test "a comment that's posted once other squares are chosen leaves the form empty, and says so" {
+  play(() => {
+    tab = busy_tab("Budi")
+    tab.set_network(:late_request(5s), only: "threads/start")
+    send(tab, "Budi", :new_thread)
+    tab.click(square(3, 2))
+    expect becomes_true(5s, () => tab.is_visible("Your comment on row 1, column 4 is posted."))
+    wait(6s)
+    expect (tab.texts(css("#talk form h2")), tab.value("Your comment")) == (["Row 3, column 2"], "")
+  })
+}
+
+test "a call that's followed by nothing ends its choice, and leaves the focus in the panel" {
+  sent = each(Sent.new_thread, :report, :withdrawal, :widening)
+  play(() => {
+    name = if sent.by == :artist { "sari" } else { "Budi" }
+    tab = busy_tab(name)
+    tab.set_network(:late_request(5s), only: sent.route)
+    send(tab, name, sent)
+    wait(6s)
+    expect tab.count(css(".chosen")) == 0 and tab.is_focused(css("#talk"))
+  })
+}
+
+test "a form that's typed in while it's being sent stays, with those words" {
+  (sent, field) = each(
+    (Sent.new_thread, "Your comment"),
+    (:rewording, "Your comment"),
+    (:report, "Note for the artist (optional)"),
+  )
+
+  play(() => {
+    tab = busy_tab("Budi")
+    tab.set_network(:late_request(5s), only: sent.route)
+    send(tab, "Budi", sent)
+    tab.type(field, "Second")
+    wait(6s)
+    expect tab.value(field) == "Second"
+  })
+}
+
+test "so does a dialog that edits something" {
+  play(() => {
+    Chat { sari, puzzle, .. } = Chat()
+    dialogs: List<(Text, List<Text>, Text)> = [
+      ("/puzzles/{puzzle}", ["Rename"], "Title"),
+      ("/studio/{drawn(sari, "Kursi", chair).id}", ["Edit details"], "Closing note"),
+      ("/people", ["Manage Budi@example.com", "Rename"], "New name"),
+    ]
+
+    for (address, buttons, field) in dialogs {
+      tab = sari.open_tab(address)
+      for button in buttons { tab.click(button) }
+      tab.type(field, "First")
+      tab.set_network(:late_request(5s))
+      tab.click("Save")
+      tab.type(field, "Second")
+      wait(6s)
+      expect tab.value(field) == "Second"
+      tab.click("Save")
+      expect tab.count(css("dialog")) == 0 and tab.is_visible("Second")
+    }
   })
 }

@@ -11,6 +11,7 @@ import ../../share/patch { Patch }
 import ../../src/comments { Comment, Post, Readable }
 import ../../src/reading
 import ../../src/threads { Outline }
+import ./layout { is_typing }
 import ./quotation { Quotation, element_id }
 import ./reporting { ReportForm }
 import ./talk
@@ -83,9 +84,10 @@ pub view ReplyForm(chat: talk.talk) {
     id="reply-form"
     key={chat.thread_id}
     on.submit={
+      sent = chat.answer_number
       await Server.comments.reply(chat.thread_id, form, answered_id: chat.answered_id)
       form.reset()
-      chat.stop_answering()
+      chat.end_answer(sent)
     }
   >
     if chat.answered_id is some(id) {
@@ -148,6 +150,7 @@ pub view HeldNotice(hold: Patch) {
 
 view PostItem(post: Post, body: Readable, on.answer, on.report, children: view()) {
   var is_editing = false
+  var is_resumed = false
 
   <li id={element_id(post.id)} tabindex="-1">
     <Byline post={post}>
@@ -159,13 +162,20 @@ view PostItem(post: Post, body: Readable, on.answer, on.report, children: view()
         author={post.author}
         body={body}
         on.answer={on.answer()}
-        on.reword={@is_editing = true}
+        on.reword={
+          @is_editing = true
+          @is_resumed = true
+        }
         on.report={on.report()}
       />
     </Byline>
     children()
     if @is_editing {
-      <CommentEditor comment={body.comment} on.close={@is_editing = false}/>
+      <CommentEditor
+        comment={body.comment}
+        is_resumed={edit @is_resumed}
+        on.close={@is_editing = false}
+      />
     } else {
       <p class="words">{body.comment.text}</p>
     }
@@ -243,15 +253,19 @@ pub view RemoveOwnButton(thread_id: Text) {
   }
 }
 
-view CommentEditor(comment: Comment, on.close) {
+// It stays open after a save if its author has typed since, or chosen Edit again.
+view CommentEditor(comment: Comment, edit is_resumed: Bool, on.close) {
   var draft = Draft.of(comment.text)
 
   <form
     edits={edit @draft}
     key={comment.id}
+    on.keydown={if is_typing(event) { @is_resumed = true }}
+    on.beforeinput={@is_resumed = true}
     on.submit={
+      @is_resumed = false
       await Server.comments.update(comment.thread_id, comment.id, form)
-      on.close()
+      if not @is_resumed { on.close() }
     }
   >
     <div>

@@ -21,6 +21,12 @@ pub view Desk(sheet: Sheet, pad: pencil.pencil, chat: talk.talk, edit tool: Tool
   live is_choosing = chat.choice is not none or (not @is_solving and chat.current is none)
   live shown = if @is_drawing and @held is some(stroke) { after_stroke(stroke) } else { pad.marks }
 
+  task count_drag_as_choice {
+    run while @is_choosing and @held is not none
+
+    chat.renew_choice()
+  }
+
   fn after_stroke(stroke: Drag) -> Grid {
     mark: Mark = if stroke.is_crossing or @tool == :cross { :empty } else { :filled }
     preview(pad.marks, stroke.stroke(pad.marks, mark, :blank))

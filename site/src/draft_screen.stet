@@ -12,7 +12,7 @@ import ../../src/drafts { Draft }
 import ../../src/publishing
 import ./board { Board, Frame }
 import ./drag { Drag }
-import ./layout { Field, Shell }
+import ./layout { Field, Shell, is_typing }
 import ./pencil { SaveStatus, UndoButtons, preview }
 import ./thumbnail { Thumbnail }
 
@@ -143,14 +143,18 @@ view Decisions(draft: Draft, may_publish: Bool) {
 
 view DetailsEditor(draft: Draft, on.close) {
   var details = editing.Draft.of(draft.details)
+  var has_typed_since_save = false
 
   <dialog.Dialog aria-label="Details" on.close={on.close()}>
     <form
       edits={edit @details}
       key={draft.id}
+      on.keydown={if is_typing(event) { @has_typed_since_save = true }}
+      on.beforeinput={@has_typed_since_save = true}
       on.submit={
+        @has_typed_since_save = false
         await Server.drafts.update(draft.id, form)
-        on.close()
+        if not @has_typed_since_save { on.close() }
       }
     >
       <h2>"Details"</h2>

@@ -7,7 +7,7 @@ import widgets/menus
 import ../../src/account { UserName }
 import ../../src/people { Person }
 import ../../src/roles { Role }
-import ./layout { Field, Shell }
+import ./layout { Field, Shell, is_typing }
 
 view PeopleScreen() at "/people" in Shell {
   live everyone = await Server.people.list()
@@ -110,14 +110,18 @@ view PersonMenu(person: Person, is_admin: Bool, on.rename) {
 
 view RenameDialog(person: Person, saved_name: UserName, on.close) {
   var name = Draft.of(saved_name)
+  var has_typed_since_save = false
 
   <dialog.Dialog aria-label="Rename {person.email}" on.close={on.close()}>
     <form
       edits={edit @name}
       key={person.id}
+      on.keydown={if is_typing(event) { @has_typed_since_save = true }}
+      on.beforeinput={@has_typed_since_save = true}
       on.submit={
+        @has_typed_since_save = false
         await Server.people.rename(person.id, form)
-        on.close()
+        if not @has_typed_since_save { on.close() }
       }
     >
       <h2>"Rename {person.email}"</h2>

@@ -59,7 +59,7 @@ view PuzzleScreen(id: Text, edit thread: Text = "") at "/puzzles/{id}" in Shell 
     </header>
     <div id="workspace" class="workspace">
       <div class="desk-holder">
-        <Desk sheet={@sheet} pad={@pad} chat={@chat} tool={edit @tool}/>
+        <Desk key={id} sheet={@sheet} pad={@pad} chat={@chat} tool={edit @tool}/>
       </div>
       <TalkPanel sheet={@sheet} sent={@sent} chat={@chat}/>
     </div>

@@ -4,7 +4,7 @@ import icons { Icon }
 import widgets/dialog
 import ../../src/publishing
 import ../../src/solving { Sheet }
-import ./layout { Field }
+import ./layout { Field, is_typing }
 
 pub view RenameButton(sheet: Sheet) {
   var is_open = false
@@ -17,14 +17,18 @@ pub view RenameButton(sheet: Sheet) {
 
 view RenameDialog(sheet: Sheet, on.close) {
   var title = Draft.of(sheet.title)
+  var has_typed_since_save = false
 
   <dialog.Dialog aria-label="Rename this puzzle" on.close={on.close()}>
     <form
       edits={edit @title}
       key={sheet.id}
+      on.keydown={if is_typing(event) { @has_typed_since_save = true }}
+      on.beforeinput={@has_typed_since_save = true}
       on.submit={
+        @has_typed_since_save = false
         await Server.publishing.rename(sheet.id, form)
-        on.close()
+        if not @has_typed_since_save { on.close() }
       }
     >
       <h2>"Rename this puzzle"</h2>

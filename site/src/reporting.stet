@@ -3,6 +3,7 @@ import widgets/toasts
 import ../../share/patch { Patch }
 import ../../src/comments { Post }
 import ../../src/reports { Outcome, Sent }
+import ./layout { is_typing }
 import ./talk
 
 pub view ReportForm(post: Post?, patch: Patch, whole: Patch, chat: talk.talk) {
@@ -20,10 +21,13 @@ pub view ReportForm(post: Post?, patch: Patch, whole: Patch, chat: talk.talk) {
   <form
     class="card report-form"
     aria-label="Report a spoiler"
+    on.keydown={if is_typing(event) { chat.renew_choice() }}
+    on.beforeinput={chat.renew_choice()}
     on.submit={
+      sent = chat.choice_number
       await Server.reports.send(body.comment.thread_id, body.comment.id, @area, form)
       toasts.show("Thank you. The comment is held until the artist decides.", kind: :success)
-      chat.visit(body.comment.thread_id)
+      chat.end_choice(sent)
     }
   >
     <h3>"Report {author}'s comment"</h3>
@@ -71,10 +75,7 @@ pub view OwnReports(sent: [Sent], chat: talk.talk) {
           <button
             class="small"
             aria-label="Withdraw your report of {report.area.label().lower_ascii()}"
-            on.click={
-              await Server.reports.withdraw(report.thread_id, report.comment_id, report.id)
-              Window.focus("talk")
-            }
+            on.click={await Server.reports.withdraw(report.thread_id, report.comment_id, report.id)}
           >
             "Withdraw"
           </button>

@@ -36,16 +36,19 @@ view StudioScreen() at "/studio" in Shell {
         </li>
       }
     </ul>
-    if @is_beginning { <NewDrawing on.close={@is_beginning = false}/> }
+    if @is_beginning {
+      <NewDrawing on.begin={router.push("/studio/{value}")} on.close={@is_beginning = false}/>
+    }
   </main>
 }
 
-view NewDrawing(on.close) {
+// Once it's been closed, its `on.begin` does nothing, so a late answer moves nobody.
+view NewDrawing(on.begin: Text, on.close) {
   <dialog.Dialog aria-label="Begin a drawing" on.close={on.close()}>
     <form
       on.submit={
         id = await Server.drafts.begin(form)
-        router.push("/studio/{id}")
+        on.begin(id)
       }
     >
       <h2>"Begin a drawing"</h2>

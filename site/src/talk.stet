@@ -11,6 +11,11 @@ pub helper talk(outlines: List<Outline>, current_id: Str, on.visit: Text) {
   pub var pointed_id = ""
   pub var shows_outlines = true
 
+  // Each choice gets a new number, even if it's the same as the last. A call that's answered late
+  // can then end the choice that it was sent for, and leave one that's been made since.
+  pub var choice_number = 0
+  pub var answer_number = 0
+
   pub live all = outlines
   pub live current: Outline? = outlines.first_where(outline => outline.id == current_id)
 
@@ -22,9 +27,8 @@ pub helper talk(outlines: List<Outline>, current_id: Str, on.visit: Text) {
 
   pub live chosen: Patch? = match @choice {
     some(:new_thread(area)) => area
-    some(:widening(area)) => area
-    // The artist may widen the patch meanwhile.
-    some(:reporting(_, area)) => @current?.patch.joined(area)
+    // The patch may be widened meanwhile.
+    some(:widening(area)) | some(:reporting(_, area)) => @current?.patch.joined(area)
     none => none
   }
 
@@ -53,7 +57,7 @@ pub helper talk(outlines: List<Outline>, current_id: Str, on.visit: Text) {
   pub fn letter_of(outline: Outline) -> Text { letters(outlines.count(it => it.id < outline.id)) }
 
   pub fn visit(id: Str) {
-    @choice = none
+    cancel()
     @pointed_id = ""
     on.visit(id)
     Window.focus("talk")
@@ -62,25 +66,41 @@ pub helper talk(outlines: List<Outline>, current_id: Str, on.visit: Text) {
   pub fn leave_thread() { visit("") }
   pub fn point_at(id: Str) { @pointed_id = id }
   pub fn show_outlines(is_on: Bool) { @shows_outlines = is_on }
-  pub fn cancel() { @choice = none }
+
+  pub fn cancel() {
+    @choice = none
+    renew_choice()
+  }
 
   // With none, the words in the reply box become a plain reply.
   pub fn answer(id: Text?) {
     @answered_id = id
+    @answer_number += 1
     Window.focus("reply")
     Window.scroll_into_view("reply-form")
   }
 
-  pub fn stop_answering() { @answered_id = none }
+  pub fn end_answer(number: Int) {
+    if number == @answer_number { @answered_id = none }
+  }
+
+  pub fn end_choice(number: Int) {
+    if number == @choice_number { @choice = none }
+  }
+
+  // Beginning a drag counts as choosing again, and so does typing in the choice's form.
+  pub fn renew_choice() { @choice_number += 1 }
 
   // The focus goes to the board, which on a phone also scrolls it into view.
   pub fn begin(first: Choice) {
     @choice = first
+    renew_choice()
     Window.focus("square-0-0")
   }
 
   // A patch only grows, so a widening or a report keeps the squares that it has.
   pub fn choose(area: Patch) {
+    renew_choice()
     @choice = match (@current, @choice) {
       (some(_), some(:reporting(comment_id, _))) => :reporting(comment_id, area)
       (some(outline), _) => :widening(outline.patch.joined(area))

@@ -1,11 +1,13 @@
 // The panel beside a puzzle. It lists the threads, shows one, or starts one.
 import icons { Icon }
+import widgets/toasts
 import ../../share/grid { Grid }
 import ../../share/patch { Patch }
 import ../../src/reports { Sent }
 import ../../src/solving { Sheet }
 import ../../src/threads { Outline }
 import ./conversation { Conversation, HeldNotice, RemoveOwnButton, ReplyForm }
+import ./layout { is_typing }
 import ./outlines { tone }
 import ./reporting { OwnReports }
 import ./talk
@@ -151,10 +153,17 @@ view WidenedNotice(outline: Outline) {
 view NewThread(puzzle_id: Text, area: Patch?, chat: talk.talk) {
   <form
     class="card"
+    on.keydown={if is_typing(event) { chat.renew_choice() }}
+    on.beforeinput={chat.renew_choice()}
     on.submit={
       chosen = area else return
+      sent = chat.choice_number
       id = await Server.threads.start(puzzle_id, chosen, form)
-      chat.visit(id)
+      if sent == chat.choice_number { return chat.visit(id) }
+
+      // They've begun another comment meanwhile, so the form stays.
+      form.reset()
+      toasts.show("Your comment on {chosen.label().lower_ascii()} is posted.", kind: :success)
     }
   >
     <h2>{area?.label() else "Choose some squares"}</h2>

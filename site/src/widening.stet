@@ -15,12 +15,13 @@ pub view Widener(outline: Outline, whole: Patch, chat: talk.talk) {
       detail: detail,
       accept: "Widen for good",
     ) {
+      sent = chat.choice_number
       await Server.threads.widen(outline.id, area)
-      chat.cancel()
+      chat.end_choice(sent)
     }
   }
 
-  if chat.choice is some(:widening(area)) {
+  if chat.choice is some(:widening(_)) and chat.chosen is some(area) {
     <div class="card stack">
       <strong role="status">"New outline: {area.label().lower_ascii()}"</strong>
       <small class="muted">
