@@ -261,6 +261,23 @@ test "the board goes back to marking if the comment is held, removed or closed d
   })
 }
 
+test "a drag that's begun for a report marks nothing if the comment goes before it ends"
+    with test_tabs {
+  set_time_limit(2m)
+  play(() => {
+    Fans { ayu, budi, puzzle, thread, .. } = Fans()
+    tab = budi.open_tab("/puzzles/{puzzle}?thread={thread}")
+    begin_report(tab, "ayu")
+    tab.hover(square(2, 1))
+    tab.pointer_down()
+    ayu.send(Server.comments.remove_own(thread))
+    expect becomes_true(5s, () => tab.is_visible("Fill"))
+    tab.point_at(square(2, 4), 5.0, 5.0)
+    tab.pointer_up()
+    expect shows(tab, "#... ???? ???? ???? ????")
+  })
+}
+
 test "a reporter sees what became of each report, and withdraws one from a closed thread"
     with test_tabs {
   play(() => {
