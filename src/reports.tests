@@ -1,10 +1,11 @@
 import tasks
 import test_tabs { BrowserTab, css, role }
 import server/scenarios { TestClient, becomes_true, wait }
-import ../share/grid { chair }
+import ../share/grid { Square, chair }
 import ./account { joined }
 import ./deciding { decide }
 import ./drafts { as_artist }
+import ./holds { rub_out }
 import ./main { play }
 import ./publishing { published }
 import ./solving { mark, shows, square }
@@ -242,39 +243,82 @@ test "a long note is refused and kept, and a second report is refused before it'
 
 type Interruption = held | removed | closed
 
+fn interrupt(fans: Fans, interruption: Interruption) {
+  match interruption {
+    :held => report(fans.dewi, fans.thread, fans.thread, whole)
+    :removed => fans.ayu.send(Server.comments.remove_own(fans.thread))
+    :closed => fans.sari.send(Server.threads.widen(fans.thread, whole))
+  }
+}
+
 test "the board goes back to marking if the comment is held, removed or closed during a report"
     with test_tabs {
   interruption = each(Interruption.held, :removed, :closed)
   play(() => {
-    Fans { sari, ayu, budi, dewi, puzzle, thread, .. } = Fans()
-    tab = budi.open_tab("/puzzles/{puzzle}?thread={thread}")
+    fans = Fans()
+    tab = fans.budi.open_tab("/puzzles/{fans.puzzle}?thread={fans.thread}")
     begin_report(tab, "ayu")
     expect not tab.is_visible("Fill")
-    match interruption {
-      :held => report(dewi, thread, thread, whole)
-      :removed => ayu.send(Server.comments.remove_own(thread))
-      :closed => sari.send(Server.threads.widen(thread, whole))
-    }
-
+    interrupt(fans, interruption)
     expect becomes_true(5s, () => tab.is_visible("Fill"))
     expect not tab.is_visible("Send report") and not tab.has_text(css("body"), "It's a chair")
   })
 }
 
-test "a drag that's begun for a report marks nothing if the comment goes before it ends"
+type Hand = mouse | finger | keyboard
+
+// Drags along row 2, and in the middle of that waits for the board to go back to marking.
+fn drag_through(tab: BrowserTab, hand: Hand, meanwhile: fn()) {
+  match hand {
+    :mouse => {
+      tab.hover(square(2, 1))
+      tab.pointer_down()
+    }
+    :finger => tab.finger_down(square(2, 1), 5.0, 5.0)
+    :keyboard => tab.press_in(square(2, 1), "shift+right")
+  }
+
+  meanwhile()
+  expect becomes_true(5s, () => tab.is_visible("Fill"))
+  match hand {
+    :mouse => {
+      tab.hover(square(2, 2))
+      tab.pointer_up()
+    }
+    :finger => {
+      tab.finger_move(square(2, 2), 5.0, 5.0)
+      tab.finger_up()
+    }
+    :keyboard => tab.press("space")
+  }
+}
+
+test "a drag that's begun for a report marks nothing, however the report is interrupted"
     with test_tabs {
   set_time_limit(2m)
+  (interruption, hand) = (each(Interruption.all), each(Hand.all))
   play(() => {
-    Fans { ayu, budi, puzzle, thread, .. } = Fans()
-    tab = budi.open_tab("/puzzles/{puzzle}?thread={thread}")
+    fans = Fans()
+    tab = fans.budi.open_tab("/puzzles/{fans.puzzle}?thread={fans.thread}")
     begin_report(tab, "ayu")
-    tab.hover(square(2, 1))
-    tab.pointer_down()
-    ayu.send(Server.comments.remove_own(thread))
-    expect becomes_true(5s, () => tab.is_visible("Fill"))
-    tab.point_at(square(2, 4), 5.0, 5.0)
-    tab.pointer_up()
+    drag_through(tab, hand, () => interrupt(fans, interruption))
     expect shows(tab, "#... ???? ???? ???? ????")
+
+    // The next one is meant.
+    tab.press_in(square(3, 1), "space")
+    expect shows(tab, "#... ???? #??? ???? ????")
+  })
+}
+
+test "nor does a finisher's, for a new comment, if they rub out a square on another device"
+    with test_tabs {
+  set_time_limit(2m)
+  hand = each(Hand.all)
+  play(() => {
+    Fans { ayu, puzzle, .. } = Fans()
+    tab = ayu.open_tab("/puzzles/{puzzle}")
+    drag_through(tab, hand, () => rub_out(ayu, puzzle, Square { row: 4, column: 3 }))
+    expect shows(tab, "#... #... #### #..# #..?")
   })
 }
 
