@@ -140,6 +140,7 @@ The rules:
   One that's begun with the keyboard is dropped if the focus leaves the board.
 - Of a mouse's buttons, only the left and the right mark or choose squares. A stroke ends when the
   button that began it is let go.
+- A drag that's begun to choose squares marks none, even if the board goes back to marking meanwhile.
 - A form that would close once it's saved stays open if its sender has typed in it since, or chosen
   other squares for it. While it's being sent, keys appear only afterward, and a notice quotes any that
   can't be entered.

@@ -14,6 +14,7 @@ pub view Board(
   numbers: Clues,
   marks: Grid,
   is_picture: Bool,
+  may_mark: Bool,
   edit held: Drag?,
   on.release: Drag,
   children: view(),
@@ -24,9 +25,11 @@ pub view Board(
   // A draft may have been cropped since.
   live cursor = if marks.has(@last_touched) { @last_touched } else { Square { row: 0, column: 0 } }
 
+  fn drag_at(square: Square) -> Drag { Drag { from: square, to: square, may_mark } }
+
   fn press(square: Square, event: PointerEvent) {
     if not event.pen and event.button != left_button and event.button != right_button { return }
-    @held = Drag { from: square, to: square, is_crossing: event.button == right_button }
+    @held = Drag { ..drag_at(square), is_crossing: event.button == right_button }
     @stroke_button = event.button
   }
 
@@ -42,7 +45,7 @@ pub view Board(
   }
 
   fn move_cursor(to: Square, is_extending: Bool) {
-    @held = if is_extending { Drag { from: @held?.from else @cursor, to } } else { none }
+    @held = if is_extending { Drag { ..(@held else drag_at(@cursor)), to } } else { none }
     @last_touched = to
     focus_square(to)
   }
@@ -107,7 +110,7 @@ pub view Board(
           on.click={
             // A key or a screen reader sends a click with no pointer events before it.
             if event.click_count > 0 { return }
-            @held = @held else Drag { from: square, to: square }
+            @held = @held else drag_at(square)
             release()
           }
         ></button>

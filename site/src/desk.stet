@@ -62,6 +62,7 @@ pub view Desk(sheet: Sheet, pad: pencil.pencil, chat: talk.talk, edit tool: Tool
       numbers={sheet.clues}
       marks={@shown}
       is_picture={not @is_solving}
+      may_mark={@is_drawing}
       held={edit @held}
       on.release={finish(value)}
     >

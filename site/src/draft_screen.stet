@@ -48,6 +48,7 @@ view DraftScreen(id: Text) at "/studio/{id}" in Shell {
             numbers={Clues(@shown)}
             marks={@shown}
             is_picture={true}
+            may_mark={true}
             held={edit @held}
             on.release={@pad.draw(after_stroke(value))}
           >

@@ -2,8 +2,9 @@
 import ../../share/grid { Change, Grid, Mark, Square }
 import ../../share/patch { Patch }
 
+// `may_mark` is settled as it begins, since the board can go back to marking in the middle of one.
 // `is_crossing` is for the right mouse button, which crosses out whichever tool is chosen.
-pub data Drag { from: Square, to: Square, is_crossing: Bool = false }
+pub data Drag { from: Square, to: Square, may_mark: Bool, is_crossing: Bool = false }
 
 pub fn Drag.patch(self) -> Patch { Patch.between(@from, @to) }
 
@@ -20,6 +21,7 @@ fn Drag.line(self) -> Patch {
 // Draws a line of `mark`, or of `erased` if the drag began on a square that had that mark already.
 // It changes only squares like its first, so crossing out a row spares what's been filled in it.
 pub fn Drag.stroke(self, marks: Grid, mark: Mark, erased: Mark) -> List<Change> {
+  if not @may_mark { return [] }
   first = marks.at(@from.row, @from.column)
   drawn = if first == mark { erased } else { mark }
   alike = @line().squares().filter(square => marks.at(square.row, square.column) == first)
