@@ -3,6 +3,7 @@ import calls { Edit, Seen }
 import tasks
 import test_tabs { BrowserTab, css }
 import server/scenarios { TestClient, becomes_true, kill, start, wait }
+import ../share/grid { chair }
 import ../share/patch { Patch }
 import ./account { joined }
 import ./comments { CommentText }
@@ -11,7 +12,7 @@ import ./main { play }
 import ./publishing { published }
 import ./reading
 import ./reports { replied, report, row_1, row_1_solved, rows_1_to_3, withdraw_latest }
-import ./solving { mark }
+import ./solving { mark, square }
 import ./threads { comments_in, held, texts_in }
 
 with scenarios
@@ -433,6 +434,27 @@ test "the words stay even if the thread goes with the comment that's being answe
     wait(1s)
     tab.click("All conversations")
     expect tab.texts(css(".thread small")) == ["Ayu · 2 comments"] and not tab.is_visible("Reply")
+  })
+}
+
+test "those words outlast a touch of the board that opens a new comment" with test_tabs {
+  set_time_limit(2m)
+  (is_artist, is_by_finger) = (each(false, true), each(false, true))
+  play(() => {
+    Chat { sari, ayu, citra, puzzle, .. } = Chat()
+    mark(citra, puzzle, chair)
+    second = ayu.send(Server.threads.start(puzzle, row_1, "Oops"))
+    tab = open_thread(if is_artist { sari } else { citra }, puzzle, second)
+    if is_by_finger { tab.resize(360, 640) }
+    choose(tab, "Ayu")
+    tab.type("Your reply", "Never mind")
+    ayu.send(Server.comments.remove_own(second))
+    wait(2s)
+
+    if is_by_finger { tab.tap(square(3, 2)) } else { tab.click(square(3, 2)) }
+    expect tab.is_visible("Row 3, column 2") and not tab.is_visible("Reply")
+    if is_by_finger { tab.tap("Cancel") } else { tab.click("Cancel") }
+    expect reply_box(tab) == (["Answering a removed comment"], "Never mind")
   })
 }
 
