@@ -11,7 +11,9 @@ import ./drafts { as_artist }
 import ./main { play }
 import ./publishing { published }
 import ./reading
-import ./reports { replied, report, row_1, row_1_solved, rows_1_to_3, withdraw_latest }
+import ./reports {
+  begin_report, replied, report, row_1, row_1_solved, rows_1_to_3, withdraw_latest,
+}
 import ./solving { mark, square }
 import ./threads { comments_in, held, texts_in }
 
@@ -455,6 +457,43 @@ test "those words outlast a touch of the board that opens a new comment" with te
     expect tab.is_visible("Row 3, column 2") and not tab.is_visible("Reply")
     if is_by_finger { tab.tap("Cancel") } else { tab.click("Cancel") }
     expect reply_box(tab) == (["Answering a removed comment"], "Never mind")
+  })
+}
+
+// What can come between typing an answer and sending it. A choice is a report or a widening.
+type Detour = touch_board | begin_choice | cancel | thread_goes
+
+fn take_detour(tab: BrowserTab, detour: Detour, ayu: TestClient, thread: Str) {
+  has_thread = tab.is_visible("Options for Ayu's comment")
+  match detour {
+    :touch_board => tab.click(square(3, 2))
+    :begin_choice if tab.is_visible("Widen the outline") => tab.click("Widen the outline")
+    :begin_choice if has_thread and not tab.is_visible("Widen") => begin_report(tab, "Ayu")
+    :cancel if tab.is_visible(cancel_button()) => tab.click(cancel_button())
+    :thread_goes if has_thread => ayu.send(Server.comments.remove_own(thread))
+    else => {}
+  }
+
+  wait(2s)
+}
+
+fn cancel_button() -> Text { css("#talk button:not([aria-label])", text: "Cancel") }
+
+test "an answer's words stay in the box through anything but sending them or leaving"
+    with test_tabs {
+  set_time_limit(5m)
+  is_artist = each(false, true)
+  detours = [each(Detour.all), each(Detour.all), each(Detour.cancel, :touch_board), :cancel]
+  play(() => {
+    Chat { sari, ayu, citra, puzzle, .. } = Chat()
+    mark(citra, puzzle, chair)
+    second = ayu.send(Server.threads.start(puzzle, row_1, "Oops"))
+    tab = open_thread(if is_artist { sari } else { citra }, puzzle, second)
+    choose(tab, "Ayu")
+    tab.type("Your reply", "Never mind")
+    for detour in detours { take_detour(tab, detour, ayu, second) }
+    answering = if detours.has(:thread_goes) { "a removed comment" } else { "Ayu" }
+    expect reply_box(tab) == (["Answering {answering}"], "Never mind")
   })
 }
 
