@@ -111,6 +111,7 @@ The rules:
 - If the chosen comment is removed, or held from the sender, the answer is refused and its words stay
   in the box. The choice stays too, so they only go as a plain reply once it's cancelled. If the
   thread went with that comment, the box stays until they leave, but its words can't be sent.
+  Beginning a new comment only hides it, and Cancel brings it back.
 - When a comment is removed its replies stay. A thread goes with its last comment, and the later
   threads' letters move up. Until then it's still its starter's, and one of their 20, even if their
   comments have gone.

@@ -82,6 +82,7 @@ pub view Conversation(outline: Outline, whole: Patch, chat: talk.talk) {
 pub view ReplyForm(chat: talk.talk) {
   <form
     id="reply-form"
+    hidden={chat.choice is some(:new_thread(_))}
     key={chat.thread_id}
     on.submit={
       sent = chat.answer_number

@@ -23,7 +23,7 @@ pub helper talk(outlines: List<Outline>, current_id: Str, on.visit: Text) {
   live is_closed = @current is some(outline) and outline.preview is none
 
   // A thread goes with its last comment, which may be the one that's being answered.
-  pub live is_answer_stranded = @current is none and @choice is none and @answered_id is not none
+  pub live is_answer_stranded = @current is none and @answered_id is not none
 
   pub live chosen: Patch? = match @choice {
     some(:new_thread(area)) => area

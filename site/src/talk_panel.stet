@@ -44,7 +44,7 @@ pub view TalkPanel(sheet: Sheet, sent: [Sent], chat: talk.talk) {
     } else {
       <ThreadList marks={@marks} chat={chat}/>
     }
-    // This is drawn in one place for both, so that the reply box keeps its words.
+    // The reply box keeps its words by being drawn in one place, and only hidden for a new comment.
     if chat.current?.preview is not none or chat.is_answer_stranded {
       <ReplyForm key={chat.thread_id} chat={chat}/>
     }
