@@ -73,6 +73,7 @@ The rules:
 22. No square changes unless someone meant to mark it.
 23. Something that a person sent earlier, however late it arrives, undoes nothing that they've chosen,
     begun or typed since.
+24. Nobody's name changes how anything outside it reads.
 
 ## Other rules
 
@@ -87,6 +88,8 @@ The rules:
   person is disabled. Anyone who can sign in can still rename themselves, even back again.
 - For rule 12, a disabled or only invited artist counts, and so does any white space, such as a tab
   or a no-break space. A newcomer is told once they've entered their code, which they can use again.
+- A name may be in any script. It's saved as typed, but shown without Unicode's embeddings, overrides
+  and isolates, and with a space for a line break. One that has nothing else is shown as "�".
 - Solvers may share a name. So may others, through a saved name, a change of role or an admin who is
   added at startup. Such a name stays, but rule 12 refuses it if it's sent again.
 - A closed thread shows its patch, who started it, how many comments it has, and how many of its

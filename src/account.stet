@@ -10,12 +10,30 @@ import ./state { database, State }
 
 pub type UserName = state.UserName
 
-pub fn name_of(db: State, user_id: Str) -> Text { db.names.get(user_id) else "" }
+// A name as it's sent to a page. A direction control or a paragraph's end would reach past the
+// name, even from inside a <bdi>, and turn the words that follow it.
+pub fn shown_name(saved: Str) -> UserName {
+  var shown = ""
+  for char in saved.chars {
+    match char {
+      '\u{202a}'..='\u{202e}' | '\u{2066}'..='\u{2069}' => {}
+      '\n' | '\r' | '\u{1c}'..='\u{1e}' | '\u{85}' | '\u{2029}' => shown.push(' ')
+      else => shown.push_char(char)
+    }
+  }
 
-export query my_name(user: User, db: State) -> UserName { saved_name(db, user.id) }
+  UserName.of(shown) else "\u{fffd}"  // It had nothing else.
+}
 
-pub fn saved_name(db: State, id: Str) -> UserName {
-  db.names.get(id) else panic("every account has a name")
+pub fn name_of(db: State, user_id: Str) -> Text {
+  saved = db.names.get(user_id) else return ""
+  shown_name(saved)
+}
+
+export query my_name(user: User, db: State) -> UserName { present_name(db, user.id) }
+
+pub fn present_name(db: State, id: Str) -> UserName {
+  shown_name(db.names.get(id) else panic("every account has a name"))
 }
 
 // Joining, inviting and both kinds of renaming all save a name through this.
@@ -34,9 +52,9 @@ export mutation rename(
   edit tx: Tx,
   change: Edit<UserName>,
 ) -> UserName {
-  name = change.over(saved_name(db, user.id))
+  name = change.over(present_name(db, user.id))
   set_name(edit db, tx, user.id, name)
-  name
+  shown_name(name)
 }
 
 export query is_artist(user: User) -> Bool { user.role >= Role.artist.rank() }

@@ -224,3 +224,21 @@ test "each form says why a name is refused, and a newcomer's code still works"
     expect visitor.is_visible("Sign out")
   })
 }
+
+test "a name is sent without what would turn the words beside it, and can be changed from that"
+    with scenarios {
+  (saved, shown): (UserName, UserName) = each(
+    ("Budi\u{202e}", "Budi"),
+    ("\u{2067}Bu\u{2069}di\u{2029}S", "Budi S"),
+    ("أيو\u{200f}", "أيو\u{200f}"),
+    ("\u{202e} ", "\u{fffd}"),
+  )
+
+  play(() => {
+    (admin, budi) = (signed_in("admin"), joined("budi"))
+    expect budi.send(Server.account.rename(Edit.of("budi", saved))) == shown
+    expect budi.send(Server.account.my_name()) == shown
+    rename_by(admin, id_of(admin, "budi"), shown, saved)
+    expect budi.send(Server.account.rename(Edit.of(shown, "Budi L"))) == "Budi L"
+  })
+}

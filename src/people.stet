@@ -96,13 +96,16 @@ export mutation rename(
       and (member.role < tx.role or (tx.role >= Role.admin.rank() and member.id != tx.user_id))
   }
 
-  claim if succeeds { db.names.row(id) == result }
+  claim if succeeds {
+    db.names.row(id) is some(saved) and account.shown_name(saved) == result
+  }
+
   claim db.names.differs_only_at(old db.names, id)
 
   access.check_may_rename(tx, id)
-  name = change.over(account.saved_name(db, id))
+  name = change.over(account.present_name(db, id))
   account.set_name(edit db, tx, id, name)
-  name
+  account.shown_name(name)
 }
 
 // For someone who has left. They're signed out and can't sign in, and their rows stay.

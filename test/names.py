@@ -117,7 +117,7 @@ def no_name_scrambles_any_screen(people, sari, citra):
     people.ayu("reports/send", thread_id=people.thread, comment_id=reply, area=area, note="")
     for name in odd_names():
         # Admins can't share a name, so each has a different number of zero-width spaces.
-        for i, person in enumerate([people.sari, people.ayu, people.budi, people.citra]):
+        for i, person in enumerate([people.ayu, people.budi, people.citra, people.sari]):
             rename(person, name + "\u200b" * i)
 
         for tab in show_each_name(people, sari, citra):

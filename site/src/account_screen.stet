@@ -8,7 +8,7 @@ view AccountScreen() at "/account" in Shell {
 
   <title>"Your account"</title>
   <main class="flow narrow">
-    <hgroup><h1>"Your account"</h1><p>"Others know you as {@name}."</p></hgroup>
+    <hgroup><h1>"Your account"</h1><p>"Others know you as " <bdi>{@name}</bdi> "."</p></hgroup>
     <NameForm name={@name}/>
     <PasswordForm/>
   </main>

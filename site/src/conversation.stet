@@ -131,14 +131,19 @@ view Answering(thread_id: Text, id: Text) {
   live posts = Server.comments.list(thread_id)
 
   if @posts is some(posts) {
-    "Answering {posts.first_where(it => it.id == id)?.author else "a removed comment"}"
+    "Answering "
+    if posts.first_where(it => it.id == id) is some(post) {
+      <bdi>{post.author}</bdi>
+    } else {
+      "a removed comment"
+    }
   }
 }
 
 view Byline(post: Post, children: view()) {
   <div class="row byline">
     <Avatar name={post.author}/>
-    <strong>{post.author}</strong>
+    <strong><bdi>{post.author}</bdi></strong>
     if post.is_by_artist { <span class="badge primary">"Artist"</span> }
     children()
   </div>

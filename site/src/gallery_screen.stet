@@ -56,7 +56,8 @@ view PuzzleTile(card: Card) {
     if card.new_count > 0 { <span class="badge news">"{card.new_count} new"</span> }
     <h2><a href="/puzzles/{card.id}">{card.title}</a></h2>
     <small class="muted">
-      "{card.marks.width} × {card.marks.height} · {card.difficulty.label} · {card.artist}"
+      "{card.marks.width} × {card.marks.height} · {card.difficulty.label} · "
+      <bdi>{card.artist}</bdi>
     </small>
     <div class="row">
       match card.standing {

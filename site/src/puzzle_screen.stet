@@ -71,16 +71,21 @@ view Heading(sheet: Sheet, finishers: Finishers) {
   <hgroup>
     <h1>{sheet.title}</h1>
     <p>
-      "By {sheet.artist} · {sheet.marks.width} × {sheet.marks.height} · "
+      "By " <bdi>{sheet.artist}</bdi> " · {sheet.marks.width} × {sheet.marks.height} · "
       <span tabindex="0" data-tip={sheet.difficulty.meaning}>{sheet.difficulty.label}</span>
-      " · {solved_by(finishers)}"
+      " · " <SolvedBy finishers={finishers}/>
     </p>
   </hgroup>
 }
 
-fn solved_by(finishers: Finishers) -> Text {
-  if finishers.count == 0 { return "Nobody has solved it yet" }
+view SolvedBy(finishers: Finishers) {
+  if finishers.count == 0 { "Nobody has solved it yet" } else { "Solved by " }
+  for i, name in finishers.names key i {
+    if i > 0 { ", " }
+    <bdi>{name}</bdi>
+  }
+
   others = finishers.count - finishers.names.size
-  named = "Solved by {finishers.names.join(", ")}"
-  if others == 0 { named } else { "{named} and {others} more" }
+
+  if others > 0 { " and {others} more" }
 }

@@ -14,7 +14,7 @@ pub view Quotation(post: Post?) {
 
   if post is some(quoted) {
     <button type="button" class="plain quotation" on.click={go_to(quoted.id)}>
-      <strong>"{quoted.author}: "</strong>
+      <strong><bdi>{quoted.author}</bdi> ": "</strong>
       match quoted.body {
         :readable(body) => "{excerpt(body.comment.text)}"
         :held(hold) => <span class="held"><HeldNotice hold={hold}/></span>

@@ -30,7 +30,7 @@ pub view ReportForm(post: Post?, patch: Patch, whole: Patch, chat: talk.talk) {
       chat.end_choice(sent)
     }
   >
-    <h3>"Report {author}'s comment"</h3>
+    <h3>"Report " <bdi>{author}</bdi> "'s comment"</h3>
     <blockquote>{body.comment.text}</blockquote>
     <div class="row">
       <strong role="status">

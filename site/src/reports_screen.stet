@@ -70,13 +70,13 @@ view HeldCard(held: HeldComment) {
       </figcaption>
     </figure>
     <div class="stack">
-      <hgroup><h2>{held.title}</h2><p>"{held.author} wrote:"</p></hgroup>
+      <hgroup><h2>{held.title}</h2><p><bdi>{held.author}</bdi> " wrote:"</p></hgroup>
       <blockquote>{held.case.text}</blockquote>
       <ul class="list" aria-label="Reports">
         for report in held.reports {
           <li>
             <div>
-              <strong>"Reported by {report.sender}"</strong>
+              <strong>"Reported by " <bdi>{report.sender}</bdi></strong>
               <small>{report.area.label()}</small>
               if not report.note.is_blank() { <p class="note">{report.note}</p> }
             </div>

@@ -121,8 +121,8 @@ view ThreadButton(outline: Outline, marks: Grid, chat: talk.talk) {
       </span>
     }
     <small class="muted">
-      name = outline.preview?.author else outline.starter
-      "{name} · {outline.comment_count.with_noun("comment", "comments")}"
+      <bdi>{outline.preview?.author else outline.starter}</bdi>
+      " · {outline.comment_count.with_noun("comment", "comments")}"
     </small>
     <WidenedNotice outline={outline}/>
   </button>
