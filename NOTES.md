@@ -2,7 +2,9 @@
 
 ## Open questions
 
-There are none.
+- Should a name's accents be limited? Dozens on one letter stack up over the line above, which rule 24
+  may be meant to cover. They're shown as typed, since a limit could spoil honest names in some
+  scripts. An artist can rename such an account.
 
 The owner has settled these:
 
@@ -14,6 +16,16 @@ The owner has settled these:
 - You have to solve a patch to start a thread on it.
 - The artist needn't solve their own puzzle.
 - A drawing whose numbers fit two pictures can't be published.
+- An invisible character makes a name differ from the artist's, for rule 12. Only the Artist badge on
+  a comment then tells the two apart, and a quotation has no badge.
+- An answer isn't held with its comment, even if it repeats the spoiler. It needs a report of its own.
+- While a puzzle's artist is disabled, nobody can decide on its reports, not even an admin.
+- A quotation's cut at 80 can fall inside an emoji, such as a flag.
+- An admin can't retitle or hide another artist's puzzle, even if that artist is disabled.
+- An author can remove a held comment and post it again, unheld, and the artist isn't told.
+- A thread is one of its starter's 20 for as long as it has anyone's comment, even if theirs have gone.
+- Making a draft smaller cuts off its squares for good, with no question and no Undo.
+- The server's log has each reporter's account id, so rule 19 doesn't bind whoever reads that.
 
 ## Rules that always hold
 
@@ -110,14 +122,13 @@ The rules:
   count toward the 2,000, and a change in it doesn't make its answer edited or new.
 - The quotation of a removed comment says only "Answering a removed comment", and can't be pressed.
   That of a comment that's held from the reader has its author and its hold, and can be. An answer
-  that's held from the reader has no quotation. Holding a comment doesn't hold its answers.
+  that's held from the reader has no quotation.
 - If the chosen comment is removed, or held from the sender, the answer is refused and its words stay
   in the box. The choice stays too, so they only go as a plain reply once it's cancelled. If the
   thread went with that comment, the box stays until they leave, but its words can't be sent.
   Beginning a new comment only hides it, and Cancel brings it back.
 - When a comment is removed its replies stay. A thread goes with its last comment, and the later
-  threads' letters move up. Until then it's still its starter's, and one of their 20, even if their
-  comments have gone.
+  threads' letters move up. Until then it's still its starter's.
 - From someone else's comment, the puzzle's artist alone can remove all that its author has written
   on that puzzle. All of it goes, or none. That includes what's written or edited while they confirm.
 - A thread is new to someone if it's open to them, and ends in another's comment that they haven't

@@ -7,7 +7,7 @@ A nonogram artist's fan forum, in which each comment belongs to a patch of the p
 - **The artist** draws in a private studio, which test-solves the picture and points out any square that would need a guess. They can leave a closing note for those who finish, widen an outline whose comments give away more than it covers, and remove one comment or all that someone has written on the puzzle. Under Reports they widen to a comment's hold, remove it or dismiss its reports.
 
 ## Trying it
-It's written in Stet. Its tests and `stet run --watch` need Node 22.15 or later, and two scripts need Python 3.9.
+It's written in Stet. Its tests and `stet run --watch` need Node 22.15 or later, and four scripts need Python 3.9. Two of those, and some of the tests, need Chromium.
 
     ADMIN_EMAIL=you@example.com ADMIN_PASSWORD=choose-a-password stet run --watch
 
@@ -17,7 +17,7 @@ Sign in at http://127.0.0.1:8081, and set your name under Account. In the Studio
     stet accept                                                # run after changing a saved type
 
 ## What's proved, and what's tested
-NOTES.md has the rules, and REVIEWS.md the known bugs. A *patch* is the rectangle that a conversation, or *thread*, belongs to. A reported comment is *held*, and its *hold* is the larger rectangle that then has to be solved to read it.
+NOTES.md has the rules and their limits, and REVIEWS.md what reviewers have tried. A *patch* is the rectangle that a conversation, or *thread*, belongs to. A reported comment is *held*, and its *hold* is the larger rectangle that then has to be solved to read it.
 
 These are **proved** of the server. Nothing on the page is proved.
 
@@ -52,6 +52,10 @@ These are **checked at run time,** on every change: that only an artist or an ad
 These are **only tested**:
 
 - Everything on the page. That includes that it sends the comment that was chosen, and that a quotation shows the right author and first 80 characters, with nothing that's removed, edited away or held from the reader.
+- That no square is marked unawares. test/mouse_buttons.py presses each of a mouse's five buttons, and each pair, in Chromium.
+- That a call which arrives late undoes nothing that's been begun since. Nine kinds of call on the puzzle's screen are each tried with eight things that can be begun there.
+- That scrolling and the keyboard reach every row, in windows from 400 to 1,000 pixels high.
+- That a name changes the order of nothing outside it. test/names.py checks where Chromium draws each character, for ten awkward names on every screen that has names.
 - That each screen is sent the right details: a puzzle's numbers and the solver's own marks, whose name is beside a comment, which actions are offered, what counts as new, and the order of lists.
 - That the Reports screen and its count miss no held comment, and show each report's own sender and note. That a reporter's list is complete, says how each report ended, and keeps the last 20.
 - That a valid edit, renaming or change to a draft is accepted and saves what was typed, and that a closing note is published.
@@ -70,7 +74,7 @@ The page uses Stet's look, icons, avatars, dialogs, menus, tabs, toasts, tooltip
 
 Anyone can join, unless share/joining.stet says otherwise. Artists see everyone's email address, and can invite, rename and disable solvers. Admins give roles, can remove any comment that they can read, and can rename, demote or disable each other.
 
-Nobody can choose an artist's or an admin's name, however they space it or capitalize A to Z. Look-alike letters get through, such as the Cyrillic а in "Sаri", and so do invisible characters that aren't spaces. Rename such an account under People.
+Nobody can choose an artist's or an admin's name, however they space it or capitalize A to Z. Look-alike letters get through, such as the Cyrillic а in "Sаri", and so do invisible characters that aren't spaces, direction controls among them. Rename such an account under People.
 
 ## Putting it online
 Stet's pages are experimental, and `stet doc KNOWN.pages` lists their known bugs.

@@ -1,5 +1,8 @@
 # Reviews
 
+Every bug below has since been fixed. The owner has decided all nine questions, and NOTES.md has the
+answers.
+
 ## 2027-01-08, after answers and quotations
 
 Two small bugs were found, both in the reply box. Nothing that was tried showed a closed or held
