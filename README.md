@@ -2,9 +2,12 @@
 
 A nonogram artist's fan forum, in which each comment belongs to a patch of the puzzle and opens only once you've solved that patch.
 
-- **Solvers** mark squares by mouse, finger or keyboard, and each stroke is saved. Dashed outlines show where conversations are waiting, and turn solid as they open. A reply can answer one comment, which is then quoted above it. A solver can take back their own comments, even from a conversation that has closed to them.
-- **Anyone who spots a spoiler** can report it, by dragging out the squares that it gives away. The comment is then held from those who haven't solved them, until the artist decides or the report is withdrawn.
-- **The artist** draws in a private studio, which test-solves the picture and points out any square that would need a guess. They can leave a closing note for those who finish, widen an outline whose comments give away more than it covers, and remove one comment or all that someone has written on the puzzle. Under Reports they widen to a comment's hold, remove it or dismiss its reports.
+## Who may do what
+
+- **A visitor** can join, sign in or reset a password. Anyone may join, unless you change share/joining.stet.
+- **A solver** sees every published puzzle, and marks squares by mouse, finger or keyboard. Each stroke is saved. In the patches that they've solved, they comment, reply, answer a chosen comment and report spoilers.
+- **An artist** also draws pictures of 3 to 15 squares each way, in a private studio that points out any square that would need a guess. On their own puzzles they read everything without solving it, widen patches, remove comments and decide on reports. On anyone else's they're a solver. They see everyone's email address, and can invite, rename and disable solvers.
+- **An admin** is an artist who also gives out roles, and removes any comment that they can read. Being one opens no comment, report, draft or picture. Admins can rename, demote or disable each other.
 
 ## Trying it
 It's written in Stet. Its tests and `stet run --watch` need Node 22.15 or later, and four scripts need Python 3.9. Two of those, and some of the tests, need Chromium.
@@ -17,7 +20,7 @@ Sign in at http://127.0.0.1:8081, and set your name under Account. In the Studio
     stet accept                                                # run after changing a saved type
 
 ## What's proved, and what's tested
-NOTES.md has the rules and their limits, and REVIEWS.md what reviewers have tried. A *patch* is the rectangle that a conversation, or *thread*, belongs to. A reported comment is *held*, and its *hold* is the larger rectangle that then has to be solved to read it.
+NOTES.md has the rules and their limits. A *patch* is the rectangle that a conversation, or *thread*, belongs to. A reported comment is *held*, and its *hold* is the larger rectangle that then has to be solved to read it.
 
 These are **proved** of the server. Nothing on the page is proved.
 
@@ -71,10 +74,6 @@ These are **only tested**:
 - site/ is the page, which starts in site/src/app.stet. Its tests are with the server's, in src/.
 
 The page uses Stet's look, icons, avatars, dialogs, menus, tabs, toasts, tooltips, shortcuts, relative times, undo and data table. It leaves out extra/zoomable, because a drag has to mark squares and not pan, and extra/panes, because the board has a natural size and the talk goes beneath it on a phone. The board isn't a data table's grid, since its squares are painted and not typed in. Reports are cards and short lists rather than a data table, since they have one fixed order, and each held comment comes with a picture.
-
-Anyone can join, unless share/joining.stet says otherwise. Artists see everyone's email address, and can invite, rename and disable solvers. Admins give roles, can remove any comment that they can read, and can rename, demote or disable each other.
-
-Nobody can choose an artist's or an admin's name, however they space it or capitalize A to Z. Look-alike letters get through, such as the Cyrillic а in "Sаri", and so do invisible characters that aren't spaces, direction controls among them. Rename such an account under People.
 
 ## Putting it online
 Stet's pages are experimental, and `stet doc KNOWN.pages` lists their known bugs.
