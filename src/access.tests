@@ -5,17 +5,21 @@ import server/scenarios { TestClient, anonymous }
 import server/two_worlds
 import ../share/grid { chair }
 import ../share/patch { corner }
-import ./account { joined, signed_in }
+import ./account
 import ./comments
-import ./deciding { Decision, call_to_decide, held_for }
-import ./drafts { as_artist, changes_for, drawn, requests_for_draft }
+import ./drafts
+import ./helpers/accounts { as_artist, id_of, invited, joined, signed_in }
+import ./helpers/forum { Fans, Forum }
+import ./helpers/puzzles {
+  changes_for, corner_solved, drawn, mark, published, requests_for_draft, rows_1_to_3, whole, wider,
+}
+import ./helpers/talk { Decision, call_to_decide, held_for, report, withdraw_latest }
 import ./main { play }
-import ./people { id_of, invited }
-import ./publishing { published }
+import ./people
 import ./reading
-import ./reports { Fans, report, rows_1_to_3, whole, withdraw_latest }
-import ./solving { mark }
-import ./threads { Forum, corner_solved, wider }
+import ./reports
+import ./solving
+import ./threads
 
 // This fails if a user can see or change what's another's, or use what's only for artists. It finds
 // each export by itself, and the list says which are meant for everyone.

@@ -5,40 +5,17 @@ import test_tabs { BrowserTab, css }
 import server/scenarios { TestClient, becomes_true, kill, start, wait }
 import ../share/grid { chair }
 import ../share/patch { Patch }
-import ./account { joined }
+import ./account
 import ./comments { CommentText }
-import ./drafts { as_artist }
+import ./helpers/forum { Chat }
+import ./helpers/puzzles { mark, row_1, rows_1_to_3, rows_1_to_3_solved }
+import ./helpers/tabs { begin_report, choose, open_thread, reply_box, square }
+import ./helpers/talk { comments_in, held, replied, report, texts_in, withdraw_latest }
 import ./main { play }
-import ./publishing { published }
 import ./reading
-import ./reports {
-  begin_report, replied, report, row_1, row_1_solved, rows_1_to_3, withdraw_latest,
-}
-import ./solving { mark, square }
-import ./threads { comments_in, held, texts_in }
+import ./threads
 
 with scenarios
-
-// Sari has published the chair, and the others have solved row 1. Ayu has started `thread` there
-// with "Start with the 1", which has the same id, and Citra's `reply` is "Nice start".
-pub data Chat {
-  sari: TestClient,
-  ayu: TestClient,
-  budi: TestClient,
-  citra: TestClient,
-  puzzle: Text,
-  thread: Text,
-  reply: Text,
-}
-
-pub fn Chat.new() -> Chat {
-  (sari, ayu, budi, citra) = (as_artist(), joined("Ayu"), joined("Budi"), joined("Citra"))
-  puzzle = published(sari)
-  for solver in [copy ayu, copy budi, copy citra] { mark(solver, puzzle, row_1_solved) }
-  thread = ayu.send(Server.threads.start(puzzle, row_1, "Start with the 1"))
-  reply = replied(citra, thread, "Nice start")
-  Chat { sari, ayu, budi, citra, puzzle, thread, reply }
-}
 
 // Returns the answer's id.
 fn answered(author: TestClient, thread: Str, id: Text, text: CommentText) -> Text {
@@ -135,10 +112,6 @@ test "an answer that races its comment's removal is kept as an answer to it, or 
 }
 
 // ## Quotations
-
-pub fn open_thread(reader: TestClient, puzzle: Str, thread: Str) -> BrowserTab {
-  reader.open_tab("/puzzles/{puzzle}?thread={thread}")
-}
 
 // Each comment's quotation, if it has one, and then its own words.
 fn lines(tab: BrowserTab) -> List<Text> { tab.texts(css(".posts .quotation, .words")) }
@@ -275,15 +248,6 @@ test "a held comment's words are in no quotation, and a held answer has none" wi
 }
 
 // ## Choosing
-
-pub fn choose(tab: BrowserTab, author: Str) {
-  for button in ["Options for {author}'s comment", "Answer this"] { tab.click(button) }
-}
-
-// What the reply box says that it's answering, and what's typed in it.
-pub fn reply_box(tab: BrowserTab) -> (List<Text>, Text) {
-  (tab.texts(css("#answering")), tab.value("Your reply"))
-}
 
 test "a comment is answered from its menu, and sending clears the choice" with test_tabs {
   play(() => {
@@ -506,7 +470,7 @@ test "a thread that closes forgets the choice, and shows no quotation" with test
     sari.send(Server.threads.widen(thread, rows_1_to_3))
     expect becomes_true(5s, () => tab.is_visible("8 squares left to mark"))
     expect not tab.screen().contains("Start with") and not tab.is_visible("Reply")
-    mark(budi, puzzle, reports.rows_1_to_3_solved)
+    mark(budi, puzzle, rows_1_to_3_solved)
     expect becomes_true(5s, () => quotations(tab) == ["Ayu: Start with the 1"])
     expect reply_box(tab) == ([], "")
   })

@@ -3,13 +3,15 @@ import test_tabs { css }
 import server/scenarios { TestClient, wait }
 import ../share/grid { Change, Square, chair, grid_of }
 import ../share/patch { corner }
-import ./account { joined, signed_in }
-import ./drafts { as_artist }
+import ./account
+import ./helpers/accounts { as_artist, id_of, invited, joined, signed_in }
+import ./helpers/forum { Forum }
+import ./helpers/puzzles { corner_solved, mark, marks_of, published, wider }
+import ./helpers/talk { comments_in, expect_closed, texts_in }
 import ./main { play }
-import ./people { id_of, invited }
-import ./publishing { published }
-import ./solving { mark, marks_of }
-import ./threads { Forum, comments_in, corner_solved, expect_closed, texts_in, wider }
+import ./people
+import ./solving
+import ./threads
 
 with scenarios
 

@@ -3,41 +3,26 @@ import tasks
 import test_tabs { css }
 import server/scenarios { Call, TestClient, becomes_true, kill, start, wait }
 import ../share/grid { chair, grid_of }
-import ./account { signed_in }
 import ./comments
-import ./main { play }
-import ./people { id_of, invited }
-import ./publishing { published }
-import ./reports {
-  Fans, outcomes, report, row_1, row_1_solved, rows_1_to_2, rows_1_to_3, sent_by, whole,
-  withdraw_latest,
+import ./helpers/accounts { id_of, invited, signed_in }
+import ./helpers/forum { Fans }
+import ./helpers/puzzles { mark, published, row_1, row_1_solved, rows_1_to_2, rows_1_to_3, whole }
+import ./helpers/tabs { begin_report }
+import ./helpers/talk {
+  Decision, call_to_decide, decide, expect_closed, held, held_for, outcomes, report, sent_by,
+  texts_in, withdraw_latest,
 }
-import ./solving { mark }
-import ./threads { expect_closed, held, texts_in }
+import ./main { play }
+import ./people
+import ./reports
+import ./threads
 
 with scenarios
-
-pub fn held_for(artist: TestClient) -> List<HeldComment> { artist.send(Server.deciding.list()) }
 
 fn words_for(artist: TestClient) -> List<Text> {
   words = held_for(artist).map(it => Text(it.case.text))
   expect artist.send(Server.deciding.count()) == words.size
   words
-}
-
-pub type Decision = widen | remove | dismiss
-
-pub fn call_to_decide(client: TestClient, decision: Decision, case: Case) -> Call {
-  match decision {
-    :widen => client.new_call(Server.deciding.widen(Seen.of(case)))
-    :remove => client.new_call(Server.deciding.remove(Seen.of(case)))
-    :dismiss => client.new_call(Server.deciding.dismiss(Seen.of(case)))
-  }
-}
-
-// Decides on the comment that has waited longest.
-pub fn decide(artist: TestClient, decision: Decision) {
-  expect call_to_decide(artist, decision, held_for(artist)[0].case).send().status() == 200
 }
 
 fn reword(author: TestClient, thread: Str, id: Str, was: CommentText, text: CommentText) {
@@ -361,7 +346,7 @@ test "nothing that a reporter or the artist presses breaks the page" with test_t
     Fans { sari, budi, citra, puzzle, thread, reply, .. } = Fans()
     for id in [copy thread, reply] { report(budi, thread, id, rows_1_to_3) }
     tab = citra.open_tab("/puzzles/{puzzle}?thread={thread}")
-    reports.begin_report(tab, "ayu")
+    begin_report(tab, "ayu")
     tab.run_random_steps(40)
     budi.open_tab("/puzzles/{puzzle}?thread={thread}").run_random_steps(30)
     sari.open_tab("/reports").run_random_steps(30)

@@ -1,48 +1,10 @@
 import server/scenarios { Call, TestClient }
 import ../share/grid { chair, grid_of }
-import ../share/patch { Patch }
-import ./account { joined, signed_in }
+import ./helpers/accounts { as_artist, joined, signed_in }
+import ./helpers/puzzles { changes_for, drawn }
 import ./main { play }
-import ./people { invited }
-import ./publishing
 
 with scenarios
-
-// Sari is the artist in every scene.
-pub fn as_artist() -> TestClient { invited("sari", :artist).0 }
-
-// The changes that make these marks, which leave the blank squares alone.
-pub fn changes_for(rows: Str) -> List<Change> {
-  marks = grid_of(rows)
-  squares = Patch.all_of(marks).squares()
-  changes = squares.map(square => Change { square, mark: marks.at(square.row, square.column) })
-  changes.filter(change => change.mark != :blank)
-}
-
-pub fn drawn(artist: TestClient, title: Title, rows: Str) -> Draft {
-  Grid { width, height, .. } = grid_of(rows)
-  id = artist.send(Server.drafts.begin(Details { title, width, height }))
-  artist.send(Server.drafts.paint(id, changes_for(rows)))
-  artist.send(Server.drafts.one(id))
-}
-
-// A request for each of the studio's routes, as if the client had guessed all of this draft.
-pub fn requests_for_draft(client: TestClient, draft: Draft) -> List<Call> {
-  Draft { id, details, .. } = draft
-  [
-    client.new_call(Server.drafts.list()),
-    client.new_call(Server.drafts.one(id)),
-    client.new_call(Server.publishing.publish(Seen.of(draft))),
-    client.new_call(Server.drafts.delete(Seen.of(draft))),
-    client.new_call(Server.drafts.update(id, Edit.of(details, Details {
-      ..details,
-      title: "Mine",
-    }))),
-    client.new_call(Server.drafts.paint(id, changes_for(chair))),
-    client.new_call(Server.drafts.begin(details)),
-    client.new_call(Server.drafts.add_samples()),
-  ]
-}
 
 test "a drawing keeps what's painted, unless that's outside it or blank" {
   play(() => {

@@ -1,12 +1,11 @@
 import test_tabs { css, open_tab }
 import server/scenarios { anonymous }
 import ../share/grid { chair }
-import ./account { join_by_form }
-import ./drafts { as_artist }
+import ./helpers/accounts { as_artist, join_by_form }
+import ./helpers/forum { Forum }
+import ./helpers/puzzles { mark, published, wider }
 import ./main { play }
-import ./publishing { published }
-import ./solving { mark }
-import ./threads { Forum, wider }
+import ./threads
 
 with scenarios
 

@@ -2,23 +2,22 @@ import calls { Edit, Seen }
 import test_tabs { css }
 import server/scenarios { TestClient, becomes_true, kill, start }
 import ../share/grid { Change, Square }
-import ./account { signed_in }
 import ./comments
 import ./gallery
+import ./helpers/accounts { signed_in }
+import ./helpers/forum { Fans }
+import ./helpers/puzzles {
+  mark, row_1, row_1_solved, rows_1_to_3, rows_1_to_3_solved, rub_out, whole,
+}
+import ./helpers/talk {
+  comments_in, expect_closed, gists_on, held, outcomes, replied, report, sent_by, texts_in,
+  withdraw_latest,
+}
 import ./main { play }
 import ./reading
-import ./reports {
-  Fans, outcomes, replied, report, row_1, row_1_solved, rows_1_to_3, rows_1_to_3_solved, sent_by,
-  whole, withdraw_latest,
-}
-import ./solving { mark }
-import ./threads { comments_in, expect_closed, gists_on, held, texts_in }
+import ./threads
 
 with scenarios
-
-pub fn rub_out(solver: TestClient, puzzle: Str, square: Square) {
-  solver.send(Server.solving.save_marks(puzzle, [Change { square, mark: :blank }]))
-}
 
 test "a reported comment is held from those who haven't solved its hold, through a restart and an edit" {
   play(() => {

@@ -3,11 +3,12 @@
 import test_tabs { BrowserTab, css }
 import server/scenarios { becomes_true, wait }
 import ../share/grid { chair }
-import ./answers { Chat, choose, open_thread, reply_box }
-import ./drafts { as_artist, drawn }
+import ./helpers/accounts { as_artist }
+import ./helpers/forum { Chat }
+import ./helpers/puzzles { drawn, mark, row_1, rows_1_to_2, rows_1_to_3_solved }
+import ./helpers/tabs { begin_report, choose, click_all, open_thread, reply_box, square }
+import ./helpers/talk { replied, report }
 import ./main { play }
-import ./reports { begin_report, replied, report, row_1, rows_1_to_2, rows_1_to_3_solved }
-import ./solving { mark, square }
 import ./threads
 
 with scenarios, test_tabs
@@ -46,10 +47,6 @@ fn busy_tab(name: Str) -> BrowserTab {
   for author in [copy budi, copy sari] { _ = replied(author, thread, "Mine") }
   _ = ayu.send(Server.threads.start(puzzle, row_1, "Another"))
   open_thread(if name == "Budi" { budi } else { sari }, puzzle, thread)
-}
-
-fn click_all(tab: BrowserTab, buttons: [Str]) {
-  for button in buttons { tab.click(button) }
 }
 
 fn click_if_shown(tab: BrowserTab, buttons: [Str]) {

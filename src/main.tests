@@ -4,13 +4,13 @@ import test_tabs { css }
 import server/scenarios
 import ../share/grid { chair }
 import ../share/patch { corner }
-import ./account { joined }
-import ./drafts { as_artist }
-import ./publishing { published }
-import ./reports { report, whole }
-import ./solving { mark }
-import ./threads
+import ./account
 import ./comments
+import ./drafts
+import ./helpers/accounts { as_artist, joined }
+import ./helpers/puzzles { corner_solved, mark, published, whole }
+import ./helpers/talk { report }
+import ./threads
 
 // Starts the server and runs a scene. Put any settings that the server needs here, as in "LIMIT=5".
 pub fn play(scene: fn()) {
@@ -46,7 +46,7 @@ fn fullest_screens() -> List<(scenarios.TestClient, Text)> {
   (budi, citra) = (joined("budi"), joined("citra"))
 
   // The thread is closed to Budi, and its comment is held from Citra.
-  mark(citra, puzzle, threads.corner_solved)
+  mark(citra, puzzle, corner_solved)
   for sender in [copy citra, ayu] { report(sender, thread, thread, whole, note: "W".repeat(300)) }
   for_all.flat_map(it => [(copy budi, copy it), (copy citra, copy it)])
     + (for_all + for_artists).map(it => (copy sari, it))

@@ -1,26 +1,16 @@
 import test_tabs { BrowserTab, css, open_tab }
 import server/scenarios { TestClient, anonymous, checkpoint, kill, start }
 import ../share/grid { chair }
-import ./account { joined, mailed_code, signed_in }
+import ./account
+import ./helpers/accounts {
+  id_of, invited, joined, mailed_code, rename_by, rename_by_form, signed_in,
+}
+import ./helpers/forum { Forum }
+import ./helpers/puzzles { mark }
 import ./main { play }
 import ./people
 import ./reset
 import ./roles { Role }
-import ./solving { mark }
-import ./threads { Forum }
-
-// Returns someone whom the admin has invited, and their account's id.
-pub fn invited(name: Str, role: Role = :solver) -> (TestClient, Text) {
-  (admin, since) = (signed_in("admin"), checkpoint())
-  admin.send(Server.people.invite(name, "{name}@example.com", role))
-  anonymous().send(Server.reset.set_password(mailed_code(name, since), "a-password"))
-  (signed_in(name), id_of(admin, name))
-}
-
-pub fn id_of(staff: TestClient, name: Str) -> Text {
-  everyone = staff.send(Server.people.list())
-  copy (everyone.first_where(it => it.email == "{name}@example.com") else panic("not listed")).id
-}
 
 test "an admin invites someone as an artist, demotes them, and disables them"
     with scenarios, test_tabs {
@@ -65,13 +55,6 @@ test "an admin can disable another, even the first, but not themselves" with sce
 }
 
 // ## Renaming
-
-pub fn rename_by_form(tab: BrowserTab, person: Str, name: Str) {
-  tab.click("Manage {person}@example.com")
-  tab.click("Rename")
-  tab.type("New name", name)
-  tab.click("Save")
-}
 
 test "the artist puts right a name that gives the picture away" with scenarios, test_tabs {
   play(() => {
@@ -122,10 +105,6 @@ test "People lets someone rename exactly those whom they may disable" with scena
     may_disable = ann.post_call(Server.people.set_disabled(id, true)).status() == 200
     expect listed_name(admin, id) == if may_disable { "Renamed" } else { "bo" }
   })
-}
-
-pub fn rename_by(staff: TestClient, id: Str, was: UserName, name: UserName) {
-  _ = staff.send(Server.people.rename(id, Edit.of(was, name)))
 }
 
 test "the server refuses to rename anyone whom the caller couldn't disable" with scenarios {

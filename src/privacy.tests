@@ -4,14 +4,15 @@ import calls { Edit, Seen }
 import server/scenarios { Call, TestClient, served_routes }
 import ../share/grid { chair }
 import ../share/patch { corner }
-import ./account { joined, signed_in }
-import ./deciding { Case, Decision, call_to_decide }
-import ./drafts { as_artist, changes_for, drawn, requests_for_draft }
+import ./deciding { Case }
+import ./helpers/accounts { as_artist, joined, signed_in }
+import ./helpers/puzzles { changes_for, drawn, mark, requests_for_draft }
+import ./helpers/talk { Decision, call_to_decide }
 import ./main { play }
 import ./publishing
 import ./reading
 import ./reports
-import ./solving { mark }
+import ./solving
 
 with scenarios
 

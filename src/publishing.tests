@@ -1,19 +1,16 @@
 import test_tabs { css }
 import server/scenarios { TestClient, kill, start }
 import ../share/grid { chair }
-import ./account { joined, signed_in }
-import ./drafts { as_artist, changes_for, drawn }
-import ./main { play }
-import ./solving { mark, shows, square }
-import ./threads { expect_closed }
+import ./drafts
 import ./gallery
+import ./helpers/accounts { as_artist, joined, signed_in }
+import ./helpers/puzzles { changes_for, drawn, mark, published }
+import ./helpers/tabs { shows, square }
+import ./helpers/talk { expect_closed }
+import ./main { play }
+import ./threads
 
 with scenarios
-
-// Returns the puzzle's id.
-pub fn published(artist: TestClient, title: Title = "Kursi", rows: Str = chair) -> Text {
-  artist.send(Server.publishing.publish(Seen.of(drawn(artist, title, rows))))
-}
 
 fn titles(client: TestClient) -> List<Text> {
   client.send(Server.gallery.list(none)).cards.map(card => card.title)

@@ -1,8 +1,9 @@
 import test_tabs { css }
 import server/scenarios { TestClient, becomes_true }
 import ./comments
+import ./helpers/forum { Forum }
 import ./main { play }
-import ./threads { Forum }
+import ./threads
 
 with scenarios
 

@@ -2,74 +2,18 @@ import tasks
 import test_tabs { BrowserTab, css, role }
 import server/scenarios { TestClient, becomes_true, wait }
 import ../share/grid { Square, chair }
-import ./account { joined }
-import ./deciding { decide }
-import ./drafts { as_artist }
-import ./holds { rub_out }
-import ./main { play }
-import ./publishing { published }
-import ./solving { mark, shows, square }
-import ./threads { held }
 import ./comments
+import ./helpers/accounts { as_artist, joined }
+import ./helpers/forum { Fans }
+import ./helpers/puzzles {
+  mark, published, row_1, row_1_solved, rows_1_to_2, rows_1_to_3, rub_out, whole,
+}
+import ./helpers/tabs { begin_report, shows, square }
+import ./helpers/talk { decide, held, replied, report, sent_by, withdraw_latest }
+import ./main { play }
+import ./threads
 
 with scenarios
-
-pub const row_1 = Patch { top: 0, left: 0, bottom: 0, right: 3 }
-pub const rows_1_to_2 = Patch { ..row_1, bottom: 1 }
-pub const rows_1_to_3 = Patch { ..row_1, bottom: 2 }
-pub const whole = Patch { ..row_1, bottom: 4 }
-
-pub const row_1_solved = "#... ???? ????"
-pub const rows_1_to_3_solved = "#... #... ####"
-
-// Sari has published the chair. Ayu has finished it, Citra has solved rows 1–3, and Budi and Dewi
-// only row 1. Ayu has started `thread` on row 1 with "It's a chair", which has the same id, and
-// Citra's `reply` is "Nice start".
-pub data Fans {
-  sari: TestClient,
-  ayu: TestClient,
-  budi: TestClient,
-  citra: TestClient,
-  dewi: TestClient,
-  puzzle: Text,
-  thread: Text,
-  reply: Text,
-}
-
-pub fn Fans.new() -> Fans {
-  sari = as_artist()
-  (ayu, budi, citra, dewi) = (joined("ayu"), joined("budi"), joined("citra"), joined("dewi"))
-  puzzle = published(sari)
-  mark(ayu, puzzle, chair)
-  mark(citra, puzzle, rows_1_to_3_solved)
-  for solver in [copy budi, copy dewi] { mark(solver, puzzle, row_1_solved) }
-  thread = ayu.send(Server.threads.start(puzzle, row_1, "It's a chair"))
-  reply = replied(citra, thread, "Nice start")
-  Fans { sari, ayu, budi, citra, dewi, puzzle, thread, reply }
-}
-
-// Returns the reply's id.
-pub fn replied(author: TestClient, thread: Str, text: state.CommentText) -> Text {
-  author.send(Server.comments.reply(thread, text))
-  author.send(Server.comments.list(thread)).last()?.id else panic("it was just added")
-}
-
-pub fn report(sender: TestClient, thread: Str, comment: Str, area: Patch, note: NoteText = "") {
-  sender.send(Server.reports.send(thread, comment, area, note))
-}
-
-pub fn sent_by(sender: TestClient, puzzle: Str) -> List<Sent> {
-  sender.send(Server.reports.mine(puzzle))
-}
-
-pub fn outcomes(sender: TestClient, puzzle: Str) -> List<Outcome?> {
-  sent_by(sender, puzzle).map(it => it.outcome)
-}
-
-pub fn withdraw_latest(sender: TestClient, puzzle: Str) {
-  Sent { thread_id, comment_id, id, .. } = sent_by(sender, puzzle)[0]
-  sender.send(Server.reports.withdraw(thread_id, comment_id, id))
-}
 
 test "a report is refused from the artist or an outsider, or with a bad rectangle or note" {
   play(() => {
@@ -162,11 +106,6 @@ test "a report is withdrawn even from a closed thread, but not by a call for an 
 }
 
 // ## Through the page
-
-pub fn begin_report(tab: BrowserTab, author: Str) {
-  tab.click("Options for {author}'s comment")
-  tab.click(role(:menuitem, "Report a spoiler"))
-}
 
 const note_label = "Note for the artist (optional)"
 

@@ -4,15 +4,18 @@ import calls { Edit, Seen }
 import server/scenarios { TestClient, kill, start }
 import ../share/grid { Change, Mark, Square, chair }
 import ../share/patch { Patch }
-import ./account { joined, signed_in }
-import ./deciding { Decision, call_to_decide, held_for }
-import ./drafts { as_artist }
+import ./deciding
+import ./helpers/accounts { as_artist, joined, signed_in }
+import ./helpers/puzzles { mark, marks_of, published, whole }
+import ./helpers/talk {
+  Decision, call_to_decide, comments_in, decide, gists_on, held, held_for, report, sent_by,
+  texts_in,
+}
 import ./main { play }
-import ./publishing { published }
-import ./reports { sent_by }
-import ./solving { marks_of }
+import ./reports
+import ./solving
 import ./state { Outcome }
-import ./threads { comments_in, gists_on, held, texts_in }
+import ./threads
 
 with scenarios
 

@@ -1,7 +1,7 @@
 import test_tabs { css }
 import server/scenarios
 import ../share/fairness
-import ./drafts { as_artist }
+import ./helpers/accounts { as_artist }
 import ./main { play }
 
 test "every sample can be published" {

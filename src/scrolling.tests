@@ -2,14 +2,14 @@
 import calls { Edit, Seen }
 import test_tabs { BoundingBox, BrowserTab, css }
 import server/scenarios { TestClient, wait }
-import ./account { joined }
-import ./drafts { Details, as_artist, drawn }
-import ./main { play }
-import ./publishing { published }
-import ./reports { begin_report, row_1 }
-import ./solving { mark, square }
-import ./threads
 import ./comments
+import ./drafts { Details }
+import ./helpers/accounts { as_artist, joined }
+import ./helpers/puzzles { drawn, mark, published, row_1 }
+import ./helpers/tabs { begin_report, square }
+import ./main { play }
+import ./publishing
+import ./threads
 
 with scenarios, test_tabs
 

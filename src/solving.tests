@@ -2,18 +2,12 @@ import tasks
 import test_tabs { BrowserTab, css }
 import server/scenarios { TestClient, becomes_true, kill, start, wait }
 import ../share/grid { Mark, chair, grid_of }
-import ./account { joined, signed_in }
-import ./drafts { as_artist, changes_for }
+import ./helpers/accounts { as_artist, joined, signed_in }
+import ./helpers/puzzles { mark, marks_of, published }
+import ./helpers/tabs { marks_shown, shows, square }
 import ./main { play }
-import ./publishing { published }
 
 with scenarios
-
-pub fn mark(solver: TestClient, id: Str, rows: Str) {
-  solver.send(Server.solving.save_marks(id, changes_for(rows)))
-}
-
-pub fn marks_of(solver: TestClient, id: Str) -> Grid { solver.send(Server.solving.sheet(id)).marks }
 
 fn standing_of(solver: TestClient, id: Str) -> Standing {
   solver.send(Server.solving.sheet(id)).standing
@@ -76,21 +70,6 @@ test "finishers are listed by when they first had every square right" {
 }
 
 // ## Through the page
-
-// Rows and columns count from 1 here, as they do on the page.
-pub fn square(row: Int, column: Int) -> Text { css("#square-{row - 1}-{column - 1}") }
-
-pub fn shows(tab: BrowserTab, rows: Str) -> Bool {
-  expected = grid_of(rows)
-  marks_shown(tab, expected.width) == expected.marks
-}
-
-fn marks_shown(tab: BrowserTab, width: Int) -> List<Mark> {
-  List.filled_by(tab.count(css(".square")), i => {
-    name = tab.attribute(square(i / width + 1, i % width + 1), "data-mark") else ""
-    Mark.from_name(name) else panic("every square has a mark")
-  })
-}
 
 test "a solver fills, crosses out and rubs out squares, which are saved" with test_tabs {
   play(() => {

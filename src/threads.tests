@@ -3,60 +3,15 @@ import test_tabs { css }
 import server/scenarios { TestClient, anonymous, becomes_true, kill, wait }
 import ../share/grid { chair }
 import ../share/patch { corner }
-import ./account { joined, signed_in }
-import ./drafts { as_artist }
+import ./account
+import ./helpers/accounts { signed_in }
+import ./helpers/forum { Forum }
+import ./helpers/puzzles { corner_solved, mark, published, wider }
+import ./helpers/tabs { shows, square }
+import ./helpers/talk { comments_in, expect_closed, gists_on, texts_in }
 import ./main { play }
-import ./publishing { published }
-import ./solving { mark, shows, square }
 
 with scenarios
-
-pub const corner_solved = "#.?? #.?? ????"
-
-// Sari has published the chair, Ayu has solved its corner and commented on it, and Budi has joined.
-pub data Forum { sari: TestClient, ayu: TestClient, budi: TestClient, puzzle: Text, thread: Text }
-
-pub fn Forum.new() -> Forum {
-  (sari, ayu, budi) = (as_artist(), joined("ayu"), joined("budi"))
-  puzzle = published(sari)
-  mark(ayu, puzzle, corner_solved)
-  thread = ayu.send(Server.threads.start(puzzle, corner, "The 5 gives you this."))
-  Forum { sari, ayu, budi, puzzle, thread }
-}
-
-// For a thread in which nothing is held from this client.
-pub fn comments_in(client: TestClient, thread: Str) -> List<comments.Readable> {
-  client.send(Server.comments.list(thread)).map(post => {
-    :readable(body) = post.body else panic("a comment is held")
-    body
-  })
-}
-
-// A comment that's held from this client is given as its hold.
-pub fn texts_in(client: TestClient, thread: Str) -> List<Text> {
-  client.send(Server.comments.list(thread)).map(post => match post.body {
-    :readable(body) => Text(body.comment.text)
-    :held(hold) => held(hold)
-  })
-}
-
-pub fn held(hold: Patch) -> Text { "Held as a possible spoiler · {hold.label()}" }
-
-// The same for each open thread's line in the list.
-pub fn gists_on(client: TestClient, puzzle: Str) -> List<Text?> {
-  client.send(Server.threads.list(puzzle)).map(outline => outline.preview.map(it => match it.gist {
-    :words(words) => words
-    :held(hold) => held(hold)
-  }))
-}
-
-// Tries each way into the puzzle's first thread.
-pub fn expect_closed(client: TestClient, puzzle: Str) {
-  outline = copy client.send(Server.threads.list(puzzle))[0]
-  expect outline.preview is none
-  expect texts_in(client, outline.id) fails e and e.message.contains("opens once you've saved")
-  expect client.send(Server.comments.reply(outline.id, "Hi")) fails e and e.kind is :forbidden
-}
 
 test "everyone sees a thread's outline, and it opens once its patch is solved" {
   play(() => {
@@ -192,8 +147,6 @@ test "the store's checks of its indexes pass after a restart, and for an id too 
 }
 
 // ## Widening
-
-pub const wider = Patch { top: 0, left: 0, bottom: 2, right: 1 }
 
 test "widening closes a comment and its replies until the new squares are solved" {
   play(() => {
