@@ -9,7 +9,7 @@ import ./account
 import ./comments
 import ./drafts
 import ./helpers/accounts { as_artist, id_of, invited, joined, signed_in }
-import ./helpers/forum { Fans, Forum }
+import ./helpers/forum { Forum }
 import ./helpers/puzzles {
   changes_for, corner_solved, drawn, mark, published, requests_for_draft, rows_1_to_3, whole, wider,
 }
@@ -130,7 +130,7 @@ test "only its sender and the artist can tell who sent a report, or what its not
     with scenarios {
   set_time_limit(5m)
   two_worlds.run(play, worlds => {
-    Fans { sari, ayu, budi, citra, dewi, thread, .. } = Fans()
+    Forum { sari, ayu, budi, citra, dewi, thread, .. } = Forum.with_spoiler()
     outsiders = [ayu, citra, invited("wayan", :artist).0, signed_in("admin"), anonymous()]
     draft = drawn(sari, "Bangku", chair)
     _ = worlds.secretly_either(
@@ -147,7 +147,7 @@ test "only its sender and the artist can tell who sent a report, or what its not
 test "not even the artist can tell what a solver has marked" with scenarios {
   set_time_limit(5m)
   two_worlds.run(play, worlds => {
-    Forum { sari, ayu, budi, puzzle, thread } = Forum()
+    Forum { sari, ayu, budi, puzzle, thread, .. } = Forum()
     report(ayu, thread, thread, wider)  // so that the artist has something to decide
     saving = Server.solving.save_marks(puzzle, changes_for(corner_solved))
     _ = worlds.secretly(owner: budi, outsiders: [sari, ayu], () => budi.post_call(saving))
@@ -157,7 +157,7 @@ test "not even the artist can tell what a solver has marked" with scenarios {
 test "nobody else can tell what's in a draft" with scenarios {
   set_time_limit(5m)
   two_worlds.run(play, worlds => {
-    (sari, ayu, admin) = (as_artist(), joined("ayu"), signed_in("admin"))
+    (sari, ayu, admin) = (as_artist(), joined("Ayu"), signed_in("admin"))
     draft = drawn(sari, "Kursi", chair)
     painting = Server.drafts.paint(draft.id, changes_for("### ### ###"))
     _ = worlds.secretly(owner: sari, outsiders: [ayu, admin], () => sari.post_call(painting))

@@ -7,7 +7,7 @@ import ../share/grid { chair }
 import ../share/patch { Patch }
 import ./account
 import ./comments { CommentText }
-import ./helpers/forum { Chat }
+import ./helpers/forum { Forum }
 import ./helpers/puzzles { mark, row_1, rows_1_to_3, rows_1_to_3_solved }
 import ./helpers/tabs { begin_report, choose, open_thread, reply_box, square }
 import ./helpers/talk { comments_in, held, replied, report, texts_in, withdraw_latest }
@@ -41,7 +41,7 @@ fn outline_for(reader: TestClient, puzzle: Str) -> threads.Outline {
 
 test "an answer is a reply that keeps pointing at its comment, through a restart, edits and removals" {
   play(() => {
-    Chat { sari, ayu, budi, citra, puzzle, thread, reply } = Chat()
+    Forum { sari, ayu, budi, citra, puzzle, thread, reply, .. } = Forum.on_row_1()
     for reader in [copy ayu, copy citra] { reader.send(Server.reading.mark_read(thread, reply)) }
     answer = answered(budi, thread, thread, "Why there?")
     expect [ayu, budi, citra].map(it => outline_for(it, puzzle).has_news) == [true, false, true]
@@ -60,7 +60,7 @@ test "an answer is a reply that keeps pointing at its comment, through a restart
 
 test "an answer is refused unless its comment is in that thread, and nothing is saved" {
   play(() => {
-    Chat { ayu, budi, puzzle, thread, reply, .. } = Chat()
+    Forum { ayu, budi, puzzle, thread, reply, .. } = Forum.on_row_1()
     second = ayu.send(Server.threads.start(puzzle, Patch { ..row_1, right: 0 }, "The top left"))
     for id in [reply, copy thread, "", "x".repeat(40_000)] {
       expect budi.send(Server.comments.reply(second, "Why there?", id)) fails e
@@ -73,7 +73,7 @@ test "an answer is refused unless its comment is in that thread, and nothing is 
 
 test "answers and replies share the limit of 100" {
   play(() => {
-    Chat { budi, thread, reply, .. } = Chat()
+    Forum { budi, thread, reply, .. } = Forum.on_row_1()
     both = [Server.comments.reply(thread, "Why?", reply), Server.comments.reply(thread, "I see")]
     for i in 0..100 { budi.send(both[i % 2]) }
     for call in both {
@@ -87,7 +87,7 @@ test "answers and replies share the limit of 100" {
 
 test "a held comment is only answered by those who can read it" {
   play(() => {
-    Chat { sari, ayu, budi, citra, thread, .. } = Chat()
+    Forum { sari, ayu, budi, citra, thread, .. } = Forum.on_row_1()
     report(citra, thread, thread, rows_1_to_3)
     answering = Server.comments.reply(thread, "Why there?", thread)
     expect budi.send(answering) fails e and e.message.starts_with("That comment is held")
@@ -98,7 +98,7 @@ test "a held comment is only answered by those who can read it" {
 
 test "an answer that races its comment's removal is kept as an answer to it, or refused" {
   play(() => {
-    Chat { sari, ayu, budi, citra, thread, reply, .. } = Chat()
+    Forum { sari, ayu, budi, citra, thread, reply, .. } = Forum.on_row_1()
     statuses = simulate(only: [], () => tasks.map_index(3, i => match i {
       0 => budi.post_call(Server.comments.reply(thread, "Thanks", reply)).status()
       1 => citra.post_call(Server.comments.remove_own(thread)).status()
@@ -123,7 +123,7 @@ fn post(position: Int) -> Text { css(".posts > li:nth-child({position})") }
 test "everyone sees the quotation above an answer, and none above a plain reply, after a restart too"
     with test_tabs {
   play(() => {
-    Chat { sari, ayu, budi, citra, puzzle, thread, .. } = Chat()
+    Forum { sari, ayu, budi, citra, puzzle, thread, .. } = Forum.on_row_1()
     _ = answered(budi, thread, thread, "Why there?")
     budi.send(Server.comments.reply(thread, "Oh, I see"))
     if each(false, true) {
@@ -141,7 +141,7 @@ test "everyone sees the quotation above an answer, and none above a plain reply,
 test "a quotation follows an edit and a new name, which don't make its answer edited or new"
     with test_tabs {
   play(() => {
-    Chat { sari, ayu, budi, citra, puzzle, thread, .. } = Chat()
+    Forum { sari, ayu, budi, citra, puzzle, thread, .. } = Forum.on_row_1()
     answer = answered(budi, thread, thread, "Why there?")
     citra.send(Server.reading.mark_read(thread, answer))
     watching = open_thread(sari, puzzle, thread)
@@ -169,7 +169,7 @@ test "a quotation has 80 characters on one line, which don't count toward the an
   ]
 
   play(() => {
-    Chat { ayu, budi, puzzle, thread, .. } = Chat()
+    Forum { ayu, budi, puzzle, thread, .. } = Forum.on_row_1()
     for (text, _) in cases {
       _ = answered(budi, thread, replied(ayu, thread, text), "🪑".repeat(2_000))
     }
@@ -183,7 +183,7 @@ test "a quotation has no other in it, and leads to its comment by finger or by k
   set_time_limit(2m)
   is_by_finger = each(true, false)
   play(() => {
-    Chat { ayu, budi, citra, puzzle, thread, .. } = Chat()
+    Forum { ayu, budi, citra, puzzle, thread, .. } = Forum.on_row_1()
     answer = answered(budi, thread, thread, "Why there?")
     for _ in 0..3 {
       ayu.send(Server.comments.reply(thread, "On and on. ".repeat(100)))
@@ -207,7 +207,7 @@ test "a quotation has no other in it, and leads to its comment by finger or by k
 
 test "a removed comment leaves nothing in its quotation, which is in no list" with test_tabs {
   play(() => {
-    Chat { sari, budi, citra, puzzle, thread, reply, .. } = Chat()
+    Forum { sari, budi, citra, puzzle, thread, reply, .. } = Forum.on_row_1()
     _ = answered(budi, thread, thread, "Why there?")
     tab = open_thread(citra, puzzle, thread)
     remove(sari, thread, thread, "Start with the 1")
@@ -228,7 +228,7 @@ test "a removed comment leaves nothing in its quotation, which is in no list" wi
 
 test "a held comment's words are in no quotation, and a held answer has none" with test_tabs {
   play(() => {
-    Chat { sari, ayu, budi, citra, puzzle, thread, .. } = Chat()
+    Forum { sari, ayu, budi, citra, puzzle, thread, .. } = Forum.on_row_1()
     answer = answered(budi, thread, thread, "Why there?")
     report(citra, thread, thread, rows_1_to_3)
     tab = open_thread(budi, puzzle, thread)
@@ -251,7 +251,7 @@ test "a held comment's words are in no quotation, and a held answer has none" wi
 
 test "a comment is answered from its menu, and sending clears the choice" with test_tabs {
   play(() => {
-    Chat { budi, puzzle, thread, .. } = Chat()
+    Forum { budi, puzzle, thread, .. } = Forum.on_row_1()
     tab = open_thread(budi, puzzle, thread)
     choose(tab, "Ayu")
     expect tab.is_focused("Your reply") and reply_box(tab) == (["Answering Ayu"], "")
@@ -270,7 +270,7 @@ test "a choice that's made while an answer is on its way stays, even of the same
     with test_tabs {
   (author, words) = each(("Citra", "Nice start"), ("Ayu", "Start with the 1"))
   play(() => {
-    Chat { budi, puzzle, thread, .. } = Chat()
+    Forum { budi, puzzle, thread, .. } = Forum.on_row_1()
     tab = open_thread(budi, puzzle, thread)
     choose(tab, "Ayu")
     tab.type("Your reply", "Why there?")
@@ -291,7 +291,7 @@ test "a choice that's made while an answer is on its way stays, even of the same
 test "one's own comment can be chosen by keyboard, and cancelling keeps what's typed"
     with test_tabs {
   play(() => {
-    Chat { ayu, puzzle, thread, .. } = Chat()
+    Forum { ayu, puzzle, thread, .. } = Forum.on_row_1()
     tab = open_thread(ayu, puzzle, thread)
     tab.type("Your reply", "Or the 4")
     tab.focus("Options for Ayu's comment")
@@ -308,7 +308,7 @@ test "on a phone, choosing brings the whole reply box out from behind the bar at
     with test_tabs {
   set_time_limit(2m)
   play(() => {
-    Chat { budi, puzzle, thread, .. } = Chat()
+    Forum { budi, puzzle, thread, .. } = Forum.on_row_1()
     tab = open_thread(budi, puzzle, thread)
     tab.resize(360, 640)
     choose(tab, "Citra")
@@ -321,7 +321,7 @@ test "on a phone, choosing brings the whole reply box out from behind the bar at
 test "leaving the thread clears the choice, whichever way it's left" with test_tabs {
   way_out = each("All conversations", "Go to conversation B", "Puzzles")
   play(() => {
-    Chat { ayu, budi, puzzle, thread, .. } = Chat()
+    Forum { ayu, budi, puzzle, thread, .. } = Forum.on_row_1()
     _ = ayu.send(Server.threads.start(puzzle, Patch { ..row_1, left: 3 }, "The top right"))
     tab = open_thread(budi, puzzle, thread)
     choose(tab, "Citra")
@@ -337,7 +337,7 @@ test "an answer to a comment that has since been removed isn't posted, and its w
     with test_tabs {
   has_heard = each(true, false)
   play(() => {
-    Chat { sari, budi, citra, puzzle, thread, reply, .. } = Chat()
+    Forum { sari, budi, citra, puzzle, thread, reply, .. } = Forum.on_row_1()
     tab = open_thread(budi, puzzle, thread)
     choose(tab, "Ayu")
     tab.type("Your reply", "Thanks")
@@ -362,7 +362,7 @@ test "an answer to a comment that has since been removed isn't posted, and its w
 
 test "nor is one to a comment that has since been held from its sender" with test_tabs {
   play(() => {
-    Chat { sari, ayu, budi, puzzle, thread, reply, .. } = Chat()
+    Forum { sari, ayu, budi, puzzle, thread, reply, .. } = Forum.on_row_1()
     tab = open_thread(budi, puzzle, thread)
     choose(tab, "Citra")
     tab.type("Your reply", "Thanks")
@@ -378,7 +378,7 @@ test "the words stay even if the thread goes with the comment that's being answe
     with test_tabs {
   has_heard = each(true, false)
   play(() => {
-    Chat { ayu, budi, puzzle, .. } = Chat()
+    Forum { ayu, budi, puzzle, .. } = Forum.on_row_1()
     second = ayu.send(Server.threads.start(puzzle, row_1, "Oops"))
     tab = open_thread(budi, puzzle, second)
     choose(tab, "Ayu")
@@ -407,7 +407,7 @@ test "those words outlast a touch of the board that opens a new comment" with te
   set_time_limit(2m)
   (is_artist, is_by_finger) = (each(false, true), each(false, true))
   play(() => {
-    Chat { sari, ayu, citra, puzzle, .. } = Chat()
+    Forum { sari, ayu, citra, puzzle, .. } = Forum.on_row_1()
     mark(citra, puzzle, chair)
     second = ayu.send(Server.threads.start(puzzle, row_1, "Oops"))
     tab = open_thread(if is_artist { sari } else { citra }, puzzle, second)
@@ -449,7 +449,7 @@ test "an answer's words stay in the box through anything but sending them or lea
   is_artist = each(false, true)
   detours = [each(Detour.all), each(Detour.all), each(Detour.cancel, :touch_board), :cancel]
   play(() => {
-    Chat { sari, ayu, citra, puzzle, .. } = Chat()
+    Forum { sari, ayu, citra, puzzle, .. } = Forum.on_row_1()
     mark(citra, puzzle, chair)
     second = ayu.send(Server.threads.start(puzzle, row_1, "Oops"))
     tab = open_thread(if is_artist { sari } else { citra }, puzzle, second)
@@ -463,7 +463,7 @@ test "an answer's words stay in the box through anything but sending them or lea
 
 test "a thread that closes forgets the choice, and shows no quotation" with test_tabs {
   play(() => {
-    Chat { sari, budi, puzzle, thread, .. } = Chat()
+    Forum { sari, budi, puzzle, thread, .. } = Forum.on_row_1()
     _ = answered(budi, thread, thread, "Why there?")
     tab = open_thread(budi, puzzle, thread)
     choose(tab, "Ayu")

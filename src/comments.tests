@@ -4,7 +4,7 @@ import server/scenarios { TestClient, wait }
 import ../share/grid { Change, Square, chair, grid_of }
 import ../share/patch { corner }
 import ./account
-import ./helpers/accounts { as_artist, id_of, invited, joined, signed_in }
+import ./helpers/accounts { id_of, invited, signed_in }
 import ./helpers/forum { Forum }
 import ./helpers/puzzles { corner_solved, mark, marks_of, published, wider }
 import ./helpers/talk { comments_in, expect_closed, texts_in }
@@ -27,7 +27,7 @@ fn reword(client: TestClient, comment: Comment, text: CommentText) {
 
 test "an author may edit and remove, the artist or an admin may remove, and each is offered just that" {
   play(() => {
-    Forum { sari, ayu, budi, puzzle, thread } = Forum()
+    Forum { sari, ayu, budi, puzzle, thread, .. } = Forum()
     (admin, (wayan, _)) = (signed_in("admin"), invited("wayan", :artist))
     for reader in [copy budi, copy admin, copy wayan] { mark(reader, puzzle, corner_solved) }
     people = [
@@ -106,7 +106,7 @@ test "a solver can't bury a thread in replies" {
 
 test "a solver's limit on comments holds back nobody else, no other thread and no edit" {
   play(() => {
-    Forum { sari, ayu, budi, puzzle, thread } = Forum()
+    Forum { sari, ayu, budi, puzzle, thread, .. } = Forum()
     replying = Server.comments.reply(thread, "And this")
     for _ in 1..100 { ayu.send(replying) }
     expect ayu.send(replying) fails e
@@ -134,10 +134,10 @@ test "a solver edits their comment, and the artist removes it and then the last 
     wait(2h)
     sari.send(Server.comments.reply(thread, "Well spotted."))
     tab = ayu.open_tab("/puzzles/{puzzle}?thread={thread}")
-    tab.click("Options for sari's comment")
+    tab.click("Options for Sari's comment")
     expect tab.texts(css("[role=menuitem]")) == ["Answer this", "Report a spoiler"]
     tab.press("escape")
-    tab.click("Options for ayu's comment")
+    tab.click("Options for Ayu's comment")
     tab.click("Edit")
     tab.type("Your comment", "Look at the 5.")
     tab.click("Save")
@@ -146,23 +146,23 @@ test "a solver edits their comment, and the artist removes it and then the last 
       == ["2 hours ago · edited", "Artist", "now"]
 
     artist = sari.open_tab(tab.address())
-    for button in ["Options for ayu's comment", "Remove", "Remove it"] { artist.click(button) }
+    for button in ["Options for Ayu's comment", "Remove", "Remove it"] { artist.click(button) }
     expect artist.is_visible("The first comment was removed.")
     wait(1s)
-    for button in ["Options for sari's comment", "Remove", "Remove it"] { artist.click(button) }
+    for button in ["Options for Sari's comment", "Remove", "Remove it"] { artist.click(button) }
     expect artist.has_text(css("#talk"), "Nobody has commented yet.")
   })
 }
 
 test "a reply isn't listed under the starter's name once their comment is removed" with test_tabs {
   play(() => {
-    Forum { sari, ayu, budi, puzzle, thread } = Forum()
+    Forum { sari, ayu, budi, puzzle, thread, .. } = Forum()
     first = last_post(ayu, thread).comment
     mark(budi, puzzle, corner_solved)
     budi.send(Server.comments.reply(thread, "What a dull puzzle."))
     ayu.send(Server.comments.remove(Seen.of(first)))
     expect sari.open_tab("/puzzles/{puzzle}").texts(css(".gist, .thread small"))
-      == ["What a dull puzzle.", "budi · 1 comment"]
+      == ["What a dull puzzle.", "Budi · 1 comment"]
   })
 }
 
@@ -170,13 +170,13 @@ test "words are only shown with their author's name, whichever comments are remo
     with test_tabs {
   is_removed = [each(false, true), each(false, true), each(false, true)]
   play(() => {
-    Forum { sari, ayu, budi, puzzle, thread } = Forum()
+    Forum { sari, ayu, budi, puzzle, thread, .. } = Forum()
     mark(budi, puzzle, corner_solved)
 
     // Each comment is just its author's name.
-    reword(ayu, last_post(ayu, thread).comment, "ayu")
-    budi.send(Server.comments.reply(thread, "budi"))
-    sari.send(Server.comments.reply(thread, "sari"))
+    reword(ayu, last_post(ayu, thread).comment, "Ayu")
+    budi.send(Server.comments.reply(thread, "Budi"))
+    sari.send(Server.comments.reply(thread, "Sari"))
     for i, post in comments_in(sari, thread) {
       if is_removed[i] { sari.send(Server.comments.remove(Seen.of(post.comment))) }
     }
@@ -194,51 +194,49 @@ test "words are only shown with their author's name, whichever comments are remo
 const first_row = Patch { top: 0, left: 0, bottom: 0, right: 3 }
 const first_row_solved = "#... ???? ????"
 
-// Ayu has finished. Budi has solved only row 1, and written twice in a thread there, which Sari has
+// Budi has finished. Ayu has solved only row 1, and written twice in a thread there, which Sari has
 // since widened to the whole grid.
-fn shut_out(has_ayu_replied: Bool) -> Forum {
-  (sari, ayu, budi) = (as_artist(), joined("ayu"), joined("budi"))
-  puzzle = published(sari)
-  mark(ayu, puzzle, chair)
-  mark(budi, puzzle, first_row_solved)
-  thread = budi.send(Server.threads.start(puzzle, first_row, "Call me on 0812 3456"))
-  if has_ayu_replied {
-    ayu.send(Server.comments.reply(thread, "That's the chair's back."))
+fn shut_out(has_budi_replied: Bool) -> Forum {
+  forum = Forum(marks: first_row_solved, area: first_row, words: "Call me on 0812 3456")
+  Forum { sari, ayu, budi, puzzle, thread, .. } = forum
+  mark(budi, puzzle, chair)
+  if has_budi_replied {
+    budi.send(Server.comments.reply(thread, "That's the chair's back."))
   }
 
-  budi.send(Server.comments.reply(thread, "I mean 0812 3457"))
+  ayu.send(Server.comments.reply(thread, "I mean 0812 3457"))
   sari.send(Server.threads.widen(thread, Patch.whole(4, 5)))
-  Forum { sari, ayu, budi, puzzle, thread }
+  forum
 }
 
 test "an author takes their words back from a closed thread, without being shown any"
     with test_tabs {
   play(() => {
-    Forum { ayu, budi, puzzle, thread, .. } = shut_out(has_ayu_replied: true)
-    tab = budi.open_tab("/puzzles/{puzzle}?thread={thread}")
+    Forum { ayu, budi, puzzle, thread, .. } = shut_out(has_budi_replied: true)
+    tab = ayu.open_tab("/puzzles/{puzzle}?thread={thread}")
     for button in ["Remove my comments", "Cancel"] { tab.click(button) }
-    expect texts_in(ayu, thread).size == 3
+    expect texts_in(budi, thread).size == 3
     wait(1s)
     for button in ["Remove my comments", "Remove them"] { tab.click(button) }
     expect tab.is_visible("16 squares left to mark") and not tab.is_visible("Remove my comments")
     tab.click("All conversations")
-    expect tab.texts(css(".thread.waiting small")) == ["budi · 1 comment"]
+    expect tab.texts(css(".thread.waiting small")) == ["Ayu · 1 comment"]
     expect not tab.received_text().contains("0812 345")
     expect not tab.received_text().contains("That's the chair")
-    expect_closed(budi, puzzle)
-    expect texts_in(ayu, thread) == ["That's the chair's back."]
+    expect_closed(ayu, puzzle)
+    expect texts_in(budi, thread) == ["That's the chair's back."]
   })
 }
 
 test "a closed thread and its outline go when its only author takes their words back"
     with test_tabs {
   play(() => {
-    Forum { ayu, budi, puzzle, thread, .. } = shut_out(has_ayu_replied: false)
-    tab = budi.open_tab("/puzzles/{puzzle}?thread={thread}")
+    Forum { ayu, budi, puzzle, thread, .. } = shut_out(has_budi_replied: false)
+    tab = ayu.open_tab("/puzzles/{puzzle}?thread={thread}")
     expect tab.count(css(".outline")) == 1
     for button in ["Remove my comments", "Remove them"] { tab.click(button) }
     expect tab.has_text(css("#talk"), "Nobody has commented yet.")
-    expect tab.count(css(".outline")) == 0 and ayu.send(Server.threads.list(puzzle)).is_empty()
+    expect tab.count(css(".outline")) == 0 and budi.send(Server.threads.list(puzzle)).is_empty()
   })
 }
 
@@ -246,15 +244,15 @@ type Closing = widened | rubbed_out | marked_wrong
 
 test "however a thread closes, anyone with comments in it can remove just theirs" with test_tabs {
   closing = each(Closing.widened, :rubbed_out, :marked_wrong)
-  (name, budi_count) = (each("ayu", "budi"), each(0, 2))
+  (name, budi_count) = (each("Ayu", "Budi"), each(0, 2))
   play(() => {
-    Forum { sari, ayu, budi, puzzle, thread } = Forum()
+    Forum { sari, ayu, budi, puzzle, thread, .. } = Forum()
     mark(budi, puzzle, corner_solved)
     for _ in 0..budi_count { budi.send(Server.comments.reply(thread, "So it does!")) }
     sari.send(Server.comments.reply(thread, "Well spotted."))
     posts = sari.send(Server.comments.list(thread))
 
-    author = if name == "ayu" { ayu } else { budi }
+    author = if name == "Ayu" { ayu } else { budi }
     square = Square { row: 0, column: 0 }
     match closing {
       :widened => sari.send(Server.threads.widen(thread, wider))
@@ -280,12 +278,11 @@ test "however a thread closes, anyone with comments in it can remove just theirs
 test "an admin removes a comment once they've solved its patch, but can't edit or widen it"
     with test_tabs {
   play(() => {
-    (sari, ayu, admin) = (as_artist(), joined("ayu"), signed_in("admin"))
-    puzzle = published(sari)
-    mark(ayu, puzzle, first_row_solved)
-    thread = ayu.send(Server.threads.start(puzzle, first_row, "Something abusive"))
+    Forum { ayu, puzzle, thread, .. } =
+      Forum(marks: first_row_solved, area: first_row, words: "Something abusive")
+    admin = signed_in("admin")
     comment = last_post(ayu, thread).comment
-    admin.send(Server.people.set_disabled(id_of(admin, "sari"), true))
+    admin.send(Server.people.set_disabled(id_of(admin, "Sari"), true))
 
     // The refusal is the same for a right guess at the words as for a wrong one.
     expect_closed(admin, puzzle)
@@ -301,7 +298,7 @@ test "an admin removes a comment once they've solved its patch, but can't edit o
     expect last_post(admin, thread).may_remove
 
     tab = admin.open_tab("/puzzles/{puzzle}?thread={thread}")
-    tab.click("Options for ayu's comment")
+    tab.click("Options for Ayu's comment")
     expect not tab.is_visible("Edit") and not tab.is_visible("Widen the outline")
     for button in ["Remove", "Remove it"] { tab.click(button) }
     expect ayu.send(Server.threads.list(puzzle)).is_empty()
@@ -313,13 +310,14 @@ test "an admin removes a comment once they've solved its patch, but can't edit o
 // Ayu and Budi have finished. She has started three threads, and he has replied in the first, which
 // is `thread`. She has also replied in a thread of his.
 fn covered_in_outlines() -> Forum {
-  Forum { sari, ayu, budi, puzzle, thread } = Forum()
+  forum = Forum()
+  Forum { ayu, budi, puzzle, thread, .. } = forum
   for solver in [copy ayu, copy budi] { mark(solver, puzzle, chair) }
   for area in [first_row, wider] { _ = ayu.send(Server.threads.start(puzzle, area, "Look")) }
   budi.send(Server.comments.reply(thread, "Please stop."))
   his = budi.send(Server.threads.start(puzzle, corner, "A nice start."))
   ayu.send(Server.comments.reply(his, "It's a chair"))
-  Forum { sari, ayu, budi, puzzle, thread }
+  forum
 }
 
 fn all_texts(artist: TestClient, puzzle: Str) -> List<List<Text>> {
@@ -330,16 +328,16 @@ const remove_all_label = "Remove all their comments"
 
 test "the artist removes all that one solver wrote on a puzzle, and nothing else" with test_tabs {
   play(() => {
-    Forum { sari, ayu, budi, puzzle, thread } = covered_in_outlines()
+    Forum { sari, ayu, budi, puzzle, thread, .. } = covered_in_outlines()
     twin = published(sari, title: "Twin")
     mark(ayu, twin, corner_solved)
     _ = ayu.send(Server.threads.start(twin, corner, "Here too"))
 
     tab = sari.open_tab("/puzzles/{puzzle}?thread={thread}")
-    for button in ["Options for ayu's comment", remove_all_label, "Cancel"] { tab.click(button) }
+    for button in ["Options for Ayu's comment", remove_all_label, "Cancel"] { tab.click(button) }
     expect all_texts(sari, puzzle).size == 4
     wait(1s)
-    for button in ["Options for ayu's comment", remove_all_label, "Remove them all"] {
+    for button in ["Options for Ayu's comment", remove_all_label, "Remove them all"] {
       tab.click(button)
     }
 
@@ -348,7 +346,7 @@ test "the artist removes all that one solver wrote on a puzzle, and nothing else
     expect all_texts(sari, puzzle) == [["Please stop."], ["A nice start."]]
     expect all_texts(sari, twin) == [["Here too"]]
     expect marks_of(ayu, puzzle) == grid_of(chair)
-    expect budi.send(Server.solving.finishers(puzzle)).names == ["ayu", "budi"]
+    expect budi.send(Server.solving.finishers(puzzle)).names == ["Ayu", "Budi"]
   })
 }
 
@@ -362,7 +360,7 @@ test "one removal clears a solver from a puzzle, wherever they've written" (scri
     with test_tabs {
   set_time_limit(2m)
   play(() => {
-    Forum { sari, ayu, budi, puzzle, thread } = Forum()
+    Forum { sari, ayu, budi, puzzle, thread, .. } = Forum()
     mark(budi, puzzle, corner_solved)
     var thread_ids: List<Text> = [copy thread]
     for (writer, slot) in script {
@@ -406,9 +404,9 @@ test "only the puzzle's artist is offered that or allowed it, and not for their 
 test "an artist who is now a solver can still do it, and a namesake's comments stay" {
   play(() => {
     Forum { sari, budi, puzzle, thread, .. } = covered_in_outlines()
-    _ = budi.send(Server.account.rename(Edit.of("budi", "ayu")))
+    _ = budi.send(Server.account.rename(Edit.of("Budi", "Ayu")))
     admin = signed_in("admin")
-    admin.send(Server.people.set_role(id_of(admin, "sari"), :solver))
+    admin.send(Server.people.set_role(id_of(admin, "Sari"), :solver))
     sari.send(Server.comments.remove_all(thread, thread))
     expect all_texts(sari, puzzle) == [["Please stop."], ["A nice start."]]
   })
@@ -428,7 +426,7 @@ test "all of it goes or none, even if the server crashes or its disk fails" {
 
 test "a reply that races the removal of its thread is either kept or refused" {
   play(() => {
-    Forum { sari, ayu, budi, puzzle, thread } = Forum()
+    Forum { sari, ayu, budi, puzzle, thread, .. } = Forum()
     mark(budi, puzzle, corner_solved)
     statuses = simulate(only: [], () => tasks.map_index(3, i => match i {
       0 => budi.post_call(Server.comments.reply(thread, "Just in time?")).status()

@@ -5,7 +5,7 @@ import server/scenarios { Call, TestClient, becomes_true, kill, start, wait }
 import ../share/grid { chair, grid_of }
 import ./comments
 import ./helpers/accounts { id_of, invited, signed_in }
-import ./helpers/forum { Fans }
+import ./helpers/forum { Forum }
 import ./helpers/puzzles { mark, published, row_1, row_1_solved, rows_1_to_2, rows_1_to_3, whole }
 import ./helpers/tabs { begin_report }
 import ./helpers/talk {
@@ -31,7 +31,7 @@ fn reword(author: TestClient, thread: Str, id: Str, was: CommentText, text: Comm
 
 test "a held comment is listed once, with its present words, its hold and each report" {
   play(() => {
-    Fans { sari, ayu, budi, citra, puzzle, .. } = Fans()
+    Forum { sari, ayu, budi, citra, puzzle, .. } = Forum.with_spoiler()
     expect words_for(sari).is_empty()
     (top_left, column) = (Patch { ..row_1, right: 0 }, Patch { ..rows_1_to_3, right: 0 })
     thread = ayu.send(Server.threads.start(puzzle, top_left, "The back"))
@@ -41,16 +41,16 @@ test "a held comment is listed once, with its present words, its hold and each r
 
     expect words_for(sari) == ["Its back"]
     listed = copy held_for(sari)[0]
-    expect (listed.title, listed.author, listed.picture) == ("Kursi", "ayu", grid_of(chair))
+    expect (listed.title, listed.author, listed.picture) == ("Kursi", "Ayu", grid_of(chair))
     expect (listed.case.patch, listed.hold) == (top_left, rows_1_to_3)
     expect listed.reports.map(it => (it.sender, it.area, it.note))
-      == [("budi", row_1, "Too much"), ("citra", column, "")]
+      == [("Budi", row_1, "Too much"), ("Citra", column, "")]
   })
 }
 
 test "the longest waiting is first, across all of the artist's puzzles" {
   play(() => {
-    Fans { sari, ayu, budi, citra, puzzle, thread, reply, .. } = Fans()
+    Forum { sari, ayu, budi, citra, puzzle, thread, reply, .. } = Forum.with_spoiler()
     twin = published(sari, title: "Twin")
     mark(ayu, twin, row_1_solved)
     on_twin = ayu.send(Server.threads.start(twin, row_1, "Here too"))
@@ -68,14 +68,14 @@ test "the longest waiting is first, across all of the artist's puzzles" {
 test "only the puzzle's artist is sent its reports and decides, whatever their role is now" {
   decision = each(Decision.widen, :remove, :dismiss)
   play(() => {
-    Fans { sari, ayu, budi, thread, .. } = Fans()
+    Forum { sari, ayu, budi, thread, .. } = Forum.with_spoiler()
     (admin, (wayan, _)) = (signed_in("admin"), invited("wayan", :artist))
     report(budi, thread, thread, rows_1_to_3, note: "Names it")
     expect words_for(admin).is_empty() and words_for(wayan).is_empty()
     expect held_for(ayu) fails e and e.kind is :forbidden
     expect ayu.send(Server.deciding.count()) is none
 
-    admin.send(Server.people.set_role(id_of(admin, "sari"), :solver))
+    admin.send(Server.people.set_role(id_of(admin, "Sari"), :solver))
     expect words_for(sari) == ["It's a chair"]
     decide(sari, decision)
     expect words_for(sari).is_empty()
@@ -83,9 +83,9 @@ test "only the puzzle's artist is sent its reports and decides, whatever their r
 }
 
 test "disabling the artist or the reporter leaves a report waiting" {
-  name = each("sari", "budi")
+  name = each("Sari", "Budi")
   play(() => {
-    Fans { budi, citra, dewi, puzzle, thread, .. } = Fans()
+    Forum { budi, citra, dewi, puzzle, thread, .. } = Forum.with_spoiler()
     for sender in [budi, copy citra] { report(sender, thread, thread, rows_1_to_3) }
     admin = signed_in("admin")
     admin.send(Server.people.set_disabled(id_of(admin, name), true))
@@ -99,7 +99,7 @@ test "disabling the artist or the reporter leaves a report waiting" {
 
 test "a dismissal releases a comment, and nobody can report it until its words change" {
   play(() => {
-    Fans { sari, ayu, budi, citra, puzzle, thread, reply, .. } = Fans()
+    Forum { sari, ayu, budi, citra, puzzle, thread, reply, .. } = Forum.with_spoiler()
     report(budi, thread, thread, whole)
     report(ayu, thread, reply, whole)
     decide(sari, :dismiss)
@@ -119,7 +119,7 @@ test "a dismissal releases a comment, and nobody can report it until its words c
 
 test "widening to a hold settles its reports, and any others in the thread that it covers" {
   play(() => {
-    Fans { sari, ayu, budi, citra, dewi, puzzle, thread, reply } = Fans()
+    Forum { sari, ayu, budi, citra, dewi, puzzle, thread, reply } = Forum.with_spoiler()
     report(budi, thread, thread, rows_1_to_3)
     report(dewi, thread, reply, rows_1_to_2)
     report(ayu, thread, reply, whole)
@@ -139,7 +139,7 @@ test "a decision changes nothing if the words, the patch or the reports have cha
   meanwhile =
     each(Meanwhile.edited, :widened, :reported, :withdrawn, :sent_again, :all_withdrawn, :dismissed)
   play(() => {
-    Fans { sari, ayu, budi, citra, puzzle, thread, .. } = Fans()
+    Forum { sari, ayu, budi, citra, puzzle, thread, .. } = Forum.with_spoiler()
     for sender in [copy budi, copy citra] { report(sender, thread, thread, rows_1_to_3) }
     seen = copy held_for(sari)[0].case
     if meanwhile is :withdrawn | :sent_again | :all_withdrawn { withdraw_latest(citra, puzzle) }
@@ -164,7 +164,7 @@ test "a decision changes nothing if the words, the patch or the reports have cha
 
 test "a comment that nobody has reported can't be dismissed" {
   play(() => {
-    Fans { sari, budi, thread, .. } = Fans()
+    Forum { sari, budi, thread, .. } = Forum.with_spoiler()
     case = Case {
       thread_id: thread,
       comment_id: thread,
@@ -180,7 +180,7 @@ test "a comment that nobody has reported can't be dismissed" {
 
 test "nobody else decides on a report or withdraws it, whatever they guess" {
   play(() => {
-    Fans { sari, ayu, budi, citra, puzzle, thread, .. } = Fans()
+    Forum { sari, ayu, budi, citra, puzzle, thread, .. } = Forum.with_spoiler()
     report(budi, thread, thread, rows_1_to_3, note: "Names it")
     case = copy held_for(sari)[0].case
     withdrawing = Server.reports.withdraw(thread, thread, case.report_ids[0])
@@ -202,7 +202,7 @@ test "nobody else decides on a report or withdraws it, whatever they guess" {
 
 test "a report that races a dismissal is never dismissed unseen" {
   play(() => {
-    Fans { sari, budi, citra, puzzle, thread, .. } = Fans()
+    Forum { sari, budi, citra, puzzle, thread, .. } = Forum.with_spoiler()
     report(budi, thread, thread, rows_1_to_3)
     dismissing = Server.deciding.dismiss(Seen.of(held_for(sari)[0].case))
     accepted = simulate(only: [], () => tasks.map_index(2, i => match i {
@@ -219,7 +219,7 @@ test "a report that races a dismissal is never dismissed unseen" {
 test "a decision settles every report or none, even if the server crashes or its disk fails" {
   set_time_limit(2m)
   play(() => {
-    Fans { sari, budi, citra, puzzle, thread, .. } = Fans()
+    Forum { sari, budi, citra, puzzle, thread, .. } = Forum.with_spoiler()
     for sender in [copy budi, copy citra] { report(sender, thread, thread, rows_1_to_3) }
     removing = Server.deciding.remove(Seen.of(held_for(sari)[0].case))
     reply = simulate(() => sari.post_call(removing))
@@ -237,7 +237,7 @@ const reports_link = "nav a[href='/reports']"
 
 test "the Reports screen shows each held comment, and its link counts them" with test_tabs {
   play(() => {
-    Fans { sari, ayu, budi, citra, puzzle, thread, reply, .. } = Fans()
+    Forum { sari, ayu, budi, citra, puzzle, thread, reply, .. } = Forum.with_spoiler()
     tab = sari.open_tab("/reports")
     expect tab.is_visible("No reports are waiting.") and tab.texts(css(reports_link)) == ["Reports"]
     expect ayu.open_tab("/").count(css(reports_link)) == 0
@@ -247,11 +247,11 @@ test "the Reports screen shows each held comment, and its link counts them" with
     report(budi, thread, thread, whole, note: "Names it")
     expect becomes_true(5s, () => tab.texts(css("{reports_link} .badge")) == ["2"])
     expect tab.texts(css(".case :is(h2, hgroup p, blockquote)"))
-      == ["Kursi", "citra wrote:", "Nice start", "Kursi", "ayu wrote:", "It's a chair"]
+      == ["Kursi", "Citra wrote:", "Nice start", "Kursi", "Ayu wrote:", "It's a chair"]
     expect tab.texts(css(".patch-key")) == List.filled(2, "Patch: row 1, columns 1–4")
     expect tab.texts(css(".hold-key"))
       == ["Hold: rows 1–3, columns 1–4", "Hold: rows 1–5, columns 1–4"]
-    expect tab.texts(css(".case strong")) == ["budi", "citra", "budi"].map(it => "Reported by {it}")
+    expect tab.texts(css(".case strong")) == ["Budi", "Citra", "Budi"].map(it => "Reported by {it}")
     expect tab.texts(css(".case li :is(small, p)"))
       == [rows_1_to_2.label(), "Row 2 too", rows_1_to_3.label(), whole.label(), "Names it"]
 
@@ -279,10 +279,10 @@ test "each decision asks first, and works by keyboard for an artist who is now a
   (decision, outcome) =
     each((Decision.widen, state.Outcome.widened), (:remove, :removed), (:dismiss, :dismissed))
   play(() => {
-    Fans { sari, budi, puzzle, thread, .. } = Fans()
+    Forum { sari, budi, puzzle, thread, .. } = Forum.with_spoiler()
     report(budi, thread, thread, rows_1_to_3)
     admin = signed_in("admin")
-    admin.send(Server.people.set_role(id_of(admin, "sari"), :solver))
+    admin.send(Server.people.set_role(id_of(admin, "Sari"), :solver))
     tab = sari.open_tab("/")
     tab.click(css(reports_link))
     (button, accept) = buttons_for(decision)
@@ -300,7 +300,7 @@ test "a dismissal is refused if a report comes while the artist confirms, and sh
     with test_tabs {
   has_page_heard = each(false, true)
   play(() => {
-    Fans { sari, ayu, budi, citra, dewi, puzzle, thread, .. } = Fans()
+    Forum { sari, ayu, budi, citra, dewi, puzzle, thread, .. } = Forum.with_spoiler()
     report(budi, thread, thread, rows_1_to_3)
     tab = sari.open_tab("/reports")
     tab.click("Dismiss reports")
@@ -330,7 +330,7 @@ test "a dismissal is refused if a report comes while the artist confirms, and sh
 
 test "the question goes if the last report is withdrawn while the artist confirms" with test_tabs {
   play(() => {
-    Fans { sari, budi, puzzle, thread, .. } = Fans()
+    Forum { sari, budi, puzzle, thread, .. } = Forum.with_spoiler()
     report(budi, thread, thread, rows_1_to_3)
     tab = sari.open_tab("/reports")
     tab.click("Remove the comment")
@@ -343,10 +343,10 @@ test "the question goes if the last report is withdrawn while the artist confirm
 test "nothing that a reporter or the artist presses breaks the page" with test_tabs {
   set_time_limit(5m)
   play(() => {
-    Fans { sari, budi, citra, puzzle, thread, reply, .. } = Fans()
+    Forum { sari, budi, citra, puzzle, thread, reply, .. } = Forum.with_spoiler()
     for id in [copy thread, reply] { report(budi, thread, id, rows_1_to_3) }
     tab = citra.open_tab("/puzzles/{puzzle}?thread={thread}")
-    begin_report(tab, "ayu")
+    begin_report(tab, "Ayu")
     tab.run_random_steps(40)
     budi.open_tab("/puzzles/{puzzle}?thread={thread}").run_random_steps(30)
     sari.open_tab("/reports").run_random_steps(30)

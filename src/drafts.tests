@@ -31,7 +31,7 @@ test "an artist's drafts are listed newest first, until they're deleted" {
 test "a solver can't draw, and not even an admin can reach another's draft" {
   play(() => {
     (draft, admin) = (drawn(as_artist(), "Kursi", chair), signed_in("admin"))
-    expect joined("ayu").send(Server.drafts.begin(draft.details)) fails e and e.kind is :forbidden
+    expect joined("Ayu").send(Server.drafts.begin(draft.details)) fails e and e.kind is :forbidden
     expect admin.send(Server.drafts.list()).is_empty()
     expect admin.send(Server.drafts.one(draft.id)) fails e and e.kind is :not_found
     expect admin.send(Server.drafts.delete(Seen.of(draft))) fails e and e.kind is :not_found

@@ -13,7 +13,7 @@ test "a visitor has to join, and then finds that nothing is published yet" with 
   play(() => {
     expect anonymous().send(Server.gallery.list(none)) fails e and e.kind is :signed_out
     tab = open_tab("/")
-    join_by_form(tab, "ayu")
+    join_by_form(tab, "Ayu")
     expect tab.is_visible("No puzzles have been published yet.")
   })
 }
@@ -21,7 +21,7 @@ test "a visitor has to join, and then finds that nothing is published yet" with 
 test "a sign-out clears every tab" with test_tabs {
   play(() => {
     tab = open_tab("/")
-    join_by_form(tab, "ayu")
+    join_by_form(tab, "Ayu")
     open_tab("/").click("Sign out")
     expect tab.is_visible("Sign in") and not tab.is_visible("Sign out")
   })
@@ -35,7 +35,7 @@ test "a tile shows the solver's own marks, and what's open and waiting for them"
     }
 
     tab = ayu.open_tab("/")
-    expect tab.texts(css(".tiles small")) == ["4 × 5 · Steady · sari"]
+    expect tab.texts(css(".tiles small")) == ["4 × 5 · Steady · Sari"]
     expect tab.texts(css(".tiles .row > span")) == ["20% marked", "1 open", "2 waiting"]
     expect tab.count(css("rect[data-mark=filled]")) == 2
     expect tab.count(css("rect[data-mark=filled][x='0'][y='1']")) == 1

@@ -5,7 +5,7 @@ import ../share/grid { Change, Square }
 import ./comments
 import ./gallery
 import ./helpers/accounts { signed_in }
-import ./helpers/forum { Fans }
+import ./helpers/forum { Forum }
 import ./helpers/puzzles {
   mark, row_1, row_1_solved, rows_1_to_3, rows_1_to_3_solved, rub_out, whole,
 }
@@ -21,7 +21,7 @@ with scenarios
 
 test "a reported comment is held from those who haven't solved its hold, through a restart and an edit" {
   play(() => {
-    Fans { sari, ayu, budi, citra, dewi, puzzle, thread, .. } = Fans()
+    Forum { sari, ayu, budi, citra, dewi, puzzle, thread, .. } = Forum.with_spoiler()
     report(budi, thread, thread, rows_1_to_3, note: "Names it")
     for has_restarted in [false, true] {
       if has_restarted {
@@ -55,7 +55,7 @@ test "a reported comment is held from those who haven't solved its hold, through
 
 test "an author reads their held comment without solving its hold, but only in an open thread" {
   play(() => {
-    Fans { budi, citra, puzzle, thread, reply, .. } = Fans()
+    Forum { budi, citra, puzzle, thread, reply, .. } = Forum.with_spoiler()
     report(budi, thread, reply, whole)
     _ = citra.send(Server.comments.update(thread, reply, Edit.of("Nice start", "Good start")))
     expect texts_in(citra, thread) == ["It's a chair", "Good start"]
@@ -66,7 +66,7 @@ test "an author reads their held comment without solving its hold, but only in a
 
 test "an admin can't read or remove a held comment, or test a guess at it, until they solve its hold" {
   play(() => {
-    Fans { sari, budi, puzzle, thread, .. } = Fans()
+    Forum { sari, budi, puzzle, thread, .. } = Forum.with_spoiler()
     admin = signed_in("admin")
     mark(admin, puzzle, row_1_solved)
     comment = copy comments_in(admin, thread)[0].comment
@@ -90,7 +90,7 @@ test "an admin can't read or remove a held comment, or test a guess at it, until
 
 test "a hold joins its reports, and a widening settles just those that it covers" {
   play(() => {
-    Fans { sari, ayu, budi, citra, dewi, puzzle, thread, .. } = Fans()
+    Forum { sari, ayu, budi, citra, dewi, puzzle, thread, .. } = Forum.with_spoiler()
     other = ayu.send(Server.threads.start(puzzle, Patch { ..row_1, right: 0 }, "The back"))
     report(budi, other, other, row_1)
     report(citra, other, other, Patch { ..rows_1_to_3, right: 0 })
@@ -111,7 +111,7 @@ test "a hold joins its reports, and a widening settles just those that it covers
 
 test "each kind of removal settles the reports of just the comments that it takes" {
   play(() => {
-    Fans { sari, budi, citra, dewi, puzzle, thread, reply, .. } = Fans()
+    Forum { sari, budi, citra, dewi, puzzle, thread, reply, .. } = Forum.with_spoiler()
     report(budi, thread, reply, rows_1_to_3)
     report(budi, thread, thread, whole)
     sari.send(Server.comments.remove_all(thread, thread))
@@ -129,7 +129,7 @@ test "each kind of removal settles the reports of just the comments that it take
 
 test "a reporter keeps the 20 reports that were settled last, however long ago they were sent" {
   play(() => {
-    Fans { sari, budi, dewi, puzzle, thread, reply, .. } = Fans()
+    Forum { sari, budi, dewi, puzzle, thread, reply, .. } = Forum.with_spoiler()
     report(budi, thread, thread, whole, note: "Still waits")
     report(budi, thread, reply, rows_1_to_3, note: "Settled last")
     for i in 1..=22 {
@@ -156,7 +156,7 @@ fn is_new_to(client: TestClient, puzzle: Str) -> Bool {
 
 test "a held reply isn't new, and is once it's released, even after a visit" with test_tabs {
   play(() => {
-    Fans { budi, dewi, puzzle, thread, reply, .. } = Fans()
+    Forum { budi, dewi, puzzle, thread, reply, .. } = Forum.with_spoiler()
     dewi.send(Server.reading.mark_read(thread, thread))
     report(budi, thread, reply, rows_1_to_3)
     expect not is_new_to(dewi, puzzle)
@@ -174,7 +174,7 @@ test "a held reply isn't new, and is once it's released, even after a visit" wit
 
 test "an unread comment is still new behind held ones, until it has been shown" with test_tabs {
   play(() => {
-    Fans { ayu, budi, dewi, puzzle, thread, reply, .. } = Fans()
+    Forum { ayu, budi, dewi, puzzle, thread, reply, .. } = Forum.with_spoiler()
     for id in [reply, replied(ayu, thread, "Four legs")] { report(budi, thread, id, whole) }
     expect is_new_to(dewi, puzzle)
     _ = dewi.open_tab("/puzzles/{puzzle}?thread={thread}")
@@ -187,14 +187,14 @@ test "an unread comment is still new behind held ones, until it has been shown" 
 test "a held comment shows only its author and its hold, in the list and in the thread"
     with test_tabs {
   play(() => {
-    Fans { budi, dewi, puzzle, thread, .. } = Fans()
+    Forum { budi, dewi, puzzle, thread, .. } = Forum.with_spoiler()
     report(budi, thread, thread, rows_1_to_3)
     notice = "Held as a possible spoiler · Rows 1–3, columns 1–4"
     tab = dewi.open_tab("/puzzles/{puzzle}")
-    expect tab.texts(css(".gist, .thread small")) == [notice, "ayu · 2 comments"]
+    expect tab.texts(css(".gist, .thread small")) == [notice, "Ayu · 2 comments"]
     tab.click(css(".thread"))
-    expect tab.texts(css(".byline strong, .held, .words")) == ["ayu", notice, "citra", "Nice start"]
-    expect not tab.is_visible("Options for ayu's comment") and tab.is_visible("Reply")
+    expect tab.texts(css(".byline strong, .held, .words")) == ["Ayu", notice, "Citra", "Nice start"]
+    expect not tab.is_visible("Options for Ayu's comment") and tab.is_visible("Reply")
     expect not tab.received_text().contains("a chair")
 
     mark(dewi, puzzle, rows_1_to_3_solved)

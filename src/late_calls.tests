@@ -4,7 +4,7 @@ import test_tabs { BrowserTab, css }
 import server/scenarios { becomes_true, wait }
 import ../share/grid { chair }
 import ./helpers/accounts { as_artist }
-import ./helpers/forum { Chat }
+import ./helpers/forum { Forum }
 import ./helpers/puzzles { drawn, mark, row_1, rows_1_to_2, rows_1_to_3_solved }
 import ./helpers/tabs { begin_report, choose, click_all, open_thread, reply_box, square }
 import ./helpers/talk { replied, report }
@@ -41,7 +41,7 @@ table Begun    | by: Who {
 // The thread also has a comment by Budi, one by Sari, and one by Citra that Budi has reported. He
 // has solved all that's reported or widened here, and there's a second thread.
 fn busy_tab(name: Str) -> BrowserTab {
-  Chat { sari, ayu, budi, puzzle, thread, reply, .. } = Chat()
+  Forum { sari, ayu, budi, puzzle, thread, reply, .. } = Forum.on_row_1()
   mark(budi, puzzle, rows_1_to_3_solved)
   report(budi, thread, reply, rows_1_to_2)
   for author in [copy budi, copy sari] { _ = replied(author, thread, "Mine") }
@@ -115,7 +115,7 @@ fn begin(tab: BrowserTab, name: Str, begun: Begun) {
       tab.press_in(square(4, 1), "shift+right")
     }
     :report => {
-      begin_report(tab, "sari")
+      begin_report(tab, "Sari")
       tab.click(square(3, 2))
       tab.type("Note for the artist (optional)", "Second")
     }
@@ -140,7 +140,7 @@ fn expect_still_there(tab: BrowserTab, begun: Begun) {
     }
     :report => {
       expect tab.texts(css(".report-form :is(h3, strong)"))
-        == ["Report sari's comment", "Gives away rows 1–3, columns 1–4"]
+        == ["Report Sari's comment", "Gives away rows 1–3, columns 1–4"]
       expect tab.value("Note for the artist (optional)") == "Second"
     }
     :widening => expect tab.is_visible("New outline: rows 1–3, columns 1–4")
@@ -150,7 +150,7 @@ fn expect_still_there(tab: BrowserTab, begun: Begun) {
 fn expect_kept(sent: Sent, begun: Begun) {
   if not can_follow(sent, begun) { return }
   play(() => {
-    name = if sent.by == :artist or begun.by == :artist { "sari" } else { "Budi" }
+    name = if sent.by == :artist or begun.by == :artist { "Sari" } else { "Budi" }
     tab = busy_tab(name)
     tab.set_network(:late_request(5s), only: sent.route)
     send(tab, name, sent)
@@ -197,7 +197,7 @@ test "a comment that's posted once other squares are chosen leaves the form empt
 test "a call that's followed by nothing ends its choice, and leaves the focus in the panel" {
   sent = each(Sent.new_thread, :report, :withdrawal, :widening)
   play(() => {
-    name = if sent.by == :artist { "sari" } else { "Budi" }
+    name = if sent.by == :artist { "Sari" } else { "Budi" }
     tab = busy_tab(name)
     tab.set_network(:late_request(5s), only: sent.route)
     send(tab, name, sent)
@@ -225,7 +225,7 @@ test "a form that's typed in while it's being sent stays, with those words" {
 
 test "so does a dialog that edits something" {
   play(() => {
-    Chat { sari, puzzle, .. } = Chat()
+    Forum { sari, puzzle, .. } = Forum.on_row_1()
     dialogs: List<(Text, List<Text>, Text)> = [
       ("/puzzles/{puzzle}", ["Rename"], "Title"),
       ("/studio/{drawn(sari, "Kursi", chair).id}", ["Edit details"], "Closing note"),

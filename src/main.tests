@@ -29,12 +29,12 @@ pub fn play(scene: fn()) {
 
 // Makes each name, title and comment as long as it can be, and returns the screens that show them.
 fn fullest_screens() -> List<(scenarios.TestClient, Text)> {
-  (sari, ayu) = (as_artist(), joined("ayu"))
+  (sari, ayu) = (as_artist(), joined("Ayu"))
   name: state.UserName = "W".repeat(100)
   title: state.Title = "W".repeat(60)
   words: state.CommentText = "W".repeat(2_000)
-  _ = ayu.send(Server.account.rename(Edit.of("ayu", name)))
-  _ = sari.send(Server.account.rename(Edit.of("sari", name)))
+  _ = ayu.send(Server.account.rename(Edit.of("Ayu", name)))
+  _ = sari.send(Server.account.rename(Edit.of("Sari", name)))
   details = drafts.Details { title, width: 3, height: 3, closing_note: words }
   (draft, puzzle) = (sari.send(Server.drafts.begin(details)), published(sari, title: title))
   mark(ayu, puzzle, chair)
@@ -43,7 +43,7 @@ fn fullest_screens() -> List<(scenarios.TestClient, Text)> {
 
   for_all: List<Text> = ["/", "/account", "/puzzles/{puzzle}", "/puzzles/{puzzle}?thread={thread}"]
   for_artists: List<Text> = ["/people", "/reports", "/studio", "/studio/{draft}"]
-  (budi, citra) = (joined("budi"), joined("citra"))
+  (budi, citra) = (joined("Budi"), joined("Citra"))
 
   // The thread is closed to Budi, and its comment is held from Citra.
   mark(citra, puzzle, corner_solved)

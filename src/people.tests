@@ -60,11 +60,11 @@ test "the artist puts right a name that gives the picture away" with scenarios, 
   play(() => {
     Forum { sari, ayu, budi, puzzle, .. } = Forum()
     mark(ayu, puzzle, chair)
-    _ = ayu.send(Server.account.rename(Edit.of("ayu", "It's a chair")))
-    sari.send(Server.people.set_disabled(id_of(sari, "ayu"), true))
+    _ = ayu.send(Server.account.rename(Edit.of("Ayu", "It's a chair")))
+    sari.send(Server.people.set_disabled(id_of(sari, "Ayu"), true))
     office = sari.open_tab("/people")
-    rename_by_form(office, "ayu", "Ayu")
-    expect office.is_visible("Ayu") and not office.is_visible("New name")
+    rename_by_form(office, "Ayu", "Ayu L")
+    expect office.is_visible("Ayu L") and not office.is_visible("New name")
 
     for is_restarted in [false, true] {
       if is_restarted {
@@ -73,8 +73,8 @@ test "the artist puts right a name that gives the picture away" with scenarios, 
       }
 
       tab = budi.open_tab("/puzzles/{puzzle}")
-      expect tab.texts(css(".thread.waiting small")) == ["Ayu · 1 comment"]
-      expect tab.has_text(css("hgroup"), "Solved by Ayu")
+      expect tab.texts(css(".thread.waiting small")) == ["Ayu L · 1 comment"]
+      expect tab.has_text(css("hgroup"), "Solved by Ayu L")
       expect not tab.received_text().contains("a chair")
     }
   })

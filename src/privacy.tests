@@ -23,7 +23,7 @@ const almost = "#... #... #### #..# ####"
 const legs = Patch { top: 3, left: 0, bottom: 4, right: 3 }
 
 test "only its numbers tell which picture was published, or which marks are wrong" {
-  (name, marks) = (each("ayu", "admin"), each(none, some(almost)))
+  (name, marks) = (each("Ayu", "admin"), each(none, some(almost)))
   expect replies_to(name, marks, chair) == replies_to(name, marks, shelf)
 }
 

@@ -18,7 +18,7 @@ fn titles(client: TestClient) -> List<Text> {
 
 test "solvers see a puzzle once it's published, and then it can't be drawn on" {
   play(() => {
-    (sari, ayu) = (as_artist(), joined("ayu"))
+    (sari, ayu) = (as_artist(), joined("Ayu"))
     draft = drawn(sari, "Kursi", chair)
     expect titles(ayu).is_empty()
     id = sari.send(Server.publishing.publish(Seen.of(draft)))
@@ -65,7 +65,7 @@ test "only its artist renames a puzzle" {
   play(() => {
     sari = as_artist()
     call = Server.publishing.rename(published(sari), Edit.of("Kursi", "Bangku"))
-    for other in [joined("ayu"), signed_in("admin")] {
+    for other in [joined("Ayu"), signed_in("admin")] {
       expect other.send(call) fails e and e.kind is :forbidden
     }
 
@@ -152,7 +152,7 @@ test "an artist renames, resizes and deletes a draft" with test_tabs {
 
 test "a closing note opens only with the last square" with test_tabs {
   play(() => {
-    (sari, ayu) = (as_artist(), joined("ayu"))
+    (sari, ayu) = (as_artist(), joined("Ayu"))
     tab = sari.open_tab("/studio/{drawn(sari, "Kursi", chair).id}")
     tab.click("Edit details")
     tab.type("Closing note", "My grandmother's chair.")
@@ -168,7 +168,7 @@ test "a closing note opens only with the last square" with test_tabs {
 
 test "the artist renames a puzzle on its page, where a solver can't" with test_tabs {
   play(() => {
-    (sari, ayu) = (as_artist(), joined("ayu"))
+    (sari, ayu) = (as_artist(), joined("Ayu"))
     tab = sari.open_tab("/puzzles/{published(sari)}")
     tab.click("Rename")
     tab.type("Title", "Bangku")
@@ -180,7 +180,7 @@ test "the artist renames a puzzle on its page, where a solver can't" with test_t
 
 test "a solver isn't offered the studio, and can't open it" with test_tabs {
   play(() => {
-    tab = joined("ayu").open_tab("/")
+    tab = joined("Ayu").open_tab("/")
     expect not tab.is_visible("Studio")
     tab.visit("/studio")
     expect tab.is_visible("Go to the puzzles") and not tab.is_visible("New drawing")

@@ -13,7 +13,7 @@ fn is_new_to(client: TestClient, puzzle: Str) -> Bool {
 
 test "a comment is new to those who can read it, but not to its author" {
   play(() => {
-    Forum { sari, ayu, budi, puzzle, thread } = Forum()
+    Forum { sari, ayu, budi, puzzle, thread, .. } = Forum()
     expect is_new_to(sari, puzzle) and not is_new_to(ayu, puzzle) and not is_new_to(budi, puzzle)
     expect budi.send(Server.reading.mark_read(thread, thread)) fails e and e.kind is :forbidden
   })

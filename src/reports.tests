@@ -4,7 +4,7 @@ import server/scenarios { TestClient, becomes_true, wait }
 import ../share/grid { Square, chair }
 import ./comments
 import ./helpers/accounts { as_artist, joined }
-import ./helpers/forum { Fans }
+import ./helpers/forum { Forum }
 import ./helpers/puzzles {
   mark, published, row_1, row_1_solved, rows_1_to_2, rows_1_to_3, rub_out, whole,
 }
@@ -17,7 +17,7 @@ with scenarios
 
 test "a report is refused from the artist or an outsider, or with a bad rectangle or note" {
   play(() => {
-    Fans { sari, budi, puzzle, thread, .. } = Fans()
+    Forum { sari, budi, puzzle, thread, .. } = Forum.with_spoiler()
     eka = joined("eka")
     expect report(sari, thread, thread, whole) fails e
       and e.message.starts_with("This is your puzzle")
@@ -48,7 +48,7 @@ test "a report is refused from the artist or an outsider, or with a bad rectangl
 
 test "each person has one report waiting on a comment, and five on a puzzle" {
   play(() => {
-    Fans { sari, ayu, budi, citra, puzzle, thread, reply, .. } = Fans()
+    Forum { sari, ayu, budi, citra, puzzle, thread, reply, .. } = Forum.with_spoiler()
     report(citra, thread, thread, rows_1_to_2)
     expect report(citra, thread, thread, whole) fails e
       and e.message == "You already have a report waiting on this comment."
@@ -79,7 +79,7 @@ test "each person has one report waiting on a comment, and five on a puzzle" {
 
 test "reports that are sent at once can't pass the limits together" {
   play(() => {
-    Fans { ayu, puzzle, thread, .. } = Fans()
+    Forum { ayu, puzzle, thread, .. } = Forum.with_spoiler()
     ids = List.filled_by(7, _ => replied(ayu, thread, "Look"))
     statuses = tasks.map_index(14, i => {
       ayu.post_call(Server.reports.send(thread, ids[i / 2], whole, "")).status()
@@ -92,7 +92,7 @@ test "reports that are sent at once can't pass the limits together" {
 
 test "a report is withdrawn even from a closed thread, but not by a call for an earlier one" {
   play(() => {
-    Fans { budi, puzzle, thread, .. } = Fans()
+    Forum { budi, puzzle, thread, .. } = Forum.with_spoiler()
     report(budi, thread, thread, whole)
     late = Server.reports.withdraw(thread, thread, sent_by(budi, puzzle)[0].id)
     budi.send(late)
@@ -113,11 +113,11 @@ test "a solver drags out a report on a phone, which marks no square and holds th
     with test_tabs {
   set_time_limit(2m)
   play(() => {
-    Fans { budi, dewi, puzzle, thread, .. } = Fans()
+    Forum { budi, dewi, puzzle, thread, .. } = Forum.with_spoiler()
     tab = budi.open_tab("/puzzles/{puzzle}?thread={thread}")
     watching = dewi.open_tab(tab.address())
     tab.resize(360, 800)
-    begin_report(tab, "ayu")
+    begin_report(tab, "Ayu")
     expect tab.texts(css("blockquote")) == ["It's a chair"] and tab.is_disabled("Send report")
 
     // The rectangle is stretched to take in the patch.
@@ -136,9 +136,9 @@ test "a solver drags out a report on a phone, which marks no square and holds th
 
 test "a report can be made with the keyboard alone" with test_tabs {
   play(() => {
-    Fans { ayu, puzzle, thread, reply, .. } = Fans()
+    Forum { ayu, puzzle, thread, reply, .. } = Forum.with_spoiler()
     tab = ayu.open_tab("/puzzles/{puzzle}?thread={thread}")
-    tab.focus("Options for citra's comment")
+    tab.focus("Options for Citra's comment")
     for key in "enter down enter".words() { tab.press(key) }
     expect tab.is_focused(square(1, 1))
     for key in "shift+down space".words() { tab.press(key) }
@@ -156,9 +156,9 @@ test "a report can be made with the keyboard alone" with test_tabs {
 test "a long note is refused and kept, and a second report is refused before it's begun"
     with test_tabs {
   play(() => {
-    Fans { sari, citra, puzzle, thread, .. } = Fans()
+    Forum { sari, citra, puzzle, thread, .. } = Forum.with_spoiler()
     tab = citra.open_tab("/puzzles/{puzzle}?thread={thread}")
-    begin_report(tab, "citra")
+    begin_report(tab, "Citra")
     tab.click("Whole picture")
     tab.type(note_label, "x".repeat(301))
     tab.click("Send report")
@@ -169,12 +169,12 @@ test "a long note is refused and kept, and a second report is refused before it'
     expect sent_by(citra, puzzle).map(it => it.area) == [whole]
 
     wait(1s)
-    begin_report(tab, "citra")
+    begin_report(tab, "Citra")
     expect tab.is_visible("You already have a report waiting on this comment.")
     expect not tab.is_visible("Send report")
 
     artist = sari.open_tab(tab.address())
-    artist.click("Options for ayu's comment")
+    artist.click("Options for Ayu's comment")
     expect artist.texts(css("[role=menuitem]"))
       == ["Answer this", "Remove", "Remove all their comments"]
   })
@@ -182,11 +182,11 @@ test "a long note is refused and kept, and a second report is refused before it'
 
 type Interruption = held | removed | closed
 
-fn interrupt(fans: Fans, interruption: Interruption) {
+fn interrupt(forum: Forum, interruption: Interruption) {
   match interruption {
-    :held => report(fans.dewi, fans.thread, fans.thread, whole)
-    :removed => fans.ayu.send(Server.comments.remove_own(fans.thread))
-    :closed => fans.sari.send(Server.threads.widen(fans.thread, whole))
+    :held => report(forum.dewi, forum.thread, forum.thread, whole)
+    :removed => forum.ayu.send(Server.comments.remove_own(forum.thread))
+    :closed => forum.sari.send(Server.threads.widen(forum.thread, whole))
   }
 }
 
@@ -194,11 +194,11 @@ test "the board goes back to marking if the comment is held, removed or closed d
     with test_tabs {
   interruption = each(Interruption.held, :removed, :closed)
   play(() => {
-    fans = Fans()
-    tab = fans.budi.open_tab("/puzzles/{fans.puzzle}?thread={fans.thread}")
-    begin_report(tab, "ayu")
+    forum = Forum.with_spoiler()
+    tab = forum.budi.open_tab("/puzzles/{forum.puzzle}?thread={forum.thread}")
+    begin_report(tab, "Ayu")
     expect not tab.is_visible("Fill")
-    interrupt(fans, interruption)
+    interrupt(forum, interruption)
     expect becomes_true(5s, () => tab.is_visible("Fill"))
     expect not tab.is_visible("Send report") and not tab.has_text(css("body"), "It's a chair")
   })
@@ -237,10 +237,10 @@ test "a drag that's begun for a report marks nothing, however the report is inte
   set_time_limit(2m)
   (interruption, hand) = (each(Interruption.all), each(Hand.all))
   play(() => {
-    fans = Fans()
-    tab = fans.budi.open_tab("/puzzles/{fans.puzzle}?thread={fans.thread}")
-    begin_report(tab, "ayu")
-    drag_through(tab, hand, () => interrupt(fans, interruption))
+    forum = Forum.with_spoiler()
+    tab = forum.budi.open_tab("/puzzles/{forum.puzzle}?thread={forum.thread}")
+    begin_report(tab, "Ayu")
+    drag_through(tab, hand, () => interrupt(forum, interruption))
     expect shows(tab, "#... ???? ???? ???? ????")
 
     // The next one is meant.
@@ -254,7 +254,7 @@ test "nor does a finisher's, for a new comment, if they rub out a square on anot
   set_time_limit(2m)
   hand = each(Hand.all)
   play(() => {
-    Fans { ayu, puzzle, .. } = Fans()
+    Forum { ayu, puzzle, .. } = Forum.with_spoiler()
     tab = ayu.open_tab("/puzzles/{puzzle}")
     drag_through(tab, hand, () => rub_out(ayu, puzzle, Square { row: 4, column: 3 }))
     expect shows(tab, "#... #... #### #..# #..?")
@@ -264,7 +264,7 @@ test "nor does a finisher's, for a new comment, if they rub out a square on anot
 test "a reporter sees what became of each report, and withdraws one from a closed thread"
     with test_tabs {
   play(() => {
-    Fans { sari, ayu, budi, puzzle, thread, reply, .. } = Fans()
+    Forum { sari, ayu, budi, puzzle, thread, reply, .. } = Forum.with_spoiler()
     lone = ayu.send(Server.threads.start(puzzle, row_1, "A chair, surely"))
     report(budi, lone, lone, whole, note: "Gone")
     decide(sari, :remove)
@@ -294,7 +294,7 @@ test "a reporter sees what became of each report, and withdraws one from a close
 test "How to play explains reports, from its top even on a small phone" with test_tabs {
   set_time_limit(2m)
   play(() => {
-    tab = joined("ayu").open_tab("/puzzles/{published(as_artist())}")
+    tab = joined("Ayu").open_tab("/puzzles/{published(as_artist())}")
     tab.resize(360, 640)
     tab.click("How to play")
     expect tab.has_text(css("dialog"), "choose “Report a spoiler” from its menu")

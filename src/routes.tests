@@ -91,7 +91,7 @@ test "the server agrees with the model once comments are held" (steps: Steps) {
 
 fn compare(steps: [(Person, Step)]) {
   play(() => {
-    clients = [joined("ayu"), signed_in("admin"), as_artist()]
+    clients = [joined("Ayu"), signed_in("admin"), as_artist()]
     puzzle = published(clients[Int(Person.sari)])
     var model = Model {}
     for i, (person, step) in steps {

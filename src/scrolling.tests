@@ -66,7 +66,7 @@ test "in a short window, conversations don't keep the last row out of reach" {
   set_time_limit(3m)
   window = Viewport { width: 1280, height: each(593, 500) }
   play(() => {
-    (sari, ayu) = (as_artist(), joined("ayu"))
+    (sari, ayu) = (as_artist(), joined("Ayu"))
     quiet = opened(ayu, eastbound(sari, 0), window)
     last = quiet.bounding_box(square(15, 1))
     pixels = (last.y + last.height).ceil().to_int_clamped(0, 9_999) - window.height
@@ -90,7 +90,7 @@ test "in a tall window, the whole board stays beside a long list" {
   set_time_limit(2m)
   window = Viewport { width: 1280, height: 1000 }
   play(() => {
-    tab = opened(joined("ayu"), eastbound(as_artist(), 12), window)
+    tab = opened(joined("Ayu"), eastbound(as_artist(), 12), window)
     for _ in 0..5 {
       scroll(tab, 200)
       expect is_in_view(tab, css(".desk"), window)
@@ -122,7 +122,7 @@ fn stripes(sari: TestClient, screen: Screen, rows: Int, is_busy: Bool) -> Text {
 }
 
 fn reader_of(sari: TestClient, screen: Screen) -> TestClient {
-  if screen == :puzzle { joined("ayu") } else { sari }
+  if screen == :puzzle { joined("Ayu") } else { sari }
 }
 
 fn rows_in_view(tab: BrowserTab, window: Viewport) -> List<Int> {
@@ -190,13 +190,13 @@ test "beginning a report far down a thread brings the first square into view" {
   set_time_limit(2m)
   window = Viewport { width: 1280, height: 500 }
   play(() => {
-    (sari, ayu) = (as_artist(), joined("ayu"))
+    (sari, ayu) = (as_artist(), joined("Ayu"))
     puzzle = published(sari, rows: "#### ".repeat(15))
     mark(ayu, puzzle, "#### ???? ????")
     thread = sari.send(Server.threads.start(puzzle, row_1, "On and on.\n".repeat(60)))
     ayu.send(Server.comments.reply(thread, "It's all filled"))
     tab = opened(ayu, "/puzzles/{puzzle}?thread={thread}", window)
-    begin_report(tab, "ayu")
+    begin_report(tab, "Ayu")
     expect tab.is_focused(square(1, 1)) and is_in_view(tab, square(1, 1), window)
   })
 }

@@ -15,7 +15,7 @@ fn standing_of(solver: TestClient, id: Str) -> Standing {
 
 test "each solver has their own marks, right or wrong, which outlast a crash" {
   play(() => {
-    (id, ayu, budi) = (published(as_artist()), joined("ayu"), joined("budi"))
+    (id, ayu, budi) = (published(as_artist()), joined("Ayu"), joined("Budi"))
     mark(ayu, id, "##?? .??? ????")
     kill()
     start([])
@@ -36,7 +36,7 @@ test "only its artist is shown the picture, and they can't mark it" {
 
 test "marks are refused as a whole if one is outside the puzzle" {
   play(() => {
-    (id, ayu) = (published(as_artist()), joined("ayu"))
+    (id, ayu) = (published(as_artist()), joined("Ayu"))
     expect mark(ayu, id, "#???# ????? ?????") fails e
       and e.message == "That square is outside the puzzle."
     expect mark(ayu, "nothing", chair) fails e and e.kind is :not_found
@@ -46,7 +46,7 @@ test "marks are refused as a whole if one is outside the puzzle" {
 
 test "marks that are saved from several devices at once are all kept" {
   play(() => {
-    (id, ayu) = (published(as_artist()), joined("ayu"))
+    (id, ayu) = (published(as_artist()), joined("Ayu"))
     parts: [Str] = ["#... ???? ????", "???? #... ????", "???? ???? ####"]
     _ = simulate(only: [], () => tasks.map_index(parts.size, i => mark(ayu, id, parts[i])))
     expect marks_of(ayu, id) == grid_of("#... #... #### ???? ????")
@@ -55,17 +55,17 @@ test "marks that are saved from several devices at once are all kept" {
 
 test "finishers are listed by when they first had every square right" {
   play(() => {
-    (id, ayu, budi) = (published(as_artist()), joined("ayu"), joined("budi"))
+    (id, ayu, budi) = (published(as_artist()), joined("Ayu"), joined("Budi"))
     mark(ayu, id, "#... #... #### #..# #...")
     expect standing_of(ayu, id) == :solving
-    for solver in [copy budi, ayu, joined("citra"), joined("dewi"), copy budi] {
+    for solver in [copy budi, ayu, joined("Citra"), joined("Dewi"), copy budi] {
       wait(1m)
       mark(solver, id, chair)
       expect standing_of(solver, id) == :finished
     }
 
     expect budi.send(Server.solving.finishers(id))
-      == Finishers { count: 4, names: ["budi", "ayu", "citra"] }
+      == Finishers { count: 4, names: ["Budi", "Ayu", "Citra"] }
   })
 }
 
@@ -73,10 +73,10 @@ test "finishers are listed by when they first had every square right" {
 
 test "a solver fills, crosses out and rubs out squares, which are saved" with test_tabs {
   play(() => {
-    (id, ayu) = (published(as_artist()), joined("ayu"))
+    (id, ayu) = (published(as_artist()), joined("Ayu"))
     tab = ayu.open_tab("/")
     tab.click("Kursi")
-    expect tab.texts(css("hgroup p")) == ["By sari · 4 × 5 · Steady · Nobody has solved it yet"]
+    expect tab.texts(css("hgroup p")) == ["By Sari · 4 × 5 · Steady · Nobody has solved it yet"]
     expect tab.texts(css(".row-clues .clue")) == ["1", "1", "4", "1 1", "1 1"]
     expect tab.texts(css(".column-clues .clue")) == ["5", "1", "1", "3"]
 
@@ -96,7 +96,7 @@ test "a solver fills, crosses out and rubs out squares, which are saved" with te
 test "a drag draws a straight line, which is one step to undo" with test_tabs {
   set_time_limit(2m)
   play(() => {
-    (id, ayu) = (published(as_artist()), joined("ayu"))
+    (id, ayu) = (published(as_artist()), joined("Ayu"))
     tab = ayu.open_tab("/puzzles/{id}")
     tab.drag(square(3, 1), square(3, 4))
     tab.drag(square(5, 1), square(1, 2))
@@ -112,7 +112,7 @@ test "on a phone the largest puzzle fits, and a finger crosses out round what's 
     with test_tabs {
   set_time_limit(2m)
   play(() => {
-    (id, ayu) = (published(as_artist(), rows: "#.#.#.#.#.#.#.# ".repeat(15)), joined("ayu"))
+    (id, ayu) = (published(as_artist(), rows: "#.#.#.#.#.#.#.# ".repeat(15)), joined("Ayu"))
     tab = ayu.open_tab("/puzzles/{id}")
     tab.resize(360, 800)
     expect not tab.overflows_horizontally(css("html"))
@@ -129,7 +129,7 @@ test "on a phone the largest puzzle fits, and a finger crosses out round what's 
 
 test "the keyboard draws squares and lines" with test_tabs {
   play(() => {
-    tab = joined("ayu").open_tab("/puzzles/{published(as_artist())}")
+    tab = joined("Ayu").open_tab("/puzzles/{published(as_artist())}")
     tab.focus(square(1, 1))
     for key in "up left space down down shift+right shift+right enter".words() { tab.press(key) }
     expect shows(tab, "#??? ???? ###? ???? ????")
@@ -140,7 +140,7 @@ test "the keyboard draws squares and lines" with test_tabs {
 
 test "the keyboard can find out what a difficulty means" with test_tabs {
   play(() => {
-    tab = joined("ayu").open_tab("/puzzles/{published(as_artist())}")
+    tab = joined("Ayu").open_tab("/puzzles/{published(as_artist())}")
     tab.press_in("How to play", "shift+tab")
     expect becomes_true(2s, () => tab.is_visible("It can be solved one line at a time."))
   })
@@ -148,7 +148,7 @@ test "the keyboard can find out what a difficulty means" with test_tabs {
 
 test "shortcuts switch tools, undo, and explain the game" with test_tabs {
   play(() => {
-    tab = joined("ayu").open_tab("/puzzles/{published(as_artist())}")
+    tab = joined("Ayu").open_tab("/puzzles/{published(as_artist())}")
     tab.focus(square(1, 1))
     for key in "x space right f space right space ctrl+z".words() { tab.press(key) }
     expect shows(tab, ".#?? ???? ???? ???? ????")
@@ -160,15 +160,15 @@ test "shortcuts switch tools, undo, and explain the game" with test_tabs {
 test "a solver who has only filled squares is shown how to finish, and can start over"
     with test_tabs {
   play(() => {
-    (id, ayu) = (published(as_artist()), joined("ayu"))
-    for name in ["budi", "citra", "dewi"] { mark(joined(name), id, chair) }
+    (id, ayu) = (published(as_artist()), joined("Ayu"))
+    for name in ["Budi", "Citra", "Dewi"] { mark(joined(name), id, chair) }
     mark(ayu, id, "#??? #??? #### #??# #??#")
     tab = ayu.open_tab("/puzzles/{id}")
     expect tab.is_visible("Every number matches. Cross out the empty squares to finish.")
     expect tab.count(css(".column-clues .matched")) == 4
     tab.click("Cross out finished lines")
     expect tab.has_text(css(".desk"), "Selamat!")
-    expect tab.has_text(css("hgroup"), "Solved by budi, citra, dewi and 1 more")
+    expect tab.has_text(css("hgroup"), "Solved by Budi, Citra, Dewi and 1 more")
     tab.click(square(1, 1))
     expect shows(tab, chair)
 
@@ -180,7 +180,7 @@ test "a solver who has only filled squares is shown how to finish, and can start
 
 test "marks that are made in an outage stay on the screen, and can be saved later" with test_tabs {
   play(() => {
-    (id, ayu) = (published(as_artist()), joined("ayu"))
+    (id, ayu) = (published(as_artist()), joined("Ayu"))
     tab = ayu.open_tab("/puzzles/{id}")
     tab.set_network(:offline)
     tab.click(square(1, 1))
@@ -195,7 +195,7 @@ test "marks that are made in an outage stay on the screen, and can be saved late
 
 test "strokes are saved in order, whatever the network does" with test_tabs {
   play(() => {
-    (id, ayu) = (published(as_artist()), joined("ayu"))
+    (id, ayu) = (published(as_artist()), joined("Ayu"))
     tab = ayu.open_tab("/puzzles/{id}")
     tab.set_network(each(:lost_request(1), :lost_reply(1), :late_request(5s), :repeat(5s)))
     for row in [1, 2, 1] { tab.click(square(row, 1)) }
@@ -206,7 +206,7 @@ test "strokes are saved in order, whatever the network does" with test_tabs {
 
 test "Undo can't wipe out what was done on another device" with test_tabs {
   play(() => {
-    (id, ayu) = (published(as_artist()), joined("ayu"))
+    (id, ayu) = (published(as_artist()), joined("Ayu"))
     tab = ayu.open_tab("/puzzles/{id}")
     tab.click(square(1, 1))
     expect tab.is_enabled("Undo")
@@ -218,7 +218,7 @@ test "Undo can't wipe out what was done on another device" with test_tabs {
 
 test "marks that weren't saved can be saved from the middle of a new comment" with test_tabs {
   play(() => {
-    tab = joined("ayu").open_tab("/puzzles/{published(as_artist())}")
+    tab = joined("Ayu").open_tab("/puzzles/{published(as_artist())}")
     tab.set_network(:offline)
     tab.click(square(1, 1))
     wait(3m)
@@ -241,7 +241,7 @@ test "a board that's left alone shows just what's saved, or else offers to save 
 ) with test_tabs {
   set_time_limit(2m)
   play(() => {
-    (id, ayu) = (published(as_artist()), joined("ayu"))
+    (id, ayu) = (published(as_artist()), joined("Ayu"))
     tab = ayu.open_tab("/puzzles/{id}")
     for (gesture, place) in gestures {
       perform(tab, gesture, square(Int(place) % 5 + 1, Int(place) % 4 + 1))

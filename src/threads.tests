@@ -21,7 +21,7 @@ test "everyone sees a thread's outline, and it opens once its patch is solved" {
       id: thread,
       patch: corner,
       is_widened: false,
-      starter: "ayu",
+      starter: "Ayu",
       comment_count: 1,
       preview: none,
       has_news: false,
@@ -103,7 +103,7 @@ test "a solver can't bury a puzzle in threads" {
 
 test "a solver's limit on threads holds back nobody else, no other puzzle and no reply" {
   play(() => {
-    Forum { sari, ayu, budi, puzzle, thread } = Forum()
+    Forum { sari, ayu, budi, puzzle, thread, .. } = Forum()
     starting = Server.threads.start(puzzle, corner, "And this")
     for _ in 1..20 { _ = ayu.send(starting) }
     expect ayu.send(starting) fails e
@@ -150,7 +150,7 @@ test "the store's checks of its indexes pass after a restart, and for an id too 
 
 test "widening closes a comment and its replies until the new squares are solved" {
   play(() => {
-    Forum { sari, ayu, budi, puzzle, thread } = Forum()
+    Forum { sari, ayu, budi, puzzle, thread, .. } = Forum()
     mark(budi, puzzle, corner_solved)
     budi.send(Server.comments.reply(thread, "And row 3 is full."))
     sari.send(Server.threads.widen(thread, wider))
@@ -181,7 +181,7 @@ test "only the puzzle's artist widens a patch, and can't shrink it or leave the 
 
 test "a thread says that it was widened to everyone, once its patch has grown" with test_tabs {
   play(() => {
-    Forum { sari, ayu, budi, puzzle, thread } = Forum()
+    Forum { sari, ayu, budi, puzzle, thread, .. } = Forum()
     sari.send(Server.threads.widen(thread, corner))
     expect not ayu.open_tab("/puzzles/{puzzle}").is_visible("Widened by the artist")
 
@@ -216,7 +216,7 @@ test "a solver watches a thread open as they mark its squares, and answers it" w
     Forum { ayu, budi, puzzle, thread, .. } = Forum()
     tab = budi.open_tab("/puzzles/{puzzle}")
     expect tab.texts(css(".thread > *"))
-      == ["A", "Rows 1–2, columns 1–2", "4 squares left to mark", "ayu · 1 comment"]
+      == ["A", "Rows 1–2, columns 1–2", "4 squares left to mark", "Ayu · 1 comment"]
     for (row, column) in [(1, 1), (2, 1), (1, 2)] { tab.click(square(row, column)) }
     expect tab.texts(css(".gist")) == ["1 square left to mark"]
     tab.right_click(square(2, 2))
@@ -232,14 +232,14 @@ test "a solver watches a thread open as they mark its squares, and answers it" w
     watching = ayu.open_tab(tab.address())
     tab.type("Your reply", "So it does!")
     tab.click("Reply")
-    expect tab.value("Your reply") == "" and tab.texts(css(".byline strong")) == ["ayu", "budi"]
+    expect tab.value("Your reply") == "" and tab.texts(css(".byline strong")) == ["Ayu", "Budi"]
     expect becomes_true(
       5s,
       () => watching.texts(css(".words")) == ["The 5 gives you this.", "So it does!"],
     )
     wait(1s)
     tab.click("All conversations")
-    expect tab.texts(css(".thread small")) == ["ayu · 2 comments"]
+    expect tab.texts(css(".thread small")) == ["Ayu · 2 comments"]
   })
 }
 
@@ -289,7 +289,7 @@ test "one solver's long name doesn't push the puzzle off another's phone" with t
     Forum { ayu, budi, puzzle, .. } = Forum()
     _ = ayu.send(
       Server.account.rename(
-        calls.Edit.of("ayu", "ayu_pecinta_nonogram_dari_yogyakarta_sejak_tahun_2019")
+        calls.Edit.of("Ayu", "ayu_pecinta_nonogram_dari_yogyakarta_sejak_tahun_2019")
       )
     )
     tab = budi.open_tab("/puzzles/{puzzle}")

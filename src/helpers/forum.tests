@@ -1,27 +1,15 @@
-// The forums that scenes begin with.
+// The forum that scenes begin with.
 import server/scenarios { TestClient }
 import ../../share/grid { chair }
-import ../../share/patch { corner }
-import ../threads
+import ../../share/patch { Patch, corner }
+import ../threads { CommentText }
 import ./accounts { as_artist, joined }
 import ./puzzles { corner_solved, mark, published, row_1, row_1_solved, rows_1_to_3_solved }
 import ./talk { replied }
 
-// Sari has published the chair, Ayu has solved its corner and commented on it, and Budi has joined.
-pub data Forum { sari: TestClient, ayu: TestClient, budi: TestClient, puzzle: Text, thread: Text }
-
-pub fn Forum.new() -> Forum {
-  (sari, ayu, budi) = (as_artist(), joined("ayu"), joined("budi"))
-  puzzle = published(sari)
-  mark(ayu, puzzle, corner_solved)
-  thread = ayu.send(Server.threads.start(puzzle, corner, "The 5 gives you this."))
-  Forum { sari, ayu, budi, puzzle, thread }
-}
-
-// Sari has published the chair. Ayu has finished it, Citra has solved rows 1–3, and Budi and Dewi
-// only row 1. Ayu has started `thread` on row 1 with "It's a chair", which has the same id, and
-// Citra's `reply` is "Nice start".
-pub data Fans {
+// Sari has published the chair, and the others have joined. Ayu has started `thread`, whose first
+// comment has the same id. `reply` is the id of Citra's, or is empty if she hasn't written one.
+pub data Forum {
   sari: TestClient,
   ayu: TestClient,
   budi: TestClient,
@@ -29,38 +17,35 @@ pub data Fans {
   dewi: TestClient,
   puzzle: Text,
   thread: Text,
-  reply: Text,
+  reply: Text = "",
 }
 
-pub fn Fans.new() -> Fans {
+// Only Ayu has marked anything, and nobody has replied.
+pub fn Forum.new(
+  marks: Str = corner_solved,
+  area: Patch = corner,
+  words: CommentText = "The 5 gives you this.",
+) -> Forum {
   sari = as_artist()
-  (ayu, budi, citra, dewi) = (joined("ayu"), joined("budi"), joined("citra"), joined("dewi"))
+  (ayu, budi, citra, dewi) = (joined("Ayu"), joined("Budi"), joined("Citra"), joined("Dewi"))
   puzzle = published(sari)
-  mark(ayu, puzzle, chair)
-  mark(citra, puzzle, rows_1_to_3_solved)
-  for solver in [copy budi, copy dewi] { mark(solver, puzzle, row_1_solved) }
-  thread = ayu.send(Server.threads.start(puzzle, row_1, "It's a chair"))
-  reply = replied(citra, thread, "Nice start")
-  Fans { sari, ayu, budi, citra, dewi, puzzle, thread, reply }
+  mark(ayu, puzzle, marks)
+  thread = ayu.send(Server.threads.start(puzzle, area, words))
+  Forum { sari, ayu, budi, citra, dewi, puzzle, thread }
 }
 
-// Sari has published the chair, and the others have solved row 1. Ayu has started `thread` there
-// with "Start with the 1", which has the same id, and Citra's `reply` is "Nice start".
-pub data Chat {
-  sari: TestClient,
-  ayu: TestClient,
-  budi: TestClient,
-  citra: TestClient,
-  puzzle: Text,
-  thread: Text,
-  reply: Text,
+// The thread is on row 1, which everyone has solved, and Citra has replied "Nice start".
+pub fn Forum.on_row_1(words: CommentText = "Start with the 1") -> Forum {
+  forum = Forum(marks: row_1_solved, area: row_1, words: words)
+  Forum { budi, citra, dewi, puzzle, thread, .. } = forum
+  for solver in [copy budi, copy citra, copy dewi] { mark(solver, puzzle, row_1_solved) }
+  Forum { ..forum, reply: replied(citra, thread, "Nice start") }
 }
 
-pub fn Chat.new() -> Chat {
-  (sari, ayu, budi, citra) = (as_artist(), joined("Ayu"), joined("Budi"), joined("Citra"))
-  puzzle = published(sari)
-  for solver in [copy ayu, copy budi, copy citra] { mark(solver, puzzle, row_1_solved) }
-  thread = ayu.send(Server.threads.start(puzzle, row_1, "Start with the 1"))
-  reply = replied(citra, thread, "Nice start")
-  Chat { sari, ayu, budi, citra, puzzle, thread, reply }
+// The same, but Ayu has finished and written "It's a chair", and Citra has solved rows 1–3.
+pub fn Forum.with_spoiler() -> Forum {
+  forum = Forum.on_row_1(words: "It's a chair")
+  mark(forum.ayu, forum.puzzle, chair)
+  mark(forum.citra, forum.puzzle, rows_1_to_3_solved)
+  forum
 }
