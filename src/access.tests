@@ -13,7 +13,7 @@ import ./helpers/forum { Forum }
 import ./helpers/puzzles {
   changes_for, corner_solved, drawn, mark, published, requests_for_draft, rows_1_to_3, whole, wider,
 }
-import ./helpers/talk { Decision, call_to_decide, held_for, report, withdraw_latest }
+import ./helpers/talk { Decision, call_to_decide, held_for, report, reword, withdraw_latest }
 import ./main { play }
 import ./people
 import ./reading
@@ -218,7 +218,7 @@ fn set_up_users(name: Str) -> Customer {
   spam = user.send(Server.threads.start(puzzle, corner, "Spam"))
   admin.send(Server.comments.remove_all(spam, spam))
   thread = user.send(Server.threads.start(puzzle, corner, "Hello"))
-  _ = user.send(Server.comments.update(thread, thread, Edit.of("Hello", "Found by {name}")))
+  reword(user, thread, thread, "Hello", "Found by {name}")
   user.send(Server.reading.mark_read(thread, thread))
   admin.send(Server.threads.widen(thread, wider))
   user.send(Server.comments.remove_own(user.send(Server.threads.start(puzzle, corner, "Oops"))))

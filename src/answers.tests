@@ -9,19 +9,13 @@ import ./account
 import ./comments { CommentText }
 import ./helpers/forum { Forum }
 import ./helpers/puzzles { mark, row_1, rows_1_to_3, rows_1_to_3_solved }
-import ./helpers/tabs { begin_report, choose, open_thread, reply_box, square }
-import ./helpers/talk { comments_in, held, replied, report, texts_in, withdraw_latest }
+import ./helpers/tabs { begin_report, choose, click_all, open_thread, reply_box, square }
+import ./helpers/talk { comments_in, held, replied, report, reword, texts_in, withdraw_latest }
 import ./main { play }
 import ./reading
 import ./threads
 
 with scenarios
-
-// Returns the answer's id.
-fn answered(author: TestClient, thread: Str, id: Text, text: CommentText) -> Text {
-  author.send(Server.comments.reply(thread, text, id))
-  author.send(Server.comments.list(thread)).last()?.id else panic("it was just added")
-}
 
 fn answered_ids(reader: TestClient, thread: Str) -> List<Text?> {
   comments_in(reader, thread).map(it => it.answered_id)
@@ -29,10 +23,6 @@ fn answered_ids(reader: TestClient, thread: Str) -> List<Text?> {
 
 fn remove(person: TestClient, thread_id: Text, id: Text, text: CommentText) {
   person.send(Server.comments.remove(Seen.of(comments.Comment { thread_id, id, text })))
-}
-
-fn reword(author: TestClient, thread: Str, id: Str, was: CommentText, text: CommentText) {
-  _ = author.send(Server.comments.update(thread, id, Edit.of(was, text)))
 }
 
 fn outline_for(reader: TestClient, puzzle: Str) -> threads.Outline {
@@ -43,7 +33,7 @@ test "an answer is a reply that keeps pointing at its comment, through a restart
   play(() => {
     Forum { sari, ayu, budi, citra, puzzle, thread, reply, .. } = Forum.on_row_1()
     for reader in [copy ayu, copy citra] { reader.send(Server.reading.mark_read(thread, reply)) }
-    answer = answered(budi, thread, thread, "Why there?")
+    answer = replied(budi, thread, "Why there?", answering: thread)
     expect [ayu, budi, citra].map(it => outline_for(it, puzzle).has_news) == [true, false, true]
     expect outline_for(sari, puzzle).comment_count == 3
     budi.send(Server.comments.reply(thread, "Oh, I see"))
@@ -124,7 +114,7 @@ test "everyone sees the quotation above an answer, and none above a plain reply,
     with test_tabs {
   play(() => {
     Forum { sari, ayu, budi, citra, puzzle, thread, .. } = Forum.on_row_1()
-    _ = answered(budi, thread, thread, "Why there?")
+    _ = replied(budi, thread, "Why there?", answering: thread)
     budi.send(Server.comments.reply(thread, "Oh, I see"))
     if each(false, true) {
       kill()
@@ -142,7 +132,7 @@ test "a quotation follows an edit and a new name, which don't make its answer ed
     with test_tabs {
   play(() => {
     Forum { sari, ayu, budi, citra, puzzle, thread, .. } = Forum.on_row_1()
-    answer = answered(budi, thread, thread, "Why there?")
+    answer = replied(budi, thread, "Why there?", answering: thread)
     citra.send(Server.reading.mark_read(thread, answer))
     watching = open_thread(sari, puzzle, thread)
     reword(ayu, thread, thread, "Start with the 1", "Start on the left")
@@ -152,7 +142,7 @@ test "a quotation follows an edit and a new name, which don't make its answer ed
     expect not watching.has_text(post(3), "edited") and not outline_for(citra, puzzle).has_news
 
     own = open_thread(budi, puzzle, thread)
-    for button in ["Options for Budi's comment", "Edit"] { own.click(button) }
+    click_all(own, ["Options for Budi's comment", "Edit"])
     own.type("Your comment", "Why on the left?")
     own.click("Save")
     expect lines(own)[2..] == ["Ayu L: Start on the left", "Why on the left?"]
@@ -171,7 +161,7 @@ test "a quotation has 80 characters on one line, which don't count toward the an
   play(() => {
     Forum { ayu, budi, puzzle, thread, .. } = Forum.on_row_1()
     for (text, _) in cases {
-      _ = answered(budi, thread, replied(ayu, thread, text), "🪑".repeat(2_000))
+      _ = replied(budi, thread, "🪑".repeat(2_000), answering: replied(ayu, thread, text))
     }
 
     expect quotations(open_thread(budi, puzzle, thread)) == cases.map(it => "Ayu: {it.1}")
@@ -184,12 +174,12 @@ test "a quotation has no other in it, and leads to its comment by finger or by k
   is_by_finger = each(true, false)
   play(() => {
     Forum { ayu, budi, citra, puzzle, thread, .. } = Forum.on_row_1()
-    answer = answered(budi, thread, thread, "Why there?")
+    answer = replied(budi, thread, "Why there?", answering: thread)
     for _ in 0..3 {
       ayu.send(Server.comments.reply(thread, "On and on. ".repeat(100)))
     }
 
-    _ = answered(citra, thread, answer, "It's the only fit")
+    _ = replied(citra, thread, "It's the only fit", answering: answer)
     tab = open_thread(citra, puzzle, thread)
     tab.resize(360, 640)
     expect quotations(tab) == ["Ayu: Start with the 1", "Budi: Why there?"]
@@ -208,7 +198,7 @@ test "a quotation has no other in it, and leads to its comment by finger or by k
 test "a removed comment leaves nothing in its quotation, which is in no list" with test_tabs {
   play(() => {
     Forum { sari, budi, citra, puzzle, thread, reply, .. } = Forum.on_row_1()
-    _ = answered(budi, thread, thread, "Why there?")
+    _ = replied(budi, thread, "Why there?", answering: thread)
     tab = open_thread(citra, puzzle, thread)
     remove(sari, thread, thread, "Start with the 1")
     expect becomes_true(5s, () => {
@@ -229,7 +219,7 @@ test "a removed comment leaves nothing in its quotation, which is in no list" wi
 test "a held comment's words are in no quotation, and a held answer has none" with test_tabs {
   play(() => {
     Forum { sari, ayu, budi, citra, puzzle, thread, .. } = Forum.on_row_1()
-    answer = answered(budi, thread, thread, "Why there?")
+    answer = replied(budi, thread, "Why there?", answering: thread)
     report(citra, thread, thread, rows_1_to_3)
     tab = open_thread(budi, puzzle, thread)
     expect lines(tab) == ["Nice start", "Ayu: {held(rows_1_to_3)}", "Why there?"]
@@ -355,7 +345,7 @@ test "an answer to a comment that has since been removed isn't posted, and its w
     expect tab.value("Your reply") == "Thanks" and texts_in(sari, thread) == ["Start with the 1"]
 
     wait(1s)
-    for button in ["Cancel answering", "Reply"] { tab.click(button) }
+    click_all(tab, ["Cancel answering", "Reply"])
     expect lines(tab) == ["Start with the 1", "Thanks"]
   })
 }
@@ -464,7 +454,7 @@ test "an answer's words stay in the box through anything but sending them or lea
 test "a thread that closes forgets the choice, and shows no quotation" with test_tabs {
   play(() => {
     Forum { sari, budi, puzzle, thread, .. } = Forum.on_row_1()
-    _ = answered(budi, thread, thread, "Why there?")
+    _ = replied(budi, thread, "Why there?", answering: thread)
     tab = open_thread(budi, puzzle, thread)
     choose(tab, "Ayu")
     sari.send(Server.threads.widen(thread, rows_1_to_3))

@@ -6,8 +6,9 @@ import ../share/patch { corner }
 import ./account
 import ./helpers/accounts { id_of, invited, signed_in }
 import ./helpers/forum { Forum }
-import ./helpers/puzzles { corner_solved, mark, marks_of, published, wider }
-import ./helpers/talk { comments_in, expect_closed, texts_in }
+import ./helpers/puzzles { corner_solved, mark, marks_of, published, row_1, row_1_solved, wider }
+import ./helpers/tabs { click_all, open_thread }
+import ./helpers/talk { comments_in, expect_closed, reword, texts_in }
 import ./main { play }
 import ./people
 import ./solving
@@ -17,12 +18,6 @@ with scenarios
 
 fn last_post(client: TestClient, thread: Str) -> Readable {
   comments_in(client, thread).last() else panic("a thread is never empty")
-}
-
-fn reword(client: TestClient, comment: Comment, text: CommentText) {
-  _ = client.send(
-    Server.comments.update(comment.thread_id, comment.id, Edit.of(comment.text, text))
-  )
 }
 
 test "an author may edit and remove, the artist or an admin may remove, and each is offered just that" {
@@ -42,7 +37,9 @@ test "an author may edit and remove, the artist or an admin may remove, and each
       ayu.send(Server.comments.reply(thread, "Also…"))
       post = last_post(person, thread)
       expect (post.may_edit, post.may_remove) == (may_edit, may_remove)
-      expect may_edit != (reword(person, post.comment, "Edited") fails e and e.kind is :forbidden)
+      expect may_edit
+        != (reword(person, thread, post.comment.id, "Also…", "Edited") fails e
+          and e.kind is :forbidden)
       expect last_post(person, thread).is_edited == may_edit
       removing = Server.comments.remove(Seen.of(last_post(person, thread).comment))
       expect person.post_call(removing).status() == if may_remove { 200 } else { 403 }
@@ -55,7 +52,7 @@ test "an author can't edit a comment that has closed to them, or remove it by it
     Forum { sari, ayu, thread, .. } = Forum()
     comment = last_post(ayu, thread).comment
     sari.send(Server.threads.widen(thread, wider))
-    expect reword(ayu, comment, "Edited") fails e and e.kind is :forbidden
+    expect reword(ayu, thread, thread, comment.text, "Edited") fails e and e.kind is :forbidden
     expect ayu.send(Server.comments.remove(Seen.of(comment))) fails e and e.kind is :forbidden
   })
 }
@@ -79,7 +76,7 @@ test "a comment isn't removed if it has been edited since it was seen" {
   play(() => {
     Forum { sari, ayu, thread, .. } = Forum()
     seen = last_post(sari, thread).comment
-    reword(ayu, seen, "Sorry, I've taken the spoiler out.")
+    reword(ayu, thread, thread, seen.text, "Sorry, I've taken the spoiler out.")
     expect sari.send(Server.comments.remove(Seen.of(seen))) fails e
       and e.code == "changed_elsewhere"
   })
@@ -111,7 +108,7 @@ test "a solver's limit on comments holds back nobody else, no other thread and n
     for _ in 1..100 { ayu.send(replying) }
     expect ayu.send(replying) fails e
       and e.message == "You can have up to 100 comments in one conversation."
-    reword(ayu, last_post(ayu, thread).comment, "Edited")
+    reword(ayu, thread, last_post(ayu, thread).comment.id, "And this", "Edited")
     last = last_post(ayu, thread).comment
 
     for _ in 0..105 { sari.send(replying) }
@@ -133,12 +130,11 @@ test "a solver edits their comment, and the artist removes it and then the last 
     Forum { sari, ayu, puzzle, thread, .. } = Forum()
     wait(2h)
     sari.send(Server.comments.reply(thread, "Well spotted."))
-    tab = ayu.open_tab("/puzzles/{puzzle}?thread={thread}")
+    tab = open_thread(ayu, puzzle, thread)
     tab.click("Options for Sari's comment")
     expect tab.texts(css("[role=menuitem]")) == ["Answer this", "Report a spoiler"]
     tab.press("escape")
-    tab.click("Options for Ayu's comment")
-    tab.click("Edit")
+    click_all(tab, ["Options for Ayu's comment", "Edit"])
     tab.type("Your comment", "Look at the 5.")
     tab.click("Save")
     expect tab.texts(css(".words")) == ["Look at the 5.", "Well spotted."]
@@ -146,10 +142,10 @@ test "a solver edits their comment, and the artist removes it and then the last 
       == ["2 hours ago · edited", "Artist", "now"]
 
     artist = sari.open_tab(tab.address())
-    for button in ["Options for Ayu's comment", "Remove", "Remove it"] { artist.click(button) }
+    click_all(artist, ["Options for Ayu's comment", "Remove", "Remove it"])
     expect artist.is_visible("The first comment was removed.")
     wait(1s)
-    for button in ["Options for Sari's comment", "Remove", "Remove it"] { artist.click(button) }
+    click_all(artist, ["Options for Sari's comment", "Remove", "Remove it"])
     expect artist.has_text(css("#talk"), "Nobody has commented yet.")
   })
 }
@@ -174,7 +170,7 @@ test "words are only shown with their author's name, whichever comments are remo
     mark(budi, puzzle, corner_solved)
 
     // Each comment is just its author's name.
-    reword(ayu, last_post(ayu, thread).comment, "Ayu")
+    reword(ayu, thread, thread, "The 5 gives you this.", "Ayu")
     budi.send(Server.comments.reply(thread, "Budi"))
     sari.send(Server.comments.reply(thread, "Sari"))
     for i, post in comments_in(sari, thread) {
@@ -191,13 +187,10 @@ test "words are only shown with their author's name, whichever comments are remo
 
 // ## Taking back one's words
 
-const first_row = Patch { top: 0, left: 0, bottom: 0, right: 3 }
-const first_row_solved = "#... ???? ????"
-
 // Budi has finished. Ayu has solved only row 1, and written twice in a thread there, which Sari has
 // since widened to the whole grid.
 fn shut_out(has_budi_replied: Bool) -> Forum {
-  forum = Forum(marks: first_row_solved, area: first_row, words: "Call me on 0812 3456")
+  forum = Forum(marks: row_1_solved, area: row_1, words: "Call me on 0812 3456")
   Forum { sari, ayu, budi, puzzle, thread, .. } = forum
   mark(budi, puzzle, chair)
   if has_budi_replied {
@@ -213,11 +206,11 @@ test "an author takes their words back from a closed thread, without being shown
     with test_tabs {
   play(() => {
     Forum { ayu, budi, puzzle, thread, .. } = shut_out(has_budi_replied: true)
-    tab = ayu.open_tab("/puzzles/{puzzle}?thread={thread}")
-    for button in ["Remove my comments", "Cancel"] { tab.click(button) }
+    tab = open_thread(ayu, puzzle, thread)
+    click_all(tab, ["Remove my comments", "Cancel"])
     expect texts_in(budi, thread).size == 3
     wait(1s)
-    for button in ["Remove my comments", "Remove them"] { tab.click(button) }
+    click_all(tab, ["Remove my comments", "Remove them"])
     expect tab.is_visible("16 squares left to mark") and not tab.is_visible("Remove my comments")
     tab.click("All conversations")
     expect tab.texts(css(".thread.waiting small")) == ["Ayu · 1 comment"]
@@ -232,9 +225,9 @@ test "a closed thread and its outline go when its only author takes their words 
     with test_tabs {
   play(() => {
     Forum { ayu, budi, puzzle, thread, .. } = shut_out(has_budi_replied: false)
-    tab = ayu.open_tab("/puzzles/{puzzle}?thread={thread}")
+    tab = open_thread(ayu, puzzle, thread)
     expect tab.count(css(".outline")) == 1
-    for button in ["Remove my comments", "Remove them"] { tab.click(button) }
+    click_all(tab, ["Remove my comments", "Remove them"])
     expect tab.has_text(css("#talk"), "Nobody has commented yet.")
     expect tab.count(css(".outline")) == 0 and budi.send(Server.threads.list(puzzle)).is_empty()
   })
@@ -261,12 +254,10 @@ test "however a thread closes, anyone with comments in it can remove just theirs
       :marked_wrong => mark(author, puzzle, ".??? ???? ????")
     }
 
-    tab = author.open_tab("/puzzles/{puzzle}?thread={thread}")
+    tab = open_thread(author, puzzle, thread)
     has_some = posts.any(post => post.author == name)
     expect tab.is_visible("Remove my comments") == has_some
-    if has_some {
-      for button in ["Remove my comments", "Remove them"] { tab.click(button) }
-    }
+    if has_some { click_all(tab, ["Remove my comments", "Remove them"]) }
 
     expect sari.send(Server.comments.list(thread)) == posts.filter(post => post.author != name)
     expect_closed(author, puzzle)
@@ -279,7 +270,7 @@ test "an admin removes a comment once they've solved its patch, but can't edit o
     with test_tabs {
   play(() => {
     Forum { ayu, puzzle, thread, .. } =
-      Forum(marks: first_row_solved, area: first_row, words: "Something abusive")
+      Forum(marks: row_1_solved, area: row_1, words: "Something abusive")
     admin = signed_in("admin")
     comment = last_post(ayu, thread).comment
     admin.send(Server.people.set_disabled(id_of(admin, "Sari"), true))
@@ -291,16 +282,16 @@ test "an admin removes a comment once they've solved its patch, but can't edit o
         and e.message.starts_with("This opens once you've saved")
     }
 
-    mark(admin, puzzle, first_row_solved)
-    expect reword(admin, comment, "Edited") fails e and e.kind is :forbidden
+    mark(admin, puzzle, row_1_solved)
+    expect reword(admin, thread, thread, comment.text, "Edited") fails e and e.kind is :forbidden
     expect admin.send(Server.threads.widen(thread, Patch.whole(4, 5))) fails e
       and e.kind is :forbidden
     expect last_post(admin, thread).may_remove
 
-    tab = admin.open_tab("/puzzles/{puzzle}?thread={thread}")
+    tab = open_thread(admin, puzzle, thread)
     tab.click("Options for Ayu's comment")
     expect not tab.is_visible("Edit") and not tab.is_visible("Widen the outline")
-    for button in ["Remove", "Remove it"] { tab.click(button) }
+    click_all(tab, ["Remove", "Remove it"])
     expect ayu.send(Server.threads.list(puzzle)).is_empty()
   })
 }
@@ -313,7 +304,7 @@ fn covered_in_outlines() -> Forum {
   forum = Forum()
   Forum { ayu, budi, puzzle, thread, .. } = forum
   for solver in [copy ayu, copy budi] { mark(solver, puzzle, chair) }
-  for area in [first_row, wider] { _ = ayu.send(Server.threads.start(puzzle, area, "Look")) }
+  for area in [row_1, wider] { _ = ayu.send(Server.threads.start(puzzle, area, "Look")) }
   budi.send(Server.comments.reply(thread, "Please stop."))
   his = budi.send(Server.threads.start(puzzle, corner, "A nice start."))
   ayu.send(Server.comments.reply(his, "It's a chair"))
@@ -333,13 +324,11 @@ test "the artist removes all that one solver wrote on a puzzle, and nothing else
     mark(ayu, twin, corner_solved)
     _ = ayu.send(Server.threads.start(twin, corner, "Here too"))
 
-    tab = sari.open_tab("/puzzles/{puzzle}?thread={thread}")
-    for button in ["Options for Ayu's comment", remove_all_label, "Cancel"] { tab.click(button) }
+    tab = open_thread(sari, puzzle, thread)
+    click_all(tab, ["Options for Ayu's comment", remove_all_label, "Cancel"])
     expect all_texts(sari, puzzle).size == 4
     wait(1s)
-    for button in ["Options for Ayu's comment", remove_all_label, "Remove them all"] {
-      tab.click(button)
-    }
+    click_all(tab, ["Options for Ayu's comment", remove_all_label, "Remove them all"])
 
     expect tab.texts(css(".words")) == ["Please stop."]
 
@@ -374,9 +363,9 @@ test "one removal clears a solver from a puzzle, wherever they've written" (scri
 
     by_others =
       all_texts(sari, puzzle).map(texts => texts.filter(it => it is "By budi" | "By sari"))
-    tab = sari.open_tab("/puzzles/{puzzle}?thread={thread}")
+    tab = open_thread(sari, puzzle, thread)
     tab.click(css(".posts > li:first-child .byline button[aria-haspopup]"))
-    for button in [remove_all_label, "Remove them all"] { tab.click(button) }
+    click_all(tab, [remove_all_label, "Remove them all"])
     expect all_texts(sari, puzzle) == by_others.filter(texts => not texts.is_empty())
   })
 }

@@ -3,14 +3,13 @@ import tasks
 import test_tabs { css }
 import server/scenarios { Call, TestClient, becomes_true, kill, start, wait }
 import ../share/grid { chair, grid_of }
-import ./comments
 import ./helpers/accounts { id_of, invited, signed_in }
 import ./helpers/forum { Forum }
 import ./helpers/puzzles { mark, published, row_1, row_1_solved, rows_1_to_2, rows_1_to_3, whole }
-import ./helpers/tabs { begin_report }
+import ./helpers/tabs { begin_report, open_thread }
 import ./helpers/talk {
-  Decision, call_to_decide, decide, expect_closed, held, held_for, outcomes, report, sent_by,
-  texts_in, withdraw_latest,
+  Decision, call_to_decide, decide, expect_closed, held, held_for, outcomes, report, reword,
+  sent_by, texts_in, withdraw_latest,
 }
 import ./main { play }
 import ./people
@@ -23,10 +22,6 @@ fn words_for(artist: TestClient) -> List<Text> {
   words = held_for(artist).map(it => Text(it.case.text))
   expect artist.send(Server.deciding.count()) == words.size
   words
-}
-
-fn reword(author: TestClient, thread: Str, id: Str, was: CommentText, text: CommentText) {
-  _ = author.send(Server.comments.update(thread, id, Edit.of(was, text)))
 }
 
 test "a held comment is listed once, with its present words, its hold and each report" {
@@ -345,10 +340,10 @@ test "nothing that a reporter or the artist presses breaks the page" with test_t
   play(() => {
     Forum { sari, budi, citra, puzzle, thread, reply, .. } = Forum.with_spoiler()
     for id in [copy thread, reply] { report(budi, thread, id, rows_1_to_3) }
-    tab = citra.open_tab("/puzzles/{puzzle}?thread={thread}")
+    tab = open_thread(citra, puzzle, thread)
     begin_report(tab, "Ayu")
     tab.run_random_steps(40)
-    budi.open_tab("/puzzles/{puzzle}?thread={thread}").run_random_steps(30)
+    open_thread(budi, puzzle, thread).run_random_steps(30)
     sari.open_tab("/reports").run_random_steps(30)
   })
 }

@@ -3,15 +3,15 @@ import test_tabs { css }
 import server/scenarios { TestClient, becomes_true, kill, start }
 import ../share/grid { Change, Square }
 import ./comments
-import ./gallery
 import ./helpers/accounts { signed_in }
 import ./helpers/forum { Forum }
 import ./helpers/puzzles {
   mark, row_1, row_1_solved, rows_1_to_3, rows_1_to_3_solved, rub_out, whole,
 }
+import ./helpers/tabs { open_thread }
 import ./helpers/talk {
-  comments_in, expect_closed, gists_on, held, outcomes, replied, report, sent_by, texts_in,
-  withdraw_latest,
+  comments_in, expect_closed, gists_on, held, is_new_to, outcomes, replied, report, reword, sent_by,
+  texts_in, withdraw_latest,
 }
 import ./main { play }
 import ./reading
@@ -44,7 +44,7 @@ test "a reported comment is held from those who haven't solved its hold, through
     }
 
     for solver in [budi, copy dewi] { solver.send(Server.comments.reply(thread, "Hi")) }
-    _ = ayu.send(Server.comments.update(thread, thread, Edit.of("It's a chair", "It's a stool")))
+    reword(ayu, thread, thread, "It's a chair", "It's a stool")
     expect texts_in(dewi, thread) == [held(rows_1_to_3), "Nice start", "Hi", "Hi"]
     mark(dewi, puzzle, rows_1_to_3_solved)
     expect texts_in(dewi, thread)[0] == "It's a stool"
@@ -57,7 +57,7 @@ test "an author reads their held comment without solving its hold, but only in a
   play(() => {
     Forum { budi, citra, puzzle, thread, reply, .. } = Forum.with_spoiler()
     report(budi, thread, reply, whole)
-    _ = citra.send(Server.comments.update(thread, reply, Edit.of("Nice start", "Good start")))
+    reword(citra, thread, reply, "Nice start", "Good start")
     expect texts_in(citra, thread) == ["It's a chair", "Good start"]
     rub_out(citra, puzzle, Square { row: 0, column: 0 })
     expect_closed(citra, puzzle)
@@ -148,12 +148,6 @@ test "a reporter keeps the 20 reports that were settled last, however long ago t
 
 // ## What's new
 
-fn is_new_to(client: TestClient, puzzle: Str) -> Bool {
-  has_news = client.send(Server.threads.list(puzzle))[0].has_news
-  expect client.send(Server.gallery.list(none)).cards[0].new_count == if has_news { 1 } else { 0 }
-  has_news
-}
-
 test "a held reply isn't new, and is once it's released, even after a visit" with test_tabs {
   play(() => {
     Forum { budi, dewi, puzzle, thread, reply, .. } = Forum.with_spoiler()
@@ -177,7 +171,7 @@ test "an unread comment is still new behind held ones, until it has been shown" 
     Forum { ayu, budi, dewi, puzzle, thread, reply, .. } = Forum.with_spoiler()
     for id in [reply, replied(ayu, thread, "Four legs")] { report(budi, thread, id, whole) }
     expect is_new_to(dewi, puzzle)
-    _ = dewi.open_tab("/puzzles/{puzzle}?thread={thread}")
+    _ = open_thread(dewi, puzzle, thread)
     expect becomes_true(5s, () => not is_new_to(dewi, puzzle))
   })
 }

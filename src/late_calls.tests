@@ -234,7 +234,7 @@ test "so does a dialog that edits something" {
 
     for (address, buttons, field) in dialogs {
       tab = sari.open_tab(address)
-      for button in buttons { tab.click(button) }
+      click_all(tab, buttons)
       tab.type(field, "First")
       tab.set_network(:late_request(5s))
       tab.click("Save")

@@ -7,6 +7,7 @@ import ./helpers/accounts {
 }
 import ./helpers/forum { Forum }
 import ./helpers/puzzles { mark }
+import ./helpers/tabs { click_all }
 import ./main { play }
 import ./people
 import ./reset
@@ -25,11 +26,9 @@ test "an admin invites someone as an artist, demotes them, and disables them"
 
     ann = signed_in("ann")
     expect ann.send(Server.people.list()).size == 2
-    office.click("Manage ann@example.com")
-    office.click("Make solver")
+    click_all(office, ["Manage ann@example.com", "Make solver"])
     expect ann.send(Server.people.list()) fails e and e.kind is :forbidden
-    office.click("Manage ann@example.com")
-    office.click("Disable")
+    click_all(office, ["Manage ann@example.com", "Disable"])
     expect ann.send(Server.people.list()) fails e and e.kind is :signed_out
   })
 }

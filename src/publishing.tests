@@ -5,7 +5,7 @@ import ./drafts
 import ./gallery
 import ./helpers/accounts { as_artist, joined, signed_in }
 import ./helpers/puzzles { changes_for, drawn, mark, published }
-import ./helpers/tabs { shows, square }
+import ./helpers/tabs { click_all, shows, square }
 import ./helpers/talk { expect_closed }
 import ./main { play }
 import ./threads
@@ -79,8 +79,7 @@ test "an artist draws, is shown what's ambiguous, mends it and publishes" with t
   set_time_limit(2m)
   play(() => {
     tab = as_artist().open_tab("/")
-    tab.click("Studio")
-    tab.click("New drawing")
+    click_all(tab, ["Studio", "New drawing"])
     tab.type("Title", "Tangga")
     tab.type("Width", "4")
     tab.type("Height", "3")
@@ -144,8 +143,7 @@ test "an artist renames, resizes and deletes a draft" with test_tabs {
     tab.type("Height", "3")
     tab.click("Save")
     expect tab.texts(css("h1")) == ["Bangku"] and shows(tab, "#.... #.... ####.")
-    tab.click("Delete draft")
-    tab.click("Delete")
+    click_all(tab, ["Delete draft", "Delete"])
     expect tab.is_visible("You have no drafts.")
   })
 }
@@ -156,7 +154,7 @@ test "a closing note opens only with the last square" with test_tabs {
     tab = sari.open_tab("/studio/{drawn(sari, "Kursi", chair).id}")
     tab.click("Edit details")
     tab.type("Closing note", "My grandmother's chair.")
-    for button in ["Save", "Publish", "Publish for good"] { tab.click(button) }
+    click_all(tab, ["Save", "Publish", "Publish for good"])
 
     id = copy ayu.send(Server.gallery.list(none)).cards[0].id
     mark(ayu, id, "#... #... #### #..# #..?")

@@ -2,14 +2,10 @@ import test_tabs { css }
 import server/scenarios { TestClient, becomes_true }
 import ./comments
 import ./helpers/forum { Forum }
+import ./helpers/talk { is_new_to }
 import ./main { play }
-import ./threads
 
 with scenarios
-
-fn is_new_to(client: TestClient, puzzle: Str) -> Bool {
-  client.send(Server.threads.list(puzzle))[0].has_news
-}
 
 test "a comment is new to those who can read it, but not to its author" {
   play(() => {

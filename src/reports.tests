@@ -8,7 +8,7 @@ import ./helpers/forum { Forum }
 import ./helpers/puzzles {
   mark, published, row_1, row_1_solved, rows_1_to_2, rows_1_to_3, rub_out, whole,
 }
-import ./helpers/tabs { begin_report, shows, square }
+import ./helpers/tabs { begin_report, click_all, open_thread, shows, square }
 import ./helpers/talk { decide, held, replied, report, sent_by, withdraw_latest }
 import ./main { play }
 import ./threads
@@ -114,7 +114,7 @@ test "a solver drags out a report on a phone, which marks no square and holds th
   set_time_limit(2m)
   play(() => {
     Forum { budi, dewi, puzzle, thread, .. } = Forum.with_spoiler()
-    tab = budi.open_tab("/puzzles/{puzzle}?thread={thread}")
+    tab = open_thread(budi, puzzle, thread)
     watching = dewi.open_tab(tab.address())
     tab.resize(360, 800)
     begin_report(tab, "Ayu")
@@ -137,7 +137,7 @@ test "a solver drags out a report on a phone, which marks no square and holds th
 test "a report can be made with the keyboard alone" with test_tabs {
   play(() => {
     Forum { ayu, puzzle, thread, reply, .. } = Forum.with_spoiler()
-    tab = ayu.open_tab("/puzzles/{puzzle}?thread={thread}")
+    tab = open_thread(ayu, puzzle, thread)
     tab.focus("Options for Citra's comment")
     for key in "enter down enter".words() { tab.press(key) }
     expect tab.is_focused(square(1, 1))
@@ -157,7 +157,7 @@ test "a long note is refused and kept, and a second report is refused before it'
     with test_tabs {
   play(() => {
     Forum { sari, citra, puzzle, thread, .. } = Forum.with_spoiler()
-    tab = citra.open_tab("/puzzles/{puzzle}?thread={thread}")
+    tab = open_thread(citra, puzzle, thread)
     begin_report(tab, "Citra")
     tab.click("Whole picture")
     tab.type(note_label, "x".repeat(301))
@@ -195,7 +195,7 @@ test "the board goes back to marking if the comment is held, removed or closed d
   interruption = each(Interruption.held, :removed, :closed)
   play(() => {
     forum = Forum.with_spoiler()
-    tab = forum.budi.open_tab("/puzzles/{forum.puzzle}?thread={forum.thread}")
+    tab = open_thread(forum.budi, forum.puzzle, forum.thread)
     begin_report(tab, "Ayu")
     expect not tab.is_visible("Fill")
     interrupt(forum, interruption)
@@ -238,7 +238,7 @@ test "a drag that's begun for a report marks nothing, however the report is inte
   (interruption, hand) = (each(Interruption.all), each(Hand.all))
   play(() => {
     forum = Forum.with_spoiler()
-    tab = forum.budi.open_tab("/puzzles/{forum.puzzle}?thread={forum.thread}")
+    tab = open_thread(forum.budi, forum.puzzle, forum.thread)
     begin_report(tab, "Ayu")
     drag_through(tab, hand, () => interrupt(forum, interruption))
     expect shows(tab, "#... ???? ???? ???? ????")
@@ -274,7 +274,7 @@ test "a reporter sees what became of each report, and withdraws one from a close
     report(budi, thread, thread, whole, note: "Names it")
     decide(sari, :widen)
 
-    tab = budi.open_tab("/puzzles/{puzzle}?thread={thread}")
+    tab = open_thread(budi, puzzle, thread)
     expect tab.is_visible("4 squares left to mark")
     expect tab.texts(css(".own-reports :is(strong, small, p, .badge, button)")) == [
       "Rows 1–5, columns 1–4", "Conversation A", "Names it", "Waiting", "Withdraw",
@@ -284,8 +284,7 @@ test "a reporter sees what became of each report, and withdraws one from a close
     ]
 
     expect not tab.received_text().contains("chair")
-    tab.click("Withdraw your report of rows 1–5, columns 1–4")
-    tab.click("All conversations")
+    click_all(tab, ["Withdraw your report of rows 1–5, columns 1–4", "All conversations"])
     expect tab.texts(css(".own-reports .badge")) == ["Widened", "Dismissed", "Removed"]
     expect not ayu.open_tab("/puzzles/{puzzle}").is_visible("Your reports")
   })

@@ -2,6 +2,7 @@ import test_tabs { open_tab }
 import server/scenarios { anonymous, checkpoint }
 import ./account
 import ./helpers/accounts { joined, mailed_code, sign_in_by_form }
+import ./helpers/tabs { click_all }
 import ./main { play }
 
 test "a mailed link replaces a forgotten password, and works once" with scenarios, test_tabs {
@@ -14,8 +15,7 @@ test "a mailed link replaces a forgotten password, and works once" with scenario
 
     tab.visit("/reset#{code}")
     tab.type("Password", "another-password")
-    tab.click("Set password")
-    tab.click("Sign in with it")
+    click_all(tab, ["Set password", "Sign in with it"])
     sign_in_by_form(tab, "ann", "another-password")
     expect tab.is_visible("Sign out")
     expect old_session.send(Server.account.my_name()) fails e and e.kind is :signed_out

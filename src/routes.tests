@@ -8,8 +8,7 @@ import ./deciding
 import ./helpers/accounts { as_artist, joined, signed_in }
 import ./helpers/puzzles { mark, marks_of, published, whole }
 import ./helpers/talk {
-  Decision, call_to_decide, comments_in, decide, gists_on, held, held_for, report, sent_by,
-  texts_in,
+  Decision, call_to_decide, comments_in, gists_on, held, held_for, sent_by, texts_in,
 }
 import ./main { play }
 import ./reports

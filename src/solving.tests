@@ -4,7 +4,7 @@ import server/scenarios { TestClient, becomes_true, kill, start, wait }
 import ../share/grid { Mark, chair, grid_of }
 import ./helpers/accounts { as_artist, joined, signed_in }
 import ./helpers/puzzles { mark, marks_of, published }
-import ./helpers/tabs { marks_shown, shows, square }
+import ./helpers/tabs { click_all, marks_shown, shows, square }
 import ./main { play }
 
 with scenarios
@@ -83,8 +83,7 @@ test "a solver fills, crosses out and rubs out squares, which are saved" with te
     tab.click(square(1, 1))
     tab.click(square(2, 4))
     tab.right_click(square(1, 2))
-    tab.click("Row 2, column 4: filled")
-    tab.click("Empty")
+    click_all(tab, ["Row 2, column 4: filled", "Empty"])
     tab.click(square(5, 3))
     expect tab.count(css(".clue.matched")) == 1 and tab.count(css("#row-0.matched")) == 1
     expect tab.is_visible("Saved") and marks_of(ayu, id) == grid_of("#.?? ???? ???? ???? ??.?")
@@ -172,8 +171,7 @@ test "a solver who has only filled squares is shown how to finish, and can start
     tab.click(square(1, 1))
     expect shows(tab, chair)
 
-    tab.click("Start over")
-    tab.click("Rub it all out")
+    click_all(tab, ["Start over", "Rub it all out"])
     expect marks_of(ayu, id) == Grid(4, 5)
   })
 }
@@ -227,8 +225,7 @@ test "marks that weren't saved can be saved from the middle of a new comment" wi
     tab.click(square(1, 1))
     tab.type("Your comment", "Start here.")
     expect tab.is_visible("Not saved")
-    tab.click("Save now")
-    tab.click("Post")
+    click_all(tab, ["Save now", "Post"])
     expect tab.texts(css(".words")) == ["Start here."]
   })
 }

@@ -7,7 +7,7 @@ import ./account
 import ./helpers/accounts { signed_in }
 import ./helpers/forum { Forum }
 import ./helpers/puzzles { corner_solved, mark, published, wider }
-import ./helpers/tabs { shows, square }
+import ./helpers/tabs { click_all, open_thread, shows, square }
 import ./helpers/talk { comments_in, expect_closed, gists_on, texts_in }
 import ./main { play }
 
@@ -301,7 +301,7 @@ test "one solver's long name doesn't push the puzzle off another's phone" with t
 test "a link to a closed thread says how to open it" with test_tabs {
   play(() => {
     Forum { budi, puzzle, thread, .. } = Forum()
-    tab = budi.open_tab("/puzzles/{puzzle}?thread={thread}")
+    tab = open_thread(budi, puzzle, thread)
     expect tab.is_visible("4 squares left to mark") and not tab.is_visible("Reply")
     expect not tab.received_text().contains("The 5 gives")
   })
@@ -311,8 +311,7 @@ test "the artist widens an outline, and it closes on a solver who is typing a re
     with test_tabs {
   play(() => {
     Forum { sari, ayu, puzzle, thread, .. } = Forum()
-    address = "/puzzles/{puzzle}?thread={thread}"
-    (artist, solver) = (sari.open_tab(address), ayu.open_tab(address))
+    (artist, solver) = (open_thread(sari, puzzle, thread), open_thread(ayu, puzzle, thread))
     solver.type("Your reply", "Half a thought")
     expect solver.is_visible("The 5 gives you this.") and not solver.is_visible("Widen the outline")
 
@@ -320,8 +319,7 @@ test "the artist widens an outline, and it closes on a solver who is typing a re
     expect artist.is_disabled("Widen")
     artist.click(square(3, 2))
     expect artist.is_visible("New outline: rows 1–3, columns 1–2")
-    artist.click("Widen")
-    artist.click("Widen for good")
+    click_all(artist, ["Widen", "Widen for good"])
     expect artist.texts(css("#talk h2 span")) == ["A", "Rows 1–3, columns 1–2"]
 
     expect becomes_true(5s, () => solver.is_visible("2 squares left to mark"))
@@ -334,8 +332,6 @@ test "nothing that a solver or the artist presses breaks the page" with test_tab
   set_time_limit(5m)
   play(() => {
     Forum { sari, ayu, puzzle, thread, .. } = Forum()
-    for person in [ayu, sari] {
-      person.open_tab("/puzzles/{puzzle}?thread={thread}").run_random_steps(80)
-    }
+    for person in [ayu, sari] { open_thread(person, puzzle, thread).run_random_steps(80) }
   })
 }

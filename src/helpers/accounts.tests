@@ -9,6 +9,7 @@ import ../account { UserName }
 import ../people
 import ../reset
 import ../roles { Role }
+import ./tabs { click_all }
 
 // `Server.FILE.NAME(…)` makes the call that the page would. A client's `send` sends it and returns
 // the result, or fails as it would on the page. `post_call` returns the whole reply.
@@ -84,8 +85,7 @@ pub fn sign_in_by_form(tab: BrowserTab, name: Str, password: Str) {
 }
 
 pub fn rename_by_form(tab: BrowserTab, person: Str, name: Str) {
-  tab.click("Manage {person}@example.com")
-  tab.click("Rename")
+  click_all(tab, ["Manage {person}@example.com", "Rename"])
   tab.type("New name", name)
   tab.click("Save")
 }

@@ -27,7 +27,7 @@ pub fn marks_shown(tab: BrowserTab, width: Int) -> List<Mark> {
 }
 
 pub fn choose(tab: BrowserTab, author: Str) {
-  for button in ["Options for {author}'s comment", "Answer this"] { tab.click(button) }
+  click_all(tab, ["Options for {author}'s comment", "Answer this"])
 }
 
 // What the reply box says that it's answering, and what's typed in it.

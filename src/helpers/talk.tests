@@ -1,16 +1,26 @@
 // Writing, reading, reporting and deciding, by the calls that the page would make.
-import calls { Seen }
+import calls { Edit, Seen }
 import server/scenarios { Call, TestClient }
 import ../../share/patch { Patch }
 import ../comments { CommentText, Readable }
 import ../deciding { Case, HeldComment }
+import ../gallery
 import ../reports { NoteText, Outcome, Sent }
 import ../threads
 
 // Returns the reply's id.
-pub fn replied(author: TestClient, thread: Str, text: CommentText) -> Text {
-  author.send(Server.comments.reply(thread, text))
+pub fn replied(
+  author: TestClient,
+  thread: Str,
+  text: CommentText,
+  answering: Text? = none,
+) -> Text {
+  author.send(Server.comments.reply(thread, text, answering))
   author.send(Server.comments.list(thread)).last()?.id else panic("it was just added")
+}
+
+pub fn reword(author: TestClient, thread: Str, id: Str, was: CommentText, text: CommentText) {
+  _ = author.send(Server.comments.update(thread, id, Edit.of(was, text)))
 }
 
 // For a thread in which nothing is held from this client.
@@ -45,6 +55,13 @@ pub fn expect_closed(client: TestClient, puzzle: Str) {
   expect outline.preview is none
   expect texts_in(client, outline.id) fails e and e.message.contains("opens once you've saved")
   expect client.send(Server.comments.reply(outline.id, "Hi")) fails e and e.kind is :forbidden
+}
+
+// For the puzzle's first thread. The gallery has to agree with the list.
+pub fn is_new_to(client: TestClient, puzzle: Str) -> Bool {
+  has_news = client.send(Server.threads.list(puzzle))[0].has_news
+  expect client.send(Server.gallery.list(none)).cards[0].new_count == if has_news { 1 } else { 0 }
+  has_news
 }
 
 // ## Reports
