@@ -90,15 +90,15 @@ test "the server agrees with the model once comments are held" (steps: Steps) {
 
 fn compare(steps: [(Person, Step)]) {
   play(() => {
-    clients = [joined("Ayu"), signed_in("admin"), as_artist()]
+    clients: List<TestClient> = [joined("Ayu"), signed_in("admin"), as_artist()]
     puzzle = published(clients[Int(Person.sari)])
     var model = Model {}
     for i, (person, step) in steps {
       if model.talks.is_empty() {
-        model.take_step(clients, :sari, puzzle, :comment(:back), "Welcome")
+        model.take_step(Turn { clients, puzzle, person: :sari, text: "Welcome" }, :comment(:back))
       }
 
-      model.take_step(clients, person, puzzle, step, "Step {i}")
+      model.take_step(Turn { clients, puzzle, person, text: "Step {i}" }, step)
       for viewer in Person.all {
         model.expect_view(clients[Int(viewer)], viewer, puzzle)
         model.expect_reports(clients[Int(viewer)], viewer, puzzle)
@@ -107,145 +107,33 @@ fn compare(steps: [(Person, Step)]) {
   })
 }
 
-fn Model.take_step(
-  edit self,
-  clients: [TestClient],
-  person: Person,
-  puzzle: Str,
-  step: Step,
-  text: comments.CommentText,
-) {
-  (client, artist) = (clients[Int(person)], clients[Int(Person.sari)])
+// ## Steps
+// Each `try_` makes its call, expects the reply that the model predicts, and updates the model.
+
+// Who is taking a step, and the words that they use if it needs any.
+data Turn { clients: List<TestClient>, puzzle: Text, person: Person, text: comments.CommentText }
+
+fn Turn.client(self) -> TestClient { @clients[Int(@person)] }
+fn Turn.artist(self) -> TestClient { @clients[Int(Person.sari)] }
+
+fn Model.take_step(edit self, turn: Turn, step: Step) {
   match step {
-    :solve(area) => @save(client, person, puzzle, area, none)
-    :paint(area, mark) => @save(client, person, puzzle, area, mark)
-    :comment(area) => {
-      reply = client.post_call(Server.threads.start(puzzle, area.patch, text))
-      is_allowed = area != :too_wide and @is_open(person, area.patch)
-      expect was_accepted(reply) == is_allowed
-      if is_allowed {
-        @talks.push(Talk {
-          id: reply.text_at(""),
-          patch: area.patch,
-          comments: [Said { id: reply.text_at(""), author: person, text }],
-        })
-      }
-    }
-    :reply(thread) => {
-      at = Int(thread) % @talks.size
-      is_allowed = @is_open(person, @talks[at].patch)
-      expect was_accepted(client.post_call(Server.comments.reply(@talks[at].id, text)))
-        == is_allowed
-      if is_allowed {
-        id = copy comments_in(artist, @talks[at].id)[@talks[at].comments.size].comment.id
-        @talks[at].comments.push(Said { id, author: person, text })
-      }
-    }
-    :answer(thread, chosen_thread, comment) => {
-      (at, (chosen_at, position)) = (Int(thread) % @talks.size, @choose(chosen_thread, comment))
-      chosen = copy @talks[chosen_at].comments[position]
-      reply = client.post_call(Server.comments.reply(@talks[at].id, text, chosen.id))
-      if chosen_at != at {
-        expect reply.status() == if @is_open(person, @talks[at].patch) { 404 } else { 403 }
-      } else if @can_read(person, @talks[at], chosen) {
-        expect was_accepted(reply)
-        id = copy comments_in(artist, @talks[at].id)[@talks[at].comments.size].comment.id
-        @talks[at].comments.push(Said { id, author: person, text, answers: chosen.id })
-      } else {
-        expect not was_accepted(reply)
-      }
-    }
-    :remove(thread, comment) => {
-      (at, position) = @choose(thread, comment)
-      is_allowed = @can_read(person, @talks[at], @talks[at].comments[position])
-        and (@talks[at].comments[position].author == person or person is :sari | :admin)
-      seen = Seen.of(comments_in(artist, @talks[at].id)[position].comment)
-      expect was_accepted(client.post_call(Server.comments.remove(seen))) == is_allowed
-      if is_allowed { @talks[at].comments.remove(position) }
-    }
-    :remove_own(thread) => {
-      edit talk = @talks[Int(thread) % @talks.size]
-      expect client.post_call(Server.comments.remove_own(talk.id)).status()
-        == if talk.comments.any(it => it.author == person) { 200 } else { 404 }
-      talk.comments.retain(it => it.author != person)
-    }
-    :remove_all(thread, comment) => {
-      (at, position) = @choose(thread, comment)
-      author = @talks[at].comments[position].author
-      is_allowed = person == :sari and author != :sari
-      id = copy comments_in(artist, @talks[at].id)[position].comment.id
-      expect was_accepted(client.post_call(Server.comments.remove_all(@talks[at].id, id)))
-        == is_allowed
-      if is_allowed {
-        for edit talk in @talks { talk.comments.retain(it => it.author != author) }
-      }
-    }
-    :widen(thread, area) => {
-      talk = copy @talks[Int(thread) % @talks.size]
-      is_allowed = person == :sari and area != :too_wide and is_within(talk.patch, area.patch)
-      expect was_accepted(client.post_call(Server.threads.widen(talk.id, area.patch))) == is_allowed
-      if is_allowed { @widen(talk.id, area.patch) }
-    }
+    :solve(area) => @try_marks(turn, area, none)
+    :paint(area, mark) => @try_marks(turn, area, mark)
+    :comment(area) => @try_comment(turn, area)
+    :reply(thread) => @try_reply(turn, thread)
+    :answer(thread, chosen_thread, comment) => @try_answer(turn, thread, chosen_thread, comment)
+    :remove(thread, comment) => @try_remove(turn, thread, comment)
+    :remove_own(thread) => @try_remove_own(turn, thread)
+    :remove_all(thread, comment) => @try_remove_all(turn, thread, comment)
+    :widen(thread, area) => @try_widen(turn, thread, area)
+    :reword(thread, comment, is_same) => @try_reword(turn, thread, comment, is_same)
+    :report(thread, comment, area) => @try_report(turn, thread, comment, area)
+    :withdraw(report) => @try_withdraw(turn, report)
+    :decide(report, decision) => @try_decide(turn, report, decision)
     :crash => {
       kill()
       start([])
-    }
-    :reword(thread, comment, is_same) => {
-      (at, position) = @choose(thread, comment)
-      said = copy @talks[at].comments[position]
-      was = comments.CommentText.of(said.text) else panic("it was saved")
-      change = Edit.of(was, if is_same { was } else { text })
-      is_allowed = said.author == person and @is_open(person, @talks[at].patch)
-      expect was_accepted(client.post_call(Server.comments.update(@talks[at].id, said.id, change)))
-        == is_allowed
-      if is_allowed and not is_same {
-        @talks[at].comments[position] = Said { ..said, text, is_dismissed: false }
-      }
-    }
-    :report(thread, comment, area) => {
-      (at, position) = @choose(thread, comment)
-      (talk, said) = (copy @talks[at], copy @talks[at].comments[position])
-      own = @waiting.filter(it => it.sender == person)
-      is_allowed = person != :sari
-        and @can_read(person, talk, said)
-        and not said.is_dismissed
-        and area != :too_wide
-        and is_within(talk.patch, area.patch)
-        and not is_within(area.patch, talk.patch)
-        and own.size < 5
-        and not own.any(it => it.comment_id == said.id)
-      note = reports.NoteText.of(text) else panic("it's short")
-      expect was_accepted(client.post_call(Server.reports.send(talk.id, said.id, area.patch, note)))
-        == is_allowed
-      if is_allowed {
-        @waiting.push(Flag {
-          sender: person,
-          talk_id: talk.id,
-          comment_id: said.id,
-          patch: area.patch,
-          note,
-        })
-      }
-    }
-    :withdraw(report) => {
-      flag = @choose_flag(report) else return
-      sent = sent_by(clients[Int(flag.sender)], puzzle).first_where(it => it.note == flag.note)
-        else panic("it's waiting")
-      expect client.post_call(Server.reports.withdraw(flag.talk_id, flag.comment_id, sent.id))
-          .status()
-        == if person == flag.sender { 200 } else { 404 }
-      if person == flag.sender { @waiting.retain(it => it != flag) }
-    }
-    :decide(report, decision) => {
-      flag = @choose_flag(report) else return
-      listed = held_for(artist).first_where(it => it.case.comment_id == flag.comment_id)
-        else panic("it's held")
-      if person != :sari {
-        expect not was_accepted(call_to_decide(client, decision, listed.case).send())
-      }
-
-      expect was_accepted(call_to_decide(artist, decision, listed.case).send())
-      @decide(flag, decision)
     }
   }
 
@@ -253,6 +141,218 @@ fn Model.take_step(
   left = @talks.flat_map(talk => talk.comments.map(it => it.id))
   @settle(:removed, flag => not left.has(flag.comment_id))
 }
+
+// Without a mark, each square gets its right one.
+fn Model.try_marks(edit self, turn: Turn, area: Area, mark: Mark?) {
+  Turn { person, puzzle, .. } = turn
+  changes =
+    area.patch.squares().map(square => Change { square, mark: mark else right_mark(square) })
+  is_allowed = person != :sari and area != :too_wide
+  expect was_accepted(turn.client().post_call(Server.solving.save_marks(puzzle, changes)))
+    == is_allowed
+  if is_allowed {
+    for change in changes { @marks[(person, change.square)] = change.mark }
+  }
+}
+
+fn Model.try_comment(edit self, turn: Turn, area: Area) {
+  Turn { person, puzzle, text, .. } = turn
+  reply = turn.client().post_call(Server.threads.start(puzzle, area.patch, text))
+  is_allowed = area != :too_wide and @is_open(person, area.patch)
+  expect was_accepted(reply) == is_allowed
+  if is_allowed {
+    @talks.push(Talk {
+      id: reply.text_at(""),
+      patch: area.patch,
+      comments: [Said { id: reply.text_at(""), author: person, text }],
+    })
+  }
+}
+
+fn Model.try_reply(edit self, turn: Turn, thread: u8) {
+  Turn { person, text, .. } = turn
+  at = Int(thread) % @talks.size
+  is_allowed = @is_open(person, @talks[at].patch)
+  expect was_accepted(turn.client().post_call(Server.comments.reply(@talks[at].id, text)))
+    == is_allowed
+  if is_allowed {
+    id = copy comments_in(turn.artist(), @talks[at].id)[@talks[at].comments.size].comment.id
+    @talks[at].comments.push(Said { id, author: person, text })
+  }
+}
+
+fn Model.try_answer(edit self, turn: Turn, thread: u8, chosen_thread: u8, comment: u8) {
+  Turn { person, text, .. } = turn
+  (at, (chosen_at, position)) = (Int(thread) % @talks.size, @choose(chosen_thread, comment))
+  chosen = copy @talks[chosen_at].comments[position]
+  reply = turn.client().post_call(Server.comments.reply(@talks[at].id, text, chosen.id))
+  if chosen_at != at {
+    expect reply.status() == if @is_open(person, @talks[at].patch) { 404 } else { 403 }
+  } else if @can_read(person, @talks[at], chosen) {
+    expect was_accepted(reply)
+    id = copy comments_in(turn.artist(), @talks[at].id)[@talks[at].comments.size].comment.id
+    @talks[at].comments.push(Said { id, author: person, text, answers: chosen.id })
+  } else {
+    expect not was_accepted(reply)
+  }
+}
+
+fn Model.try_remove(edit self, turn: Turn, thread: u8, comment: u8) {
+  Turn { person, .. } = turn
+  (at, position) = @choose(thread, comment)
+  is_allowed = @can_read(person, @talks[at], @talks[at].comments[position])
+    and (@talks[at].comments[position].author == person or person is :sari | :admin)
+  seen = Seen.of(comments_in(turn.artist(), @talks[at].id)[position].comment)
+  expect was_accepted(turn.client().post_call(Server.comments.remove(seen))) == is_allowed
+  if is_allowed { @talks[at].comments.remove(position) }
+}
+
+fn Model.try_remove_own(edit self, turn: Turn, thread: u8) {
+  Turn { person, .. } = turn
+  edit talk = @talks[Int(thread) % @talks.size]
+  expect turn.client().post_call(Server.comments.remove_own(talk.id)).status()
+    == if talk.comments.any(it => it.author == person) { 200 } else { 404 }
+  talk.comments.retain(it => it.author != person)
+}
+
+fn Model.try_remove_all(edit self, turn: Turn, thread: u8, comment: u8) {
+  Turn { person, .. } = turn
+  (at, position) = @choose(thread, comment)
+  author = @talks[at].comments[position].author
+  is_allowed = person == :sari and author != :sari
+  id = copy comments_in(turn.artist(), @talks[at].id)[position].comment.id
+  expect was_accepted(turn.client().post_call(Server.comments.remove_all(@talks[at].id, id)))
+    == is_allowed
+  if is_allowed {
+    for edit talk in @talks { talk.comments.retain(it => it.author != author) }
+  }
+}
+
+fn Model.try_widen(edit self, turn: Turn, thread: u8, area: Area) {
+  Turn { person, .. } = turn
+  talk = copy @talks[Int(thread) % @talks.size]
+  is_allowed = person == :sari and area != :too_wide and is_within(talk.patch, area.patch)
+  expect was_accepted(turn.client().post_call(Server.threads.widen(talk.id, area.patch)))
+    == is_allowed
+  if is_allowed { @widen(talk.id, area.patch) }
+}
+
+fn Model.try_reword(edit self, turn: Turn, thread: u8, comment: u8, is_same: Bool) {
+  Turn { person, text, .. } = turn
+  (at, position) = @choose(thread, comment)
+  said = copy @talks[at].comments[position]
+  was = comments.CommentText.of(said.text) else panic("it was saved")
+  change = Edit.of(was, if is_same { was } else { text })
+  is_allowed = said.author == person and @is_open(person, @talks[at].patch)
+  expect was_accepted(
+    turn.client().post_call(Server.comments.update(@talks[at].id, said.id, change))
+  ) == is_allowed
+  if is_allowed and not is_same {
+    @talks[at].comments[position] = Said { ..said, text, is_dismissed: false }
+  }
+}
+
+fn Model.try_report(edit self, turn: Turn, thread: u8, comment: u8, area: Area) {
+  Turn { person, text, .. } = turn
+  (at, position) = @choose(thread, comment)
+  (talk, said) = (copy @talks[at], copy @talks[at].comments[position])
+  own = @waiting.filter(it => it.sender == person)
+  is_allowed = person != :sari
+    and @can_read(person, talk, said)
+    and not said.is_dismissed
+    and area != :too_wide
+    and is_within(talk.patch, area.patch)
+    and not is_within(area.patch, talk.patch)
+    and own.size < 5
+    and not own.any(it => it.comment_id == said.id)
+  note = reports.NoteText.of(text) else panic("it's short")
+  expect was_accepted(
+    turn.client().post_call(Server.reports.send(talk.id, said.id, area.patch, note))
+  ) == is_allowed
+  if is_allowed {
+    @waiting.push(Flag {
+      sender: person,
+      talk_id: talk.id,
+      comment_id: said.id,
+      patch: area.patch,
+      note,
+    })
+  }
+}
+
+fn Model.try_withdraw(edit self, turn: Turn, report: u8) {
+  Turn { person, puzzle, .. } = turn
+  flag = @choose_flag(report) else return
+  sent = sent_by(turn.clients[Int(flag.sender)], puzzle).first_where(it => it.note == flag.note)
+    else panic("it's waiting")
+  expect turn.client()
+      .post_call(Server.reports.withdraw(flag.talk_id, flag.comment_id, sent.id))
+      .status()
+    == if person == flag.sender { 200 } else { 404 }
+  if person == flag.sender { @waiting.retain(it => it != flag) }
+}
+
+fn Model.try_decide(edit self, turn: Turn, report: u8, decision: Decision) {
+  Turn { person, .. } = turn
+  flag = @choose_flag(report) else return
+  listed = held_for(turn.artist()).first_where(it => it.case.comment_id == flag.comment_id)
+    else panic("it's held")
+  if person != :sari {
+    expect not was_accepted(call_to_decide(turn.client(), decision, listed.case).send())
+  }
+
+  expect was_accepted(call_to_decide(turn.artist(), decision, listed.case).send())
+  @decide(flag, decision)
+}
+
+// ## What everyone sees
+
+fn Model.expect_view(self, client: TestClient, person: Person, puzzle: Str) {
+  expect marks_of(client, puzzle).marks
+    == Area.whole.patch.squares().map(square => @mark(person, square))
+  outlines = client.send(Server.threads.list(puzzle))
+  expect outlines.map(it => (it.patch, it.is_widened, it.comment_count))
+    == @talks.map(it => (it.patch, it.is_widened, Int(it.comments.size)))
+  for i, talk in @talks {
+    expect client.send(Server.comments.has_own(talk.id))
+      == talk.comments.any(it => it.author == person)
+    if @is_open(person, talk.patch) {
+      texts = talk.comments.map(it => {
+        if @can_read(person, talk, it) { it.text } else { held(@hold(talk, it.id) else talk.patch) }
+      })
+
+      expect texts_in(client, talk.id) == texts and gists_on(client, puzzle)[i] == texts[0]
+      for position, post in client.send(Server.comments.list(talk.id)) {
+        expect post.id == talk.comments[position].id
+        if post.body is :readable(body) {
+          expect body.answered_id == talk.comments[position].answers
+        }
+      }
+    } else {
+      expect outlines[i].preview is none
+      expect texts_in(client, talk.id) fails e and e.kind is :forbidden
+    }
+  }
+}
+
+// Each note is different, and too few reports are settled for any to be forgotten.
+fn Model.expect_reports(self, client: TestClient, person: Person, puzzle: Str) {
+  waiting: List<(Flag, Outcome?)> = @waiting.map(flag => (flag, none))
+  own = (waiting + @settled.map(((flag, outcome)) => (flag, some(outcome)))).filter(
+    it => it.0.sender == person
+  )
+  expect sent_by(client, puzzle).map(it => (it.note, it.area, it.outcome)).sorted_by(it => it.0[..])
+    == own.map(((flag, outcome)) => (flag.note, flag.patch, outcome)).sorted_by(it => it.0[..])
+
+  if person == :ayu { return }
+  received = if person == :sari { @waiting } else { [] }
+  comment_ids = Set.of(received.map(it => it.comment_id)).into_list()
+  expect client.send(Server.deciding.count()) == comment_ids.size
+  expect held_for(client).map(it => it.reports.map(report => report.note))
+    == comment_ids.map(id => received.filter(it => it.comment_id == id).map(it => it.note))
+}
+
+// ## The model's rules
 
 fn Model.decide(edit self, flag: Flag, decision: Decision) {
   at = @talks.find_where(it => it.id == flag.talk_id) else panic("it has a report")
@@ -316,62 +416,6 @@ fn Model.can_read(self, person: Person, talk: Talk, said: Said) -> Bool {
 fn Model.choose(self, thread: u8, comment: u8) -> (Int, Int) {
   at = Int(thread) % @talks.size
   (at, Int(comment) % @talks[at].comments.size)
-}
-
-// Without a mark, each square gets its right one.
-fn Model.save(edit self, client: TestClient, person: Person, puzzle: Str, area: Area, mark: Mark?) {
-  changes =
-    area.patch.squares().map(square => Change { square, mark: mark else right_mark(square) })
-  is_allowed = person != :sari and area != :too_wide
-  expect was_accepted(client.post_call(Server.solving.save_marks(puzzle, changes))) == is_allowed
-  if is_allowed {
-    for change in changes { @marks[(person, change.square)] = change.mark }
-  }
-}
-
-fn Model.expect_view(self, client: TestClient, person: Person, puzzle: Str) {
-  expect marks_of(client, puzzle).marks
-    == Area.whole.patch.squares().map(square => @mark(person, square))
-  outlines = client.send(Server.threads.list(puzzle))
-  expect outlines.map(it => (it.patch, it.is_widened, it.comment_count))
-    == @talks.map(it => (it.patch, it.is_widened, Int(it.comments.size)))
-  for i, talk in @talks {
-    expect client.send(Server.comments.has_own(talk.id))
-      == talk.comments.any(it => it.author == person)
-    if @is_open(person, talk.patch) {
-      texts = talk.comments.map(it => {
-        if @can_read(person, talk, it) { it.text } else { held(@hold(talk, it.id) else talk.patch) }
-      })
-
-      expect texts_in(client, talk.id) == texts and gists_on(client, puzzle)[i] == texts[0]
-      for position, post in client.send(Server.comments.list(talk.id)) {
-        expect post.id == talk.comments[position].id
-        if post.body is :readable(body) {
-          expect body.answered_id == talk.comments[position].answers
-        }
-      }
-    } else {
-      expect outlines[i].preview is none
-      expect texts_in(client, talk.id) fails e and e.kind is :forbidden
-    }
-  }
-}
-
-// Each note is different, and too few reports are settled for any to be forgotten.
-fn Model.expect_reports(self, client: TestClient, person: Person, puzzle: Str) {
-  waiting: List<(Flag, Outcome?)> = @waiting.map(flag => (flag, none))
-  own = (waiting + @settled.map(((flag, outcome)) => (flag, some(outcome)))).filter(
-    it => it.0.sender == person
-  )
-  expect sent_by(client, puzzle).map(it => (it.note, it.area, it.outcome)).sorted_by(it => it.0[..])
-    == own.map(((flag, outcome)) => (flag.note, flag.patch, outcome)).sorted_by(it => it.0[..])
-
-  if person == :ayu { return }
-  received = if person == :sari { @waiting } else { [] }
-  comment_ids = Set.of(received.map(it => it.comment_id)).into_list()
-  expect client.send(Server.deciding.count()) == comment_ids.size
-  expect held_for(client).map(it => it.reports.map(report => report.note))
-    == comment_ids.map(id => received.filter(it => it.comment_id == id).map(it => it.note))
 }
 
 fn Model.is_open(self, person: Person, patch: Patch) -> Bool {
