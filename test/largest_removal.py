@@ -1,70 +1,22 @@
 #!/usr/bin/env python3
 # On the built server, one account writes all that the limits allow in threads of its own, and the
-# artist removes it in one call. Both are admins who are added at startup, so that no mail is needed.
-import contextlib, http.client, json, os, subprocess, time, uuid
+# artist removes it in one call.
+import sys
 
-PORT = int(os.environ["PORT"])
-LONGEST_COMMENT = "🪑" * 2_000
-
-
-@contextlib.contextmanager
-def server(admin):
-    settings = {"ADMIN_EMAIL": f"{admin}@example.com", "ADMIN_PASSWORD": "a-password"}
-    process = subprocess.Popen(
-        [os.environ["PROGRAM"]], env=os.environ | settings, stderr=subprocess.DEVNULL
-    )
-    try:
-        yield
-    finally:
-        process.kill()
-        process.wait()
-
-
-def signed_in(name):
-    connection = http.client.HTTPConnection("127.0.0.1", PORT, timeout=60)
-    for _ in range(600):
-        with contextlib.suppress(ConnectionRefusedError):
-            connection.connect()
-            break
-        time.sleep(0.1)
-
-    cookies = []
-
-    def call(route, **arguments):
-        headers = {
-            "content-type": "application/json",
-            "cookie": "; ".join(cookies),
-            "idempotency-key": str(uuid.uuid4()),
-        }
-        body = json.dumps(arguments, ensure_ascii=False).encode()
-        connection.request("POST", f"/_calls/{route}", body, headers)
-        reply = connection.getresponse()
-        text = reply.read()
-        assert reply.status == 200, (route, reply.status, text)
-        cookies.extend(line.split(";")[0] for line in reply.headers.get_all("set-cookie", []))
-        return json.loads(text)
-
-    call("account/sign_in", email=f"{name}@example.com", password="a-password")
-    return call
+sys.dont_write_bytecode = True
+from helpers.forum import LONGEST_COMMENT, NIGHT, changes_for, published
+from helpers.server import server, signed_in
 
 
 def main():
-    all_filled = [
-        {"square": {"row": row, "column": column}, "mark": "filled"}
-        for row in range(15)
-        for column in range(15)
-    ]
     whole = {"top": 0, "left": 0, "bottom": 14, "right": 14}
 
     with server("sari"):
-        sari = signed_in("sari")
-        draft = sari("drafts/begin", details={"title": "Night", "width": 15, "height": 15})
-        sari("drafts/paint", id=draft, changes=all_filled)
-        puzzle = sari("publishing/publish", seen=sari("drafts/one", id=draft))
+        puzzle = published(signed_in("sari"), "Night", NIGHT)
 
     with server("ayu"):
         sari, ayu = signed_in("sari"), signed_in("ayu")
-        ayu("solving/save_marks", id=puzzle, changes=all_filled)
+        ayu("solving/save_marks", id=puzzle, changes=changes_for(NIGHT))
 
         def full_thread():
             thread = ayu("threads/start", puzzle_id=puzzle, area=whole, text=LONGEST_COMMENT)

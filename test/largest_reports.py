@@ -4,7 +4,8 @@
 import sys, time
 
 sys.dont_write_bytecode = True
-from largest_removal import LONGEST_COMMENT, server, signed_in
+from helpers.forum import LONGEST_COMMENT, NIGHT, changes_for, published
+from helpers.server import server, signed_in
 
 REPORTERS = [f"fan{i}" for i in range(int(sys.argv[1]) if len(sys.argv) > 1 else 12)]
 LONGEST_NOTE = "🪑" * 300
@@ -12,11 +13,6 @@ LONGEST_NOTE = "🪑" * 300
 
 def rows(count):
     return {"top": 0, "left": 0, "bottom": count - 1, "right": 14}
-
-
-def filled(count):
-    squares = [{"row": row, "column": column} for row in range(count) for column in range(15)]
-    return [{"square": square, "mark": "filled"} for square in squares]
 
 
 def timed(call, route, **arguments):
@@ -29,9 +25,7 @@ def timed(call, route, **arguments):
 def main():
     with server("sari"):
         sari = signed_in("sari")
-        draft = sari("drafts/begin", details={"title": "Night", "width": 15, "height": 15})
-        sari("drafts/paint", id=draft, changes=filled(15))
-        puzzle = sari("publishing/publish", seen=sari("drafts/one", id=draft))
+        puzzle = published(sari, "Night", NIGHT)
         thread = sari("threads/start", puzzle_id=puzzle, area=rows(13), text=LONGEST_COMMENT)
 
     # Each fills their list of settled reports, and then reports four replies and the first comment.
@@ -43,12 +37,12 @@ def main():
                 ids = {"thread_id": thread_id, "comment_id": comment_id}
                 fan("reports/send", **ids, area=rows(14), note=LONGEST_NOTE)
 
-            fan("solving/save_marks", id=puzzle, changes=filled(13))
+            fan("solving/save_marks", id=puzzle, changes=changes_for(NIGHT[:13]))
             for _ in range(20):
                 own = fan("threads/start", puzzle_id=puzzle, area=rows(13), text="Oops")
                 report(own, own)
                 fan("comments/remove_own", thread_id=own)
-            fan("solving/save_marks", id=puzzle, changes=filled(14))
+            fan("solving/save_marks", id=puzzle, changes=changes_for(NIGHT[:14]))
             for _ in range(4):
                 fan("comments/reply", thread_id=thread, text=LONGEST_COMMENT)
             for post in fan("comments/list", thread_id=thread)[-4:]:
@@ -57,7 +51,7 @@ def main():
 
     with server("budi"):
         sari, budi, fan = signed_in("sari"), signed_in("budi"), signed_in(REPORTERS[0])
-        budi("solving/save_marks", id=puzzle, changes=filled(13))
+        budi("solving/save_marks", id=puzzle, changes=changes_for(NIGHT[:13]))
         posts = timed(budi, "comments/list", thread_id=thread)
         assert [post["body"] for post in posts] == [{"held": rows(14)}] * (1 + 4 * len(REPORTERS))
         assert not timed(budi, "threads/list", puzzle_id=puzzle)[0]["has_news"]

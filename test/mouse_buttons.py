@@ -4,7 +4,8 @@
 import sys
 
 sys.dont_write_bytecode = True
-from chromium import BUTTONS, MARKS, Tab, browser, drawn_chair, forum
+from helpers.chromium import BUTTONS, Tab, browser
+from helpers.forum import CHAIR, MARKS, drawn, forum
 
 SYMBOLS = {name: symbol for symbol, name in MARKS.items()}
 
@@ -44,10 +45,10 @@ def gestures():
         def meant(*columns):
             return list(columns) if first in ["left", "right"] else []
 
-        yield [("hold", first, 1), ("let_go", first, 2)], meant(1, 2)
-        yield [("begin_by_keyboard", None, 1), ("hold", first, 2), ("let_go", first, 2)], meant(2)
+        yield [("push", first, 1), ("let_go", first, 2)], meant(1, 2)
+        yield [("begin_by_keyboard", None, 1), ("push", first, 2), ("let_go", first, 2)], meant(2)
         for second in [it for it in BUTTONS if it != first]:
-            both = [("hold", first, 1), ("hold", second, 2)]
+            both = [("push", first, 1), ("push", second, 2)]
             yield both + [("let_go", first, 3), ("let_go", second, 4)], meant(1, 2, 3)
             yield both + [("let_go", second, 3), ("let_go", first, 4)], meant(1, 2, 3, 4)
 
@@ -95,7 +96,7 @@ def each_gesture_chooses_what_it_means(tab):
 def main():
     with browser() as chromium, forum() as people:
         sari, budi = Tab(chromium, "sari"), Tab(chromium, "budi")
-        draft = drawn_chair(people.sari)
+        draft = drawn(people.sari, "Kursi", CHAIR)
         draft_address, puzzle_address = f"/studio/{draft}", f"/puzzles/{people.puzzle}"
 
         def picture():

@@ -4,7 +4,8 @@
 import itertools, random, sys
 
 sys.dont_write_bytecode = True
-from chromium import CHAIR, ROW_1, Tab, browser, changes_for, forum, rename
+from helpers.chromium import Tab, browser
+from helpers.forum import CHAIR, ROW_1, changes_for, forum, rename
 
 # Gives the characters that show in each paragraph under an element, with the middle of each one.
 PARAGRAPHS = """selector => {

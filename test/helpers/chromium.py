@@ -1,61 +1,10 @@
-# Drives Chromium for the scripts that need what a scene's tab lacks, and sets up their forum.
-import contextlib, fcntl, json, os, shutil, signal, subprocess, sys, tempfile, time
+# Drives Chromium, for the scripts that need what a scene's tab lacks.
+import contextlib, fcntl, json, os, shutil, subprocess, sys, tempfile, time
 
-from largest_removal import PORT, server, signed_in
-
-CHAIR = ["#...", "#...", "####", "#..#", "#..#"]
-ROW_1 = {"top": 0, "left": 0, "bottom": 0, "right": 3}
-MARKS = {"#": "filled", ".": "empty", "?": "blank"}
+from .server import PORT
 
 # The protocol's name for each button, and its bit among those that are down.
 BUTTONS = {"left": 1, "right": 2, "middle": 4, "back": 8, "forward": 16}
-
-
-def changes_for(rows):
-    return [
-        {"square": {"row": row, "column": column}, "mark": MARKS[mark]}
-        for row, marks in enumerate(rows)
-        for column, mark in enumerate(marks)
-    ]
-
-
-def rename(person, name):
-    person("account/rename", change={"was": person("account/my_name"), "now": name})
-
-
-def drawn_chair(artist):
-    draft = artist("drafts/begin", details={"title": "Kursi", "width": 4, "height": 5})
-    artist("drafts/paint", id=draft, changes=changes_for(CHAIR))
-    return draft
-
-
-class Forum:
-    """Sari has published the chair, and the others have solved row 1 and talked about it."""
-
-    def __init__(self):
-        names = ["Sari", "Ayu", "Budi", "Citra"]
-        people = [signed_in(name.lower()) for name in names]
-        for person, name in zip(people, names):
-            rename(person, name)
-
-        sari, ayu, budi, citra = self.sari, self.ayu, self.budi, self.citra = people
-        self.puzzle = sari("publishing/publish", seen=sari("drafts/one", id=drawn_chair(sari)))
-        for solver in [ayu, budi, citra]:
-            solver("solving/save_marks", id=self.puzzle, changes=changes_for(CHAIR[:1]))
-
-        self.thread = ayu("threads/start", puzzle_id=self.puzzle, area=ROW_1, text="Start with the 1")
-        citra("comments/reply", thread_id=self.thread, text="Nice start")
-
-
-@contextlib.contextmanager
-def forum():
-    # Each is an admin who is added at startup, so that no mail is needed.
-    for name in ["ayu", "budi", "citra"]:
-        with server(name):
-            signed_in(name)
-
-    with server("sari"):
-        yield Forum()
 
 
 @contextlib.contextmanager
@@ -66,8 +15,8 @@ def browser():
             reason.write("Chromium isn't installed.")
         sys.exit()
 
-    # Chromium reads commands from descriptor 3, and answers on 4.
-    (its_input, commands), (answers, its_output) = os.pipe(), os.pipe()
+    # Chromium reads commands from descriptor 3, and responds on 4.
+    (its_input, commands), (responses, its_output) = os.pipe(), os.pipe()
 
     def connect():
         spares = [fcntl.fcntl(it, fcntl.F_DUPFD, 10) for it in [its_input, its_output]]
@@ -87,7 +36,7 @@ def browser():
         )
         os.close(its_input)
         os.close(its_output)
-        chromium = Browser(commands, answers)
+        chromium = Browser(commands, responses)
         try:
             yield chromium
         finally:
@@ -96,10 +45,10 @@ def browser():
 
 
 class Browser:
-    def __init__(self, commands, answers):
-        self.commands, self.answers = commands, answers
+    def __init__(self, commands, responses):
+        self.commands, self.responses = commands, responses
         self.unread, self.last_id = b"", 0
-        self.questions = []  # What the pages have asked, each of which was answered yes.
+        self.questions = []  # What the pages have asked, each of which got a yes.
 
     def send(self, method, session=None, **params):
         self.last_id += 1
@@ -113,7 +62,7 @@ class Browser:
         id = self.send(method, session, **params)
         while True:
             while b"\0" not in self.unread:
-                more = os.read(self.answers, 1 << 16)
+                more = os.read(self.responses, 1 << 16)
                 assert more, "Chromium has stopped"
                 self.unread += more
 
@@ -149,9 +98,9 @@ class Tab:
 
     def run(self, function, *arguments):
         call = f"({function})(...{json.dumps(arguments)})"
-        answer = self.ask("Runtime.evaluate", expression=call, returnByValue=True, awaitPromise=True)
-        assert "exceptionDetails" not in answer, answer
-        return answer["result"].get("value")
+        response = self.ask("Runtime.evaluate", expression=call, returnByValue=True, awaitPromise=True)
+        assert "exceptionDetails" not in response, response
+        return response["result"].get("value")
 
     def resize(self, width, height):
         size = {"width": width, "height": height, "deviceScaleFactor": 1, "mobile": False}
@@ -159,10 +108,10 @@ class Tab:
 
     def until(self, function, *arguments):
         for _ in range(600):
-            # A page that's being replaced can't answer.
+            # A page that's being replaced can't respond.
             with contextlib.suppress(AssertionError):
-                if answer := self.run(function, *arguments):
-                    return answer
+                if result := self.run(function, *arguments):
+                    return result
             time.sleep(0.05)
         raise AssertionError((function, arguments, self.run("() => document.body.innerText")))
 
@@ -206,7 +155,7 @@ class Tab:
         details = {"type": type, "button": button, "buttons": buttons, "clickCount": count}
         self.ask("Input.dispatchMouseEvent", **details, **self.point)
 
-    def hold(self, button):
+    def push(self, button):
         self.down += (button,)
         self.mouse("mousePressed", button)
 
@@ -216,7 +165,7 @@ class Tab:
 
     def click(self, selector, button="left", label=None):
         self.point_at(selector, label)
-        self.hold(button)
+        self.push(button)
         self.let_go(button)
 
     def press(self, label):
