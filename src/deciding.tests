@@ -1,12 +1,12 @@
 import calls { Edit }
 import tasks
-import test_tabs { css }
+import test_tabs { BrowserTab, css }
 import server/scenarios { Call, TestClient, becomes_true, kill, start, wait }
 import ../share/grid { chair, grid_of }
 import ./helpers/accounts { id_of, invited, signed_in }
 import ./helpers/forum { Forum }
 import ./helpers/puzzles { mark, published, row_1, row_1_solved, rows_1_to_2, rows_1_to_3, whole }
-import ./helpers/tabs { begin_report, open_thread }
+import ./helpers/tabs { begin_report, click_all, open_thread, square }
 import ./helpers/talk {
   Decision, call_to_decide, decide, expect_closed, held, held_for, outcomes, report, reword,
   sent_by, texts_in, withdraw_latest,
@@ -288,6 +288,49 @@ test "each decision asks first, and works by keyboard for an artist who is now a
     wait(1s)
     for it in [button, accept] { tab.press_in(it, "enter") }
     expect outcomes(budi, puzzle) == [outcome] and tab.is_visible("No reports are waiting.")
+  })
+}
+
+// Returns what the open dialog asks, and leaves it with Escape.
+fn question_in(tab: BrowserTab) -> List<Text> {
+  question = tab.texts(css("dialog :is(h2, p, button)"))
+  tab.press("escape")
+  wait(1s)
+  question
+}
+
+test "Reports and the thread ask the same before a widening or a removal, and Escape changes nothing"
+    with test_tabs {
+  widening: List<Text> = [
+    "Widen to rows 1–3, columns 1–4?",
+    "It closes to anyone who hasn't solved the new squares, and can't be narrowed again.",
+    "Cancel",
+    "Widen for good",
+  ]
+  removal: List<Text> = [
+    "Remove Ayu's comment?",
+    "Any replies to it will stay.",
+    "Cancel",
+    "Remove it",
+  ]
+
+  play(() => {
+    Forum { sari, budi, puzzle, thread, .. } = Forum.on_row_1()
+    report(budi, thread, thread, rows_1_to_3)
+    tab = sari.open_tab("/reports")
+    tab.click("Widen to the hold")
+    expect question_in(tab) == widening
+    tab.click("Remove the comment")
+    expect question_in(tab) == removal
+
+    click_all(tab, ["Open the conversation", "Options for Ayu's comment", "Remove"])
+    expect question_in(tab) == removal
+    click_all(tab, ["Widen the outline", square(3, 1), "Widen"])
+    expect question_in(tab) == widening
+
+    expect sari.send(Server.threads.list(puzzle)).map(it => it.patch) == [row_1]
+    expect outcomes(budi, puzzle) == [none]
+    expect tab.is_visible("New outline: rows 1–3, columns 1–4")
   })
 }
 

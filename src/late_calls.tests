@@ -3,13 +3,14 @@
 import test_tabs { BrowserTab, css }
 import server/scenarios { becomes_true, wait }
 import ../share/grid { chair }
-import ./helpers/accounts { as_artist }
+import ./helpers/accounts { as_artist, rename_by_form }
 import ./helpers/forum { Forum }
 import ./helpers/puzzles { drawn, mark, row_1, rows_1_to_2, rows_1_to_3_solved }
 import ./helpers/tabs { begin_report, choose, click_all, open_thread, reply_box, square }
 import ./helpers/talk { replied, report }
 import ./main { play }
 import ./threads
+import ./account
 
 with scenarios, test_tabs
 
@@ -244,5 +245,49 @@ test "so does a dialog that edits something" {
       tab.click("Save")
       expect tab.count(css("dialog")) == 0 and tab.is_visible("Second")
     }
+  })
+}
+
+test "a dialog outlasts a late refusal, and closes on a late save if nothing is typed after it" {
+  play(() => {
+    Forum { sari, budi, .. } = Forum.on_row_1()
+    tab = sari.open_tab("/people")
+    tab.set_network(:late_request(5s))
+    rename_by_form(tab, "Budi", "sari")
+    wait(6s)
+    expect tab.value("New name") == "sari"
+    expect tab.has_text(css("dialog"), "An artist or an admin has that name. Choose another.")
+
+    tab.type("New name", "Budi S")
+    tab.set_network(:late_request(5s))
+    tab.click("Save")
+    expect tab.count(css("dialog")) == 1
+    wait(6s)
+    expect tab.count(css("dialog")) == 0 and budi.send(Server.account.my_name()) == "Budi S"
+  })
+}
+
+test "an edit that's cancelled or saved late leaves the answer in the reply box alone" {
+  play(() => {
+    Forum { citra, puzzle, thread, .. } = Forum.on_row_1()
+    tab = open_thread(citra, puzzle, thread)
+    own = css(".posts > :last-child :is(small, .words)")
+    choose(tab, "Ayu")
+    tab.type("Your reply", "Thanks")
+    click_all(tab, ["Options for Citra's comment", "Edit"])
+    tab.type("Your comment", "Oops")
+    tab.click(css(".posts button", text: "Cancel"))
+    expect tab.texts(own) == ["now", "Nice start"]
+
+    wait(1s)
+    click_all(tab, ["Options for Citra's comment", "Edit"])
+    expect tab.value("Your comment") == "Nice start"
+    tab.type("Your comment", "Good start")
+    tab.set_network(:late_request(5s), only: "comments/update")
+    tab.click("Save")
+    expect tab.is_visible("Save")
+    wait(6s)
+    expect not tab.is_visible("Save") and tab.texts(own) == ["now · edited", "Good start"]
+    expect reply_box(tab) == (["Answering Ayu"], "Thanks")
   })
 }

@@ -9,7 +9,7 @@ import ./helpers/puzzles {
   mark, published, row_1, row_1_solved, rows_1_to_2, rows_1_to_3, rub_out, whole,
 }
 import ./helpers/tabs { begin_report, click_all, open_thread, shows, square }
-import ./helpers/talk { decide, held, replied, report, sent_by, withdraw_latest }
+import ./helpers/talk { decide, held, held_for, replied, report, reword, sent_by, withdraw_latest }
 import ./main { play }
 import ./threads
 
@@ -177,6 +177,43 @@ test "a long note is refused and kept, and a second report is refused before it'
     artist.click("Options for Ayu's comment")
     expect artist.texts(css("[role=menuitem]"))
       == ["Answer this", "Remove", "Remove all their comments"]
+  })
+}
+
+test "a comment on the whole picture can't be reported, and its reader is told why" with test_tabs {
+  play(() => {
+    Forum { sari, citra, puzzle, .. } = Forum.on_row_1()
+    thread = sari.send(Server.threads.start(puzzle, whole, "My chair"))
+    mark(citra, puzzle, chair)
+    tab = open_thread(citra, puzzle, thread)
+    begin_report(tab, "Sari")
+    expect tab.is_visible("Only those who have solved the whole picture can read this comment.")
+    expect tab.count(css(".report-form")) == 0 and held_for(sari).is_empty()
+  })
+}
+
+test "a dismissed comment can be reported again once it's edited, even back to the same words"
+    with test_tabs {
+  play(() => {
+    Forum { sari, ayu, budi, puzzle, thread, .. } = Forum.on_row_1()
+    report(budi, thread, thread, rows_1_to_3)
+    decide(sari, :dismiss)
+    tab = open_thread(budi, puzzle, thread)
+    begin_report(tab, "Ayu")
+    expect tab.is_visible(
+      "The artist has let this comment stand. It can be reported if its words change."
+    )
+    expect tab.count(css(".report-form")) == 0
+
+    reword(ayu, thread, thread, "Start with the 1", "Start left")
+    reword(ayu, thread, thread, "Start left", "Start with the 1")
+    wait(2s)
+    expect tab.texts(css(".posts > :first-child :is(small, .words)"))
+      == ["now · edited", "Start with the 1"]
+    begin_report(tab, "Ayu")
+    click_all(tab, [square(3, 1), "Send report"])
+    expect sent_by(budi, puzzle).map(it => (it.area, it.outcome))
+      == [(rows_1_to_3, none), (rows_1_to_3, :dismissed)]
   })
 }
 

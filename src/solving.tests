@@ -3,6 +3,7 @@ import test_tabs { BrowserTab, css }
 import server/scenarios { TestClient, becomes_true, kill, start, wait }
 import ../share/grid { Mark, chair, grid_of }
 import ./helpers/accounts { as_artist, joined, signed_in }
+import ./helpers/forum { Forum }
 import ./helpers/puzzles { mark, marks_of, published }
 import ./helpers/tabs { click_all, marks_shown, shows, square }
 import ./main { play }
@@ -173,6 +174,28 @@ test "a solver who has only filled squares is shown how to finish, and can start
 
     click_all(tab, ["Start over", "Rub it all out"])
     expect marks_of(ayu, id) == Grid(4, 5)
+  })
+}
+
+test "a finisher stays on the list after undoing their last square, and after starting over"
+    with test_tabs {
+  play(() => {
+    Forum { ayu, puzzle, .. } = Forum.on_row_1()
+    mark(ayu, puzzle, "#... #... #### #..# #..?")
+    tab = ayu.open_tab("/puzzles/{puzzle}")
+    heading = "By Sari · 4 × 5 · Steady · Solved by Ayu"
+    tab.click(square(5, 4))
+    expect tab.has_text(css(".desk"), "Selamat!") and not tab.is_visible("Fill")
+    expect tab.texts(css("hgroup p")) == [heading]
+
+    tab.press("ctrl+z")
+    expect shows(tab, "#... #... #### #..# #..?") and tab.is_visible("Fill")
+    expect tab.texts(css("hgroup p")) == [heading]
+
+    wait(1s)
+    click_all(tab, ["Start over", "Rub it all out"])
+    expect tab.texts(css(".gist")) == ["4 squares left to mark"]
+    expect tab.texts(css("hgroup p")) == [heading]
   })
 }
 

@@ -1,12 +1,12 @@
 import tasks
-import test_tabs { css }
+import test_tabs { BrowserTab, css }
 import server/scenarios { TestClient, anonymous, becomes_true, kill, wait }
 import ../share/grid { chair }
 import ../share/patch { corner }
 import ./account
 import ./helpers/accounts { signed_in }
 import ./helpers/forum { Forum }
-import ./helpers/puzzles { corner_solved, mark, published, wider }
+import ./helpers/puzzles { corner_solved, mark, published, row_1, wider }
 import ./helpers/tabs { click_all, open_thread, shows, square }
 import ./helpers/talk { comments_in, expect_closed, gists_on, texts_in }
 import ./main { play }
@@ -119,6 +119,22 @@ test "a solver's limit on threads holds back nobody else, no other puzzle and no
     // Removing one makes room for another.
     ayu.send(Server.comments.remove(calls.Seen.of(comments_in(ayu, thread)[0].comment)))
     _ = ayu.send(starting)
+  })
+}
+
+test "a thread counts toward its starter's 20 until everyone's comments in it have gone" {
+  play(() => {
+    Forum { ayu, budi, puzzle, .. } = Forum.on_row_1()
+    starting = Server.threads.start(puzzle, row_1, "And this")
+    first = budi.send(starting)
+    for _ in 1..20 { _ = budi.send(starting) }
+    ayu.send(Server.comments.reply(first, "Yes"))
+    budi.send(Server.comments.remove_own(first))
+    expect budi.send(starting) fails e
+      and e.message == "You can start up to 20 conversations on a puzzle. Reply to one instead."
+
+    ayu.send(Server.comments.remove_own(first))
+    _ = budi.send(starting)
   })
 }
 
@@ -296,6 +312,30 @@ test "one solver's long name doesn't push the puzzle off another's phone" with t
     tab.resize(360, 800)
     expect not tab.overflows_horizontally(css("html"))
   })
+}
+
+test "letters go on past Z, and move up only when a thread's last comment goes" with test_tabs {
+  play(() => {
+    Forum { sari, ayu, budi, citra, puzzle, thread, .. } = Forum.on_row_1()
+    for number in 2..=27 {
+      _ = sari.send(Server.threads.start(puzzle, row_1, "Number {number}"))
+    }
+
+    tab = budi.open_tab("/puzzles/{puzzle}")
+    expect tab.texts(css(".thread .pin"))[25..] == ["Z", "AA"]
+
+    ayu.send(Server.comments.remove_own(thread))
+    expect becomes_true(5s, () => first_and_last(tab) == ["A", "Nice start", "AA", "Number 27"])
+    expect tab.count(css(".thread")) == 27
+
+    citra.send(Server.comments.remove_own(thread))
+    expect becomes_true(5s, () => first_and_last(tab) == ["A", "Number 2", "Z", "Number 27"])
+    expect tab.count(css(".thread")) == 26
+  })
+}
+
+fn first_and_last(tab: BrowserTab) -> List<Text> {
+  tab.texts(css(".threads > :is(:first-child, :last-child) :is(.pin, .gist)"))
 }
 
 test "a link to a closed thread says how to open it" with test_tabs {
