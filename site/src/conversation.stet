@@ -11,7 +11,7 @@ import ../../share/patch { Patch }
 import ../../src/comments { Comment, Post, Readable }
 import ../../src/reading
 import ../../src/threads { Outline }
-import ./layout { is_typing }
+import ./late_calls { WatchedForm }
 import ./quotation { Quotation, element_id }
 import ./reporting { ReportForm }
 import ./talk
@@ -85,7 +85,7 @@ pub view ReplyForm(chat: talk.talk) {
     hidden={chat.choice is some(:new_thread(_))}
     key={chat.thread_id}
     on.submit={
-      sent = chat.answer_number
+      sent = chat.answerer.stamp()
       await Server.comments.reply(chat.thread_id, form, answered_id: chat.answered_id)
       form.reset()
       chat.end_answer(sent)
@@ -156,7 +156,7 @@ pub view HeldNotice(hold: Patch) {
 
 view PostItem(post: Post, body: Readable, on.answer, on.report, children: view()) {
   var is_editing = false
-  var is_resumed = false
+  live sender = late_calls.sender()
 
   <li id={element_id(post.id)} tabindex="-1">
     <Byline post={post}>
@@ -170,18 +170,14 @@ view PostItem(post: Post, body: Readable, on.answer, on.report, children: view()
         on.answer={on.answer()}
         on.reword={
           @is_editing = true
-          @is_resumed = true
+          @sender.move_on()
         }
         on.report={on.report()}
       />
     </Byline>
     children()
     if @is_editing {
-      <CommentEditor
-        comment={body.comment}
-        is_resumed={edit @is_resumed}
-        on.close={@is_editing = false}
-      />
+      <CommentEditor comment={body.comment} sender={@sender} on.close={@is_editing = false}/>
     } else {
       <p class="words">{body.comment.text}</p>
     }
@@ -260,18 +256,17 @@ pub view RemoveOwnButton(thread_id: Text) {
 }
 
 // It stays open after a save if its author has typed since, or chosen Edit again.
-view CommentEditor(comment: Comment, edit is_resumed: Bool, on.close) {
+view CommentEditor(comment: Comment, sender: late_calls.sender, on.close) {
   var draft = Draft.of(comment.text)
 
-  <form
+  <WatchedForm
     edits={edit @draft}
     key={comment.id}
-    on.keydown={if is_typing(event) { @is_resumed = true }}
-    on.beforeinput={@is_resumed = true}
+    sender={sender}
     on.submit={
-      @is_resumed = false
+      sent = sender.stamp()
       await Server.comments.update(comment.thread_id, comment.id, form)
-      if not @is_resumed { on.close() }
+      if not sender.has_moved_on(sent) { on.close() }
     }
   >
     <div>
@@ -281,5 +276,5 @@ view CommentEditor(comment: Comment, edit is_resumed: Bool, on.close) {
       <button class="primary small">"Save"</button>
       <button class="small" type="button" on.click={on.close()}>"Cancel"</button>
     </div>
-  </form>
+  </WatchedForm>
 }

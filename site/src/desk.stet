@@ -24,7 +24,7 @@ pub view Desk(sheet: Sheet, pad: pencil.pencil, chat: talk.talk, edit tool: Tool
   task count_drag_as_choice {
     run while @is_choosing and @held is not none
 
-    chat.renew_choice()
+    chat.chooser.move_on()
   }
 
   fn after_stroke(stroke: Drag) -> Grid {

@@ -12,7 +12,8 @@ import ../../src/drafts { Draft }
 import ../../src/publishing
 import ./board { Board, Frame }
 import ./drag { Drag }
-import ./layout { Field, Shell, is_typing }
+import ./late_calls { WatchedForm }
+import ./layout { Field, Shell }
 import ./pencil { SaveStatus, UndoButtons, preview }
 import ./thumbnail { Thumbnail }
 
@@ -144,18 +145,17 @@ view Decisions(draft: Draft, may_publish: Bool) {
 
 view DetailsEditor(draft: Draft, on.close) {
   var details = editing.Draft.of(draft.details)
-  var has_typed_since_save = false
+  live sender = late_calls.sender()
 
   <dialog.Dialog aria-label="Details" on.close={on.close()}>
-    <form
+    <WatchedForm
       edits={edit @details}
       key={draft.id}
-      on.keydown={if is_typing(event) { @has_typed_since_save = true }}
-      on.beforeinput={@has_typed_since_save = true}
+      sender={@sender}
       on.submit={
-        @has_typed_since_save = false
+        sent = @sender.stamp()
         await Server.drafts.update(draft.id, form)
-        if not @has_typed_since_save { on.close() }
+        if not @sender.has_moved_on(sent) { on.close() }
       }
     >
       <h2>"Details"</h2>
@@ -179,6 +179,6 @@ view DetailsEditor(draft: Draft, on.close) {
         <button type="button" on.click={on.close()}>"Cancel"</button>
         <button class="primary">"Save"</button>
       </footer>
-    </form>
+    </WatchedForm>
   </dialog.Dialog>
 }

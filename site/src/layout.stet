@@ -73,7 +73,3 @@ pub view FormLayout(children: view()) in Layout { <main class="flow narrow">chil
 // An input and its label. If what's typed is refused, Stet puts the reason after the label, inside
 // the div.
 pub view Field(label: Str, ...input) {<div><label>{label} <input .../></label></div>}
-
-// A form that's being sent holds its keys back, and enters them afterward if it's still there. So
-// it learns of typing from `on.keydown`, and from `on.beforeinput` only for an input method's.
-pub fn is_typing(event: KeyEvent) -> Bool { event.in_text_field and event.key.char_count() == 1 }

@@ -7,7 +7,8 @@ import widgets/menus
 import ../../src/account { UserName }
 import ../../src/people { Person }
 import ../../src/roles { Role }
-import ./layout { Field, Shell, is_typing }
+import ./late_calls { WatchedForm }
+import ./layout { Field, Shell }
 
 view PeopleScreen() at "/people" in Shell {
   live everyone = await Server.people.list()
@@ -110,18 +111,17 @@ view PersonMenu(person: Person, is_admin: Bool, on.rename) {
 
 view RenameDialog(person: Person, saved_name: UserName, on.close) {
   var name = Draft.of(saved_name)
-  var has_typed_since_save = false
+  live sender = late_calls.sender()
 
   <dialog.Dialog aria-label="Rename {person.email}" on.close={on.close()}>
-    <form
+    <WatchedForm
       edits={edit @name}
       key={person.id}
-      on.keydown={if is_typing(event) { @has_typed_since_save = true }}
-      on.beforeinput={@has_typed_since_save = true}
+      sender={@sender}
       on.submit={
-        @has_typed_since_save = false
+        sent = @sender.stamp()
         await Server.people.rename(person.id, form)
-        if not @has_typed_since_save { on.close() }
+        if not @sender.has_moved_on(sent) { on.close() }
       }
     >
       <h2>"Rename {person.email}"</h2>
@@ -130,6 +130,6 @@ view RenameDialog(person: Person, saved_name: UserName, on.close) {
         <button type="button" on.click={on.close()}>"Cancel"</button>
         <button class="primary">"Save"</button>
       </footer>
-    </form>
+    </WatchedForm>
   </dialog.Dialog>
 }

@@ -4,7 +4,8 @@ import icons { Icon }
 import widgets/dialog
 import ../../src/publishing
 import ../../src/solving { Sheet }
-import ./layout { Field, is_typing }
+import ./late_calls { WatchedForm }
+import ./layout { Field }
 
 pub view RenameButton(sheet: Sheet) {
   var is_open = false
@@ -17,18 +18,17 @@ pub view RenameButton(sheet: Sheet) {
 
 view RenameDialog(sheet: Sheet, on.close) {
   var title = Draft.of(sheet.title)
-  var has_typed_since_save = false
+  live sender = late_calls.sender()
 
   <dialog.Dialog aria-label="Rename this puzzle" on.close={on.close()}>
-    <form
+    <WatchedForm
       edits={edit @title}
       key={sheet.id}
-      on.keydown={if is_typing(event) { @has_typed_since_save = true }}
-      on.beforeinput={@has_typed_since_save = true}
+      sender={@sender}
       on.submit={
-        @has_typed_since_save = false
+        sent = @sender.stamp()
         await Server.publishing.rename(sheet.id, form)
-        if not @has_typed_since_save { on.close() }
+        if not @sender.has_moved_on(sent) { on.close() }
       }
     >
       <h2>"Rename this puzzle"</h2>
@@ -37,6 +37,6 @@ view RenameDialog(sheet: Sheet, on.close) {
         <button type="button" on.click={on.close()}>"Cancel"</button>
         <button class="primary">"Save"</button>
       </footer>
-    </form>
+    </WatchedForm>
   </dialog.Dialog>
 }

@@ -3,7 +3,7 @@ import widgets/toasts
 import ../../share/patch { Patch }
 import ../../src/comments { Post }
 import ../../src/reports { Outcome, Sent }
-import ./layout { is_typing }
+import ./late_calls { WatchedForm }
 import ./talk
 
 pub view ReportForm(post: Post?, patch: Patch, whole: Patch, chat: talk.talk) {
@@ -18,13 +18,12 @@ pub view ReportForm(post: Post?, patch: Patch, whole: Patch, chat: talk.talk) {
 
   some(Post { author, body: :readable(body), .. }) = post else return
 
-  <form
+  <WatchedForm
     class="card report-form"
     aria-label="Report a spoiler"
-    on.keydown={if is_typing(event) { chat.renew_choice() }}
-    on.beforeinput={chat.renew_choice()}
+    sender={chat.chooser}
     on.submit={
-      sent = chat.choice_number
+      sent = chat.chooser.stamp()
       await Server.reports.send(body.comment.thread_id, body.comment.id, @area, form)
       toasts.show("Thank you. The comment is held until the artist decides.", kind: :success)
       chat.end_choice(sent)
@@ -53,7 +52,7 @@ pub view ReportForm(post: Post?, patch: Patch, whole: Patch, chat: talk.talk) {
       <button type="button" on.click={chat.visit(body.comment.thread_id)}>"Cancel"</button>
       <button class="primary" disabled={@area == patch}>"Send report"</button>
     </footer>
-  </form>
+  </WatchedForm>
 }
 
 // These never show a comment's words, so they stay when its thread closes or goes.

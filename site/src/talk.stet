@@ -2,6 +2,7 @@
 // chosen, and any comment that's being answered.
 import ../../share/patch { Patch }
 import ../../src/threads { Outline }
+import ./late_calls { Stamp }
 
 pub type Choice = new_thread(Patch?) | widening(Patch) | reporting(comment_id: Text, area: Patch)
 
@@ -11,10 +12,10 @@ pub helper talk(outlines: List<Outline>, current_id: Str, on.visit: Text) {
   pub var pointed_id = ""
   pub var shows_outlines = true
 
-  // Each choice gets a new number, even if it's the same as the last. A call that's answered late
-  // can then end the choice that it was sent for, and leave one that's been made since.
-  pub var choice_number = 0
-  pub var answer_number = 0
+  // These let a late call end the choice or the answer that it was sent for, and leave a newer one.
+  // Beginning a drag counts as choosing again, and so does typing in the choice's form.
+  pub live chooser = late_calls.sender()
+  pub live answerer = late_calls.sender()
 
   pub live all = outlines
   pub live current: Outline? = outlines.first_where(outline => outline.id == current_id)
@@ -69,38 +70,35 @@ pub helper talk(outlines: List<Outline>, current_id: Str, on.visit: Text) {
 
   pub fn cancel() {
     @choice = none
-    renew_choice()
+    @chooser.move_on()
   }
 
   // With none, the words in the reply box become a plain reply.
   pub fn answer(id: Text?) {
     @answered_id = id
-    @answer_number += 1
+    @answerer.move_on()
     Window.focus("reply")
     Window.scroll_into_view("reply-form")
   }
 
-  pub fn end_answer(number: Int) {
-    if number == @answer_number { @answered_id = none }
+  pub fn end_answer(sent: Stamp) {
+    if not @answerer.has_moved_on(sent) { @answered_id = none }
   }
 
-  pub fn end_choice(number: Int) {
-    if number == @choice_number { @choice = none }
+  pub fn end_choice(sent: Stamp) {
+    if not @chooser.has_moved_on(sent) { @choice = none }
   }
-
-  // Beginning a drag counts as choosing again, and so does typing in the choice's form.
-  pub fn renew_choice() { @choice_number += 1 }
 
   // The focus goes to the board, which on a phone also scrolls it into view.
   pub fn begin(first: Choice) {
     @choice = first
-    renew_choice()
+    @chooser.move_on()
     Window.focus("square-0-0")
   }
 
   // A patch only grows, so a widening or a report keeps the squares that it has.
   pub fn choose(area: Patch) {
-    renew_choice()
+    @chooser.move_on()
     @choice = match (@current, @choice) {
       (some(_), some(:reporting(comment_id, _))) => :reporting(comment_id, area)
       (some(outline), _) => :widening(outline.patch.joined(area))

@@ -7,7 +7,7 @@ import ../../src/reports { Sent }
 import ../../src/solving { Sheet }
 import ../../src/threads { Outline }
 import ./conversation { Conversation, HeldNotice, RemoveOwnButton, ReplyForm }
-import ./layout { is_typing }
+import ./late_calls { WatchedForm }
 import ./outlines { tone }
 import ./reporting { OwnReports }
 import ./talk
@@ -151,15 +151,14 @@ view WidenedNotice(outline: Outline) {
 }
 
 view NewThread(puzzle_id: Text, area: Patch?, chat: talk.talk) {
-  <form
+  <WatchedForm
     class="card"
-    on.keydown={if is_typing(event) { chat.renew_choice() }}
-    on.beforeinput={chat.renew_choice()}
+    sender={chat.chooser}
     on.submit={
       chosen = area else return
-      sent = chat.choice_number
+      sent = chat.chooser.stamp()
       id = await Server.threads.start(puzzle_id, chosen, form)
-      if sent == chat.choice_number { return chat.visit(id) }
+      if not chat.chooser.has_moved_on(sent) { return chat.visit(id) }
 
       // They've begun another comment meanwhile, so the form stays.
       form.reset()
@@ -178,5 +177,5 @@ view NewThread(puzzle_id: Text, area: Patch?, chat: talk.talk) {
       <button type="button" on.click={chat.cancel()}>"Cancel"</button>
       <button class="primary" disabled={area is none}>"Post"</button>
     </footer>
-  </form>
+  </WatchedForm>
 }

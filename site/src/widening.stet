@@ -15,7 +15,7 @@ pub view Widener(outline: Outline, whole: Patch, chat: talk.talk) {
       detail: detail,
       accept: "Widen for good",
     ) {
-      sent = chat.choice_number
+      sent = chat.chooser.stamp()
       await Server.threads.widen(outline.id, area)
       chat.end_choice(sent)
     }
