@@ -1,17 +1,15 @@
-// The comments in an open thread, and the form for answering them.
+// The comments in an open thread.
 import avatar { Avatar }
-import calls
-import editing { Draft }
-import icons { Icon }
-import widgets/dialog
-import widgets/menus
 import widgets/relative_time { RelativeTime }
 import widgets/toasts
 import ../../share/patch { Patch }
-import ../../src/comments { Comment, Post, Readable }
+import ../../src/comments { Post, Readable }
 import ../../src/reading
 import ../../src/threads { Outline }
-import ./late_calls { WatchedForm }
+import ./comment_editor { CommentEditor }
+import ./held_notice { HeldNotice }
+import ./late_calls
+import ./post_menu { PostMenu }
 import ./quotation { Quotation, element_id }
 import ./reporting { ReportForm }
 import ./talk
@@ -78,68 +76,6 @@ pub view Conversation(outline: Outline, whole: Patch, chat: talk.talk) {
   }
 }
 
-// A choice outlasts its comment, so that an answer is never sent as a plain reply unawares.
-pub view ReplyForm(chat: talk.talk) {
-  <form
-    id="reply-form"
-    hidden={chat.choice is some(:new_thread(_))}
-    key={chat.thread_id}
-    on.submit={
-      sent = chat.answerer.stamp()
-      await Server.comments.reply(chat.thread_id, form, answered_id: chat.answered_id)
-      form.reset()
-      chat.end_answer(sent)
-    }
-  >
-    if chat.answered_id is some(id) {
-      <div class="row answering">
-        <strong id="answering" role="status">
-          if chat.is_answer_stranded {
-            "Answering a removed comment"
-          } else {
-            <Answering thread_id={chat.thread_id} id={id}/>
-          }
-        </strong>
-        if not chat.is_answer_stranded {
-          <button
-            type="button"
-            class="small end"
-            aria-label="Cancel answering"
-            on.click={chat.answer(none)}
-          >
-            "Cancel"
-          </button>
-        }
-      </div>
-    }
-    <label>
-      "Your reply"
-      <textarea
-        id="reply"
-        name="text"
-        rows="3"
-        placeholder="Keep to the squares in this outline"
-        aria-describedby={if chat.answered_id is not none { "answering" }}
-        required
-      ></textarea>
-    </label>
-    <footer><button class="primary">"Reply"</button></footer>
-  </form>
-}
-
-view Answering(thread_id: Text, id: Text) {
-  live posts = Server.comments.list(thread_id)
-
-  if @posts is some(posts) {
-    "Answering "
-    if posts.first_where(it => it.id == id) is some(post) {
-      <bdi>{post.author}</bdi>
-    } else {
-      "a removed comment"
-    }
-  }
-}
-
 view Byline(post: Post, children: view()) {
   <div class="row byline">
     <Avatar name={post.author}/>
@@ -147,11 +83,6 @@ view Byline(post: Post, children: view()) {
     if post.is_by_artist { <span class="badge primary">"Artist"</span> }
     children()
   </div>
-}
-
-// This stands in for a comment's words.
-pub view HeldNotice(hold: Patch) {
-  <Icon name={icons.eye_off}/>" Held as a possible spoiler · {hold.label()}"
 }
 
 view PostItem(post: Post, body: Readable, on.answer, on.report, children: view()) {
@@ -182,99 +113,4 @@ view PostItem(post: Post, body: Readable, on.answer, on.report, children: view()
       <p class="words">{body.comment.text}</p>
     }
   </li>
-}
-
-view PostMenu(author: Text, body: Readable, on.answer, on.reword, on.report) {
-  live decision = calls.deciding_on(body.comment)
-
-  action remove() {
-    skip if running
-
-    if await dialog.confirm(
-      "Remove {author}'s comment?",
-      detail: "Any replies to it will stay.",
-      accept: "Remove it",
-      is_destructive: true,
-    ) {
-      await Server.comments.remove(@decision.seen)
-    }
-  }
-
-  action remove_all() {
-    skip if running
-
-    if await dialog.confirm(
-      "Remove all that {author} has written on this puzzle?",
-      detail: "Other people's comments will stay. This can't be undone.",
-      accept: "Remove them all",
-      is_destructive: true,
-    ) {
-      await Server.comments.remove_all(body.comment.thread_id, body.comment.id)
-    }
-  }
-
-  <menus.Menu class="ghost icon small end" aria-label="Options for {author}'s comment">
-    view label() { <Icon name={icons.ellipsis}/> }
-    <menus.MenuItem on.click={on.answer()}>"Answer this"</menus.MenuItem>
-    if body.may_edit {
-      <menus.MenuItem on.click={on.reword()}>"Edit"</menus.MenuItem>
-    }
-    if body.may_report {
-      <menus.MenuItem on.click={on.report()}>"Report a spoiler"</menus.MenuItem>
-    }
-    if body.may_remove {
-      <menus.MenuItem on.click={remove()}>"Remove"</menus.MenuItem>
-    }
-    if body.may_remove_all {
-      <menus.MenuItem on.click={remove_all()}>"Remove all their comments"</menus.MenuItem>
-    }
-  </menus.Menu>
-}
-
-// For a thread that's closed, where an author can't be shown their comments to choose from.
-pub view RemoveOwnButton(thread_id: Text) {
-  live has_own = Server.comments.has_own(thread_id)
-
-  action remove() {
-    skip if running
-
-    if await dialog.confirm(
-      "Remove all your comments from this conversation?",
-      detail: "Other people's comments will stay. This can't be undone.",
-      accept: "Remove them",
-      is_destructive: true,
-    ) {
-      await Server.comments.remove_own(thread_id)
-    }
-  }
-
-  if @has_own == true {
-    <button class="small" on.click={remove()}>
-      <Icon name={icons.trash_2}/>"Remove my comments"
-    </button>
-  }
-}
-
-// It stays open after a save if its author has typed since, or chosen Edit again.
-view CommentEditor(comment: Comment, sender: late_calls.sender, on.close) {
-  var draft = Draft.of(comment.text)
-
-  <WatchedForm
-    edits={edit @draft}
-    key={comment.id}
-    sender={sender}
-    on.submit={
-      sent = sender.stamp()
-      await Server.comments.update(comment.thread_id, comment.id, form)
-      if not sender.has_moved_on(sent) { on.close() }
-    }
-  >
-    <div>
-      <textarea aria-label="Your comment" value={edit @draft} required autofocus></textarea>
-    </div>
-    <div class="row">
-      <button class="primary small">"Save"</button>
-      <button class="small" type="button" on.click={on.close()}>"Cancel"</button>
-    </div>
-  </WatchedForm>
 }

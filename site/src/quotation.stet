@@ -1,7 +1,7 @@
 // The line above an answer that says which comment it's about. It's drawn from that comment as the
 // reader was sent it, so it can't show words that are gone, or are held from them.
 import ../../src/comments { Post }
-import ./conversation { HeldNotice }
+import ./held_notice { HeldNotice }
 
 const quoted_characters = 80
 

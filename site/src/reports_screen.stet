@@ -3,6 +3,7 @@ import calls
 import widgets/dialog
 import ../../src/deciding { HeldComment }
 import ./layout { Shell }
+import ./questions { confirm_removal, confirm_widening }
 import ./thumbnail { Thumbnail }
 
 view ReportsScreen() at "/reports" in Shell {
@@ -27,26 +28,13 @@ view HeldCard(held: HeldComment) {
   action widen() {
     skip if running
 
-    if await dialog.confirm(
-      "Widen to {held.hold.label().lower_ascii()}?",
-      detail: "It closes to anyone who hasn't solved the new squares, and can't be narrowed again.",
-      accept: "Widen for good",
-    ) {
-      await Server.deciding.widen(@decision.seen)
-    }
+    if await confirm_widening(held.hold) { await Server.deciding.widen(@decision.seen) }
   }
 
   action remove() {
     skip if running
 
-    if await dialog.confirm(
-      "Remove {held.author}'s comment?",
-      detail: "Any replies to it will stay.",
-      accept: "Remove it",
-      is_destructive: true,
-    ) {
-      await Server.deciding.remove(@decision.seen)
-    }
+    if await confirm_removal(held.author) { await Server.deciding.remove(@decision.seen) }
   }
 
   action dismiss() {

@@ -6,9 +6,12 @@ import ../../share/patch { Patch }
 import ../../src/reports { Sent }
 import ../../src/solving { Sheet }
 import ../../src/threads { Outline }
-import ./conversation { Conversation, HeldNotice, RemoveOwnButton, ReplyForm }
+import ./closed_thread { ClosedThread, what_is_left }
+import ./conversation { Conversation }
+import ./held_notice { HeldNotice }
 import ./late_calls { WatchedForm }
 import ./outlines { tone }
+import ./reply_form { ReplyForm }
 import ./reporting { OwnReports }
 import ./talk
 import ./widening { Widener }
@@ -23,14 +26,7 @@ pub view TalkPanel(sheet: Sheet, sent: [Sent], chat: talk.talk) {
         <Widener outline={outline} whole={Patch.all_of(@marks)} chat={chat}/>
       }
       if outline.preview is none {
-        <div class="empty">
-          <Icon name={icons.lock}/>
-          <p>
-            "This opens when you've marked every square inside its outline correctly, the empty ones too."
-          </p>
-          <strong>{what_is_left(outline.patch, @marks)}</strong>
-        </div>
-        <RemoveOwnButton key={outline.id} thread_id={outline.id}/>
+        <ClosedThread outline={outline} marks={@marks}/>
       } else {
         <Conversation key={outline.id} outline={outline} whole={Patch.all_of(@marks)} chat={chat}/>
       }
@@ -54,16 +50,6 @@ pub view TalkPanel(sheet: Sheet, sent: [Sent], chat: talk.talk) {
 
 fn title_of(area: Patch, marks: Grid) -> Text {
   if area == Patch.all_of(marks) { "The whole picture" } else { area.label() }
-}
-
-// This goes by the solver's own marks, so it never says which of them is wrong.
-fn what_is_left(area: Patch, marks: Grid) -> Text {
-  blanks = area.squares().count(square => marks.at(square.row, square.column) == :blank)
-  if blanks == 0 {
-    "Something here isn't right yet"
-  } else {
-    "{blanks.with_noun("square", "squares")} left to mark"
-  }
 }
 
 view ThreadList(marks: Grid, chat: talk.talk) {

@@ -1,20 +1,15 @@
 // How a puzzle's artist widens the patch of the thread that's in view.
 import icons { Icon }
-import widgets/dialog
 import ../../share/patch { Patch }
 import ../../src/threads { Outline }
+import ./questions { confirm_widening }
 import ./talk
 
 pub view Widener(outline: Outline, whole: Patch, chat: talk.talk) {
   action widen(area: Patch) {
     skip if running
 
-    detail = "It closes to anyone who hasn't solved the new squares, and can't be narrowed again."
-    if await dialog.confirm(
-      "Widen to {area.label().lower_ascii()}?",
-      detail: detail,
-      accept: "Widen for good",
-    ) {
+    if await confirm_widening(area) {
       sent = chat.chooser.stamp()
       await Server.threads.widen(outline.id, area)
       chat.end_choice(sent)
