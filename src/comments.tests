@@ -57,7 +57,7 @@ test "an author can't edit a comment that has closed to them, or remove it by it
   })
 }
 
-test "replies outlast the comment that they answer, and the thread goes with the last of them" {
+test "replies outlast the first comment, and the thread goes with the last of them" {
   play(() => {
     Forum { sari, ayu, puzzle, thread, .. } = Forum()
     first = last_post(ayu, thread).comment

@@ -34,7 +34,7 @@ pub fn hold_on(db: State, thread_id: Str, id: Str) -> Patch? {
   (try db.threads.get(thread_id)).patch.joined(reported)
 }
 
-// This is given just the reports, so that a proof knows that nothing else can change its answer.
+// This is given just the reports, so that a proof knows that nothing else can change its result.
 pub fn reported_area(reports: state.Reports, thread_id: Str, id: Str) -> Patch? {
   claim (result is not none) == any key: ReportKey {
     key.0 == thread_id and key.1 == id and reports.row(key) is not none

@@ -1,4 +1,4 @@
-// What the server saves, and the rules that it follows. Rows are held in memory, and each change is
+// What the server saves, and the rules that it follows. Rows are kept in memory, and each change is
 // synced to a log on disk before the reply is sent.
 import server/members
 import server/private_rows { Private }

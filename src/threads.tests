@@ -227,7 +227,7 @@ test "a reply that races a widening is either saved or refused, and its author i
 
 // ## Through the page
 
-test "a solver watches a thread open as they mark its squares, and answers it" with test_tabs {
+test "a solver watches a thread open as they mark its squares, and replies" with test_tabs {
   play(() => {
     Forum { ayu, budi, puzzle, thread, .. } = Forum()
     tab = budi.open_tab("/puzzles/{puzzle}")

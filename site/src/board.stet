@@ -15,7 +15,7 @@ pub view Board(
   marks: Grid,
   is_picture: Bool,
   may_mark: Bool,
-  edit held: Drag?,
+  edit dragging: Drag?,
   on.release: Drag,
   children: view(),
 ) {
@@ -29,23 +29,23 @@ pub view Board(
 
   fn press(square: Square, event: PointerEvent) {
     if not event.pen and event.button != left_button and event.button != right_button { return }
-    @held = Drag { ..drag_at(square), is_crossing: event.button == right_button }
+    @dragging = Drag { ..drag_at(square), is_crossing: event.button == right_button }
     @stroke_button = event.button
   }
 
   fn let_go() {
-    @held = none
+    @dragging = none
     @stroke_button = none
   }
 
   fn release() {
-    stroke = copy @held
+    stroke = copy @dragging
     let_go()
     if stroke is some(finished) { on.release(finished) }
   }
 
   fn move_cursor(to: Square, is_extending: Bool) {
-    @held = if is_extending { Drag { ..(@held else drag_at(@cursor)), to } } else { none }
+    @dragging = if is_extending { Drag { ..(@dragging else drag_at(@cursor)), to } } else { none }
     @last_touched = to
     focus_square(to)
   }
@@ -76,9 +76,9 @@ pub view Board(
 
         // While another button is down, letting go of this one is only reported as a move.
         if event.button == button { return release() }
-        so_far = @held else return
+        so_far = @dragging else return
         to = nearest_square(event.x / event.width, event.y / event.height, marks)
-        @held = Drag { ..so_far, to }
+        @dragging = Drag { ..so_far, to }
       }
       on.pointerup={if @stroke_button is not none { release() }}
       on.pointercancel={let_go()}
@@ -110,7 +110,7 @@ pub view Board(
           on.click={
             // A key or a screen reader sends a click with no pointer events before it.
             if event.click_count > 0 { return }
-            @held = @held else drag_at(square)
+            @dragging = @dragging else drag_at(square)
             release()
           }
         ></button>

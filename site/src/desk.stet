@@ -13,16 +13,20 @@ import ./talk
 pub type Tool = fill | cross
 
 pub view Desk(sheet: Sheet, pad: pencil.pencil, chat: talk.talk, edit tool: Tool) {
-  var held: Drag? = none
+  var dragging: Drag? = none
   live is_solving = not pad.is_saved or sheet.standing is :not_started | :solving
   live is_drawing = @is_solving and chat.choice is none
 
   // Someone who has nothing left to mark can begin a comment just by dragging.
   live is_choosing = chat.choice is not none or (not @is_solving and chat.current is none)
-  live shown = if @is_drawing and @held is some(stroke) { after_stroke(stroke) } else { pad.marks }
+  live shown = if @is_drawing and @dragging is some(stroke) {
+    after_stroke(stroke)
+  } else {
+    pad.marks
+  }
 
   task count_drag_as_choice {
-    run while @is_choosing and @held is not none
+    run while @is_choosing and @dragging is not none
 
     chat.chooser.move_on()
   }
@@ -63,10 +67,10 @@ pub view Desk(sheet: Sheet, pad: pencil.pencil, chat: talk.talk, edit tool: Tool
       marks={@shown}
       is_picture={not @is_solving}
       may_mark={@is_drawing}
-      held={edit @held}
+      dragging={edit @dragging}
       on.release={finish(value)}
     >
-      <Outlines chat={chat} dragged={if @is_choosing { @held?.patch() } else { none }}/>
+      <Outlines chat={chat} dragged={if @is_choosing { @dragging?.patch() } else { none }}/>
     </Board>
     if @is_solving and Clues(pad.marks) == sheet.clues and pad.marks.count(:blank) > 0 {
       <p class="alert primary">"Every number matches. Cross out the empty squares to finish."</p>

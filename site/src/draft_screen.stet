@@ -21,9 +21,9 @@ view DraftScreen(id: Text) at "/studio/{id}" in Shell {
   live draft = await Server.drafts.one(id)
   live pad = pencil.pencil(@draft.picture, on.save: await Server.drafts.paint(id, value))
   live verdict = fairness.judge(@draft.picture)
-  var held: Drag? = none
+  var dragging: Drag? = none
   var is_editing = false
-  live shown = if @held is some(stroke) { after_stroke(stroke) } else { @pad.marks }
+  live shown = if @dragging is some(stroke) { after_stroke(stroke) } else { @pad.marks }
 
   fn after_stroke(stroke: Drag) -> Grid {
     preview(
@@ -50,7 +50,7 @@ view DraftScreen(id: Text) at "/studio/{id}" in Shell {
             marks={@shown}
             is_picture={true}
             may_mark={true}
-            held={edit @held}
+            dragging={edit @dragging}
             on.release={@pad.draw(after_stroke(value))}
           >
             if @verdict is :unfair(squares) {

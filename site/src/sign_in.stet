@@ -34,7 +34,7 @@ pub view SignInForm() {
   </div>
 }
 
-// The server first answers by mailing a code. The form is then sent again with that.
+// The first call only mails a code. The form is then sent again with that.
 view JoinForm() {
   var needs_code = false
 

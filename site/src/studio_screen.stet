@@ -42,7 +42,7 @@ view StudioScreen() at "/studio" in Shell {
   </main>
 }
 
-// Once it's been closed, its `on.begin` does nothing, so a late answer moves nobody.
+// Once it's been closed, its `on.begin` does nothing, so a late call moves nobody.
 view NewDrawing(on.begin: Text, on.close) {
   <dialog.Dialog aria-label="Begin a drawing" on.close={on.close()}>
     <form
