@@ -18,6 +18,14 @@
   --soga: light-dark(#a8500f, #f2a65a);
   --leaf: light-dark(#0b7d5e, #4fd1a5);
   --hibiscus: light-dark(#c42a5c, #ff85ab);
+
+  /* How far from the window's edge scrolling leaves things. Each clears the top bar, which is 3.25rem
+     high, and a phone's bottom bar, which is 3.5rem. They differ only in the gap that's left over.
+     A square has the least, so that the arrow keys move the page no more than they must. The desk
+     rests there, so it has a margin like a card's. Talk has the most, to set it off for reading. */
+  --room-for-square: 4rem;
+  --room-for-desk: calc(var(--room-for-square) + 0.5rem);
+  --room-for-talk: calc(var(--room-for-square) + 1rem);
 }
 
 .waiting { --tone: var(--soga) }
@@ -63,8 +71,8 @@ h2 { font-family: var(--font-heading); font-size: 1.25rem }
 .tiles .news { position: absolute; top: 0.5rem; right: 0.5rem }
 .tiles .row { --gap: 0.375rem 0.5rem; margin-top: 0.375rem }
 
-/* A board, and a panel that's beside it if there's room. */
-.workspace { display: grid; grid-template-columns: minmax(0, 1fr); gap: 1.5rem; align-items: start; scroll-margin-top: 4.5rem }
+/* A board or a table, and a panel that's beside it if there's room. */
+.workspace { display: grid; grid-template-columns: minmax(0, 1fr); gap: 1.5rem; align-items: start }
 .desk { display: grid; grid-template-columns: minmax(0, 1fr); gap: 1rem; padding: clamp(0.625rem, 2vw, 1.25rem) }
 .above-board { display: grid; gap: 0.5rem; align-items: center; min-height: 2.875rem }
 .desk .alert { max-width: none }
@@ -78,10 +86,6 @@ h2 { font-family: var(--font-heading); font-size: 1.25rem }
 
 @media (min-width: 56rem) {
   .workspace { grid-template-columns: minmax(0, 1fr) 23rem }
-
-  /* A desk that fits stays under the top bar. A taller one scrolls until its foot is in view. */
-  .desk-holder { position: sticky; bottom: 0; align-self: end; min-height: min(100%, 100dvh - 4.5rem) }
-  .desk { position: sticky; top: 4.5rem }
 }
 
 .sign-in { width: 100%; max-width: 24rem; margin-inline: auto }

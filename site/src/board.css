@@ -62,9 +62,9 @@
 .square:focus-visible { outline: 3px solid var(--hibiscus); outline-offset: -3px }
 
 /* The keyboard's square is kept clear of the bar at the top, and of a phone's at the bottom. */
-.square { scroll-margin-block: 4rem 0.25rem }
+.square { scroll-margin-block: var(--room-for-square) 0.25rem }
 @media (width <= 48rem) {
-  .square { scroll-margin-bottom: 4rem }
+  .square { scroll-margin-bottom: var(--room-for-square) }
 }
 
 @media (hover: hover) {

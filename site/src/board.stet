@@ -1,10 +1,12 @@
 // A grid with its numbers. It reports drags, by pointer or keyboard, and leaves their meaning to
 // its screen. Its children are laid over the squares. A picture's empty squares have no crosses.
-import page
 import ../../share/clues { Clues, Run, runs }
 import ../../share/grid { Grid, Mark, Square }
 import ../../share/patch { Patch }
 import ./drag { Drag, nearest_square, step }
+import ./workspace
+
+const first_square = Square { row: 0, column: 0 }
 
 // The browser's numbers for a mouse's buttons. A finger's is the left's.
 const left_button = 0
@@ -19,11 +21,11 @@ pub view Board(
   on.release: Drag,
   children: view(),
 ) {
-  var last_touched = Square { row: 0, column: 0 }
+  var last_touched = first_square
   var stroke_button: Int? = none  // This is none for a stroke that the keyboard began.
 
   // A draft may have been cropped since.
-  live cursor = if marks.has(@last_touched) { @last_touched } else { Square { row: 0, column: 0 } }
+  live cursor = if marks.has(@last_touched) { @last_touched } else { first_square }
 
   fn drag_at(square: Square) -> Drag { Drag { from: square, to: square, may_mark } }
 
@@ -123,22 +125,13 @@ pub view Board(
 fn square_id(square: Square) -> HtmlName { "square-{square.row}-{square.column}" }
 
 // Gives a square the focus, and brings it into view.
-action focus_square(square: Square) {
-  restart if running
-
-  id = square_id(square)
-  Window.focus(id)
-  Window.scroll_into_view(id)
-  await next_draw()
-
-  // A tall board that's staying beside a long panel won't move until the page is back at its place.
-  if page.rect("#{id}") is some(box)
-      and page.rect(".shell > header") is some(bar)
-      and box.y < bar.y + bar.height {
-    Window.scroll_to("workspace")
-    Window.scroll_into_view(id)
-  }
+fn focus_square(square: Square) {
+  Window.focus(square_id(square))
+  workspace.bring_into_view(square_id(square))
 }
+
+// On a phone, this also scrolls the board into view.
+pub fn focus_first_square() { Window.focus(square_id(first_square)) }
 
 // A line's numbers fade once the marks match them. That doesn't say that the marks are right.
 view Clue(clue: [Run], line: [Mark], is_current: Bool, ...div) {

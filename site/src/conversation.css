@@ -2,8 +2,8 @@
 .posts > li { display: grid; grid-template-columns: minmax(0, 1fr); gap: 0.375rem; padding: 0.75rem 0.875rem }
 .posts > li + li { border-top: 1px solid var(--border) }
 
-/* A quotation scrolls to these, and the bars at the window's top and bottom mustn't cover them. */
-.posts > li { scroll-margin-block: 5rem }
+/* A quotation scrolls to these. */
+.posts > li { scroll-margin-block: var(--room-for-talk) }
 .posts > li:focus { background: color-mix(in srgb, var(--ring) 10%, transparent) }
 
 .byline { --gap: 0.125rem 0.5rem; overflow-wrap: anywhere }

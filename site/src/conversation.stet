@@ -13,6 +13,7 @@ import ./post_menu { PostMenu }
 import ./quotation { Quotation, element_id }
 import ./reporting { ReportForm }
 import ./talk
+import ./workspace
 
 pub view Conversation(outline: Outline, whole: Patch, chat: talk.talk) {
   live posts = Server.comments.list(outline.id)
@@ -37,7 +38,7 @@ pub view Conversation(outline: Outline, whole: Patch, chat: talk.talk) {
       chat.begin(:reporting(body.comment.id, outline.patch))
 
       // Far down a thread, the form is out of view, and so are a tall board's first rows.
-      Window.scroll_to("workspace")
+      workspace.scroll_to_top()
     }
   }
 

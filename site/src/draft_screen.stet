@@ -16,6 +16,7 @@ import ./late_calls { WatchedForm }
 import ./layout { Field, Shell }
 import ./pencil { SaveStatus, UndoButtons, preview }
 import ./thumbnail { Thumbnail }
+import ./workspace { Workspace }
 
 view DraftScreen(id: Text) at "/studio/{id}" in Shell {
   live draft = await Server.drafts.one(id)
@@ -41,8 +42,8 @@ view DraftScreen(id: Text) at "/studio/{id}" in Shell {
       </hgroup>
       <button on.click={@is_editing = true}><Icon name={icons.pencil}/>"Edit details"</button>
     </header>
-    <div id="workspace" class="workspace">
-      <div class="desk-holder">
+    <Workspace>
+      view desk() {
         <div class="card desk">
           <div class="row toolbar"><UndoButtons pad={@pad}/><SaveStatus pad={@pad}/></div>
           <Board
@@ -63,9 +64,11 @@ view DraftScreen(id: Text) at "/studio/{id}" in Shell {
             "Drag to draw a line. Start on a filled square to rub one out."
           </small>
         </div>
-      </div>
-      <Publisher draft={@draft} verdict={@verdict} is_saved={@pad.is_saved}/>
-    </div>
+      }
+      view panel() {
+        <Publisher draft={@draft} verdict={@verdict} is_saved={@pad.is_saved}/>
+      }
+    </Workspace>
     if @is_editing {
       <DetailsEditor key={id} draft={@draft} on.close={@is_editing = false}/>
     }

@@ -13,6 +13,7 @@ import ./pencil
 import ./renaming { RenameButton }
 import ./talk
 import ./talk_panel { TalkPanel }
+import ./workspace { Workspace }
 
 // The thread is in the address, so that a link to it can be shared.
 view PuzzleScreen(id: Text, edit thread: Text = "") at "/puzzles/{id}" in Shell {
@@ -57,12 +58,12 @@ view PuzzleScreen(id: Text, edit thread: Text = "") at "/puzzles/{id}" in Shell 
         <Icon name={icons.lightbulb}/>"How to play"
       </button>
     </header>
-    <div id="workspace" class="workspace">
-      <div class="desk-holder">
+    <Workspace>
+      view desk() {
         <Desk key={id} sheet={@sheet} pad={@pad} chat={@chat} tool={edit @tool}/>
-      </div>
-      <TalkPanel sheet={@sheet} sent={@sent} chat={@chat}/>
-    </div>
+      }
+      view panel() { <TalkPanel sheet={@sheet} sent={@sent} chat={@chat}/> }
+    </Workspace>
     if @shows_help { <Help on.close={@shows_help = false}/> }
   </main>
 }

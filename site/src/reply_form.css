@@ -1,5 +1,5 @@
-/* Choosing a comment scrolls to this, and the bars at the window's top and bottom mustn't cover it. */
-#reply-form { scroll-margin-block: 5rem }
+/* Choosing a comment scrolls to this. */
+#reply-form { scroll-margin-block: var(--room-for-talk) }
 
 .answering { flex-wrap: nowrap; overflow-wrap: anywhere }
 .answering button { flex: none }

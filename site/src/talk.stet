@@ -2,6 +2,7 @@
 // chosen, and any comment that's being answered.
 import ../../share/patch { Patch }
 import ../../src/threads { Outline }
+import ./board
 import ./late_calls { Stamp }
 
 pub type Choice = new_thread(Patch?) | widening(Patch) | reporting(comment_id: Text, area: Patch)
@@ -89,11 +90,10 @@ pub helper talk(outlines: List<Outline>, current_id: Str, on.visit: Text) {
     if not @chooser.has_moved_on(sent) { @choice = none }
   }
 
-  // The focus goes to the board, which on a phone also scrolls it into view.
   pub fn begin(first: Choice) {
     @choice = first
     @chooser.move_on()
-    Window.focus("square-0-0")
+    board.focus_first_square()
   }
 
   // A patch only grows, so a widening or a report keeps the squares that it has.

@@ -1,4 +1,4 @@
-aside { outline: none; scroll-margin-top: 5rem }
+aside { outline: none; scroll-margin-top: var(--room-for-talk) }
 .threads { display: grid; gap: 0.5rem; padding: 0; list-style: none }
 
 .thread {
