@@ -10,7 +10,7 @@ patch and all of those.
 
 ## Rules that always hold
 
-`State.rules` in src/state.stet cites these by number.
+src/rules.stet cites these by number.
 
 1. Nobody but a puzzle's artist reads a comment unless their saved mark is right for every square
    of its patch. A blank square is never right, so empty squares have to be marked too. A thread

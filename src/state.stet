@@ -237,12 +237,11 @@ pub State is saved_state.Stored {
   keeps_jobs = true
   staff_role = Role.artist.rank()  // The lowest rank for an export that takes `Staff`.
 
-  // This runs after every change, and nothing is saved if a rule is broken. `stet prove` shows that
-  // no mutation can break a rule that has a `proved require`.
+  // This runs after every change, and nothing is saved if a rule is broken.
   fn rules(before: State, after: State, edit tx: saved_state.Tx) {
-    // A new table won't compile until it's listed here. rules.stet looks at those with a `_`.
+    // A new table won't compile until it's listed here, so that nobody forgets to give it a rule.
     State {
-      names,
+      names: _,
       drafts: _,
       puzzles: _,
       solutions: _,
@@ -256,129 +255,15 @@ pub State is saved_state.Stored {
       dismissals: _,
     } = after
 
-    viewer = access.writer(tx)
+    rules.guard_names(before, after, edit tx)
+    rules.keep_puzzles(before, after, edit tx)
+    rules.keep_solving(before, after, edit tx)
+    rules.keep_threads(before, after, edit tx)
+    rules.keep_comments(before, after, edit tx)
+    rules.keep_reports(before, after, edit tx)
 
-    only_own_name = names.all_changes(before.names, (member_id, _, _) => member_id == tx.user_id)
-    tx.guard_rule(
-      "only an artist can set someone else's name",
-      only_own_name or tx.role >= Role.artist.rank(),
-    )
-
-    may_rename = rules.renames_only_whom_they_may_disable(before, after, viewer, tx.members)
-    tx.guard_rule("nobody renames another whom they couldn't disable", may_rename)
-
-    is_free = rules.takes_no_reserved_name(before, after, viewer, tx.members)
-    tx.guard_rule("nobody takes an artist's or an admin's name", is_free)
-
-    own_drafts = rules.changes_own_drafts(before, after, viewer)
-    kept_drafts = tx.keeps_rule("only its artist changes a draft", own_drafts)
-    proved require kept_drafts
-
-    as_artist = rules.publishes_as_artist(before, after, viewer)
-    kept_artists = tx.keeps_rule("only an artist publishes, in their own name", as_artist)
-    proved require kept_artists
-
-    same_pictures = rules.keeps_pictures(before, after)
-    kept_pictures = tx.keeps_rule("a published picture never changes", same_pictures)
-    proved require kept_pictures
-
-    only_renames = rules.only_renames_own_puzzles(before, after, viewer)
-    kept_puzzles = tx.keeps_rule("a puzzle can only be renamed, by its artist", only_renames)
-    proved require kept_puzzles
-
-    is_fair = rules.publishes_fair_numbers(before, after)
-    kept_fair = tx.keeps_rule("a puzzle's numbers lead to its picture", is_fair)
-    proved require kept_fair
-
-    own_marks = rules.changes_own_marks(before, after, viewer)
-    kept_marks = tx.keeps_rule("nobody changes another's marks", own_marks)
-    proved require kept_marks
-
-    has_finished = rules.lists_true_finishers(before, after, viewer)
-    kept_finishes = tx.keeps_rule("a finisher has solved every square", has_finished)
-    proved require kept_finishes
-
-    starts_solved = rules.starts_threads_on_solved_patches(before, after, viewer)
-    kept_starts = tx.keeps_rule("a thread starts on a patch that's solved", starts_solved)
-    proved require kept_starts
-
-    only_widens = rules.only_widens_as_artist(before, after, viewer)
-    kept_patches = tx.keeps_rule("a patch only grows, and only by its artist", only_widens)
-    proved require kept_patches
-
-    is_inside = rules.keeps_patches_inside(before, after)
-    kept_inside = tx.keeps_rule("a patch is inside its puzzle", is_inside)
-    proved require kept_inside
-
-    is_open = rules.writes_in_open_threads(before, after, viewer)
-    kept_closed = tx.keeps_rule("nobody writes in a thread that's closed to them", is_open)
-    proved require kept_closed
-
-    own_words = rules.writes_in_own_name(before, after, viewer)
-    kept_authors = tx.keeps_rule("nobody writes in another's name", own_words)
-    proved require kept_authors
-
-    are_readable = rules.answers_what_they_read(before, after, viewer)
-    kept_answers = tx.keeps_rule("an answer is to a readable comment in its thread", are_readable)
-    proved require kept_answers
-
-    same_targets = rules.keeps_what_is_answered(before, after)
-    kept_targets = tx.keeps_rule("an answer never points at another comment", same_targets)
-    proved require kept_targets
-
-    may_remove = rules.removes_only_as_allowed(before, after, viewer)
-    kept_comments = tx.keeps_rule(
-      "only its author, the artist or an admin who can read it removes a comment",
-      may_remove,
-    )
-    proved require kept_comments
-
-    are_empty = rules.removes_only_empty_threads(before, after)
-    kept_threads = tx.keeps_rule("a thread stays while it has comments", are_empty)
-    proved require kept_threads
-
-    none_empty = rules.leaves_no_empty_thread(before, after)
-    kept_none_empty = tx.keeps_rule("a thread goes with its last comment", none_empty)
-    proved require kept_none_empty
-
-    few_threads = rules.limits_threads(before, after, viewer)
-    kept_few_threads = tx.keeps_rule("no solver floods a puzzle with threads", few_threads)
-    proved require kept_few_threads
-
-    few_comments = rules.limits_comments(before, after, viewer)
-    kept_few_comments = tx.keeps_rule("no solver floods a thread with comments", few_comments)
-    proved require kept_few_comments
-
-    own_bookmarks = rules.moves_own_bookmarks(before, after, viewer)
-    kept_bookmarks = tx.keeps_rule("nobody marks a thread as read for another", own_bookmarks)
-    proved require kept_bookmarks
-
-    may_report = rules.reports_only_what_they_read(before, after, viewer)
-    kept_senders = tx.keeps_rule("a report is from a solver who can read the comment", may_report)
-    proved require kept_senders
-
-    are_larger = rules.reports_larger_rectangles(before, after)
-    kept_rectangles = tx.keeps_rule("a report is larger than its patch, and fits", are_larger)
-    proved require kept_rectangles
-
-    few_reports = rules.limits_reports(before, after, viewer)
-    kept_few_reports = tx.keeps_rule("nobody floods a puzzle with reports", few_reports)
-    proved require kept_few_reports
-
-    do_wait = rules.keeps_reports_waiting(before, after, viewer)
-    kept_waiting = tx.keeps_rule("a report waits until it's withdrawn or settled", do_wait)
-    proved require kept_waiting
-
-    by_removal = rules.settles_removed_comments(before, after)
-    kept_removals = tx.keeps_rule("a removal settles its comments' reports", by_removal)
-    proved require kept_removals
-
-    as_its_artist = rules.dismisses_as_artist(before, after, viewer)
-    kept_dismissers = tx.keeps_rule("only the puzzle's artist dismisses", as_its_artist)
-    proved require kept_dismissers
-
-    do_last = rules.keeps_dismissals(before, after)
-    kept_dismissals = tx.keeps_rule("a dismissal stands until the words change", do_last)
-    proved require kept_dismissals
+    // A function only passes on its callees' `proved require` lines if it has one of its own.
+    // Without this, they'd have to hold for any two States, and not just for what a mutation does.
+    proved require true
   }
 }
