@@ -10,9 +10,9 @@ import ./state { database, State }
 
 pub type UserName = state.UserName
 
-// A name as it's sent to a page. A direction control or a paragraph's end would reach past the
-// name, even from inside a <bdi>, and turn the words that follow it.
-pub fn shown_name(saved: Str) -> UserName {
+// Every name goes through this on its way to a page. A direction control or a paragraph's end would
+// reach past the name, even from inside a <bdi>, and turn the words that follow it.
+pub fn fit_to_show(saved: Str) -> UserName {
   var shown = ""
   for char in saved.chars {
     match char {
@@ -25,16 +25,18 @@ pub fn shown_name(saved: Str) -> UserName {
   UserName.of(shown) else "\u{fffd}"  // It had nothing else.
 }
 
-pub fn name_of(db: State, user_id: Str) -> Text {
-  saved = db.names.get(user_id) else return ""
-  shown_name(saved)
+// The name to show beside something that a person did.
+pub fn name_or_blank(db: State, id: Str) -> Text {
+  saved = db.names.get(id) else return ""
+  fit_to_show(saved)
 }
 
-export query my_name(user: User, db: State) -> UserName { present_name(db, user.id) }
-
-pub fn present_name(db: State, id: Str) -> UserName {
-  shown_name(db.names.get(id) else panic("every account has a name"))
+// The same name for a form to edit, which can't be blank.
+fn name_or_panic(db: State, id: Str) -> UserName {
+  fit_to_show(db.names.get(id) else panic("every account has a name"))
 }
+
+export query my_name(user: User, db: State) -> UserName { name_or_panic(db, user.id) }
 
 // Joining, inviting and both kinds of renaming all save a name through this.
 pub fn set_name(edit db: State, tx: Tx, id: Str, name: UserName) {
@@ -46,15 +48,20 @@ pub fn set_name(edit db: State, tx: Tx, id: Str, name: UserName) {
   db.names.put(id, name)
 }
 
+// Both kinds of renaming end here. Returns the new name as it's shown.
+pub fn change_name(edit db: State, tx: Tx, id: Str, change: Edit<UserName>) -> UserName {
+  name = change.over(name_or_panic(db, id))
+  set_name(edit db, tx, id, name)
+  fit_to_show(name)
+}
+
 export mutation rename(
   user: User,
   edit db: State,
   edit tx: Tx,
   change: Edit<UserName>,
 ) -> UserName {
-  name = change.over(present_name(db, user.id))
-  set_name(edit db, tx, user.id, name)
-  shown_name(name)
+  change_name(edit db, tx, user.id, change)
 }
 
 export query is_artist(user: User) -> Bool { user.role >= Role.artist.rank() }

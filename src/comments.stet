@@ -112,7 +112,7 @@ fn post_for(
 
   Post {
     id,
-    author: account.name_of(db, author_id),
+    author: account.name_or_blank(db, author_id),
     is_by_artist: author_id == puzzle.artist_id,
     body,
   }

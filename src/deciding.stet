@@ -69,7 +69,7 @@ pub fn held_comment(db: State, viewer: Viewer, thread_id: Str, id: Str) -> HeldC
   puzzle_id = access.thread_to_manage(db, viewer, thread_id).puzzle_id
   reports = db.reports.all().under((thread_id, id)).to_list().map(((key, report)) => Received {
     id: report.id,
-    sender: account.name_of(db, key.2),
+    sender: account.name_or_blank(db, key.2),
     area: report.area,
     note: access.note_for_artist(db, viewer, key) else panic("a report is on its thread's puzzle"),
   })
@@ -79,7 +79,7 @@ pub fn held_comment(db: State, viewer: Viewer, thread_id: Str, id: Str) -> HeldC
     puzzle_id,
     title: access.puzzle(db, puzzle_id).title,
     picture: access.grid_for(db, viewer, puzzle_id),
-    author: account.name_of(db, access.comment(db, viewer, thread_id, id).author_id),
+    author: account.name_or_blank(db, access.comment(db, viewer, thread_id, id).author_id),
     hold: present_hold(db, thread_id, id),
     reports: reports.sorted_by(it => it.id[..]),
   }

@@ -1,9 +1,9 @@
 // An artist's unpublished drawings, which nobody else can see.
 import calls { Edit, Seen }
-import server/backend { Staff, Tx, User }
+import server/backend { Staff, Tx }
 import server/private_rows { Private }
 import ../share/grid { Change, Grid, Picture, Side }
-import ./access { reader, writer }
+import ./access { staff_reader, writer }
 import ./samples
 import ./state { Drawing, State }
 
@@ -27,11 +27,11 @@ pub fn Draft.new(id: Str, drawing: Drawing) -> Draft {
 // Gives the newest first.
 export query list(artist: Staff, db: State) -> List<Draft> {
   keys = db.drafts.all().under(artist.id).reversed().keys()
-  keys.map(((_, id)) => Draft(id, access.drawing(db, reader(User.of_staff(artist)), id)))
+  keys.map(((_, id)) => Draft(id, access.drawing(db, staff_reader(artist), id)))
 }
 
 export query one(artist: Staff, db: State, id: Text) -> Draft {
-  Draft(id, access.drawing(db, reader(User.of_staff(artist)), id))
+  Draft(id, access.drawing(db, staff_reader(artist), id))
 }
 
 // Returns the new draft's id.
@@ -84,6 +84,8 @@ export mutation update(
   details = change.over(Details(drawing))
   Details { title, width, height, closing_note } = details
   picture = drawing.picture.resized(width, height)
+
+  // allow(slow-guard): it looks for a blank in at most 225 squares, once for each change of details.
   put(edit db, tx.user_id, id, Drawing { title, picture, closing_note })
   details
 }

@@ -42,7 +42,7 @@ pub fn card_for(db: State, viewer: Viewer, id: Str, puzzle: Puzzle) -> Card {
   Card {
     id,
     title: puzzle.title,
-    artist: account.name_of(db, puzzle.artist_id),
+    artist: account.name_or_blank(db, puzzle.artist_id),
     difficulty: puzzle.difficulty,
     marks: access.grid_for(db, viewer, id),
     standing: access.standing(db, viewer, id),

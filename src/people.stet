@@ -44,7 +44,7 @@ pub Person is fields.Fields
 export query list(staff: Staff) -> List<Person> {
   database.members().list().items.map(member => Person {
     id: member.id,
-    name: account.name_of(database.state(), member.id),
+    name: account.name_or_blank(database.state(), member.id),
     email: member.name,
     role: roles.with_rank(member.role),
     is_invited: member.invited,
@@ -97,15 +97,13 @@ export mutation rename(
   }
 
   claim if succeeds {
-    db.names.row(id) is some(saved) and account.shown_name(saved) == result
+    db.names.row(id) is some(saved) and account.fit_to_show(saved) == result
   }
 
   claim db.names.differs_only_at(old db.names, id)
 
   access.check_may_rename(tx, id)
-  name = change.over(account.present_name(db, id))
-  account.set_name(edit db, tx, id, name)
-  account.shown_name(name)
+  account.change_name(edit db, tx, id, change)
 }
 
 // For someone who has left. They're signed out and can't sign in, and their rows stay.

@@ -29,7 +29,7 @@ export query sheet(user: User, db: State, id: Text) -> Sheet {
   Sheet {
     id,
     title: puzzle.title,
-    artist: account.name_of(db, puzzle.artist_id),
+    artist: account.name_or_blank(db, puzzle.artist_id),
     difficulty: puzzle.difficulty,
     clues: puzzle.clues,
     marks: access.grid_for(db, reader(user), id),
@@ -40,7 +40,10 @@ export query sheet(user: User, db: State, id: Text) -> Sheet {
 export query finishers(_user: User, db: State, id: Text) -> Finishers {
   in_order = db.finishes.all().under(id).map(row => (row.value(), row.key().1)).sorted()
   earliest = in_order[..min(in_order.size, finishers_named)]
-  Finishers { count: in_order.size, names: earliest.map(finish => account.name_of(db, finish.1)) }
+  Finishers {
+    count: in_order.size,
+    names: earliest.map(finish => account.name_or_blank(db, finish.1)),
+  }
 }
 
 // A solver's marks are blank until they save some. The puzzle's artist has none.

@@ -41,7 +41,7 @@ pub fn outlines(db: State, viewer: Viewer, puzzle_id: Str) -> List<Outline> {
       id,
       patch: thread.patch,
       is_widened: thread.is_widened,
-      starter: account.name_of(db, thread.starter_id),
+      starter: account.name_or_blank(db, thread.starter_id),
       comment_count: db.comments.count_under(id),
       preview: preview(db, viewer, id),
       has_news: reading.has_news(db, viewer, id),
@@ -56,7 +56,7 @@ fn preview(db: State, viewer: Viewer, thread_id: Str) -> Preview? {
     :held(held_author_id, hold) => (held_author_id, Gist.held(hold))
   }
 
-  Preview { author: account.name_of(db, author_id), gist }
+  Preview { author: account.name_or_blank(db, author_id), gist }
 }
 
 // Returns the thread's id, which is also its first comment's.
