@@ -117,6 +117,9 @@ pub fn Patch.label(self) -> Text {
   "{span("Row", @top, @bottom)}, {span("column", @left, @right)}"
 }
 
+// The same for the middle of a sentence: "rows 2–4, column 7".
+pub fn Patch.phrase(self) -> Text { @label().lower_ascii() }
+
 fn span(noun: Str, first: Position, last: Position) -> Text {
   if first == last { "{noun} {first + 1}" } else { "{noun}s {first + 1}–{last + 1}" }
 }

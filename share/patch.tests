@@ -29,3 +29,4 @@ test "a patch lists just the squares that it has" (a: Square, b: Square, other: 
 
 expect Patch { top: 1, left: 6, bottom: 3, right: 6 }.label() == "Rows 2–4, column 7"
 expect Patch { top: 0, left: 0, bottom: 0, right: 2 }.label() == "Row 1, columns 1–3"
+expect corner.phrase() == "rows 1–2, columns 1–2"

@@ -237,7 +237,7 @@ pub fn open_thread(db: State, viewer: Viewer, id: Str) -> Thread {
 
   thread = saved_thread(db, id)
   if is_open(db, viewer, thread.puzzle_id, thread.patch) { return thread }
-  squares = thread.patch.label().lower_ascii()
+  squares = thread.patch.phrase()
   fail calls.forbidden("This opens once you've saved the right mark for every square in {squares}.")
 }
 
@@ -310,7 +310,7 @@ pub fn comment(db: State, viewer: Viewer, thread_id: Str, id: Str) -> Comment {
 }
 
 pub fn held_refusal(hold: Patch) -> calls.CallError {
-  squares = hold.label().lower_ascii()
+  squares = hold.phrase()
   calls.forbidden("That comment is held as a possible spoiler, until you've solved {squares}.")
 }
 

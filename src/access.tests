@@ -121,7 +121,7 @@ test "nothing gives away a held comment to someone who is one square short of it
     )
 
     // This guess is right in only one of the worlds.
-    guess = comments.Comment { thread_id: thread, id: thread, text: "It's a chair" }
+    guess = comments.CommentVersion { thread_id: thread, id: thread, text: "It's a chair" }
     _ = admin.post_call(Server.comments.remove(Seen.of(guess)))
   })
 }

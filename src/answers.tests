@@ -4,6 +4,7 @@ import tasks
 import test_tabs { BrowserTab, css }
 import server/scenarios { TestClient, becomes_true, kill, start, wait }
 import ../share/grid { chair }
+import ../share/outline { Outline }
 import ../share/patch { Patch }
 import ./account
 import ./comments { CommentText }
@@ -22,10 +23,10 @@ fn answered_ids(reader: TestClient, thread: Str) -> List<Text?> {
 }
 
 fn remove(person: TestClient, thread_id: Text, id: Text, text: CommentText) {
-  person.send(Server.comments.remove(Seen.of(comments.Comment { thread_id, id, text })))
+  person.send(Server.comments.remove(Seen.of(comments.CommentVersion { thread_id, id, text })))
 }
 
-fn outline_for(reader: TestClient, puzzle: Str) -> threads.Outline {
+fn outline_for(reader: TestClient, puzzle: Str) -> Outline {
   reader.send(Server.threads.list(puzzle))[0]
 }
 

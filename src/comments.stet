@@ -9,12 +9,12 @@ import ./access { Viewer, reader, writer }
 import ./account
 import ./holds
 import ./roles { Role }
-import ./state { Puzzle, State, Thread }
+import ./state { Comment, Puzzle, State, Thread }
 
 pub type CommentText = state.CommentText
 
-// A comment as someone saw it when they chose to remove it.
-pub data Comment { thread_id: Text, id: Text, text: CommentText }
+// A comment's words as someone was shown them. A removal sends this back, in case they've changed.
+pub data CommentVersion { thread_id: Text, id: Text, text: CommentText }
 
 // A comment's place in its thread. One that's held from the viewer has only its hold.
 pub data Post { key id: Text, author: Text, is_by_artist: Bool, body: Body }
@@ -22,7 +22,7 @@ pub type Body = readable(Readable) | held(Patch)
 
 // A comment, with the rest of what's shown to someone who can read it.
 pub data Readable {
-  comment: Comment,
+  comment: CommentVersion,
   written_at: Moment,
   is_edited: Bool,
 
@@ -97,7 +97,7 @@ fn post_for(
     :readable(saved) => (
       saved.author_id,
       Body.readable(Readable {
-        comment: Comment { thread_id, id, text: saved.text },
+        comment: CommentVersion { thread_id, id, text: saved.text },
         written_at: saved.written_at,
         is_edited: saved.is_edited,
         answered_id: saved.answered_id,
@@ -131,7 +131,7 @@ pub spec fn is_added(
   before.comments.row((thread_id, id)) is none
     and after.comments.differs_only_at(before.comments, (thread_id, id))
     and access.stored_comment(after, thread_id, id)
-      == state.Comment { author_id: tx.user_id, text, written_at: tx.now, answered_id }
+      == Comment { author_id: tx.user_id, text, written_at: tx.now, answered_id }
 }
 
 spec fn has_room(db: State, user_id: Text, thread_id: Text) -> Bool {
@@ -187,7 +187,7 @@ pub fn add(
 ) {
   claim never panics except [store.panic_key_has_wrong_type, store.panic_key_is_taken]
 
-  saved = state.Comment { author_id: tx.user_id, text, written_at: tx.now, answered_id }
+  saved = Comment { author_id: tx.user_id, text, written_at: tx.now, answered_id }
   db.comments.insert((thread_id, id), Private(thread_id, saved))
 }
 
@@ -201,7 +201,7 @@ export mutation update(
   claim if succeeds {
     access.stored_comment(old db, thread_id, id) is some(was)
       and access.stored_comment(db, thread_id, id)
-        == state.Comment { ..was, text: result, is_edited: was.is_edited or result != was.text }
+        == Comment { ..was, text: result, is_edited: was.is_edited or result != was.text }
   }
 
   claim db.comments.differs_only_at(old db.comments, (thread_id, id))
@@ -219,7 +219,7 @@ export mutation update(
   saved = access.comment_to_change(db, writer(tx), thread_id, id, :update)
   text = change.over(saved.text)
   if text != saved.text {
-    edited = state.Comment { ..saved, text, is_edited: true }
+    edited = Comment { ..saved, text, is_edited: true }
     db.comments.put((thread_id, id), Private(thread_id, edited))
     db.dismissals.remove((thread_id, id))
   }
@@ -279,7 +279,7 @@ pub spec fn hold_against(db: State, user_id: Text, thread_id: Text, id: Text) ->
   if is_held_back { holds.hold_on(db, thread_id, id) } else { none }
 }
 
-spec fn is_removable(db: State, tx: Tx, seen: Comment) -> Bool {
+spec fn is_removable(db: State, tx: Tx, seen: CommentVersion) -> Bool {
   thread = db.threads.row(seen.thread_id) else return false
   saved = access.stored_comment(db, seen.thread_id, seen.id) else return false
   access.has_earned_comment(db, tx.user_id, seen.thread_id, seen.id)
@@ -290,7 +290,7 @@ spec fn is_removable(db: State, tx: Tx, seen: Comment) -> Bool {
 }
 
 // Other people's replies stay, and the thread goes with its last comment.
-export mutation remove(edit db: State, edit tx: Tx, seen: Seen<Comment>) {
+export mutation remove(edit db: State, edit tx: Tx, seen: Seen<CommentVersion>) {
   claim succeeds == is_removable(old db, old tx, seen.value)
   claim if not access.has_earned_thread(old db, tx.user_id, seen.value.thread_id) {
     fails calls.CallError(refusal) and is_shut_out(old db, old tx, seen.value.thread_id, refusal)
@@ -308,9 +308,9 @@ export mutation remove(edit db: State, edit tx: Tx, seen: Seen<Comment>) {
     )
   }
 
-  Comment { thread_id, id, .. } = seen.value
+  CommentVersion { thread_id, id, .. } = seen.value
   saved = access.comment_to_change(db, writer(tx), thread_id, id, :remove)
-  seen.check_unchanged(Comment { thread_id, id, text: saved.text })
+  seen.check_unchanged(CommentVersion { thread_id, id, text: saved.text })
   remove_comments(edit db, edit tx, [(thread_id, id)])
 }
 

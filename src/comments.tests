@@ -277,7 +277,7 @@ test "an admin removes a comment once they've solved its patch, but can't edit o
 
     // The refusal is the same for a right guess at the words as for a wrong one.
     expect_closed(admin, puzzle)
-    for guess in [copy comment, Comment { ..comment, text: "Something kind" }] {
+    for guess in [copy comment, CommentVersion { ..comment, text: "Something kind" }] {
       expect admin.send(Server.comments.remove(Seen.of(guess))) fails e
         and e.message.starts_with("This opens once you've saved")
     }

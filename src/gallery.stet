@@ -46,9 +46,9 @@ pub fn card_for(db: State, viewer: Viewer, id: Str, puzzle: Puzzle) -> Card {
     difficulty: puzzle.difficulty,
     marks: access.grid_for(db, viewer, id),
     standing: access.standing(db, viewer, id),
-    open_count: outlines.count(outline => outline.preview is not none),
+    open_count: outlines.count(outline => outline.is_open()),
     new_count: outlines.count(outline => outline.has_news),
-    waiting: outlines.filter(outline => outline.preview is none).map(outline => outline.patch),
+    waiting: outlines.filter(outline => not outline.is_open()).map(outline => outline.patch),
   }
 }
 

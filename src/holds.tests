@@ -74,7 +74,7 @@ test "an admin can't read or remove a held comment, or test a guess at it, until
     expect texts_in(admin, thread)[0] == held(rows_1_to_3)
     refusal =
       "That comment is held as a possible spoiler, until you've solved rows 1–3, columns 1–4."
-    for guess in [copy comment, comments.Comment { ..comment, text: "It's a stool" }] {
+    for guess in [copy comment, comments.CommentVersion { ..comment, text: "It's a stool" }] {
       expect admin.send(Server.comments.remove(Seen.of(guess))) fails e and e.message == refusal
       expect admin.send(Server.comments.update(thread, thread, Edit.of(guess.text, "Hi"))) fails e
         and e.message == refusal

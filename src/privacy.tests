@@ -77,7 +77,7 @@ fn requests_about(client: TestClient, puzzle: Str, thread_ids: [Text]) -> List<C
       client.new_call(Server.comments.reply(id, "Hi")),
       client.new_call(Server.comments.reply(id, "Hi", id)),
       client.new_call(Server.comments.update(id, id, Edit.of("Look", "Hi"))),
-      client.new_call(Server.comments.remove(Seen.of(comments.Comment {
+      client.new_call(Server.comments.remove(Seen.of(comments.CommentVersion {
         thread_id: id,
         id,
         text: "Look",

@@ -54,7 +54,7 @@ export mutation send(
   thread = access.thread_to_report(db, writer(tx), thread_id, comment_id)
   threads.check_fits(db, thread.puzzle_id, area)
   if not area.covers(thread.patch) or area == thread.patch {
-    squares = thread.patch.label().lower_ascii()
+    squares = thread.patch.phrase()
     fail calls.invalid("Choose a rectangle that covers {squares}, and is larger.")
   }
 

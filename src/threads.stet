@@ -2,6 +2,7 @@
 import calls
 import server/backend { Tx, User }
 import server/store
+import ../share/outline { Gist, Outline, Preview }
 import ../share/patch { Patch }
 import ./access { Viewer, reader, writer }
 import ./account
@@ -11,21 +12,6 @@ import ./reading
 import ./state { State, Thread }
 
 pub type CommentText = state.CommentText
-
-// While the thread is closed to the viewer, it has no `preview` and no news.
-pub data Outline {
-  key id: Text,
-  patch: Patch,
-  is_widened: Bool,
-  starter: Text,
-  comment_count: Int,
-  preview: Preview?,
-  has_news: Bool,
-}
-
-// The start of a thread's oldest comment, which is a reply if the starter's has been removed.
-pub data Preview { author: Text, gist: Gist }
-pub type Gist = words(Text) | held(Patch)
 
 const preview_bytes = 200
 
@@ -97,7 +83,10 @@ pub fn add(edit db: State, edit tx: Tx, puzzle_id: Str, area: Patch, text: Comme
 export mutation widen(edit db: State, edit tx: Tx, id: Text, area: Patch) {
   spec before = (old db).threads.row(id)
 
-  // Only settling needs the second exception, since it walks rows. README.md says why it stays.
+  // Only settling needs the second exception. The store panics if a call lists over 4,294,967,295
+  // rows, and the prover can't rule that out for any listing, however short. Its other ways of
+  // finding rows, such as `with_prefix`, would lose the proof that every covered report ends.
+  // Keeping a thread's reports in one row might do, but would take a migration.
   claim never panics except [store.panic_key_has_wrong_type, store.panic_too_many_rows]
   claim succeeds
     == (before is some(was)
@@ -127,7 +116,7 @@ fn grow(edit db: State, tx: Tx, id: Str, area: Patch) {
   thread = access.thread_to_manage(db, writer(tx), id)
   check_fits(db, thread.puzzle_id, area)
   if not area.covers(thread.patch) {
-    squares = thread.patch.label().lower_ascii()
+    squares = thread.patch.phrase()
     fail calls.invalid("A patch can only grow, so it has to keep {squares}.")
   }
 

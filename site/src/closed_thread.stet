@@ -2,9 +2,9 @@
 import icons { Icon }
 import widgets/dialog
 import ../../share/grid { Grid }
+import ../../share/outline { Outline }
 import ../../share/patch { Patch }
 import ../../src/comments
-import ../../src/threads { Outline }
 
 pub view ClosedThread(outline: Outline, marks: Grid) {
   <div class="empty">

@@ -1,10 +1,10 @@
 // The form that takes a comment's place while its author edits it.
 import editing { Draft }
-import ../../src/comments { Comment }
+import ../../src/comments { CommentVersion }
 import ./late_calls { WatchedForm }
 
 // It stays open after a save if its author has typed since, or chosen Edit again.
-pub view CommentEditor(comment: Comment, sender: late_calls.sender, on.close) {
+pub view CommentEditor(comment: CommentVersion, sender: late_calls.sender, on.close) {
   var draft = Draft.of(comment.text)
 
   <WatchedForm

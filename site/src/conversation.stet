@@ -2,10 +2,10 @@
 import avatar { Avatar }
 import widgets/relative_time { RelativeTime }
 import widgets/toasts
+import ../../share/outline { Outline }
 import ../../share/patch { Patch }
 import ../../src/comments { Post, Readable }
 import ../../src/reading
-import ../../src/threads { Outline }
 import ./comment_editor { CommentEditor }
 import ./held_notice { HeldNotice }
 import ./late_calls

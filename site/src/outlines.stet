@@ -1,6 +1,6 @@
 // The threads' patches, drawn over a board.
+import ../../share/outline { Outline }
 import ../../share/patch { Patch }
-import ../../src/threads { Outline }
 import ./board { Frame }
 import ./talk
 
@@ -33,7 +33,7 @@ pub view Outlines(chat: talk.talk, dragged: Patch?) {
 }
 
 pub fn tone(outline: Outline) -> Literal {
-  if outline.preview is none { "waiting" } else { "open" }
+  if outline.is_open() { "open" } else { "waiting" }
 }
 
 // Pins that share a corner stand in a row.

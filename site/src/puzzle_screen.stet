@@ -28,9 +28,9 @@ view PuzzleScreen(id: Text, edit thread: Text = "") at "/puzzles/{id}" in Shell 
   var keys = shortcuts.Listener()
 
   fn save_marks(changes: List<Change>) {
-    closed = @outlines.filter(it => it.preview is none).map(it => it.id)
+    closed = @outlines.filter(it => not it.is_open()).map(it => it.id)
     await Server.solving.save_marks(id, changes)
-    opened = @outlines.count(it => it.preview is not none and closed.has(it.id))
+    opened = @outlines.count(it => it.is_open() and closed.has(it.id))
     if opened > 0 {
       toasts.show(
         "You've opened {opened.with_noun("conversation", "conversations")}.",

@@ -13,7 +13,7 @@ pub fn confirm_removal(author: Str) -> Bool {
 
 pub fn confirm_widening(area: Patch) -> Bool {
   await dialog.confirm(
-    "Widen to {area.label().lower_ascii()}?",
+    "Widen to {area.phrase()}?",
     detail: "It closes to anyone who hasn't solved the new squares, and can't be narrowed again.",
     accept: "Widen for good",
   )

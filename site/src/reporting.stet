@@ -36,7 +36,7 @@ pub view ReportForm(post: Post?, patch: Patch, whole: Patch, chat: talk.talk) {
         if @area == patch {
           "Drag on the grid, beyond the outline"
         } else {
-          "Gives away {@area.label().lower_ascii()}"
+          "Gives away {@area.phrase()}"
         }
       </strong>
       <button type="button" class="small end" on.click={chat.choose(whole)}>"Whole picture"</button>
@@ -73,7 +73,7 @@ pub view OwnReports(sent: [Sent], chat: talk.talk) {
         if report.outcome is none {
           <button
             class="small"
-            aria-label="Withdraw your report of {report.area.label().lower_ascii()}"
+            aria-label="Withdraw your report of {report.area.phrase()}"
             on.click={await Server.reports.withdraw(report.thread_id, report.comment_id, report.id)}
           >
             "Withdraw"

@@ -53,8 +53,8 @@ view HeldCard(held: HeldComment) {
     <figure>
       <Thumbnail marks={held.picture} patches={[held.case.patch]} hold={held.hold}/>
       <figcaption>
-        <span class="patch-key">"Patch: {held.case.patch.label().lower_ascii()}"</span>
-        <span class="hold-key">"Hold: {held.hold.label().lower_ascii()}"</span>
+        <span class="patch-key">"Patch: {held.case.patch.phrase()}"</span>
+        <span class="hold-key">"Hold: {held.hold.phrase()}"</span>
       </figcaption>
     </figure>
     <div class="stack">

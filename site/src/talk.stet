@@ -1,7 +1,7 @@
 // What the board and the panel beside it share: which thread is in view, any patch that's being
 // chosen, and any comment that's being answered.
+import ../../share/outline { Outline }
 import ../../share/patch { Patch }
-import ../../src/threads { Outline }
 import ./board
 import ./late_calls { Stamp }
 
@@ -22,7 +22,10 @@ pub helper talk(outlines: List<Outline>, current_id: Str, on.visit: Text) {
   pub live current: Outline? = outlines.first_where(outline => outline.id == current_id)
 
   pub live thread_id: Text = current_id
-  live is_closed = @current is some(outline) and outline.preview is none
+
+  // Neither is true with no thread in view.
+  pub live is_open = @current is some(outline) and outline.is_open()
+  live is_closed = @current is some(outline) and not outline.is_open()
 
   // A thread goes with its last comment, which may be the one that's being answered.
   pub live is_answer_stranded = @current is none and @answered_id is not none
@@ -43,7 +46,7 @@ pub helper talk(outlines: List<Outline>, current_id: Str, on.visit: Text) {
 
   // The thread that was being reported in may be removed too, or close.
   task give_up_reporting {
-    run while @current?.preview is none and @choice is some(:reporting(_, _))
+    run while not @is_open and @choice is some(:reporting(_, _))
 
     @choice = none
   }

@@ -2,10 +2,11 @@
 import icons { Icon }
 import widgets/toasts
 import ../../share/grid { Grid }
+import ../../share/outline { Outline }
 import ../../share/patch { Patch }
 import ../../src/reports { Sent }
 import ../../src/solving { Sheet }
-import ../../src/threads { Outline }
+import ../../src/threads
 import ./closed_thread { ClosedThread, what_is_left }
 import ./conversation { Conversation }
 import ./held_notice { HeldNotice }
@@ -25,10 +26,10 @@ pub view TalkPanel(sheet: Sheet, sent: [Sent], chat: talk.talk) {
       if sheet.standing == :artist {
         <Widener outline={outline} whole={Patch.all_of(@marks)} chat={chat}/>
       }
-      if outline.preview is none {
-        <ClosedThread outline={outline} marks={@marks}/>
-      } else {
+      if outline.is_open() {
         <Conversation key={outline.id} outline={outline} whole={Patch.all_of(@marks)} chat={chat}/>
+      } else {
+        <ClosedThread outline={outline} marks={@marks}/>
       }
     } else if chat.choice is some(:new_thread(area)) {
       <NewThread puzzle_id={sheet.id} area={area} chat={chat}/>
@@ -41,7 +42,7 @@ pub view TalkPanel(sheet: Sheet, sent: [Sent], chat: talk.talk) {
       <ThreadList marks={@marks} chat={chat}/>
     }
     // The reply box keeps its words by being drawn in one place, and only hidden for a new comment.
-    if chat.current?.preview is not none or chat.is_answer_stranded {
+    if chat.is_open or chat.is_answer_stranded {
       <ReplyForm key={chat.thread_id} chat={chat}/>
     }
     <OwnReports sent={sent} chat={chat}/>
@@ -65,7 +66,7 @@ view ThreadList(marks: Grid, chat: talk.talk) {
   }
   <div class="row">
     <small class="muted">
-      "{chat.all.count(it => it.preview is not none)} of {chat.all.size} open to you"
+      "{chat.all.count(it => it.is_open())} of {chat.all.size} open to you"
     </small>
     <label class="end">
       <input
@@ -148,7 +149,7 @@ view NewThread(puzzle_id: Text, area: Patch?, chat: talk.talk) {
 
       // They've begun another comment meanwhile, so the form stays.
       form.reset()
-      toasts.show("Your comment on {chosen.label().lower_ascii()} is posted.", kind: :success)
+      toasts.show("Your comment on {chosen.phrase()} is posted.", kind: :success)
     }
   >
     <h2>{area?.label() else "Choose some squares"}</h2>

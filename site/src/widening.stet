@@ -1,7 +1,8 @@
 // How a puzzle's artist widens the patch of the thread that's in view.
 import icons { Icon }
+import ../../share/outline { Outline }
 import ../../share/patch { Patch }
-import ../../src/threads { Outline }
+import ../../src/threads
 import ./questions { confirm_widening }
 import ./talk
 
@@ -18,7 +19,7 @@ pub view Widener(outline: Outline, whole: Patch, chat: talk.talk) {
 
   if chat.choice is some(:widening(_)) and chat.chosen is some(area) {
     <div class="card stack">
-      <strong role="status">"New outline: {area.label().lower_ascii()}"</strong>
+      <strong role="status">"New outline: {area.phrase()}"</strong>
       <small class="muted">
         "Drag on the grid to take in the other squares that this conversation gives away."
       </small>

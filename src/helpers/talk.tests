@@ -52,7 +52,7 @@ pub fn gists_on(client: TestClient, puzzle: Str) -> List<Text?> {
 // Tries each way into the puzzle's first thread.
 pub fn expect_closed(client: TestClient, puzzle: Str) {
   outline = copy client.send(Server.threads.list(puzzle))[0]
-  expect outline.preview is none
+  expect not outline.is_open()
   expect texts_in(client, outline.id) fails e and e.message.contains("opens once you've saved")
   expect client.send(Server.comments.reply(outline.id, "Hi")) fails e and e.kind is :forbidden
 }
