@@ -36,10 +36,10 @@ src/rules.stet cites these by number.
     ignored, but a look-alike letter or any other invisible character makes a name differ.
 13. Only its author, the puzzle's artist or an admin who can read it removes a comment. An author
     can remove all of theirs from a thread that's closed to them. From someone else's comment, the
-    puzzle's artist alone can remove all that its author has written on that puzzle, even while the
-    artist confirms. A removal takes all that it was meant for or nothing, and never a reply to
-    those, or anyone's marks or finish. A thread goes with its last comment. Neither a removal nor
-    its refusal tells anyone words that rules 1 and 14 keep from them.
+    puzzle's artist alone can remove all that its author has written on that puzzle, including what's
+    written or edited while they confirm. A removal takes all that it was meant for or nothing, and
+    never another comment, or anyone's marks or finish. A thread goes with its last comment. Neither
+    a removal nor its refusal tells anyone words that rules 1 and 14 keep from them.
 14. A held comment's words reach nobody but the puzzle's artist, its author while the thread is open
     to them, and those who have solved its hold. Anyone else who can read the thread gets only its
     author, "Held as a possible spoiler" and the hold's rows and columns, whether in the thread, the
