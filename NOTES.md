@@ -93,7 +93,7 @@ src/rules.stet cites these by number.
 
 ### Threads
 
-- A comment has up to 2,000 characters, which are counted as Unicode's code points.
+- A comment has up to 2,000 characters. Here and in a quotation, those are Unicode's code points.
 - A patch has no least size, and tries aren't limited. So a solver can test any square by trying to
   comment on it. Everyone sees outlines, so a solver can also draw the picture with them.
 - A closed thread shows its patch, who started it, how many comments it has, and how many of its
@@ -149,7 +149,7 @@ src/rules.stet cites these by number.
 - Only the Artist badge on a comment tells the artist from a look-alike, and a quotation has no badge.
 - A name may be in any script. It's saved as typed, but shown without Unicode's embeddings, overrides
   and isolates, and with a space for a line break. One that has nothing else is shown as "�".
-- Accents stay as typed, so dozens on one letter can cover the line above until an artist renames it.
+- Accents stay as typed, even if dozens cover the line above. An artist can rename such an account.
 
 ### Calls that arrive late
 
