@@ -1,8 +1,6 @@
 import tasks
-import test_tabs { BrowserTab, open_tab }
-import server/scenarios {
-  Checkpoint, Reply, TestClient, anonymous, as_user, becomes_true, checkpoint, last_as_reply,
-}
+import test_tabs { open_tab }
+import server/scenarios { TestClient, anonymous, checkpoint }
 import ./helpers/accounts {
   id_of, invited, join_by_form, joined, mailed_code, post_join, rename_by, rename_by_form,
   sign_in_by_form, signed_in,

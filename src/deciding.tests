@@ -1,7 +1,7 @@
-import calls { Edit }
+import calls
 import tasks
 import test_tabs { BrowserTab, css }
-import server/scenarios { Call, TestClient, becomes_true, kill, start, wait }
+import server/scenarios { TestClient, becomes_true, kill, start, wait }
 import ../share/grid { chair, grid_of }
 import ./helpers/accounts { id_of, invited, signed_in }
 import ./helpers/forum { Forum }

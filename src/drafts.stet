@@ -85,7 +85,7 @@ export mutation update(
   Details { title, width, height, closing_note } = details
   picture = drawing.picture.resized(width, height)
 
-  // allow(slow-guard): it looks for a blank in at most 225 squares, once for each change of details.
+  // allow(slow-guard): it looks for a blank in at most 225 squares, once for each Save.
   put(edit db, tx.user_id, id, Drawing { title, picture, closing_note })
   details
 }

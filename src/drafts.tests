@@ -1,4 +1,4 @@
-import server/scenarios { Call, TestClient }
+import server/scenarios
 import ../share/grid { chair, grid_of }
 import ./helpers/accounts { as_artist, joined, signed_in }
 import ./helpers/puzzles { changes_for, drawn }

@@ -1,7 +1,7 @@
 import calls { Edit, Seen }
 import test_tabs { css }
-import server/scenarios { TestClient, becomes_true, kill, start }
-import ../share/grid { Change, Square }
+import server/scenarios { becomes_true, kill, start }
+import ../share/grid { Square }
 import ./comments
 import ./helpers/accounts { signed_in }
 import ./helpers/forum { Forum }

@@ -1,4 +1,4 @@
-import test_tabs { BrowserTab, css, open_tab }
+import test_tabs { css }
 import server/scenarios { TestClient, anonymous, checkpoint, kill, start }
 import ../share/grid { chair }
 import ./account

@@ -329,7 +329,7 @@ fn Model.expect_view(self, client: TestClient, person: Person, puzzle: Str) {
         }
       }
     } else {
-      expect outlines[i].preview is none
+      expect not outlines[i].is_open()
       expect texts_in(client, talk.id) fails e and e.kind is :forbidden
     }
   }

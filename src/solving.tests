@@ -1,7 +1,7 @@
 import tasks
 import test_tabs { BrowserTab, css }
 import server/scenarios { TestClient, becomes_true, kill, start, wait }
-import ../share/grid { Mark, chair, grid_of }
+import ../share/grid { chair, grid_of }
 import ./helpers/accounts { as_artist, joined, signed_in }
 import ./helpers/forum { Forum }
 import ./helpers/puzzles { mark, marks_of, published }

@@ -1,6 +1,6 @@
 import tasks
 import test_tabs { BrowserTab, css }
-import server/scenarios { TestClient, anonymous, becomes_true, kill, wait }
+import server/scenarios { anonymous, becomes_true, kill, wait }
 import ../share/grid { chair }
 import ../share/patch { corner }
 import ./account
